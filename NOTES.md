@@ -1,0 +1,15 @@
+# Notes
+
+## Open questions about the spec
+- **Which points did a stretch produce?** It's taken to be all the points of its possession, including any that were scored before the stretch began.
+- **What is "tightest"?** It's taken to be the least time on the clock, then the fewest events, then the earliest. A possession that matches several times is listed once, with its tightest stretch.
+- **Where do the events come from?** The command makes them up from a seed. It doesn't import any.
+
+## Rules that must always hold
+1. A match never crosses from one possession into another.
+2. A match never takes longer than the time limit that I asked for.
+3. An action that I've ruled out never appears inside a match.
+4. Each possession's points are counted only once.
+5. Every possession that has my actions in order, within those rules, is found, and no other is.
+6. The stretch that I'm shown is the tightest one in its possession.
+7. A damaged file is refused, and never gives me wrong totals.
