@@ -33,6 +33,8 @@ pub fn BitVector.of_ones(size: Size, positions: [Size]) -> BitVector {
   BitVector.of_words(size, index => words[index])
 }
 
+pub fn BitVector.word(self, index: Size) -> u64 { @blocks[index].bits }
+
 pub inline fn BitVector.get(self, position: Size) -> Bool {
   require position < @size
 
