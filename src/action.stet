@@ -32,3 +32,6 @@ pub table Action    | points: u8 {
   made_two          | 2
   made_three        | 3
 }
+
+// Returns the name as an analyst types it, such as corner-pass.
+pub fn Action.label(self) -> Text { @name.replace("_", "-") }
