@@ -5,13 +5,18 @@ import cores
 import io
 import ./action { Action }
 import ./archive
+import ./game_clock
+import ./listing
+import ./search { Query }
 import ./season { Season }
 import ./simulation
 
 // Finds basketball possessions that have some actions in order, with anything in between.
 type Command =
   | make(file: cli.File, Make)  // make up seasons of events, and save them in FILE
-  | actions(file: cli.File)     // list the actions, and how often each one happens
+  // find the possessions that have these actions in order
+  | find(file: cli.File, action: Wanted, Find)
+  | actions(file: cli.File)  // list the actions, and how often each one happens
 
 Command is cli.Cli
 
@@ -23,6 +28,16 @@ data Make {
 
 Make is cli.Cli
 
+type Wanted = List<Action> where it.size > 0
+
+data Find {
+  within: Duration?,  // the most time from the first action to the last, such as 4.5s
+  without: List<Action>,  // an action that mustn't be inside a match
+  top: Int where it >= 0, "can't be negative" = 10,  // how many of the tightest matches to list
+}
+
+Find is cli.Cli { without as "--without ACTION" }
+
 fn make(path: Path, options: Make) {
   archive.save(path, options.seasons, number => {
     Season.of_possessions(simulation.play_season(options.seed, number, options.games))
@@ -30,6 +45,16 @@ fn make(path: Path, options: Make) {
 
   seasons = options.seasons.with_noun("season", "seasons")
   Console.print("Saved {seasons} of {options.games.with_noun("game", "games")}.")
+}
+
+fn find(path: Path, wanted: Wanted, options: Find) {
+  if wanted.first_where(action => options.without.has(action)) is some(action) {
+    fail cli.invalid("plays", "{action.label()} is both wanted and ruled out")
+  }
+
+  max_ticks = options.within.map(limit => game_clock.whole_ticks_in(limit))
+  query = Query { wanted, ruled_out: options.without, max_ticks }
+  listing.print_tightest(archive.open(path), query, options.top)
 }
 
 fn list_actions(path: Path) {
@@ -48,12 +73,19 @@ fn list_actions(path: Path) {
 fn run(command: Command) {
   match command {
     :make(file, options) => make(file.path(), options)
+    :find(file, wanted, options) => find(file.path(), wanted, options)
     :actions(file) => list_actions(file.path())
   }
 }
 
 fn main() -> u8 {
-  command = cli.read<Command>("plays") catch e { return cli.report(e) }
-  run(command) catch e { return io.report(1, "plays: {e}") }
+  run(cli.read<Command>("plays")) catch failure {
+    return match failure {
+      cli.Error(e) => cli.report(e)
+      io.Error(e) => io.report(1, "plays: {e}")
+      archive.Unreadable(e) => io.report(1, "plays: {e}")
+    }
+  }
+
   0
 }

@@ -2,6 +2,9 @@
 import server/scenarios {
   CommandResult, check_all_or_nothing, check_concurrent, read_file_bytes, run_command, write_file,
 }
+import ./plain_search
+import ./samples
+import ./season_bytes
 
 // Runs a test's commands on a machine where the file `league` has two seasons of one game.
 fn with_league(scene: fn()) {
@@ -72,4 +75,115 @@ test "whatever fails, the file has the old seasons or the new ones" with scenari
 test "two commands at once act as if one ran after the other" with scenarios {
   other = each("make league --games 1 --seed 3", "actions league")
   with_league(() => check_concurrent(other, "make league --games 1 --seed 2"))
+}
+
+// Runs a test's commands on a machine where the file `drills` has two seasons, written by hand.
+fn with_drills(scene: fn()) {
+  seasons = [
+    """
+      screen@0 roll@12 drive@20 corner_pass@31 made_three@40 |
+      screen@100 | drive@101 corner_pass@102 missed_three@110 |
+      screen@36000 drive@36005 screen@36010 drive@36040 made_two@36050 foul@36050 made_free_throw@36050
+      """,
+    "inbound@0 | screen@2955 switch@2957 pass@2958 drive@2960 turnover@2970",
+  ]
+
+  var file = concat(["plays v1", u64(seasons.size).le_bytes()])
+  for text in seasons {
+    bytes = season_bytes.encode(samples.season_of(text))
+    file.put_le64(u64(bytes.size))
+    file.extend(bytes)
+  }
+
+  scenarios.run(main, autostart: false, () => {
+    write_file("drills", file)
+    scene()
+  })
+}
+
+fn printed(text: Str) -> CommandResult { CommandResult { stdout: "{text}\n" } }
+
+test "find lists the tightest stretches first, and adds up their points" with scenarios {
+  with_drills(() => {
+    expect run_command("find drills screen drive") == printed("""
+      season  possession  game  quarter    clock  seconds  points  stretch
+           1           4     2        2  12:00.0      0.5       3  screen drive
+           2           2     1        1   7:04.5      0.5       0  screen (switch) (pass) drive
+           1           1     1        1  12:00.0      2.0       3  screen (roll) drive
+
+      Matching possessions: 3 of 6
+      Points they scored: 6
+      Points per possession: 2.00, against 1.00 for all possessions
+      """)
+  })
+}
+
+test "the totals cover the matches that aren't listed" with scenarios {
+  with_drills(() => {
+    expect run_command("find drills screen drive --top 0") == printed("""
+      Matching possessions: 3 of 6
+      Points they scored: 6
+      Points per possession: 2.00, against 1.00 for all possessions
+      """)
+  })
+}
+
+test "a limit between two ticks isn't exceeded" with scenarios {
+  with_drills(() => {
+    expect run_command("find drills screen drive corner-pass --within 3.099s")
+      == printed("Matching possessions: 0 of 6")
+    expect run_command("find drills screen drive corner-pass --within 3.1s").stdout
+      .contains("1 of 6")
+  })
+}
+
+test "find refuses a query that makes no sense" with scenarios {
+  with_drills(() => {
+    expect run_command("find drills screen drive --without drive")
+      == refusal(2, "\"drive\" is both wanted and ruled out (see --help)")
+    for query in [
+      "",
+      "dunk",
+      "pass --without dunk",
+      "pass --within 8",
+      "pass --within=-1s",
+      "pass --top=-1",
+    ] {
+      outcome = run_command("find drills {query}")
+      expect outcome.exit_code == 2 and outcome.stdout == ""
+    }
+  })
+}
+
+test "find agrees with the plain search, over several seasons" with scenarios {
+  (arguments, query) = each(
+    ("pass", Query { wanted: [:pass] }),
+    ("pass pass --within 3s", Query { wanted: [:pass, :pass], max_ticks: 30 }),
+    (
+      "screen drive --without roll --without pass",
+      Query { wanted: [:screen, :drive], ruled_out: [:roll, :pass] },
+    ),
+  )
+
+  top = each(3, 1000)
+  var expected = [1, 2].flat_map(number => {
+    plain_search.find(simulation.play_season(1, number, 1), query).map(found => (number, found))
+  })
+
+  expected.sort_by(
+    ((number, found)) => (found.ticks, found.last - found.first, number, found.first)
+  )
+  with_league(() => {
+    lines = run_command("find league {arguments} --top {top}").stdout.lines().map(line => copy line)
+    rows = lines[1..lines.size - 4].map(line => line.words().list())
+    expect rows.map(cells => "{cells[0]} {cells[1]} {cells[5]} {cells[6]} {cells.size - 7}")
+      == expected.first_items(top).map(((number, found)) => {
+        seconds = "{found.ticks / 10}.{found.ticks % 10}"
+        "{number} {found.possession + 1} {seconds} {found.points} {found.last - found.first + 1}"
+      })
+
+    expect lines[lines.size - 3].starts_with("Matching possessions: {expected.size} of ")
+    expect lines[lines.size - 2]
+      == "Points they scored: {expected.sum(((_, found)) => found.points)}"
+  })
 }

@@ -1,6 +1,6 @@
 // Plain lists of events, for the other tests to build seasons from and compare them with.
 import ./action { Action }
-import ./season { Event }
+import ./season { Event, Season }
 
 // An event that comes `wait` ticks after the one before.
 pub data Step { action: Action, wait: u16, begins_possession: Bool }
@@ -14,6 +14,19 @@ pub fn possessions_of(steps: [Step]) -> List<List<Event>> {
   }
 
   possessions
+}
+
+// Reads possessions such as "screen@0 drive@15 | pass@20", where each number is a tick.
+pub fn season_of(text: Str) -> Season {
+  Season.of_possessions(text.split('|').map(possession => possession.words().map(event_of)))
+}
+
+fn event_of(word: Str) -> Event {
+  (name, some(tick)) = word.cut('@') else panic("no tick")
+  Event {
+    action: Action.from_name(name) else panic("no such action"),
+    tick: tick.to_int() else panic("not a tick"),
+  }
 }
 
 // This follows the rules of basketball, and not the table of actions.

@@ -1,20 +1,6 @@
 import random
 import ./plain_search { PlainMatch }
-import ./samples { Step }
-import ./season { Event }
-
-// Reads possessions such as "screen@0 drive@15 | pass@20", where each number is a tick.
-fn season_of(text: Str) -> Season {
-  Season.of_possessions(text.split('|').map(possession => possession.words().map(event_of)))
-}
-
-fn event_of(word: Str) -> Event {
-  (name, some(tick)) = word.cut('@') else panic("no tick")
-  Event {
-    action: Action.from_name(name) else panic("no such action"),
-    tick: tick.to_int() else panic("not a tick"),
-  }
-}
+import ./samples { Step, season_of }
 
 // Returns the first and last event of each match.
 fn stretches(text: Str, query: Query) -> List<(Int, Int)> {

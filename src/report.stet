@@ -1,0 +1,69 @@
+// Puts what a search found into words.
+import ./action { Action }
+import ./game_clock
+import ./search { Findings, Match }
+import ./season { Season }
+
+pub const heading = "season  possession  game  quarter    clock  seconds  points  stretch"
+
+// Returns a line of the table. Its clock is the time that was left when the stretch began.
+pub fn describe(season: Season, season_number: Int, found: Match, wanted: [Action]) -> Text {
+  time = game_clock.time_at(season.tick_of(found.stretch.first))
+  var line = ""
+  add_cell(edit line, "{season_number}", 6)
+  add_cell(edit line, "{found.possession.number + 1}", 10)
+  add_cell(edit line, "{time.game}", 4)
+  add_cell(edit line, "{time.quarter}", 7)
+  add_cell(edit line, time.scoreboard(), 7)
+  add_cell(edit line, game_clock.seconds_text(found.stretch.ticks), 7)
+  add_cell(edit line, "{found.points}", 6)
+
+  // The actions that came in between are in parentheses.
+  var seen = 0
+  for event in found.stretch.first..=found.stretch.last {
+    if seen > 0 { line.push(' ') }
+    action = season.action_at(event)
+    if action == wanted[seen] {
+      line.add(action.label())
+      seen += 1
+    } else {
+      line.add("({action.label()})")
+    }
+  }
+
+  line
+}
+
+fn add_cell(edit line: Text, cell: Str, width: Int) {
+  for _ in cell.size..width { line.push(' ') }
+  line.add("{cell}  ")
+}
+
+// A number of possessions, and the points that they scored.
+pub data Tally { possessions: Int = 0, points: Int = 0 }
+
+pub fn Tally.add(edit self, other: Tally) {
+  @possessions += other.possessions
+  @points += other.points
+}
+
+pub fn Tally.of_findings(findings: Findings) -> Tally {
+  Tally { possessions: findings.matches.size, points: findings.points }
+}
+
+pub fn Tally.of_season(season: Season) -> Tally {
+  Tally { possessions: season.possession_count(), points: season.points(0, season.event_count()) }
+}
+
+pub fn summary(matched: Tally, searched: Tally) -> Text {
+  out_of = searched.possessions.with_commas()
+  if matched.possessions == 0 { return "Matching possessions: 0 of {out_of}" }
+
+  """
+    Matching possessions: {matched.possessions.with_commas()} of {out_of}
+    Points they scored: {matched.points.with_commas()}
+    Points per possession: {matched.average()}, against {searched.average()} for all possessions
+    """
+}
+
+fn Tally.average(self) -> Text { (F64(@points) / F64(@possessions)).to_fixed(2) }
