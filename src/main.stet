@@ -31,10 +31,11 @@ Make is cli.Cli
 type Wanted = List<Action> where it.size > 0
 
 data Find {
-  within: Duration?,  // the most time from the first action to the last, such as 4.5s
+  within: Duration?,      // the most time from the first action to the last, such as 4.5s
   without: List<Action>,  // an action that mustn't be inside a match
-  top: Int where it >= 0, "can't be negative" = 10,  // how many of the tightest matches to list
-}
+  top: Size?,             // how many of the tightest matches to list (10 by default)
+  all: Bool,              // list every match, in the order it was played
+} where top is none or not all, "--top and --all can't be used together"
 
 Find is cli.Cli { without as "--without ACTION" }
 
@@ -54,7 +55,12 @@ fn find(path: Path, wanted: Wanted, options: Find) {
 
   max_ticks = options.within.map(limit => game_clock.whole_ticks_in(limit))
   query = Query { wanted, ruled_out: options.without, max_ticks }
-  listing.print_tightest(archive.open(path), query, options.top)
+  seasons = archive.open(path)
+  if options.all {
+    listing.print_all(seasons, query)
+  } else {
+    listing.print_tightest(seasons, query, options.top else 10)
+  }
 }
 
 fn list_actions(path: Path) {

@@ -55,6 +55,11 @@ test "a file that's missing, foreign or damaged is refused" with scenarios {
     flipped[whole.size - 100] ^= 1
     write_file("damaged", flipped)
     expect run_command("actions damaged") == refusal(1, "the file is damaged, in season 2")
+    expect run_command("find damaged pass") == refusal(1, "the file is damaged, in season 2")
+
+    // The first season has been printed by the time that the second is read, but no totals are.
+    partial = run_command("find damaged pass --all")
+    expect partial.exit_code == 1 and not partial.stdout.contains("Matching")
   })
 }
 
@@ -118,6 +123,23 @@ test "find lists the tightest stretches first, and adds up their points" with sc
   })
 }
 
+test "--all lists every match in the order it was played" with scenarios {
+  with_drills(() => {
+    expect run_command("find drills screen drive --all") == printed("""
+      season  possession  game  quarter    clock  seconds  points  stretch
+           1           1     1        1  12:00.0      2.0       3  screen (roll) drive
+           1           4     2        2  12:00.0      0.5       3  screen drive
+           2           2     1        1   7:04.5      0.5       0  screen (switch) (pass) drive
+
+      Matching possessions: 3 of 6
+      Points they scored: 6
+      Points per possession: 2.00, against 1.00 for all possessions
+      """)
+    expect run_command("find drills switch --all") == run_command("find drills switch")
+    expect run_command("find drills lob --all") == printed("Matching possessions: 0 of 6")
+  })
+}
+
 test "the totals cover the matches that aren't listed" with scenarios {
   with_drills(() => {
     expect run_command("find drills screen drive --top 0") == printed("""
@@ -148,6 +170,7 @@ test "find refuses a query that makes no sense" with scenarios {
       "pass --within 8",
       "pass --within=-1s",
       "pass --top=-1",
+      "pass --top 1 --all",
     ] {
       outcome = run_command("find drills {query}")
       expect outcome.exit_code == 2 and outcome.stdout == ""
