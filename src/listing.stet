@@ -25,7 +25,7 @@ pub fn print_tightest(seasons: Archive, query: Query, top: Size) {
 
   results.keep_tightest(top)
   if not results.rows.is_empty() {
-    Console.print(report.heading)
+    Console.print(report.match_heading)
     for row in results.rows { Console.print(row.line) }
     Console.print("")
   }
@@ -43,7 +43,7 @@ pub fn print_all(seasons: Archive, query: Query) {
     number => search_season(seasons, number, query, matches => copy matches),
     (edit total, take more) => {
       if total.matched.possessions == 0 and not more.rows.is_empty() {
-        Console.print(report.heading)
+        Console.print(report.match_heading)
       }
 
       for row in more.rows { Console.print(row.line) }
@@ -66,7 +66,7 @@ fn search_season(
   findings = search.find(season, query)
   rows = choose(findings.matches).map(found => Row {
     looseness: found.stretch.looseness(),
-    line: report.describe(season, number, found, query.wanted),
+    line: report.describe_match(season, number, found, query.wanted),
   })
 
   Results { rows, matched: Tally.of_findings(findings), searched: Tally.of_season(season) }

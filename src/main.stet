@@ -7,6 +7,7 @@ import ./action { Action }
 import ./archive
 import ./game_clock
 import ./listing
+import ./report
 import ./search { Query }
 import ./season { Season }
 import ./simulation
@@ -16,6 +17,8 @@ type Command =
   | make(file: cli.File, Make)  // make up seasons of events, and save them in FILE
   // find the possessions that have these actions in order
   | find(file: cli.File, action: Wanted, Find)
+  // list the events of one possession, or of a whole season
+  | show(file: cli.File, season: Int, possession: Int?)
   | actions(file: cli.File)  // list the actions, and how often each one happens
 
 Command is cli.Cli
@@ -63,6 +66,24 @@ fn find(path: Path, wanted: Wanted, options: Find) {
   }
 }
 
+fn show(path: Path, season_number: Int, possession_number: Int?) {
+  seasons = archive.open(path)
+  if not (1 <= season_number <= seasons.season_count()) {
+    fail cli.invalid("plays", "the file's seasons are numbered 1 to {seasons.season_count()}")
+  }
+
+  season = seasons.read_season(season_number)
+  count = season.possession_count()
+  if possession_number is some(number) and not (1 <= number <= count) {
+    fail cli.invalid("plays", "that season's possessions are numbered 1 to {count}")
+  }
+
+  Console.print(report.event_heading)
+  for number in (possession_number else 1)..=(possession_number else count) {
+    Console.print(report.describe_events(season, season.possession(number - 1)))
+  }
+}
+
 fn list_actions(path: Path) {
   seasons = archive.open(path)
   counts_by_season = cores.map(seasons.season_numbers(), number => {
@@ -80,6 +101,7 @@ fn run(command: Command) {
   match command {
     :make(file, options) => make(file.path(), options)
     :find(file, wanted, options) => find(file.path(), wanted, options)
+    :show(file, season, possession) => show(file.path(), season, possession)
     :actions(file) => list_actions(file.path())
   }
 }

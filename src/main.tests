@@ -210,3 +210,32 @@ test "find agrees with the plain search, over several seasons" with scenarios {
       == "Points they scored: {expected.sum(((_, found)) => found.points)}"
   })
 }
+
+test "show lists a possession's events, or a season's" with scenarios {
+  with_drills(() => {
+    expect run_command("show drills 1 3") == printed("""
+      possession  game  quarter    clock  action
+               3     1        1  11:49.9  drive
+               3     1        1  11:49.8  corner-pass
+               3     1        1  11:49.0  missed-three
+      """)
+    expect run_command("show drills 2") == printed("""
+      possession  game  quarter    clock  action
+               1     1        1  12:00.0  inbound
+               2     1        1   7:04.5  screen
+               2     1        1   7:04.3  switch
+               2     1        1   7:04.2  pass
+               2     1        1   7:04.0  drive
+               2     1        1   7:03.0  turnover
+      """)
+  })
+}
+
+test "show refuses a season or a possession that isn't there" with scenarios {
+  with_drills(() => {
+    expect run_command("show drills {each(0, 3)}")
+      == refusal(2, "the file's seasons are numbered 1 to 2 (see --help)")
+    expect run_command("show drills 1 {each(0, 5)}")
+      == refusal(2, "that season's possessions are numbered 1 to 4 (see --help)")
+  })
+}

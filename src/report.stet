@@ -2,19 +2,15 @@
 import ./action { Action }
 import ./game_clock
 import ./search { Findings, Match }
-import ./season { Season }
+import ./season { Possession, Season }
 
-pub const heading = "season  possession  game  quarter    clock  seconds  points  stretch"
+pub const match_heading = "season  possession  game  quarter    clock  seconds  points  stretch"
 
 // Returns a line of the table. Its clock is the time that was left when the stretch began.
-pub fn describe(season: Season, season_number: Int, found: Match, wanted: [Action]) -> Text {
-  time = game_clock.time_at(season.tick_of(found.stretch.first))
+pub fn describe_match(season: Season, season_number: Int, found: Match, wanted: [Action]) -> Text {
   var line = ""
   add_cell(edit line, "{season_number}", 6)
-  add_cell(edit line, "{found.possession.number + 1}", 10)
-  add_cell(edit line, "{time.game}", 4)
-  add_cell(edit line, "{time.quarter}", 7)
-  add_cell(edit line, time.scoreboard(), 7)
+  add_place(edit line, season, found.possession, found.stretch.first)
   add_cell(edit line, game_clock.seconds_text(found.stretch.ticks), 7)
   add_cell(edit line, "{found.points}", 6)
 
@@ -32,6 +28,28 @@ pub fn describe(season: Season, season_number: Int, found: Match, wanted: [Actio
   }
 
   line
+}
+
+pub const event_heading = "possession  game  quarter    clock  action"
+
+// Returns a line for each of the possession's events.
+pub fn describe_events(season: Season, possession: Possession) -> Text {
+  var lines = ""
+  for event in possession.start..possession.end {
+    if event > possession.start { lines.push('\n') }
+    add_place(edit lines, season, possession, event)
+    lines.add(season.action_at(event).label())
+  }
+
+  lines
+}
+
+fn add_place(edit line: Text, season: Season, possession: Possession, event: Size) {
+  time = game_clock.time_at(season.tick_of(event))
+  add_cell(edit line, "{possession.number + 1}", 10)
+  add_cell(edit line, "{time.game}", 4)
+  add_cell(edit line, "{time.quarter}", 7)
+  add_cell(edit line, time.scoreboard(), 7)
 }
 
 fn add_cell(edit line: Text, cell: Str, width: Int) {
