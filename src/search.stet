@@ -13,6 +13,13 @@ pub data Match { possession: Possession, stretch: Stretch, points: Size }
   where possession.start <= stretch.first, stretch.last < possession.end
 
 pub type Findings { pub readonly matches: List<Match> = [], pub readonly points: Int = 0 }
+  // No possession is listed twice, and the total has each listed possession's points once.
+  claim every later in 0..@matches.size {
+    every earlier in 0..later {
+      @matches[earlier].possession.number < @matches[later].possession.number
+    }
+  }
+  claim @points == @matches.sum(found => found.points)
 
 fn Findings.add(edit self, found: Match) {
   require @matches.last() is not some(previous)
@@ -25,15 +32,29 @@ fn Findings.add(edit self, found: Match) {
 // A stretch with a smaller key is tighter: it took less time, or as long and fewer events.
 pub fn Stretch.looseness(self) -> (Int, Int) { (@ticks, @last - @first) }
 
+// The stretch is within the time limit, and has no action that's been ruled out.
+spec fn keeps_the_rules(season: Season, query: Query, stretch: Stretch) -> Bool {
+  stretch.last < season.event_count()
+    and stretch.ticks == season.tick_of(stretch.last) - season.tick_of(stretch.first)
+    and (query.max_ticks is not some(limit) or stretch.ticks <= limit)
+    and every action in query.ruled_out {
+      season.count(action, stretch.first, stretch.last + 1) == 0
+    }
+}
+
 // Returns a match for each possession that has one, in the order they were played. It only visits
 // the possessions that have the rarest of the wanted actions.
 pub fn find(season: Season, query: Query) -> Findings {
+  claim every found in result.matches { keeps_the_rules(season, query, found.stretch) }
+
   size = season.event_count()
   rarest = query.wanted.min_by(action => season.count(action, 0, size))
     else panic("a query wants an action")
 
   var findings = Findings {}, start = 0
   while season.first(rarest, start, size) is some(event) {
+    invariant every found in findings.matches { keeps_the_rules(season, query, found.stretch) }
+
     possession = season.possession_of(event)
     if tightest_stretch(season, query, possession) is some(stretch) {
       points = season.points(possession.start, possession.end)
@@ -50,6 +71,8 @@ pub fn find(season: Season, query: Query) -> Findings {
 // finds the latest start. Only such stretches need trying, since any other contains one of them,
 // which is tighter and breaks no rule that the longer one keeps.
 fn tightest_stretch(season: Season, query: Query, possession: Possession) -> Stretch? {
+  claim if result is some(stretch) { keeps_the_rules(season, query, stretch) }
+
   var best: Stretch? = none, start = possession.start
   while leap_forward(season, query.wanted, start, possession.end) is some(last) {
     first = leap_back(season, query.wanted, start, last)
