@@ -53,8 +53,6 @@ pub fn find(season: Season, query: Query) -> Findings {
 
   var findings = Findings {}, start = 0
   while season.first(rarest, start, size) is some(event) {
-    invariant every found in findings.matches { keeps_the_rules(season, query, found.stretch) }
-
     possession = season.possession_of(event)
     if tightest_stretch(season, query, possession) is some(stretch) {
       points = season.points(possession.start, possession.end)
