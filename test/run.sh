@@ -22,6 +22,12 @@ expect_exit 0 "$PROGRAM" make league --seasons 5 --games 10
 expect_exit 0 "$PROGRAM" actions league
 expect_text out corner-pass
 
+expect_exit 0 "$PROGRAM" find league screen drive corner-pass --within 4s --without switch
+expect_text out 'Points per possession'
+
+expect_exit 2 "$PROGRAM" find league dunk
+expect_text err 'has to be one of'
+
 expect_exit 1 "$PROGRAM" actions missing
 expect_text err 'no such file or folder'
 
