@@ -46,3 +46,16 @@ test "changed bytes with a mended checksum are refused, or can be searched" (
     expect search.find(decoded, Query { wanted: [decoded.action_at(event)] }).matches.size > 0
   }
 }
+
+// If these moved, old files would still pass their checksums, and would be misread.
+test "each action keeps its symbol" {
+  symbols = """
+    inbound defensive_rebound steal offensive_rebound dribble pass handoff corner_pass entry_pass
+    lob screen roll pop switch cut drive post_up isolation double_team pump_fake foul timeout
+    turnover missed_free_throw missed_two missed_three made_free_throw made_two made_three
+    """
+
+  for symbol, name in symbols.words().list() {
+    expect samples.season_of("{name}@0").actions.get(0) == symbol
+  }
+}
