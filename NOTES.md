@@ -13,3 +13,14 @@
 5. Every possession that has my actions in order, within those rules, is found, and no other is.
 6. The stretch that I'm shown is the tightest one in its possession.
 7. A damaged file is refused, and never gives me wrong totals.
+
+## Other rules
+- Matches that are equally tight are listed in the order they were played.
+- An action that's named twice has to happen twice.
+- A match may take exactly as long as the limit. Time is kept in tenths of a second, and a limit between two tenths is rounded down.
+- A ruled-out action may come before or after the stretch, even on the same tick.
+- A query that both wants an action and rules it out is refused.
+- An offensive rebound, a foul and its free throws stay in the same possession. A quarter's end ends one, and no game goes to overtime.
+- Seasons, games and possessions are numbered from 1. Games and possessions start again each season.
+- `find --all` prints a season at a time. If a later season is damaged, the earlier rows have been printed, but no totals are.
+- FILE is read out of order, so it can't be a pipe.
