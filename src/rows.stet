@@ -1,0 +1,85 @@
+// Words of 64 bits, and rows of eight words, which a processor can work on as one vector.
+
+pub const lanes = 8
+
+pub type Lane = Int where 0 <= it < lanes
+pub type Row = [u64; lanes]
+
+pub const zeros: Row = [0; lanes]
+
+pub inline fn row_of(word_at: fn(Lane) -> u64) -> Row {
+  var row = zeros
+  for k in 0..lanes { row[k] = word_at(k) }
+  row
+}
+
+pub inline fn is_zero(row: Row) -> Bool {
+  var bits = u64(0)
+  for k in 0..lanes { bits |= row[k] }
+  bits == 0
+}
+
+// Each lane gets the sum of itself and the lanes before it.
+pub inline fn running_sums(row: Row) -> Row {
+  twos = row_of(k => row[k] +% if k >= 1 { row[k - 1] } else { 0 })
+  fours = row_of(k => twos[k] +% if k >= 2 { twos[k - 2] } else { 0 })
+  row_of(k => fours[k] +% if k >= 4 { fours[k - 4] } else { 0 })
+}
+
+pub inline fn low_bits(count: Int) -> u64 {
+  require 0 <= count < 64
+
+  (u64(1) << count) - 1
+}
+
+// Returns the bits of a word from `offset % 64` on, followed by those of the next word.
+pub inline fn bits_from(word: u64, next: u64, offset: u64) -> u64 {
+  (word >> Int(offset & 63)) | ((next <<% 1) <<% Int(~offset & 63))
+}
+
+// In each lane, moves bit n of `source` to the nth set bit of `mask`. That's 64 selects at once.
+//
+// The upper half of a word starts at the first bit that its lower half doesn't use. That splits
+// each word into pieces that no longer depend on each other, until they're four bits long.
+pub inline fn deposit(source: Row, mask: Row) -> Row {
+  words = row_of(k => {
+    used = (mask[k] & 0xffff_ffff).count_ones()
+    (source[k] & 0xffff_ffff) | ((source[k] >> used) <<% 32)
+  })
+
+  var halves = [u32(0); 2 * lanes], half_masks = [u32(0); 2 * lanes]
+  for k in 0..2 * lanes { halves[k] = u32.wrap(words[k / 2] >> (k % 2 * 32)) }
+  for k in 0..2 * lanes { half_masks[k] = u32.wrap(mask[k / 2] >> (k % 2 * 32)) }
+  for k in 0..2 * lanes {
+    used = (half_masks[k] & 0xffff).count_ones()
+    halves[k] = (halves[k] & 0xffff) | ((halves[k] >> (used & 31)) <<% 16)
+  }
+
+  var quarters = [u16(0); 4 * lanes], quarter_masks = [u16(0); 4 * lanes]
+  for k in 0..4 * lanes { quarters[k] = u16.wrap(halves[k / 2] >> (k % 2 * 16)) }
+  for k in 0..4 * lanes {
+    quarter_masks[k] = u16.wrap(half_masks[k / 2] >> (k % 2 * 16))
+  }
+
+  for k in 0..4 * lanes { quarters[k] = deposit_16(quarters[k], quarter_masks[k]) }
+
+  for k in 0..2 * lanes {
+    halves[k] = u32(quarters[2 * k]) | (u32(quarters[2 * k + 1]) << 16)
+  }
+
+  row_of(k => u64(halves[2 * k]) | (u64(halves[2 * k + 1]) << 32))
+}
+
+inline fn deposit_16(source: u16, mask: u16) -> u16 {
+  var bits = source & 0xf
+  bits |= ((source >> ((mask & 0x000f).count_ones() & 15)) <<% 4) & 0x00f0
+  bits |= ((source >> ((mask & 0x00ff).count_ones() & 15)) <<% 8) & 0x0f00
+  bits |= (source >> ((mask & 0x0fff).count_ones() & 15)) <<% 12
+
+  // In each group of four, a gap in the mask pushes the bits above it up by one.
+  bits = push_up(bits, (~mask & 0x1111) *% 0b1110)
+  bits = push_up(bits, (~mask & 0x2222) *% 0b110)
+  push_up(bits, (~mask & 0x4444) <<% 1) & mask
+}
+
+inline fn push_up(bits: u16, places: u16) -> u16 { ((bits <<% 1) & places) | (bits & ~places) }

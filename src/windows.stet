@@ -1,0 +1,137 @@
+// A window is up to 63 events in a row, which have a bit each in one word of a bit vector. An event
+// is named by its slot, which is 64 times its window's number, plus its bit.
+//
+// A search visits windows eight at a time, and leaps over those that can't have a match.
+import ./rows { Row, lanes, low_bits, row_of }
+
+pub const window_capacity = 63
+
+// A bit vector, in place in the bytes that were read from a file.
+pub data SavedBits { bytes: [u8] }
+
+pub inline fn SavedBits.word_count(self) -> Size { @bytes.size / 8 }
+
+pub inline fn SavedBits.word(self, index: Int) -> u64 { @bytes.load_le64(8 * index) }
+
+pub inline fn SavedBits.row(self, first: Int) -> Row {
+  part = @bytes[8 * first..][..8 * lanes]
+  row_of(k => part.load_le64(8 * k))
+}
+
+pub inline fn SavedBits.load(self, batch: Batch) -> Row {
+  if batch.is_whole_row() { return @row(batch.first) }
+  picked = batch.picked[..lanes]
+  row_of(k => @word(picked[k]))
+}
+
+// A bit for each slot, which is set if its event is of interest.
+pub data Marks { words: List<u64> }
+
+pub fn Marks.new(window_count: Size) -> Marks { Marks { words: List.filled(window_count, u64(0)) } }
+
+pub inline fn Marks.load(self, batch: Batch) -> Row {
+  if batch.is_whole_row() {
+    part = @words[batch.first..][..lanes]
+    return row_of(k => part[k])
+  }
+
+  picked = batch.picked[..lanes]
+  row_of(k => @words[picked[k]])
+}
+
+pub inline fn Marks.store(edit self, batch: Batch, row: Row) {
+  if batch.is_whole_row() {
+    edit part = @words[batch.first..][..lanes]
+    for k in 0..lanes { part[k] = row[k] }
+  } else {
+    picked = batch.picked[..lanes]
+    for k in 0..lanes { @words[picked[k]] = row[k] }
+  }
+}
+
+// Returns the first marked slot in `start..end`.
+pub inline fn Marks.first(self, start: Size, end: Size) -> Size? {
+  if start >= end { return none }
+  var window = start / 64, bits = @words[window] & ~low_bits(start % 64)
+  while bits == 0 {
+    window += 1
+    if 64 * window >= end { return none }
+    bits = @words[window]
+  }
+
+  slot = 64 * window + bits.trailing_zeros()
+  if slot < end { slot } else { none }
+}
+
+// Returns the last marked slot in `start..end`.
+pub inline fn Marks.last(self, start: Size, end: Size) -> Size? {
+  if start >= end { return none }
+  var window = end / 64, bits = @words[window] & low_bits(end % 64)
+  while bits == 0 {
+    if 64 * window <= start { return none }
+    window -= 1
+    bits = @words[window]
+  }
+
+  slot = 64 * window + 63 - bits.leading_zeros()
+  if slot >= start { slot } else { none }
+}
+
+// Returns how many slots in `start..end` are marked.
+pub inline fn Marks.count(self, start: Size, end: Size) -> Size {
+  var count = (@words[end / 64] & low_bits(end % 64)).count_ones()
+  for window in start / 64..end / 64 { count += @words[window].count_ones() }
+  count - (@words[start / 64] & low_bits(start % 64)).count_ones()
+}
+
+// Eight windows: those in `picked`, or if that's empty, the eight from `first` on.
+pub data Batch { first: Size, picked: [u32] }
+
+pub inline fn Batch.is_whole_row(self) -> Bool { @picked.is_empty() }
+
+// The windows that a search still has to visit, out of a block's `total`.
+pub type Windows { total: Size, picked: List<u32>? = none }
+
+// The last window has to be empty, as it's used to fill up the last batch.
+pub fn Windows.all(total: Size) -> Windows {
+  require total % lanes == 0
+
+  Windows { total }
+}
+
+pub inline fn Windows.batch_count(self) -> Size { (@picked?.size else @total) / lanes }
+
+pub inline fn Windows.batch(self, index: Size) -> Batch {
+  first = lanes * index
+  Batch { first, picked: if @picked is some(picked) { picked[first..][..lanes] } else { [] } }
+}
+
+// Leaves out the windows that have no mark. While over a third of all windows have one it keeps
+// them all, since whole rows are that much quicker to load than picked windows.
+pub simd fn Windows.narrow(edit self, marks: Marks) {
+  var count = 0
+  if edit @picked is some(picked) {
+    for index in 0..picked.size {
+      window = picked[index]
+      picked[count] = window
+      count += Int(marks.words[window] != 0)
+    }
+  } else {
+    var marked = 0
+    for word in marks.words { marked += Int(word != 0) }
+    if marked > @total / 3 { return }
+
+    var picked = List.filled(marked + lanes, u32(0))
+    for window, word in marks.words {
+      picked[count] = u32(window)
+      count += Int(word != 0)
+    }
+
+    @picked = picked
+  }
+
+  if edit @picked is some(picked) {
+    picked.truncate(count)
+    picked.grow_to(count.round_up(lanes), u32(@total - 1))
+  }
+}
