@@ -1,0 +1,114 @@
+// Packs possessions into windows, and marks where each one starts.
+//
+// A window's word has a 1 for each event that begins a possession, and a last 1 just after its
+// events. It holds whole possessions, unless one is too long for any window. That one goes on in
+// the next window, whose lowest bit is then 0.
+import ./rows { lanes, low_bits }
+import ./windows { SavedBits, window_capacity }
+
+// The slots in `start..end`. A season's possessions are numbered from 0.
+pub data Possession { number: Size, start: Size, end: Size }
+
+// A window that's to be written: its first event, and its word.
+pub data Span { first: Size, starts: u64 }
+
+const empty_window: u64 = 1
+
+pub inline fn window_size(starts: u64) -> Int { 63 - (starts | 1).leading_zeros() }
+
+// Returns a 1 for each slot that has an event.
+pub inline fn occupied(starts: u64) -> u64 {
+  (u64.max_value() >> 1) >> (starts | 1).leading_zeros()
+}
+
+// Possession n has the events in `bounds[n]..bounds[n + 1]`. Empty windows fill up the last row,
+// and there's always at least one.
+pub fn pack(bounds: [Size]) -> List<Span> {
+  var spans = List<Span>(), first = bounds[0], starts = empty_window
+  for index in 1..bounds.size {
+    end = bounds[index]
+    if end - first > window_capacity {
+      if starts != empty_window {
+        spans.push(Span { first, starts })
+        (first, starts) = (bounds[index - 1], empty_window)
+      }
+
+      while end - first > window_capacity {
+        spans.push(Span { first, starts: starts | (u64(1) << window_capacity) })
+        (first, starts) = (first + window_capacity, 0)
+      }
+    }
+
+    starts |= u64(1) << (end - first)
+  }
+
+  spans.push(Span { first, starts })
+  spans.grow_to((spans.size + 1).round_up(lanes), Span { first, starts: empty_window })
+  spans
+}
+
+pub type PossessionBits {
+  pub readonly starts: SavedBits,
+  pub readonly count: Size,
+  pub readonly has_long_possession: Bool,
+}
+
+// Returns none unless every event is in a possession, and the last window is empty.
+pub simd fn PossessionBits.of(starts: SavedBits) -> PossessionBits? {
+  size = starts.word_count()
+  if size == 0 or size % lanes != 0 { return none }
+  if starts.word(0) & 1 == 0 or starts.word(size - 1) != empty_window { return none }
+
+  var ones = rows.zeros, in_all = [u64.max_value(); lanes]
+  for first in 0..size by lanes {
+    row = starts.row(first)
+    for k in 0..lanes { ones[k] +%= u64(row[k].count_ones()) }
+    for k in 0..lanes { in_all[k] &= row[k] }
+  }
+
+  has_long_possession = in_all.any(word => word & 1 == 0)
+  if has_long_possession {
+    for window in 1..size {
+      word = starts.word(window)
+      follows_full_window = window_size(starts.word(window - 1)) == window_capacity
+      if word == 0 or (word & 1 == 0 and not follows_full_window) { return none }
+    }
+  }
+
+  PossessionBits { starts, count: Int(ones.sum()) - size, has_long_possession }
+}
+
+// Finds possessions by their slots. It takes a pass over the windows to make.
+pub type PossessionIndex { starts: SavedBits, numbers: List<Size> }
+
+pub simd fn PossessionBits.index(self, first_number: Size) -> PossessionIndex {
+  var numbers: List<Size> = List.filled(@starts.word_count(), 0), number = first_number
+  for window in 0..numbers.size {
+    numbers[window] = number
+    number += @starts.word(window).count_ones() - 1
+  }
+
+  PossessionIndex { starts: @starts, numbers }
+}
+
+// Returns the possession of the event in this slot.
+pub inline fn PossessionIndex.at(self, slot: Size) -> Possession {
+  up_to_slot = u64.max_value() >> (63 - slot % 64)
+  var first = slot / 64, before = @starts.word(first) & up_to_slot
+  while before == 0 {
+    first -= 1
+    before = @starts.word(first) & low_bits(window_capacity)
+  }
+
+  var last = slot / 64, after = @starts.word(last) & ~up_to_slot
+  while after == u64(1) << window_capacity and @starts.word(last + 1) & 1 == 0 {
+    last += 1
+    after = @starts.word(last)
+  }
+
+  Possession {
+    number: @numbers[first] + before.count_ones() - 1,
+    start: 64 * first + 63 - before.leading_zeros(),
+    end: 64 * last + after.trailing_zeros(),
+  }
+}
