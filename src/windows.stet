@@ -49,6 +49,11 @@ pub inline fn Marks.store(edit self, batch: Batch, row: Row) {
   }
 }
 
+pub inline fn Marks.add(edit self, batch: Batch, row: Row) {
+  earlier = @load(batch)
+  @store(batch, row_of(k => earlier[k] | row[k]))
+}
+
 // Returns the first marked slot in `start..end`.
 pub inline fn Marks.first(self, start: Size, end: Size) -> Size? {
   if start >= end { return none }

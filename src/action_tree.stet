@@ -1,0 +1,315 @@
+// A block's actions, as a wavelet tree that's wide and shallow.
+//
+// The root is three bit vectors, which sort the events into eight branches. Each branch has up to
+// three more, with a bit for each of its own events, which tell its actions apart. A rank in the
+// root leads down to an event's bits in its branch, and a select leads back up. Common actions have
+// short codes, so an event takes about 4.3 bits.
+import masks
+import ./action { Action }
+import ./clock_bits { write_plane }
+import ./possession_bits { Span, occupied }
+import ./rows { Row, bits_from, deposit, lanes, low_bits, row_of, running_sums }
+import ./windows { Batch, Marks, SavedBits, Windows }
+
+pub const root_depth = 3
+const branch_count = 1 << root_depth
+
+type Branch = Int where 0 <= it < branch_count
+
+// Saved files depend on this order. The scoring actions share a branch, so that a search finds
+// them together.
+const branches: List<List<Action>> = [
+  [:pass],
+  [:dribble],
+  [:inbound, :defensive_rebound],
+  [:screen, :drive],
+  [:missed_free_throw, :made_free_throw, :made_two, :made_three],
+  [:missed_two, :missed_three, :foul, :corner_pass],
+  [:steal, :offensive_rebound, :handoff, :entry_pass, :turnover, :cut, :roll, :isolation],
+  [:lob, :pop, :switch, :post_up, :double_team, :pump_fake, :timeout],
+]
+
+// Returns how many bit vectors a branch has. The first two have none, as they have one action each.
+inline fn depth_of(branch: Branch) -> Int { branch / 2 }
+
+const first_deep_branch = 2
+
+// An action's symbol is 8 times its branch, plus its leaf, which is its position in the branch.
+const symbols: [u8; 32] = list_symbols()
+
+fn list_symbols() -> [u8; 32] {
+  var table = [u8(0); 32]
+  for branch, actions in branches {
+    for leaf, action in actions { table[Int(action)] = u8(8 * branch + leaf) }
+  }
+
+  table
+}
+
+// A bit for each symbol.
+pub type ActionSet { bits: u64 }
+
+pub fn ActionSet.of(actions: [Action]) -> ActionSet {
+  var bits = u64(0)
+  for action in actions { bits |= u64(1) << symbols[Int(action)] }
+  ActionSet { bits }
+}
+
+inline fn ActionSet.leaves(self, branch: Branch) -> u8 { u8.wrap(@bits >> (8 * branch)) }
+
+const unknown_actions = ActionSet { bits: ~ActionSet.of(Action.all).bits }
+
+// Adds the root's bit vectors, with a word for each window, and then each branch's.
+pub simd fn write(edit bytes: List<u8>, actions: [Action], spans: [Span]) {
+  var codes = List.filled(actions.size + 64, u8(0))
+  edit own = codes[..actions.size]
+  for event in 0..actions.size { own[event] = symbols[Int(actions[event])] }
+  for level in 0..root_depth { write_plane(edit bytes, codes, 3 + level, spans) }
+
+  var bounds = [0; branch_count + 1]
+  for branch in 0..branch_count {
+    bounds[branch + 1] = bounds[branch] + count_in_branch(codes[..actions.size], branch)
+  }
+
+  var sorted = List.filled(actions.size + 64, u8(0)), next = copy bounds
+  for code in codes[..actions.size] {
+    edit position = next[code >> 3]
+    sorted[position] = code
+    position += 1
+  }
+
+  for branch in 0..branch_count {
+    (start, end) = (bounds[branch], bounds[branch + 1])
+    for level in 0..depth_of(branch) {
+      selector = u8(1) << level
+      for first in start..=end by 64 {
+        part = sorted[first..][..64]
+        word = masks.bitmask_x64(k => part[k] & selector != 0)
+        bytes.put_le64(if end - first < 64 { word & low_bits(end - first) } else { word })
+      }
+    }
+  }
+}
+
+inline fn count_in_branch(codes: [u8], branch: Branch) -> Size {
+  var count: Size = 0
+  whole = codes.size.round_down(64)
+  for first in 0..whole by 64 {
+    part = codes[first..][..64]
+    count += masks.bitmask_x64(k => part[k] >> 3 == u8(branch)).count_ones()
+  }
+
+  count + codes[whole..].count(code => code >> 3 == branch)
+}
+
+// A branch's bit vectors, one after another. Each has `size / 64 + 1` words.
+type BranchBits { size: Size, levels: SavedBits }
+
+inline fn BranchBits.word_count(self) -> Size { @size / 64 + 1 }
+
+// The ranks aren't saved. They're counted as the bits are read, so they can't disagree with them.
+pub type ActionTree {
+  starts: SavedBits,
+  root: [SavedBits; root_depth],
+  branches: List<BranchBits>,
+  // For each row of windows, how many events of each branch come before the row.
+  row_ranks: List<Row>,
+  // For each window, how many come before it in its row, in a field for each deep branch.
+  window_ranks: List<u64>,
+}
+
+const field_width = 10
+
+inline fn field_shift(branch: Branch) -> Int { field_width * max(branch - first_deep_branch, 0) }
+
+inline fn field(fields: u64, branch: Branch) -> u64 {
+  (fields >> field_shift(branch)) & low_bits(field_width)
+}
+
+// `starts` has the windows' possession bits. Returns none unless the bytes give each event a known
+// action, and have nothing else.
+pub simd fn ActionTree.of(bytes: [u8], starts: SavedBits) -> ActionTree? {
+  stride = starts.bytes.size
+  if bytes.size < root_depth * stride { return none }
+  root = [
+    SavedBits { bytes: bytes[..stride] },
+    SavedBits { bytes: bytes[stride..][..stride] },
+    SavedBits { bytes: bytes[2 * stride..][..stride] },
+  ]
+
+  var row_ranks = List.filled(starts.word_count() / lanes, rows.zeros)
+  var window_ranks = List.filled(starts.word_count(), u64(0))
+  var totals = rows.zeros, strays = rows.zeros
+  shifts = row_of(branch => u64(field_shift(branch)))
+  for index in 0..row_ranks.size {
+    first = lanes * index
+    (low, middle, high) = (root[0].row(first), root[1].row(first), root[2].row(first))
+    own = starts.row(first)
+    for k in 0..lanes {
+      strays[k] |= (low[k] | middle[k] | high[k]) & ~occupied(own[k])
+    }
+
+    var counts = rows.zeros
+    for branch in first_deep_branch..branch_count {
+      for k in 0..lanes {
+        count = with_code(low[k], middle[k], high[k], branch).count_ones()
+        counts[k] |= u64(count) <<% field_shift(branch)
+      }
+    }
+
+    sums = running_sums(counts)
+    edit part = window_ranks[first..][..lanes]
+    for k in 0..lanes { part[k] = sums[k] -% counts[k] }
+    row_ranks[index] = totals
+    for k in 0..lanes {
+      totals[k] +%= (sums[lanes - 1] >> Int(shifts[k] & 63)) & low_bits(field_width)
+    }
+  }
+
+  if not rows.is_zero(strays) { return none }
+
+  var rest = bytes[root_depth * stride..], branch_bits = List<BranchBits>()
+  for branch in 0..branch_count {
+    size = if branch < first_deep_branch { 0 } else { Int(totals[branch]) }
+    levels = try rest.slice(0, 8 * (size / 64 + 1) * depth_of(branch))
+    branch_bits.push(BranchBits { size, levels: SavedBits { bytes: levels } })
+    rest = rest[levels.size..]
+  }
+
+  tree = ActionTree { starts, root, branches: branch_bits, row_ranks, window_ranks }
+  if rest.is_empty() and tree.count(unknown_actions) == 0 { tree } else { none }
+}
+
+// Returns a 1 wherever three words have the three bits of `code`.
+inline fn with_code(low: u64, middle: u64, high: u64, code: Int) -> u64 {
+  (low ^ flip_unless(code, 0)) & (middle ^ flip_unless(code, 1)) & (high ^ flip_unless(code, 2))
+}
+
+inline fn flip_unless(code: Int, bit: Int) -> u64 { u64((code >> bit) & 1) -% 1 }
+
+// Returns a bit for each event of a deep branch, which is set if it's one of these leaves. Some
+// words of zeros follow, so that a row can be read from any position.
+inline fn ActionTree.at_leaves(self, branch: Branch, leaves: u8) -> List<u64> {
+  bits = @branches[branch]
+  (size, depth) = (bits.word_count(), depth_of(branch))
+  var words = List.filled(size + lanes, u64(0))
+  edit own = words[..size]
+  for leaf in 0..1 << depth {
+    if (leaves >> leaf) & 1 == 0 { continue }
+
+    // A branch with fewer than three levels is tested by its last one again.
+    (second, third) = (min(1, depth - 1), depth - 1)
+    code = (leaf & 1) | (((leaf >> second) & 1) << 1) | (((leaf >> third) & 1) << 2)
+    (low, middle, high) = (bits.level(0), bits.level(second), bits.level(third))
+    for index in 0..size {
+      own[index] |= with_code(low.word(index), middle.word(index), high.word(index), code)
+    }
+  }
+
+  own[size - 1] &= low_bits(bits.size % 64)
+  words
+}
+
+inline fn BranchBits.level(self, level: Int) -> SavedBits {
+  stride = 8 * @word_count()
+  SavedBits { bytes: @levels.bytes[level * stride..][..stride] }
+}
+
+// Returns how many events have one of these actions.
+pub simd fn ActionTree.count(self, actions: ActionSet) -> Size {
+  var count = u64(0)
+  for branch in 0..branch_count {
+    leaves = actions.leaves(branch) & u8.wrap(low_bits(1 << depth_of(branch)))
+    if leaves == 0 { continue }
+    if branch >= first_deep_branch {
+      for word in @at_leaves(branch, leaves) { count +%= u64(word.count_ones()) }
+    } else {
+      for first in 0..@starts.word_count() by lanes {
+        row = @in_shallow_branch(branch, Batch { first, picked: [] })
+        for k in 0..lanes { count +%= u64(row[k].count_ones()) }
+      }
+    }
+  }
+
+  Int(count)
+}
+
+// Marks the events that have one of these actions, in just these windows.
+pub simd fn ActionTree.locate(self, actions: ActionSet, windows: Windows) -> Marks {
+  var marks = Marks.new(@starts.word_count())
+  for branch in 0..branch_count {
+    leaves = actions.leaves(branch)
+    if leaves == 0 { continue }
+    if branch < first_deep_branch {
+      for index in 0..windows.batch_count() {
+        batch = windows.batch(index)
+        marks.add(batch, @in_shallow_branch(branch, batch))
+      }
+    } else {
+      found = @at_leaves(branch, leaves)
+      for index in 0..windows.batch_count() {
+        batch = windows.batch(index)
+        marks.add(batch, @climb(branch, found, batch))
+      }
+    }
+  }
+
+  marks
+}
+
+// Slots that have no event look like the first branch, and are left out.
+inline fn ActionTree.in_shallow_branch(self, branch: Branch, batch: Batch) -> Row {
+  (events, starts) = (@in_branch(branch, batch), @starts.load(batch))
+  row_of(k => events[k] & occupied(starts[k]))
+}
+
+inline fn ActionTree.in_branch(self, branch: Branch, batch: Batch) -> Row {
+  (low, middle, high) = (@root[0].load(batch), @root[1].load(batch), @root[2].load(batch))
+  row_of(k => with_code(low[k], middle[k], high[k], branch))
+}
+
+// Returns how many events of a deep branch come before a window.
+inline fn ActionTree.rank(self, branch: Branch, window: Size) -> u64 {
+  @row_ranks[window / lanes][branch] +% field(@window_ranks[window], branch)
+}
+
+// `found` has a bit for each event of the branch. Returns the batch's share, in the events' slots.
+inline fn ActionTree.climb(self, branch: Branch, found: [u64], batch: Batch) -> Row {
+  var shares = rows.zeros
+  if batch.is_whole_row() {
+    before = @row_ranks[batch.first / lanes][branch]
+    ranks = @window_ranks[batch.first..][..lanes]
+    offsets = row_of(k => before % 64 +% field(ranks[k], branch))
+    near = found[Int(before / 64)..][..lanes + 1]
+    (words, next) = (row_of(k => near[k]), row_of(k => near[k + 1]))
+    shares = row_of(k => {
+      index = Int((offsets[k] >> 6) & 7)
+      bits_from(words[index], next[index], offsets[k])
+    })
+  } else {
+    picked = batch.picked[..lanes]
+    shares = row_of(k => {
+      rank = @rank(branch, picked[k])
+      bits_from(found[Int(rank / 64)], found[Int(rank / 64) + 1], rank)
+    })
+  }
+
+  deposit(shares, @in_branch(branch, batch))
+}
+
+// The slot has to have an event.
+pub inline fn ActionTree.action_at(self, slot: Size) -> Action {
+  (window, bit) = (slot / 64, slot % 64)
+  (low, middle, high) = (@root[0].word(window), @root[1].word(window), @root[2].word(window))
+  branch = Int(((low >> bit) & 1) | (((middle >> bit) & 1) << 1) | (((high >> bit) & 1) << 2))
+  earlier = with_code(low, middle, high, branch) & low_bits(bit)
+  position = Int(@rank(branch, window)) + earlier.count_ones()
+
+  var leaf = 0
+  for level in 0..depth_of(branch) {
+    leaf |= Int((@branches[branch].level(level).word(position / 64) >> (position % 64)) & 1)
+      << level
+  }
+
+  branches[branch][leaf]
+}
