@@ -21,16 +21,16 @@ pub inline fn occupied(starts: u64) -> u64 {
   (u64.max_value() >> 1) >> (starts | 1).leading_zeros()
 }
 
-// Possession n has the events in `bounds[n]..bounds[n + 1]`. Empty windows fill up the last row,
-// and there's always at least one.
+// Possession n has the events in `bounds[n]..bounds[n + 1]`. The spans count events from the first
+// of those. Empty windows fill up the last row, and there's always at least one.
 pub fn pack(bounds: [Size]) -> List<Span> {
-  var spans = List<Span>(), first = bounds[0], starts = empty_window
+  var spans = List<Span>(), first = 0, starts = empty_window
   for index in 1..bounds.size {
-    end = bounds[index]
+    end = bounds[index] - bounds[0]
     if end - first > window_capacity {
       if starts != empty_window {
         spans.push(Span { first, starts })
-        (first, starts) = (bounds[index - 1], empty_window)
+        (first, starts) = (bounds[index - 1] - bounds[0], empty_window)
       }
 
       while end - first > window_capacity {
@@ -89,6 +89,16 @@ pub simd fn PossessionBits.index(self, first_number: Size) -> PossessionIndex {
   }
 
   PossessionIndex { starts: @starts, numbers }
+}
+
+// Returns the slot of the first event from `slot` on.
+pub fn PossessionIndex.next_event(self, slot: Size) -> Size? {
+  if slot % 64 < window_size(@starts.word(slot / 64)) { return slot }
+  for window in slot / 64 + 1..@starts.word_count() {
+    if @starts.word(window) != empty_window { return 64 * window }
+  }
+
+  none
 }
 
 // Returns the possession of the event in this slot.

@@ -1,5 +1,7 @@
 // Plain lists of events, for the other tests to build seasons from and compare them with.
 import ./action { Action }
+import ./block { Block, Writer }
+import ./events { Events }
 import ./season { Event, Season }
 
 // An event that comes `wait` ticks after the one before.
@@ -36,5 +38,33 @@ pub fn points_of(events: [Event]) -> Int {
     :made_two => 2
     :made_three => 3
     else => 0
+  })
+}
+
+// Returns the bytes of each block. There's a new one after every `block_size` possessions.
+pub fn blocks_of(possessions: [List<Event>], block_size: Int = 1000) -> List<List<u8>> {
+  var writer = Writer.new()
+  for part in possessions.chunks(block_size) {
+    var bounds: List<Size> = [0]
+    for own in part { bounds.push(bounds[bounds.size - 1] + own.size) }
+    actions = part.flat_map(own => own.map(event => event.action))
+    ticks = part.flat_map(own => own.map(event => event.tick))
+    writer.add(Events { actions, ticks, bounds })
+  }
+
+  writer.into_blocks()
+}
+
+// Returns a block's possessions.
+pub fn possessions_in(source: Block) -> List<List<Event>> {
+  reader = source.reader()
+  reader.possessions().map(possession => {
+    var own = List<Event>()
+    for slot in possession.start..possession.end {
+      if slot % 64 == 63 { continue }
+      own.push(Event { action: reader.action_at(slot), tick: reader.tick_at(slot) })
+    }
+
+    own
   })
 }

@@ -1,0 +1,137 @@
+// A block is some thousands of a season's possessions, held only as bit vectors. It's small enough
+// to stay in the processor's cache, and is searched in place. Numbers are little-endian.
+//
+//   words     the possessions' starts, and then the clock's planes, with a word for each window
+//   words     the wavelet tree of the actions
+//   8 bytes   the number of windows
+//   8 bytes   the number of the clock's planes
+//   8 bytes   how many of the season's possessions come before the block
+//   8 bytes   the first event's tick
+//   4 bytes   the CRC-32C of all that
+import crc
+import ./action { Action }
+import ./action_tree { ActionTree }
+import ./clock_bits { ClockBits, ClockIndex, PlaneCount }
+import ./events { Events }
+import ./possession_bits { Possession, PossessionBits, PossessionIndex }
+import ./windows { SavedBits, window_capacity }
+
+const numbers_size = 32
+const checksum_size = 4
+
+// With this many, a block takes about 90 KB.
+pub const usual_possession_count = 8192
+
+pub type Block {
+  pub readonly first_possession: Size,
+  pub readonly possessions: PossessionBits,
+  pub readonly clock: ClockBits,
+  pub readonly actions: ActionTree,
+}
+
+pub fn Block.window_count(self) -> Size { @possessions.starts.word_count() }
+
+// Returns none if the bytes are damaged.
+pub fn decode(bytes: [u8]) -> Block? {
+  if bytes.size < numbers_size + checksum_size { return none }
+  checked = bytes[..bytes.size - checksum_size]
+  if crc.crc32c(0, checked) != bytes.load_le32(checked.size) { return none }
+
+  words = checked[..checked.size - numbers_size]
+  window_count = try Size.of(checked.load_le64(words.size))
+  plane_count = try PlaneCount.of(checked.load_le64(words.size + 8))
+  first_possession = try Size.of(checked.load_le64(words.size + 16))
+  first_tick = try Size.of(checked.load_le64(words.size + 24))
+  if window_count > words.size / (8 * (1 + plane_count)) { return none }
+
+  // Even if every slot had an event and the longest wait, these numbers would fit.
+  slot_count = 64 * i128(window_count)
+  _ = try Size.of(first_possession + slot_count)
+  _ = try Size.of(first_tick + slot_count * (1 << plane_count))
+
+  stride = 8 * window_count
+  starts = SavedBits { bytes: words[..stride] }
+  planes =
+    List.filled_by(plane_count, n => SavedBits { bytes: words[(1 + n) * stride..][..stride] })
+  Block {
+    first_possession,
+    possessions: try PossessionBits.of(starts),
+    clock: ClockBits { first_tick, planes },
+    actions: try ActionTree.of(words[(1 + plane_count) * stride..], starts),
+  }
+}
+
+// Reads a block's events one by one.
+pub type Reader { block: read Block, starts: PossessionIndex, clock: ClockIndex }
+
+pub fn Block.reader(self) -> Reader {
+  Reader {
+    block: self,
+    starts: @possessions.index(@first_possession),
+    clock: @clock.index(@possessions.starts),
+  }
+}
+
+pub inline fn Reader.action_at(self, slot: Size) -> Action { @block.actions.action_at(slot) }
+
+pub inline fn Reader.tick_at(self, slot: Size) -> Size { @clock.tick_at(slot) }
+
+pub inline fn Reader.possession_at(self, slot: Size) -> Possession { @starts.at(slot) }
+
+pub fn Reader.possessions(self) -> List<Possession> {
+  var all = List<Possession>(), start = 0
+  while @starts.next_event(start) is some(slot) {
+    possession = @possession_at(slot)
+    all.push(possession)
+    start = possession.end
+  }
+
+  all
+}
+
+// Writes a season's blocks.
+pub type Writer { blocks: List<List<u8>> = [], possession_count: Size = 0 }
+
+pub fn Writer.new() -> Writer { Writer {} }
+
+// Adds the season's next possessions, as a block. One that's too long for a window gets a block of
+// its own, as such blocks are slower to search.
+pub fn Writer.add(edit self, events: Events) {
+  var first = 0
+  for index in 0..events.possession_count() {
+    size = events.bounds[index + 1] - events.bounds[index]
+    if size <= 0 { panic("a possession has no events") }
+    if size > window_capacity {
+      @add_block(events, first, index)
+      @add_block(events, index, index + 1)
+      first = index + 1
+    }
+  }
+
+  @add_block(events, first, events.possession_count())
+}
+
+pub fn Writer.into_blocks(take self) -> List<List<u8>> { @blocks }
+
+// Adds the possessions in `first..end`, if there are any.
+fn Writer.add_block(edit self, events: Events, first: Size, end: Size) {
+  if first == end { return }
+
+  (start, stop) = (events.bounds[first], events.bounds[end])
+  spans = possession_bits.pack(events.bounds[first..end + 1])
+  var bytes = List<u8>()
+  bytes.reserve(usual_window_size * spans.size)
+  for span in spans { bytes.put_le64(span.starts) }
+  plane_count = clock_bits.write(edit bytes, events.ticks[start..stop], spans)
+  action_tree.write(edit bytes, events.actions[start..stop], spans)
+  for number in [spans.size, plane_count, @possession_count, events.ticks[start]] {
+    bytes.put_le64(u64(number))
+  }
+
+  bytes.put_le32(crc.crc32c(0, bytes))
+  @blocks.push(bytes)
+  @possession_count += end - first
+}
+
+// A window seldom takes more bytes than this.
+const usual_window_size = 100
