@@ -12,7 +12,7 @@ import crc
 import ./action { Action }
 import ./action_tree { ActionTree }
 import ./clock_bits { ClockBits, ClockIndex, PlaneCount }
-import ./events { Events }
+import ./events { Event, Events }
 import ./possession_bits { Possession, PossessionBits, PossessionIndex }
 import ./windows { SavedBits, window_capacity }
 
@@ -87,6 +87,23 @@ pub fn Reader.possessions(self) -> List<Possession> {
   }
 
   all
+}
+
+// Returns the bytes of each block. There's a new one after every `block_size` possessions.
+pub fn of_possessions(
+  possessions: [List<Event>],
+  block_size: Int = usual_possession_count,
+) -> List<List<u8>> {
+  var writer = Writer.new()
+  for part in possessions.chunks(block_size) {
+    var bounds: List<Size> = [0]
+    for own in part { bounds.push(bounds[bounds.size - 1] + own.size) }
+    actions = part.flat_map(own => own.map(event => event.action))
+    ticks = part.flat_map(own => own.map(event => event.tick))
+    writer.add(Events { actions, ticks, bounds })
+  }
+
+  writer.into_blocks()
 }
 
 // Writes a season's blocks.

@@ -1,75 +1,76 @@
 // Searches all the seasons of a file, on all cores, and prints the matches and their points.
 import cores
 import sorted
-import ./archive { Archive }
+import ./archive { Archive, Part }
+import ./block { Block }
+import ./landmarks { Landmarks }
 import ./report { Tally }
 import ./search { Match, Query }
 
+// The possessions that matched, and all that were searched.
+type Totals { matched: Tally = Tally {}, searched: Tally = Tally {} }
+
+fn Totals.add(edit self, more: Totals) {
+  @matched.add(more.matched)
+  @searched.add(more.searched)
+}
+
 type Row { looseness: (Int, Int), line: Text }
 
-// What's been found in one season, or in several.
-type Results { rows: List<Row> = [], matched: Tally = Tally {}, searched: Tally = Tally {} }
+// The `top` tightest matches so far, among some that are no longer needed.
+type Ranking {
+  top: Size,
+  rows: List<Row> = [],
+  // Once there are `top` rows, a later match has to be tighter than this to be listed.
+  to_beat: (Int, Int)? = none,
+  totals: Totals = Totals {},
+}
 
 // Prints the `top` tightest matches. Of two that are equally tight, the earlier comes first.
 pub fn print_tightest(seasons: Archive, query: Query, top: Size) {
-  var results = cores.fold(
-    seasons.season_numbers(),
-    :in_order,
-    Results {},
-    number => search_season(seasons, number, query, matches => tightest(matches, top)),
-    (edit total, take more) => {
-      total.add(more)
-      if total.rows.size / 2 > top { total.keep_tightest(top) }
-    },
-  )
+  // Each core gets one run of seasons, since after its first few matches it can pass over most.
+  numbers = seasons.season_numbers()
+  runs = numbers.chunks(max(numbers.size.ceil_div(cores.count()), 1)).list()
+  rankings = cores.map(runs, run => {
+    var ranking = Ranking { top }
+    for season in run {
+      seasons.read_season(season, next => ranking.search(next, season, query))
+    }
 
-  results.keep_tightest(top)
-  if not results.rows.is_empty() {
+    ranking
+  })
+
+  var ranking = Ranking { top }
+  for more in take rankings {
+    ranking.totals.add(more.totals)
+    ranking.rows.append(take more.rows)
+  }
+
+  ranking.keep_tightest()
+  if not ranking.rows.is_empty() {
     Console.print(report.match_heading)
-    for row in results.rows { Console.print(row.line) }
+    for row in ranking.rows { Console.print(row.line) }
     Console.print("")
   }
 
-  Console.print(report.summary(results.matched, results.searched))
+  Console.print(report.summary(ranking.totals.matched, ranking.totals.searched))
 }
 
-// Prints every match in the order it was played. Each season is printed as soon as it's ready, so
-// the whole list is never in memory.
-pub fn print_all(seasons: Archive, query: Query) {
-  results = cores.fold(
-    seasons.season_numbers(),
-    :in_order,
-    Results {},
-    number => search_season(seasons, number, query, matches => copy matches),
-    (edit total, take more) => {
-      if total.matched.possessions == 0 and not more.rows.is_empty() {
-        Console.print(report.match_heading)
-      }
+fn Ranking.search(edit self, source: Block, season: Int, query: Query) {
+  reader = source.reader()
+  findings = search.find(reader, Landmarks.locate(source, query.wanted, query.ruled_out), query)
+  @totals.add(Totals { matched: Tally.of_findings(findings), searched: Tally.of_block(source) })
 
-      for row in more.rows { Console.print(row.line) }
-      total.add(Results { ..more, rows: [] })
-    },
-  )
-
-  if results.matched.possessions > 0 { Console.print("") }
-  Console.print(report.summary(results.matched, results.searched))
-}
-
-// `choose` picks the matches to list. The tallies cover all of them.
-fn search_season(
-  seasons: Archive,
-  number: Int,
-  query: Query,
-  choose: fn([Match]) -> List<Match>,
-) -> Results {
-  season = seasons.read_season(number)
-  findings = search.find(season, query)
-  rows = choose(findings.matches).map(found => Row {
-    looseness: found.stretch.looseness(),
-    line: report.describe_match(season, number, found, query.wanted),
+  tighter = findings.matches.filter(found => {
+    @to_beat is not some(bar) or found.stretch.looseness() < bar
   })
 
-  Results { rows, matched: Tally.of_findings(findings), searched: Tally.of_season(season) }
+  for found in tightest(tighter, @top) {
+    line = report.describe_match(reader, season, found, query.wanted)
+    @rows.push(Row { looseness: found.stretch.looseness(), line })
+  }
+
+  if @rows.size / 2 >= @top or (@to_beat is none and @rows.size >= @top) { @keep_tightest() }
 }
 
 fn tightest(matches: [Match], top: Size) -> List<Match> {
@@ -78,13 +79,63 @@ fn tightest(matches: [Match], top: Size) -> List<Match> {
   })
 }
 
-fn Results.add(edit self, take more: Results) {
-  @rows.append(take more.rows)
-  @matched.add(more.matched)
-  @searched.add(more.searched)
+fn Ranking.keep_tightest(edit self) {
+  @rows.sort_by(row => row.looseness)
+  @rows.truncate(@top)
+
+  // If no rows are wanted, no match is tight enough.
+  if @rows.size == @top { @to_beat = @rows.last()?.looseness else (0, 0) }
 }
 
-fn Results.keep_tightest(edit self, top: Size) {
-  @rows.sort_by(row => row.looseness)
-  @rows.truncate(top)
+// A season is checked before any of its parts is listed, so that none of a damaged one is printed.
+// One in the old format is a single part, which is checked as it's read.
+type Job = check(season: Int) | list(Part)
+
+type Page { lines: Text = "", totals: Totals = Totals {} }
+
+// Prints every match in the order it was played. Each block is printed as soon as it's ready, so
+// the whole list is never in memory.
+pub fn print_all(seasons: Archive, query: Query) {
+  var jobs = List<Job>()
+  for season in seasons.season_numbers() {
+    if not seasons.is_old { jobs.push(:check(season)) }
+    for part in seasons.parts(season) { jobs.push(:list(part)) }
+  }
+
+  totals = cores.fold(
+    jobs,
+    :in_order,
+    Totals {},
+    job => run_job(seasons, job, query),
+    (edit total, take page) => {
+      if total.matched.possessions == 0 and not page.lines.is_empty() {
+        Console.print(report.match_heading)
+      }
+
+      Stdout.write(page.lines)
+      total.add(page.totals)
+    },
+  )
+
+  if totals.matched.possessions > 0 { Console.print("") }
+  Console.print(report.summary(totals.matched, totals.searched))
+}
+
+fn run_job(seasons: Archive, job: Job, query: Query) -> Page {
+  var page = Page {}, buffer = List<u8>()
+  match job {
+    :check(season) => seasons.read_season(season, _ => {})
+    :list(part) => seasons.read_part(part, edit buffer, next => page.add(next, part.season, query))
+  }
+
+  page
+}
+
+fn Page.add(edit self, source: Block, season: Int, query: Query) {
+  reader = source.reader()
+  findings = search.find(reader, Landmarks.locate(source, query.wanted, query.ruled_out), query)
+  @totals.add(Totals { matched: Tally.of_findings(findings), searched: Tally.of_block(source) })
+  for found in findings.matches {
+    @lines.add("{report.describe_match(reader, season, found, query.wanted)}\n")
+  }
 }

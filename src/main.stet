@@ -4,12 +4,13 @@ import cli
 import cores
 import io
 import ./action { Action }
+import ./action_tree { ActionSet }
 import ./archive
+import ./block { Block }
 import ./game_clock
 import ./listing
 import ./report
 import ./search { Query }
-import ./season { Season }
 import ./simulation
 
 // Finds basketball possessions that have some actions in order, with anything in between.
@@ -44,7 +45,7 @@ Find is cli.Cli { without as "--without ACTION" }
 
 fn make(path: Path, options: Make) {
   archive.save(path, options.seasons, number => {
-    Season.of_possessions(simulation.play_season(options.seed, number, options.games))
+    block.of_possessions(simulation.play_season(options.seed, number, options.games))
   })
 
   seasons = options.seasons.with_noun("season", "seasons")
@@ -72,23 +73,38 @@ fn show(path: Path, season_number: Int, possession_number: Int?) {
     fail cli.invalid("plays", "the file's seasons are numbered 1 to {seasons.season_count()}")
   }
 
-  season = seasons.read_season(season_number)
-  count = season.possession_count()
+  // This checks the whole season before any of it is printed.
+  var count = 0
+  seasons.read_season(season_number, next => { count += next.possessions.count })
   if possession_number is some(number) and not (1 <= number <= count) {
     fail cli.invalid("plays", "that season's possessions are numbered 1 to {count}")
   }
 
   Console.print(report.event_heading)
-  for number in (possession_number else 1)..=(possession_number else count) {
-    Console.print(report.describe_events(season, season.possession(number - 1)))
+  seasons.read_season(season_number, next => print_events(next, possession_number))
+}
+
+fn print_events(source: Block, possession_number: Int?) {
+  index = possession_number.map(number => number - 1 - source.first_possession)
+  if index is some(at) and not (0 <= at < source.possessions.count) { return }
+
+  reader = source.reader()
+  for at, possession in reader.possessions() {
+    if index is none or index == at { Console.print(report.describe_events(reader, possession)) }
   }
 }
 
 fn list_actions(path: Path) {
   seasons = archive.open(path)
   counts_by_season = cores.map(seasons.season_numbers(), number => {
-    season = seasons.read_season(number)
-    Action.all.map(action => season.count(action, 0, season.event_count()))
+    var counts = List.filled(Action.all.size, 0)
+    seasons.read_season(number, next => {
+      for index, action in Action.all {
+        counts[index] += next.actions.count(ActionSet.of([action]))
+      }
+    })
+
+    counts
   })
 
   for index, action in Action.all {

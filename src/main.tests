@@ -2,9 +2,10 @@
 import server/scenarios {
   CommandResult, check_all_or_nothing, check_concurrent, read_file_bytes, run_command, write_file,
 }
+import ./events { Event }
 import ./plain_search
+import ./plain_old_format
 import ./samples
-import ./season_bytes
 
 // Runs a test's commands on a machine where the file `league` has two seasons of one game.
 fn with_league(scene: fn()) {
@@ -27,6 +28,24 @@ test "actions counts the events of all the seasons" with scenarios {
     expect rows == Action.all.map(action => {
       "{action.label()} {events.count(event => event.action == action).with_commas()}"
     })
+  })
+}
+
+// This is what `make league --seasons 2 --games 1` wrote before the format changed.
+const old_league: [u8] = embed "../test/league.v1"
+
+test "a file that the old program made has the same events as a new one" with scenarios {
+  with_league(() => {
+    write_file("old", old_league)
+    for command in ["show FILE 1", "show FILE 2", "actions FILE", "find FILE pass drive --all"] {
+      expect run_command(command.replace("FILE", "old"))
+        == run_command(command.replace("FILE", "league"))
+    }
+
+    var flipped = copy old_league
+    flipped[flipped.size - 100] ^= 1
+    write_file("old", flipped)
+    expect run_command("find old pass") == refusal(1, "the file is damaged, in season 2")
   })
 }
 
@@ -82,7 +101,57 @@ test "two commands at once act as if one ran after the other" with scenarios {
   with_league(() => check_concurrent(other, "make league --games 1 --seed 2"))
 }
 
-// Runs a test's commands on a machine where the file `drills` has two seasons, written by hand.
+// Returns a file whose seasons have these blocks.
+fn file_of(seasons: [List<List<u8>>]) -> List<u8> {
+  var file = concat(["plays v2", u64(seasons.size).le_bytes()])
+  for blocks in seasons {
+    file.put_le64(u64(blocks.size))
+    for bytes in blocks { file.put_le64(u64(bytes.size)) }
+    for bytes in blocks { file.extend(bytes) }
+  }
+
+  file
+}
+
+fn old_file_of(seasons: [List<List<Event>>]) -> List<u8> {
+  var file = concat(["plays v1", u64(seasons.size).le_bytes()])
+  for possessions in seasons {
+    bytes = plain_old_format.encode(possessions)
+    file.put_le64(u64(bytes.size))
+    file.extend(bytes)
+  }
+
+  file
+}
+
+test "no row is printed from a season that has a damaged, missing or misplaced block"
+    with scenarios {
+  blocks = block.of_possessions(samples.season_of("pass@0 | pass@10 | pass@20"), 1)
+  var flipped = copy blocks[2]
+  flipped[0] ^= 4
+  damaged: List<List<List<u8>>> = [
+    [blocks[0], blocks[1], flipped],
+    [blocks[0], blocks[2]],
+    [blocks[0], blocks[2], blocks[1]],
+    [blocks[1]],
+  ]
+
+  scenarios.run(main, autostart: false, () => {
+    for season in damaged {
+      write_file("damaged", file_of([blocks, season, season]))
+      refused = refusal(1, "the file is damaged, in season 2")
+      expect run_command("find damaged pass") == refused
+      expect run_command("show damaged 2") == refused
+
+      partial = run_command("find damaged pass --all")
+      expect partial.exit_code == 1 and partial.stderr == refused.stderr
+      expect partial.stdout.lines()[1..].map(line => line.trim()[..1]) == ["1", "1", "1"]
+    }
+  })
+}
+
+// Runs a test's commands on a machine where the file `drills` has two seasons, written by hand. It
+// does so with a block for each season, with one for each possession, and in the old format.
 fn with_drills(scene: fn()) {
   seasons = [
     """
@@ -91,14 +160,13 @@ fn with_drills(scene: fn()) {
       screen@36000 drive@36005 screen@36010 drive@36040 made_two@36050 foul@36050 made_free_throw@36050
       """,
     "inbound@0 | screen@2955 switch@2957 pass@2958 drive@2960 turnover@2970",
-  ]
+  ].map(text => samples.season_of(text))
 
-  var file = concat(["plays v1", u64(seasons.size).le_bytes()])
-  for text in seasons {
-    bytes = season_bytes.encode(samples.season_of(text))
-    file.put_le64(u64(bytes.size))
-    file.extend(bytes)
-  }
+  file = each(
+    file_of(seasons.map(season => block.of_possessions(season))),
+    file_of(seasons.map(season => block.of_possessions(season, 1))),
+    old_file_of(seasons),
+  )
 
   scenarios.run(main, autostart: false, () => {
     write_file("drills", file)

@@ -1,6 +1,6 @@
 import ./plain_old_format { encode, encode_parts }
 import ./samples { Step }
-import ./season { Event }
+import ./events { Event }
 
 fn decode(bytes: [u8]) -> List<List<Event>>? {
   (try to_blocks(bytes)).flat_map(own => {

@@ -3,7 +3,7 @@
 import ./action { Action }
 import ./samples
 import ./search { Query }
-import ./season { Event }
+import ./events { Event }
 
 // `first` and `last` count events from the start of the season.
 pub data PlainMatch { possession: Int, first: Int, last: Int, ticks: Int, points: Int }

@@ -1,30 +1,35 @@
 // Puts what a search found into words.
 import ./action { Action }
+import ./block { Block, Reader }
 import ./game_clock
+import ./landmarks
+import ./possession_bits { Possession }
 import ./search { Findings, Match }
-import ./season { Possession, Season }
+import ./windows { next_slot }
 
 pub const match_heading = "season  possession  game  quarter    clock  seconds  points  stretch"
 
 // Returns a line of the table. Its clock is the time that was left when the stretch began.
-pub fn describe_match(season: Season, season_number: Int, found: Match, wanted: [Action]) -> Text {
+pub fn describe_match(reader: Reader, season: Int, found: Match, wanted: [Action]) -> Text {
   var line = ""
-  add_cell(edit line, "{season_number}", 6)
-  add_place(edit line, season, found.possession, found.stretch.first)
+  add_cell(edit line, "{season}", 6)
+  add_place(edit line, reader, found.possession, found.stretch.first)
   add_cell(edit line, game_clock.seconds_text(found.stretch.ticks), 7)
   add_cell(edit line, "{found.points}", 6)
 
   // The actions that came in between are in parentheses.
-  var seen = 0
-  for event in found.stretch.first..=found.stretch.last {
+  var seen = 0, event = found.stretch.first
+  while event <= found.stretch.last {
     if seen > 0 { line.push(' ') }
-    action = season.action_at(event)
+    action = reader.action_at(event)
     if action == wanted[seen] {
       line.add(action.label())
       seen += 1
     } else {
       line.add("({action.label()})")
     }
+
+    event = next_slot(event)
   }
 
   line
@@ -33,19 +38,20 @@ pub fn describe_match(season: Season, season_number: Int, found: Match, wanted: 
 pub const event_heading = "possession  game  quarter    clock  action"
 
 // Returns a line for each of the possession's events.
-pub fn describe_events(season: Season, possession: Possession) -> Text {
-  var lines = ""
-  for event in possession.start..possession.end {
+pub fn describe_events(reader: Reader, possession: Possession) -> Text {
+  var lines = "", event = possession.start
+  while event < possession.end {
     if event > possession.start { lines.push('\n') }
-    add_place(edit lines, season, possession, event)
-    lines.add(season.action_at(event).label())
+    add_place(edit lines, reader, possession, event)
+    lines.add(reader.action_at(event).label())
+    event = next_slot(event)
   }
 
   lines
 }
 
-fn add_place(edit line: Text, season: Season, possession: Possession, event: Size) {
-  time = game_clock.time_at(season.tick_of(event))
+fn add_place(edit line: Text, reader: Reader, possession: Possession, event: Size) {
+  time = game_clock.time_at(reader.tick_at(event))
   add_cell(edit line, "{possession.number + 1}", 10)
   add_cell(edit line, "{time.game}", 4)
   add_cell(edit line, "{time.quarter}", 7)
@@ -69,8 +75,8 @@ pub fn Tally.of_findings(findings: Findings) -> Tally {
   Tally { possessions: findings.matches.size, points: findings.points }
 }
 
-pub fn Tally.of_season(season: Season) -> Tally {
-  Tally { possessions: season.possession_count(), points: season.points(0, season.event_count()) }
+pub fn Tally.of_block(source: Block) -> Tally {
+  Tally { possessions: source.possessions.count, points: landmarks.all_points(source) }
 }
 
 pub fn summary(matched: Tally, searched: Tally) -> Text {

@@ -1,10 +1,34 @@
 import random
+import ./events { Event }
 import ./plain_search { PlainMatch }
 import ./samples { Step, season_of }
 
+// Searches each block, and numbers the matches' events from the start of the season.
+fn search_season(possessions: [List<Event>], query: Query) -> (List<PlainMatch>, Int) {
+  var matches = List<PlainMatch>(), points = 0
+  for bytes in block.of_possessions(possessions) {
+    source = block.decode(bytes) else panic("it was just written")
+    findings = find(source.reader(), Landmarks.locate(source, query.wanted, query.ruled_out), query)
+    points += findings.points
+    for found in findings.matches {
+      (number, start) = (found.possession.number, found.possession.start)
+      offset = possessions[..number].sum(own => own.size)
+      matches.push(PlainMatch {
+        possession: number,
+        first: offset + steps_between(start, found.stretch.first),
+        last: offset + steps_between(start, found.stretch.last),
+        ticks: found.stretch.ticks,
+        points: found.points,
+      })
+    }
+  }
+
+  (matches, points)
+}
+
 // Returns the first and last event of each match.
 fn stretches(text: Str, query: Query) -> List<(Int, Int)> {
-  find(season_of(text), query).matches.map(found => (found.stretch.first, found.stretch.last))
+  search_season(season_of(text), query).0.map(found => (found.first, found.last))
 }
 
 const screen_drive = Query { wanted: [:screen, :drive] }
@@ -50,27 +74,16 @@ test "the tightest takes the least time, then has the fewest events, then is the
 
 test "a possession that matches twice has its points counted once" {
   text = "screen@0 drive@1 screen@2 drive@3 made_two@4 foul@4 made_free_throw@4 | made_three@9"
-  findings = find(season_of(text), screen_drive)
-  expect findings.matches.size == 1 and findings.points == 3
+  (matches, points) = search_season(season_of(text), screen_drive)
+  expect matches.size == 1 and points == 3
 }
 
-test "an empty season has no matches" {
-  expect find(Season.of_possessions([]), screen_drive).matches == []
-}
+test "an empty season has no matches" { expect search_season([], screen_drive).0 == [] }
 
 fn expect_same_as_plain(steps: [Step], query: Query) -> Int {
   possessions = samples.possessions_of(steps)
   expected = plain_search.find(possessions, query)
-  findings = find(Season.of_possessions(possessions), query)
-  expect findings.points == expected.sum(found => found.points)
-  expect expected == findings.matches.map(found => PlainMatch {
-    possession: found.possession.number,
-    first: found.stretch.first,
-    last: found.stretch.last,
-    ticks: found.stretch.ticks,
-    points: found.points,
-  })
-
+  expect search_season(possessions, query) == (expected, expected.sum(found => found.points))
   expected.size
 }
 

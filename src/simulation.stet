@@ -3,7 +3,7 @@
 import random { Rng }
 import ./action { Action }
 import ./game_clock { quarters_per_game, ticks_per_quarter, ticks_per_second }
-import ./season { Event }
+import ./events { Event }
 
 pub const full_season = 1230
 
