@@ -3,7 +3,7 @@ import cores
 import sorted
 import ./archive { Archive, Part }
 import ./block { Block }
-import ./landmarks { Landmarks }
+import ./block_search
 import ./report { Tally }
 import ./search { Match, Query }
 
@@ -57,19 +57,14 @@ pub fn print_tightest(seasons: Archive, query: Query, top: Size) {
 }
 
 fn Ranking.search(edit self, source: Block, season: Int, query: Query) {
-  reader = source.reader()
-  findings = search.find(reader, Landmarks.locate(source, query.wanted, query.ruled_out), query)
-  @totals.add(Totals { matched: Tally.of_findings(findings), searched: Tally.of_block(source) })
-
-  tighter = findings.matches.filter(found => {
-    @to_beat is not some(bar) or found.stretch.looseness() < bar
+  matched = block_search.find(source, query, @to_beat, (reader, matches) => {
+    for found in tightest(matches, @top) {
+      line = report.describe_match(reader, season, found, query.wanted)
+      @rows.push(Row { looseness: found.stretch.looseness(), line })
+    }
   })
 
-  for found in tightest(tighter, @top) {
-    line = report.describe_match(reader, season, found, query.wanted)
-    @rows.push(Row { looseness: found.stretch.looseness(), line })
-  }
-
+  @totals.add(Totals { matched, searched: Tally.of_block(source) })
   if @rows.size / 2 >= @top or (@to_beat is none and @rows.size >= @top) { @keep_tightest() }
 }
 
@@ -132,10 +127,11 @@ fn run_job(seasons: Archive, job: Job, query: Query) -> Page {
 }
 
 fn Page.add(edit self, source: Block, season: Int, query: Query) {
-  reader = source.reader()
-  findings = search.find(reader, Landmarks.locate(source, query.wanted, query.ruled_out), query)
-  @totals.add(Totals { matched: Tally.of_findings(findings), searched: Tally.of_block(source) })
-  for found in findings.matches {
-    @lines.add("{report.describe_match(reader, season, found, query.wanted)}\n")
-  }
+  matched = block_search.find(source, query, none, (reader, matches) => {
+    for found in matches {
+      @lines.add("{report.describe_match(reader, season, found, query.wanted)}\n")
+    }
+  })
+
+  @totals.add(Totals { matched, searched: Tally.of_block(source) })
 }

@@ -43,14 +43,14 @@ spec fn keeps_the_rules(reader: Reader, places: Landmarks, query: Query, stretch
 }
 
 // Returns a match for each of a block's possessions that has one, in the order they were played. It
-// only visits the possessions that have the first of the wanted actions.
-pub simd fn find(reader: Reader, places: Landmarks, query: Query) -> Findings {
+// only visits the possessions that have a mark in `leads`.
+pub simd fn find(reader: Reader, places: Landmarks, query: Query, leads: Marks) -> Findings {
   tested claim every found in result.matches {
     keeps_the_rules(reader, places, query, found.stretch)
   }
 
   var findings = Findings {}, start = 0
-  while places.wanted[0].first(start, 64 * places.wanted[0].words.size) is some(slot) {
+  while leads.first(start, 64 * leads.words.size) is some(slot) {
     possession = reader.possession_at(slot)
     if tightest_stretch(reader, places, query, possession) is some(stretch) {
       points = places.scores.points(possession.start, possession.end)

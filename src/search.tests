@@ -1,29 +1,39 @@
 import random
+import ./block_search
 import ./events { Event }
 import ./plain_search { PlainMatch }
+import ./report { Tally }
 import ./samples { Step, season_of }
 
 // Searches each block, and numbers the matches' events from the start of the season.
-fn search_season(possessions: [List<Event>], query: Query) -> (List<PlainMatch>, Int) {
-  var matches = List<PlainMatch>(), points = 0
+fn search_season(
+  possessions: [List<Event>],
+  query: Query,
+  to_beat: (Int, Int)? = none,
+) -> (List<PlainMatch>, Tally) {
+  var matches = List<PlainMatch>(), total = Tally {}
   for bytes in block.of_possessions(possessions) {
     source = block.decode(bytes) else panic("it was just written")
-    findings = find(source.reader(), Landmarks.locate(source, query.wanted, query.ruled_out), query)
-    points += findings.points
-    for found in findings.matches {
-      (number, start) = (found.possession.number, found.possession.start)
-      offset = possessions[..number].sum(own => own.size)
-      matches.push(PlainMatch {
-        possession: number,
-        first: offset + steps_between(start, found.stretch.first),
-        last: offset + steps_between(start, found.stretch.last),
-        ticks: found.stretch.ticks,
-        points: found.points,
-      })
-    }
+    matched = block_search.find(source, query, to_beat, (_, all) => {
+      matches.append(all.map(found => plain_match(possessions, found)))
+    })
+
+    total.add(matched)
   }
 
-  (matches, points)
+  (matches, total)
+}
+
+fn plain_match(possessions: [List<Event>], found: Match) -> PlainMatch {
+  (number, start) = (found.possession.number, found.possession.start)
+  offset = possessions[..number].sum(own => own.size)
+  PlainMatch {
+    possession: number,
+    first: offset + steps_between(start, found.stretch.first),
+    last: offset + steps_between(start, found.stretch.last),
+    ticks: found.stretch.ticks,
+    points: found.points,
+  }
 }
 
 // Returns the first and last event of each match.
@@ -74,8 +84,8 @@ test "the tightest takes the least time, then has the fewest events, then is the
 
 test "a possession that matches twice has its points counted once" {
   text = "screen@0 drive@1 screen@2 drive@3 made_two@4 foul@4 made_free_throw@4 | made_three@9"
-  (matches, points) = search_season(season_of(text), screen_drive)
-  expect matches.size == 1 and points == 3
+  (matches, total) = search_season(season_of(text), screen_drive)
+  expect matches.size == 1 and total == Tally { possessions: 1, points: 3 }
 }
 
 test "an empty season has no matches" { expect search_season([], screen_drive).0 == [] }
@@ -83,7 +93,16 @@ test "an empty season has no matches" { expect search_season([], screen_drive).0
 fn expect_same_as_plain(steps: [Step], query: Query) -> Int {
   possessions = samples.possessions_of(steps)
   expected = plain_search.find(possessions, query)
-  expect search_season(possessions, query) == (expected, expected.sum(found => found.points))
+  total = Tally { possessions: expected.size, points: expected.sum(found => found.points) }
+  expect search_season(possessions, query) == (expected, total)
+
+  // With a match to beat, only the tighter ones are listed, and the totals stay the same.
+  for rival in expected.first_items(2) {
+    to_beat = (rival.ticks, rival.last - rival.first)
+    tighter = expected.filter(found => (found.ticks, found.last - found.first) < to_beat)
+    expect search_season(possessions, query, to_beat) == (tighter, total)
+  }
+
   expected.size
 }
 
@@ -112,4 +131,36 @@ test "crowded seasons match the plain search" {
   }
 
   expect match_count > 500
+}
+
+// These have windows to leap over, waits that wrap the saved bits of the clock many times in one
+// stretch, and possessions that are longer than a window.
+test "sparse, slow and long possessions match the plain search" {
+  (possession_size, rare_share) = each((5, 40), (5, 3), (30, 10), (70, 10))
+  longest_wait = each(1, 100, 5000)
+  kinds: List<Action> = [:pass, :dribble, :screen, :made_two, :lob, :steal, :made_three]
+  var rng = random.new(longest_wait + possession_size), match_count = 0
+  steps = List.filled_by(1000, _ => Step {
+    action: kinds[if rng.below(rare_share) == 0 { rng.between(4, 6) } else { rng.below(4) }],
+    wait: u16(rng.between(0, longest_wait)),
+    begins_possession: rng.below(possession_size) == 0,
+  })
+
+  for _ in 0..8 {
+    match_count += expect_same_as_plain(steps, Query {
+      wanted: List.filled_by(rng.between(1, 4), _ => kinds[rng.below(6)]),
+      ruled_out: List.filled_by(rng.below(3), _ => kinds[rng.between(3, 6)]),
+      max_ticks: if rng.chance(0.7) { rng.below(8 * longest_wait) } else { none },
+    })
+  }
+
+  expect match_count > 0
+}
+
+test "a stretch can fill a window, or run over several" {
+  between = each(61, 62, 200)
+  text = "screen@0 {"pass@1 ".repeat(between)}drive@2"
+  expect stretches(text, Query { ..screen_drive, max_ticks: 2 }) == [(0, between + 1)]
+  expect stretches(text, Query { ..screen_drive, max_ticks: 1 }) == []
+  expect stretches(text, Query { wanted: List.filled(between, Action.pass) }) == [(1, between)]
 }

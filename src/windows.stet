@@ -37,6 +37,12 @@ pub data Marks { words: List<u64> }
 
 pub fn Marks.new(window_count: Size) -> Marks { Marks { words: List.filled(window_count, u64(0)) } }
 
+pub simd fn Marks.is_empty(self) -> Bool {
+  var bits = u64(0)
+  for word in @words { bits |= word }
+  bits == 0
+}
+
 pub inline fn Marks.load(self, batch: Batch) -> Row {
   if batch.is_whole_row() {
     part = @words[batch.first..][..lanes]
