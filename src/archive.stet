@@ -3,11 +3,14 @@
 //
 //   8 bytes   "plays v2"
 //   8 bytes   the number of seasons
-//   for each  the number of its blocks in 8 bytes, the size of each in 8 bytes, and then the blocks
+//   blocks    each season's are in order, but the seasons may take turns
+//   entries   for each block, its season's number in 8 bytes, and its size in 8 bytes
+//   8 bytes   the number of blocks
+//   4 bytes   the CRC-32C of all that, apart from the blocks
 //
 // In a file that begins "plays v1", a season is its size in 8 bytes, and then what old_format
 // reads.
-import cores
+import crc
 import io
 import ./block { Block }
 import ./old_format
@@ -15,6 +18,9 @@ import ./old_format
 const magic = "plays v2"
 const old_magic = "plays v1"
 const number_size = 8
+const header_size = magic.size + number_size
+const entry_size = 2 * number_size
+const checksum_size = 4
 
 pub type Unreadable = not_an_archive | wrong_size | damaged_season(Int)
 
@@ -28,20 +34,22 @@ Unreadable is Shown {
   }
 }
 
-// Saves the seasons numbered from 1 to `count`. It makes a few at a time, on all cores.
-pub fn save(path: Path, count: Int, make_blocks: concurrent fn(Int) -> List<List<u8>>) {
+// `fill` passes each block, with its season's number, to the function that it's given.
+pub fn save(path: Path, season_count: Int, fill: fn(fn(Int, [u8]) fails io.Error) fails io.Error) {
   io.save_with(path, add => {
-    add(magic)
-    add(u64(count).le_bytes())
-    batch_size = cores.count()
-    for done in 0..count by batch_size {
-      numbers = List.filled_by(min(batch_size, count - done), i => done + i + 1)
-      for blocks in cores.map(numbers, number => make_blocks(number)) {
-        add(u64(blocks.size).le_bytes())
-        for bytes in blocks { add(u64(bytes.size).le_bytes()) }
-        for bytes in blocks { add(bytes) }
-      }
-    }
+    header = concat([magic, u64(season_count).le_bytes()])
+    add(header)
+
+    var entries = List<u8>()
+    fill((season, bytes) => {
+      add(bytes)
+      entries.put_le64(u64(season))
+      entries.put_le64(u64(bytes.size))
+    })
+
+    entries.put_le64(u64(entries.size / entry_size))
+    entries.put_le32(crc.crc32c(crc.crc32c(0, header), entries))
+    add(entries)
   })
 }
 
@@ -52,41 +60,66 @@ pub type Archive { file: io.File, pub readonly is_old: Bool, seasons: List<List<
 
 pub fn open(path: Path) -> Archive {
   file = io.open(path)
-  file_size = file.size()
   start = file.read_exact(0, magic.size) else fail Unreadable.not_an_archive
   is_old = start == old_magic.bytes
   if not is_old and start != magic.bytes { fail Unreadable.not_an_archive }
 
-  var seasons = List<List<Part>>(), offset = magic.size + number_size
-  for index in 0..read_number(file, magic.size) {
-    var part_count = 1
-    if not is_old {
-      part_count = read_number(file, offset)
-      offset += number_size
-    }
-
-    if part_count > (file_size - offset) / number_size { fail Unreadable.wrong_size }
-    sizes = file.read_exact(offset, part_count * number_size) else fail Unreadable.wrong_size
-    offset += sizes.size
-
-    var parts = List<Part>()
-    for at in 0..sizes.size by number_size {
-      size = Size.of(sizes.load_le64(at)) else fail Unreadable.wrong_size
-      if size > file_size - offset { fail Unreadable.wrong_size }
-      parts.push(Part { season: index + 1, offset, size })
-      offset += size
-    }
-
-    seasons.push(parts)
-  }
-
-  if offset != file_size { fail Unreadable.wrong_size }
+  seasons = if is_old { find_old_seasons(file) } else { find_blocks(file) }
   Archive { file, is_old, seasons }
 }
 
+fn find_blocks(file: io.File) -> List<List<Part>> {
+  entries_end = file.size() - number_size - checksum_size
+  if entries_end < header_size { fail Unreadable.wrong_size }
+  block_count = read_number(file, entries_end)
+  if block_count > (entries_end - header_size) / entry_size { fail Unreadable.wrong_size }
+
+  blocks_end = entries_end - block_count * entry_size
+  checked_size = entries_end - blocks_end + number_size
+  header = file.read_exact(0, header_size) else fail Unreadable.wrong_size
+  tail = file.read_exact(blocks_end, checked_size + checksum_size) else fail Unreadable.wrong_size
+  checksum = crc.crc32c(crc.crc32c(0, header), tail[..checked_size])
+  season_count = number_at(header, magic.size)
+  if checksum != tail.load_le32(checked_size) or season_count > block_count {
+    fail Unreadable.wrong_size
+  }
+
+  var seasons = List.filled(season_count, List<Part>()), offset = header_size
+  for at in 0..block_count * entry_size by entry_size {
+    (season, size) = (number_at(tail, at), number_at(tail, at + number_size))
+    if not (1 <= season <= season_count) or size > blocks_end - offset {
+      fail Unreadable.wrong_size
+    }
+
+    seasons[season - 1].push(Part { season, offset, size })
+    offset += size
+  }
+
+  if offset != blocks_end { fail Unreadable.wrong_size }
+  seasons
+}
+
+fn find_old_seasons(file: io.File) -> List<List<Part>> {
+  file_size = file.size()
+  var seasons = List<List<Part>>(), offset = header_size
+  for index in 0..read_number(file, magic.size) {
+    size = read_number(file, offset)
+    offset += number_size
+    if size > file_size - offset { fail Unreadable.wrong_size }
+    seasons.push([Part { season: index + 1, offset, size }])
+    offset += size
+  }
+
+  if offset != file_size { fail Unreadable.wrong_size }
+  seasons
+}
+
 fn read_number(file: io.File, offset: Int) -> Size {
-  bytes = file.read_exact(offset, number_size) else fail Unreadable.wrong_size
-  Size.of(bytes.load_le64(0)) else fail Unreadable.wrong_size
+  number_at(file.read_exact(offset, number_size) else fail Unreadable.wrong_size, 0)
+}
+
+fn number_at(bytes: [u8], at: Int) -> Size {
+  Size.of(bytes.load_le64(at)) else fail Unreadable.wrong_size
 }
 
 pub fn Archive.season_count(self) -> Size { @seasons.size }

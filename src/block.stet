@@ -12,15 +12,12 @@ import crc
 import ./action { Action }
 import ./action_tree { ActionTree }
 import ./clock_bits { ClockBits, ClockIndex, PlaneCount }
-import ./events { Event, Events }
+import ./events { Events }
 import ./possession_bits { Possession, PossessionBits, PossessionIndex }
 import ./windows { SavedBits, window_capacity }
 
 const numbers_size = 32
 const checksum_size = 4
-
-// With this many, a block takes about 90 KB.
-pub const usual_possession_count = 8192
 
 pub type Block {
   pub readonly first_possession: Size,
@@ -89,23 +86,6 @@ pub fn Reader.possessions(self) -> List<Possession> {
   all
 }
 
-// Returns the bytes of each block. There's a new one after every `block_size` possessions.
-pub fn of_possessions(
-  possessions: [List<Event>],
-  block_size: Int = usual_possession_count,
-) -> List<List<u8>> {
-  var writer = Writer.new()
-  for part in possessions.chunks(block_size) {
-    var bounds: List<Size> = [0]
-    for own in part { bounds.push(bounds[bounds.size - 1] + own.size) }
-    actions = part.flat_map(own => own.map(event => event.action))
-    ticks = part.flat_map(own => own.map(event => event.tick))
-    writer.add(Events { actions, ticks, bounds })
-  }
-
-  writer.into_blocks()
-}
-
 // Writes a season's blocks.
 pub type Writer { blocks: List<List<u8>> = [], possession_count: Size = 0 }
 
@@ -128,7 +108,8 @@ pub fn Writer.add(edit self, events: Events) {
   @add_block(events, first, events.possession_count())
 }
 
-pub fn Writer.into_blocks(take self) -> List<List<u8>> { @blocks }
+// Returns the blocks that have been written since the last call.
+pub fn Writer.take_blocks(edit self) -> List<List<u8>> { replace(edit @blocks, []) }
 
 // Adds the possessions in `first..end`, if there are any.
 fn Writer.add_block(edit self, events: Events, first: Size, end: Size) {

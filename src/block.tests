@@ -1,5 +1,4 @@
-import ./samples { Step }
-import ./events { Event }
+import ./samples { Event, Step }
 
 fn small_block() -> List<u8> {
   possessions: List<List<Event>> = [
@@ -7,7 +6,7 @@ fn small_block() -> List<u8> {
     [Event { action: :drive, tick: 1 }, Event { action: :made_two, tick: 4 }],
   ]
 
-  of_possessions(possessions)[0]
+  samples.blocks_of(possessions)[0]
 }
 
 test "the format, worked by hand" {
@@ -26,7 +25,7 @@ test "the format, worked by hand" {
 
 fn expect_same_events(possessions: [List<Event>], block_size: Int) {
   var found = List<List<Event>>()
-  for bytes in of_possessions(possessions, block_size) {
+  for bytes in samples.blocks_of(possessions, block_size) {
     decoded = decode(bytes) else panic("it was just written")
     expect decoded.first_possession == found.size
     for index, possession in decoded.reader().possessions() {

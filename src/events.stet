@@ -2,8 +2,6 @@
 // of play since the season began.
 import ./action { Action }
 
-pub data Event { action: Action, tick: Size }
-
 // Possession n has the events in `bounds[n]..bounds[n + 1]`.
 pub data Events { actions: [Action], ticks: [Size], bounds: [Size] }
   where actions.size == ticks.size, bounds.size > 0

@@ -9,6 +9,7 @@ import ./archive
 import ./block { Block }
 import ./game_clock
 import ./listing
+import ./making
 import ./report
 import ./search { Query }
 import ./simulation
@@ -44,10 +45,7 @@ data Find {
 Find is cli.Cli { without as "--without ACTION" }
 
 fn make(path: Path, options: Make) {
-  archive.save(path, options.seasons, number => {
-    block.of_possessions(simulation.play_season(options.seed, number, options.games))
-  })
-
+  making.make(path, options.seed, options.seasons, options.games)
   seasons = options.seasons.with_noun("season", "seasons")
   Console.print("Saved {seasons} of {options.games.with_noun("game", "games")}.")
 }

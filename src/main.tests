@@ -1,11 +1,12 @@
 // These tests run the real main on a simulated machine.
+import crc
 import server/scenarios {
   CommandResult, check_all_or_nothing, check_concurrent, read_file_bytes, run_command, write_file,
 }
-import ./events { Event }
 import ./plain_search
 import ./plain_old_format
-import ./samples
+import ./plain_simulation
+import ./samples { Event }
 
 // Runs a test's commands on a machine where the file `league` has two seasons of one game.
 fn with_league(scene: fn()) {
@@ -21,8 +22,9 @@ fn refusal(exit_code: u8, message: Str) -> CommandResult {
 }
 
 test "actions counts the events of all the seasons" with scenarios {
-  events =
-    [1, 2].flat_map(number => simulation.play_season(1, number, 1)).flat_map(events => copy events)
+  events = [1, 2]
+    .flat_map(number => plain_simulation.play_season(1, number, 1))
+    .flat_map(events => copy events)
   with_league(() => {
     rows = run_command("actions league").stdout.lines().map(line => line.words().list().join(" "))
     expect rows == Action.all.map(action => {
@@ -40,6 +42,20 @@ test "a file that the old program made has the same events as a new one" with sc
     for command in ["show FILE 1", "show FILE 2", "actions FILE", "find FILE pass drive --all"] {
       expect run_command(command.replace("FILE", "old"))
         == run_command(command.replace("FILE", "league"))
+    }
+
+    wrong_size = refusal(1, "the file is damaged: it's been cut short, or added to")
+    for size in [8, 16, 20, 24, old_league.size - 1] {
+      write_file("old", old_league[..size])
+      expect run_command("actions old") == wrong_size
+    }
+
+    // These are in the number of seasons, and in the first season's size.
+    for (at, byte) in [(8, 1), (8, 3), (15, 255), (22, 1), (23, 255)] {
+      var changed = copy old_league
+      changed[at] = u8(byte)
+      write_file("old", changed)
+      expect run_command("actions old") == wrong_size
     }
 
     var flipped = copy old_league
@@ -62,8 +78,19 @@ test "a file that's missing, foreign or damaged is refused" with scenarios {
       expect run_command("actions damaged") == wrong_size
     }
 
-    // These are in the number of seasons, and in the first season's size.
-    for (at, byte) in [(8, 1), (8, 3), (15, 255), (22, 1), (23, 255)] {
+    // These are in the number of seasons, the first block's season and size, and the number of
+    // blocks.
+    entries = whole.size - 44
+    for (at, byte) in [
+      (8, 1),
+      (8, 3),
+      (15, 255),
+      (entries, 2),
+      (entries + 14, 1),
+      (entries + 15, 255),
+      (entries + 32, 1),
+      (entries + 39, 255),
+    ] {
       var changed = copy whole
       changed[at] = u8(byte)
       write_file("damaged", changed)
@@ -79,6 +106,20 @@ test "a file that's missing, foreign or damaged is refused" with scenarios {
     // The first season has been printed by the time that the second is read, but no totals are.
     partial = run_command("find damaged pass --all")
     expect partial.exit_code == 1 and not partial.stdout.contains("Matching")
+  })
+}
+
+test "a season is the same however many others are made with it" with scenarios {
+  with_league(() => {
+    expect run_command("make other --seasons 130 --games 1").exit_code == 0
+    expect run_command("show other 2") == run_command("show league 2")
+    for number in [9, 33, 128, 129, 130] {
+      lines = run_command("show other {number}").stdout.lines().map(line => copy line)
+      expect lines[1..].map(line => line.words().list()[4]).join(" ")
+        == plain_simulation.play_season(1, number, 1)
+          .flat_map(events => events.map(event => event.action.label()))
+          .join(" ")
+    }
   })
 }
 
@@ -103,14 +144,18 @@ test "two commands at once act as if one ran after the other" with scenarios {
 
 // Returns a file whose seasons have these blocks.
 fn file_of(seasons: [List<List<u8>>]) -> List<u8> {
-  var file = concat(["plays v2", u64(seasons.size).le_bytes()])
-  for blocks in seasons {
-    file.put_le64(u64(blocks.size))
-    for bytes in blocks { file.put_le64(u64(bytes.size)) }
-    for bytes in blocks { file.extend(bytes) }
+  header = concat(["plays v2", u64(seasons.size).le_bytes()])
+  var body = List<u8>(), entries = List<u8>()
+  for index, blocks in seasons {
+    for bytes in blocks {
+      body.extend(bytes)
+      entries.put_le64(u64(index + 1))
+      entries.put_le64(u64(bytes.size))
+    }
   }
 
-  file
+  entries.put_le64(u64(seasons.sum(blocks => blocks.size)))
+  concat([header, body, entries, crc.crc32c(0, header + entries).le_bytes()])
 }
 
 fn old_file_of(seasons: [List<List<Event>>]) -> List<u8> {
@@ -126,7 +171,7 @@ fn old_file_of(seasons: [List<List<Event>>]) -> List<u8> {
 
 test "no row is printed from a season that has a damaged, missing or misplaced block"
     with scenarios {
-  blocks = block.of_possessions(samples.season_of("pass@0 | pass@10 | pass@20"), 1)
+  blocks = samples.blocks_of(samples.season_of("pass@0 | pass@10 | pass@20"), 1)
   var flipped = copy blocks[2]
   flipped[0] ^= 4
   damaged: List<List<List<u8>>> = [
@@ -163,8 +208,8 @@ fn with_drills(scene: fn()) {
   ].map(text => samples.season_of(text))
 
   file = each(
-    file_of(seasons.map(season => block.of_possessions(season))),
-    file_of(seasons.map(season => block.of_possessions(season, 1))),
+    file_of(seasons.map(season => samples.blocks_of(season))),
+    file_of(seasons.map(season => samples.blocks_of(season, 1))),
     old_file_of(seasons),
   )
 
@@ -258,7 +303,8 @@ test "find agrees with the plain search, over several seasons" with scenarios {
 
   top = each(3, 1000)
   var expected = [1, 2].flat_map(number => {
-    plain_search.find(simulation.play_season(1, number, 1), query).map(found => (number, found))
+    plain_search.find(plain_simulation.play_season(1, number, 1), query)
+      .map(found => (number, found))
   })
 
   expected.sort_by(

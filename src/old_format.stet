@@ -11,7 +11,7 @@
 // A vector of n bits takes n / 64 + 1 words of 8 bytes.
 import crc
 import ./action { Action }
-import ./block { Writer, usual_possession_count }
+import ./block { Writer }
 import ./events { Events }
 import ./rows { low_bits }
 import ./windows { SavedBits }
@@ -19,6 +19,7 @@ import ./windows { SavedBits }
 const header_size = 16
 const checksum_size = 4
 const depth = 5
+const possessions_per_block = 8192
 
 // Returns none if the bytes are damaged.
 pub fn to_blocks(bytes: [u8]) -> List<List<u8>>? {
@@ -82,7 +83,7 @@ simd fn write_blocks(symbols: [u8], starts: SavedBits, clock: SavedBits) -> List
   if left > 0 { _ = possessions.next() }
   while left > 0 {
     var bounds: List<Size> = [0]
-    for _ in 0..min(left, usual_possession_count) {
+    for _ in 0..min(left, possessions_per_block) {
       left -= 1
       bounds.push((if left > 0 { possessions.next() } else { symbols.size }) - first)
     }
@@ -95,7 +96,7 @@ simd fn write_blocks(symbols: [u8], starts: SavedBits, clock: SavedBits) -> List
     first += size
   }
 
-  writer.into_blocks()
+  writer.take_blocks()
 }
 
 // Steps through the set bits of a vector. `left` has those of word `index` that are still to come.

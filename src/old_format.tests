@@ -1,6 +1,5 @@
 import ./plain_old_format { encode, encode_parts }
-import ./samples { Step }
-import ./events { Event }
+import ./samples { Event, Step }
 
 fn decode(bytes: [u8]) -> List<List<Event>>? {
   (try to_blocks(bytes)).flat_map(own => {
@@ -35,7 +34,7 @@ test "it does for a season of several blocks, with a long silence and a long pos
   })
 
   original = samples.possessions_of(steps)
-  expect original.size > usual_possession_count and decode(encode(original)) == original
+  expect original.size > possessions_per_block and decode(encode(original)) == original
 }
 
 test "any flipped bit, and any cut, is refused" {

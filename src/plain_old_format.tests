@@ -1,6 +1,6 @@
 // Writes a season as the program used to, a bit at a time, for tests to read.
 import crc
-import ./events { Event }
+import ./samples { Event }
 
 pub fn encode(possessions: [List<Event>]) -> List<u8> {
   var symbols = List<Int>(), starts = List<Bool>(), clock = List<Bool>()

@@ -1,7 +1,9 @@
 // Plain lists of events, for the other tests to build seasons from and compare them with.
 import ./action { Action }
-import ./block { Block }
-import ./events { Event }
+import ./block { Block, Writer }
+import ./events { Events }
+
+pub data Event { action: Action, tick: Size }
 
 // An event that comes `wait` ticks after the one before.
 pub data Step { action: Action, wait: u16, begins_possession: Bool }
@@ -38,6 +40,20 @@ pub fn points_of(events: [Event]) -> Int {
     :made_three => 3
     else => 0
   })
+}
+
+// Returns the bytes of each block. There's a new one after every `block_size` possessions.
+pub fn blocks_of(possessions: [List<Event>], block_size: Int = 1000) -> List<List<u8>> {
+  var writer = Writer.new()
+  for part in possessions.chunks(block_size) {
+    var bounds: List<Size> = [0]
+    for own in part { bounds.push(bounds[bounds.size - 1] + own.size) }
+    actions = part.flat_map(own => own.map(event => event.action))
+    ticks = part.flat_map(own => own.map(event => event.tick))
+    writer.add(Events { actions, ticks, bounds })
+  }
+
+  writer.take_blocks()
 }
 
 // Returns a block's possessions.

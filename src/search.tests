@@ -1,9 +1,8 @@
 import random
 import ./block_search
-import ./events { Event }
 import ./plain_search { PlainMatch }
 import ./report { Tally }
-import ./samples { Step, season_of }
+import ./samples { Event, Step, season_of }
 
 // Searches each block, and numbers the matches' events from the start of the season.
 fn search_season(
@@ -12,7 +11,7 @@ fn search_season(
   to_beat: (Int, Int)? = none,
 ) -> (List<PlainMatch>, Tally) {
   var matches = List<PlainMatch>(), total = Tally {}
-  for bytes in block.of_possessions(possessions) {
+  for bytes in samples.blocks_of(possessions) {
     source = block.decode(bytes) else panic("it was just written")
     matched = block_search.find(source, query, to_beat, (_, all) => {
       matches.append(all.map(found => plain_match(possessions, found)))
