@@ -4,11 +4,10 @@
 // three more, with a bit for each of its own events, which tell its actions apart. A rank in the
 // root leads down to an event's bits in its branch, and a select leads back up. Common actions have
 // short codes, so an event takes about 4.3 bits.
-import masks
 import ./action { Action }
 import ./clock_bits { write_plane }
 import ./possession_bits { Span, occupied }
-import ./rows { Row, bits_from, deposit, lanes, low_bits, row_of, running_sums }
+import ./rows { Row, bits_from, deposit, extract, lanes, low_bits, row_of, running_sums }
 import ./windows { Batch, Marks, SavedBits, Windows }
 
 pub const root_depth = 3
@@ -59,47 +58,83 @@ inline fn ActionSet.leaves(self, branch: Branch) -> u8 { u8.wrap(@bits >> (8 * b
 
 const unknown_actions = ActionSet { bits: ~ActionSet.of(Action.all).bits }
 
-// Adds the root's bit vectors, with a word for each window, and then each branch's.
-pub simd fn write(edit bytes: List<u8>, actions: [Action], spans: [Span]) {
-  var codes = List.filled(actions.size + 64, u8(0))
-  edit own = codes[..actions.size]
-  for event in 0..actions.size { own[event] = symbols[Int(actions[event])] }
+// Adds the root's bit vectors, with a word for each window, and then each branch's. `actions` has
+// each one's position in `Action.all`.
+pub simd fn write(edit bytes: List<u8>, actions: [u8], spans: [Span]) {
+  var codes = List<u8>()
+  codes.reserve(actions.size + 128)
+  codes.extend(actions)
+  codes.grow_to(actions.size.round_up(64) + 64, 0)
+  for first in 0..codes.size by 64 {
+    edit part = codes[first..][..64]
+    var row = [u8(0); 64]
+    for k in 0..64 { row[k] = symbols[part[k] & 31] }
+    for k in 0..64 { part[k] = row[k] }
+  }
+
+  root_start = bytes.size
   for level in 0..root_depth { write_plane(edit bytes, codes, 3 + level, spans) }
 
-  var bounds = [0; branch_count + 1]
-  for branch in 0..branch_count {
-    bounds[branch + 1] = bounds[branch] + count_in_branch(codes[..actions.size], branch)
-  }
+  var leaves = List<u8>()
+  for level in 0..root_depth { write_plane(edit leaves, codes, level, spans) }
 
-  var sorted = List.filled(actions.size + 64, u8(0)), next = copy bounds
-  for code in codes[..actions.size] {
-    edit position = next[code >> 3]
-    sorted[position] = code
-    position += 1
-  }
-
-  for branch in 0..branch_count {
-    (start, end) = (bounds[branch], bounds[branch + 1])
-    for level in 0..depth_of(branch) {
-      selector = u8(1) << level
-      for first in start..=end by 64 {
-        part = sorted[first..][..64]
-        word = masks.bitmask_x64(k => part[k] & selector != 0)
-        bytes.put_le64(if end - first < 64 { word & low_bits(end - first) } else { word })
-      }
-    }
-  }
+  root = split_in_three(bytes[root_start..], 8 * spans.size)
+  bytes.extend(branch_levels(root, split_in_three(leaves, 8 * spans.size)))
 }
 
-inline fn count_in_branch(codes: [u8], branch: Branch) -> Size {
-  var count: Size = 0
-  whole = codes.size.round_down(64)
-  for first in 0..whole by 64 {
-    part = codes[first..][..64]
-    count += masks.bitmask_x64(k => part[k] >> 3 == u8(branch)).count_ones()
+inline fn split_in_three(bytes: [u8], stride: Size) -> [SavedBits; 3] {
+  [
+    SavedBits { bytes: bytes[..stride] },
+    SavedBits { bytes: bytes[stride..][..stride] },
+    SavedBits { bytes: bytes[2 * stride..][..stride] },
+  ]
+}
+
+// Returns each branch's bit vectors, given those of every event's branch and leaf.
+simd fn branch_levels(root: [SavedBits; 3], leaves: [SavedBits; 3]) -> List<u8> {
+  window_count = root[0].word_count()
+  var bytes = List<u8>()
+  var shares = List.filled(window_count, u64(0)), sizes = List.filled(window_count, u64(0))
+  var words = List.filled(window_count + 1, u64(0))
+  for branch in first_deep_branch..branch_count {
+    for level in leaves[..depth_of(branch)] {
+      for first in 0..window_count by lanes {
+        (low, middle, high) = (root[0].row(first), root[1].row(first), root[2].row(first))
+        members = row_of(k => with_code(low[k], middle[k], high[k], branch))
+        packed = extract(level.row(first), members)
+        edit own_shares = shares[first..][..lanes]
+        edit own_sizes = sizes[first..][..lanes]
+        for k in 0..lanes {
+          (own_shares[k], own_sizes[k]) = (packed[k], u64(members[k].count_ones()))
+        }
+      }
+
+      size = join_bits(shares, sizes, edit words)
+      for word in words[..size / 64 + 1] { bytes.put_le64(word) }
+    }
   }
 
-  count + codes[whole..].count(code => code >> 3 == branch)
+  bytes
+}
+
+// Puts the low `sizes[n]` bits of each `shares[n]` end to end, and returns how many there are. It
+// has no branches, since where the words end can't be foreseen.
+inline fn join_bits(shares: [u64], sizes: [u64], edit words: [u64]) -> Size {
+  require sizes.size == shares.size
+
+  var size = u64(0), word = u64(0)
+  for n in 0..shares.size {
+    moved = shares[n].rotate_left(Int(size & 63))
+    overflow = moved & low_bits(Int(size & 63))
+    word |= moved ^ overflow
+    words[Int(size / 64)] = word
+    is_full = ((size & 63) +% sizes[n]) >> 6
+    word = (word & (is_full -% 1)) | overflow
+    size +%= sizes[n]
+  }
+
+  words[Int(size / 64)] = word
+  Int(size)
 }
 
 // A branch's bit vectors, one after another. Each has `size / 64 + 1` words.
@@ -131,11 +166,7 @@ inline fn field(fields: u64, branch: Branch) -> u64 {
 pub simd fn ActionTree.of(bytes: [u8], starts: SavedBits) -> ActionTree? {
   stride = starts.bytes.size
   if bytes.size < root_depth * stride { return none }
-  root = [
-    SavedBits { bytes: bytes[..stride] },
-    SavedBits { bytes: bytes[stride..][..stride] },
-    SavedBits { bytes: bytes[2 * stride..][..stride] },
-  ]
+  root = split_in_three(bytes, stride)
 
   var row_ranks = List.filled(starts.word_count() / lanes, rows.zeros)
   var window_ranks = List.filled(starts.word_count(), u64(0))

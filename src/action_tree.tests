@@ -1,4 +1,5 @@
 import random
+import ./samples
 
 // Each possession has this many events, apart from the last.
 fn spans_of(event_count: Size, possession_size: Int) -> List<Span> {
@@ -7,14 +8,14 @@ fn spans_of(event_count: Size, possession_size: Int) -> List<Span> {
     index => min(index * possession_size, event_count),
   )
 
-  possession_bits.pack(bounds)
+  samples.spans_of(bounds)
 }
 
 fn starts_of(spans: [Span]) -> List<u8> { spans.flat_map(span => copy span.starts.le_bytes()[..]) }
 
 fn bytes_of(actions: [Action], spans: [Span]) -> List<u8> {
   var bytes = List<u8>()
-  write(edit bytes, actions, spans)
+  write(edit bytes, actions.map(action => u8(Int(action))), spans)
   bytes
 }
 

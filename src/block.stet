@@ -13,8 +13,8 @@ import ./action { Action }
 import ./action_tree { ActionTree }
 import ./clock_bits { ClockBits, ClockIndex, PlaneCount }
 import ./events { Events }
-import ./possession_bits { Possession, PossessionBits, PossessionIndex }
-import ./windows { SavedBits, window_capacity }
+import ./possession_bits { Possession, PossessionBits, PossessionIndex, Span }
+import ./windows { SavedBits }
 
 const numbers_size = 32
 const checksum_size = 4
@@ -91,44 +91,33 @@ pub type Writer { blocks: List<List<u8>> = [], possession_count: Size = 0 }
 
 pub fn Writer.new() -> Writer { Writer {} }
 
-// Adds the season's next possessions, as a block. One that's too long for a window gets a block of
-// its own, as such blocks are slower to search.
+// Adds the season's next possessions, as one block unless some are too long for a window.
 pub fn Writer.add(edit self, events: Events) {
-  var first = 0
-  for index in 0..events.possession_count() {
-    size = events.bounds[index + 1] - events.bounds[index]
-    if size <= 0 { panic("a possession has no events") }
-    if size > window_capacity {
-      @add_block(events, first, index)
-      @add_block(events, index, index + 1)
-      first = index + 1
-    }
+  var start = 0
+  while start < events.actions.size {
+    spans = possession_bits.pack(events.openings, start)
+    end = start + spans[spans.size - 1].first
+    @add_block(events.actions[start..end], events.ticks[start..end], spans)
+    start = end
   }
-
-  @add_block(events, first, events.possession_count())
 }
 
 // Returns the blocks that have been written since the last call.
 pub fn Writer.take_blocks(edit self) -> List<List<u8>> { replace(edit @blocks, []) }
 
-// Adds the possessions in `first..end`, if there are any.
-fn Writer.add_block(edit self, events: Events, first: Size, end: Size) {
-  if first == end { return }
-
-  (start, stop) = (events.bounds[first], events.bounds[end])
-  spans = possession_bits.pack(events.bounds[first..end + 1])
+simd fn Writer.add_block(edit self, actions: [u8], ticks: [Size], spans: [Span]) {
   var bytes = List<u8>()
   bytes.reserve(usual_window_size * spans.size)
   for span in spans { bytes.put_le64(span.starts) }
-  plane_count = clock_bits.write(edit bytes, events.ticks[start..stop], spans)
-  action_tree.write(edit bytes, events.actions[start..stop], spans)
-  for number in [spans.size, plane_count, @possession_count, events.ticks[start]] {
+  plane_count = clock_bits.write(edit bytes, ticks, spans)
+  action_tree.write(edit bytes, actions, spans)
+  for number in [spans.size, plane_count, @possession_count, ticks[0]] {
     bytes.put_le64(u64(number))
   }
 
   bytes.put_le32(crc.crc32c(0, bytes))
   @blocks.push(bytes)
-  @possession_count += end - first
+  @possession_count += spans.sum(span => span.starts.count_ones() - 1)
 }
 
 // A window seldom takes more bytes than this.

@@ -1,3 +1,5 @@
+import ./samples
+
 // Each possession has seven events, or all of them if `is_one_possession`.
 fn expect_same_ticks(waits: [Int], is_one_possession: Bool) -> PlaneCount {
   var ticks: List<Size> = [1000]
@@ -9,7 +11,7 @@ fn expect_same_ticks(waits: [Int], is_one_possession: Bool) -> PlaneCount {
   }
 
   bounds.push(ticks.size)
-  spans = possession_bits.pack(bounds)
+  spans = samples.spans_of(bounds)
   starts = spans.flat_map(span => copy span.starts.le_bytes()[..])
   var bytes = List<u8>()
   plane_count = write(edit bytes, ticks, spans)

@@ -1,11 +1,10 @@
 // Plays up to 32 seasons side by side, one in each lane of a vector. All of them take one stage at
 // a time, by looking up its rules in arrays, so that no branch depends on a roll.
-import ./action { Action }
 import ./dice { Dice, Lanes, width }
 import ./game_clock { ticks_per_quarter }
 import ./stages { Stage }
 
-// An event as it's played: its quarter from 1, its tick in that, whether it opens a possession, and
+// An event as it's played: its quarter, its tick in that, whether it opens a possession, and
 // its action, in 13, 13, 1 and 5 bits.
 pub type Play = u32
 
@@ -14,12 +13,13 @@ const no_action: u8 = 0xff
 const opens_possession: u8 = 32
 
 pub inline fn tick_of(play: Play) -> Size {
-  Int(((play >> 19) - 1) * ticks_per_quarter + ((play >> 6) & 0x1fff))
+  Int((play >> 19) * ticks_per_quarter + ((play >> 6) & 0x1fff))
 }
 
 pub inline fn is_opening(play: Play) -> Bool { play & opens_possession != 0 }
 
-pub inline fn action_of(play: Play) -> Action { Action.all[play & 31] }
+// Returns the action's position in `Action.all`.
+pub inline fn action_of(play: Play) -> u8 { u8(play & 31) }
 
 // A stage's position in `stages.all`.
 type StageNumber = u8 where it < 64
@@ -113,11 +113,12 @@ pub fn Courts.new(seed: Int, first_season: Int, count: Int) -> Courts {
   Courts { count, dice: Dice.new(seed, first_season) }
 }
 
-// One season's events. They're followed by room for more.
+// One season's events. They're followed by room for at least 64 more.
 pub data Log { plays: List<Play> = [], size: Size = 0 }
 
 type State {
   stages: Lanes<u8>,
+  // How many quarters have begun.
   quarters: Lanes<u16>,
   // The ticks that have been played in the quarter, which stop at its buzzer.
   clocks: Lanes<u16> = [0; width],
@@ -140,7 +141,7 @@ pub simd fn Courts.play(edit self, first: u16, end: u16, edit logs: [Log]) {
     for step in 0..tape_size { tape[step] = @take_stage(edit state, end) }
     for lane in 0..@count {
       edit log = logs[lane]
-      log.plays.grow_to(log.size + tape_size, 0)
+      log.plays.grow_to(log.size + tape_size + 64, 0)
       edit room = log.plays[log.size..][..tape_size]
       var count = 0
       for step in 0..tape_size {
@@ -191,7 +192,7 @@ inline fn Courts.take_stage(edit self, edit state: State, end: u16) -> Lanes<Pla
 
   for k in 0..@count { state.stages[k] = next_stages[indexes[k]] }
   for k in 0..width {
-    play = (u32(state.quarters[k]) <<% 19) | (u32(places[k]) << 6) | u32(recorded[k])
+    play = (u32(state.quarters[k] -% 1) <<% 19) | (u32(places[k]) << 6) | u32(recorded[k])
     plays[k] = if u32(places[k]) < ticks_per_quarter { play } else { no_play }
   }
 

@@ -1,3 +1,4 @@
+import ./action { Action }
 import ./plain_simulation
 
 // Plays the games in two goes, and compares each season's events with the plain simulation's.
@@ -14,7 +15,8 @@ fn expect_same_as_plain(seed: Int, first_season: Int, count: Int, games: u16) {
       List.filled_by(events.size, i => (events[i].action, events[i].tick, i == 0))
     })
 
-    expect plays.map(play => (action_of(play), tick_of(play), is_opening(play))) == expected
+    expect plays.map(play => (Action.all[action_of(play)], tick_of(play), is_opening(play)))
+      == expected
   }
 }
 

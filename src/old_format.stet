@@ -91,8 +91,8 @@ simd fn write_blocks(symbols: [u8], starts: SavedBits, clock: SavedBits) -> List
     size = bounds[bounds.size - 1]
     var ticks: List<Size> = List.filled(size, 0)
     for index in 0..size { ticks[index] = marks.next() - (first + index) }
-    actions = symbols[first..][..size].map(symbol => Action.all[symbol])
-    writer.add(Events { actions, ticks, bounds })
+    openings = events.openings_at(bounds)
+    writer.add(Events { actions: symbols[first..][..size], ticks, openings })
     first += size
   }
 

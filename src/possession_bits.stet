@@ -3,6 +3,7 @@
 // A window's word has a 1 for each event that begins a possession, and a last 1 just after its
 // events. It holds whole possessions, unless one is too long for any window. That one goes on in
 // the next window, whose lowest bit is then 0.
+import ./events { openings_from }
 import ./rows { lanes, low_bits }
 import ./windows { SavedBits, window_capacity }
 
@@ -21,28 +22,33 @@ pub inline fn occupied(starts: u64) -> u64 {
   (u64.max_value() >> 1) >> (starts | 1).leading_zeros()
 }
 
-// Possession n has the events in `bounds[n]..bounds[n + 1]`. The spans count events from the first
-// of those. Empty windows fill up the last row, and there's always at least one.
-pub fn pack(bounds: [Size]) -> List<Span> {
-  var spans = List<Span>(), first = 0, starts = empty_window
-  for index in 1..bounds.size {
-    end = bounds[index] - bounds[0]
-    if end - first > window_capacity {
-      if starts != empty_window {
-        spans.push(Span { first, starts })
-        (first, starts) = (bounds[index - 1] - bounds[0], empty_window)
-      }
+// Packs a block's worth of the possessions that `openings` marks, from the event `start` on. That's
+// all of them, or those before one that's too long for a window. That one gets a block of its own,
+// as such blocks are slower to search.
+//
+// The spans count events from `start`. Empty windows fill up the last row, and there's always at
+// least one.
+pub simd fn pack(openings: [u64], start: Size) -> List<Span> {
+  var spans = List<Span>(), first = 0, starts = openings_from(openings, start)
+  if starts & 1 == 0 { panic("a block begins with a possession") }
 
-      while end - first > window_capacity {
-        spans.push(Span { first, starts: starts | (u64(1) << window_capacity) })
-        (first, starts) = (first + window_capacity, 0)
-      }
+  if starts == empty_window {
+    while starts <= 1 {
+      spans.push(Span { first, starts: starts | (u64(1) << window_capacity) })
+      first += window_capacity
+      starts = openings_from(openings, start + first)
     }
 
-    starts |= u64(1) << (end - first)
+    spans.push(Span { first, starts: u64(1) << starts.trailing_zeros() })
+    first += starts.trailing_zeros()
+  } else {
+    while starts > empty_window {
+      spans.push(Span { first, starts })
+      first += window_size(starts)
+      starts = openings_from(openings, start + first)
+    }
   }
 
-  spans.push(Span { first, starts })
   spans.grow_to((spans.size + 1).round_up(lanes), Span { first, starts: empty_window })
   spans
 }

@@ -1,22 +1,24 @@
+import ./samples
+
 fn bytes_of(words: [u64]) -> List<u8> { words.flat_map(word => copy word.le_bytes()[..]) }
 
 test "possessions are packed whole, unless one is too long for a window" {
-  expect pack([0, 2, 3, 63, 64, 194]).map(span => (span.first, span.starts)) == [
+  expect samples.spans_of([0, 2, 3, 63, 64, 194]).map(span => (span.first, span.starts)) == [
     (0, 0x8000_0000_0000_000d),
     (63, 0b11),
     (64, 0x8000_0000_0000_0001),
     (127, 0x8000_0000_0000_0000),
     (190, 0b10000),
-    (190, 1),
-    (190, 1),
-    (190, 1),
+    (194, 1),
+    (194, 1),
+    (194, 1),
   ]
 }
 
 fn expect_each_event_in_its_possession(sizes: [Int]) {
   var bounds: List<Size> = [0]
   for size in sizes { bounds.push(bounds[bounds.size - 1] + size) }
-  spans = pack(bounds)
+  spans = samples.spans_of(bounds)
   bytes = bytes_of(spans.map(span => span.starts))
   bits = PossessionBits.of(SavedBits { bytes }) else panic("they were just packed")
   expect bits.count == sizes.size and bits.has_long_possession == sizes.any(size => size > 63)

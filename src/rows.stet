@@ -37,49 +37,105 @@ pub inline fn bits_from(word: u64, next: u64, offset: u64) -> u64 {
   (word >> Int(offset & 63)) | ((next <<% 1) <<% Int(~offset & 63))
 }
 
+// A row, cut into 32-bit lanes and into 16-bit lanes. That takes no instructions.
+type Halves = [u32; 2 * lanes]
+type Quarters = [u16; 4 * lanes]
+
+inline fn halves_of(row: Row) -> Halves {
+  var halves = [u32(0); 2 * lanes]
+  for k in 0..2 * lanes { halves[k] = u32.wrap(row[k / 2] >> (k % 2 * 32)) }
+  halves
+}
+
+inline fn quarters_of(halves: Halves) -> Quarters {
+  var quarters = [u16(0); 4 * lanes]
+  for k in 0..4 * lanes { quarters[k] = u16.wrap(halves[k / 2] >> (k % 2 * 16)) }
+  quarters
+}
+
+inline fn join_quarters(quarters: Quarters) -> Halves {
+  var halves = [u32(0); 2 * lanes]
+  for k in 0..2 * lanes {
+    halves[k] = u32(quarters[2 * k]) | (u32(quarters[2 * k + 1]) << 16)
+  }
+
+  halves
+}
+
+inline fn join_halves(halves: Halves) -> Row {
+  row_of(k => u64(halves[2 * k]) | (u64(halves[2 * k + 1]) << 32))
+}
+
 // In each lane, moves bit n of `source` to the nth set bit of `mask`. That's 64 selects at once.
 //
 // The upper half of a word starts at the first bit that its lower half doesn't use. That splits
 // each word into pieces that no longer depend on each other, until they're four bits long.
 pub inline fn deposit(source: Row, mask: Row) -> Row {
-  words = row_of(k => {
+  var halves = halves_of(row_of(k => {
     used = (mask[k] & 0xffff_ffff).count_ones()
     (source[k] & 0xffff_ffff) | ((source[k] >> used) <<% 32)
-  })
+  }))
 
-  var halves = [u32(0); 2 * lanes], half_masks = [u32(0); 2 * lanes]
-  for k in 0..2 * lanes { halves[k] = u32.wrap(words[k / 2] >> (k % 2 * 32)) }
-  for k in 0..2 * lanes { half_masks[k] = u32.wrap(mask[k / 2] >> (k % 2 * 32)) }
+  half_masks = halves_of(mask)
   for k in 0..2 * lanes {
     used = (half_masks[k] & 0xffff).count_ones()
     halves[k] = (halves[k] & 0xffff) | ((halves[k] >> (used & 31)) <<% 16)
   }
 
-  var quarters = [u16(0); 4 * lanes], quarter_masks = [u16(0); 4 * lanes]
-  for k in 0..4 * lanes { quarters[k] = u16.wrap(halves[k / 2] >> (k % 2 * 16)) }
-  for k in 0..4 * lanes {
-    quarter_masks[k] = u16.wrap(half_masks[k / 2] >> (k % 2 * 16))
-  }
-
+  var quarters = quarters_of(halves)
+  quarter_masks = quarters_of(half_masks)
   for k in 0..4 * lanes { quarters[k] = deposit_16(quarters[k], quarter_masks[k]) }
-
-  for k in 0..2 * lanes {
-    halves[k] = u32(quarters[2 * k]) | (u32(quarters[2 * k + 1]) << 16)
-  }
-
-  row_of(k => u64(halves[2 * k]) | (u64(halves[2 * k + 1]) << 32))
+  join_halves(join_quarters(quarters))
 }
 
 inline fn deposit_16(source: u16, mask: u16) -> u16 {
   var bits = source & 0xf
-  bits |= ((source >> ((mask & 0x000f).count_ones() & 15)) <<% 4) & 0x00f0
-  bits |= ((source >> ((mask & 0x00ff).count_ones() & 15)) <<% 8) & 0x0f00
-  bits |= (source >> ((mask & 0x0fff).count_ones() & 15)) <<% 12
+  bits |= ((source >> used_by(mask & 0x000f)) <<% 4) & 0x00f0
+  bits |= ((source >> used_by(mask & 0x00ff)) <<% 8) & 0x0f00
+  bits |= (source >> used_by(mask & 0x0fff)) <<% 12
 
   // In each group of four, a gap in the mask pushes the bits above it up by one.
-  bits = push_up(bits, (~mask & 0x1111) *% 0b1110)
-  bits = push_up(bits, (~mask & 0x2222) *% 0b110)
-  push_up(bits, (~mask & 0x4444) <<% 1) & mask
+  bits = blend(bits <<% 1, bits, (~mask & 0x1111) *% 0b1110)
+  bits = blend(bits <<% 1, bits, (~mask & 0x2222) *% 0b110)
+  blend(bits <<% 1, bits, (~mask & 0x4444) <<% 1) & mask
 }
 
-inline fn push_up(bits: u16, places: u16) -> u16 { ((bits <<% 1) & places) | (bits & ~places) }
+// Undoes a deposit: in each lane, bit n of the result is that of `source` at the nth set bit of
+// `mask`.
+pub inline fn extract(source: Row, mask: Row) -> Row {
+  half_masks = halves_of(mask)
+  quarter_masks = quarters_of(half_masks)
+  var quarters = quarters_of(halves_of(source))
+  for k in 0..4 * lanes { quarters[k] = extract_16(quarters[k], quarter_masks[k]) }
+
+  var halves = join_quarters(quarters)
+  for k in 0..2 * lanes {
+    used = (half_masks[k] & 0xffff).count_ones()
+    halves[k] = (halves[k] & 0xffff) | ((halves[k] >> 16) <<% (used & 31))
+  }
+
+  words = join_halves(halves)
+  row_of(
+    k => (words[k] & 0xffff_ffff) | ((words[k] >> 32) <<% (mask[k] & 0xffff_ffff).count_ones())
+  )
+}
+
+inline fn extract_16(source: u16, mask: u16) -> u16 {
+  // In each group of four, a gap in the mask pulls the bits above it down by one.
+  var bits = source & mask
+  bits = blend((bits >> 1) & 0x7777, bits, (~mask & 0x4444) *% 0b11)
+  bits = blend((bits >> 1) & 0x7777, bits, (~mask & 0x2222) *% 0b111)
+  bits = blend((bits >> 1) & 0x7777, bits, (~mask & 0x1111) *% 0b1111)
+
+  var packed = bits & 0xf
+  packed |= ((bits >> 4) & 0xf) <<% used_by(mask & 0x000f)
+  packed |= ((bits >> 8) & 0xf) <<% used_by(mask & 0x00ff)
+  packed | ((bits >> 12) <<% used_by(mask & 0x0fff))
+}
+
+// The mask has fewer than 16 bits set.
+inline fn used_by(mask: u16) -> Int { mask.count_ones() & 15 }
+
+inline fn blend(inside: u16, outside: u16, places: u16) -> u16 {
+  (inside & places) | (outside & ~places)
+}

@@ -10,11 +10,19 @@ fn plain_deposit(source: u64, mask: u64) -> u64 {
   bits
 }
 
-test "a deposit moves each bit to its place" (source: Row, mask: Row) {
+test "a deposit moves each bit to its place, and an extract moves it back" (
+  source: Row,
+  mask: Row,
+) {
   mixed = row_of(k => (mask[k] +% u64(k)) *% 0x9e37_79b9_7f4a_7c15)
   bits = row_of(k => source[k] ^ mixed[lanes - 1 - k])
   for places in [mask, row_of(k => ~mask[k]), mixed, row_of(k => mixed[k] & (mixed[k] >> 7))] {
     expect deposit(bits, places) == row_of(k => plain_deposit(bits[k], places[k]))
+    packed = extract(bits, places)
+    for k in 0..lanes {
+      expect plain_deposit(packed[k], places[k]) == bits[k] & places[k]
+      expect packed[k].bit_width() <= places[k].count_ones()
+    }
   }
 }
 

@@ -1,7 +1,8 @@
 // Plain lists of events, for the other tests to build seasons from and compare them with.
 import ./action { Action }
 import ./block { Block, Writer }
-import ./events { Events }
+import ./events { Events, openings_at }
+import ./possession_bits { Span }
 
 pub data Event { action: Action, tick: Size }
 
@@ -48,12 +49,30 @@ pub fn blocks_of(possessions: [List<Event>], block_size: Int = 1000) -> List<Lis
   for part in possessions.chunks(block_size) {
     var bounds: List<Size> = [0]
     for own in part { bounds.push(bounds[bounds.size - 1] + own.size) }
-    actions = part.flat_map(own => own.map(event => event.action))
+    actions = part.flat_map(own => own.map(event => u8(Int(event.action))))
     ticks = part.flat_map(own => own.map(event => event.tick))
-    writer.add(Events { actions, ticks, bounds })
+    openings = openings_at(bounds)
+    writer.add(Events { actions, ticks, openings })
   }
 
   writer.take_blocks()
+}
+
+// Packs all these possessions into one block's windows, even if some are too long for a window.
+// Possession n has the events in `bounds[n]..bounds[n + 1]`.
+pub fn spans_of(bounds: [Size]) -> List<Span> {
+  (openings, size) = (openings_at(bounds), bounds[bounds.size - 1])
+  var spans = List<Span>(), start = 0
+  while start < size {
+    more = possession_bits.pack(openings, start)
+    spans.extend(more
+      .filter(span => span.starts != 1)
+      .map(span => Span { ..span, first: start + span.first }))
+    start += more[more.size - 1].first
+  }
+
+  spans.grow_to((spans.size + 1).round_up(8), Span { first: size, starts: 1 })
+  spans
 }
 
 // Returns a block's possessions.

@@ -1,10 +1,11 @@
 // Makes up seasons. Each action is drawn from those that tend to follow the one before, and
 // actions that pull the defense apart make the next shot likelier to go in.
-import ./action { Action }
+import masks
 import ./block { Writer }
 import ./courts { Courts, Log, Play }
 import ./events { Events }
 import ./game_clock { quarters_per_game }
+import ./rows { low_bits }
 
 pub const full_season = 1230
 
@@ -35,11 +36,11 @@ pub fn Seasons.play_round(edit self, round: Int) -> List<List<List<u8>>> {
 
   var blocks = List<List<List<u8>>>(), columns = Columns {}
   for lane, log in @logs {
-    columns.read(log.plays[..log.size])
+    columns.read(log.plays, log.size)
     @writers[lane].add(Events {
       actions: columns.actions[..log.size],
       ticks: columns.ticks[..log.size],
-      bounds: columns.bounds,
+      openings: columns.openings,
     })
 
     blocks.push(@writers[lane].take_blocks())
@@ -49,20 +50,24 @@ pub fn Seasons.play_round(edit self, round: Int) -> List<List<List<u8>>> {
 }
 
 // Room for one season's plays, taken apart.
-type Columns { actions: List<Action> = [], ticks: List<Size> = [], bounds: List<Size> = [] }
+type Columns { actions: List<u8> = [], ticks: List<Size> = [], openings: List<u64> = [] }
 
-simd fn Columns.read(edit self, plays: [Play]) {
-  @actions.grow_to(plays.size, :inbound)
-  @ticks.grow_to(plays.size, 0)
-  edit actions = @actions[..plays.size]
-  edit ticks = @ticks[..plays.size]
-  for event in 0..plays.size { actions[event] = courts.action_of(plays[event]) }
-  for event in 0..plays.size { ticks[event] = courts.tick_of(plays[event]) }
-
-  @bounds.clear()
-  for event in 0..plays.size {
-    if courts.is_opening(plays[event]) { @bounds.push(event) }
+// Takes apart the first `size` plays. At least 64 more follow them.
+simd fn Columns.read(edit self, plays: [Play], size: Size) {
+  @actions.grow_to(size + 64, 0)
+  @ticks.grow_to(size + 64, 0)
+  @openings.clear()
+  for first in 0..=size by 64 {
+    part = plays[first..][..64]
+    edit actions = @actions[first..][..64]
+    edit ticks = @ticks[first..][..64]
+    var row = [u8(0); 64]
+    for k in 0..64 { row[k] = courts.action_of(part[k]) }
+    for k in 0..64 { actions[k] = row[k] }
+    for k in 0..64 { ticks[k] = courts.tick_of(part[k]) }
+    @openings.push(masks.bitmask_x64(k => courts.is_opening(part[k])))
   }
 
-  @bounds.push(plays.size)
+  @openings[size / 64] = (@openings[size / 64] & low_bits(size % 64)) | (u64(1) << (size % 64))
+  @openings.push(0)
 }

@@ -1,3 +1,4 @@
+import ./action { Action }
 import ./game_clock { ticks_per_quarter }
 import ./plain_simulation
 import ./samples { Event }
