@@ -116,7 +116,9 @@ pub fn Courts.new(seed: Int, first_season: Int, count: Int) -> Courts {
 // One season's events. They're followed by room for at least 64 more.
 pub data Log { plays: List<Play> = [], size: Size = 0 }
 
+// The dice are copied here, as the stack is aligned for vectors.
 type State {
+  dice: Dice,
   stages: Lanes<u8>,
   // How many quarters have begun.
   quarters: Lanes<u16>,
@@ -132,13 +134,13 @@ const tape_size = 128
 pub simd fn Courts.play(edit self, first: u16, end: u16, edit logs: [Log]) {
   require first < end, logs.size == @count
 
-  var state = State { stages: [idle; width], quarters: [first; width] }
+  var state = State { dice: @dice, stages: [idle; width], quarters: [first; width] }
   state.stages[..@count].fill(tip_off)
   for edit log in logs { log.size = 0 }
 
   var tape = [[no_play; width]; tape_size]
   while state.stages.any(stage => stage != idle) {
-    for step in 0..tape_size { tape[step] = @take_stage(edit state, end) }
+    for step in 0..tape_size { tape[step] = state.take_stage(@count, end) }
     for lane in 0..@count {
       edit log = logs[lane]
       log.plays.grow_to(log.size + tape_size + 64, 0)
@@ -152,47 +154,47 @@ pub simd fn Courts.play(edit self, first: u16, end: u16, edit logs: [Log]) {
       log.size += count
     }
   }
+
+  @dice = state.dice
 }
 
-inline fn Courts.take_stage(edit self, edit state: State, end: u16) -> Lanes<Play> {
-  now = copy state.stages
+inline fn State.take_stage(edit self, count: Int, end: u16) -> Lanes<Play> {
+  require 0 <= count <= width
+
+  now = copy @stages
   waits = @dice.below(look_up(wait_counts, now))
   rolls = @dice.below(look_up(roll_counts, now))
 
   var waited = [u8(0); width], outcomes = [u8(0); width]
   for k in 0..width {
-    (stage, edge) = (now[k] & 63, state.edges[k] & 63)
-    left = max(state.shot_clocks[k] & shot_clock_masks[stage], least_shot_clocks[stage])
+    (stage, edge) = (now[k] & 63, @edges[k] & 63)
+    left = max(@shot_clocks[k] & shot_clock_masks[stage], least_shot_clocks[stage])
     waited[k] = min(waits[k] +% least_waits[stage], left)
-    state.shot_clocks[k] = left - waited[k]
+    @shot_clocks[k] = left - waited[k]
     roll = rolls[k] +% (~edge & shot_masks[stage])
     outcomes[k] = if waited[k] == left { at_the_horn } else { roll }
     changed = (recovered[edge] & edge_masks[stage]) +% edge_gains[stage]
-    state.edges[k] = if edge_stays[stage] == 1 { edge } else { changed }
+    @edges[k] = if edge_stays[stage] == 1 { edge } else { changed }
   }
 
   (recorded, ends_possession) = (look_up(records, now), look_up(possession_ends, now))
   var plays = [no_play; width], indexes = [u16(0); width], places = [u16(0); width]
   for k in 0..width {
     stage = u16(now[k] & 63)
-    clock = if stage == tip_off { 0 } else { state.clocks[k] }
-    state.quarters[k] +%= if stage == tip_off { 1 } else { 0 }
-    state.clocks[k] = min(clock +% u16(waited[k]), ticks_per_quarter)
+    clock = if stage == tip_off { 0 } else { @clocks[k] }
+    @quarters[k] +%= if stage == tip_off { 1 } else { 0 }
+    @clocks[k] = min(clock +% u16(waited[k]), ticks_per_quarter)
     places[k] = if u16(recorded[k]) == no_action { ticks_per_quarter } else { clock }
 
-    buzzer = if state.quarters[k] == end { at_the_last_buzzer } else { at_a_buzzer }
-    outcome = if state.clocks[k] == ticks_per_quarter {
-      buzzer * u16(ends_possession[k])
-    } else {
-      0
-    }
+    buzzer = if @quarters[k] == end { at_the_last_buzzer } else { at_a_buzzer }
+    outcome = if @clocks[k] == ticks_per_quarter { buzzer * u16(ends_possession[k]) } else { 0 }
 
     indexes[k] = (stage << 8) | u16(outcomes[k]) | outcome
   }
 
-  for k in 0..@count { state.stages[k] = next_stages[indexes[k]] }
+  for k in 0..count { @stages[k] = next_stages[indexes[k]] }
   for k in 0..width {
-    play = (u32(state.quarters[k] -% 1) <<% 19) | (u32(places[k]) << 6) | u32(recorded[k])
+    play = (u32(@quarters[k] -% 1) <<% 19) | (u32(places[k]) << 6) | u32(recorded[k])
     plays[k] = if u32(places[k]) < ticks_per_quarter { play } else { no_play }
   }
 
