@@ -4,6 +4,7 @@ import sorted
 import ./archive { Archive, Part }
 import ./block { Block }
 import ./block_search
+import ./match_table
 import ./report { Tally }
 import ./search { Match, Query }
 
@@ -15,7 +16,7 @@ fn Totals.add(edit self, more: Totals) {
   @searched.add(more.searched)
 }
 
-type Row { looseness: (Int, Int), line: Text }
+type Row { looseness: (Int, Int), line: List<u8> }
 
 // The `top` tightest matches so far, among some that are no longer needed.
 type Ranking {
@@ -48,8 +49,8 @@ pub fn print_tightest(seasons: Archive, query: Query, top: Size) {
 
   ranking.keep_tightest()
   if not ranking.rows.is_empty() {
-    Console.print(report.match_heading)
-    for row in ranking.rows { Console.print(row.line) }
+    Console.print(match_table.heading)
+    for row in ranking.rows { Stdout.write(row.line) }
     Console.print("")
   }
 
@@ -59,8 +60,9 @@ pub fn print_tightest(seasons: Archive, query: Query, top: Size) {
 fn Ranking.search(edit self, source: Block, season: Int, query: Query) {
   matched = block_search.find(source, query, @to_beat, (reader, matches) => {
     for found in tightest(matches, @top) {
-      line = report.describe_match(reader, season, found, query.wanted)
-      @rows.push(Row { looseness: found.stretch.looseness(), line })
+      var line = List<u8>()
+      match_table.write(edit line, reader, season, [found], query.wanted)
+      @rows.push(Row { looseness: found.stretch.looseness(), line: copy line })
     }
   })
 
@@ -86,7 +88,7 @@ fn Ranking.keep_tightest(edit self) {
 // One in the old format is a single part, which is checked as it's read.
 type Job = check(season: Int) | list(Part)
 
-type Page { lines: Text = "", totals: Totals = Totals {} }
+type Page { lines: List<u8> = [], totals: Totals = Totals {} }
 
 // Prints every match in the order it was played. Each block is printed as soon as it's ready, so
 // the whole list is never in memory.
@@ -104,7 +106,7 @@ pub fn print_all(seasons: Archive, query: Query) {
     job => run_job(seasons, job, query),
     (edit total, take page) => {
       if total.matched.possessions == 0 and not page.lines.is_empty() {
-        Console.print(report.match_heading)
+        Console.print(match_table.heading)
       }
 
       Stdout.write(page.lines)
@@ -128,9 +130,7 @@ fn run_job(seasons: Archive, job: Job, query: Query) -> Page {
 
 fn Page.add(edit self, source: Block, season: Int, query: Query) {
   matched = block_search.find(source, query, none, (reader, matches) => {
-    for found in matches {
-      @lines.add("{report.describe_match(reader, season, found, query.wanted)}\n")
-    }
+    match_table.write(edit @lines, reader, season, matches, query.wanted)
   })
 
   @totals.add(Totals { matched, searched: Tally.of_block(source) })

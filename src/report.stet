@@ -1,39 +1,10 @@
 // Puts what a search found into words.
-import ./action { Action }
 import ./block { Block, Reader }
 import ./game_clock
 import ./landmarks
 import ./possession_bits { Possession }
-import ./search { Findings, Match }
+import ./search { Findings }
 import ./windows { next_slot }
-
-pub const match_heading = "season  possession  game  quarter    clock  seconds  points  stretch"
-
-// Returns a line of the table. Its clock is the time that was left when the stretch began.
-pub fn describe_match(reader: Reader, season: Int, found: Match, wanted: [Action]) -> Text {
-  var line = ""
-  add_cell(edit line, "{season}", 6)
-  add_place(edit line, reader, found.possession, found.stretch.first)
-  add_cell(edit line, game_clock.seconds_text(found.stretch.ticks), 7)
-  add_cell(edit line, "{found.points}", 6)
-
-  // The actions that came in between are in parentheses.
-  var seen = 0, event = found.stretch.first
-  while event <= found.stretch.last {
-    if seen > 0 { line.push(' ') }
-    action = reader.action_at(event)
-    if action == wanted[seen] {
-      line.add(action.label())
-      seen += 1
-    } else {
-      line.add("({action.label()})")
-    }
-
-    event = next_slot(event)
-  }
-
-  line
-}
 
 pub const event_heading = "possession  game  quarter    clock  action"
 
@@ -42,7 +13,7 @@ pub fn describe_events(reader: Reader, possession: Possession) -> Text {
   var lines = "", event = possession.start
   while event < possession.end {
     if event > possession.start { lines.push('\n') }
-    add_place(edit lines, reader, possession, event)
+    add_place(edit lines, possession, reader.tick_at(event))
     lines.add(reader.action_at(event).label())
     event = next_slot(event)
   }
@@ -50,15 +21,15 @@ pub fn describe_events(reader: Reader, possession: Possession) -> Text {
   lines
 }
 
-fn add_place(edit line: Text, reader: Reader, possession: Possession, event: Size) {
-  time = game_clock.time_at(reader.tick_at(event))
+pub fn add_place(edit line: Text, possession: Possession, tick: Size) {
+  time = game_clock.time_at(tick)
   add_cell(edit line, "{possession.number + 1}", 10)
   add_cell(edit line, "{time.game}", 4)
   add_cell(edit line, "{time.quarter}", 7)
   add_cell(edit line, time.scoreboard(), 7)
 }
 
-fn add_cell(edit line: Text, cell: Str, width: Int) {
+pub fn add_cell(edit line: Text, cell: Str, width: Int) {
   for _ in cell.size..width { line.push(' ') }
   line.add("{cell}  ")
 }

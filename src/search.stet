@@ -11,8 +11,9 @@ pub data Query { wanted: List<Action>, ruled_out: List<Action> = [], max_ticks: 
 // The events in the slots from `first` to `last`, including both, and the time between those two.
 pub data Stretch { first: Size, last: Size, ticks: Int } where first <= last
 
-// A possession, its tightest stretch, and all the points that the possession scored.
-pub data Match { possession: Possession, stretch: Stretch, points: Size }
+// A possession, its tightest stretch, the tick when that began, and all the points that the
+// possession scored.
+pub data Match { possession: Possession, stretch: Stretch, tick: Size, points: Size }
   where possession.start <= stretch.first, stretch.last < possession.end
 
 pub type Findings { pub readonly matches: List<Match> = [], pub readonly points: Int = 0 }
@@ -54,7 +55,7 @@ pub simd fn find(reader: Reader, places: Landmarks, query: Query, leads: Marks) 
     possession = reader.possession_at(slot)
     if tightest_stretch(reader, places, query, possession) is some(stretch) {
       points = places.scores.points(possession.start, possession.end)
-      findings.add(Match { possession, stretch, points })
+      findings.add(Match { possession, stretch, tick: reader.tick_at(stretch.first), points })
     }
 
     start = possession.end

@@ -1,0 +1,145 @@
+// Writes the rows of the table of matches. There can be millions, so a row is put together from
+// pieces that are worked out when the program is built.
+import ./action { Action }
+import ./block { Reader }
+import ./game_clock { ticks_per_second }
+import ./report
+import ./search { Match }
+import ./windows { next_slot }
+
+pub const heading = "season  possession  game  quarter    clock  seconds  points  stretch"
+
+// Adds a line for each match. Its clock is the time that was left when the stretch began.
+pub simd fn write(
+  edit lines: List<u8>,
+  reader: Reader,
+  season: Int,
+  matches: [Match],
+  wanted: [Action],
+) {
+  // A stretch's slots are at least as many as its events.
+  var room = 0
+  for found in matches {
+    room += longest_numbers + longest_word * (found.stretch.last - found.stretch.first + 1)
+  }
+
+  var size = lines.size
+  lines.grow_by(room + word_size, 0)
+  for found in matches {
+    size += write_numbers(edit lines[size..][..longest_numbers], season, found)
+    size += write_stretch(edit lines[size..], reader, found, wanted)
+  }
+
+  lines.truncate(size)
+}
+
+// Seven cells, each with up to 19 digits, a point and two spaces.
+const longest_numbers = 7 * 22
+
+// Returns the size of what it wrote.
+inline fn write_numbers(edit line: [u8], season: Int, found: Match) -> Size {
+  require line.size == longest_numbers
+
+  time = game_clock.time_at(found.tick)
+  (possession, ticks) = (found.possession.number + 1, found.stretch.ticks)
+  largest = max(max(season, time.game), max(max(ticks, found.points), possession / 10_000))
+  if largest >= 10_000 { return write_wide_numbers(edit line, season, found) }
+
+  line[..64].fill(' ')
+  line.store_le32(2, four_digits[season])
+  if possession >= 10_000 {
+    line.store_le32(10, four_digits[possession / 10_000])
+    line.store_le32(14, four_digits[possession % 10_000] | spaces_to_zeros)
+  } else {
+    line.store_le32(14, four_digits[possession])
+  }
+
+  line.store_le32(20, four_digits[time.game])
+  line.store_le32(29, four_digits[time.quarter])
+  line.store_le64(35, scoreboards[time.ticks_left / ticks_per_second])
+  line[41] = '0' + u8(time.ticks_left % ticks_per_second)
+  line.store_le32(45, four_digits[ticks / ticks_per_second])
+  (line[49], line[50]) = ('.', '0' + u8(ticks % ticks_per_second))
+  line.store_le32(55, four_digits[found.points])
+  61
+}
+
+// This is for numbers that may not fit their columns.
+fn write_wide_numbers(edit line: [u8], season: Int, found: Match) -> Size {
+  var cells = ""
+  report.add_cell(edit cells, "{season}", 6)
+  report.add_place(edit cells, found.possession, found.tick)
+  report.add_cell(edit cells, game_clock.seconds_text(found.stretch.ticks), 7)
+  report.add_cell(edit cells, "{found.points}", 6)
+  line[..cells.size].copy_from(cells)
+  cells.size
+}
+
+// The actions that came in between are in parentheses. Returns the size of what it wrote.
+inline fn write_stretch(edit line: [u8], reader: Reader, found: Match, wanted: [Action]) -> Size {
+  var size = write_word(edit line, 0, wanted[0], true)
+  if wanted.size > 1 {
+    var seen = 1, slot = next_slot(found.stretch.first)
+    while slot < found.stretch.last {
+      action = reader.action_at(slot)
+      is_wanted = action == wanted[seen]
+      size = write_word(edit line, size, action, is_wanted)
+      seen += Int(is_wanted)
+      slot = next_slot(slot)
+    }
+
+    size = write_word(edit line, size, wanted[wanted.size - 1], true)
+  }
+
+  line[size - 1] = '\n'
+  size
+}
+
+// Writes a word and a space at `start`, and returns their end. It also writes over what follows.
+inline fn write_word(edit line: [u8], start: Size, action: Action, is_wanted: Bool) -> Size {
+  word = words[2 * Int(action) + Int(is_wanted)]
+  line[start..][..word_size].copy_from(word)
+  start + word[word_size - 1]
+}
+
+// A word's last byte says how many of the others it uses.
+const word_size = 32
+const words: [[u8; word_size]; 64] = list_words()
+const longest_word = words.map(word => Int(word[word_size - 1])).max() else 0
+
+fn list_words() -> [[u8; word_size]; 64] {
+  var all = [[u8(0); word_size]; 64]
+  for action in Action.all {
+    for is_wanted, text in ["({action.label()}) ", "{action.label()} "] {
+      edit word = all[2 * Int(action) + is_wanted]
+      word[..text.size].copy_from(text)
+      word[word_size - 1] = u8(text.size)
+    }
+  }
+
+  all
+}
+
+// Each number below 10,000, after enough spaces to make four bytes.
+const four_digits: [u32; 10_000] = list_four_digits()
+const spaces_to_zeros: u32 = 0x1010_1010
+
+fn list_four_digits() -> [u32; 10_000] {
+  var all = [u32(0); 10_000]
+  for number in 0..10_000 { all[number] = "{number}".pad_start(4).bytes.load_le32(0) }
+  all
+}
+
+// The scoreboard at each whole second that can be left, as its cell and a space.
+const second_count = game_clock.ticks_per_quarter / ticks_per_second + 1
+const scoreboards: [u64; second_count] = list_scoreboards()
+
+fn list_scoreboards() -> [u64; second_count] {
+  var all = [u64(0); second_count]
+  for second in 0..second_count {
+    time = game_clock.GameTime { game: 1, quarter: 1, ticks_left: second * ticks_per_second }
+    all[second] = "{time.scoreboard().pad_start(7)} ".bytes.load_le64(0)
+  }
+
+  all
+}

@@ -1,0 +1,56 @@
+import random
+import ./block
+import ./block_search
+import ./possession_bits { Possession }
+import ./samples
+import ./search { Stretch }
+
+test "a row's numbers are the same whichever way they're written" {
+  // These are at the edges of a column, or of the digits that are looked up together.
+  edges = [
+    0,
+    8,
+    9,
+    10,
+    99,
+    100,
+    7199,
+    7200,
+    9998,
+    9999,
+    10_000,
+    100_001,
+    99_999_998,
+    99_999_999,
+    1 << 55,
+  ]
+  var rng = random.new(1)
+  for _ in 0..2000 {
+    numbers =
+      List.filled_by(5, _ => edges[rng.below(if rng.chance(0.7) { 10 } else { edges.size })])
+    found = Match {
+      possession: Possession { number: numbers[0], start: 0, end: 1 },
+      stretch: Stretch { first: 0, last: 0, ticks: numbers[1] },
+      tick: if rng.chance(0.5) { numbers[2] } else { rng.below(300_000_000) },
+      points: numbers[3],
+    }
+
+    var quick = [u8(0); longest_numbers], wide = [u8(0); longest_numbers]
+    quick_size = write_numbers(edit quick, numbers[4], found)
+    wide_size = write_wide_numbers(edit wide, numbers[4], found)
+    expect quick[..quick_size] == wide[..wide_size]
+  }
+}
+
+test "a stretch that runs over several windows is written whole" {
+  bytes =
+    samples.blocks_of(samples.season_of("cut@0 {"missed_free_throw@1 ".repeat(70)}lob@2 cut@3"))[0]
+  source = block.decode(bytes) else panic("it was just written")
+  query = search.Query { wanted: [:cut, :lob, :cut] }
+  var lines = List<u8>()
+  _ = block_search.find(source, query, none, (reader, matches) => {
+    write(edit lines, reader, 1, matches, query.wanted)
+  })
+
+  expect lines[61..].utf8_lossy() == "cut {"(missed-free-throw) ".repeat(70)}lob cut\n"
+}
