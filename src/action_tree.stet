@@ -147,6 +147,10 @@ pub type ActionTree {
   starts: SavedBits,
   root: [SavedBits; root_depth],
   branches: List<BranchBits>,
+  // The same bytes, and where each level starts in them. A missing level starts where the first
+  // does.
+  all_levels: [u8],
+  level_starts: [[Size; 3]; branch_count],
   // For each row of windows, how many events of each branch come before the row.
   row_ranks: List<Row>,
   // For each window, how many come before it in its row, in a field for each deep branch.
@@ -199,15 +203,32 @@ pub simd fn ActionTree.of(bytes: [u8], starts: SavedBits) -> ActionTree? {
 
   if not rows.is_zero(strays) { return none }
 
-  var rest = bytes[root_depth * stride..], branch_bits = List<BranchBits>()
+  all_levels = bytes[root_depth * stride..]
+  var rest = all_levels, branch_bits = List<BranchBits>()
+  var level_starts: [[Size; 3]; branch_count] = [[0; 3]; branch_count]
   for branch in 0..branch_count {
     size = if branch < first_deep_branch { 0 } else { Int(totals[branch]) }
-    levels = try rest.slice(0, 8 * (size / 64 + 1) * depth_of(branch))
+    level_size = 8 * (size / 64 + 1)
+    levels = try rest.slice(0, level_size * depth_of(branch))
+    for level in 0..3 {
+      skipped = if level < depth_of(branch) { level * level_size } else { 0 }
+      level_starts[branch][level] = all_levels.size - rest.size + skipped
+    }
+
     branch_bits.push(BranchBits { size, levels: SavedBits { bytes: levels } })
     rest = rest[levels.size..]
   }
 
-  tree = ActionTree { starts, root, branches: branch_bits, row_ranks, window_ranks }
+  tree = ActionTree {
+    starts,
+    root,
+    branches: branch_bits,
+    all_levels,
+    level_starts,
+    row_ranks,
+    window_ranks,
+  }
+
   if rest.is_empty() and tree.count(unknown_actions) == 0 { tree } else { none }
 }
 
@@ -328,19 +349,32 @@ inline fn ActionTree.climb(self, branch: Branch, found: [u64], batch: Batch) -> 
   deposit(shares, @in_branch(branch, batch))
 }
 
-// The slot has to have an event.
+// The slot has to have an event. It reads three levels whatever the branch, since the branch can't
+// be foreseen. `actions_by_symbol` ignores the bits that weren't the branch's own.
 pub inline fn ActionTree.action_at(self, slot: Size) -> Action {
   (window, bit) = (slot / 64, slot % 64)
   (low, middle, high) = (@root[0].word(window), @root[1].word(window), @root[2].word(window))
-  branch = Int(((low >> bit) & 1) | (((middle >> bit) & 1) << 1) | (((high >> bit) & 1) << 2))
-  earlier = with_code(low, middle, high, branch) & low_bits(bit)
-  position = Int(@rank(branch, window)) + earlier.count_ones()
+  (first, second, third) = ((low >> bit) & 1, (middle >> bit) & 1, (high >> bit) & 1)
+  branch = Int(first | (second << 1) | (third << 2))
+  members = (low ^ (first -% 1)) & (middle ^ (second -% 1)) & (high ^ (third -% 1))
+  rank = @rank(branch, window) +% u64((members & low_bits(bit)).count_ones())
+  position = Int(rank & flip_unless(Int(branch < first_deep_branch), 0))
 
-  var leaf = 0
-  for level in 0..depth_of(branch) {
-    leaf |= Int((@branches[branch].level(level).word(position / 64) >> (position % 64)) & 1)
-      << level
+  var symbol = 8 * branch
+  for level, start in @level_starts[branch] {
+    symbol |= Int((@all_levels[start + position / 8] >> (position % 8)) & 1) << level
   }
 
-  branches[branch][leaf]
+  actions_by_symbol[symbol]
+}
+
+const actions_by_symbol: [Action; 64] = list_actions_by_symbol()
+
+fn list_actions_by_symbol() -> [Action; 64] {
+  var table = [Action.pass; 64]
+  for branch, actions in branches {
+    for bits in 0..8 { table[8 * branch + bits] = actions[bits % actions.size] }
+  }
+
+  table
 }

@@ -61,19 +61,22 @@ pub fn decode(bytes: [u8]) -> Block? {
 // Reads a block's events one by one.
 pub type Reader { block: read Block, starts: PossessionIndex, clock: ClockIndex }
 
-pub fn Block.reader(self) -> Reader {
+// A busy reader takes longer to make, and is quicker for each tick that's read.
+pub fn Block.reader(self, is_busy: Bool = false) -> Reader {
   Reader {
     block: self,
     starts: @possessions.index(@first_possession),
-    clock: @clock.index(@possessions.starts),
+    clock: @clock.index(@possessions.starts, is_busy),
   }
 }
 
 pub inline fn Reader.action_at(self, slot: Size) -> Action { @block.actions.action_at(slot) }
 
-pub inline fn Reader.tick_at(self, slot: Size) -> Size { @clock.tick_at(slot) }
+pub inline fn Reader.tick_at(self, slot: Size) -> Int { @clock.tick_at(slot) }
 
 pub inline fn Reader.possession_at(self, slot: Size) -> Possession { @starts.at(slot) }
+
+pub inline fn Reader.possession_number_at(self, slot: Size) -> Int { @starts.number_at(slot) }
 
 pub fn Reader.possessions(self) -> List<Possession> {
   var all = List<Possession>(), start = 0

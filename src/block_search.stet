@@ -12,7 +12,7 @@ pub fn find(source: Block, query: Query, to_beat: (Int, Int)?, list: fn(Reader, 
   if source.possessions.has_long_possession {
     places = Landmarks.locate(source, query.wanted, query.ruled_out)
     reader = source.reader()
-    findings = search.find(reader, places, query, places.wanted[0])
+    findings = search.find(reader, places, query, search.find_ends(reader, places, query))
     list_tighter(reader, findings.matches, to_beat, list)
     return Tally.of_findings(findings)
   }
@@ -21,8 +21,9 @@ pub fn find(source: Block, query: Query, to_beat: (Int, Int)?, list: fn(Reader, 
   // tie.
   listed_ticks = to_beat.map(((ticks, steps)) => ticks - Int(steps < query.wanted.size))
   sifted = sieve.sift(source, query, listed_ticks) else return Tally {}
-  if not sifted.leads.is_empty() {
-    reader = source.reader()
+  lead_count = sifted.leads.total()
+  if lead_count > 0 {
+    reader = source.reader(is_busy: lead_count > source.window_count() / 8)
     findings = search.find(reader, sifted.places, query, sifted.leads)
     list_tighter(reader, findings.matches, to_beat, list)
   }

@@ -3,6 +3,7 @@
 // Ticks are counted from the block's first, and plane n has bit n of each count. There are just
 // enough planes for the longest wait between two events. So the higher bits needn't be saved: they
 // go up by one wherever the saved bits wrap around, to less than the event before had.
+import hint
 import masks
 import ./possession_bits { Span, occupied, window_size }
 import ./rows
@@ -52,13 +53,17 @@ pub inline fn is_less(word: u64, other: u64, was_less: u64) -> u64 {
 
 // Finds any event's tick. It takes a pass over the windows to make.
 pub type ClockIndex {
-  clock: read ClockBits,
+  first_tick: Size,
+  plane_count: PlaneCount,
   // A 1 for each event at which the saved bits wrap around.
   wraps: List<u64>,
   wraps_before: List<Size>,
+  // Each slot's bits from the lowest planes, if they've been gathered, and the other planes.
+  low_bytes: List<u8>,
+  other_planes: [SavedBits],
 }
 
-pub simd fn ClockBits.index(self, starts: SavedBits) -> ClockIndex {
+pub simd fn ClockBits.index(self, starts: SavedBits, gathers_bytes: Bool) -> ClockIndex {
   size = starts.word_count()
   var wraps = List.filled(size, u64(0))
   for first in 0..size by rows.lanes {
@@ -83,7 +88,37 @@ pub simd fn ClockBits.index(self, starts: SavedBits) -> ClockIndex {
     count += word.count_ones()
   }
 
-  ClockIndex { clock: self, wraps, wraps_before }
+  gathered = if gathers_bytes { min(@planes.size, 8) } else { 0 }
+  ClockIndex {
+    first_tick: @first_tick,
+    plane_count: @planes.size,
+    wraps,
+    wraps_before,
+    low_bytes: if gathered > 0 { gather_bytes(@planes[..gathered]) } else { [] },
+    other_planes: @planes[gathered..],
+  }
+}
+
+inline fn gather_bytes(planes: [SavedBits]) -> List<u8> {
+  var bytes = List<u8>()
+  bytes.reserve(64 * planes[0].word_count())
+  for first in 0..planes[0].word_count() by rows.lanes {
+    var gathered = [[u8(0); 64]; rows.lanes]
+    for plane in reverse planes {
+      part = plane.bytes[8 * first..][..8 * rows.lanes]
+      for window in 0..rows.lanes {
+        word = part.load_le64(8 * window)
+        for k in 0..64 {
+          doubled = gathered[window][k] +% gathered[window][k]
+          gathered[window][k] = if (word >> k) & 1 == 1 { doubled | 1 } else { doubled }
+        }
+      }
+    }
+
+    for window in 0..rows.lanes { bytes.extend(gathered[window]) }
+  }
+
+  bytes
 }
 
 // Returns the word before each of a row's, which is 0 for the first window.
@@ -93,9 +128,21 @@ inline fn row_before(bits: SavedBits, first: Size) -> rows.Row {
   rows.row_of(k => if k >= 1 { row[k - 1] } else { 0 })
 }
 
-pub inline fn ClockIndex.tick_at(self, slot: Size) -> Size {
+pub inline fn ClockIndex.tick_at(self, slot: Size) -> Int {
   (window, bit) = (slot / 64, slot % 64)
-  var count = u64(@wraps_before[window] + (@wraps[window] <<% (63 - bit)).count_ones())
-  for plane in reverse @clock.planes { count = (count <<% 1) | ((plane.word(window) >> bit) & 1) }
-  @clock.first_tick + Int(count)
+  wraps = u64(@wraps_before[window] + (@wraps[window] <<% (63 - bit)).count_ones())
+  var count = (wraps <<% @plane_count)
+    | if @low_bytes.is_empty() { 0 } else { u64(@low_bytes[slot]) }
+  if not @other_planes.is_empty() { count |= @bits_in_other_planes(window, bit) }
+
+  // A block is refused unless its ticks fit.
+  @first_tick +% Int.wrap(count)
+}
+
+fn ClockIndex.bits_in_other_planes(self, window: Size, bit: Int) -> u64 {
+  hint.no_inline()
+
+  var bits = u64(0)
+  for plane in reverse @other_planes { bits = (bits <<% 1) | ((plane.word(window) >> bit) & 1) }
+  bits <<% (@plane_count - @other_planes.size)
 }

@@ -17,10 +17,12 @@ fn expect_same_ticks(waits: [Int], is_one_possession: Bool) -> PlaneCount {
   plane_count = write(edit bytes, ticks, spans)
   planes = bytes.chunks(starts.size).map(part => SavedBits { bytes: part })
   clock = ClockBits { first_tick: 1000, planes }
-  index = clock.index(SavedBits { bytes: starts })
+  indexes = [false, true].map(gathers => clock.index(SavedBits { bytes: starts }, gathers))
   for window, span in spans {
     for bit in 0..window_size(span.starts) {
-      expect index.tick_at(64 * window + bit) == ticks[span.first + bit]
+      for index in indexes {
+        expect index.tick_at(64 * window + bit) == ticks[span.first + bit]
+      }
     }
   }
 

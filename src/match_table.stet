@@ -17,21 +17,23 @@ pub simd fn write(
   matches: [Match],
   wanted: [Action],
 ) {
-  // A stretch's slots are at least as many as its events.
-  var room = 0
-  for found in matches {
-    room += longest_numbers + longest_word * (found.stretch.last - found.stretch.first + 1)
-  }
-
   var size = lines.size
-  lines.grow_by(room + word_size, 0)
+  lines.reserve(usual_line_size * matches.size)
   for found in matches {
+    // A stretch's slots are at least as many as its events.
+    room = longest_numbers + word_size * (found.stretch.last - found.stretch.first + 1)
+    if lines.size - size < room {
+      lines.grow_by(room + min(usual_line_size * matches.size, 4096), 0)
+    }
+
     size += write_numbers(edit lines[size..][..longest_numbers], season, found)
     size += write_stretch(edit lines[size..], reader, found, wanted)
   }
 
   lines.truncate(size)
 }
+
+const usual_line_size = 100
 
 // Seven cells, each with up to 19 digits, a point and two spaces.
 const longest_numbers = 7 * 22
@@ -97,27 +99,23 @@ inline fn write_stretch(edit line: [u8], reader: Reader, found: Match, wanted: [
 
 // Writes a word and a space at `start`, and returns their end. It also writes over what follows.
 inline fn write_word(edit line: [u8], start: Size, action: Action, is_wanted: Bool) -> Size {
-  word = words[2 * Int(action) + Int(is_wanted)]
-  line[start..][..word_size].copy_from(word)
-  start + word[word_size - 1]
+  number = 2 * Int(action) + Int(is_wanted)
+  line[start..][..word_size].copy_from(words[number])
+  start + word_sizes[number]
 }
 
-// A word's last byte says how many of the others it uses.
+// Each action's word in parentheses, and then without them. Both end with a space.
+const texts: List<Text> =
+  Action.all.flat_map(action => ["({action.label()}) ", "{action.label()} "])
+
 const word_size = 32
-const words: [[u8; word_size]; 64] = list_words()
-const longest_word = words.map(word => Int(word[word_size - 1])).max() else 0
+const words: List<[u8; word_size]> = texts.map(text => padded(text))
+const word_sizes: List<u8> = texts.map(text => u8(text.size))
 
-fn list_words() -> [[u8; word_size]; 64] {
-  var all = [[u8(0); word_size]; 64]
-  for action in Action.all {
-    for is_wanted, text in ["({action.label()}) ", "{action.label()} "] {
-      edit word = all[2 * Int(action) + is_wanted]
-      word[..text.size].copy_from(text)
-      word[word_size - 1] = u8(text.size)
-    }
-  }
-
-  all
+fn padded(text: Str) -> [u8; word_size] {
+  var word = [u8(0); word_size]
+  word[..text.size].copy_from(text)
+  word
 }
 
 // Each number below 10,000, after enough spaces to make four bytes.

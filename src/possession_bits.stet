@@ -107,6 +107,10 @@ pub fn PossessionIndex.next_event(self, slot: Size) -> Size? {
   none
 }
 
+pub inline fn PossessionIndex.number_at(self, slot: Size) -> Int {
+  @numbers[slot / 64] + (@starts.word(slot / 64) <<% (63 - slot % 64)).count_ones() - 1
+}
+
 // Returns the possession of the event in this slot.
 pub inline fn PossessionIndex.at(self, slot: Size) -> Possession {
   up_to_slot = u64.max_value() >> (63 - slot % 64)
@@ -123,7 +127,7 @@ pub inline fn PossessionIndex.at(self, slot: Size) -> Possession {
   }
 
   Possession {
-    number: @numbers[first] + before.count_ones() - 1,
+    number: @number_at(slot),
     start: 64 * first + 63 - before.leading_zeros(),
     end: 64 * last + after.trailing_zeros(),
   }

@@ -43,48 +43,67 @@ spec fn keeps_the_rules(reader: Reader, places: Landmarks, query: Query, stretch
     and places.ruled_out.first(stretch.first, stretch.last + 1) is none
 }
 
-// Returns a match for each of a block's possessions that has one, in the order they were played. It
-// only visits the possessions that have a mark in `leads`.
-pub simd fn find(reader: Reader, places: Landmarks, query: Query, leads: Marks) -> Findings {
+// Returns a match for each possession that has a mark in `ends`, in the order they were played. A
+// mark is the last event of a stretch that keeps the rules.
+pub simd fn find(reader: Reader, places: Landmarks, query: Query, ends: Marks) -> Findings {
   tested claim every found in result.matches {
     keeps_the_rules(reader, places, query, found.stretch)
   }
 
-  var findings = Findings {}, start = 0
-  while leads.first(start, 64 * leads.words.size) is some(slot) {
-    possession = reader.possession_at(slot)
-    if tightest_stretch(reader, places, query, possession) is some(stretch) {
+  candidates = tightest_stretches(reader, places.wanted, ends.slots())
+  var findings = Findings {}
+  findings.matches.reserve(candidates.size)
+  for (first, last) in candidates {
+    tick = reader.tick_at(first)
+    stretch = Stretch { first, last, ticks: reader.tick_at(last) - tick }
+    if is_allowed(places, query, stretch) {
+      possession = reader.possession_at(last)
       points = places.scores.points(possession.start, possession.end)
-      findings.add(Match { possession, stretch, tick: reader.tick_at(stretch.first), points })
+      findings.add(Match { possession, stretch, tick, points })
     }
-
-    start = possession.end
   }
 
   findings
 }
 
-// Leaping forward through the wanted actions finds the earliest end, and leaping back from there
-// finds the latest start. Only such stretches need trying, since any other contains one of them,
-// which is tighter and breaks no rule that the longer one keeps.
-inline fn tightest_stretch(
-  reader: Reader,
-  places: Landmarks,
-  query: Query,
-  possession: Possession,
-) -> Stretch? {
-  tested claim if result is some(stretch) { keeps_the_rules(reader, places, query, stretch) }
+// Returns the first and last slot of each possession's tightest stretch, among those with these
+// ends. Leaping back from an end finds the latest start. Only such stretches need trying, since any
+// other contains one of them, which is tighter and breaks no rule that the longer one keeps.
+//
+// It chooses without branching, since which stretch wins can't be foreseen.
+simd fn tightest_stretches(reader: Reader, wanted: [Marks], ends: [Size]) -> List<(Int, Int)> {
+  var best = List.filled(ends.size + 2, (0, 0)), count = 0
+  var previous = -1, least_ticks = 0, least_steps = 0
+  for last in ends {
+    first = leap_back(wanted, last)
+    (ticks, steps) = (reader.tick_at(last) - reader.tick_at(first), steps_between(first, last))
+    number = reader.possession_number_at(last)
+    is_new = Int(number != previous)
+    wins =
+      -(is_new | Int(ticks < least_ticks) | (Int(ticks == least_ticks) & Int(steps < least_steps)))
 
-  var best: Stretch? = none, start = possession.start
-  while leap_forward(places.wanted, start, possession.end) is some(last) {
-    first = leap_back(places.wanted, start, last)
-    stretch = Stretch { first, last, ticks: reader.tick_at(last) - reader.tick_at(first) }
-    is_tighter = best is not some(other) or stretch.looseness() < other.looseness()
-    if is_tighter and is_allowed(places, query, stretch) { best = stretch }
-    start = first + 1
+    // A stretch that loses is put in the spare first place.
+    (count, previous) = (count + is_new, number)
+    best[count & wins] = (first, last)
+    least_ticks ^= (least_ticks ^ ticks) & wins
+    least_steps ^= (least_steps ^ steps) & wins
   }
 
-  best
+  copy best[1..count + 1]
+}
+
+// Marks the last event of each stretch that keeps the rules, and contains no other. It makes one
+// leap at a time, so it's slower than the sieve, but a possession can be of any length.
+pub fn find_ends(reader: Reader, places: Landmarks, query: Query) -> Marks {
+  var ends = Marks.new(places.ruled_out.words.size)
+  for start in places.wanted[0].slots() {
+    last = leap_forward(places.wanted, start, reader.possession_at(start).end) else continue
+    first = leap_back(places.wanted, last)
+    stretch = Stretch { first, last, ticks: reader.tick_at(last) - reader.tick_at(first) }
+    if is_allowed(places, query, stretch) { ends.words[last / 64] |= u64(1) << (last % 64) }
+  }
+
+  ends
 }
 
 // Returns the earliest event by which all the actions have happened in order, in `start..end`.
@@ -96,10 +115,10 @@ inline fn leap_forward(wanted: [Marks], start: Size, end: Size) -> Size? {
 
 // Returns the latest event from which the actions happen in order, where `last` is the last of
 // them.
-inline fn leap_back(wanted: [Marks], start: Size, last: Size) -> Size {
+inline fn leap_back(wanted: [Marks], last: Size) -> Size {
   var first = last
   for action in reverse wanted[..wanted.size - 1] {
-    first = action.last(start, first) else panic("the leap forward passed this action")
+    first = action.last(0, first) else panic("the leap forward passed this action")
   }
 
   first

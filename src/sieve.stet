@@ -18,7 +18,7 @@ pub data Sifted {
   matched: Tally,
   // These only cover the windows that have a match.
   places: Landmarks,
-  // Each possession that might be listed has a mark.
+  // The last event of each stretch that might be listed.
   leads: Marks,
 }
 

@@ -37,10 +37,34 @@ pub data Marks { words: List<u64> }
 
 pub fn Marks.new(window_count: Size) -> Marks { Marks { words: List.filled(window_count, u64(0)) } }
 
-pub simd fn Marks.is_empty(self) -> Bool {
-  var bits = u64(0)
-  for word in @words { bits |= word }
-  bits == 0
+pub simd fn Marks.total(self) -> Size {
+  var count = u64(0)
+  for word in @words { count +%= u64(word.count_ones()) }
+  Int(count)
+}
+
+// Returns the marked slots, in order.
+pub simd fn Marks.slots(self) -> List<Size> {
+  total = @total()
+  var slots: List<Size> = List.filled(total + 8, 0), count = 0
+  for window, word in @words {
+    // It writes several whether they're there or not, since how many there are can't be foreseen.
+    if total < @words.size / 8 and word == 0 { continue }
+    var left = word
+    loop {
+      edit part = slots[count..][..8]
+      count += min(left.count_ones(), 8)
+      for k in 0..8 {
+        part[k] = 64 * window + left.trailing_zeros()
+        left &= left -% 1
+      }
+
+      if left == 0 { break }
+    }
+  }
+
+  slots.truncate(total)
+  slots
 }
 
 pub inline fn Marks.load(self, batch: Batch) -> Row {

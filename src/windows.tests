@@ -13,6 +13,7 @@ test "marks are found and counted as in a plain list" (marked: List<u8>, a: u8, 
   expect marks.first(start, end) == inside.first()
   expect marks.last(start, end) == inside.last()
   expect marks.count(start, end) == inside.size
+  expect marks.slots() == Set.of(marked.map(slot => Int(slot))).keys().sorted()
 }
 
 // Returns a copy of the marks in just these windows.
