@@ -34,21 +34,34 @@ Unreadable is Shown {
   }
 }
 
+// Linux caches a file in larger pieces if it's written in large, aligned ones. Those are quicker
+// to read back.
+const write_size = 512 << 10
+
 // `fill` passes each block, with its season's number, to the function that it's given.
 pub fn save(path: Path, season_count: Int, fill: fn(fn(Int, [u8]) fails io.Error) fails io.Error) {
   io.save_with(path, add => {
     header = concat([magic, u64(season_count).le_bytes()])
-    add(header)
 
-    var entries = List<u8>()
+    var unwritten = copy header, entries = List<u8>()
     fill((season, bytes) => {
-      add(bytes)
+      var rest = bytes
+      while unwritten.size + rest.size >= write_size {
+        fitting = write_size - unwritten.size
+        unwritten.extend(rest[..fitting])
+        add(unwritten)
+        unwritten.clear()
+        rest = rest[fitting..]
+      }
+
+      unwritten.extend(rest)
       entries.put_le64(u64(season))
       entries.put_le64(u64(bytes.size))
     })
 
     entries.put_le64(u64(entries.size / entry_size))
     entries.put_le32(crc.crc32c(crc.crc32c(0, header), entries))
+    add(unwritten)
     add(entries)
   })
 }

@@ -1,18 +1,18 @@
 // Finds which of a block's possessions match, by making all the leaps in a window at once.
 //
-// A cursor starts on each event that has the first wanted action. One addition then takes every
-// cursor in a word to the next wanted action, as its carry runs over the events in between. That
-// gives the totals, and leaves only the possessions that might be listed to the search proper.
+// A cursor starts on each event that has the first wanted action, and leaps to each of the others
+// in turn. That gives the totals, and leaves only the matches that might be listed to the search
+// proper.
 import ./action { Action }
 import ./action_tree { ActionSet }
 import ./block { Block }
-import ./clock_bits { is_less }
 import ./landmarks { Landmarks, Scores }
+import ./leaps { Leap }
 import ./report { Tally }
-import ./rows { Row, lanes, row_of }
+import ./rows { lanes }
 import ./search { Query }
-import ./windows { Batch, Marks, Windows }
-import ./possession_bits
+import ./stopwatch { Bound, Stopwatch }
+import ./windows { Marks, Windows }
 
 pub data Sifted {
   matched: Tally,
@@ -22,7 +22,7 @@ pub data Sifted {
   leads: Marks,
 }
 
-// Returns none if nothing matches. A match that takes more than `listed_ticks` may have no lead.
+// Returns none if nothing matches. A match that takes more than `listed_ticks` has no lead.
 pub fn sift(source: Block, query: Query, listed_ticks: Int?) -> Sifted? {
   require not source.possessions.has_long_possession
 
@@ -80,23 +80,6 @@ fn locate_wanted(source: Block, wanted: [Action], edit visited: Windows) -> List
   located
 }
 
-// One leap, from a set of cursors to the next wanted action. A cursor runs `through` some events,
-// and survives if it stops at a `target`. It also stops at the start of a possession, at a
-// ruled-out action, and at a later cursor, whose stretch would be the tighter of the two.
-type Leap { through: Row, targets: Row }
-
-inline fn Leap.of(cursors: Row, next: Row, starts: Row, ruled_out: Row) -> Leap {
-  Leap {
-    through: row_of(k => ~(cursors[k] | next[k] | starts[k] | ruled_out[k])),
-    targets: row_of(k => next[k] & ~starts[k]),
-  }
-}
-
-// Returns where these cursors land. They can be any of those that the leap was made for.
-inline fn Leap.carry(self, cursors: Row) -> Row {
-  row_of(k => (@through[k] +% (cursors[k] <<% 1)) & @targets[k])
-}
-
 // Marks each event that ends a stretch with the wanted actions in order, and none that's ruled out.
 simd fn leap(source: Block, wanted: [Marks], ruled_out: Marks, visited: Windows) -> Marks {
   var ends = Marks.new(source.window_count())
@@ -114,8 +97,9 @@ simd fn leap(source: Block, wanted: [Marks], ruled_out: Marks, visited: Windows)
   ends
 }
 
-// Takes the stretches that are over `max_ticks` out of `ends`, and returns the leads.
-simd fn check_times(
+// Takes the stretches that are over `max_ticks` out of `ends`, and returns those that are also
+// within `listed_ticks`.
+fn check_times(
   source: Block,
   wanted: [Marks],
   ruled_out: Marks,
@@ -125,12 +109,30 @@ simd fn check_times(
   edit ends: Marks,
 ) -> Marks {
   is_any_listed = (listed_ticks else 0) >= 0
-  if max_ticks is none and listed_ticks is none { return ends }
+  lists_all = listed_ticks is not some(bar) or bar >= (max_ticks else Int.max_value())
+  var bounds = List<Int>()
+  if max_ticks is some(limit) { bounds.push(limit) }
+  if listed_ticks is some(bar) and is_any_listed and not lists_all { bounds.push(bar) }
 
-  var leads = Marks.new(source.window_count())
-  if max_ticks is none and not is_any_listed { return leads }
+  var timely = ends_within(source, wanted, ruled_out, visited, bounds)
+  leads = if is_any_listed and not lists_all { timely.pop() } else { none }
+  if timely.pop() is some(kept) { ends = kept }
+  leads else (if is_any_listed { ends } else { Marks.new(0) })
+}
 
-  (limit, bar) = (max_ticks else Int.max_value(), max(listed_ticks else Int.max_value(), 0))
+// For each number of ticks, marks the ends of the stretches that take no more. The first number has
+// to be the greatest.
+simd fn ends_within(
+  source: Block,
+  wanted: [Marks],
+  ruled_out: Marks,
+  visited: Windows,
+  ticks: [Int],
+) -> List<Marks> {
+  if ticks.is_empty() { return [] }
+
+  bounds = ticks.map(most => Bound.of(most, source.clock.planes.size))
+  var timely = ticks.map(_ => Marks.new(source.window_count())), watch = Stopwatch.new(bounds[0])
   var leaps = List.filled(wanted.size - 1, Leap { through: rows.zeros, targets: rows.zeros })
   for index in 0..visited.batch_count() {
     batch = visited.batch(index)
@@ -143,69 +145,11 @@ simd fn check_times(
       cursors = made.carry(cursors)
     }
 
-    var watch = Stopwatch { limit, bar }, wraps = rows.zeros
-    for plane in source.clock.planes {
-      bits = plane.load(batch)
-      wraps = row_of(k => is_less(bits[k], bits[k] <<% 1, wraps[k]))
-      watch.add_bit(bits, firsts, leaps)
-    }
-
-    // Leads may include loose stretches, so only a limit needs the bits that weren't saved. Each of
-    // those flips wherever the bits below it wrap around.
-    if max_ticks is not none {
-      wraps = row_of(k => wraps[k] & possession_bits.occupied(starts[k]) & ~starts[k])
-      while not rows.is_zero(wraps) {
-        bits = row_of(k => running_parity(wraps[k]))
-        watch.add_bit(bits, firsts, leaps)
-        wraps = row_of(k => wraps[k] & ~bits[k])
-      }
-    }
-
-    // A number that has bits left over is greater than any of the times.
-    (over_limit, over_bar) = (all_if(watch.limit == 0), all_if(watch.bar == 0))
-    kept = row_of(k => cursors[k] & ~(watch.over_limit[k] & over_limit))
-    ends.store(batch, kept)
-    if is_any_listed {
-      leads.store(batch, row_of(k => kept[k] & ~(watch.over_bar[k] & over_bar)))
-    }
+    watch.time(source.clock.planes, batch, firsts, leaps)
+    for which, bound in bounds { timely[which].store(batch, watch.within(bound)) }
   }
 
-  leads
-}
-
-inline fn all_if(condition: Bool) -> u64 { 0 -% u64(Int(condition)) }
-
-// Works out the time of every stretch in a batch, a bit at a time from the lowest, and compares it
-// with two numbers. `limit` and `bar` have the bits of those that are still to come.
-type Stopwatch {
-  limit: Int,
-  bar: Int,
-  borrows: Row = rows.zeros,
-  over_limit: Row = rows.zeros,
-  over_bar: Row = rows.zeros,
-}
-
-// `bits` has the next bit of each event's tick. That of a stretch's first event leaps to its last.
-inline fn Stopwatch.add_bit(edit self, bits: Row, firsts: Row, leaps: [Leap]) {
-  var began = row_of(k => bits[k] & firsts[k])
-  for step in leaps { began = step.carry(began) }
-
-  (limit_bit, bar_bit) = (all_if(@limit & 1 == 1), all_if(@bar & 1 == 1))
-  for k in 0..lanes {
-    elapsed = bits[k] ^ began[k] ^ @borrows[k]
-    @borrows[k] = is_less(bits[k], began[k], @borrows[k])
-    @over_limit[k] = is_less(limit_bit, elapsed, @over_limit[k])
-    @over_bar[k] = is_less(bar_bit, elapsed, @over_bar[k])
-  }
-
-  (@limit, @bar) = (@limit >> 1, @bar >> 1)
-}
-
-// Each bit becomes the exclusive or of itself and all the bits below it.
-inline fn running_parity(word: u64) -> u64 {
-  var bits = word
-  for step in 0..6 { bits ^= bits <<% (1 << step) }
-  bits
+  timely
 }
 
 // Counts the possessions that have a mark in `ends`, and adds up their points.
