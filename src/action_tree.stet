@@ -15,8 +15,7 @@ const branch_count = 1 << root_depth
 
 type Branch = Int where 0 <= it < branch_count
 
-// Saved files depend on this order. The scoring actions share a branch, so that a search finds
-// them together.
+// Saved files depend on this order.
 const branches: List<List<Action>> = [
   [:pass],
   [:dribble],
@@ -32,6 +31,12 @@ const branches: List<List<Action>> = [
 inline fn depth_of(branch: Branch) -> Int { branch / 2 }
 
 const first_deep_branch = 2
+
+// This branch has every action that scores, and each one's position in it is its points.
+const scoring_branch = 4
+
+expect branches[scoring_branch].map(action => Int(action.points)) == [0, 1, 2, 3]
+expect Action.all.all(action => action.points == 0 or branches[scoring_branch].has(action))
 
 // An action's symbol is 8 times its branch, plus its leaf, which is its position in the branch.
 const symbols: [u8; 32] = list_symbols()
@@ -301,7 +306,7 @@ pub simd fn ActionTree.locate(self, actions: ActionSet, windows: Windows) -> Mar
       found = @at_leaves(branch, leaves)
       for index in 0..windows.batch_count() {
         batch = windows.batch(index)
-        marks.add(batch, @climb(branch, found, batch))
+        marks.add(batch, deposit(@share(branch, found, batch), @in_branch(branch, batch)))
       }
     }
   }
@@ -325,8 +330,24 @@ inline fn ActionTree.rank(self, branch: Branch, window: Size) -> u64 {
   @row_ranks[window / lanes][branch] +% field(@window_ranks[window], branch)
 }
 
-// `found` has a bit for each event of the branch. Returns the batch's share, in the events' slots.
-inline fn ActionTree.climb(self, branch: Branch, found: [u64], batch: Batch) -> Row {
+// Returns the points that the marked events scored, in just these windows.
+pub simd fn ActionTree.points_of(self, marks: Marks, windows: Windows) -> Size {
+  (ones, twos) = (@at_leaves(scoring_branch, 0b1010), @at_leaves(scoring_branch, 0b1100))
+  var points = rows.zeros
+  for index in 0..windows.batch_count() {
+    batch = windows.batch(index)
+    marked = extract(marks.load(batch), @in_branch(scoring_branch, batch))
+    (low, high) = (@share(scoring_branch, ones, batch), @share(scoring_branch, twos, batch))
+    for k in 0..lanes {
+      points[k] +%= u64((marked[k] & low[k]).count_ones() + 2 * (marked[k] & high[k]).count_ones())
+    }
+  }
+
+  Int(points.sum())
+}
+
+// `found` has a bit for each event of the branch. Returns each window's share, from its first on.
+inline fn ActionTree.share(self, branch: Branch, found: [u64], batch: Batch) -> Row {
   var shares = rows.zeros
   if batch.is_whole_row() {
     before = @row_ranks[batch.first / lanes][branch]
@@ -346,7 +367,7 @@ inline fn ActionTree.climb(self, branch: Branch, found: [u64], batch: Batch) -> 
     })
   }
 
-  deposit(shares, @in_branch(branch, batch))
+  shares
 }
 
 // The slot has to have an event. It reads three levels whatever the branch, since the branch can't

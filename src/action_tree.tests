@@ -39,6 +39,8 @@ fn expect_same_as_scan(actions: [Action], possession_size: Int, sought: [Action]
   expect tree.count(set) == actions.count(action => sought.has(action))
   var visited = Windows.all(spans.size)
   expect tree.locate(set, visited) == expected
+  expect tree.points_of(expected, visited)
+    == actions.filter(action => sought.has(action)).sum(action => Int(action.points))
   visited.narrow(few)
   expect tree.locate(set, visited) == few
 }

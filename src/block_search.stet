@@ -1,13 +1,13 @@
 // Searches one block: the sieve counts its matches, and the search finds those that are listed.
 import ./block { Block, Reader }
-import ./landmarks { Landmarks }
+import ./landmarks { Landmarks, Scores }
 import ./report { Tally }
-import ./search { Match, Query }
-import ./sieve
+import ./search { Looseness, Match, Query }
+import ./sieve { Sifted }
 
 // Returns the tally of all the block's matches. It passes `list` those that are tighter than
 // `to_beat`, in the order they were played, but may not call it if there are none.
-pub fn find(source: Block, query: Query, to_beat: (Int, Int)?, list: fn(Reader, [Match])) -> Tally {
+pub fn find(source: Block, query: Query, to_beat: Looseness?, list: fn(Reader, [Match])) -> Tally {
   // The sieve's carries don't go from one window to the next.
   if source.possessions.has_long_possession {
     places = Landmarks.locate(source, query.wanted, query.ruled_out)
@@ -21,17 +21,24 @@ pub fn find(source: Block, query: Query, to_beat: (Int, Int)?, list: fn(Reader, 
   // tie.
   listed_ticks = to_beat.map(((ticks, steps)) => ticks - Int(steps < query.wanted.size))
   sifted = sieve.sift(source, query, listed_ticks) else return Tally {}
-  lead_count = sifted.leads.total()
+  Sifted { wanted, ruled_out, ends, leads, visited } = take sifted
+
+  var listed = Tally {}
+  lead_count = leads.total()
   if lead_count > 0 {
+    var with_leads = copy visited
+    with_leads.narrow(leads)
+    places = Landmarks { wanted, ruled_out, scores: Scores.locate(source, with_leads) }
     reader = source.reader(is_busy: lead_count > source.window_count() / 8)
-    findings = search.find(reader, sifted.places, query, sifted.leads)
+    findings = search.find(reader, places, query, leads)
     list_tighter(reader, findings.matches, to_beat, list)
+    listed = Tally.of_findings(findings)
   }
 
-  sifted.matched
+  if to_beat is none { listed } else { sieve.tally(source, ends, visited) }
 }
 
-fn list_tighter(reader: Reader, matches: [Match], to_beat: (Int, Int)?, list: fn(Reader, [Match])) {
+fn list_tighter(reader: Reader, matches: [Match], to_beat: Looseness?, list: fn(Reader, [Match])) {
   bar = to_beat else return list(reader, matches)
   list(reader, matches.filter(found => found.stretch.looseness() < bar))
 }

@@ -6,7 +6,7 @@ import ./block { Block }
 import ./block_search
 import ./match_table
 import ./report { Tally }
-import ./search { Match, Query }
+import ./search { Looseness, Match, Query }
 
 // The possessions that matched, and all that were searched.
 type Totals { matched: Tally = Tally {}, searched: Tally = Tally {} }
@@ -16,35 +16,46 @@ fn Totals.add(edit self, more: Totals) {
   @searched.add(more.searched)
 }
 
-type Row { looseness: (Int, Int), line: List<u8> }
+type Row { looseness: Looseness, line: List<u8> }
 
 // The `top` tightest matches so far, among some that are no longer needed.
 type Ranking {
   top: Size,
   rows: List<Row> = [],
-  // Once there are `top` rows, a later match has to be tighter than this to be listed.
-  to_beat: (Int, Int)? = none,
+  // A later match has to be tighter than this to be listed.
+  to_beat: Looseness? = none,
   totals: Totals = Totals {},
 }
 
+// What a match has to beat, going by the seasons that have been added up. Those are all earlier
+// than any that's yet to begin, which can then pass over most of its matches.
+locked port Bar = LatestBar { get, set }
+
+type LatestBar { to_beat: Looseness? = none }
+
+fn LatestBar.get(self) -> Looseness? { @to_beat }
+
+fn LatestBar.set(edit self, to_beat: Looseness?) { @to_beat = to_beat }
+
 // Prints the `top` tightest matches. Of two that are equally tight, the earlier comes first.
 pub fn print_tightest(seasons: Archive, query: Query, top: Size) {
-  // Each core gets one run of seasons, since after its first few matches it can pass over most.
-  numbers = seasons.season_numbers()
-  runs = numbers.chunks(max(numbers.size.ceil_div(cores.count()), 1)).list()
-  rankings = cores.map(runs, run => {
-    var ranking = Ranking { top }
-    for season in run {
-      seasons.read_season(season, next => ranking.search(next, season, query))
-    }
-
-    ranking
-  })
-
-  var ranking = Ranking { top }
-  for more in take rankings {
-    ranking.totals.add(more.totals)
-    ranking.rows.append(take more.rows)
+  var ranking = with Bar = LatestBar {} {
+    cores.fold(
+      seasons.season_numbers(),
+      :in_order,
+      Ranking { top },
+      season => {
+        var own = Ranking { top, to_beat: Bar.get() }
+        seasons.read_season(season, next => own.search(next, season, query))
+        own
+      },
+      (edit all, take more) => {
+        all.totals.add(more.totals)
+        all.rows.append(take more.rows)
+        all.trim()
+        Bar.set(all.to_beat)
+      },
+    )
   }
 
   ranking.keep_tightest()
@@ -59,15 +70,21 @@ pub fn print_tightest(seasons: Archive, query: Query, top: Size) {
 
 fn Ranking.search(edit self, source: Block, season: Int, query: Query) {
   matched = block_search.find(source, query, @to_beat, (reader, matches) => {
-    for found in tightest(matches, @top) {
-      var line = List<u8>()
-      match_table.write(edit line, reader, season, [found], query.wanted)
-      @rows.push(Row { looseness: found.stretch.looseness(), line: copy line })
+    var lines = List<u8>()
+    best = tightest(matches, @top)
+    match_table.write(edit lines, reader, season, best, query.wanted)
+    for index, line in lines.split_inclusive('\n') {
+      @rows.push(Row { looseness: best[index].stretch.looseness(), line })
     }
   })
 
   @totals.add(Totals { matched, searched: Tally.of_block(source) })
-  if @rows.size / 2 >= @top or (@to_beat is none and @rows.size >= @top) { @keep_tightest() }
+  @trim()
+}
+
+// Sorting only when a quarter more rows have come keeps the time for each row small.
+fn Ranking.trim(edit self) {
+  if @rows.size - @top >= (if @to_beat is none { 0 } else { @top / 4 + 1 }) { @keep_tightest() }
 }
 
 fn tightest(matches: [Match], top: Size) -> List<Match> {

@@ -34,7 +34,9 @@ fn Findings.add(edit self, found: Match) {
 }
 
 // A stretch with a smaller key is tighter: it took less time, or as long and fewer events.
-pub inline fn Stretch.looseness(self) -> (Int, Int) { (@ticks, steps_between(@first, @last)) }
+pub type Looseness = (Int, Int)
+
+pub inline fn Stretch.looseness(self) -> Looseness { (@ticks, steps_between(@first, @last)) }
 
 // The stretch is within the time limit, and has no action that's been ruled out.
 spec fn keeps_the_rules(reader: Reader, places: Landmarks, query: Query, stretch: Stretch) -> Bool {

@@ -6,19 +6,20 @@
 import ./action { Action }
 import ./action_tree { ActionSet }
 import ./block { Block }
-import ./landmarks { Landmarks, Scores }
 import ./leaps { Leap }
 import ./report { Tally }
-import ./rows { lanes }
+import ./rows { lanes, row_of }
 import ./search { Query }
 import ./stopwatch { Bound, Stopwatch }
 import ./windows { Marks, Windows }
 
 pub data Sifted {
-  matched: Tally,
-  // These only cover the windows that have a match.
-  places: Landmarks,
-  // The last event of each stretch that might be listed.
+  // Every window that has a match is among these, and the marks may leave out the others.
+  visited: Windows,
+  wanted: List<Marks>,
+  ruled_out: Marks,
+  // The last event of each stretch that keeps the rules, and of those that might be listed.
+  ends: Marks,
   leads: Marks,
 }
 
@@ -40,9 +41,7 @@ pub fn sift(source: Block, query: Query, listed_ticks: Int?) -> Sifted? {
   if query.max_ticks is not none { visited.narrow(ends) }
   if visited.batch_count() == 0 { return none }
 
-  scores = Scores.locate(source, visited)
-  matched = tally(source, ends, scores, visited)
-  Sifted { matched, places: Landmarks { wanted, ruled_out, scores }, leads }
+  Sifted { visited, wanted, ruled_out, ends, leads }
 }
 
 // Locates the rarest action first. Each of the others is only looked for in the windows where those
@@ -64,7 +63,7 @@ fn locate_wanted(source: Block, wanted: [Action], edit visited: Windows) -> List
     if located.size == 1 {
       visited.narrow(located[0])
     } else if located.size > 1 {
-      visited.narrow(leap(source, located, Marks.new(source.window_count()), visited))
+      visited.narrow(leap(source, located, none, visited))
     }
 
     if visited.batch_count() == 0 { return none }
@@ -81,11 +80,12 @@ fn locate_wanted(source: Block, wanted: [Action], edit visited: Windows) -> List
 }
 
 // Marks each event that ends a stretch with the wanted actions in order, and none that's ruled out.
-simd fn leap(source: Block, wanted: [Marks], ruled_out: Marks, visited: Windows) -> Marks {
+simd fn leap(source: Block, wanted: [Marks], ruled_out: read Marks?, visited: Windows) -> Marks {
   var ends = Marks.new(source.window_count())
   for index in 0..visited.batch_count() {
     batch = visited.batch(index)
-    (starts, barred) = (source.possessions.starts.load(batch), ruled_out.load(batch))
+    (starts, barred) =
+      (source.possessions.starts.load(batch), ruled_out?.load(batch) else rows.zeros)
     var cursors = wanted[0].load(batch)
     for next in wanted[1..] {
       cursors = Leap.of(cursors, next.load(batch), starts, barred).carry(cursors)
@@ -153,21 +153,22 @@ simd fn ends_within(
 }
 
 // Counts the possessions that have a mark in `ends`, and adds up their points.
-simd fn tally(source: Block, ends: Marks, scores: Scores, visited: Windows) -> Tally {
-  var possessions = rows.zeros, points = rows.zeros
+pub simd fn tally(source: Block, ends: Marks, visited: Windows) -> Tally {
+  var matched = Marks.new(source.window_count()), possessions = rows.zeros
   for index in 0..visited.batch_count() {
     batch = visited.batch(index)
     (starts, marked) = (source.possessions.starts.load(batch), ends.load(batch))
-    (ones, twos) = (scores.ones.load(batch), scores.twos.load(batch))
-    for k in 0..lanes {
-      openings = spread_back(marked[k], starts[k]) & starts[k]
-      events = openings | (~starts[k] & ~(~starts[k] +% (openings <<% 1)))
-      possessions[k] +%= u64(openings.count_ones())
-      points[k] +%= u64((events & ones[k]).count_ones() + 2 * (events & twos[k]).count_ones())
-    }
+    openings = row_of(k => spread_back(marked[k], starts[k]) & starts[k])
+    for k in 0..lanes { possessions[k] +%= u64(openings[k].count_ones()) }
+
+    // A carry from each opening runs over the rest of its possession.
+    matched.store(
+      batch,
+      row_of(k => openings[k] | ~(starts[k] | (~starts[k] +% (openings[k] <<% 1)))),
+    )
   }
 
-  Tally { possessions: Int(possessions.sum()), points: Int(points.sum()) }
+  Tally { possessions: Int(possessions.sum()), points: source.actions.points_of(matched, visited) }
 }
 
 // Also marks the events before each mark, back to the start of its possession.

@@ -149,6 +149,22 @@ pub inline fn Windows.batch(self, index: Size) -> Batch {
   Batch { first, picked: if @picked is some(picked) { picked[first..][..lanes] } else { [] } }
 }
 
+// For each byte, the positions of its set bits come first.
+const set_bits: [[u32; lanes]; 256] = list_set_bits()
+
+fn list_set_bits() -> [[u32; lanes]; 256] {
+  var all = [[u32(0); lanes]; 256]
+  for byte in 0..256 {
+    var count = 0
+    for bit in 0..lanes {
+      all[byte][count] = u32(bit)
+      count += (byte >> bit) & 1
+    }
+  }
+
+  all
+}
+
 // Leaves out the windows that have no mark. While over a third of all windows have one it keeps
 // them all, since whole rows are that much quicker to load than picked windows.
 pub simd fn Windows.narrow(edit self, marks: Marks) {
@@ -165,9 +181,16 @@ pub simd fn Windows.narrow(edit self, marks: Marks) {
     if marked > @total / 3 { return }
 
     var picked = List.filled(marked + lanes, u32(0))
-    for window, word in marks.words {
-      picked[count] = u32(window)
-      count += Int(word != 0)
+    for first in 0..@total by lanes {
+      part = marks.words[first..][..lanes]
+      var has_marks = u8(0)
+      for k in 0..lanes {
+        has_marks |= if part[k] != 0 { u8(1) << k } else { 0 }
+      }
+
+      edit room = picked[count..][..lanes]
+      for k in 0..lanes { room[k] = u32(first) +% set_bits[has_marks][k] }
+      count += has_marks.count_ones()
     }
 
     @picked = picked
