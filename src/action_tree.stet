@@ -170,9 +170,9 @@ inline fn field(fields: u64, branch: Branch) -> u64 {
   (fields >> field_shift(branch)) & low_bits(field_width)
 }
 
-// `starts` has the windows' possession bits. Returns none unless the bytes give each event a known
-// action, and have nothing else.
-pub simd fn ActionTree.of(bytes: [u8], starts: SavedBits) -> ActionTree? {
+// `starts` has the windows' possession bits. Returns the tree and the bytes that follow it, or none
+// unless each event has a known action, and no other slot has one.
+pub simd fn ActionTree.of(bytes: [u8], starts: SavedBits) -> (ActionTree, [u8])? {
   stride = starts.bytes.size
   if bytes.size < root_depth * stride { return none }
   root = split_in_three(bytes, stride)
@@ -234,7 +234,7 @@ pub simd fn ActionTree.of(bytes: [u8], starts: SavedBits) -> ActionTree? {
     window_ranks,
   }
 
-  if rest.is_empty() and tree.count(unknown_actions) == 0 { tree } else { none }
+  if tree.count(unknown_actions) == 0 { (tree, rest) } else { none }
 }
 
 // Returns a 1 wherever three words have the three bits of `code`.

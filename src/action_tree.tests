@@ -22,7 +22,8 @@ fn bytes_of(actions: [Action], spans: [Span]) -> List<u8> {
 fn expect_same_as_scan(actions: [Action], possession_size: Int, sought: [Action]) {
   spans = spans_of(actions.size, possession_size)
   (bytes, starts) = (bytes_of(actions, spans), starts_of(spans))
-  tree = ActionTree.of(bytes, SavedBits { bytes: starts }) else panic("it was just written")
+  (tree, rest) = ActionTree.of(bytes, SavedBits { bytes: starts }) else panic("it was just written")
+  expect rest.is_empty()
 
   var expected = Marks.new(spans.size), few = Marks.new(spans.size)
   for window, span in spans {
@@ -70,9 +71,8 @@ test "bytes that don't give each event a known action are refused" {
   spans = spans_of(1, 1)
   (bytes, starts) = (bytes_of([:timeout], spans), starts_of(spans))
   expect ActionTree.of(bytes, SavedBits { bytes: starts }) is not none
-  for size in [0, bytes.size - 8, bytes.size + 8] {
-    resized = List.filled_by(size, i => bytes.get(i) else 0)
-    expect ActionTree.of(resized, SavedBits { bytes: starts }) is none
+  for size in [0, bytes.size - 8] {
+    expect ActionTree.of(bytes[..size], SavedBits { bytes: starts }) is none
   }
 
   // The first gives an action to an empty slot, and the second makes the last branch's spare leaf.

@@ -3,6 +3,7 @@
 //
 //   8 bytes   "plays v2"
 //   8 bytes   the number of seasons
+//   48 bytes  zeros
 //   blocks    each season's are in order, but the seasons may take turns
 //   entries   for each block, its season's number in 8 bytes, and its size in 8 bytes
 //   8 bytes   the number of blocks
@@ -18,7 +19,8 @@ import ./old_format
 const magic = "plays v2"
 const old_magic = "plays v1"
 const number_size = 8
-const header_size = magic.size + number_size
+const header_size = block.alignment
+const old_header_size = old_magic.size + number_size
 const entry_size = 2 * number_size
 const checksum_size = 4
 
@@ -41,7 +43,8 @@ const write_size = 512 << 10
 // `fill` passes each block, with its season's number, to the function that it's given.
 pub fn save(path: Path, season_count: Int, fill: fn(fn(Int, [u8]) fails io.Error) fails io.Error) {
   io.save_with(path, add => {
-    header = concat([magic, u64(season_count).le_bytes()])
+    var header = concat([magic, u64(season_count).le_bytes()])
+    header.grow_to(header_size, 0)
 
     var unwritten = copy header, entries = List<u8>()
     fill((season, bytes) => {
@@ -114,7 +117,7 @@ fn find_blocks(file: io.File) -> List<List<Part>> {
 
 fn find_old_seasons(file: io.File) -> List<List<Part>> {
   file_size = file.size()
-  var seasons = List<List<Part>>(), offset = header_size
+  var seasons = List<List<Part>>(), offset = old_header_size
   for index in 0..read_number(file, magic.size) {
     size = read_number(file, offset)
     offset += number_size

@@ -3,6 +3,7 @@
 //
 //   words     the possessions' starts, and then the clock's planes, with a word for each window
 //   words     the wavelet tree of the actions
+//   zeros     fewer than 64, which make the block's size a multiple of that
 //   8 bytes   the number of windows
 //   8 bytes   the number of the clock's planes
 //   8 bytes   how many of the season's possessions come before the block
@@ -18,6 +19,9 @@ import ./windows { SavedBits }
 
 const numbers_size = 32
 const checksum_size = 4
+
+// A block is read faster if it starts on a line of the processor's cache.
+pub const alignment = 64
 
 pub type Block {
   pub readonly first_possession: Size,
@@ -50,11 +54,14 @@ pub fn decode(bytes: [u8]) -> Block? {
   starts = SavedBits { bytes: words[..stride] }
   planes =
     List.filled_by(plane_count, n => SavedBits { bytes: words[(1 + n) * stride..][..stride] })
+  (actions, padding) = try ActionTree.of(words[(1 + plane_count) * stride..], starts)
+  if padding.size >= alignment or padding.any(byte => byte != 0) { return none }
+
   Block {
     first_possession,
     possessions: try PossessionBits.of(starts),
     clock: ClockBits { first_tick, planes },
-    actions: try ActionTree.of(words[(1 + plane_count) * stride..], starts),
+    actions,
   }
 }
 
@@ -114,6 +121,7 @@ simd fn Writer.add_block(edit self, actions: [u8], ticks: [Size], spans: [Span])
   for span in spans { bytes.put_le64(span.starts) }
   plane_count = clock_bits.write(edit bytes, ticks, spans)
   action_tree.write(edit bytes, actions, spans)
+  bytes.grow_by((-bytes.size - numbers_size - checksum_size).floor_mod(alignment), 0)
   for number in [spans.size, plane_count, @possession_count, ticks[0]] {
     bytes.put_le64(u64(number))
   }

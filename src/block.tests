@@ -11,7 +11,7 @@ fn small_block() -> List<u8> {
 
 test "the format, worked by hand" {
   bytes = small_block()
-  words = bytes[..bytes.size - checksum_size].load_le64s(word => word)
+  words = bytes[..480].load_le64s(word => word)
 
   // The starts, the planes of the ticks 0, 0 and 3, and the root's levels for branches 3, 3 and 4.
   for index, word in [0b1011, 0b100, 0b100, 0b011, 0b011, 0b100] {
@@ -19,8 +19,23 @@ test "the format, worked by hand" {
     expect words[8 * index + 1..][..7].all(other => other == if index == 0 { 1 } else { 0 })
   }
 
-  // The twelve levels of the branches, and then the four numbers.
-  expect words[48..] == [0, 0b10, 0, 1, 0, 0, 0, 0, 0, 0, 0, 0, 8, 2, 0, 1]
+  // The twelve levels of the branches, the padding, and then the four numbers.
+  expect words[48..] == [0, 0b10, 0, 1, 0, 0, 0, 0, 0, 0, 0, 0]
+  expect bytes[480..540].all(byte => byte == 0) and bytes.size == 576
+  expect bytes[540..572].load_le64s(word => word) == [8, 2, 0, 1]
+}
+
+test "a block that has anything more after its tree is refused" {
+  bytes = small_block()
+  for (extra, is_valid) in [
+    (List<u8>(), true),
+    (List.filled(8, u8(0)), false),
+    (List.filled(1, u8(1)), false),
+  ] {
+    var longer = concat([bytes[..480], extra, bytes[480..572]])
+    longer.put_le32(crc.crc32c(0, longer))
+    expect (decode(longer) is not none) == is_valid
+  }
 }
 
 fn expect_same_events(possessions: [List<Event>], block_size: Int) {

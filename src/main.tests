@@ -144,7 +144,7 @@ test "two commands at once act as if one ran after the other" with scenarios {
 
 // Returns a file whose seasons have these blocks.
 fn file_of(seasons: [List<List<u8>>]) -> List<u8> {
-  header = concat(["plays v2", u64(seasons.size).le_bytes()])
+  header = concat(["plays v2", u64(seasons.size).le_bytes(), [0; 48]])
   var body = List<u8>(), entries = List<u8>()
   for index, blocks in seasons {
     for bytes in blocks {
