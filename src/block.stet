@@ -115,7 +115,7 @@ pub fn Writer.add(edit self, events: Events) {
 // Returns the blocks that have been written since the last call.
 pub fn Writer.take_blocks(edit self) -> List<List<u8>> { replace(edit @blocks, []) }
 
-simd fn Writer.add_block(edit self, actions: [u8], ticks: [Size], spans: [Span]) {
+simd fn Writer.add_block(edit self, actions: [u8], ticks: [Int], spans: [Span]) {
   var bytes = List<u8>()
   bytes.reserve(usual_window_size * spans.size)
   for span in spans { bytes.put_le64(span.starts) }

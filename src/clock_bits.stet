@@ -13,7 +13,7 @@ import ./windows { SavedBits }
 pub type PlaneCount = Int where 0 <= it <= 56
 
 // Adds the planes to `bytes`, and returns how many there are. The ticks can't go backward.
-pub simd fn write(edit bytes: List<u8>, ticks: [Size], spans: [Span]) -> PlaneCount {
+pub simd fn write(edit bytes: List<u8>, ticks: [Int], spans: [Span]) -> PlaneCount {
   var waits = 0
   for event in 1..ticks.size { waits |= ticks[event] - ticks[event - 1] }
   if waits < 0 { panic("the clock ran backward") }

@@ -2,7 +2,7 @@ import ./samples
 
 // Each possession has seven events, or all of them if `is_one_possession`.
 fn expect_same_ticks(waits: [Int], is_one_possession: Bool) -> PlaneCount {
-  var ticks: List<Size> = [1000]
+  var ticks: List<Int> = [1000]
   for wait in waits { ticks.push(ticks[ticks.size - 1] + wait) }
 
   var bounds = List<Size>()

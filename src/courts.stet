@@ -2,6 +2,7 @@
 // a time, by looking up its rules in arrays, so that no branch depends on a roll.
 import ./dice { Dice, Lanes, width }
 import ./game_clock { ticks_per_quarter }
+import ./rows { lanes }
 import ./stages { Stage }
 
 // An event as it's played: its quarter, its tick in that, whether it opens a possession, and
@@ -140,7 +141,12 @@ pub simd fn Courts.play(edit self, first: u16, end: u16, edit logs: [Log]) {
 
   var tape = [[no_play; width]; tape_size]
   while state.stages.any(stage => stage != idle) {
-    for step in 0..tape_size { tape[step] = state.take_stage(@count, end) }
+    if @count <= lanes {
+      for step in 0..tape_size { tape[step] = state.take_stage(@count, 1, end) }
+    } else {
+      for step in 0..tape_size { tape[step] = state.take_stage(@count, width / lanes, end) }
+    }
+
     for lane in 0..@count {
       edit log = logs[lane]
       log.plays.grow_to(log.size + tape_size + 64, 0)
@@ -158,12 +164,12 @@ pub simd fn Courts.play(edit self, first: u16, end: u16, edit logs: [Log]) {
   @dice = state.dice
 }
 
-inline fn State.take_stage(edit self, count: Int, end: u16) -> Lanes<Play> {
+inline fn State.take_stage(edit self, count: Int, row_count: Int, end: u16) -> Lanes<Play> {
   require 0 <= count <= width
 
   now = copy @stages
-  waits = @dice.below(look_up(wait_counts, now))
-  rolls = @dice.below(look_up(roll_counts, now))
+  waits = @dice.below(look_up(wait_counts, now), row_count)
+  rolls = @dice.below(look_up(roll_counts, now), row_count)
 
   var waited = [u8(0); width], outcomes = [u8(0); width]
   for k in 0..width {

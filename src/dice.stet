@@ -37,12 +37,17 @@ fn seed_words(seed: Int, first_stream: Int, word: u64) -> Row {
 }
 
 // Returns a number below each lane's count. A lane whose count is 0 makes no draw, and gets 0.
+// The counts after the first `row_count` rows of eight have to be 0.
 //
 // A number is the high 64 bits of a draw times the count. If the low 64 bits are tiny, the draw may
 // be unfair, and that's left to the code for one lane.
-pub inline fn Dice.below(edit self, counts: Lanes<u8>) -> Lanes<u8> {
+pub inline fn Dice.below(
+  edit self,
+  counts: Lanes<u8>,
+  row_count: Int = width / lanes,
+) -> Lanes<u8> {
   var numbers = [u8(0); width], least = [u64.max_value(); lanes]
-  for row in 0..width / lanes {
+  for row in 0..row_count {
     own = row_of(k => u64(counts[lanes * row + k]))
     products = row_of(k => high_product(scramble(@rows[row].b[k]), own[k]))
     for k in 0..lanes { numbers[lanes * row + k] = u8.wrap(products[k] >> 32) }
@@ -58,7 +63,7 @@ pub inline fn Dice.below(edit self, counts: Lanes<u8>) -> Lanes<u8> {
     numbers = @skip_unfair_draws(counts)
   }
 
-  for row in 0..width / lanes {
+  for row in 0..row_count {
     @rows[row] = @rows[row].advanced(row_of(k => u64(counts[lanes * row + k])))
   }
 

@@ -13,13 +13,13 @@ import crc
 import ./action { Action }
 import ./block { Writer }
 import ./events { Events }
-import ./rows { low_bits }
+import ./rows { bits_from, low_bits }
 import ./windows { SavedBits }
 
 const header_size = 16
 const checksum_size = 4
 const depth = 5
-const possessions_per_block = 8192
+const events_per_block = 1 << 15
 
 // Returns none if the bytes are damaged.
 pub fn to_blocks(bytes: [u8]) -> List<List<u8>>? {
@@ -39,7 +39,7 @@ pub fn to_blocks(bytes: [u8]) -> List<List<u8>>? {
   if count_ones(clock, 0, clock_size) != size { return none }
   if size > 0 and starts.word(0) & 1 == 0 { return none }
 
-  var symbols = List.filled(size + 1, u8(0)), spare = List.filled(size + 1, u8(0))
+  var symbols = List.filled(size + 64, u8(0)), spare = List.filled(size + 64, u8(0))
   read_node(vectors[..depth], 0, size, edit symbols, edit spare)
   if (symbols[..size].max() else 0) >= Action.all.size { return none }
   write_blocks(symbols[..size], starts, clock)
@@ -68,50 +68,99 @@ simd fn read_node(
   read_node(levels[1..], start, middle, edit spare, edit symbols)
   read_node(levels[1..], middle, end, edit spare, edit symbols)
 
-  weight = levels.size - 1
+  // Sixty-four symbols at a time, each is picked from its child by its rank.
+  weight = u8(1) << (levels.size - 1)
   var left = start, right = middle
-  for at in start..end {
-    bit = Int((bits.word(at / 64) >> (at % 64)) & 1)
-    symbols[at] = spare[left + ((right - left) & -bit)] | u8.wrap(bit << weight)
-    (left, right) = (left + 1 - bit, right + bit)
+  for first in start..end by 64 {
+    size = min(end - first, 64)
+    word = bits_at(bits, first)
+    var lefts = [u8(0); 64], rights = [u8(0); 64], ones = [u8(0); 64], merged = [u8(0); 64]
+    (from_left, from_right) = (spare[left..][..64], spare[right..][..64])
+    for k in 0..64 {
+      (lefts[k], rights[k]) = (from_left[k], from_right[k] | weight)
+    }
+
+    for k in 0..64 {
+      ones[k] = if ((word <<% 1) >> k) & 1 == 1 { 1 } else { 0 }
+    }
+
+    for step in 0..6 { ones = add_earlier(ones, 1 << step) }
+    for k in 0..64 {
+      (from_ones, from_zeros) = (rights[ones[k] & 63], lefts[(u8(k) -% ones[k]) & 63])
+      merged[k] = if (word >> k) & 1 == 1 { from_ones } else { from_zeros }
+    }
+
+    if size == 64 {
+      symbols[first..][..64].copy_from(merged)
+    } else {
+      symbols[first..end].copy_from(merged[..size])
+    }
+
+    (left, right) = (left + 64 - word.count_ones(), right + word.count_ones())
   }
 }
 
-simd fn write_blocks(symbols: [u8], starts: SavedBits, clock: SavedBits) -> List<List<u8>> {
-  var writer = Writer.new(), possessions = SetBits.of(starts), marks = SetBits.of(clock)
-  var left = count_ones(starts, 0, symbols.size), first = 0
-  if left > 0 { _ = possessions.next() }
-  while left > 0 {
-    var bounds: List<Size> = [0]
-    for _ in 0..min(left, possessions_per_block) {
-      left -= 1
-      bounds.push((if left > 0 { possessions.next() } else { symbols.size }) - first)
-    }
+inline fn add_earlier(counts: [u8; 64], distance: Int) -> [u8; 64] {
+  var sums = [u8(0); 64]
+  for k in 0..64 {
+    sums[k] = counts[k] +% if k >= distance { counts[k - distance] } else { 0 }
+  }
 
-    size = bounds[bounds.size - 1]
-    var ticks: List<Size> = List.filled(size, 0)
-    for index in 0..size { ticks[index] = marks.next() - (first + index) }
-    openings = events.openings_at(bounds)
-    writer.add(Events { actions: symbols[first..][..size], ticks, openings })
-    first += size
+  sums
+}
+
+// Returns 64 bits from this position on. Any that are beyond the vector's words are 0.
+inline fn bits_at(bits: SavedBits, position: Size) -> u64 {
+  next = position / 64 + 1
+  bits_from(
+    bits.word(next - 1),
+    if next < bits.word_count() { bits.word(next) } else { 0 },
+    u64(position),
+  )
+}
+
+simd fn write_blocks(symbols: [u8], starts: SavedBits, clock: SavedBits) -> List<List<u8>> {
+  var writer = Writer.new(), ticks = List<Int>(), first = 0, clock_position = 0
+  while first < symbols.size {
+    var end = min(first + events_per_block, symbols.size)
+    while end < symbols.size and bits_at(starts, end) & 1 == 0 { end += 1 }
+
+    size = end - first
+    var openings = List.filled_by(size / 64 + 1, index => bits_at(starts, first + 64 * index))
+    events.end_openings(edit openings, size)
+
+    read_ticks(clock, clock_position, first, size, edit ticks)
+    writer.add(Events { actions: symbols[first..end], ticks: ticks[..size], openings })
+    (first, clock_position) = (end, ticks[size - 1] + end)
   }
 
   writer.take_blocks()
 }
 
-// Steps through the set bits of a vector. `left` has those of word `index` that are still to come.
-type SetBits { bits: SavedBits, index: Size, left: u64 }
+// Puts the ticks of `size` events, from `first` on, at the start of `ticks`. No earlier event has
+// its 1 at `start` or beyond.
+inline fn read_ticks(
+  clock: SavedBits,
+  start: Size,
+  first: Size,
+  size: Size,
+  edit ticks: List<Int>,
+) {
+  ticks.grow_to(size + 8, 0)
+  var count = 0, index = start / 64, word = clock.word(index) & ~low_bits(start % 64)
+  while count < size {
+    if word == 0 {
+      index += 1
+      word = clock.word(index)
+    }
 
-inline fn SetBits.of(bits: SavedBits) -> SetBits { SetBits { bits, index: 0, left: bits.word(0) } }
-
-// Returns the position of the next one, which has to exist.
-inline fn SetBits.next(edit self) -> Size {
-  while @left == 0 {
-    @index += 1
-    @left = @bits.word(@index)
+    // It writes several whether they're there or not, since how many there are can't be foreseen.
+    edit part = ticks[count..][..8]
+    skipped = 64 * index - first - count
+    count += min(word.count_ones(), 8)
+    for k in 0..8 {
+      part[k] = skipped + word.trailing_zeros() - k
+      word &= word -% 1
+    }
   }
-
-  position = 64 * @index + @left.trailing_zeros()
-  @left &= @left - 1
-  position
 }

@@ -27,14 +27,15 @@ test "decoding undoes encoding" (steps: List<Step>) {
 }
 
 test "it does for a season of several blocks, with a long silence and a long possession" {
-  steps = List.filled_by(12_000, i => Step {
+  is_clock_stopped = each(false, true)
+  steps = List.filled_by(34_000, i => Step {
     action: Action.all[i * i / 7 % Action.all.size],
-    wait: if i == 5000 { 60_000 } else { u16(i % 3) },
-    begins_possession: i % 5 != 0 and not (100 < i < 300),
+    wait: if is_clock_stopped { 0 } else if i == 5000 { 60_000 } else { u16(i % 3) },
+    begins_possession: i % 5 == 2 and not (100 < i < 300),
   })
 
   original = samples.possessions_of(steps)
-  expect original.size > possessions_per_block and decode(encode(original)) == original
+  expect steps.size > events_per_block and decode(encode(original)) == original
 }
 
 test "any flipped bit, and any cut, is refused" {

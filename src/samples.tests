@@ -1,7 +1,7 @@
 // Plain lists of events, for the other tests to build seasons from and compare them with.
 import ./action { Action }
 import ./block { Block, Writer }
-import ./events { Events, openings_at }
+import ./events { Events }
 import ./possession_bits { Span }
 
 pub data Event { action: Action, tick: Size }
@@ -50,12 +50,19 @@ pub fn blocks_of(possessions: [List<Event>], block_size: Int = 1000) -> List<Lis
     var bounds: List<Size> = [0]
     for own in part { bounds.push(bounds[bounds.size - 1] + own.size) }
     actions = part.flat_map(own => own.map(event => u8(Int(event.action))))
-    ticks = part.flat_map(own => own.map(event => event.tick))
+    ticks = part.flat_map(own => own.map(event => Int(event.tick)))
     openings = openings_at(bounds)
     writer.add(Events { actions, ticks, openings })
   }
 
   writer.take_blocks()
+}
+
+// Returns `openings` for possessions that begin at these events. The last is the number of events.
+fn openings_at(bounds: [Size]) -> List<u64> {
+  var words = List.filled(bounds[bounds.size - 1] / 64 + 2, u64(0))
+  for event in bounds { words[event / 64] |= u64(1) << (event % 64) }
+  words
 }
 
 // Packs all these possessions into one block's windows, even if some are too long for a window.

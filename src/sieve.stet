@@ -11,7 +11,7 @@ import ./report { Tally }
 import ./rows { lanes, row_of }
 import ./search { Query }
 import ./stopwatch { Bound, Stopwatch }
-import ./windows { Marks, Windows }
+import ./windows { Marks, Windows, window_capacity }
 
 pub data Sifted {
   // Every window that has a match is among these, and the marks may leave out the others.
@@ -27,6 +27,7 @@ pub data Sifted {
 pub fn sift(source: Block, query: Query, listed_ticks: Int?) -> Sifted? {
   require not source.possessions.has_long_possession
 
+  if query.wanted.size > window_capacity { return none }
   if query.wanted.any(action => query.ruled_out.has(action)) { return none }
   if query.max_ticks is some(limit) and limit < 0 { return none }
 

@@ -5,7 +5,6 @@ import ./block { Writer }
 import ./courts { Courts, Log, Play }
 import ./events { Events }
 import ./game_clock { quarters_per_game }
-import ./rows { low_bits }
 
 pub const full_season = 1230
 
@@ -50,7 +49,7 @@ pub fn Seasons.play_round(edit self, round: Int) -> List<List<List<u8>>> {
 }
 
 // Room for one season's plays, taken apart.
-type Columns { actions: List<u8> = [], ticks: List<Size> = [], openings: List<u64> = [] }
+type Columns { actions: List<u8> = [], ticks: List<Int> = [], openings: List<u64> = [] }
 
 // Takes apart the first `size` plays. At least 64 more follow them.
 simd fn Columns.read(edit self, plays: [Play], size: Size) {
@@ -68,6 +67,5 @@ simd fn Columns.read(edit self, plays: [Play], size: Size) {
     @openings.push(masks.bitmask_x64(k => courts.is_opening(part[k])))
   }
 
-  @openings[size / 64] = (@openings[size / 64] & low_bits(size % 64)) | (u64(1) << (size % 64))
-  @openings.push(0)
+  events.end_openings(edit @openings, size)
 }
