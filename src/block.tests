@@ -1,4 +1,6 @@
+import ./block_search
 import ./samples { Event, Step }
+import ./search { Looseness, Query }
 
 fn small_block() -> List<u8> {
   possessions: List<List<Event>> = [
@@ -84,7 +86,7 @@ test "any flipped bit, and any cut, is refused" {
   }
 }
 
-fn expect_refused_or_readable(changes: [(u16, u8)]) {
+fn expect_refused_or_searchable(changes: [(u16, u8)]) {
   var bytes = small_block()
   bytes.truncate(bytes.size - checksum_size)
   for (at, byte) in changes { bytes[Int(at) % bytes.size] = byte }
@@ -93,15 +95,24 @@ fn expect_refused_or_readable(changes: [(u16, u8)]) {
   decoded = decode(bytes) else return
   possessions = samples.possessions_in(decoded)
   expect possessions.size == decoded.possessions.count
-  for own in possessions { expect own.map(event => event.tick).is_sorted() }
+  for own in possessions {
+    expect own.map(event => event.tick).is_sorted()
+    query = Query { wanted: own.map(event => event.action), max_ticks: Int.max_value() }
+    bars: List<Looseness?> = [none, (0, 0)]
+    for to_beat in bars {
+      expect block_search.find(decoded, query, to_beat, (_, _) => {}).possessions > 0
+    }
+  }
 }
 
-test "changed bytes with a mended checksum are refused, or can be read" (changes: List<(u16, u8)>) {
-  expect_refused_or_readable(changes.first_items(3))
+test "changed bytes with a mended checksum are refused, or can be searched" (
+  changes: List<(u16, u8)>,
+) {
+  expect_refused_or_searchable(changes.first_items(3))
 }
 
 test "so is any one changed byte" {
   for at in 0..small_block().size - checksum_size {
-    for byte in [0, 1, 6, 56, 255] { expect_refused_or_readable([(u16(at), u8(byte))]) }
+    for byte in [0, 1, 6, 56, 255] { expect_refused_or_searchable([(u16(at), u8(byte))]) }
   }
 }

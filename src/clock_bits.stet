@@ -3,7 +3,6 @@
 // Ticks are counted from the block's first, and plane n has bit n of each count. There are just
 // enough planes for the longest wait between two events. So the higher bits needn't be saved: they
 // go up by one wherever the saved bits wrap around, to less than the event before had.
-import hint
 import masks
 import ./possession_bits { Span, occupied, window_size }
 import ./rows
@@ -140,8 +139,6 @@ pub inline fn ClockIndex.tick_at(self, slot: Size) -> Int {
 }
 
 fn ClockIndex.bits_in_other_planes(self, window: Size, bit: Int) -> u64 {
-  hint.no_inline()
-
   var bits = u64(0)
   for plane in reverse @other_planes { bits = (bits <<% 1) | ((plane.word(window) >> bit) & 1) }
   bits <<% (@plane_count - @other_planes.size)

@@ -164,6 +164,8 @@ pub simd fn Courts.play(edit self, first: u16, end: u16, edit logs: [Log]) {
   @dice = state.dice
 }
 
+// Takes one stage in each of the first `count` lanes, and returns what they recorded. Every value
+// fits its lane, as the tables above are built, so the masks and the wrapping sums change nothing.
 inline fn State.take_stage(edit self, count: Int, row_count: Int, end: u16) -> Lanes<Play> {
   require 0 <= count <= width
 
@@ -183,6 +185,7 @@ inline fn State.take_stage(edit self, count: Int, row_count: Int, end: u16) -> L
     @edges[k] = if edge_stays[stage] == 1 { edge } else { changed }
   }
 
+  // An event at the buzzer or after it isn't kept. A stage that records nothing is put there too.
   (recorded, ends_possession) = (look_up(records, now), look_up(possession_ends, now))
   var plays = [no_play; width], indexes = [u16(0); width], places = [u16(0); width]
   for k in 0..width {

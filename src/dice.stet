@@ -1,7 +1,5 @@
 // The random numbers of several seasons, side by side. Each lane gives just the numbers that
 // `random.stream` and `Rng.below` do, which are from xoshiro256**, seeded by SplitMix64.
-import arrays
-import hint
 import ./rows { Row, lanes, row_of }
 
 pub const width = 32
@@ -14,7 +12,9 @@ type State { a: Row, b: Row, c: Row, d: Row }
 
 // Lane k gets the seed's stream number `first_stream + k`.
 pub fn Dice.new(seed: Int, first_stream: Int) -> Dice {
-  Dice { rows: arrays.map([0, 1, 2, 3], row => State.new(seed, first_stream + lanes * row)) }
+  var states = [State.new(seed, first_stream); width / lanes]
+  for row in 1..width / lanes { states[row] = State.new(seed, first_stream + lanes * row) }
+  Dice { rows: states }
 }
 
 fn State.new(seed: Int, first_stream: Int) -> State {
@@ -58,10 +58,7 @@ pub inline fn Dice.below(
 
   var fewest = u64.max_value()
   for k in 0..lanes { fewest = min(fewest, least[k]) }
-  if fewest < 256 {
-    hint.cold_path()
-    numbers = @skip_unfair_draws(counts)
-  }
+  if fewest < 256 { numbers = @skip_unfair_draws(counts) }
 
   for row in 0..row_count {
     @rows[row] = @rows[row].advanced(row_of(k => u64(counts[lanes * row + k])))
@@ -72,8 +69,6 @@ pub inline fn Dice.below(
 
 // Brings each lane to a draw that's fair, and returns the numbers that those give.
 fn Dice.skip_unfair_draws(edit self, counts: Lanes<u8>) -> Lanes<u8> {
-  hint.no_inline()
-
   var numbers = [u8(0); width]
   for lane, count in counts {
     if count == 0 { continue }

@@ -18,12 +18,12 @@ pub data Match { possession: Possession, stretch: Stretch, tick: Size, points: S
 
 pub type Findings { pub readonly matches: List<Match> = [], pub readonly points: Int = 0 }
   // No possession is listed twice, and the total has each listed possession's points once.
-  tested claim every later in 0..@matches.size {
+  claim every later in 0..@matches.size {
     every earlier in 0..later {
       @matches[earlier].possession.number < @matches[later].possession.number
     }
   }
-  tested claim @points == @matches.sum(found => found.points)
+  claim @points == @matches.sum(found => found.points)
 
 fn Findings.add(edit self, found: Match) {
   require @matches.last() is not some(previous)
@@ -48,9 +48,7 @@ spec fn keeps_the_rules(reader: Reader, places: Landmarks, query: Query, stretch
 // Returns a match for each possession that has a mark in `ends`, in the order they were played. A
 // mark is the last event of a stretch that keeps the rules.
 pub simd fn find(reader: Reader, places: Landmarks, query: Query, ends: Marks) -> Findings {
-  tested claim every found in result.matches {
-    keeps_the_rules(reader, places, query, found.stretch)
-  }
+  claim every found in result.matches { keeps_the_rules(reader, places, query, found.stretch) }
 
   candidates = tightest_stretches(reader, places.wanted, ends.slots())
   var findings = Findings {}

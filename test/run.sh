@@ -25,6 +25,18 @@ expect_text out corner-pass
 expect_exit 0 "$PROGRAM" find league screen drive corner-pass --within 4s --without switch
 expect_text out 'Points per possession'
 
+# The cores share the making of a file, and the bar that a match has to beat.
+for cores in 1 3 8; do
+  expect_exit 0 env STET_CORES=$cores "$PROGRAM" make "many$cores" --seasons 140 --games 50
+  cmp many1 "many$cores"
+  expect_exit 0 env STET_CORES=$cores "$PROGRAM" find many1 screen pass drive --top 300
+  mv out "top$cores"
+  cmp top1 "top$cores"
+done
+
+expect_exit 1 "$PROGRAM" make missing/league --seasons 40
+expect_text err 'no such file or folder'
+
 expect_exit 2 "$PROGRAM" find league dunk
 expect_text err 'has to be one of'
 
