@@ -3,6 +3,7 @@
 ## Open questions about the spec
 - **Which points did a stretch produce?** It's taken to be all the points of its possession, including any that were scored before the stretch began.
 - **What is "tightest"?** It's taken to be the least time on the clock, then the fewest events, then the earliest. A possession that matches several times is listed once, with its tightest stretch.
+- **How much may a search pass over "without scanning"?** It's taken to mean that the wavelet tree locates the actions, and that the events between them aren't looked at to find a match. Leaps are made for a word of 64 events at a time, and only in words where a match is still possible. While that's over a third of a block's words, as with `pass pass`, it takes them all in turn. Every byte is still read for its checksum, because of rule 7.
 - **Where do the events come from?** The command makes them up from a seed. It doesn't import any.
 
 ## Rules that must always hold
@@ -22,5 +23,7 @@
 - A query that both wants an action and rules it out is refused.
 - An offensive rebound, a foul and its free throws stay in the same possession. A quarter's end ends one, and no game goes to overtime.
 - Seasons, games and possessions are numbered from 1. Games and possessions start again each season.
-- `find --all` prints a season at a time. If a later season is damaged, the earlier rows have been printed, but no totals are.
+- `find --all` checks each season before it prints any of it. If a later season is damaged, the earlier rows have been printed, but no totals are.
+- Damage to the list of blocks at the end of a file is reported as the file being cut short or added to, and nothing is printed.
+- `make` only writes the new format, which earlier builds refuse.
 - FILE is read out of order, so it can't be a pipe.

@@ -37,8 +37,7 @@ pub fn sift(source: Block, query: Query, listed_ticks: Int?) -> Sifted? {
   var ends = leap(source, wanted, ruled_out, visited)
   visited.narrow(ends)
 
-  var leads =
-    check_times(source, wanted, ruled_out, visited, query.max_ticks, listed_ticks, edit ends)
+  leads = check_times(source, wanted, ruled_out, visited, query.max_ticks, listed_ticks, edit ends)
   if query.max_ticks is not none { visited.narrow(ends) }
   if visited.batch_count() == 0 { return none }
 
