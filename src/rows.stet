@@ -1,4 +1,7 @@
 // Words of 64 bits, and rows of eight words, which a processor can work on as one vector.
+part proofs/rows
+
+import ./bit_counts { is_part, is_spread, ones_below }
 
 pub const lanes = 8
 
@@ -14,6 +17,8 @@ pub inline fn row_of(word_at: fn(Lane) -> u64) -> Row {
 }
 
 pub inline fn is_zero(row: Row) -> Bool {
+  claim result == every k in 0..lanes { row[k] == 0 }
+
   var bits = u64(0)
   for k in 0..lanes { bits |= row[k] }
   bits == 0
@@ -42,18 +47,30 @@ type Halves = [u32; 2 * lanes]
 type Quarters = [u16; 4 * lanes]
 
 inline fn halves_of(row: Row) -> Halves {
+  claim every k in 0..lanes {
+    result[2 * k] == low_32(row[k]) and result[2 * k + 1] == high_32(row[k])
+  }
+
   var halves = [u32(0); 2 * lanes]
   for k in 0..2 * lanes { halves[k] = u32.wrap(row[k / 2] >> (k % 2 * 32)) }
   halves
 }
 
 inline fn quarters_of(halves: Halves) -> Quarters {
+  claim every k in 0..2 * lanes {
+    result[2 * k] == low_16(halves[k]) and result[2 * k + 1] == high_16(halves[k])
+  }
+
   var quarters = [u16(0); 4 * lanes]
   for k in 0..4 * lanes { quarters[k] = u16.wrap(halves[k / 2] >> (k % 2 * 16)) }
   quarters
 }
 
 inline fn join_quarters(quarters: Quarters) -> Halves {
+  claim every k in 0..2 * lanes {
+    result[k] == u32(quarters[2 * k]) | (u32(quarters[2 * k + 1]) << 16)
+  }
+
   var halves = [u32(0); 2 * lanes]
   for k in 0..2 * lanes {
     halves[k] = u32(quarters[2 * k]) | (u32(quarters[2 * k + 1]) << 16)
@@ -71,11 +88,14 @@ inline fn join_halves(halves: Halves) -> Row {
 // The upper half of a word starts at the first bit that its lower half doesn't use. That splits
 // each word into pieces that no longer depend on each other, until they're four bits long.
 pub inline fn deposit(source: Row, mask: Row) -> Row {
+  claim every k in 0..lanes { is_spread(result[k], source[k], mask[k], 64) }
+
   var halves = halves_of(row_of(k => {
     used = (mask[k] & 0xffff_ffff).count_ones()
     (source[k] & 0xffff_ffff) | ((source[k] >> used) <<% 32)
   }))
 
+  spec unsplit = halves
   half_masks = halves_of(mask)
   for k in 0..2 * lanes {
     used = (half_masks[k] & 0xffff).count_ones()
@@ -85,7 +105,23 @@ pub inline fn deposit(source: Row, mask: Row) -> Row {
   var quarters = quarters_of(halves)
   quarter_masks = quarters_of(half_masks)
   for k in 0..4 * lanes { quarters[k] = deposit_16(quarters[k], quarter_masks[k]) }
-  join_halves(join_quarters(quarters))
+
+  joined = join_quarters(quarters)
+  prove every k in 0..2 * lanes { halves[k] == split_32(unsplit[k], half_masks[k]) }
+  prove every k in 0..2 * lanes { joined[k] == deposited_32(unsplit[k], half_masks[k]) } by {
+    unfold deposited_32(unsplit[k], half_masks[k])
+  }
+
+  words = join_halves(joined)
+  prove every k in 0..lanes { words[k] == deposited_64(source[k], mask[k]) } by {
+    unfold deposited_64(source[k], mask[k])
+  }
+
+  prove every k in 0..lanes { is_spread(words[k], source[k], mask[k], 64) } by {
+    deposits_64(source[k], mask[k])
+  }
+
+  words
 }
 
 inline fn deposit_16(source: u16, mask: u16) -> u16 {
@@ -103,9 +139,15 @@ inline fn deposit_16(source: u16, mask: u16) -> u16 {
 // Undoes a deposit: in each lane, bit n of the result is that of `source` at the nth set bit of
 // `mask`.
 pub inline fn extract(source: Row, mask: Row) -> Row {
+  claim every k in 0..lanes { is_spread(source[k] & mask[k], result[k], mask[k], 64) }
+  claim every k in 0..lanes {
+    every bit in ones_below(mask[k], 64)..64 { not has_bit(result[k], bit) }
+  }
+
   half_masks = halves_of(mask)
   quarter_masks = quarters_of(half_masks)
-  var quarters = quarters_of(halves_of(source))
+  sources = halves_of(source)
+  var quarters = quarters_of(sources)
   for k in 0..4 * lanes { quarters[k] = extract_16(quarters[k], quarter_masks[k]) }
 
   var halves = join_quarters(quarters)
@@ -114,10 +156,31 @@ pub inline fn extract(source: Row, mask: Row) -> Row {
     halves[k] = (halves[k] & 0xffff) | ((halves[k] >> 16) <<% (used & 31))
   }
 
+  prove every k in 0..2 * lanes { halves[k] == extracted_32(sources[k], half_masks[k]) } by {
+    unfold extracted_32(sources[k], half_masks[k])
+  }
+
   words = join_halves(halves)
-  row_of(
+  prove every k in 0..lanes {
+    words[k] == u64(halves[2 * k]) | (u64(halves[2 * k + 1]) << 32)
+  }
+
+  packed = row_of(
     k => (words[k] & 0xffff_ffff) | ((words[k] >> 32) <<% (mask[k] & 0xffff_ffff).count_ones())
   )
+
+  prove every k in 0..lanes { packed[k] == extracted_64(source[k], mask[k]) } by {
+    unfold extracted_64(source[k], mask[k])
+    prove halves[2 * k] == extracted_32(low_32(source[k]), low_32(mask[k]))
+    prove halves[2 * k + 1] == extracted_32(high_32(source[k]), high_32(mask[k]))
+    prove words[k] & 0xffff_ffff == u64(halves[2 * k]) and words[k] >> 32 == u64(halves[2 * k + 1])
+  }
+
+  prove every k in 0..lanes { is_extract(packed[k], source[k], mask[k], 64) } by {
+    extracts_64(source[k], mask[k])
+  }
+
+  packed
 }
 
 inline fn extract_16(source: u16, mask: u16) -> u16 {
