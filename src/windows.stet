@@ -2,6 +2,9 @@
 // is named by its slot, which is 64 times its window's number, plus its bit.
 //
 // A search visits windows eight at a time, and leaps over those that can't have a match.
+part proofs/marks
+
+import ./bit_counts { ones_below }
 import ./rows { Row, lanes, low_bits, row_of }
 
 pub const window_capacity = 63
@@ -16,6 +19,15 @@ pub inline fn steps_between(first: Size, last: Size) -> Int {
 
 // A bit vector, in place in the bytes that were read from a file.
 pub data SavedBits { bytes: [u8] }
+
+// Claims read a bit vector as if zeros lay on both sides of it.
+pub spec fn SavedBits.at(self, window: Int) -> u64 {
+  if 0 <= window < @bytes.size / 8 { @bytes.load_le64(8 * window) } else { 0 }
+}
+
+pub spec fn SavedBits.has(self, slot: Int) -> Bool {
+  slot >= 0 and has_bit(@at(slot / 64), slot % 64)
+}
 
 pub inline fn SavedBits.word_count(self) -> Size { @bytes.size / 8 }
 
@@ -35,26 +47,70 @@ pub inline fn SavedBits.load(self, batch: Batch) -> Row {
 // A bit for each slot, which is set if its event is of interest.
 pub data Marks { words: List<u64> }
 
+pub spec fn Marks.at(self, window: Int) -> u64 { @words.get(window) else 0 }
+
+pub spec fn Marks.has(self, slot: Int) -> Bool { slot >= 0 and has_bit(@at(slot / 64), slot % 64) }
+
+// How many marks come before a slot.
+pub spec fn Marks.rank(self, slot: Int) -> Int {
+  decreases slot
+  claim 0 <= result <= max(slot, 0)
+
+  if slot <= 0 { 0 } else { @rank(slot - 1) + Int(@has(slot - 1)) }
+}
+
 pub fn Marks.new(window_count: Size) -> Marks { Marks { words: List.filled(window_count, u64(0)) } }
 
 pub simd fn Marks.total(self) -> Size {
+  claim result == @rank(64 * @words.size)
+
   var count = u64(0)
-  for word in @words { count +%= u64(word.count_ones()) }
+  for window, word in @words {
+    invariant count == @rank(64 * window)
+
+    proof ranks_by_word(self, window)
+    count +%= u64(word.count_ones())
+  }
+
   Int(count)
 }
 
 // Returns the marked slots, in order.
 pub simd fn Marks.slots(self) -> List<Size> {
+  claim every slot in result { @has(slot) }
+  claim every slot in 0..64 * @words.size {
+    if @has(slot) { result.has(slot) }
+  }
+
+  claim every later in 0..result.size {
+    every earlier in 0..later { result[earlier] < result[later] }
+  }
+
   total = @total()
   var slots: List<Size> = List.filled(total + 8, 0), count = 0
   for window, word in @words {
+    invariant count == @rank(64 * window) and lists_marks(self, slots, count)
+
+    proof {
+      ranks_by_word(self, window)
+      rests(word, word)
+    }
+
     // It writes several whether they're there or not, since how many there are can't be foreseen.
     if total < @words.size / 8 and word == 0 { continue }
     var left = word
     loop {
+      invariant is_rest_of(left, word) and lists_marks(self, slots, count)
+      invariant count + left.count_ones() == @rank(64 * (window + 1))
+
+      spec (listed, waiting) = (count, left.count_ones())
       edit part = slots[count..][..8]
       count += min(left.count_ones(), 8)
       for k in 0..8 {
+        invariant is_rest_of(left, word) and left.count_ones() == max(waiting - k, 0)
+        invariant every n in 0..min(k, waiting) { @has(part[n]) and @rank(part[n]) == listed + n }
+
+        proof takes_lowest(self, window, left)
         part[k] = 64 * window + left.trailing_zeros()
         left &= left -% 1
       }
@@ -64,6 +120,7 @@ pub simd fn Marks.slots(self) -> List<Size> {
   }
 
   slots.truncate(total)
+  proof lists_every_mark(self, slots)
   slots
 }
 
@@ -94,9 +151,17 @@ pub inline fn Marks.add(edit self, batch: Batch, row: Row) {
 
 // Returns the first marked slot in `start..end`.
 pub inline fn Marks.first(self, start: Size, end: Size) -> Size? {
+  claim if result is some(slot) { start <= slot < end and @has(slot) }
+  claim every slot in start..(result else end) { not @has(slot) }
+
   if start >= end { return none }
   var window = start / 64, bits = @words[window] & ~low_bits(start % 64)
   while bits == 0 {
+    invariant window >= start / 64 and every slot in start..64 * window { not @has(slot) }
+    invariant every bit in 0..64 {
+      has_bit(bits, bit) == (has_bit(@at(window), bit) and 64 * window + bit >= start)
+    }
+
     window += 1
     if 64 * window >= end { return none }
     bits = @words[window]
@@ -108,9 +173,19 @@ pub inline fn Marks.first(self, start: Size, end: Size) -> Size? {
 
 // Returns the last marked slot in `start..end`.
 pub inline fn Marks.last(self, start: Size, end: Size) -> Size? {
+  claim if result is some(slot) { start <= slot < end and @has(slot) }
+  claim every slot in start..end {
+    if @has(slot) { result is some(last) and slot <= last }
+  }
+
   if start >= end { return none }
   var window = end / 64, bits = @words[window] & low_bits(end % 64)
   while bits == 0 {
+    invariant 0 <= window <= end / 64 and every slot in 64 * (window + 1)..end { not @has(slot) }
+    invariant every bit in 0..64 {
+      has_bit(bits, bit) == (has_bit(@at(window), bit) and 64 * window + bit < end)
+    }
+
     if 64 * window <= start { return none }
     window -= 1
     bits = @words[window]
@@ -122,8 +197,22 @@ pub inline fn Marks.last(self, start: Size, end: Size) -> Size? {
 
 // Returns how many slots in `start..end` are marked.
 pub inline fn Marks.count(self, start: Size, end: Size) -> Size {
+  claim if start <= end { result == @rank(end) - @rank(start) }
+
+  proof {
+    ranks_by_mask(self, start)
+    ranks_by_mask(self, end)
+  }
+
   var count = (@words[end / 64] & low_bits(end % 64)).count_ones()
-  for window in start / 64..end / 64 { count += @words[window].count_ones() }
+  for window in start / 64..end / 64 {
+    invariant count
+      == @rank(end) - @rank(64 * (end / 64)) + @rank(64 * window) - @rank(64 * (start / 64))
+
+    proof ranks_by_word(self, window)
+    count += @words[window].count_ones()
+  }
+
   count - (@words[start / 64] & low_bits(start % 64)).count_ones()
 }
 
