@@ -2,10 +2,11 @@
 // is named by its slot, which is 64 times its window's number, plus its bit.
 //
 // A search visits windows eight at a time, and leaps over those that can't have a match.
-part proofs/marks
+part proofs/marks, proofs/windows
 
 import ./bit_counts { ones_below }
 import ./rows { Row, lanes, low_bits, row_of }
+import ./sums
 
 pub const window_capacity = 63
 
@@ -34,11 +35,15 @@ pub inline fn SavedBits.word_count(self) -> Size { @bytes.size / 8 }
 pub inline fn SavedBits.word(self, index: Int) -> u64 { @bytes.load_le64(8 * index) }
 
 pub inline fn SavedBits.row(self, first: Int) -> Row {
+  claim every k in 0..lanes { result[k] == @at(first + k) }
+
   part = @bytes[8 * first..][..8 * lanes]
   row_of(k => part.load_le64(8 * k))
 }
 
 pub inline fn SavedBits.load(self, batch: Batch) -> Row {
+  claim every k in 0..lanes { result[k] == @at(batch.window(k)) }
+
   if batch.is_whole_row() { return @row(batch.first) }
   picked = batch.picked[..lanes]
   row_of(k => @word(picked[k]))
@@ -59,7 +64,11 @@ pub spec fn Marks.rank(self, slot: Int) -> Int {
   if slot <= 0 { 0 } else { @rank(slot - 1) + Int(@has(slot - 1)) }
 }
 
-pub fn Marks.new(window_count: Size) -> Marks { Marks { words: List.filled(window_count, u64(0)) } }
+pub fn Marks.new(window_count: Size) -> Marks {
+  claim result.words.size == window_count and every word in result.words { word == 0 }
+
+  Marks { words: List.filled(window_count, u64(0)) }
+}
 
 pub simd fn Marks.total(self) -> Size {
   claim result == @rank(64 * @words.size)
@@ -125,6 +134,8 @@ pub simd fn Marks.slots(self) -> List<Size> {
 }
 
 pub inline fn Marks.load(self, batch: Batch) -> Row {
+  claim every k in 0..lanes { result[k] == @at(batch.window(k)) }
+
   if batch.is_whole_row() {
     part = @words[batch.first..][..lanes]
     return row_of(k => part[k])
@@ -135,16 +146,45 @@ pub inline fn Marks.load(self, batch: Batch) -> Row {
 }
 
 pub inline fn Marks.store(edit self, batch: Batch, row: Row) {
+  claim @words.size == old @words.size
+  claim every window in 0..@words.size {
+    if batch.has(window) {
+      any k in 0..lanes { batch.window(k) == window and @at(window) == row[k] }
+    } else {
+      @at(window) == (old self).at(window)
+    }
+  }
+
   if batch.is_whole_row() {
     edit part = @words[batch.first..][..lanes]
     for k in 0..lanes { part[k] = row[k] }
   } else {
     picked = batch.picked[..lanes]
-    for k in 0..lanes { @words[picked[k]] = row[k] }
+    for k in 0..lanes {
+      invariant @words.size == old @words.size
+      invariant every window in 0..@words.size {
+        (any done in 0..k { batch.window(done) == window and @at(window) == row[done] })
+          or (@at(window) == (old self).at(window)
+            and every done in 0..k { batch.window(done) != window })
+      }
+
+      @words[picked[k]] = row[k]
+    }
   }
 }
 
 pub inline fn Marks.add(edit self, batch: Batch, row: Row) {
+  claim @words.size == old @words.size
+  claim every window in 0..@words.size {
+    if batch.has(window) {
+      any k in 0..lanes {
+        batch.window(k) == window and @at(window) == (old self).at(window) | row[k]
+      }
+    } else {
+      @at(window) == (old self).at(window)
+    }
+  }
+
   earlier = @load(batch)
   @store(batch, row_of(k => earlier[k] | row[k]))
 }
@@ -221,31 +261,112 @@ pub data Batch { first: Size, picked: [u32] }
 
 pub inline fn Batch.is_whole_row(self) -> Bool { @picked.is_empty() }
 
+// The window that's in a lane.
+pub spec fn Batch.window(self, lane: Int) -> Int {
+  if @picked.is_empty() { @first + lane } else { Int(@picked.get(lane) else 0) }
+}
+
+pub spec fn Batch.has(self, window: Int) -> Bool {
+  any k in 0..lanes { @window(k) == window }
+}
+
 // The windows that a search still has to visit, out of a block's `total`.
-pub type Windows { total: Size, picked: List<u32>? = none }
+pub type Windows { pub readonly total: Size, picked: List<u32>? = none }
+  claim @total % lanes == 0
+  // They're visited in order, and only the last window can come twice.
+  claim if @picked is some(picked) {
+    picked.size % lanes == 0
+      and (every window in picked { window < @total })
+      and every later in 0..picked.size {
+        every earlier in 0..later {
+          picked[earlier] < picked[later] or picked[later] == @total - 1
+        }
+      }
+  }
+
+// The windows, as they're visited.
+pub spec fn Windows.order(self) -> [Int] {
+  opaque
+
+  claim every window in result { 0 <= window < @total }
+
+  if @picked is some(picked) { picked.map(window => Int(window)) } else { range_list(0, @total) }
+}
+
+// The window is in one of the first few batches.
+pub spec fn Windows.reaches(self, window: Int, batch_count: Int) -> Bool {
+  any at in 0..min(lanes * batch_count, @order().size) { @order()[at] == window }
+}
+
+pub spec fn Windows.visits(self, window: Int) -> Bool { @order().has(window) }
 
 // The last window has to be empty, as it's used to fill up the last batch.
 pub fn Windows.all(total: Size) -> Windows {
   require total % lanes == 0
+  claim result.total == total and every window in 0..total { result.visits(window) }
 
-  Windows { total }
+  all = Windows { total }
+  proof unfold all.order()
+  prove every window in 0..total { all.order()[window] == window }
+  all
 }
 
-pub inline fn Windows.batch_count(self) -> Size { (@picked?.size else @total) / lanes }
+pub inline fn Windows.batch_count(self) -> Size {
+  claim lanes * result == @order().size
+
+  proof unfold @order()
+  (@picked?.size else @total) / lanes
+}
 
 pub inline fn Windows.batch(self, index: Size) -> Batch {
+  claim result.first == lanes * index
+  claim if lanes * (index + 1) <= @order().size {
+    every k in 0..lanes { result.window(k) == @order()[lanes * index + k] }
+  }
+
+  claim if lanes * (index + 1) <= @order().size {
+    every window in 0..@total {
+      @reaches(window, index + 1) == (@reaches(window, index) or result.has(window))
+    }
+  }
+
+  proof unfold @order()
   first = lanes * index
-  Batch { first, picked: if @picked is some(picked) { picked[first..][..lanes] } else { [] } }
+  batch = Batch {
+    first,
+    picked: if @picked is some(picked) { picked[first..][..lanes] } else { [] },
+  }
+
+  prove if first + lanes <= @order().size {
+    every at in first..first + lanes { @order()[at] == batch.window(at - first) }
+  }
+
+  batch
 }
 
 // For each byte, the positions of its set bits come first.
 const set_bits: [[u32; lanes]; 256] = list_set_bits()
 
 fn list_set_bits() -> [[u32; lanes]; 256] {
+  claim every byte in 0..256 {
+    lists_bits(u64(byte), result[byte], ones_below(u64(byte), lanes))
+  }
+
   var all = [[u32(0); lanes]; 256]
   for byte in 0..256 {
+    invariant every done in 0..byte {
+      lists_bits(u64(done), all[done], ones_below(u64(done), lanes))
+    }
+
     var count = 0
     for bit in 0..lanes {
+      invariant every done in 0..byte {
+        lists_bits(u64(done), all[done], ones_below(u64(done), lanes))
+      }
+
+      invariant count == ones_below(u64(byte), bit) and lists_bits(u64(byte), all[byte], count)
+
+      prove (byte >> bit) & 1 == Int(has_bit(u64(byte), bit))
       all[byte][count] = u32(bit)
       count += (byte >> bit) & 1
     }
@@ -257,36 +378,103 @@ fn list_set_bits() -> [[u32; lanes]; 256] {
 // Leaves out the windows that have no mark. While over a third of all windows have one it keeps
 // them all, since whole rows are that much quicker to load than picked windows.
 pub simd fn Windows.narrow(edit self, marks: Marks) {
-  var count = 0
-  if edit @picked is some(picked) {
-    for index in 0..picked.size {
-      window = picked[index]
-      picked[count] = window
-      count += Int(marks.words[window] != 0)
-    }
+  claim @total == old @total
+  claim every window in 0..@total {
+    if (old self).visits(window) and marks.at(window) != 0 { @visits(window) }
+  }
+
+  claim every window in 0..@total - 1 {
+    if @visits(window) { (old self).visits(window) }
+  }
+
+  proof unfold @order()
+  var kept = if @picked is some(picked) {
+    keep_marked(picked, marks, @total)
   } else {
     var marked = 0
     for word in marks.words { marked += Int(word != 0) }
     if marked > @total / 3 { return }
+    pick_marked(marks, marked, @total)
+  }
 
-    var picked = List.filled(marked + lanes, u32(0))
-    for first in 0..@total by lanes {
-      part = marks.words[first..][..lanes]
-      var has_marks = u8(0)
-      for k in 0..lanes {
-        has_marks |= if part[k] != 0 { u8(1) << k } else { 0 }
-      }
+  spec unpadded = kept
+  kept.grow_to(kept.size.round_up(lanes), u32(@total - 1))
+  prove every at in 0..unpadded.size { kept[at] == unpadded[at] }
+  @picked = kept
+  proof unfold @order()
+  prove every at in 0..unpadded.size { @order()[at] == unpadded[at] }
+  prove if old @picked is some(picked) {
+    every at in 0..picked.size { (old self).order()[at] == picked[at] }
+  } else {
+    every window in 0..@total { (old self).order()[window] == window }
+  }
+}
 
-      edit room = picked[count..][..lanes]
-      for k in 0..lanes { room[k] = u32(first) +% set_bits[has_marks][k] }
-      count += has_marks.count_ones()
+inline fn keep_marked(picked: [u32], marks: Marks, total: Size) -> List<u32> {
+  proved require every later in 0..picked.size {
+    every earlier in 0..later {
+      picked[earlier] < picked[later] or picked[later] == total - 1
+    }
+  }
+
+  claim every window in result { picked.has(window) }
+  claim every window in picked { marks.at(window) == 0 or result.has(window) }
+  claim every later in 0..result.size {
+    every earlier in 0..later {
+      result[earlier] < result[later] or result[later] == total - 1
+    }
+  }
+
+  var kept = List.filled(picked.size, u32(0)), count = 0
+  for index, window in picked {
+    invariant 0 <= count <= index and kept.size == picked.size
+    invariant every at in 0..count {
+      any from in 0..index { picked[from] == kept[at] }
     }
 
-    @picked = picked
+    invariant every from in 0..index {
+      marks.at(picked[from]) == 0 or any at in 0..count { kept[at] == picked[from] }
+    }
+
+    invariant every later in 0..count {
+      every earlier in 0..later { kept[earlier] < kept[later] or kept[later] == total - 1 }
+    }
+
+    kept[count] = window
+    count += Int(marks.words[window] != 0)
   }
 
-  if edit @picked is some(picked) {
-    picked.truncate(count)
-    picked.grow_to(count.round_up(lanes), u32(@total - 1))
+  kept.truncate(count)
+  kept
+}
+
+// Returns the windows that have a mark, which are `marked` of the `total`.
+inline fn pick_marked(marks: Marks, marked: Int, total: Size) -> List<u32> {
+  proved require total % lanes == 0
+  claim picks_marked(result, result.size, marks, total)
+
+  var picked = List.filled(marked + lanes, u32(0)), count = 0
+  for row in 0..total / lanes {
+    invariant picks_marked(picked, count, marks, lanes * row)
+
+    first = lanes * row
+    part = marks.words[first..][..lanes]
+    var has_marks = u8(0)
+    for k in 0..lanes {
+      invariant every bit in 0..lanes { has_bit(has_marks, bit) == (bit < k and part[bit] != 0) }
+
+      has_marks |= if part[k] != 0 { u8(1) << k } else { 0 }
+    }
+
+    spec before = picked
+    edit room = picked[count..][..lanes]
+    for k in 0..lanes { room[k] = u32(first) +% set_bits[has_marks][k] }
+    prove lists_bits(has_marks, set_bits[has_marks], ones_below(has_marks, lanes))
+    proof lists_every_bit(has_marks, set_bits[has_marks])
+    proof picks_a_row(before, picked, count, marks, first, has_marks, set_bits[has_marks])
+    count += has_marks.count_ones()
   }
+
+  picked.truncate(count)
+  picked
 }
