@@ -4,9 +4,12 @@
 // three more, with a bit for each of its own events, which tell its actions apart. A rank in the
 // root leads down to an event's bits in its branch, and a select leads back up. Common actions have
 // short codes, so an event takes about 4.3 bits.
+part proofs/ranks
+
 import ./action { Action }
+import ./bit_counts { ones_below }
 import ./clock_bits { write_plane }
-import ./possession_bits { Span, occupied }
+import ./possession_bits { Span, has_event, occupied }
 import ./rows { Row, bits_from, deposit, extract, lanes, low_bits, row_of, running_sums }
 import ./windows { Batch, Marks, SavedBits, Windows }
 
@@ -142,24 +145,64 @@ inline fn join_bits(shares: [u64], sizes: [u64], edit words: [u64]) -> Size {
   Int(size)
 }
 
-// A branch's bit vectors, one after another. Each has `size / 64 + 1` words.
-type BranchBits { size: Size, levels: SavedBits }
+type Root = [SavedBits; root_depth]
 
-inline fn BranchBits.word_count(self) -> Size { @size / 64 + 1 }
+spec fn branch_at(root: Root, slot: Int) -> Int {
+  Int(root[0].has(slot)) + 2 * Int(root[1].has(slot)) + 4 * Int(root[2].has(slot))
+}
+
+// How many of a branch's events come before a slot.
+spec fn rank_at(root: Root, branch: Int, slot: Int) -> Int {
+  decreases slot
+  claim 0 <= result <= max(slot, 0)
+
+  if slot <= 0 {
+    0
+  } else {
+    rank_at(root, branch, slot - 1) + Int(branch_at(root, slot - 1) == branch)
+  }
+}
+
+// Returns how many words each bit vector has, in a branch with this many events.
+inline fn level_words(size: Size) -> Size { size / 64 + 1 }
 
 // The ranks aren't saved. They're counted as the bits are read, so they can't disagree with them.
 pub type ActionTree {
-  starts: SavedBits,
-  root: [SavedBits; root_depth],
-  branches: List<BranchBits>,
-  // The same bytes, and where each level starts in them. A missing level starts where the first
-  // does.
-  all_levels: [u8],
+  pub readonly starts: SavedBits,
+  root: Root,
+  // How many events each deep branch has.
+  sizes: Row,
+  // The branches' bit vectors, and where each starts. A missing level starts where the first does.
+  levels: [u8],
   level_starts: [[Size; 3]; branch_count],
   // For each row of windows, how many events of each branch come before the row.
   row_ranks: List<Row>,
   // For each window, how many come before it in its row, in a field for each deep branch.
   window_ranks: List<u64>,
+}
+  claim @starts.bytes.size == 8 * @window_ranks.size
+    and @window_ranks.size == lanes * @row_ranks.size
+  claim every level in 0..root_depth { @root[level].bytes.size == @starts.bytes.size }
+  claim every window in 0..@window_ranks.size { has_no_strays(@root, @starts, window) }
+  // The ranks are the true ones.
+  claim has_ranks(@sizes, @root, @window_ranks.size)
+  claim every row in 0..@row_ranks.size { has_ranks(@row_ranks[row], @root, lanes * row) }
+  claim every window in 0..@window_ranks.size {
+    has_counts(@window_ranks[window], @root, lanes * (window / lanes), window)
+  }
+  // Each level is inside the bytes, and has a bit for each of its branch's events.
+  claim every branch in 0..branch_count { has_room(@levels, @level_starts[branch], branch, @sizes) }
+
+spec fn has_room(levels: [u8], starts: [Size; 3], branch: Int, sizes: Row) -> Bool {
+  require 0 <= branch < branch_count
+
+  every level in 0..3 {
+    if branch < first_deep_branch {
+      starts[level] == 0
+    } else {
+      starts[level] + 8 * (sizes[branch] / 64 + 1) <= levels.size
+    }
+  }
 }
 
 const field_width = 10
@@ -173,72 +216,142 @@ inline fn field(fields: u64, branch: Branch) -> u64 {
 // `starts` has the windows' possession bits. Returns the tree and the bytes that follow it, or none
 // unless each event has a known action, and no other slot has one.
 pub simd fn ActionTree.of(bytes: [u8], starts: SavedBits) -> (ActionTree, [u8])? {
+  claim if result is some((tree, _)) { identical(tree.starts, starts) }
+
   stride = starts.bytes.size
-  if bytes.size < root_depth * stride { return none }
+  if stride % (8 * lanes) != 0 or bytes.size < root_depth * stride { return none }
   root = split_in_three(bytes, stride)
+  (sizes, row_ranks, window_ranks) = try count_ranks(root, starts)
+
+  levels = bytes[root_depth * stride..]
+  var level_starts: [[Size; 3]; branch_count] = [[0; 3]; branch_count], end: Size = 0
+  for branch in first_deep_branch..branch_count {
+    invariant every done in 0..branch { has_room(levels, level_starts[done], done, sizes) }
+
+    level_size = 8 * level_words(Int(sizes[branch]))
+    if level_size * depth_of(branch) > levels.size - end { return none }
+    level_starts[branch] = [
+      end,
+      if depth_of(branch) > 1 { end + level_size } else { end },
+      if depth_of(branch) > 2 { end + 2 * level_size } else { end },
+    ]
+
+    end += level_size * depth_of(branch)
+  }
+
+  tree = ActionTree { starts, root, sizes, levels, level_starts, row_ranks, window_ranks }
+  if tree.count(unknown_actions) == 0 { (tree, levels[end..]) } else { none }
+}
+
+// Returns a tree's `sizes`, `row_ranks` and `window_ranks`, or none if the root gives a branch to a
+// slot that has no event.
+inline fn count_ranks(root: Root, starts: SavedBits) -> (Row, List<Row>, List<u64>)? {
+  spec size = starts.bytes.size / 8
+  proved require size % lanes == 0
+  claim if result is some((sizes, row_ranks, window_ranks)) {
+    window_ranks.size == size
+      and lanes * row_ranks.size == size
+      and has_ranks(sizes, root, size)
+      and (every row in 0..row_ranks.size { has_ranks(row_ranks[row], root, lanes * row) })
+      and (every window in 0..size {
+        has_counts(window_ranks[window], root, lanes * (window / lanes), window)
+      })
+      and every window in 0..size { has_no_strays(root, starts, window) }
+  }
 
   var row_ranks = List.filled(starts.word_count() / lanes, rows.zeros)
   var window_ranks = List.filled(starts.word_count(), u64(0))
   var totals = rows.zeros, strays = rows.zeros
-  shifts = row_of(branch => u64(field_shift(branch)))
   for index in 0..row_ranks.size {
+    invariant has_ranks(totals, root, lanes * index)
+    invariant every row in 0..index { has_ranks(row_ranks[row], root, lanes * row) }
+    invariant every window in 0..lanes * index {
+      has_counts(window_ranks[window], root, lanes * (window / lanes), window)
+    }
+
+    invariant every window in 0..lanes * index {
+      strays[window % lanes] != 0 or has_no_strays(root, starts, window)
+    }
+
     first = lanes * index
     (low, middle, high) = (root[0].row(first), root[1].row(first), root[2].row(first))
     own = starts.row(first)
-    for k in 0..lanes {
-      strays[k] |= (low[k] | middle[k] | high[k]) & ~occupied(own[k])
-    }
+    strays = row_of(k => strays[k] | ((low[k] | middle[k] | high[k]) & ~occupied(own[k])))
 
-    var counts = rows.zeros
-    for branch in first_deep_branch..branch_count {
-      for k in 0..lanes {
-        count = with_code(low[k], middle[k], high[k], branch).count_ones()
-        counts[k] |= u64(count) <<% field_shift(branch)
+    counts = count_members(low, middle, high)
+    prove every k in 0..lanes { has_counts(counts[k], root, first + k, first + k + 1) } by {
+      prove every branch in first_deep_branch..branch_count {
+        field(counts[k], branch)
+          == rank_at(root, branch, 64 * (first + k + 1)) - rank_at(root, branch, 64 * (first + k))
+      } by {
+        ranks_by_word(root, branch, first + k)
+        members_are_in_branch(root, branch, first + k)
       }
     }
 
     sums = running_sums(counts)
+    prove every k in 0..lanes { has_counts(sums[k] -% counts[k], root, first, first + k) } by {
+      counts_run_on(root, first, counts, sums, k)
+    }
+
+    proof counts_run_on(root, first, counts, sums, lanes - 1)
     edit part = window_ranks[first..][..lanes]
     for k in 0..lanes { part[k] = sums[k] -% counts[k] }
     row_ranks[index] = totals
-    for k in 0..lanes {
-      totals[k] +%= (sums[lanes - 1] >> Int(shifts[k] & 63)) & low_bits(field_width)
+    totals = row_of(branch => totals[branch] +% field(sums[lanes - 1], branch))
+  }
+
+  if rows.is_zero(strays) { (totals, row_ranks, window_ranks) } else { none }
+}
+
+// Returns how many events each deep branch has in each window, in that branch's field.
+inline fn count_members(low: Row, middle: Row, high: Row) -> Row {
+  claim every k in 0..lanes {
+    every branch in first_deep_branch..branch_count {
+      field(result[k], branch) == with_code(low[k], middle[k], high[k], branch).count_ones()
     }
   }
 
-  if not rows.is_zero(strays) { return none }
-
-  all_levels = bytes[root_depth * stride..]
-  var rest = all_levels, branch_bits = List<BranchBits>()
-  var level_starts: [[Size; 3]; branch_count] = [[0; 3]; branch_count]
-  for branch in 0..branch_count {
-    size = if branch < first_deep_branch { 0 } else { Int(totals[branch]) }
-    level_size = 8 * (size / 64 + 1)
-    levels = try rest.slice(0, level_size * depth_of(branch))
-    for level in 0..3 {
-      skipped = if level < depth_of(branch) { level * level_size } else { 0 }
-      level_starts[branch][level] = all_levels.size - rest.size + skipped
+  var counts = rows.zeros
+  for branch in first_deep_branch..branch_count {
+    invariant every k in 0..lanes {
+      counts[k] >> (field_width * (branch - first_deep_branch)) == 0
     }
 
-    branch_bits.push(BranchBits { size, levels: SavedBits { bytes: levels } })
-    rest = rest[levels.size..]
+    invariant every k in 0..lanes {
+      every done in first_deep_branch..branch {
+        field(counts[k], done) == with_code(low[k], middle[k], high[k], done).count_ones()
+      }
+    }
+
+    own = row_of(k => u64(with_code(low[k], middle[k], high[k], branch).count_ones()))
+    filled = row_of(k => counts[k] | (own[k] <<% field_shift(branch)))
+    prove every k in 0..lanes {
+      field(filled[k], branch) == own[k]
+        and filled[k] >> (field_shift(branch) + field_width) == 0
+        and every earlier in first_deep_branch..branch {
+          field(filled[k], earlier) == field(counts[k], earlier)
+        }
+    } by {
+      fills_field(counts[k], own[k], branch)
+    }
+
+    counts = filled
   }
 
-  tree = ActionTree {
-    starts,
-    root,
-    branches: branch_bits,
-    all_levels,
-    level_starts,
-    row_ranks,
-    window_ranks,
-  }
-
-  if tree.count(unknown_actions) == 0 { (tree, rest) } else { none }
+  counts
 }
 
 // Returns a 1 wherever three words have the three bits of `code`.
 inline fn with_code(low: u64, middle: u64, high: u64, code: Int) -> u64 {
+  claim if 0 <= code < 8 {
+    every bit in 0..64 {
+      has_bit(result, bit)
+        == (code
+          == Int(has_bit(low, bit)) + 2 * Int(has_bit(middle, bit)) + 4 * Int(has_bit(high, bit)))
+    }
+  }
+
   (low ^ flip_unless(code, 0)) & (middle ^ flip_unless(code, 1)) & (high ^ flip_unless(code, 2))
 }
 
@@ -247,8 +360,7 @@ inline fn flip_unless(code: Int, bit: Int) -> u64 { u64((code >> bit) & 1) -% 1 
 // Returns a bit for each event of a deep branch, which is set if it's one of these leaves. Some
 // words of zeros follow, so that a row can be read from any position.
 inline fn ActionTree.at_leaves(self, branch: Branch, leaves: u8) -> List<u64> {
-  bits = @branches[branch]
-  (size, depth) = (bits.word_count(), depth_of(branch))
+  (size, depth) = (level_words(Int(@sizes[branch])), depth_of(branch))
   var words = List.filled(size + lanes, u64(0))
   edit own = words[..size]
   for leaf in 0..1 << depth {
@@ -257,19 +369,19 @@ inline fn ActionTree.at_leaves(self, branch: Branch, leaves: u8) -> List<u64> {
     // A branch with fewer than three levels is tested by its last one again.
     (second, third) = (min(1, depth - 1), depth - 1)
     code = (leaf & 1) | (((leaf >> second) & 1) << 1) | (((leaf >> third) & 1) << 2)
-    (low, middle, high) = (bits.level(0), bits.level(second), bits.level(third))
+    (low, middle, high) = (@level(branch, 0), @level(branch, second), @level(branch, third))
     for index in 0..size {
       own[index] |= with_code(low.word(index), middle.word(index), high.word(index), code)
     }
   }
 
-  own[size - 1] &= low_bits(bits.size % 64)
+  own[size - 1] &= low_bits(Int(@sizes[branch] % 64))
   words
 }
 
-inline fn BranchBits.level(self, level: Int) -> SavedBits {
-  stride = 8 * @word_count()
-  SavedBits { bytes: @levels.bytes[level * stride..][..stride] }
+inline fn ActionTree.level(self, branch: Branch, level: Int) -> SavedBits {
+  size = 8 * level_words(Int(@sizes[branch]))
+  SavedBits { bytes: @levels[@level_starts[branch][level]..][..size] }
 }
 
 // Returns how many events have one of these actions.
@@ -383,7 +495,7 @@ pub inline fn ActionTree.action_at(self, slot: Size) -> Action {
 
   var symbol = 8 * branch
   for level, start in @level_starts[branch] {
-    symbol |= Int((@all_levels[start + position / 8] >> (position % 8)) & 1) << level
+    symbol |= Int((@levels[start + position / 8] >> (position % 8)) & 1) << level
   }
 
   actions_by_symbol[symbol]

@@ -15,10 +15,23 @@ pub data Span { first: Size, starts: u64 }
 
 const empty_window: u64 = 1
 
-pub inline fn window_size(starts: u64) -> Int { 63 - (starts | 1).leading_zeros() }
+pub inline fn window_size(starts: u64) -> Int {
+  claim 0 <= result <= window_capacity and (starts == 0 or has_bit(starts, result))
+  claim every bit in 0..64 {
+    if has_bit(starts, bit) { bit <= result }
+  }
+
+  63 - (starts | 1).leading_zeros()
+}
+
+pub spec fn has_event(starts: SavedBits, slot: Int) -> Bool {
+  slot >= 0 and slot % 64 < window_size(starts.at(slot / 64))
+}
 
 // Returns a 1 for each slot that has an event.
 pub inline fn occupied(starts: u64) -> u64 {
+  claim every bit in 0..64 { has_bit(result, bit) == (bit < window_size(starts)) }
+
   (u64.max_value() >> 1) >> (starts | 1).leading_zeros()
 }
 

@@ -26,6 +26,10 @@ pub inline fn is_zero(row: Row) -> Bool {
 
 // Each lane gets the sum of itself and the lanes before it.
 pub inline fn running_sums(row: Row) -> Row {
+  claim every k in 0..lanes {
+    result[k] == (if k == 0 { 0 } else { result[k - 1] }) +% row[k]
+  }
+
   twos = row_of(k => row[k] +% if k >= 1 { row[k - 1] } else { 0 })
   fours = row_of(k => twos[k] +% if k >= 2 { twos[k - 2] } else { 0 })
   row_of(k => fours[k] +% if k >= 4 { fours[k - 4] } else { 0 })
