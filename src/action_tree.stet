@@ -4,10 +4,10 @@
 // three more, with a bit for each of its own events, which tell its actions apart. A rank in the
 // root leads down to an event's bits in its branch, and a select leads back up. Common actions have
 // short codes, so an event takes about 4.3 bits.
-part proofs/ranks
+part proofs/leaves, proofs/ranks
 
 import ./action { Action }
-import ./bit_counts { ones_below }
+import ./bit_counts { is_spread, ones_below }
 import ./clock_bits { write_plane }
 import ./possession_bits { Span, has_event, occupied }
 import ./rows { Row, bits_from, deposit, extract, lanes, low_bits, row_of, running_sums }
@@ -55,16 +55,41 @@ fn list_symbols() -> [u8; 32] {
 
 // A bit for each symbol.
 pub type ActionSet { bits: u64 }
+  claim @bits & ~known_symbols == 0
+
+const known_symbols: u64 = Action.all.sum(action => u64(1) << symbols[Int(action)])
+
+pub spec fn ActionSet.has(self, action: Action) -> Bool { has_bit(@bits, symbols[Int(action)]) }
 
 pub fn ActionSet.of(actions: [Action]) -> ActionSet {
+  claim every action: Action { result.has(action) == actions.has(action) }
+
   var bits = u64(0)
-  for action in actions { bits |= u64(1) << symbols[Int(action)] }
+  for index, action in actions {
+    invariant bits & ~known_symbols == 0
+    invariant every other: Action {
+      has_bit(bits, symbols[Int(other)]) == actions[..index].has(other)
+    }
+
+    prove every other: Action {
+      (symbols[Int(other)] == symbols[Int(action)]) == (other == action)
+    }
+
+    prove has_bit(known_symbols, symbols[Int(action)])
+    bits |= u64(1) << symbols[Int(action)]
+  }
+
   ActionSet { bits }
 }
 
-inline fn ActionSet.leaves(self, branch: Branch) -> u8 { u8.wrap(@bits >> (8 * branch)) }
+// Returns a bit for each of a branch's leaves, given one for each symbol.
+inline fn leaves_of(bits: u64, branch: Branch) -> u8 {
+  claim every leaf in 0..8 {
+    has_bit(result, leaf) == (leaf < 1 << depth_of(branch) and has_bit(bits, 8 * branch + leaf))
+  }
 
-const unknown_actions = ActionSet { bits: ~ActionSet.of(Action.all).bits }
+  u8.wrap((bits >> (8 * branch)) & low_bits(1 << depth_of(branch)))
+}
 
 // Adds the root's bit vectors, with a word for each window, and then each branch's. `actions` has
 // each one's position in `Action.all`.
@@ -205,6 +230,38 @@ spec fn has_room(levels: [u8], starts: [Size; 3], branch: Int, sizes: Row) -> Bo
   }
 }
 
+pub spec fn ActionTree.slot_count(self) -> Int { 64 * (@starts.bytes.size / 8) }
+
+// What the bits mean: the root gives an event's branch, and that branch's levels give its leaf.
+// It's none for a slot that has no event. Every claim about actions is in these terms.
+pub spec fn ActionTree.action_in(self, slot: Int) -> Action? {
+  opaque
+
+  claim result is none or has_event(@starts, slot)
+
+  if not has_event(@starts, slot) { return none }
+  branch = branch_at(@root, slot)
+  branches[branch].get(@leaf_at(branch, rank_at(@root, branch, slot)))
+}
+
+spec fn ActionTree.leaf_at(self, branch: Branch, position: Int) -> Int {
+  claim 0 <= result < 8 and result < 1 << depth_of(branch)
+
+  Int(depth_of(branch) > 0 and @level_bit(branch, 0, position))
+    + 2 * Int(depth_of(branch) > 1 and @level_bit(branch, 1, position))
+    + 4 * Int(depth_of(branch) > 2 and @level_bit(branch, 2, position))
+}
+
+spec fn ActionTree.level_bit(self, branch: Branch, level: Int, position: Int) -> Bool {
+  require 0 <= level < 3
+
+  has_bit(@levels.get(@level_starts[branch][level] + position / 8) else 0, position % 8)
+}
+
+pub spec fn ActionTree.is_one_of(self, actions: ActionSet, slot: Int) -> Bool {
+  @action_in(slot) is some(action) and actions.has(action)
+}
+
 const field_width = 10
 
 inline fn field_shift(branch: Branch) -> Int { field_width * max(branch - first_deep_branch, 0) }
@@ -240,7 +297,7 @@ pub simd fn ActionTree.of(bytes: [u8], starts: SavedBits) -> (ActionTree, [u8])?
   }
 
   tree = ActionTree { starts, root, sizes, levels, level_starts, row_ranks, window_ranks }
-  if tree.count(unknown_actions) == 0 { (tree, levels[end..]) } else { none }
+  if tree.count_symbols(~known_symbols) == 0 { (tree, levels[end..]) } else { none }
 }
 
 // Returns a tree's `sizes`, `row_ranks` and `window_ranks`, or none if the root gives a branch to a
@@ -359,39 +416,80 @@ inline fn flip_unless(code: Int, bit: Int) -> u64 { u64((code >> bit) & 1) -% 1 
 
 // Returns a bit for each event of a deep branch, which is set if it's one of these leaves. Some
 // words of zeros follow, so that a row can be read from any position.
-inline fn ActionTree.at_leaves(self, branch: Branch, leaves: u8) -> List<u64> {
+inline fn ActionTree.at_leaves(self, branch: Branch, leaves: u8) -> Marks {
+  require branch >= first_deep_branch
+  claim marks_leaves(result, self, branch, leaves)
+
   (size, depth) = (level_words(Int(@sizes[branch])), depth_of(branch))
   var words = List.filled(size + lanes, u64(0))
   edit own = words[..size]
   for leaf in 0..1 << depth {
+    invariant every index in 0..size { has_leaves(own[index], self, branch, index, leaves, leaf) }
+
+    prove has_bit(leaves, leaf) == ((leaves >> leaf) & 1 != 0)
     if (leaves >> leaf) & 1 == 0 { continue }
 
     // A branch with fewer than three levels is tested by its last one again.
     (second, third) = (min(1, depth - 1), depth - 1)
     code = (leaf & 1) | (((leaf >> second) & 1) << 1) | (((leaf >> third) & 1) << 2)
     (low, middle, high) = (@level(branch, 0), @level(branch, second), @level(branch, third))
+    prove 0 <= code < 8 and every position in 0..64 * size {
+      (@leaf_at(branch, position) == leaf)
+        == (code
+          == Int(low.has(position)) + 2 * Int(middle.has(position)) + 4 * Int(high.has(position)))
+    } by {
+      cases depth, leaf
+    }
+
     for index in 0..size {
-      own[index] |= with_code(low.word(index), middle.word(index), high.word(index), code)
+      invariant every at in 0..size {
+        has_leaves(own[at], self, branch, at, leaves, leaf + Int(at < index))
+      }
+
+      more = with_code(low.word(index), middle.word(index), high.word(index), code)
+      prove every bit in 0..64 {
+        has_bit(more, bit) == (@leaf_at(branch, 64 * index + bit) == leaf)
+      }
+
+      prove has_leaves(own[index] | more, self, branch, index, leaves, leaf + 1)
+      own[index] |= more
     }
   }
 
+  spec unmasked = own
   own[size - 1] &= low_bits(Int(@sizes[branch] % 64))
-  words
+  prove every position in 0..64 * size {
+    has_bit(unmasked[position / 64], position % 64) == has_bit(leaves, @leaf_at(branch, position))
+  } by {
+    prove has_leaves(unmasked[position / 64], self, branch, position / 64, leaves, 1 << depth)
+  }
+
+  Marks { words }
 }
 
 inline fn ActionTree.level(self, branch: Branch, level: Int) -> SavedBits {
+  require branch >= first_deep_branch, 0 <= level < 3
+  claim result.bytes.size == 8 * (@sizes[branch] / 64 + 1)
+  claim every position in 0..8 * result.bytes.size {
+    result.has(position) == @level_bit(branch, level, position)
+  }
+
   size = 8 * level_words(Int(@sizes[branch]))
-  SavedBits { bytes: @levels[@level_starts[branch][level]..][..size] }
+  bits = SavedBits { bytes: @levels[@level_starts[branch][level]..][..size] }
+  proof level_has_bits(self, branch, level, bits)
+  bits
 }
 
 // Returns how many events have one of these actions.
-pub simd fn ActionTree.count(self, actions: ActionSet) -> Size {
+pub fn ActionTree.count(self, actions: ActionSet) -> Size { @count_symbols(actions.bits) }
+
+simd fn ActionTree.count_symbols(self, bits: u64) -> Size {
   var count = u64(0)
   for branch in 0..branch_count {
-    leaves = actions.leaves(branch) & u8.wrap(low_bits(1 << depth_of(branch)))
+    leaves = leaves_of(bits, branch)
     if leaves == 0 { continue }
     if branch >= first_deep_branch {
-      for word in @at_leaves(branch, leaves) { count +%= u64(word.count_ones()) }
+      count +%= u64(@at_leaves(branch, leaves).total())
     } else {
       for first in 0..@starts.word_count() by lanes {
         row = @in_shallow_branch(branch, Batch { first, picked: [] })
@@ -403,24 +501,75 @@ pub simd fn ActionTree.count(self, actions: ActionSet) -> Size {
   Int(count)
 }
 
+// `word` marks just the window's events that have one of these actions.
+pub spec fn ActionTree.locates(self, actions: ActionSet, window: Int, word: u64) -> Bool {
+  every bit in 0..64 { has_bit(word, bit) == @is_one_of(actions, 64 * window + bit) }
+}
+
 // Marks the events that have one of these actions, in just these windows.
 pub simd fn ActionTree.locate(self, actions: ActionSet, windows: Windows) -> Marks {
-  var marks = Marks.new(@starts.word_count())
+  require windows.total == @starts.word_count()
+  claim result.words.size == windows.total
+  claim every window in 0..windows.total {
+    if windows.visits(window) {
+      @locates(actions, window, result.at(window))
+    } else {
+      result.at(window) == 0
+    }
+  }
+
+  var marks = Marks.new(windows.total)
   for branch in 0..branch_count {
-    leaves = actions.leaves(branch)
-    if leaves == 0 { continue }
-    if branch < first_deep_branch {
+    invariant is_located_up_to(marks, self, actions.bits, windows, branch, 0)
+
+    leaves = leaves_of(actions.bits, branch)
+    if leaves == 0 {
+      proof branch_has_none(self, actions.bits, branch)
+    } else if branch < first_deep_branch {
       for index in 0..windows.batch_count() {
+        invariant is_located_up_to(marks, self, actions.bits, windows, branch, index)
+
         batch = windows.batch(index)
-        marks.add(batch, @in_shallow_branch(branch, batch))
+        row = @in_shallow_branch(branch, batch)
+        prove every k in 0..lanes {
+          marks_symbols(row[k], self, actions.bits, batch.window(k), branch, branch + 1)
+        } by {
+          shallow_branch_is_marked(self, actions.bits, branch, batch.window(k))
+        }
+
+        marks.add(batch, row)
       }
     } else {
       found = @at_leaves(branch, leaves)
       for index in 0..windows.batch_count() {
+        invariant is_located_up_to(marks, self, actions.bits, windows, branch, index)
+
         batch = windows.batch(index)
-        marks.add(batch, deposit(@share(branch, found, batch), @in_branch(branch, batch)))
+        shares = @share(branch, found, batch)
+        row = deposit(shares, @in_branch(branch, batch))
+        prove every k in 0..lanes {
+          marks_symbols(row[k], self, actions.bits, batch.window(k), branch, branch + 1)
+        } by {
+          deep_branch_is_marked(
+            row[k],
+            shares[k],
+            found,
+            self,
+            actions.bits,
+            branch,
+            batch.window(k),
+          )
+        }
+
+        marks.add(batch, row)
       }
     }
+  }
+
+  prove every slot in 0..@slot_count() {
+    @is_one_of(actions, slot) == @has_symbol(actions.bits, slot)
+  } by {
+    symbols_are_actions(self, actions, slot)
   }
 
   marks
@@ -428,17 +577,31 @@ pub simd fn ActionTree.locate(self, actions: ActionSet, windows: Windows) -> Mar
 
 // Slots that have no event look like the first branch, and are left out.
 inline fn ActionTree.in_shallow_branch(self, branch: Branch, batch: Batch) -> Row {
+  claim every k in 0..lanes {
+    result[k] == members(@root, branch, batch.window(k)) & occupied(@starts.at(batch.window(k)))
+  }
+
   (events, starts) = (@in_branch(branch, batch), @starts.load(batch))
   row_of(k => events[k] & occupied(starts[k]))
 }
 
 inline fn ActionTree.in_branch(self, branch: Branch, batch: Batch) -> Row {
+  claim every k in 0..lanes { result[k] == members(@root, branch, batch.window(k)) }
+
   (low, middle, high) = (@root[0].load(batch), @root[1].load(batch), @root[2].load(batch))
+  prove every k in 0..lanes {
+    with_code(low[k], middle[k], high[k], branch) == members(@root, branch, batch.window(k))
+  } by {
+    members_are_in_branch(@root, branch, batch.window(k))
+  }
+
   row_of(k => with_code(low[k], middle[k], high[k], branch))
 }
 
 // Returns how many events of a deep branch come before a window.
 inline fn ActionTree.rank(self, branch: Branch, window: Size) -> u64 {
+  claim if branch >= first_deep_branch { result == rank_at(@root, branch, 64 * window) }
+
   @row_ranks[window / lanes][branch] +% field(@window_ranks[window], branch)
 }
 
@@ -459,46 +622,86 @@ pub simd fn ActionTree.points_of(self, marks: Marks, windows: Windows) -> Size {
 }
 
 // `found` has a bit for each event of the branch. Returns each window's share, from its first on.
-inline fn ActionTree.share(self, branch: Branch, found: [u64], batch: Batch) -> Row {
-  var shares = rows.zeros
-  if batch.is_whole_row() {
-    before = @row_ranks[batch.first / lanes][branch]
-    ranks = @window_ranks[batch.first..][..lanes]
-    offsets = row_of(k => before % 64 +% field(ranks[k], branch))
-    near = found[Int(before / 64)..][..lanes + 1]
-    (words, next) = (row_of(k => near[k]), row_of(k => near[k + 1]))
-    shares = row_of(k => {
-      index = Int((offsets[k] >> 6) & 7)
-      bits_from(words[index], next[index], offsets[k])
-    })
-  } else {
+inline fn ActionTree.share(self, branch: Branch, found: Marks, batch: Batch) -> Row {
+  proved require branch >= first_deep_branch and batch.first % lanes == 0
+  claim every k in 0..lanes { is_share(result[k], found, self, branch, batch.window(k)) }
+
+  if not batch.is_whole_row() {
     picked = batch.picked[..lanes]
-    shares = row_of(k => {
-      rank = @rank(branch, picked[k])
-      bits_from(found[Int(rank / 64)], found[Int(rank / 64) + 1], rank)
-    })
+    return row_of(k => bits_at(found, @rank(branch, picked[k])))
+  }
+
+  before = @row_ranks[batch.first / lanes][branch]
+  ranks = @window_ranks[batch.first..][..lanes]
+  offsets = row_of(k => before % 64 +% field(ranks[k], branch))
+  prove every k in 0..lanes {
+    offsets[k] < 64 * lanes
+      and 64 * (before / 64) + offsets[k] == rank_at(@root, branch, 64 * batch.window(k))
+  } by {
+    prove has_counts(ranks[k], @root, batch.first, batch.first + k)
+    ranks_grow(@root, branch, 64 * batch.first, 64 * (batch.first + k))
+  }
+
+  near = found.words[Int(before / 64)..][..lanes + 1]
+  (words, next) = (row_of(k => near[k]), row_of(k => near[k + 1]))
+  shares = row_of(k => {
+    index = Int((offsets[k] >> 6) & 7)
+    bits_from(words[index], next[index], offsets[k])
+  })
+
+  prove every k in 0..lanes { is_share(shares[k], found, self, branch, batch.window(k)) } by {
+    spec rank = rank_at(@root, branch, 64 * batch.window(k))
+    prove shares[k] == bits_from(found.at(rank / 64), found.at(rank / 64 + 1), offsets[k])
+    reads_from(found, rank, offsets[k])
   }
 
   shares
 }
 
+inline fn bits_at(found: Marks, position: u64) -> u64 {
+  claim every bit in 0..64 { has_bit(result, bit) == found.has(position + bit) }
+
+  proof reads_from(found, position, position)
+  bits_from(found.words[Int(position / 64)], found.words[Int(position / 64) + 1], position)
+}
+
 // The slot has to have an event. It reads three levels whatever the branch, since the branch can't
 // be foreseen. `actions_by_symbol` ignores the bits that weren't the branch's own.
 pub inline fn ActionTree.action_at(self, slot: Size) -> Action {
+  claim @action_in(slot) is none or @action_in(slot) == result
+
   (window, bit) = (slot / 64, slot % 64)
   (low, middle, high) = (@root[0].word(window), @root[1].word(window), @root[2].word(window))
   (first, second, third) = ((low >> bit) & 1, (middle >> bit) & 1, (high >> bit) & 1)
   branch = Int(first | (second << 1) | (third << 2))
-  members = (low ^ (first -% 1)) & (middle ^ (second -% 1)) & (high ^ (third -% 1))
-  rank = @rank(branch, window) +% u64((members & low_bits(bit)).count_ones())
+  alike = (low ^ (first -% 1)) & (middle ^ (second -% 1)) & (high ^ (third -% 1))
+  rank = @rank(branch, window) +% u64((alike & low_bits(bit)).count_ones())
   position = Int(rank & flip_unless(Int(branch < first_deep_branch), 0))
-
-  var symbol = 8 * branch
-  for level, start in @level_starts[branch] {
-    symbol |= Int((@levels[start + position / 8] >> (position % 8)) & 1) << level
+  proof {
+    prove branch == branch_at(@root, slot)
+    members_are_in_branch(@root, branch, window)
+    prove alike == members(@root, branch, window)
+    bit_counts.counts_below(alike, bit)
+    ranks_in_window(@root, branch, window, bit)
+    prove if branch >= first_deep_branch { position == rank_at(@root, branch, slot) }
   }
 
-  actions_by_symbol[symbol]
+  leaf = @read_level(branch, 0, position)
+    + 2 * @read_level(branch, 1, position)
+    + 4 * @read_level(branch, 2, position)
+  proof {
+    spare_bits_are_ignored(branch, leaf, @leaf_at(branch, rank_at(@root, branch, slot)))
+    unfold @action_in(slot)
+  }
+
+  actions_by_symbol[8 * branch + leaf]
+}
+
+inline fn ActionTree.read_level(self, branch: Branch, level: Int, position: Size) -> Int {
+  require 0 <= level < 3
+  claim result == Int(@level_bit(branch, level, position))
+
+  Int((@levels[@level_starts[branch][level] + position / 8] >> (position % 8)) & 1)
 }
 
 const actions_by_symbol: [Action; 64] = list_actions_by_symbol()

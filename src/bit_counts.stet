@@ -79,3 +79,8 @@ pub proof fn shifts(word: u64, distance: Int, bit: Int) {
   claim has_bit(word >> distance, bit) == has_bit(word, bit + distance)
   claim has_bit(word <<% distance, bit) == has_bit(word, bit - distance)
 }
+
+pub proof fn bits_of_bytes(word: u64, bit: Int) {
+  require 0 <= bit < 64
+  claim has_bit(word, bit) == has_bit(byte_of(word, bit / 8), bit % 8)
+}

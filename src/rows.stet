@@ -43,6 +43,11 @@ pub inline fn low_bits(count: Int) -> u64 {
 
 // Returns the bits of a word from `offset % 64` on, followed by those of the next word.
 pub inline fn bits_from(word: u64, next: u64, offset: u64) -> u64 {
+  claim every bit in 0..64 {
+    at = Int(offset % 64) + bit
+    has_bit(result, bit) == if at < 64 { has_bit(word, at) } else { has_bit(next, at - 64) }
+  }
+
   (word >> Int(offset & 63)) | ((next <<% 1) <<% Int(~offset & 63))
 }
 
