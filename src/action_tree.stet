@@ -4,14 +4,15 @@
 // three more, with a bit for each of its own events, which tell its actions apart. A rank in the
 // root leads down to an event's bits in its branch, and a select leads back up. Common actions have
 // short codes, so an event takes about 4.3 bits.
-part proofs/leaves, proofs/ranks
+part proofs/leaves, proofs/ranks, proofs/tree_counts
 
 import ./action { Action }
 import ./bit_counts { is_spread, ones_below }
 import ./clock_bits { write_plane }
 import ./possession_bits { Span, has_event, occupied }
 import ./rows { Row, bits_from, deposit, extract, lanes, low_bits, row_of, running_sums }
-import ./windows { Batch, Marks, SavedBits, Windows }
+import ./sums
+import ./windows { Batch, Marks, SavedBits, Windows, batch_adds_up, ranks_stay, visits_add_up }
 
 pub const root_depth = 3
 const branch_count = 1 << root_depth
@@ -274,6 +275,11 @@ inline fn field(fields: u64, branch: Branch) -> u64 {
 // unless each event has a known action, and no other slot has one.
 pub simd fn ActionTree.of(bytes: [u8], starts: SavedBits) -> (ActionTree, [u8])? {
   claim if result is some((tree, _)) { identical(tree.starts, starts) }
+  claim if result is some((tree, _)) {
+    every slot in 0..tree.slot_count() {
+      if has_event(starts, slot) { tree.action_in(slot) is not none }
+    }
+  }
 
   stride = starts.bytes.size
   if stride % (8 * lanes) != 0 or bytes.size < root_depth * stride { return none }
@@ -297,7 +303,9 @@ pub simd fn ActionTree.of(bytes: [u8], starts: SavedBits) -> (ActionTree, [u8])?
   }
 
   tree = ActionTree { starts, root, sizes, levels, level_starts, row_ranks, window_ranks }
-  if tree.count_symbols(~known_symbols) == 0 { (tree, levels[end..]) } else { none }
+  if tree.count_symbols(~known_symbols) > 0 { return none }
+  proof all_are_known(tree, tree.slot_count())
+  (tree, levels[end..])
 }
 
 // Returns a tree's `sizes`, `row_ranks` and `window_ranks`, or none if the root gives a branch to a
@@ -480,25 +488,72 @@ inline fn ActionTree.level(self, branch: Branch, level: Int) -> SavedBits {
   bits
 }
 
+pub spec fn ActionTree.count_before(self, actions: ActionSet, slot: Int) -> Int {
+  decreases slot
+  claim result >= 0
+    and (result > 0 or every earlier in 0..slot { not @is_one_of(actions, earlier) })
+
+  if slot <= 0 {
+    0
+  } else {
+    @count_before(actions, slot - 1) + Int(@is_one_of(actions, slot - 1))
+  }
+}
+
 // Returns how many events have one of these actions.
-pub fn ActionTree.count(self, actions: ActionSet) -> Size { @count_symbols(actions.bits) }
+pub fn ActionTree.count(self, actions: ActionSet) -> Size {
+  claim result == @count_before(actions, @slot_count())
+
+  proof symbols_count_actions(self, actions, @slot_count())
+  @count_symbols(actions.bits)
+}
 
 simd fn ActionTree.count_symbols(self, bits: u64) -> Size {
+  claim result == symbols_before(self, bits, branch_count, @slot_count())
+
   var count = u64(0)
   for branch in 0..branch_count {
+    invariant count == symbols_before(self, bits, branch, @slot_count())
+
     leaves = leaves_of(bits, branch)
-    if leaves == 0 { continue }
-    if branch >= first_deep_branch {
-      count +%= u64(@at_leaves(branch, leaves).total())
+    if leaves == 0 {
+      proof counts_no_leaves(self, bits, branch, @slot_count())
+    } else if branch < first_deep_branch {
+      count +%= @count_shallow(bits, branch)
     } else {
-      for first in 0..@starts.word_count() by lanes {
-        row = @in_shallow_branch(branch, Batch { first, picked: [] })
-        for k in 0..lanes { count +%= u64(row[k].count_ones()) }
-      }
+      found = @at_leaves(branch, leaves)
+      proof counts_deep_branch(self, bits, branch, found, @slot_count())
+      proof ranks_stay(found, @sizes[branch], 64 * found.words.size)
+      count +%= u64(found.total())
     }
   }
 
   Int(count)
+}
+
+inline fn ActionTree.count_shallow(self, _bits: u64, branch: Branch) -> u64 {
+  proved require branch < first_deep_branch and leaves_of(_bits, branch) != 0
+  claim result == symbols_in(self, _bits, branch, @slot_count())
+
+  var count = u64(0)
+  for index in 0..@row_ranks.size {
+    invariant count == symbols_in(self, _bits, branch, 64 * lanes * index)
+
+    row = @in_shallow_branch(branch, Batch { first: lanes * index, picked: [] })
+    for k in 0..lanes {
+      invariant count == symbols_in(self, _bits, branch, 64 * (lanes * index + k))
+
+      proof {
+        shallow_branch_is_marked(self, _bits, branch, lanes * index + k)
+        counts_word(row[k], self, _bits, branch, lanes * index + k, 64)
+        bit_counts.counts_all(row[k])
+      }
+
+      count +%= u64(row[k].count_ones())
+    }
+  }
+
+  count
 }
 
 // `word` marks just the window's events that have one of these actions.
@@ -605,17 +660,53 @@ inline fn ActionTree.rank(self, branch: Branch, window: Size) -> u64 {
   @row_ranks[window / lanes][branch] +% field(@window_ranks[window], branch)
 }
 
-// Returns the points that the marked events scored, in just these windows.
+pub spec fn ActionTree.points_at(self, slot: Int) -> Int {
+  claim 0 <= result <= 3
+
+  Int(@action_in(slot)?.points else 0)
+}
+
+// The points that the marked events before a slot scored.
+pub spec fn ActionTree.marked_points(self, marks: Marks, slot: Int) -> Int {
+  decreases slot
+
+  if slot <= 0 { return 0 }
+  @marked_points(marks, slot - 1) + if marks.has(slot - 1) { @points_at(slot - 1) } else { 0 }
+}
+
+// Returns the points that the marked events scored. They all have to be in these windows.
 pub simd fn ActionTree.points_of(self, marks: Marks, windows: Windows) -> Size {
+  require windows.total == @starts.word_count()
+  claim if windows.cover(marks) { result == @marked_points(marks, @slot_count()) }
+
+  spec amounts = points_by_window(self, marks, windows.total)
+  prove every window in 0..windows.total { marks.at(window) != 0 or amounts[window] == 0 } by {
+    unmarked_score_nothing(self, marks, window, 64)
+  }
+
+  proof if windows.cover(marks) { visits_add_up(windows, amounts) }
+
   (ones, twos) = (@at_leaves(scoring_branch, 0b1010), @at_leaves(scoring_branch, 0b1100))
   var points = rows.zeros
   for index in 0..windows.batch_count() {
+    invariant rows.total(points) == sums.picked_sum(amounts, windows.order(), lanes * index)
+    invariant every k in 0..lanes { points[k] <= 3 * 64 * index }
+
     batch = windows.batch(index)
     marked = extract(marks.load(batch), @in_branch(scoring_branch, batch))
     (low, high) = (@share(scoring_branch, ones, batch), @share(scoring_branch, twos, batch))
-    for k in 0..lanes {
-      points[k] +%= u64((marked[k] & low[k]).count_ones() + 2 * (marked[k] & high[k]).count_ones())
+    scored =
+      row_of(k => u64((marked[k] & low[k]).count_ones() + 2 * (marked[k] & high[k]).count_ones()))
+    prove every k in 0..lanes { scored[k] == amounts[batch.window(k)] } by {
+      spec scoring = members(@root, scoring_branch, batch.window(k))
+      prove has_points(low[k], high[k], self, batch.window(k))
+      scores_word(marked[k], low[k], high[k], self, marks, batch.window(k), 64)
+      bit_counts.counts_just_below(marked[k] & low[k], ones_below(scoring, 64))
+      bit_counts.counts_just_below(marked[k] & high[k], ones_below(scoring, 64))
     }
+
+    proof batch_adds_up(windows, amounts, index, scored)
+    points = rows.add(points, scored)
   }
 
   Int(points.sum())

@@ -84,3 +84,11 @@ pub proof fn bits_of_bytes(word: u64, bit: Int) {
   require 0 <= bit < 64
   claim has_bit(word, bit) == has_bit(byte_of(word, bit / 8), bit % 8)
 }
+
+pub proof fn counts_just_below(word: u64, end: Int) {
+  require 0 <= end <= 64, every bit in end..64 { not has_bit(word, bit) }
+  decreases 64 - end
+  claim word.count_ones() == ones_below(word, end)
+
+  if end < 64 { counts_just_below(word, end + 1) } else { counts_all(word) }
+}

@@ -24,6 +24,22 @@ pub inline fn is_zero(row: Row) -> Bool {
   bits == 0
 }
 
+// The sum of a row's lanes, written out for the prover.
+pub spec fn total(row: Row) -> Int {
+  claim result == row.sum()
+
+  row[0] + row[1] + row[2] + row[3] + row[4] + row[5] + row[6] + row[7]
+}
+
+// Adds lane to lane, with no test for overflow.
+pub inline fn add(row: Row, other: Row) -> Row {
+  proved require every k in 0..lanes { row[k] + other[k] <= u64.max_value() }
+  claim every k in 0..lanes { result[k] == row[k] + other[k] }
+  claim total(result) == total(row) + total(other)
+
+  row_of(k => row[k] +% other[k])
+}
+
 // Each lane gets the sum of itself and the lanes before it.
 pub inline fn running_sums(row: Row) -> Row {
   claim every k in 0..lanes {

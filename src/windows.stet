@@ -289,6 +289,7 @@ pub spec fn Windows.order(self) -> [Int] {
   opaque
 
   claim every window in result { 0 <= window < @total }
+  claim result.size <= 1 << 56
 
   if @picked is some(picked) { picked.map(window => Int(window)) } else { range_list(0, @total) }
 }
@@ -299,6 +300,12 @@ pub spec fn Windows.reaches(self, window: Int, batch_count: Int) -> Bool {
 }
 
 pub spec fn Windows.visits(self, window: Int) -> Bool { @order().has(window) }
+
+// Every mark is in a window that's visited, and none is in the last, which can come twice.
+pub spec fn Windows.cover(self, marks: Marks) -> Bool {
+  marks.at(@total - 1) == 0
+    and every window in 0..@total { marks.at(window) == 0 or @visits(window) }
+}
 
 // The last window has to be empty, as it's used to fill up the last batch.
 pub fn Windows.all(total: Size) -> Windows {

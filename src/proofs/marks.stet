@@ -98,3 +98,11 @@ proof fn takes_lowest(marks: Marks, window: Int, left: u64) {
     ranks_by_word(marks, window)
   }
 }
+
+pub proof fn ranks_stay(marks: Marks, start: Int, end: Int) {
+  require start <= end, every slot in start..end { not marks.has(slot) }
+  decreases end - start
+  claim marks.rank(end) == marks.rank(start)
+
+  if start < end { ranks_stay(marks, start, end - 1) }
+}

@@ -11,6 +11,18 @@ pub proof fn visits_add_up(windows: Windows, amounts: [Int]) {
   sums.picks_add_up(amounts, windows.order())
 }
 
+pub proof fn batch_adds_up(windows: Windows, amounts: [Int], index: Int, row: Row) {
+  spec (order, first) = (windows.order(), lanes * index)
+
+  require amounts.size == windows.total, index >= 0, first + lanes <= order.size
+  require every k in 0..lanes { row[k] == amounts[order[first + k]] }
+
+  claim sums.picked_sum(amounts, order, first + lanes)
+    == sums.picked_sum(amounts, order, first) + rows.total(row)
+
+  unfold sums.picked_sum(amounts, order, first + lanes) 8
+}
+
 // The first `count` picks are in order, and are those below `end` that have a mark.
 spec fn picks_marked(picked: [u32], count: Int, marks: Marks, end: Int) -> Bool {
   0 <= count <= picked.size
