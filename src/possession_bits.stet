@@ -3,8 +3,11 @@
 // A window's word has a 1 for each event that begins a possession, and a last 1 just after its
 // events. It holds whole possessions, unless one is too long for any window. That one goes on in
 // the next window, whose lowest bit is then 0.
+part proofs/possession_bits
+
+import ./bit_counts { ones_below }
 import ./events { openings_from }
-import ./rows { lanes, low_bits }
+import ./rows { lanes, low_bits, row_of }
 import ./windows { SavedBits, window_capacity }
 
 // The slots in `start..end`. A season's possessions are numbered from 0.
@@ -26,6 +29,41 @@ pub inline fn window_size(starts: u64) -> Int {
 
 pub spec fn has_event(starts: SavedBits, slot: Int) -> Bool {
   slot >= 0 and slot % 64 < window_size(starts.at(slot / 64))
+}
+
+pub spec fn begins_at(starts: SavedBits, slot: Int) -> Bool {
+  has_event(starts, slot) and starts.has(slot)
+}
+
+pub spec fn begun_before(starts: SavedBits, slot: Int) -> Int {
+  decreases slot
+  claim 0 <= result <= max(slot, 0)
+
+  if slot <= 0 {
+    0
+  } else {
+    begun_before(starts, slot - 1) + Int(begins_at(starts, slot - 1))
+  }
+}
+
+// What the bits mean: an event is in the last possession that has begun. This numbers a block's
+// possessions from 0. Every claim about possessions is in these terms.
+pub spec fn possession_of(starts: SavedBits, slot: Int) -> Int {
+  begun_before(starts, slot + 1) - 1
+}
+
+// The window begins with a possession, or goes on from a full one.
+pub spec fn follows_on(starts: SavedBits, window: Int) -> Bool {
+  has_bit(starts.at(window), 0)
+    or (starts.at(window) != 0 and window_size(starts.at(window - 1)) == window_capacity)
+}
+
+// Every event is in a possession, and the last window is empty.
+pub spec fn is_packed(starts: SavedBits) -> Bool {
+  size = starts.bytes.size / 8
+  size % lanes == 0
+    and starts.at(size - 1) == empty_window
+    and every window in 0..size { follows_on(starts, window) }
 }
 
 // Returns a 1 for each slot that has an event.
@@ -71,43 +109,77 @@ pub type PossessionBits {
   pub readonly count: Size,
   pub readonly has_long_possession: Bool,
 }
+  claim is_packed(@starts)
+  claim @count == begun_before(@starts, 64 * (@starts.bytes.size / 8))
+  claim @has_long_possession
+    or every window in 0..@starts.bytes.size / 8 { has_bit(@starts.at(window), 0) }
 
 // Returns none unless every event is in a possession, and the last window is empty.
 pub simd fn PossessionBits.of(starts: SavedBits) -> PossessionBits? {
+  claim if result is some(bits) { identical(bits.starts, starts) }
+
   size = starts.word_count()
   if size == 0 or size % lanes != 0 { return none }
   if starts.word(0) & 1 == 0 or starts.word(size - 1) != empty_window { return none }
 
   var ones = rows.zeros, in_all = [u64.max_value(); lanes]
-  for first in 0..size by lanes {
-    row = starts.row(first)
-    for k in 0..lanes { ones[k] +%= u64(row[k].count_ones()) }
-    for k in 0..lanes { in_all[k] &= row[k] }
+  for index in 0..size / lanes {
+    invariant rows.total(ones) == ones_before(starts, lanes * index)
+    invariant every k in 0..lanes { ones[k] <= 64 * index }
+    invariant every window in 0..lanes * index {
+      if has_bit(in_all[window % lanes], 0) { has_bit(starts.at(window), 0) }
+    }
+
+    row = starts.row(lanes * index)
+    proof unfold ones_before(starts, lanes * (index + 1)) 8
+    ones = rows.add(ones, row_of(k => u64(row[k].count_ones())))
+    in_all = row_of(k => in_all[k] & row[k])
   }
 
   has_long_possession = in_all.any(word => word & 1 == 0)
   if has_long_possession {
     for window in 1..size {
+      invariant every done in 0..window { follows_on(starts, done) }
+
       word = starts.word(window)
       follows_full_window = window_size(starts.word(window - 1)) == window_capacity
       if word == 0 or (word & 1 == 0 and not follows_full_window) { return none }
     }
   }
 
+  prove every window in 0..size { follows_on(starts, window) }
+  proof ones_count_possessions(starts, size)
   PossessionBits { starts, count: Int(ones.sum()) - size, has_long_possession }
 }
 
 // Finds possessions by their slots. It takes a pass over the windows to make.
-pub type PossessionIndex { starts: SavedBits, numbers: List<Size> }
+pub type PossessionIndex {
+  pub readonly starts: SavedBits,
+  pub readonly first_number: Size,
+  numbers: List<Size>,
+}
+  claim is_packed(@starts)
+  claim every window, number in @numbers {
+    number == @first_number + begun_before(@starts, 64 * window)
+  }
 
 pub simd fn PossessionBits.index(self, first_number: Size) -> PossessionIndex {
+  claim identical(result.starts, @starts) and result.first_number == first_number
+
   var numbers: List<Size> = List.filled(@starts.word_count(), 0), number = first_number
   for window in 0..numbers.size {
+    invariant number == first_number + begun_before(@starts, 64 * window)
+    invariant every done in 0..window {
+      numbers[done] == first_number + begun_before(@starts, 64 * done)
+    }
+
+    prove follows_on(@starts, window)
+    proof begun_by_word(@starts, window)
     numbers[window] = number
     number += @starts.word(window).count_ones() - 1
   }
 
-  PossessionIndex { starts: @starts, numbers }
+  PossessionIndex { starts: @starts, first_number, numbers }
 }
 
 // Returns the slot of the first event from `slot` on.
@@ -121,27 +193,115 @@ pub fn PossessionIndex.next_event(self, slot: Size) -> Size? {
 }
 
 pub inline fn PossessionIndex.number_at(self, slot: Size) -> Int {
+  claim if has_event(@starts, slot) { result == @first_number + possession_of(@starts, slot) }
+
+  proof {
+    begun_in_window(@starts, slot / 64, slot % 64 + 1)
+    bit_counts.counts_up_to(@starts.at(slot / 64), slot % 64)
+  }
+
   @numbers[slot / 64] + (@starts.word(slot / 64) <<% (63 - slot % 64)).count_ones() - 1
 }
 
 // Returns the possession of the event in this slot.
 pub inline fn PossessionIndex.at(self, slot: Size) -> Possession {
-  up_to_slot = u64.max_value() >> (63 - slot % 64)
-  var first = slot / 64, before = @starts.word(first) & up_to_slot
+  claim if has_event(@starts, slot) {
+    result.number == @first_number + possession_of(@starts, slot)
+      and result.start <= slot < result.end
+  }
+
+  // Its bounds hold all of that possession's events, and no others.
+  claim if has_event(@starts, slot) {
+    every other in 0..8 * @starts.bytes.size {
+      if has_event(@starts, other) {
+        (result.start <= other < result.end)
+          == (possession_of(@starts, other) == possession_of(@starts, slot))
+      }
+    }
+  }
+
+  (start, end) = (@start_of(slot), @end_of(slot))
+  prove if has_event(@starts, slot) {
+    every other in 0..8 * @starts.bytes.size {
+      if has_event(@starts, other) {
+        (start <= other < end) == (possession_of(@starts, other) == possession_of(@starts, slot))
+      }
+    }
+  } by {
+    prove every other in 0..8 * @starts.bytes.size {
+      if has_event(@starts, other) {
+        (start <= other < end) == (possession_of(@starts, other) == possession_of(@starts, slot))
+      }
+    } by {
+      bounds_hold_possession(@starts, slot, start, end, other)
+    }
+  }
+
+  Possession { number: @number_at(slot), start, end }
+}
+
+inline fn PossessionIndex.start_of(self, slot: Size) -> Size {
+  claim if has_event(@starts, slot) {
+    result <= slot
+      and begins_at(@starts, result)
+      and every inside in result + 1..slot + 1 { not begins_at(@starts, inside) }
+  }
+
+  var first = slot / 64, before = @starts.word(first) & up_to(slot % 64)
   while before == 0 {
+    invariant 0 <= first <= slot / 64
+    invariant if has_event(@starts, slot) {
+      every inside in 64 * (first + 1)..slot + 1 { not begins_at(@starts, inside) }
+    }
+
+    invariant if has_event(@starts, slot) { has_event(@starts, 64 * first) }
+    invariant if has_event(@starts, slot) {
+      every bit in 0..64 {
+        has_bit(before, bit) == (begins_at(@starts, 64 * first + bit) and 64 * first + bit <= slot)
+      }
+    }
+
+    prove if has_event(@starts, slot) {
+      not has_bit(before, 0) and follows_on(@starts, first) and not has_bit(@starts.at(first), 0)
+    }
+
     first -= 1
     before = @starts.word(first) & low_bits(window_capacity)
   }
 
-  var last = slot / 64, after = @starts.word(last) & ~up_to_slot
+  64 * first + 63 - before.leading_zeros()
+}
+
+inline fn PossessionIndex.end_of(self, slot: Size) -> Size {
+  claim if has_event(@starts, slot) {
+    result > slot
+      and @starts.has(result)
+      and (result % 64 < window_capacity or has_bit(@starts.at(result / 64 + 1), 0))
+      and every inside in slot + 1..result { not begins_at(@starts, inside) }
+  }
+
+  var last = slot / 64, after = @starts.word(last) & ~up_to(slot % 64)
   while after == u64(1) << window_capacity and @starts.word(last + 1) & 1 == 0 {
+    invariant last >= slot / 64
+      and every inside in slot + 1..64 * last { not begins_at(@starts, inside) }
+    invariant every bit in 0..64 {
+      has_bit(after, bit) == (has_bit(@starts.at(last), bit) and 64 * last + bit > slot)
+    }
+
+    invariant if has_event(@starts, slot) { after != 0 }
+
+    prove follows_on(@starts, last + 1)
     last += 1
     after = @starts.word(last)
   }
 
-  Possession {
-    number: @number_at(slot),
-    start: 64 * first + 63 - before.leading_zeros(),
-    end: 64 * last + after.trailing_zeros(),
-  }
+  64 * last + after.trailing_zeros()
+}
+
+// Returns a 1 for this bit, and for each below it.
+inline fn up_to(last: Int) -> u64 {
+  require 0 <= last < 64
+  claim every bit in 0..64 { has_bit(result, bit) == (bit <= last) }
+
+  u64.max_value() >> (63 - last)
 }
