@@ -92,3 +92,10 @@ pub proof fn counts_just_below(word: u64, end: Int) {
 
   if end < 64 { counts_just_below(word, end + 1) } else { counts_all(word) }
 }
+
+// A number's bits below `end` are worth those below the highest of them, and that one.
+pub proof fn low_bits_add_up(word: u64, end: Int) {
+  require 0 <= end < 63
+  claim word & ((u64(1) << (end + 1)) - 1)
+    == (word & ((u64(1) << end) - 1)) + if has_bit(word, end) { 1 << end } else { 0 }
+}

@@ -14,7 +14,7 @@ import ./action { Action }
 import ./action_tree { ActionTree }
 import ./clock_bits { ClockBits, ClockIndex, PlaneCount }
 import ./events { Events }
-import ./possession_bits { Possession, PossessionBits, PossessionIndex, Span }
+import ./possession_bits { Possession, PossessionBits, PossessionIndex, Span, has_event }
 import ./windows { SavedBits }
 
 const numbers_size = 32
@@ -29,6 +29,11 @@ pub type Block {
   pub readonly clock: ClockBits,
   pub readonly actions: ActionTree,
 }
+  claim identical(@actions.starts, @possessions.starts) and @clock.fits(@possessions.starts)
+  // Each event has one of the known actions.
+  claim every slot in 0..@actions.slot_count() {
+    if has_event(@possessions.starts, slot) { @actions.action_in(slot) is not none }
+  }
 
 pub fn Block.window_count(self) -> Size { @possessions.starts.word_count() }
 
@@ -57,19 +62,23 @@ pub fn decode(bytes: [u8]) -> Block? {
   (actions, padding) = try ActionTree.of(words[(1 + plane_count) * stride..], starts)
   if padding.size >= alignment or padding.any(byte => byte != 0) { return none }
 
-  Block {
-    first_possession,
-    possessions: try PossessionBits.of(starts),
-    clock: ClockBits { first_tick, planes },
-    actions,
-  }
+  clock = ClockBits { first_tick, planes }
+  prove starts.bytes.size / 8 == window_count and clock.planes.size == plane_count
+  prove clock.fits(starts) by { cases plane_count }
+  Block { first_possession, possessions: try PossessionBits.of(starts), clock, actions }
 }
 
 // Reads a block's events one by one.
-pub type Reader { block: read Block, starts: PossessionIndex, clock: ClockIndex }
+pub type Reader { pub readonly block: read Block, starts: PossessionIndex, clock: ClockIndex }
+  claim identical(@starts.starts, @block.possessions.starts)
+    and @starts.first_number == @block.first_possession
+  claim identical(@clock.starts, @block.possessions.starts)
+    and identical(@clock.clock, @block.clock)
 
 // A busy reader takes longer to make, and is quicker for each tick that's read.
 pub fn Block.reader(self, is_busy: Bool = false) -> Reader {
+  claim identical(result.block, self)
+
   Reader {
     block: self,
     starts: @possessions.index(@first_possession),
