@@ -37,8 +37,32 @@ pub type Block {
 
 pub fn Block.window_count(self) -> Size { @possessions.starts.word_count() }
 
+// Claims see a block as a row of slots, each of which may have an event.
+pub spec fn Block.slot_count(self) -> Int { 64 * (@possessions.starts.bytes.size / 8) }
+
+pub spec fn Block.has_event(self, slot: Int) -> Bool { has_event(@possessions.starts, slot) }
+
+pub spec fn Block.action_in(self, slot: Int) -> Action? { @actions.action_in(slot) }
+
+pub spec fn Block.is_one_of(self, actions: [Action], slot: Int) -> Bool {
+  @action_in(slot) is some(action) and actions.has(action)
+}
+
+pub spec fn Block.tick_of(self, slot: Int) -> Int { @clock.tick_of(@possessions.starts, slot) }
+
+pub spec fn Block.possession_of(self, slot: Int) -> Int {
+  possession_bits.possession_of(@possessions.starts, slot)
+}
+
 // Returns none if the bytes are damaged.
 pub fn decode(bytes: [u8]) -> Block? {
+  // No block is searched unless its checksum is right.
+  claim if result is not none {
+    bytes.size >= checksum_size
+      and crc.crc32c(0, bytes[..bytes.size - checksum_size])
+        == bytes.load_le32(bytes.size - checksum_size)
+  }
+
   if bytes.size < numbers_size + checksum_size { return none }
   checked = bytes[..bytes.size - checksum_size]
   if crc.crc32c(0, checked) != bytes.load_le32(checked.size) { return none }
@@ -86,13 +110,43 @@ pub fn Block.reader(self, is_busy: Bool = false) -> Reader {
   }
 }
 
-pub inline fn Reader.action_at(self, slot: Size) -> Action { @block.actions.action_at(slot) }
+pub inline fn Reader.action_at(self, slot: Size) -> Action {
+  claim if @block.has_event(slot) { result == @block.action_in(slot) }
 
-pub inline fn Reader.tick_at(self, slot: Size) -> Int { @clock.tick_at(slot) }
+  @block.actions.action_at(slot)
+}
 
-pub inline fn Reader.possession_at(self, slot: Size) -> Possession { @starts.at(slot) }
+pub inline fn Reader.tick_at(self, slot: Size) -> Int {
+  claim if @block.has_event(slot) { result == @block.tick_of(slot) }
 
-pub inline fn Reader.possession_number_at(self, slot: Size) -> Int { @starts.number_at(slot) }
+  @clock.tick_at(slot)
+}
+
+// These are the number and the bounds of the possession that has this slot's event.
+pub spec fn Block.is_possession_at(self, possession: Possession, slot: Int) -> Bool {
+  possession.number == @first_possession + @possession_of(slot)
+    and possession.start <= slot < possession.end
+    and every other in 0..@slot_count() {
+      if @has_event(other) {
+        (possession.start <= other < possession.end)
+          == (@possession_of(other) == @possession_of(slot))
+      }
+    }
+}
+
+pub inline fn Reader.possession_at(self, slot: Size) -> Possession {
+  claim if @block.has_event(slot) { @block.is_possession_at(result, slot) }
+
+  @starts.at(slot)
+}
+
+pub inline fn Reader.possession_number_at(self, slot: Size) -> Int {
+  claim if @block.has_event(slot) {
+    result == @block.first_possession + @block.possession_of(slot)
+  }
+
+  @starts.number_at(slot)
+}
 
 pub fn Reader.possessions(self) -> List<Possession> {
   var all = List<Possession>(), start = 0

@@ -1,6 +1,7 @@
 import ./block_search
+import ./matching { Query }
 import ./samples { Event, Step }
-import ./search { Looseness, Query }
+import ./search { Looseness }
 
 fn small_block() -> List<u8> {
   possessions: List<List<Event>> = [

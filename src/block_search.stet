@@ -1,8 +1,9 @@
 // Searches one block: the sieve counts its matches, and the search finds those that are listed.
 import ./block { Block, Reader }
 import ./landmarks { Landmarks, Scores }
+import ./matching { Query }
 import ./report { Tally }
-import ./search { Looseness, Match, Query }
+import ./search { Looseness, Match }
 import ./sieve { Sifted }
 
 // Returns the tally of all the block's matches. It passes `list` those that are tighter than

@@ -5,8 +5,9 @@ import ./archive { Archive, Part }
 import ./block { Block }
 import ./block_search
 import ./match_table
+import ./matching { Query }
 import ./report { Tally }
-import ./search { Looseness, Match, Query }
+import ./search { Looseness, Match }
 
 // The possessions that matched, and all that were searched.
 type Totals { matched: Tally = Tally {}, searched: Tally = Tally {} }

@@ -10,8 +10,8 @@ import ./block { Block }
 import ./game_clock
 import ./listing
 import ./making
+import ./matching { Query }
 import ./report
-import ./search { Query }
 import ./simulation
 
 // Finds basketball possessions that have some actions in order, with anything in between.

@@ -1,6 +1,7 @@
 import random
 import ./block
 import ./block_search
+import ./matching { Query }
 import ./possession_bits { Possession }
 import ./samples
 import ./search { Stretch }
@@ -46,7 +47,7 @@ test "a stretch that runs over several windows is written whole" {
   bytes =
     samples.blocks_of(samples.season_of("cut@0 {"missed_free_throw@1 ".repeat(70)}lob@2 cut@3"))[0]
   source = block.decode(bytes) else panic("it was just written")
-  query = search.Query { wanted: [:cut, :lob, :cut] }
+  query = Query { wanted: [:cut, :lob, :cut] }
   var lines = List<u8>()
   _ = block_search.find(source, query, none, (reader, matches) => {
     write(edit lines, reader, 1, matches, query.wanted)

@@ -1,8 +1,8 @@
 // The search as the spec words it, for tests to compare with. It tries every stretch of every
 // possession, on plain lists, and calls none of the real code.
 import ./action { Action }
+import ./matching { Query }
 import ./samples { Event }
-import ./search { Query }
 
 // `first` and `last` count events from the start of the season.
 pub data PlainMatch { possession: Int, first: Int, last: Int, ticks: Int, points: Int }

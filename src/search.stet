@@ -1,12 +1,9 @@
 // Finds the possessions that have some actions in order, by leaping from one action to the next.
-import ./action { Action }
 import ./block { Reader }
 import ./landmarks { Landmarks }
+import ./matching { Query }
 import ./possession_bits { Possession }
 import ./windows { Marks, steps_between }
-
-pub data Query { wanted: List<Action>, ruled_out: List<Action> = [], max_ticks: Int? = none }
-  where wanted.size > 0
 
 // The events in the slots from `first` to `last`, including both, and the time between those two.
 pub data Stretch { first: Size, last: Size, ticks: Int } where first <= last

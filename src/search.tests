@@ -1,4 +1,5 @@
 import random
+import ./action { Action }
 import ./block_search
 import ./plain_search { PlainMatch }
 import ./report { Tally }

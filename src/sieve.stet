@@ -7,9 +7,9 @@ import ./action { Action }
 import ./action_tree { ActionSet }
 import ./block { Block }
 import ./leaps { Leap }
+import ./matching { Query }
 import ./report { Tally }
 import ./rows { lanes, row_of }
-import ./search { Query }
 import ./stopwatch { Bound, Stopwatch }
 import ./windows { Marks, Windows, window_capacity }
 
