@@ -1,6 +1,9 @@
 // Leaps that take all the cursors in a window to the next wanted action at once. One addition does
 // it, as its carry runs over the events in between.
-import ./rows { Row, row_of }
+part proofs/leaps
+
+import ./rows { Row, lanes, row_of }
+import ./windows { Batch, Marks, SavedBits }
 
 // A cursor runs `through` some events, and survives if it stops at one of the `targets`. It also
 // stops at the start of a possession, at a ruled-out action, and at a later cursor, whose stretch
@@ -8,6 +11,11 @@ import ./rows { Row, row_of }
 pub data Leap { through: Row, targets: Row }
 
 pub inline fn Leap.of(cursors: Row, next: Row, starts: Row, ruled_out: Row) -> Leap {
+  claim every k in 0..lanes {
+    result.through[k] == ~(cursors[k] | next[k] | starts[k] | ruled_out[k])
+      and result.targets[k] == next[k] & ~starts[k]
+  }
+
   Leap {
     through: row_of(k => ~(cursors[k] | next[k] | starts[k] | ruled_out[k])),
     targets: row_of(k => next[k] & ~starts[k]),
@@ -16,5 +24,61 @@ pub inline fn Leap.of(cursors: Row, next: Row, starts: Row, ruled_out: Row) -> L
 
 // Returns where these cursors land. They can be any of those that the leap was made for.
 pub inline fn Leap.carry(self, cursors: Row) -> Row {
+  claim every k in 0..lanes {
+    result[k] == (@through[k] +% (cursors[k] <<% 1)) & @targets[k]
+  }
+
   row_of(k => (@through[k] +% (cursors[k] <<% 1)) & @targets[k])
+}
+
+// For claims: all the leaps that some wanted actions take, in any window. Step 0 is the first
+// action, and the leap from each step lands on the next.
+pub spec data Course { wanted: List<Marks>, starts: SavedBits, ruled_out: Marks }
+
+pub spec fn Course.marks(self, window: Int, step: Int) -> u64 {
+  @wanted.get(step)?.at(window) else 0
+}
+
+pub spec fn Course.cursors(self, window: Int, step: Int) -> u64 {
+  opaque
+
+  decreases step
+
+  if step <= 0 { return @marks(window, 0) }
+  (before, next) = (@cursors(window, step - 1), @marks(window, step))
+  through = ~(before | next | @starts.at(window) | @ruled_out.at(window))
+  (through +% (before <<% 1)) & (next & ~@starts.at(window))
+}
+
+pub spec fn Course.through(self, window: Int, step: Int) -> u64 {
+  ~(@cursors(window, step) | @marks(window, step + 1) | @starts.at(window) | @ruled_out.at(window))
+}
+
+pub spec fn Course.targets(self, window: Int, step: Int) -> u64 {
+  @marks(window, step + 1) & ~@starts.at(window)
+}
+
+// The leap is the one that's made from this step, in a batch's windows.
+pub spec fn Course.takes(self, leap: Leap, batch: Batch, step: Int) -> Bool {
+  every k in 0..lanes {
+    leap.through[k] == @through(batch.window(k), step)
+      and leap.targets[k] == @targets(batch.window(k), step)
+  }
+}
+
+// The row has the cursors of this step, in a batch's windows.
+pub spec fn Course.is_at(self, cursors: Row, batch: Batch, step: Int) -> Bool {
+  every k in 0..lanes { cursors[k] == @cursors(batch.window(k), step) }
+}
+
+// Where the cursor began that's at this bit, after this many leaps.
+pub spec fn Course.origin(self, window: Int, step: Int, bit: Int) -> Int {
+  decreases step
+  claim result <= max(bit, -1)
+
+  if step <= 0 {
+    bit
+  } else {
+    @origin(window, step - 1, departure(@through(window, step - 1), bit))
+  }
 }
