@@ -99,3 +99,16 @@ pub proof fn low_bits_add_up(word: u64, end: Int) {
   claim word & ((u64(1) << (end + 1)) - 1)
     == (word & ((u64(1) << end) - 1)) + if has_bit(word, end) { 1 << end } else { 0 }
 }
+
+pub proof fn ones_stay(word: u64, start: Int, end: Int) {
+  require start <= end, every bit in start..end { not has_bit(word, bit) }
+  decreases end - start
+  claim ones_below(word, end) == ones_below(word, start)
+
+  if start < end { ones_stay(word, start, end - 1) }
+}
+
+pub proof fn are_apart(word: u64, other: u64) {
+  require every bit in 0..64 { not (has_bit(word, bit) and has_bit(other, bit)) }
+  claim word & other == 0 by bits
+}

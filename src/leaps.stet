@@ -2,6 +2,8 @@
 // it, as its carry runs over the events in between.
 part proofs/leaps
 
+import ./clock_bits { ClockBits }
+import ./possession_bits { has_event }
 import ./rows { Row, lanes, row_of }
 import ./windows { Batch, Marks, SavedBits }
 
@@ -71,6 +73,19 @@ pub spec fn Course.is_at(self, cursors: Row, batch: Batch, step: Int) -> Bool {
   every k in 0..lanes { cursors[k] == @cursors(batch.window(k), step) }
 }
 
+// These are the course's first cursors and all its leaps, in a batch's windows.
+pub spec fn Course.is_run_by(self, firsts: Row, leaps: [Leap], batch: Batch) -> Bool {
+  leaps.size == @wanted.size - 1
+    and @is_at(firsts, batch, 0)
+    and every step, leap in leaps { @takes(leap, batch, step) }
+}
+
+pub spec fn Course.ends_on_events(self, window: Int) -> Bool {
+  every bit in 0..64 {
+    if has_bit(@cursors(window, @wanted.size - 1), bit) { has_event(@starts, 64 * window + bit) }
+  }
+}
+
 // Where the cursor began that's at this bit, after this many leaps.
 pub spec fn Course.origin(self, window: Int, step: Int, bit: Int) -> Int {
   decreases step
@@ -80,5 +95,20 @@ pub spec fn Course.origin(self, window: Int, step: Int, bit: Int) -> Int {
     bit
   } else {
     @origin(window, step - 1, departure(@through(window, step - 1), bit))
+  }
+}
+
+// A cursor ends its last leap at this bit, and took no more than `ticks` to get there.
+pub spec fn Course.ends_within(self, clock: ClockBits, ticks: Int, window: Int, bit: Int) -> Bool {
+  last = @wanted.size - 1
+  began = clock.tick_of(@starts, 64 * window + @origin(window, last, bit))
+  has_bit(@cursors(window, last), bit)
+    and clock.tick_of(@starts, 64 * window + bit) - began <= ticks
+}
+
+// `word` has just the cursors that end within `ticks`, provided that cursors only end on events.
+pub spec fn Course.is_timely(self, word: u64, clock: ClockBits, ticks: Int, window: Int) -> Bool {
+  not @ends_on_events(window) or every bit in 0..64 {
+    has_bit(word, bit) == @ends_within(clock, ticks, window, bit)
   }
 }

@@ -3,15 +3,17 @@
 // A cursor starts on each event that has the first wanted action, and leaps to each of the others
 // in turn. That gives the totals, and leaves only the matches that might be listed to the search
 // proper.
+part proofs/sieve
+
 import ./action { Action }
 import ./action_tree { ActionSet }
 import ./block { Block }
-import ./leaps { Leap }
+import ./leaps { Course, Leap, course_begins, course_goes_on }
 import ./matching { Query }
 import ./report { Tally }
-import ./rows { lanes, row_of }
+import ./rows { Row, lanes, row_of }
 import ./stopwatch { Bound, Stopwatch }
-import ./windows { Marks, Windows, window_capacity }
+import ./windows { Batch, Marks, Windows, window_capacity }
 
 pub data Sifted {
   // Every window that has a match is among these, and the marks may leave out the others.
@@ -129,27 +131,82 @@ simd fn ends_within(
   visited: Windows,
   ticks: [Int],
 ) -> List<Marks> {
+  require visited.total == source.window_count()
+  claim result.size == ticks.size
+  claim every which, ends in result {
+    has_timely_ends(
+      ends,
+      source,
+      course_of(source, wanted, ruled_out),
+      ticks[which],
+      visited,
+      visited.batch_count(),
+    )
+  }
+
   if ticks.is_empty() { return [] }
 
+  course: ProofOnly<Course> = proof_only(course_of(source, wanted, ruled_out))
   bounds = ticks.map(most => Bound.of(most, source.clock.planes.size))
-  var timely = ticks.map(_ => Marks.new(source.window_count())), watch = Stopwatch.new(bounds[0])
+  var timely = ticks.map(_ => Marks.new(visited.total)), watch = Stopwatch.new(bounds[0])
   var leaps = List.filled(wanted.size - 1, Leap { through: rows.zeros, targets: rows.zeros })
   for index in 0..visited.batch_count() {
-    batch = visited.batch(index)
-    (starts, barred) = (source.possessions.starts.load(batch), ruled_out.load(batch))
-    firsts = wanted[0].load(batch)
-    var cursors = copy firsts
-    for step, next in wanted[1..] {
-      made = Leap.of(cursors, next.load(batch), starts, barred)
-      leaps[step] = made
-      cursors = made.carry(cursors)
+    invariant timely.size == ticks.size and leaps.size == wanted.size - 1
+    invariant every which, ends in timely {
+      has_timely_ends(ends, source, course, ticks[which], visited, index)
     }
 
-    watch.time(source.clock.planes, batch, firsts, leaps)
-    for which, bound in bounds { timely[which].store(batch, watch.within(bound)) }
+    batch = visited.batch(index)
+    firsts = make_leaps(edit leaps, source, wanted, ruled_out, batch)
+    watch.time(source.clock, batch, firsts, leaps, course)
+    for which, bound in bounds {
+      invariant timely.size == ticks.size
+      invariant every at, ends in timely {
+        has_timely_ends(ends, source, course, ticks[at], visited, index + Int(at < which))
+      }
+
+      row = watch.within(bound, proof_only(source.clock), proof_only(batch), course)
+      timely[which].store(batch, row)
+      prove has_timely_ends(timely[which], source, course, ticks[which], visited, index + 1)
+    }
   }
 
   timely
+}
+
+// Works out each leap in a batch's windows, and returns the cursors that make the first.
+inline fn make_leaps(
+  edit leaps: [Leap],
+  source: Block,
+  wanted: [Marks],
+  ruled_out: Marks,
+  batch: Batch,
+) -> Row {
+  spec course = course_of(source, wanted, ruled_out)
+  proved require leaps.size == wanted.size - 1
+  claim course.is_run_by(result, leaps, batch)
+
+  (starts, barred) = (source.possessions.starts.load(batch), ruled_out.load(batch))
+  firsts = wanted[0].load(batch)
+  prove every k in 0..lanes { firsts[k] == course.cursors(batch.window(k), 0) } by {
+    course_begins(course, batch.window(k))
+  }
+
+  var cursors = copy firsts
+  for step, next in wanted[1..] {
+    invariant course.is_at(cursors, batch, step)
+      and every done in 0..step { course.takes(leaps[done], batch, done) }
+
+    made = Leap.of(cursors, next.load(batch), starts, barred)
+    leaps[step] = made
+    cursors = made.carry(cursors)
+    prove course.takes(made, batch, step)
+    prove every k in 0..lanes { cursors[k] == course.cursors(batch.window(k), step + 1) } by {
+      course_goes_on(course, batch.window(k), step)
+    }
+  }
+
+  firsts
 }
 
 // Counts the possessions that have a mark in `ends`, and adds up their points.

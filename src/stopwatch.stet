@@ -2,23 +2,35 @@
 //
 // Each saved bit of a stretch's first tick makes the stretch's own leaps to its last event, where
 // the two are subtracted. The higher bits of the time follow from how often the saved ones wrapped.
-import ./clock_bits { is_less }
-import ./leaps { Leap }
-import ./rows { Row, lanes, row_of }
+part proofs/stopwatch
+
+import ./bit_counts { ones_below }
+import ./clock_bits { ClockBits, PlaneCount, is_less, saved_bits }
+import ./leaps { Course, Leap, carries, cursor_is_clear, cursor_lands, departure }
+import ./possession_bits { has_event }
+import ./rows { Lane, Row, lanes, row_of }
 import ./windows { Batch, SavedBits, window_capacity }
 
 // A number of ticks, ready to be compared with times.
 pub type Bound {
+  pub readonly ticks: Int,
   // For each plane, 1s if the number doesn't have that bit.
   missing_bits: List<u64>,
   // The rest of the number. No stretch's is more than a window's capacity.
   high: Int,
 }
+  claim @ticks >= 0 and @missing_bits.size <= 56
+  claim @high == min(@ticks >> @missing_bits.size, window_capacity)
+  claim every plane, missing in @missing_bits {
+    missing == if (@ticks >> plane) & 1 == 1 { 0 } else { u64.max_value() }
+  }
 
-pub fn Bound.of(ticks: Int, plane_count: Int) -> Bound {
+pub fn Bound.of(ticks: Int, plane_count: PlaneCount) -> Bound {
   require ticks >= 0
+  claim result.ticks == ticks
 
   Bound {
+    ticks,
     missing_bits: List.filled_by(plane_count, plane => u64((ticks >> plane) & 1) -% 1),
     high: min(ticks >> plane_count, window_capacity),
   }
@@ -29,8 +41,36 @@ pub type Stopwatch {
   // The low bits of the times, and where working them out had to borrow from the high ones.
   low_bits: List<Row>,
   borrows: Row = rows.zeros,
-  // Item n marks the stretches in which the clock wrapped n times.
+  // Item n marks the stretches in which the clock wrapped n times, and `wraps` says where it did.
   by_wraps: List<Row>,
+  wraps: ProofOnly<Row> = proof_only(rows.zeros),
+}
+
+// A lane has the times of the course's stretches in this window.
+pub spec fn Stopwatch.has_timed(
+  self,
+  clock: ClockBits,
+  course: Course,
+  window: Int,
+  lane: Lane,
+) -> Bool {
+  last = course.wanted.size - 1
+  last >= 0
+    and @low_bits.size == clock.planes.size
+    and has_subtracted(
+      @low_bits,
+      @borrows[lane],
+      lane,
+      clock.planes,
+      clock.planes.size,
+      course,
+      window,
+      last,
+    )
+    and marks_drops(@wraps[lane], clock.planes, clock.planes.size, window)
+    and (every count, cursors in @by_wraps {
+      have_passed(cursors[lane], count, @wraps[lane], course, window, last)
+    })
 }
 
 // Its times can be compared with any bound up to `greatest`.
@@ -44,64 +84,224 @@ pub fn Stopwatch.new(greatest: Bound) -> Stopwatch {
 // Times the stretches that begin at `firsts` and make these leaps.
 pub inline fn Stopwatch.time(
   edit self,
-  planes: [SavedBits],
+  clock: ClockBits,
   batch: Batch,
   firsts: Row,
   leaps: [Leap],
+  course: ProofOnly<Course>,
 ) {
-  require planes.size == @low_bits.size
+  require clock.planes.size == @low_bits.size
+  proved require course.is_run_by(firsts, leaps, batch)
+  claim every k in 0..lanes { @has_timed(clock, course, batch.window(k), k) }
 
   var wraps = rows.zeros, borrows = rows.zeros
-  for index, plane in planes {
+  for index, plane in clock.planes {
+    invariant @low_bits.size == clock.planes.size
+    invariant every k in 0..lanes {
+      has_subtracted(
+        @low_bits,
+        borrows[k],
+        k,
+        clock.planes,
+        index,
+        course,
+        batch.window(k),
+        leaps.size,
+      )
+    }
+
+    invariant every k in 0..lanes { marks_drops(wraps[k], clock.planes, index, batch.window(k)) }
+
     bits = plane.load(batch)
-    var began = row_of(k => bits[k] & firsts[k])
-    for leap in leaps { began = leap.carry(began) }
+    began = carry_along(bits, firsts, leaps, proof_only(batch), course)
+    spec before = @low_bits
     @low_bits[index] = row_of(k => bits[k] ^ began[k] ^ borrows[k])
+    prove every k in 0..lanes {
+      has_subtracted(
+        @low_bits,
+        is_less(bits[k], began[k], borrows[k]),
+        k,
+        clock.planes,
+        index + 1,
+        course,
+        batch.window(k),
+        leaps.size,
+      )
+        and marks_drops(
+          is_less(bits[k], bits[k] <<% 1, wraps[k]),
+          clock.planes,
+          index + 1,
+          batch.window(k),
+        )
+    } by {
+      subtracts_plane(
+        before,
+        @low_bits,
+        borrows[k],
+        began[k],
+        k,
+        clock.planes,
+        index,
+        course,
+        batch.window(k),
+        leaps.size,
+      )
+      compares_plane(wraps[k], clock.planes, index, batch.window(k))
+    }
+
     borrows = row_of(k => is_less(bits[k], began[k], borrows[k]))
     wraps = row_of(k => is_less(bits[k], bits[k] <<% 1, wraps[k]))
   }
 
-  @borrows = borrows
-  @count_wraps(wraps, firsts, leaps)
+  (@borrows, @wraps) = (borrows, proof_only(wraps))
+  count_wraps(edit @by_wraps, wraps, firsts, leaps, proof_only(batch), course)
+}
+
+// Returns each stretch's first bit of these, at its last event.
+inline fn carry_along(
+  bits: Row,
+  firsts: Row,
+  leaps: [Leap],
+  batch: ProofOnly<Batch>,
+  course: ProofOnly<Course>,
+) -> Row {
+  proved require course.is_run_by(firsts, leaps, batch)
+  claim every k in 0..lanes {
+    carries_bits(result[k], bits[k], course, batch.window(k), leaps.size)
+  }
+
+  var began = row_of(k => bits[k] & firsts[k])
+  for step, leap in leaps {
+    invariant every k in 0..lanes {
+      carries_bits(began[k], bits[k], course, batch.window(k), step)
+    }
+
+    landed = leap.carry(began)
+    prove course.takes(leap, batch, step)
+    prove every k in 0..lanes {
+      carries_bits(landed[k], bits[k], course, batch.window(k), step + 1)
+    } by {
+      carries_bits_on(began[k], bits[k], course, batch.window(k), step)
+    }
+
+    began = landed
+  }
+
+  began
 }
 
 // A cursor stops at each wrap, and goes on among those that have passed one more. Those that have
 // passed too many for any bound are dropped.
-inline fn Stopwatch.count_wraps(edit self, wraps: Row, firsts: Row, leaps: [Leap]) {
-  for count in 0..@by_wraps.size {
-    @by_wraps[count] = if count == 0 { firsts } else { rows.zeros }
+inline fn count_wraps(
+  edit by_wraps: [Row],
+  wraps: Row,
+  firsts: Row,
+  leaps: [Leap],
+  batch: ProofOnly<Batch>,
+  course: ProofOnly<Course>,
+) {
+  proved require course.is_run_by(firsts, leaps, batch)
+  claim every count, cursors in by_wraps {
+    all_have_passed(cursors, count, wraps, course, batch, leaps.size)
   }
 
-  for leap in leaps {
+  for count in 0..by_wraps.size {
+    invariant every done in 0..count {
+      all_have_passed(by_wraps[done], done, wraps, course, batch, 0)
+    }
+
+    by_wraps[count] = if count == 0 { firsts } else { rows.zeros }
+  }
+
+  for step, leap in leaps {
+    invariant every count, cursors in by_wraps {
+      all_have_passed(cursors, count, wraps, course, batch, step)
+    }
+
+    prove course.takes(leap, batch, step)
+    prove every k in 0..lanes { are_on_wrap(0, 0, wraps[k], course, batch.window(k), step) } by {
+      none_are_on_wrap_zero(wraps[k], course, batch.window(k), step)
+    }
+
     open = row_of(k => leap.through[k] & ~wraps[k])
     var on_a_wrap = rows.zeros
-    for edit cursors in @by_wraps {
+    for count in 0..by_wraps.size {
+      invariant every at, cursors in by_wraps {
+        all_have_passed(cursors, at, wraps, course, batch, step + Int(at < count))
+      }
+
+      invariant every k in 0..lanes {
+        are_on_wrap(on_a_wrap[k], count, wraps[k], course, batch.window(k), step)
+      }
+
+      cursors = by_wraps[count]
       landed = row_of(k => open[k] +% ((cursors[k] | (on_a_wrap[k] & leap.through[k])) <<% 1))
-      cursors = row_of(k => ((landed[k] & ~wraps[k]) | on_a_wrap[k]) & leap.targets[k])
+      arrived = row_of(k => ((landed[k] & ~wraps[k]) | on_a_wrap[k]) & leap.targets[k])
+      prove all_have_passed(cursors, count, wraps, course, batch, step)
+      prove every k in 0..lanes {
+        have_passed(arrived[k], count, wraps[k], course, batch.window(k), step + 1)
+          and are_on_wrap(landed[k] & wraps[k], count + 1, wraps[k], course, batch.window(k), step)
+      } by {
+        leaps_over_wraps(cursors[k], on_a_wrap[k], count, wraps[k], course, batch.window(k), step)
+      }
+
+      by_wraps[count] = arrived
       on_a_wrap = row_of(k => landed[k] & wraps[k])
     }
   }
 }
 
 // Marks the stretches that take no more than the bound.
-pub inline fn Stopwatch.within(self, bound: Bound) -> Row {
+pub inline fn Stopwatch.within(
+  self,
+  bound: Bound,
+  clock: ProofOnly<ClockBits>,
+  batch: ProofOnly<Batch>,
+  course: ProofOnly<Course>,
+) -> Row {
   require bound.missing_bits.size == @low_bits.size
+  proved require every k in 0..lanes { @has_timed(clock, course, batch.window(k), k) }
+  claim every k in 0..lanes {
+    course.is_timely(result[k], clock, bound.ticks, batch.window(k))
+  }
 
   var is_over = rows.zeros
   for index, bits in @low_bits {
+    invariant every k in 0..lanes { marks_over(is_over[k], @low_bits, k, index, bound.ticks) }
+
     missing = bound.missing_bits[index]
-    for k in 0..lanes {
-      is_over[k] = (missing & bits[k]) | ((missing | bits[k]) & is_over[k])
-    }
+    is_over = row_of(k => (missing & bits[k]) | ((missing | bits[k]) & is_over[k]))
   }
 
   // The high bits of a time are its wraps, less any borrow.
   var fewer = rows.zeros
-  for cursors in @by_wraps[..bound.high] { fewer = row_of(k => fewer[k] | cursors[k]) }
+  for count, cursors in @by_wraps[..bound.high] {
+    invariant every k in 0..lanes {
+      every bit in 0..64 {
+        has_bit(fewer[k], bit) == any done in 0..count { has_bit(@by_wraps[done][k], bit) }
+      }
+    }
+
+    fewer = row_of(k => fewer[k] | cursors[k])
+  }
+
   (as_many, one_more) = (@by_wraps[bound.high], @by_wraps[bound.high + 1])
-  row_of(k => {
+  timely = row_of(k => {
     fewer[k]
       | (as_many[k] & (@borrows[k] | ~is_over[k]))
       | (one_more[k] & @borrows[k] & ~is_over[k])
   })
+
+  prove every k in 0..lanes {
+    every bit in 0..64 {
+      if course.ends_on_events(batch.window(k)) {
+        has_bit(timely[k], bit) == course.ends_within(clock, bound.ticks, batch.window(k), bit)
+      }
+    }
+  } by {
+    prove has_bit(timely[k], bit) == @shows_within(bound, k, bit)
+    shows_true_time(self, bound, clock, course, batch.window(k), k, bit)
+  }
+
+  timely
 }
