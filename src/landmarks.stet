@@ -7,6 +7,47 @@ import ./windows { Marks, Windows }
 
 pub data Landmarks { wanted: List<Marks>, ruled_out: Marks, scores: Scores }
 
+// The marks are only on events that have one of these actions, and on each of those in the windows
+// that are visited.
+pub spec fn marks_any(marks: Marks, source: Block, actions: [Action], visited: Windows) -> Bool {
+  64 * marks.words.size <= source.slot_count() and every slot in 0..source.slot_count() {
+    if source.is_one_of(actions, slot) {
+      marks.has(slot) or not visited.visits(slot / 64)
+    } else {
+      not marks.has(slot)
+    }
+  }
+}
+
+pub spec fn marks_each(marks: [Marks], source: Block, actions: [Action], visited: Windows) -> Bool {
+  marks.size == actions.size
+    and every at in 0..actions.size { marks_any(marks[at], source, [actions[at]], visited) }
+}
+
+// The windows are among the earlier ones, apart from the last, which has no events.
+pub spec fn is_narrower(visited: Windows, earlier: Windows, source: Block) -> Bool {
+  64 * visited.total == source.slot_count() and every slot in 0..source.slot_count() {
+    if source.has_event(slot) and visited.visits(slot / 64) { earlier.visits(slot / 64) }
+  }
+}
+
+pub fn locate(source: Block, actions: [Action], visited: Windows) -> Marks {
+  claim marks_any(result, source, actions, visited)
+    and 64 * result.words.size == source.slot_count()
+
+  set = ActionSet.of(actions)
+  marks = source.actions.locate(set, visited)
+  prove every slot in 0..source.slot_count() {
+    marks.has(slot) == (visited.visits(slot / 64) and source.is_one_of(actions, slot))
+  } by {
+    if visited.visits(slot / 64) {
+      prove has_bit(marks.at(slot / 64), slot % 64) == source.actions.is_one_of(set, slot)
+    }
+  }
+
+  marks
+}
+
 // The two bits of each event's points.
 pub data Scores { ones: Marks, twos: Marks }
 

@@ -43,6 +43,12 @@ pub spec fn is_within(source: Block, limit: Int?, first: Int, last: Int) -> Bool
   limit is not some(ticks) or source.tick_of(last) - source.tick_of(first) <= ticks
 }
 
+pub spec fn has_no_match(source: Block, query: Query) -> Bool {
+  every last in 0..source.slot_count() {
+    every first in 0..last + 1 { not is_match(source, query, first, last) }
+  }
+}
+
 // Some stretch of this possession is a match. A block's possessions are numbered from 0.
 pub spec fn is_matched(source: Block, query: Query, possession: Int) -> Bool {
   opaque

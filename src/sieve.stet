@@ -3,13 +3,21 @@
 // A cursor starts on each event that has the first wanted action, and leaps to each of the others
 // in turn. That gives the totals, and leaves only the matches that might be listed to the search
 // proper.
-part proofs/sieve
+part proofs/locating, proofs/sieve
 
 import ./action { Action }
 import ./action_tree { ActionSet }
 import ./block { Block }
-import ./leaps { Course, Leap, course_begins, course_goes_on }
-import ./matching { Query }
+import ./landmarks { is_narrower, marks_any, marks_each }
+import ./leaps {
+  Course, Leap, course_begins, course_goes_on, cursor_is_clear, cursor_lands, departure,
+  origins_keep_order, some_cursor_lands,
+}
+import ./matching {
+  Query, are_ends, ends_a_match, has_in_order, has_no_match, holds_an_end, is_match, is_within,
+  latest_start,
+}
+import ./possession_bits
 import ./report { Tally }
 import ./rows { Row, lanes, row_of }
 import ./stopwatch { Bound, Stopwatch }
@@ -25,72 +33,181 @@ pub data Sifted {
   leads: Marks,
 }
 
+pub spec fn visits_matches(visited: Windows, source: Block, query: Query) -> Bool {
+  64 * visited.total == source.slot_count() and every last in 0..source.slot_count() {
+    every first in 0..last + 1 {
+      if is_match(source, query, first, last) { visited.visits(last / 64) }
+    }
+  }
+}
+
 // Returns none if nothing matches. A match that takes more than `listed_ticks` has no lead.
 pub fn sift(source: Block, query: Query, listed_ticks: Int?) -> Sifted? {
   require not source.possessions.has_long_possession
+  claim if result is some(sifted) {
+    are_ends(source, query, none, sifted.ends)
+      and are_ends(source, query, listed_ticks, sifted.leads)
+  } else {
+    has_no_match(source, query)
+  }
 
-  if query.wanted.size > window_capacity { return none }
-  if query.wanted.any(action => query.ruled_out.has(action)) { return none }
-  if query.max_ticks is some(limit) and limit < 0 { return none }
+  claim if result is some(sifted) {
+    visits_matches(sifted.visited, source, query)
+      and marks_each(sifted.wanted, source, query.wanted, sifted.visited)
+      and marks_any(sifted.ruled_out, source, query.ruled_out, sifted.visited)
+  }
+
+  if query.wanted.size > window_capacity
+      or query.wanted.any(action => query.ruled_out.has(action))
+      or (query.max_ticks is some(limit) and limit < 0) {
+    proof cannot_match(source, query)
+    return none
+  }
 
   var visited = Windows.all(source.window_count())
-  wanted = try locate_wanted(source, query.wanted, edit visited)
-  ruled_out = source.actions.locate(ActionSet.of(query.ruled_out), visited)
+  wanted = try locate_wanted(source, query, edit visited)
+  ruled_out = landmarks.locate(source, query.ruled_out, visited)
   var ends = leap(source, wanted, ruled_out, visited)
-  visited.narrow(ends)
+  spec course = course_of(source, wanted, ruled_out)
+  prove every window in 0..visited.total {
+    visited.reaches(window, visited.batch_count()) == visited.visits(window)
+  }
 
-  leads = check_times(source, wanted, ruled_out, visited, query.max_ticks, listed_ticks, edit ends)
-  if query.max_ticks is not none { visited.narrow(ends) }
+  proof cursors_are_ends(ends, course, source, query, none, visited)
+  narrow(edit visited, ends, source, query)
+
+  prove is_ready(course, source, query, visited)
+  leads = check_times(source, query, wanted, ruled_out, visited, listed_ticks, edit ends)
+  proof ends_ignore_limit(source, query, none, ends)
+  if query.max_ticks is not none { narrow(edit visited, ends, source, query) }
   if visited.batch_count() == 0 { return none }
 
   Sifted { visited, wanted, ruled_out, ends, leads }
 }
 
+// Leaves out the windows that have no mark, and so no match.
+inline fn narrow(edit visited: Windows, marks: Marks, _source: Block, _query: Query) {
+  proved require visits_matches(visited, _source, _query) and marks_matches(marks, _source, _query)
+  claim visits_matches(visited, _source, _query) and is_narrower(visited, old visited, _source)
+
+  visited.narrow(marks)
+}
+
 // Locates the rarest action first. Each of the others is only looked for in the windows where those
 // before it can still make a match. Returns none if there are no such windows.
-fn locate_wanted(source: Block, wanted: [Action], edit visited: Windows) -> List<Marks>? {
-  var by_rarity = List<(Size, Action)>()
-  for action in wanted {
-    if by_rarity.all(known => known.1 != action) {
-      by_rarity.push((source.actions.count(ActionSet.of([action])), action))
-    }
+fn locate_wanted(source: Block, query: Query, edit visited: Windows) -> List<Marks>? {
+  proved require not source.possessions.has_long_possession
+    and visits_matches(visited, source, query)
+  claim visits_matches(visited, source, query)
+  claim if result is some(located) {
+    marks_each(located, source, query.wanted, visited)
+  } else {
+    has_no_match(source, query)
   }
 
-  by_rarity.sort_by(known => known.0)
-  if by_rarity[0].0 == 0 { return none }
+  actions = by_rarity(source, query.wanted) else {
+    proof cannot_match(source, query)
+    return none
+  }
 
   // `located` is in the order of `wanted`, and `positions` says where each of them is in that.
   var located = List<Marks>(), positions = List<Int>()
-  for (_, action) in by_rarity {
+  for done, action in actions {
+    invariant visits_matches(visited, source, query)
+      and are_located(located, positions, source, query.wanted, visited)
+    invariant every position, other in query.wanted {
+      positions.has(position) == actions[..done].has(other)
+    }
+
     if located.size == 1 {
-      visited.narrow(located[0])
+      proof some_actions_mark_matches(located[0], located, positions, source, query, visited)
+      narrow(edit visited, located[0], source, query)
     } else if located.size > 1 {
-      visited.narrow(leap(source, located, none, visited))
+      ends = leap(source, located, none, visited)
+      proof some_actions_mark_matches(ends, located, positions, source, query, visited)
+      narrow(edit visited, ends, source, query)
     }
 
     if visited.batch_count() == 0 { return none }
-    marks = source.actions.locate(ActionSet.of([action]), visited)
-    for position, other in wanted {
+    marks = landmarks.locate(source, [action], visited)
+    for position, other in query.wanted {
+      invariant are_located(located, positions, source, query.wanted, visited)
+      invariant every at, wanted in query.wanted {
+        positions.has(at) == (actions[..done].has(wanted) or (wanted == action and at < position))
+      }
+
       if other != action { continue }
       at = positions.partition_point(earlier => earlier < position)
+      proof inserts_position(positions, at, position, query.wanted.size)
       positions.insert(at, position)
       located.insert(at, marks)
     }
   }
 
+  proof all_positions(positions, query.wanted.size, query.wanted.size)
   located
+}
+
+// Returns each of the actions once, with the rarest first, or none if the block lacks one.
+fn by_rarity(source: Block, wanted: [Action]) -> List<Action>? {
+  claim if result is some(actions) {
+    (every action in wanted { actions.has(action) }) and every later in 0..actions.size {
+      every earlier in 0..later { actions[earlier] != actions[later] }
+    }
+  } else {
+    any action in wanted { is_absent(source, action) }
+  }
+
+  var counts = List<(Size, Action)>()
+  for done, action in wanted {
+    invariant every earlier in wanted[..done] {
+      any known in counts { known.1 == earlier }
+    }
+
+    invariant every later in 0..counts.size {
+      every earlier in 0..later { counts[earlier].1 != counts[later].1 }
+    }
+
+    if counts.any(known => known.1 == action) { continue }
+    count = source.actions.count(ActionSet.of([action]))
+    if count == 0 {
+      prove is_absent(source, action)
+      return none
+    }
+
+    counts.push((count, action))
+  }
+
+  counts.sort_by(known => known.0)
+  counts.map(known => known.1)
 }
 
 // Marks each event that ends a stretch with the wanted actions in order, and none that's ruled out.
 simd fn leap(source: Block, wanted: [Marks], ruled_out: read Marks?, visited: Windows) -> Marks {
-  var ends = Marks.new(source.window_count())
+  spec course = course_of(source, wanted, ruled_out else no_marks())
+  claim has_cursors(result, course, visited, visited.batch_count())
+
+  var ends = Marks.new(visited.total)
   for index in 0..visited.batch_count() {
+    invariant has_cursors(ends, course, visited, index)
+
     batch = visited.batch(index)
     (starts, barred) =
       (source.possessions.starts.load(batch), ruled_out?.load(batch) else rows.zeros)
     var cursors = wanted[0].load(batch)
-    for next in wanted[1..] {
-      cursors = Leap.of(cursors, next.load(batch), starts, barred).carry(cursors)
+    prove every k in 0..lanes { cursors[k] == course.cursors(batch.window(k), 0) } by {
+      course_begins(course, batch.window(k))
+    }
+
+    for step, next in wanted[1..] {
+      invariant course.is_at(cursors, batch, step)
+
+      made = Leap.of(cursors, next.load(batch), starts, barred)
+      cursors = made.carry(cursors)
+      prove course.takes(made, batch, step)
+      prove every k in 0..lanes { cursors[k] == course.cursors(batch.window(k), step + 1) } by {
+        course_goes_on(course, batch.window(k), step)
+      }
     }
 
     ends.store(batch, cursors)
@@ -99,26 +216,47 @@ simd fn leap(source: Block, wanted: [Marks], ruled_out: read Marks?, visited: Wi
   ends
 }
 
-// Takes the stretches that are over `max_ticks` out of `ends`, and returns those that are also
-// within `listed_ticks`.
+// Takes the stretches that are over the query's limit out of `ends`, and returns those that are
+// also within `listed_ticks`.
 fn check_times(
   source: Block,
+  query: Query,
   wanted: [Marks],
   ruled_out: Marks,
   visited: Windows,
-  max_ticks: Int?,
   listed_ticks: Int?,
   edit ends: Marks,
 ) -> Marks {
+  spec course = course_of(source, wanted, ruled_out)
+  proved require is_ready(course, source, query, visited) and (query.max_ticks else 0) >= 0
+  proved require marks_matches(ends, source, query)
+    and (query.max_ticks is not none or are_ends(source, query, none, ends))
+  claim are_ends(source, query, query.max_ticks, ends) and marks_matches(ends, source, query)
+  claim are_ends(source, query, listed_ticks, result)
+
   is_any_listed = (listed_ticks else 0) >= 0
-  lists_all = listed_ticks is not some(bar) or bar >= (max_ticks else Int.max_value())
+  lists_all = listed_ticks is not some(bar) or bar >= (query.max_ticks else Int.max_value())
   var bounds = List<Int>()
-  if max_ticks is some(limit) { bounds.push(limit) }
+  if query.max_ticks is some(limit) { bounds.push(limit) }
   if listed_ticks is some(bar) and is_any_listed and not lists_all { bounds.push(bar) }
 
   var timely = ends_within(source, wanted, ruled_out, visited, bounds)
+  prove every which, kept in timely {
+    are_ends(source, query, bounds[which], kept)
+      and (query.max_ticks != bounds[which] or marks_matches(kept, source, query))
+  } by {
+    timely_ends_are_ends(kept, course, source, query, bounds[which], visited)
+    cursors_are_ends(kept, course, source, query, bounds[which], visited)
+  }
+
   leads = if is_any_listed and not lists_all { timely.pop() } else { none }
   if timely.pop() is some(kept) { ends = kept }
+  proof if lists_all {
+    ends_ignore_limit(source, query, listed_ticks, ends)
+  } else {
+    none_are_negative(source, query)
+  }
+
   leads else (if is_any_listed { ends } else { Marks.new(0) })
 }
 
