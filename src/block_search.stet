@@ -36,7 +36,7 @@ pub fn find(source: Block, query: Query, to_beat: Looseness?, list: fn(Reader, [
     listed = Tally.of_findings(findings)
   }
 
-  if to_beat is none { listed } else { sieve.tally(source, ends, visited) }
+  if to_beat is none { listed } else { sieve.tally(source, proof_only(query), ends, visited) }
 }
 
 fn list_tighter(reader: Reader, matches: [Match], to_beat: Looseness?, list: fn(Reader, [Match])) {

@@ -3,10 +3,11 @@
 // A cursor starts on each event that has the first wanted action, and leaps to each of the others
 // in turn. That gives the totals, and leaves only the matches that might be listed to the search
 // proper.
-part proofs/locating, proofs/sieve
+part proofs/locating, proofs/sieve, proofs/tally
 
 import ./action { Action }
 import ./action_tree { ActionSet }
+import ./bit_counts { ones_below }
 import ./block { Block }
 import ./landmarks { is_narrower, marks_any, marks_each }
 import ./leaps {
@@ -14,14 +15,15 @@ import ./leaps {
   origins_keep_order, some_cursor_lands,
 }
 import ./matching {
-  Query, are_ends, ends_a_match, has_in_order, has_no_match, holds_an_end, is_match, is_within,
-  latest_start,
+  Query, are_ends, ends_a_match, has_in_order, has_no_match, holds_an_end, is_match, is_matched,
+  is_within, latest_start, matched_count, matched_points, points_in,
 }
-import ./possession_bits
+import ./possession_bits { begins_at, begun_before }
 import ./report { Tally }
 import ./rows { Row, lanes, row_of }
 import ./stopwatch { Bound, Stopwatch }
-import ./windows { Batch, Marks, Windows, window_capacity }
+import ./sums
+import ./windows { Batch, Marks, Windows, batch_adds_up, visits_add_up, window_capacity }
 
 pub data Sifted {
   // Every window that has a match is among these, and the marks may leave out the others.
@@ -348,26 +350,58 @@ inline fn make_leaps(
 }
 
 // Counts the possessions that have a mark in `ends`, and adds up their points.
-pub simd fn tally(source: Block, ends: Marks, visited: Windows) -> Tally {
-  var matched = Marks.new(source.window_count()), possessions = rows.zeros
+pub simd fn tally(source: Block, query: ProofOnly<Query>, ends: Marks, visited: Windows) -> Tally {
+  proved require not source.possessions.has_long_possession
+  proved require are_ends(source, query, none, ends) and visits_matches(visited, source, query)
+  claim result.possessions == matched_count(source, query, source.possessions.count)
+  claim result.points == matched_points(source, query, source.possessions.count)
+
+  spec amounts = matched_by_window(source, query, visited.total)
+  prove every window in 0..visited.total {
+    if not visited.visits(window) or window == visited.total - 1 {
+      ends.at(window) == 0 and amounts[window] == 0 and covers_matched(0, source, query, window)
+    }
+  } by {
+    other_windows_are_unmatched(source, query, ends, visited, window)
+  }
+
+  proof visits_add_up(visited, amounts)
+
+  var matched = Marks.new(visited.total), possessions = rows.zeros
   for index in 0..visited.batch_count() {
+    invariant rows.total(possessions) == sums.picked_sum(amounts, visited.order(), lanes * index)
+    invariant every k in 0..lanes { possessions[k] <= 64 * index }
+    invariant has_matched_events(matched, source, query, visited, index)
+
     batch = visited.batch(index)
     (starts, marked) = (source.possessions.starts.load(batch), ends.load(batch))
     openings = row_of(k => spread_back(marked[k], starts[k]) & starts[k])
-    for k in 0..lanes { possessions[k] +%= u64(openings[k].count_ones()) }
+    counts = row_of(k => u64(openings[k].count_ones()))
+    events = row_of(k => spread_on(openings[k], starts[k]))
+    prove every k in 0..lanes {
+      counts[k] == amounts[batch.window(k)]
+        and covers_matched(events[k], source, query, batch.window(k))
+    } by {
+      window_is_tallied(source, query, ends, batch.window(k))
+    }
 
-    // A carry from each opening runs over the rest of its possession.
-    matched.store(
-      batch,
-      row_of(k => openings[k] | ~(starts[k] | (~starts[k] +% (openings[k] <<% 1)))),
-    )
+    proof batch_adds_up(visited, amounts, index, counts)
+    possessions = rows.add(possessions, counts)
+    matched.store(batch, events)
   }
 
+  prove every window in 0..visited.total {
+    visited.reaches(window, visited.batch_count()) == visited.visits(window)
+  }
+
+  proof marked_points_are_matched(matched, source, query, source.slot_count())
   Tally { possessions: Int(possessions.sum()), points: source.actions.points_of(matched, visited) }
 }
 
 // Also marks the events before each mark, back to the start of its possession.
 inline fn spread_back(marks: u64, starts: u64) -> u64 {
+  claim is_spread_back(result, marks, starts) and (marks != 0 or result == 0) by bits
+
   var spread = marks, is_open = ~starts
   for step in 0..6 {
     spread |= (spread & is_open) >> (1 << step)
@@ -375,4 +409,12 @@ inline fn spread_back(marks: u64, starts: u64) -> u64 {
   }
 
   spread
+}
+
+// Also marks the rest of each opening's possession, which a carry from the opening runs over.
+inline fn spread_on(openings: u64, starts: u64) -> u64 {
+  claim if openings & ~starts == 0 { is_spread_on(result, openings, starts) } by bits
+  claim if openings == 0 { result == 0 }
+
+  openings | ~(starts | (~starts +% (openings <<% 1)))
 }

@@ -192,3 +192,36 @@ pub proof fn steps_are_events(source: Block, first: Int, last: Int) {
     steps_are_events(source, first, before)
   }
 }
+
+// A possession has a match just if it has one of the ends.
+pub proof fn matched_have_ends(source: Block, query: Query, ends: Marks, possession: Int) {
+  require are_ends(source, query, none, ends)
+
+  spec has_end = any end in 0..source.slot_count() {
+    ends.has(end) and source.possession_of(end) == possession
+  }
+
+  claim is_matched(source, query, possession) == has_end
+
+  unfold is_matched(source, query, possession)
+  prove every end in 0..source.slot_count() {
+    if ends.has(end) and source.possession_of(end) == possession {
+      is_matched(source, query, possession)
+    }
+  } by {
+    matches_make_sense(source, query, latest_start(source, query.wanted, end), end)
+  }
+
+  prove every last in 0..source.slot_count() {
+    every first in 0..last + 1 {
+      if is_match(source, query, first, last) and source.possession_of(last) == possession {
+        has_end
+      }
+    }
+  } by {
+    prove holds_an_end(source, query.wanted, ends, first, last)
+    prove every inside in first..last + 1 { source.possession_of(inside) == possession } by {
+      possessions_are_unbroken(source, first, inside, last)
+    }
+  }
+}
