@@ -11,7 +11,7 @@ import ./sieve { Sifted }
 pub fn find(source: Block, query: Query, to_beat: Looseness?, list: fn(Reader, [Match])) -> Tally {
   // The sieve's carries don't go from one window to the next.
   if source.possessions.has_long_possession {
-    places = Landmarks.locate(source, query.wanted, query.ruled_out)
+    places = Landmarks.locate(source, query)
     reader = source.reader()
     findings = search.find(reader, places, query, search.find_ends(reader, places, query))
     list_tighter(reader, findings.matches, to_beat, list)
@@ -29,7 +29,8 @@ pub fn find(source: Block, query: Query, to_beat: Looseness?, list: fn(Reader, [
   if lead_count > 0 {
     var with_leads = copy visited
     with_leads.narrow(leads)
-    places = Landmarks { wanted, ruled_out, scores: Scores.locate(source, with_leads) }
+    scores = Scores.locate(source, with_leads)
+    places = Landmarks { visited: with_leads, wanted, ruled_out, scores }
     reader = source.reader(is_busy: lead_count > source.window_count() / 8)
     findings = search.find(reader, places, query, leads)
     list_tighter(reader, findings.matches, to_beat, list)

@@ -1,11 +1,30 @@
 // Where a query's actions are in a block. The wavelet tree locates them, in just the windows that
 // a search visits.
+part proofs/landmarks
+
 import ./action { Action }
 import ./action_tree { ActionSet }
 import ./block { Block }
-import ./windows { Marks, Windows }
+import ./matching { Query, points_before, points_in }
+import ./possession_bits { Possession }
+import ./windows { Marks, Windows, ranks_stay }
 
-pub data Landmarks { wanted: List<Marks>, ruled_out: Marks, scores: Scores }
+pub data Landmarks { visited: Windows, wanted: List<Marks>, ruled_out: Marks, scores: Scores }
+
+pub spec fn Landmarks.are_right(self, source: Block, query: Query) -> Bool {
+  marks_each(@wanted, source, query.wanted, @visited)
+    and marks_any(@ruled_out, source, query.ruled_out, @visited)
+    and @scores.are_right(source, @visited)
+}
+
+// Every event of a slot's possession is in a window that's visited.
+pub spec fn visits_possession(visited: Windows, source: Block, slot: Int) -> Bool {
+  every other in 0..source.slot_count() {
+    if source.has_event(other) and source.possession_of(other) == source.possession_of(slot) {
+      visited.visits(other / 64)
+    }
+  }
+}
 
 // The marks are only on events that have one of these actions, and on each of those in the windows
 // that are visited.
@@ -51,31 +70,58 @@ pub fn locate(source: Block, actions: [Action], visited: Windows) -> Marks {
 // The two bits of each event's points.
 pub data Scores { ones: Marks, twos: Marks }
 
-const worth_one_or_three = ActionSet.of(Action.all.filter(action => action.points & 1 != 0))
-const worth_two_or_three = ActionSet.of(Action.all.filter(action => action.points & 2 != 0))
+const worth_one_or_three = Action.all.filter(action => action.points & 1 != 0)
+const worth_two_or_three = Action.all.filter(action => action.points & 2 != 0)
+
+pub spec fn Scores.are_right(self, source: Block, visited: Windows) -> Bool {
+  marks_any(@ones, source, worth_one_or_three, visited)
+    and marks_any(@twos, source, worth_two_or_three, visited)
+}
 
 pub fn Scores.locate(source: Block, visited: Windows) -> Scores {
+  claim result.are_right(source, visited)
+
   Scores {
-    ones: source.actions.locate(worth_one_or_three, visited),
-    twos: source.actions.locate(worth_two_or_three, visited),
+    ones: locate(source, worth_one_or_three, visited),
+    twos: locate(source, worth_two_or_three, visited),
   }
 }
 
-// Returns the points that the events in `start..end` scored.
-pub inline fn Scores.points(self, start: Size, end: Size) -> Size {
-  @ones.count(start, end) + 2 * @twos.count(start, end)
+// Returns the points of the possession that has the event in this slot.
+pub inline fn Landmarks.points(self, _source: Block, possession: Possession, _slot: Size) -> Size {
+  spec is_known = @scores.are_right(_source, @visited)
+    and visits_possession(@visited, _source, _slot)
+    and _source.is_possession_at(possession, _slot)
+  claim if is_known {
+    result == points_in(_source, _source.possession_of(_slot), _source.slot_count())
+  }
+
+  proof if is_known {
+    scores_add_up(@scores, _source, @visited, possession, _slot, _source.slot_count())
+    if possession.end > _source.slot_count() {
+      scores_end(@scores, _source, @visited, possession.end)
+    }
+  }
+
+  (start, end) = (possession.start, possession.end)
+  @scores.ones.count(start, end) + 2 * @scores.twos.count(start, end)
 }
 
 // Returns the points that a whole block scored.
 pub fn all_points(source: Block) -> Size {
-  source.actions.count(worth_one_or_three) + 2 * source.actions.count(worth_two_or_three)
+  claim result == points_before(source, source.slot_count())
+
+  (ones, twos) = (ActionSet.of(worth_one_or_three), ActionSet.of(worth_two_or_three))
+  proof counts_make_points(source, ones, twos, source.slot_count())
+  source.actions.count(ones) + 2 * source.actions.count(twos)
 }
 
-pub fn Landmarks.locate(source: Block, wanted: [Action], ruled_out: [Action]) -> Landmarks {
+pub fn Landmarks.locate(source: Block, query: Query) -> Landmarks {
+  claim result.are_right(source, query) and 64 * result.ruled_out.words.size == source.slot_count()
+  claim every slot in 0..source.slot_count() { result.visited.visits(slot / 64) }
+
   visited = Windows.all(source.window_count())
-  Landmarks {
-    wanted: wanted.map(action => source.actions.locate(ActionSet.of([action]), visited)),
-    ruled_out: source.actions.locate(ActionSet.of(ruled_out), visited),
-    scores: Scores.locate(source, visited),
-  }
+  wanted = query.wanted.map(action => locate(source, [action], visited))
+  (ruled_out, scores) = (locate(source, query.ruled_out, visited), Scores.locate(source, visited))
+  Landmarks { visited, wanted, ruled_out, scores }
 }

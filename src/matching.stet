@@ -96,6 +96,17 @@ pub spec fn points_in(source: Block, possession: Int, end: Int) -> Int {
   points_in(source, possession, end - 1) + own
 }
 
+// The points that all of a block's events scored, before the slot `end`.
+pub spec fn points_before(source: Block, end: Int) -> Int {
+  decreases end
+
+  if end <= 0 {
+    0
+  } else {
+    points_before(source, end - 1) + source.actions.points_at(end - 1)
+  }
+}
+
 // One stretch took less time than another, or as long and fewer events, or as many and is no later.
 pub spec fn is_as_tight(source: Block, one: (Int, Int), other: (Int, Int)) -> Bool {
   (ticks, other_ticks) = (

@@ -70,6 +70,15 @@ pub fn Marks.new(window_count: Size) -> Marks {
   Marks { words: List.filled(window_count, u64(0)) }
 }
 
+pub fn Marks.mark(edit self, slot: Size) {
+  claim @words.size == old @words.size
+  claim every other in 0..64 * @words.size {
+    @has(other) == (other == slot or (old self).has(other))
+  }
+
+  @words[slot / 64] |= u64(1) << (slot % 64)
+}
+
 pub simd fn Marks.total(self) -> Size {
   claim result == @rank(64 * @words.size)
 

@@ -1,0 +1,63 @@
+// Why counting two bit vectors' marks adds up the points of the events.
+part of landmarks
+
+proof fn bits_make_points(source: Block, slot: Int) {
+  claim source.actions.points_at(slot)
+    == Int(source.is_one_of(worth_one_or_three, slot))
+      + 2 * Int(source.is_one_of(worth_two_or_three, slot))
+
+  prove every action: Action {
+    action.points == Int(worth_one_or_three.has(action)) + 2 * Int(worth_two_or_three.has(action))
+  }
+}
+
+spec fn Scores.before(self, slot: Int) -> Int { @ones.rank(slot) + 2 * @twos.rank(slot) }
+
+pub proof fn scores_add_up(
+  scores: Scores,
+  source: Block,
+  visited: Windows,
+  possession: Possession,
+  slot: Int,
+  end: Int,
+) {
+  require scores.are_right(source, visited), visits_possession(visited, source, slot)
+  require source.is_possession_at(possession, slot), end <= source.slot_count()
+  decreases end
+  claim points_in(source, source.possession_of(slot), end)
+    == scores.before(max(min(end, possession.end), possession.start))
+      - scores.before(possession.start)
+
+  if end > 0 {
+    scores_add_up(scores, source, visited, possession, slot, end - 1)
+    bits_make_points(source, end - 1)
+    if possession.start < end <= possession.end {
+      prove source.actions.points_at(end - 1)
+        == Int(scores.ones.has(end - 1)) + 2 * Int(scores.twos.has(end - 1))
+    }
+  }
+}
+
+proof fn scores_end(scores: Scores, source: Block, visited: Windows, end: Int) {
+  require scores.are_right(source, visited), end >= source.slot_count()
+  claim scores.before(end) == scores.before(source.slot_count())
+
+  ranks_stay(scores.ones, source.slot_count(), end)
+  ranks_stay(scores.twos, source.slot_count(), end)
+}
+
+proof fn counts_make_points(source: Block, ones: ActionSet, twos: ActionSet, end: Int) {
+  require every action: Action {
+    ones.has(action) == worth_one_or_three.has(action)
+      and twos.has(action) == worth_two_or_three.has(action)
+  }
+
+  decreases end
+  claim points_before(source, end)
+    == source.actions.count_before(ones, end) + 2 * source.actions.count_before(twos, end)
+
+  if end > 0 {
+    counts_make_points(source, ones, twos, end - 1)
+    bits_make_points(source, end - 1)
+  }
+}

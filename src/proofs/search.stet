@@ -1,0 +1,136 @@
+// Why leaping finds the earliest end and the latest start, and so each possession's tightest match.
+part of search
+
+proof fn leaps_back_once(
+  source: Block,
+  wanted: [Action],
+  count: Int,
+  start: Int,
+  from: Int,
+  to: Int,
+  last: Int,
+) {
+  require 1 <= count < wanted.size, has_in_order(source, wanted, count + 1, start, from)
+  require leads_on(source, wanted, count + 1, from, last)
+  require to < from, source.action_in(to) == wanted[count - 1]
+  require matching.step_back(source, wanted, count + 1, start, from) <= to
+  claim start <= to and (count == 1 or has_in_order(source, wanted, count, start, to))
+  claim leads_on(source, wanted, count, to, last)
+
+  spec before = matching.step_back(source, wanted, count + 1, start, from)
+  if count > 1 {
+    prove matching.step_back(source, wanted, count, start, before) < to
+  }
+
+  prove every first in 0..to + 1 {
+    if has_in_order(source, wanted, count, first, to) {
+      has_in_order(source, wanted, wanted.size, first, last)
+    }
+  } by {
+    prove has_in_order(source, wanted, count + 1, first, from)
+  }
+}
+
+// If the first `count` actions end at `slot`, the rest follow, and end at `last`.
+spec fn leads_on(source: Block, wanted: [Action], count: Int, slot: Int, last: Int) -> Bool {
+  every first in 0..slot + 1 {
+    if has_in_order(source, wanted, count, first, slot) {
+      has_in_order(source, wanted, wanted.size, first, last)
+    }
+  }
+}
+
+// The marks are on just the wanted actions, in the whole of a slot's possession.
+spec fn has_wanted_around(marks: [Marks], source: Block, wanted: [Action], slot: Int) -> Bool {
+  marks.size == wanted.size and every step in 0..wanted.size {
+    every other in 0..source.slot_count() {
+      if marks[step].has(other) {
+        source.action_in(other) == wanted[step]
+      } else {
+        source.action_in(other) != wanted[step]
+          or source.possession_of(other) != source.possession_of(slot)
+      }
+    }
+  }
+}
+
+proof fn wanted_are_around(places: Landmarks, source: Block, query: Query, slot: Int) {
+  require places.are_right(source, query), visits_possession(places.visited, source, slot)
+  claim has_wanted_around(places.wanted, source, query.wanted, slot)
+}
+
+// No stretch of the first `count` actions that begins at `start` ends before `end`.
+spec fn none_end_before(source: Block, wanted: [Action], count: Int, start: Int, end: Int) -> Bool {
+  every last in start..end { not has_in_order(source, wanted, count, start, last) }
+}
+
+proof fn leaps_forward_once(
+  source: Block,
+  wanted: [Action],
+  count: Int,
+  start: Int,
+  next: Int,
+  end: Int,
+) {
+  require 0 <= count < wanted.size,
+    if count == 0 { next == start } else { none_end_before(source, wanted, count, start, next - 1) }
+  require every slot in next..end { source.action_in(slot) != wanted[count] }
+  claim none_end_before(source, wanted, count + 1, start, end)
+
+  prove every last in start..end { not has_in_order(source, wanted, count + 1, start, last) } by {
+    if count > 0 {
+      prove matching.step_back(source, wanted, count + 1, start, last) >= next - 1
+    }
+  }
+}
+
+proof fn none_end_later(
+  source: Block,
+  wanted: [Action],
+  count: Int,
+  later: Int,
+  start: Int,
+  end: Int,
+) {
+  require 1 <= count <= later, none_end_before(source, wanted, count, start, end)
+  decreases later
+  claim none_end_before(source, wanted, later, start, end)
+
+  if count < later {
+    none_end_later(source, wanted, count, later - 1, start, end)
+    prove every last in start..end { not has_in_order(source, wanted, later, start, last) } by {
+      prove matching.step_back(source, wanted, later, start, last) < last
+    }
+  }
+}
+
+// Each match that begins at this slot holds a marked end.
+spec fn has_ends_from(ends: Marks, source: Block, query: Query, first: Int) -> Bool {
+  every last in first..source.slot_count() {
+    if is_match(source, query, first, last) {
+      holds_an_end(source, query.wanted, ends, first, last)
+    }
+  }
+}
+
+proof fn earliest_end_decides(ends: Marks, source: Block, query: Query, start: Int, end: Int) {
+  require has_in_order(source, query.wanted, query.wanted.size, start, end)
+  require none_end_before(source, query.wanted, query.wanted.size, start, end)
+  require ends.has(end) or not ends_a_match(source, query, none, end)
+  claim has_ends_from(ends, source, query, start)
+
+  prove every last in start..source.slot_count() {
+    if is_match(source, query, start, last) {
+      holds_an_end(source, query.wanted, ends, start, last)
+    }
+  } by {
+    matching.inner_stretch_matches(
+      source,
+      query,
+      start,
+      last,
+      latest_start(source, query.wanted, end),
+      end,
+    )
+  }
+}
