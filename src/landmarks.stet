@@ -89,14 +89,12 @@ pub fn Scores.locate(source: Block, visited: Windows) -> Scores {
 
 // Returns the points of the possession that has the event in this slot.
 pub inline fn Landmarks.points(self, _source: Block, possession: Possession, _slot: Size) -> Size {
-  spec is_known = @scores.are_right(_source, @visited)
+  proved require @scores.are_right(_source, @visited)
     and visits_possession(@visited, _source, _slot)
-    and _source.is_possession_at(possession, _slot)
-  claim if is_known {
-    result == points_in(_source, _source.possession_of(_slot), _source.slot_count())
-  }
+  proved require _source.is_possession_at(possession, _slot)
+  claim result == points_in(_source, _source.possession_of(_slot), _source.slot_count())
 
-  proof if is_known {
+  proof {
     scores_add_up(@scores, _source, @visited, possession, _slot, _source.slot_count())
     if possession.end > _source.slot_count() {
       scores_end(@scores, _source, @visited, possession.end)

@@ -1,11 +1,12 @@
 // Finds the possessions that have some actions in order, by leaping from one action to the next.
-part proofs/search
+part proofs/search, proofs/tightest
 
 import ./action { Action }
 import ./block { Block, Reader }
 import ./landmarks { Landmarks, visits_possession }
 import ./matching {
-  Query, are_ends, ends_a_match, has_in_order, holds_an_end, is_match, is_within, latest_start,
+  Query, are_ends, ends_a_match, has_in_order, holds_an_end, is_as_tight, is_match, is_matched,
+  is_tightest, is_within, latest_start, matched_count, matched_points, points_in,
 }
 import ./possession_bits { Possession }
 import ./windows { Marks, steps_between }
@@ -30,6 +31,7 @@ pub type Findings { pub readonly matches: List<Match> = [], pub readonly points:
 fn Findings.add(edit self, found: Match) {
   require @matches.last() is not some(previous)
     or previous.possession.number < found.possession.number
+  claim @matches == old @matches + [found]
 
   @matches.push(found)
   @points += found.points
@@ -40,35 +42,87 @@ pub type Looseness = (Int, Int)
 
 pub inline fn Stretch.looseness(self) -> Looseness { (@ticks, steps_between(@first, @last)) }
 
-// The stretch is within the time limit, and has no action that's been ruled out.
-spec fn keeps_the_rules(reader: Reader, places: Landmarks, query: Query, stretch: Stretch) -> Bool {
-  stretch.ticks == reader.tick_at(stretch.last) - reader.tick_at(stretch.first)
-    and (query.max_ticks is not some(limit) or stretch.ticks <= limit)
-    and places.ruled_out.first(stretch.first, stretch.last + 1) is none
+// It has its possession's tightest match, and true numbers.
+pub spec fn is_right(found: Match, source: Block, query: Query) -> Bool {
+  (first, last) = (found.stretch.first, found.stretch.last)
+  is_tightest(source, query, first, last)
+    and found.possession.number == source.first_possession + source.possession_of(last)
+    and found.tick == source.tick_of(first)
+    and found.stretch.ticks == source.tick_of(last) - source.tick_of(first)
+    and found.points == points_in(source, source.possession_of(last), source.slot_count())
+}
+
+// They're in the order they were played, and no possession comes twice.
+pub spec fn are_in_order(matches: [Match]) -> Bool {
+  every later in 0..matches.size {
+    every earlier in 0..later {
+      matches[earlier].possession.number < matches[later].possession.number
+    }
+  }
+}
+
+// They're all right, and each possession that has a match within the limit is among them.
+pub spec fn lists_matches(matches: [Match], source: Block, query: Query, limit: Int?) -> Bool {
+  are_in_order(matches)
+    and (every found in matches { is_right(found, source, query) })
+    and every last in 0..source.slot_count() {
+      every first in 0..last + 1 {
+        if is_match(source, query, first, last) and is_within(source, limit, first, last) {
+          any found in matches {
+            source.possession_of(found.stretch.last) == source.possession_of(last)
+          }
+        }
+      }
+    }
 }
 
 // Returns a match for each possession that has a mark in `ends`, in the order they were played. A
-// mark is the last event of a stretch that keeps the rules.
-pub simd fn find(reader: Reader, places: Landmarks, query: Query, ends: Marks) -> Findings {
-  claim every found in result.matches { keeps_the_rules(reader, places, query, found.stretch) }
-
-  candidates = tightest_stretches(reader, query, places.wanted, ends.slots())
-  var findings = Findings {}
-  findings.matches.reserve(candidates.size)
-  for (first, last) in candidates {
-    invariant every found in findings.matches {
-      keeps_the_rules(reader, places, query, found.stretch)
-    }
-
-    tick = reader.tick_at(first)
-    stretch = Stretch { first, last, ticks: reader.tick_at(last) - tick }
-    if is_allowed(reader.block, places, query, stretch) {
-      possession = reader.possession_at(last)
-      points = places.points(reader.block, possession, last)
-      findings.add(Match { possession, stretch, tick, points })
-    }
+// mark is the last event of a stretch that keeps the rules, and is within `limit`.
+pub simd fn find(
+  reader: Reader,
+  places: Landmarks,
+  query: Query,
+  ends: Marks,
+  limit: ProofOnly<Int?>,
+) -> Findings {
+  proved require places.are_right(reader.block, query)
+    and are_ends(reader.block, query, limit, ends)
+  proved require every last in 0..64 * ends.words.size {
+    if ends.has(last) { visits_possession(places.visited, reader.block, last) }
   }
 
+  claim lists_matches(result.matches, reader.block, query, limit)
+
+  source = reader.block
+  slots = ends.slots()
+  prove every last in slots {
+    ends_a_match(source, query, none, last)
+      and has_wanted_around(places.wanted, source, query.wanted, last)
+  } by {
+    wanted_are_around(places, source, query, last)
+  }
+
+  candidates = tightest_stretches(reader, query, places.wanted, slots)
+  proof chosen_are_tightest(candidates, slots, ends, source, query, limit)
+
+  var findings = Findings {}
+  findings.matches.reserve(candidates.size)
+  for done, (first, last) in candidates {
+    invariant findings.matches.size == done
+    invariant every at, found in findings.matches {
+      found.stretch.last == candidates[at].1 and is_right(found, source, query)
+    }
+
+    prove ends.has(last) and is_tightest(source, query, first, last)
+    tick = reader.tick_at(first)
+    stretch = Stretch { first, last, ticks: reader.tick_at(last) - tick }
+    possession = reader.possession_at(last)
+    found = Match { possession, stretch, tick, points: places.points(source, possession, last) }
+    prove is_right(found, source, query)
+    findings.add(found)
+  }
+
+  prove every at, (_, last) in candidates { findings.matches[at].stretch.last == last }
   findings
 }
 
@@ -83,24 +137,61 @@ simd fn tightest_stretches(
   wanted: [Marks],
   ends: [Size],
 ) -> List<(Int, Int)> {
+  proved require every later in 0..ends.size {
+    every earlier in 0..later { ends[earlier] < ends[later] }
+  }
+
+  proved require every last in ends {
+    ends_a_match(reader.block, query, none, last)
+      and has_wanted_around(wanted, reader.block, query.wanted, last)
+  }
+
+  claim are_chosen(result, reader.block, query.wanted, ends, ends.size)
+
+  source = reader.block
   var best = List.filled(ends.size + 2, (0, 0)), count = 0
   var previous = -1, least_ticks = 0, least_steps = 0
-  for last in ends {
-    first = leap_back(reader.block, query, wanted, last)
+  for done, last in ends {
+    invariant best.size == ends.size + 2 and 0 <= count <= done
+    invariant are_chosen(best[1..count + 1], source, query.wanted, ends, done)
+    invariant if count == 0 {
+      previous == -1
+    } else {
+      previous == source.first_possession + source.possession_of(best[count].1)
+        and least_ticks == source.tick_of(best[count].1) - source.tick_of(best[count].0)
+        and least_steps == matching.steps_in(best[count].0, best[count].1)
+    }
+
+    first = leap_back(source, query, wanted, last)
+    proof matching.matches_make_sense(source, query, first, last)
     (ticks, steps) = (reader.tick_at(last) - reader.tick_at(first), steps_between(first, last))
     number = reader.possession_number_at(last)
     is_new = Int(number != previous)
     wins =
       -(is_new | Int(ticks < least_ticks) | (Int(ticks == least_ticks) & Int(steps < least_steps)))
 
+    spec chosen = best[1..count + 1]
+    proof chooses_once_more(chosen, source, query.wanted, ends, done)
+    prove if count > 0 { chosen[count - 1] == best[count] and best[count].1 < last }
+    prove wins
+      == if is_new == 1 or not is_as_tight(source, best[count], (first, last)) { -1 } else { 0 }
+
     // A stretch that loses is put in the spare first place.
     (count, previous) = (count + is_new, number)
-    best[count & wins] = (first, last)
-    least_ticks ^= (least_ticks ^ ticks) & wins
-    least_steps ^= (least_steps ^ steps) & wins
+    best[choose(wins, count, 0)] = (first, last)
+    (least_ticks, least_steps) =
+      (choose(wins, ticks, least_ticks), choose(wins, steps, least_steps))
+    prove best[1..count + 1] == with_end(chosen, source, (first, last))
   }
 
   copy best[1..count + 1]
+}
+
+// The mask is all 1s to choose `one`, or all 0s to choose `other`.
+inline fn choose(mask: Int, one: Int, other: Int) -> Int {
+  claim (mask != -1 or result == one) and (mask != 0 or result == other)
+
+  other ^ ((other ^ one) & mask)
 }
 
 // Marks the last event of each stretch that keeps the rules, and contains no other. It makes one
@@ -199,22 +290,18 @@ inline fn earliest_end(reader: Reader, places: Landmarks, query: Query, start: S
 // them.
 inline fn leap_back(_source: Block, _query: Query, wanted: [Marks], last: Size) -> Size {
   spec start = latest_start(_source, _query.wanted, last)
-  spec is_known = start >= 0
-    and _source.possession_of(start) == _source.possession_of(last)
-    and has_wanted_around(wanted, _source, _query.wanted, last)
-  claim if is_known { result == start }
+  proved require start >= 0 and _source.possession_of(start) == _source.possession_of(last)
+  proved require has_wanted_around(wanted, _source, _query.wanted, last)
+  claim result == start
 
   var first = last
   for step in reverse 0..wanted.size - 1 {
-    invariant if is_known {
-      start <= first <= last
-        and _source.action_in(first) == _query.wanted[step]
-        and (step == 0 or has_in_order(_source, _query.wanted, step + 1, start, first))
-        and leads_on(_source, _query.wanted, step + 1, first, last)
-    }
+    invariant start <= first <= last and _source.action_in(first) == _query.wanted[step]
+    invariant step == 0 or has_in_order(_source, _query.wanted, step + 1, start, first)
+    invariant leads_on(_source, _query.wanted, step + 1, first, last)
 
     earlier = wanted[step].last(0, first) else panic("the leap forward passed this action")
-    proof if is_known {
+    proof {
       spec before = matching.step_back(_source, _query.wanted, step + 2, start, first)
       matching.possessions_are_unbroken(_source, start, before, last)
       prove wanted[step].has(before)
@@ -224,7 +311,7 @@ inline fn leap_back(_source: Block, _query: Query, wanted: [Marks], last: Size) 
     first = earlier
   }
 
-  prove if is_known { has_in_order(_source, _query.wanted, 1, first, first) }
+  prove has_in_order(_source, _query.wanted, 1, first, first)
   first
 }
 
@@ -232,21 +319,15 @@ inline fn leap_back(_source: Block, _query: Query, wanted: [Marks], last: Size) 
 inline fn is_allowed(_source: Block, places: Landmarks, query: Query, stretch: Stretch) -> Bool {
   spec first = stretch.first
   spec last = stretch.last
-  spec is_known = places.are_right(_source, query)
+  proved require places.are_right(_source, query)
     and visits_possession(places.visited, _source, last)
-    and has_in_order(_source, query.wanted, query.wanted.size, first, last)
-    and _source.possession_of(first) == _source.possession_of(last)
-    and stretch.ticks == _source.tick_of(last) - _source.tick_of(first)
-  claim if is_known { result == is_match(_source, query, first, last) }
-  claim if result {
-    (query.max_ticks is not some(limit) or stretch.ticks <= limit)
-      and places.ruled_out.first(first, last + 1) is none
-  }
+  proved require has_in_order(_source, query.wanted, query.wanted.size, first, last)
+  proved require _source.possession_of(first) == _source.possession_of(last)
+  proved require stretch.ticks == _source.tick_of(last) - _source.tick_of(first)
+  claim result == is_match(_source, query, first, last)
 
   prove every slot in first..last + 1 {
-    if is_known {
-      places.ruled_out.has(slot) == _source.is_one_of(query.ruled_out, slot)
-    }
+    places.ruled_out.has(slot) == _source.is_one_of(query.ruled_out, slot)
   } by {
     matching.possessions_are_unbroken(_source, first, slot, last)
   }
