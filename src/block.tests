@@ -101,7 +101,7 @@ fn expect_refused_or_searchable(changes: [(u16, u8)]) {
     query = Query { wanted: own.map(event => event.action), max_ticks: Int.max_value() }
     bars: List<Looseness?> = [none, (0, 0)]
     for to_beat in bars {
-      expect block_search.find(decoded, query, to_beat, (_, _) => {}).possessions > 0
+      expect block_search.find(decoded, query, to_beat).tally.possessions > 0
     }
   }
 }

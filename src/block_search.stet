@@ -1,43 +1,138 @@
 // Searches one block: the sieve counts its matches, and the search finds those that are listed.
 import ./block { Block, Reader }
 import ./landmarks { Landmarks, Scores, is_narrower, marks_any, marks_each, visits_possession }
-import ./matching { Query, are_ends, latest_start }
+import ./matching {
+  Query, are_ends, is_match, is_within, latest_start, matched_count, matched_points, steps_in,
+}
 import ./report { Tally }
-import ./search { Looseness, Match }
+import ./search { Findings, Looseness, Match, are_in_order, is_right, lists_matches }
 import ./sieve { Sifted }
 import ./windows { Marks, Windows }
 
-// Returns the tally of all the block's matches. It passes `list` those that are tighter than
-// `to_beat`, in the order they were played, but may not call it if there are none.
-pub fn find(source: Block, query: Query, to_beat: Looseness?, list: fn(Reader, [Match])) -> Tally {
+// The tally of all a block's matches, and those that are to be listed. There may be no reader if
+// none are.
+pub data Outcome { tally: Tally = Tally {}, listed: List<Match> = [], reader: Reader? = none }
+
+// It has each possession with a match, and that possession's points, just once.
+pub spec fn is_tally_of(tally: Tally, source: Block, query: Query) -> Bool {
+  tally.possessions == matched_count(source, query, source.possessions.count)
+    and tally.points == matched_points(source, query, source.possessions.count)
+}
+
+// The stretch took less time than the bar, or as long and fewer events.
+pub spec fn beats(source: Block, first: Int, last: Int, bar: Looseness?) -> Bool {
+  (ticks, steps) = bar else return true
+  own = source.tick_of(last) - source.tick_of(first)
+  own < ticks or (own == ticks and steps_in(first, last) < steps)
+}
+
+// They're the tightest match of each possession that has one which beats the bar, in order.
+pub spec fn is_list_of(listed: [Match], source: Block, query: Query, bar: Looseness?) -> Bool {
+  are_in_order(listed)
+    and (every found in listed {
+      is_right(found, source, query) and beats(source, found.stretch.first, found.stretch.last, bar)
+    })
+    and every last in 0..source.slot_count() {
+      every first in 0..last + 1 {
+        if is_match(source, query, first, last) and beats(source, first, last, bar) {
+          any found in listed {
+            source.possession_of(found.stretch.last) == source.possession_of(last)
+          }
+        }
+      }
+    }
+}
+
+// Lists the matches that are tighter than `to_beat`, in the order they were played.
+pub fn find(source: Block, query: Query, to_beat: Looseness?) -> Outcome {
+  claim is_tally_of(result.tally, source, query)
+  claim is_list_of(result.listed, source, query, to_beat)
+  claim if result.reader is some(reader) {
+    identical(reader.block, source)
+  } else {
+    result.listed.is_empty()
+  }
+
+  listed_ticks = longest_listed(source, query, to_beat)
+
   // The sieve's carries don't go from one window to the next.
   if source.possessions.has_long_possession {
     places = Landmarks.locate(source, query)
     reader = source.reader()
     findings =
       search.find(reader, places, query, search.find_ends(reader, places, query), proof_only(none))
-    list_tighter(reader, findings.matches, to_beat, list)
-    return Tally.of_findings(findings)
+    proof search.matches_add_up(findings.matches, source, query)
+    tally = Tally.of_findings(findings)
+    return Outcome {
+      tally,
+      listed: tighter(findings, source, query, to_beat, proof_only(none)),
+      reader,
+    }
   }
 
-  // No stretch has fewer events than are wanted, so one that has just those can't be beaten on a
-  // tie.
-  listed_ticks = to_beat.map(((ticks, steps)) => ticks - Int(steps < query.wanted.size))
-  sifted = sieve.sift(source, query, listed_ticks) else return Tally {}
-  Sifted { wanted, ruled_out, ends, leads, visited } = take sifted
+  Sifted { wanted, ruled_out, ends, leads, visited } = sieve.sift(
+    source, query, listed_ticks,
+  ) else {
+    proof search.matches_add_up([], source, query)
+    return Outcome {}
+  }
 
-  var listed = Tally {}
   lead_count = leads.total()
-  if lead_count > 0 {
-    places =
-      around_leads(source, query, proof_only(listed_ticks), leads, visited, wanted, ruled_out)
-    reader = source.reader(is_busy: lead_count > source.window_count() / 8)
-    findings = search.find(reader, places, query, leads, proof_only(listed_ticks))
-    list_tighter(reader, findings.matches, to_beat, list)
-    listed = Tally.of_findings(findings)
+  if lead_count == 0 {
+    proof no_lead_beats(leads, source, query, to_beat, listed_ticks)
+    return Outcome { tally: sieve.tally(source, proof_only(query), ends, visited) }
   }
 
-  if to_beat is none { listed } else { sieve.tally(source, proof_only(query), ends, visited) }
+  limit: ProofOnly<Int?> = proof_only(listed_ticks)
+  places = around_leads(source, query, limit, leads, visited, wanted, ruled_out)
+  reader = source.reader(is_busy: lead_count > source.window_count() / 8)
+  findings = search.find(reader, places, query, leads, limit)
+  proof if to_beat is none { search.matches_add_up(findings.matches, source, query) }
+  tally = if to_beat is none {
+    Tally.of_findings(findings)
+  } else {
+    sieve.tally(source, proof_only(query), ends, visited)
+  }
+
+  Outcome { tally, listed: tighter(findings, source, query, to_beat, limit), reader }
+}
+
+// Every match that beats the bar is within the limit.
+spec fn lets_through(limit: Int?, source: Block, query: Query, bar: Looseness?) -> Bool {
+  every last in 0..source.slot_count() {
+    every first in 0..last + 1 {
+      if is_match(source, query, first, last) and beats(source, first, last, bar) {
+        is_within(source, limit, first, last)
+      }
+    }
+  }
+}
+
+// Returns the most ticks that a listed match can take. No stretch has fewer events than are wanted,
+// so one that has just those can't be beaten on a tie.
+fn longest_listed(_source: Block, query: Query, to_beat: Looseness?) -> Int? {
+  claim lets_through(result, _source, query, to_beat) and (result is none) == (to_beat is none)
+
+  prove every last in 0.._source.slot_count() {
+    every first in 0..last + 1 {
+      if is_match(_source, query, first, last) { steps_in(first, last) >= query.wanted.size - 1 }
+    }
+  } by {
+    matching.matches_make_sense(_source, query, first, last)
+  }
+
+  (ticks, steps) = try to_beat
+  ticks - Int(steps < query.wanted.size)
+}
+
+proof fn no_lead_beats(leads: Marks, source: Block, query: Query, bar: Looseness?, limit: Int?) {
+  require are_ends(source, query, limit, leads), lets_through(limit, source, query, bar)
+  require leads.rank(64 * leads.words.size) == 0
+  claim is_list_of([], source, query, bar)
+
+  prove every slot in 0..source.slot_count() { not leads.has(slot) } by {
+    windows.ranks_grow(leads, slot, 64 * leads.words.size)
+  }
 }
 
 // Adds the scores to what the sieve located, in just the windows that have a lead.
@@ -80,7 +175,23 @@ fn around_leads(
   Landmarks { visited: with_leads, wanted, ruled_out, scores }
 }
 
-fn list_tighter(reader: Reader, matches: [Match], to_beat: Looseness?, list: fn(Reader, [Match])) {
-  bar = to_beat else return list(reader, matches)
-  list(reader, matches.filter(found => found.stretch.looseness() < bar))
+fn tighter(
+  take findings: Findings,
+  _source: Block,
+  _query: Query,
+  to_beat: Looseness?,
+  limit: ProofOnly<Int?>,
+) -> List<Match> {
+  proved require lists_matches(findings.matches, _source, _query, limit)
+    and lets_through(limit, _source, _query, to_beat)
+  claim is_list_of(result, _source, _query, to_beat)
+
+  matches = findings.into_matches()
+  bar = to_beat else return matches
+  prove every found in matches {
+    (found.stretch.looseness() < bar)
+      == beats(_source, found.stretch.first, found.stretch.last, bar)
+  }
+
+  matches.filter(found => found.stretch.looseness() < bar)
 }

@@ -70,16 +70,17 @@ pub fn print_tightest(seasons: Archive, query: Query, top: Size) {
 }
 
 fn Ranking.search(edit self, source: Block, season: Int, query: Query) {
-  matched = block_search.find(source, query, @to_beat, (reader, matches) => {
+  outcome = block_search.find(source, query, @to_beat)
+  if outcome.reader is some(reader) {
     var lines = List<u8>()
-    best = tightest(matches, @top)
+    best = tightest(outcome.listed, @top)
     match_table.write(edit lines, reader, season, best, query.wanted)
     for index, line in lines.split_inclusive('\n') {
       @rows.push(Row { looseness: best[index].stretch.looseness(), line })
     }
-  })
+  }
 
-  @totals.add(Totals { matched, searched: Tally.of_block(source) })
+  @totals.add(Totals { matched: outcome.tally, searched: Tally.of_block(source) })
   @trim()
 }
 
@@ -147,9 +148,10 @@ fn run_job(seasons: Archive, job: Job, query: Query) -> Page {
 }
 
 fn Page.add(edit self, source: Block, season: Int, query: Query) {
-  matched = block_search.find(source, query, none, (reader, matches) => {
-    match_table.write(edit @lines, reader, season, matches, query.wanted)
-  })
+  outcome = block_search.find(source, query, none)
+  if outcome.reader is some(reader) {
+    match_table.write(edit @lines, reader, season, outcome.listed, query.wanted)
+  }
 
-  @totals.add(Totals { matched, searched: Tally.of_block(source) })
+  @totals.add(Totals { matched: outcome.tally, searched: Tally.of_block(source) })
 }

@@ -49,9 +49,6 @@ test "a stretch that runs over several windows is written whole" {
   source = block.decode(bytes) else panic("it was just written")
   query = Query { wanted: [:cut, :lob, :cut] }
   var lines = List<u8>()
-  _ = block_search.find(source, query, none, (reader, matches) => {
-    write(edit lines, reader, 1, matches, query.wanted)
-  })
-
+  write(edit lines, source.reader(), 1, block_search.find(source, query, none).listed, query.wanted)
   expect lines[61..].utf8_lossy() == "cut {"(missed-free-throw) ".repeat(70)}lob cut\n"
 }

@@ -37,6 +37,8 @@ fn Findings.add(edit self, found: Match) {
   @points += found.points
 }
 
+pub fn Findings.into_matches(take self) -> List<Match> { take @matches }
+
 // A stretch with a smaller key is tighter: it took less time, or as long and fewer events.
 pub type Looseness = (Int, Int)
 

@@ -14,11 +14,9 @@ fn search_season(
   var matches = List<PlainMatch>(), total = Tally {}
   for bytes in samples.blocks_of(possessions) {
     source = block.decode(bytes) else panic("it was just written")
-    matched = block_search.find(source, query, to_beat, (_, all) => {
-      matches.append(all.map(found => plain_match(possessions, found)))
-    })
-
-    total.add(matched)
+    outcome = block_search.find(source, query, to_beat)
+    matches.append(outcome.listed.map(found => plain_match(possessions, found)))
+    total.add(outcome.tally)
   }
 
   (matches, total)

@@ -26,7 +26,7 @@ proof fn ranks_by_mask(marks: Marks, slot: Int) {
   bit_counts.counts_below(marks.at(slot / 64), slot % 64)
 }
 
-proof fn ranks_grow(marks: Marks, start: Int, end: Int) {
+pub proof fn ranks_grow(marks: Marks, start: Int, end: Int) {
   decreases end - start
   claim if start <= end { marks.rank(start) <= marks.rank(end) }
   claim if start < end and marks.has(start) { marks.rank(start) < marks.rank(end) }
