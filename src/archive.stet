@@ -145,14 +145,15 @@ pub fn Archive.season_numbers(self) -> List<Int> { List.filled_by(@seasons.size,
 
 pub fn Archive.parts(self, season: Int) -> [Part] { @seasons[season - 1] }
 
-// Passes each of a season's blocks to `visit`, in order. It may find damage after it's passed some.
+// Passes each of a season's blocks to `visit`, in order. It may find damage after it's passed some,
+// but it passes none that's out of place.
 pub fn Archive.read_season(self, season: Int, visit: fn(Block)) {
   var buffer = List<u8>(), possession_count = 0, is_in_order = true
   for part in @parts(season) {
     @read_part(part, edit buffer, next => {
       if next.first_possession != possession_count { is_in_order = false }
       possession_count += next.possessions.count
-      visit(next)
+      if is_in_order { visit(next) }
     })
   }
 

@@ -6,16 +6,8 @@ import ./block { Block }
 import ./block_search
 import ./match_table
 import ./matching { Query }
-import ./report { Tally }
 import ./search { Looseness, Match }
-
-// The possessions that matched, and all that were searched.
-type Totals { matched: Tally = Tally {}, searched: Tally = Tally {} }
-
-fn Totals.add(edit self, more: Totals) {
-  @matched.add(more.matched)
-  @searched.add(more.searched)
-}
+import ./totals { Totals }
 
 type Row { looseness: Looseness, line: List<u8> }
 
@@ -25,7 +17,7 @@ type Ranking {
   rows: List<Row> = [],
   // A later match has to be tighter than this to be listed.
   to_beat: Looseness? = none,
-  totals: Totals = Totals {},
+  totals: Totals = Totals.new(),
 }
 
 // What a match has to beat, going by the seasons that have been added up. Those are all earlier
@@ -66,7 +58,7 @@ pub fn print_tightest(seasons: Archive, query: Query, top: Size) {
     Console.print("")
   }
 
-  Console.print(report.summary(ranking.totals.matched, ranking.totals.searched))
+  Console.print(ranking.totals.summary())
 }
 
 fn Ranking.search(edit self, source: Block, season: Int, query: Query) {
@@ -80,7 +72,7 @@ fn Ranking.search(edit self, source: Block, season: Int, query: Query) {
     }
   }
 
-  @totals.add(Totals { matched: outcome.tally, searched: Tally.of_block(source) })
+  @totals.add(Totals.of_block(season, source, proof_only(query), outcome.tally))
   @trim()
 }
 
@@ -107,7 +99,7 @@ fn Ranking.keep_tightest(edit self) {
 // One in the old format is a single part, which is checked as it's read.
 type Job = check(season: Int) | list(Part)
 
-type Page { lines: List<u8> = [], totals: Totals = Totals {} }
+type Page { lines: List<u8> = [], totals: Totals = Totals.new() }
 
 // Prints every match in the order it was played. Each block is printed as soon as it's ready, so
 // the whole list is never in memory.
@@ -118,10 +110,10 @@ pub fn print_all(seasons: Archive, query: Query) {
     for part in seasons.parts(season) { jobs.push(:list(part)) }
   }
 
-  totals = cores.fold(
+  all = cores.fold(
     jobs,
     :in_order,
-    Totals {},
+    Totals.new(),
     job => run_job(seasons, job, query),
     (edit total, take page) => {
       if total.matched.possessions == 0 and not page.lines.is_empty() {
@@ -133,8 +125,8 @@ pub fn print_all(seasons: Archive, query: Query) {
     },
   )
 
-  if totals.matched.possessions > 0 { Console.print("") }
-  Console.print(report.summary(totals.matched, totals.searched))
+  if all.matched.possessions > 0 { Console.print("") }
+  Console.print(all.summary())
 }
 
 fn run_job(seasons: Archive, job: Job, query: Query) -> Page {
@@ -153,5 +145,5 @@ fn Page.add(edit self, source: Block, season: Int, query: Query) {
     match_table.write(edit @lines, reader, season, outcome.listed, query.wanted)
   }
 
-  @totals.add(Totals { matched: outcome.tally, searched: Tally.of_block(source) })
+  @totals.add(Totals.of_block(season, source, proof_only(query), outcome.tally))
 }

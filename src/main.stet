@@ -13,6 +13,10 @@ import ./making
 import ./matching { Query }
 import ./report
 import ./simulation
+import ./totals
+
+// The only totals that are printed are those of a `Totals`, whose claims say what they are.
+claim never uses report.summary except [totals.Totals.summary]
 
 // Finds basketball possessions that have some actions in order, with anything in between.
 type Command =

@@ -2,6 +2,7 @@
 import ./block { Block, Reader }
 import ./game_clock
 import ./landmarks
+import ./matching
 import ./possession_bits { Possession }
 import ./search { Findings }
 import ./windows { next_slot }
@@ -47,6 +48,9 @@ pub fn Tally.of_findings(findings: Findings) -> Tally {
 }
 
 pub fn Tally.of_block(source: Block) -> Tally {
+  claim result.possessions == source.possessions.count
+  claim result.points == matching.points_before(source, source.slot_count())
+
   Tally { possessions: source.possessions.count, points: landmarks.all_points(source) }
 }
 
