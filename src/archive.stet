@@ -148,6 +148,8 @@ pub fn Archive.parts(self, season: Int) -> [Part] { @seasons[season - 1] }
 // Passes each of a season's blocks to `visit`, in order. It may find damage after it's passed some,
 // but it passes none that's out of place.
 pub fn Archive.read_season(self, season: Int, visit: fn(Block)) {
+  claim if succeeds { Archive.read_part.calls.size == @seasons[season - 1].size } except [visit]
+
   var buffer = List<u8>(), possession_count = 0, is_in_order = true
   for part in @parts(season) {
     @read_part(part, edit buffer, next => {
@@ -162,6 +164,11 @@ pub fn Archive.read_season(self, season: Int, visit: fn(Block)) {
 
 // `buffer` is only room to read into, which can be used again.
 pub fn Archive.read_part(self, part: Part, edit buffer: List<u8>, visit: fn(Block)) {
+  // A damaged block is never passed over.
+  claim if succeeds {
+    block.decode never returned none and old_format.to_blocks never returned none
+  } except [visit]
+
   if buffer.size < part.size { buffer = List.filled(part.size + part.size / 16, u8(0)) }
   if @file.read_at(part.offset, edit buffer[..part.size]) < part.size { fail Unreadable.wrong_size }
 

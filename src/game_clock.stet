@@ -26,7 +26,16 @@ pub fn GameTime.scoreboard(self) -> Text {
 pub fn seconds_text(ticks: Int) -> Text { "{ticks / ticks_per_second}.{ticks % ticks_per_second}" }
 
 // Rounds down, so that a limit between two ticks is never exceeded.
-pub fn whole_ticks_in(limit: Duration) -> Int { limit.ms().floor_div(1000 / ticks_per_second) }
+pub fn whole_ticks_in(limit: Duration) -> Int {
+  claim is_limit_in_ticks(result, limit)
+
+  limit.ms().floor_div(1000 / ticks_per_second)
+}
+
+// So many tenths of a second are within the limit, and one more is over it.
+pub spec fn is_limit_in_ticks(ticks: Int, limit: Duration) -> Bool {
+  100_000 * ticks <= limit.micros() < 100_000 * (ticks + 1)
+}
 
 expect time_at(0) == GameTime { game: 1, quarter: 1, ticks_left: 7200 }
 expect time_at(28_799) == GameTime { game: 1, quarter: 4, ticks_left: 1 }

@@ -32,6 +32,12 @@ fn LatestBar.set(edit self, to_beat: Looseness?) { @to_beat = to_beat }
 
 // Prints the `top` tightest matches. Of two that are equally tight, the earlier comes first.
 pub fn print_tightest(seasons: Archive, query: Query, top: Size) {
+  // Totals are only printed if every block that was read was sound.
+  claim if fails { Totals.summary never called }
+  claim if succeeds {
+    Archive.read_part never failed and Archive.read_season never failed
+  }
+
   var ranking = with Bar = LatestBar {} {
     cores.fold(
       seasons.season_numbers(),
@@ -104,6 +110,12 @@ type Page { lines: List<u8> = [], totals: Totals = Totals.new() }
 // Prints every match in the order it was played. Each block is printed as soon as it's ready, so
 // the whole list is never in memory.
 pub fn print_all(seasons: Archive, query: Query) {
+  // Totals are only printed if every block that was read was sound.
+  claim if fails { Totals.summary never called }
+  claim if succeeds {
+    Archive.read_part never failed and Archive.read_season never failed
+  }
+
   var jobs = List<Job>()
   for season in seasons.season_numbers() {
     if not seasons.is_old { jobs.push(:check(season)) }
@@ -130,6 +142,10 @@ pub fn print_all(seasons: Archive, query: Query) {
 }
 
 fn run_job(seasons: Archive, job: Job, query: Query) -> Page {
+  claim if succeeds {
+    Archive.read_part never failed and Archive.read_season never failed
+  }
+
   var page = Page {}, buffer = List<u8>()
   match job {
     :check(season) => seasons.read_season(season, _ => {})

@@ -7,6 +7,7 @@ import ./action { Action }
 import ./action_tree { ActionSet }
 import ./archive
 import ./block { Block }
+import ./block_search
 import ./game_clock
 import ./listing
 import ./making
@@ -54,7 +55,20 @@ fn make(path: Path, options: Make) {
   Console.print("Saved {seasons} of {options.games.with_noun("game", "games")}.")
 }
 
+// The query has the actions and the limit that were asked for.
+spec fn is_as_asked(query: Query, wanted: [Action], options: Find) -> Bool {
+  query.wanted == wanted
+    and query.ruled_out == options.without
+    and if options.within is some(limit) {
+      query.max_ticks is some(ticks) and game_clock.is_limit_in_ticks(ticks, limit)
+    } else {
+      query.max_ticks is none
+    }
+}
+
 fn find(path: Path, wanted: Wanted, options: Find) {
+  claim before block_search.find(_, query, _) { is_as_asked(query, wanted, options) }
+
   if wanted.first_where(action => options.without.has(action)) is some(action) {
     fail cli.invalid("plays", "{action.label()} is both wanted and ruled out")
   }
