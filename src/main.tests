@@ -1,12 +1,13 @@
 // These tests run the real main on a simulated machine.
 import crc
+import random
 import server/scenarios {
   CommandResult, check_all_or_nothing, check_concurrent, read_file_bytes, run_command, write_file,
 }
-import ./plain_search
+import ./plain_search { PlainMatch }
 import ./plain_old_format
 import ./plain_simulation
-import ./samples { Event }
+import ./samples { Event, Step }
 
 // Runs a test's commands on a machine where the file `league` has two seasons of one game.
 fn with_league(scene: fn()) {
@@ -322,6 +323,112 @@ test "find agrees with the plain search, over several seasons" with scenarios {
     expect lines[lines.size - 3].starts_with("Matching possessions: {expected.size} of ")
     expect lines[lines.size - 2]
       == "Points they scored: {expected.sum(((_, found)) => found.points)}"
+  })
+}
+
+// Returns a row's cells, apart from those for the scoreboard.
+fn plain_row(season: Int, possessions: [List<Event>], found: PlainMatch, query: Query) -> Text {
+  events = possessions.flat_map(own => copy own)[found.first..found.last + 1]
+  var row = "{season} {found.possession + 1} {found.ticks / 10}.{found.ticks % 10} {found.points}"
+  var seen = 0
+  for event in events {
+    is_wanted = event.action == query.wanted[seen]
+    row.add(if is_wanted { " {event.action.label()}" } else { " ({event.action.label()})" })
+    seen += Int(is_wanted)
+  }
+
+  row
+}
+
+fn plain_summary(matches: [PlainMatch], possessions: [List<Event>]) -> List<Text> {
+  count = "Matching possessions: {matches.size} of {possessions.size}"
+  if matches.is_empty() { return [count] }
+
+  points = matches.sum(found => found.points)
+  average = F64(points) / F64(matches.size)
+  usual = F64(possessions.sum(own => samples.points_of(own))) / F64(possessions.size)
+  [
+    count,
+    "Points they scored: {points}",
+    "Points per possession: {average.to_fixed(2)}, against {usual.to_fixed(2)} for all possessions",
+  ]
+}
+
+// Expects `find league` to print what the plain search finds. With no `top`, it lists them all.
+fn expect_plain_listing(seasons: [List<List<Event>>], query: Query, top: Int?) {
+  var matches = List<(Int, PlainMatch)>()
+  for index, season in seasons {
+    matches.append(plain_search.find(season, query).map(found => (index + 1, found)))
+  }
+
+  summary = plain_summary(matches.map(pair => pair.1), seasons.flat_map(season => copy season))
+  if top is some(count) {
+    matches.sort_by(((_, found)) => (found.ticks, found.last - found.first))
+    matches.truncate(count)
+  }
+
+  var command = "find league {query.wanted.map(action => action.label()).join(" ")}"
+  for action in query.ruled_out { command.add(" --without {action.label()}") }
+  if query.max_ticks is some(ticks) { command.add(" --within {100 * ticks + 99}ms") }
+  outcome =
+    run_command(if top is some(count) { "{command} --top {count}" } else { "{command} --all" })
+  expect outcome.exit_code == 0
+
+  lines = outcome.stdout.lines()
+  expect lines.last_items(summary.size).map(line => copy line) == summary
+  rows = if matches.is_empty() {
+    lines[..lines.size - summary.size]
+  } else {
+    lines[1..lines.size - 4]
+  }
+
+  expect rows.map(row => row.words().list()).map(cells => (cells[..2] + cells[5..]).join(" "))
+    == matches.map(((number, found)) => plain_row(number, seasons[number - 1], found, query))
+}
+
+// With few actions and short waits, matches tie across blocks and seasons, and the bar that they
+// have to beat moves often. There are more seasons than can be searched at once.
+test "find agrees with the plain search, however the seasons are cut into blocks" (seed: u32)
+    with scenarios {
+  few: List<Action> = [:screen, :drive, :pass, :made_two, :made_three, :made_free_throw]
+  var rng = random.new(seed)
+  seasons = List.filled_by(rng.between(1, 20), _ => {
+    samples.possessions_of(List.filled_by(rng.between(1, 40), _ => Step {
+      action: few[rng.below(if rng.chance(0.7) { 3 } else { few.size })],
+      wait: u16(rng.below(3)),
+      begins_possession: rng.below(6) == 0,
+    }))
+  })
+
+  query = Query {
+    wanted: List.filled_by(rng.between(1, 3), _ => few[rng.below(3)]),
+    ruled_out: List.filled_by(rng.below(3), _ => few[rng.between(3, 5)]),
+    max_ticks: if rng.chance(0.5) { rng.below(6) } else { none },
+  }
+
+  file = file_of(seasons.map(season => samples.blocks_of(season, rng.between(1, 4))))
+  scenarios.run(main, autostart: false, () => {
+    write_file("league", file)
+    tops: List<Int?> = [none, 0, 1, 4, 13, 1000]
+    for top in tops { expect_plain_listing(seasons, query, top) }
+  })
+}
+
+test "a flipped bit in any byte of a file is refused, in either format" with scenarios {
+  set_time_limit(120s)
+  seasons = ["pass@0 made_two@3", "pass@7"].map(text => samples.season_of(text))
+  file = each(file_of(seasons.map(season => samples.blocks_of(season))), old_file_of(seasons))
+  command = each("find league pass", "find league pass --all")
+  scenarios.run(main, autostart: false, () => {
+    write_file("league", file)
+    expect run_command(command).stdout.contains("Matching possessions: 2 of 2")
+    for at in 0..file.size {
+      var changed = copy file
+      changed[at] ^= u8(1) << (at % 8)
+      write_file("league", changed)
+      outcome = run_command(command)
+      expect outcome.exit_code == 1 and not outcome.stdout.contains("Matching")
+    }
   })
 }
 
