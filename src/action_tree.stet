@@ -67,16 +67,10 @@ pub fn ActionSet.of(actions: [Action]) -> ActionSet {
 
   var bits = u64(0)
   for index, action in actions {
-    invariant bits & ~known_symbols == 0
     invariant every other: Action {
       has_bit(bits, symbols[Int(other)]) == actions[..index].has(other)
     }
 
-    prove every other: Action {
-      (symbols[Int(other)] == symbols[Int(action)]) == (other == action)
-    }
-
-    prove has_bit(known_symbols, symbols[Int(action)])
     bits |= u64(1) << symbols[Int(action)]
   }
 
@@ -329,10 +323,6 @@ inline fn count_ranks(root: Root, starts: SavedBits) -> (Row, List<Row>, List<u6
   var totals = rows.zeros, strays = rows.zeros
   for index in 0..row_ranks.size {
     invariant has_ranks(totals, root, lanes * index)
-    invariant every row in 0..index { has_ranks(row_ranks[row], root, lanes * row) }
-    invariant every window in 0..lanes * index {
-      has_counts(window_ranks[window], root, lanes * (window / lanes), window)
-    }
 
     invariant every window in 0..lanes * index {
       strays[window % lanes] != 0 or has_no_strays(root, starts, window)
@@ -434,7 +424,6 @@ inline fn ActionTree.at_leaves(self, branch: Branch, leaves: u8) -> Marks {
   for leaf in 0..1 << depth {
     invariant every index in 0..size { has_leaves(own[index], self, branch, index, leaves, leaf) }
 
-    prove has_bit(leaves, leaf) == ((leaves >> leaf) & 1 != 0)
     if (leaves >> leaf) & 1 == 0 { continue }
 
     // A branch with fewer than three levels is tested by its last one again.
@@ -445,8 +434,6 @@ inline fn ActionTree.at_leaves(self, branch: Branch, leaves: u8) -> Marks {
       (@leaf_at(branch, position) == leaf)
         == (code
           == Int(low.has(position)) + 2 * Int(middle.has(position)) + 4 * Int(high.has(position)))
-    } by {
-      cases depth, leaf
     }
 
     for index in 0..size {
@@ -459,7 +446,6 @@ inline fn ActionTree.at_leaves(self, branch: Branch, leaves: u8) -> Marks {
         has_bit(more, bit) == (@leaf_at(branch, 64 * index + bit) == leaf)
       }
 
-      prove has_leaves(own[index] | more, self, branch, index, leaves, leaf + 1)
       own[index] |= more
     }
   }
@@ -468,8 +454,6 @@ inline fn ActionTree.at_leaves(self, branch: Branch, leaves: u8) -> Marks {
   own[size - 1] &= low_bits(Int(@sizes[branch] % 64))
   prove every position in 0..64 * size {
     has_bit(unmasked[position / 64], position % 64) == has_bit(leaves, @leaf_at(branch, position))
-  } by {
-    prove has_leaves(unmasked[position / 64], self, branch, position / 64, leaves, 1 << depth)
   }
 
   Marks { words }
@@ -516,9 +500,8 @@ simd fn ActionTree.count_symbols(self, bits: u64) -> Size {
     invariant count == symbols_before(self, bits, branch, @slot_count())
 
     leaves = leaves_of(bits, branch)
-    if leaves == 0 {
-      proof counts_no_leaves(self, bits, branch, @slot_count())
-    } else if branch < first_deep_branch {
+    if leaves == 0 { continue }
+    if branch < first_deep_branch {
       count +%= @count_shallow(bits, branch)
     } else {
       found = @at_leaves(branch, leaves)
@@ -578,9 +561,8 @@ pub simd fn ActionTree.locate(self, actions: ActionSet, windows: Windows) -> Mar
     invariant is_located_up_to(marks, self, actions.bits, windows, branch, 0)
 
     leaves = leaves_of(actions.bits, branch)
-    if leaves == 0 {
-      proof branch_has_none(self, actions.bits, branch)
-    } else if branch < first_deep_branch {
+    if leaves == 0 { continue }
+    if branch < first_deep_branch {
       for index in 0..windows.batch_count() {
         invariant is_located_up_to(marks, self, actions.bits, windows, branch, index)
 
@@ -644,11 +626,6 @@ inline fn ActionTree.in_branch(self, branch: Branch, batch: Batch) -> Row {
   claim every k in 0..lanes { result[k] == members(@root, branch, batch.window(k)) }
 
   (low, middle, high) = (@root[0].load(batch), @root[1].load(batch), @root[2].load(batch))
-  prove every k in 0..lanes {
-    with_code(low[k], middle[k], high[k], branch) == members(@root, branch, batch.window(k))
-  } by {
-    members_are_in_branch(@root, branch, batch.window(k))
-  }
 
   row_of(k => with_code(low[k], middle[k], high[k], branch))
 }
@@ -680,9 +657,7 @@ pub simd fn ActionTree.points_of(self, marks: Marks, windows: Windows) -> Size {
   claim if windows.cover(marks) { result == @marked_points(marks, @slot_count()) }
 
   spec amounts = points_by_window(self, marks, windows.total)
-  prove every window in 0..windows.total { marks.at(window) != 0 or amounts[window] == 0 } by {
-    unmarked_score_nothing(self, marks, window, 64)
-  }
+  prove every window in 0..windows.total { marks.at(window) != 0 or amounts[window] == 0 }
 
   proof if windows.cover(marks) { visits_add_up(windows, amounts) }
 
@@ -743,7 +718,6 @@ inline fn ActionTree.share(self, branch: Branch, found: Marks, batch: Batch) -> 
   prove every k in 0..lanes { is_share(shares[k], found, self, branch, batch.window(k)) } by {
     spec rank = rank_at(@root, branch, 64 * batch.window(k))
     prove shares[k] == bits_from(found.at(rank / 64), found.at(rank / 64 + 1), offsets[k])
-    reads_from(found, rank, offsets[k])
   }
 
   shares
@@ -752,7 +726,6 @@ inline fn ActionTree.share(self, branch: Branch, found: Marks, batch: Batch) -> 
 inline fn bits_at(found: Marks, position: u64) -> u64 {
   claim every bit in 0..64 { has_bit(result, bit) == found.has(position + bit) }
 
-  proof reads_from(found, position, position)
   bits_from(found.words[Int(position / 64)], found.words[Int(position / 64) + 1], position)
 }
 

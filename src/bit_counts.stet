@@ -30,11 +30,7 @@ pub proof fn counts_below(word: u64, end: Int) {
   }
 }
 
-pub proof fn counts_all(word: u64) {
-  claim word.count_ones() == ones_below(word, 64)
-
-  counts_below(word, 63)
-}
+pub proof fn counts_all(word: u64) { claim word.count_ones() == ones_below(word, 64) }
 
 // Shifting out the bits above `bit` counts those up to it.
 pub proof fn counts_up_to(word: u64, bit: Int) {
@@ -72,12 +68,6 @@ pub spec fn is_spread(spread: u64, packed: u64, mask: u64, size: Int) -> Bool {
   every bit in 0..size {
     has_bit(spread, bit) == (has_bit(mask, bit) and has_bit(packed, ones_below(mask, bit)))
   }
-}
-
-pub proof fn shifts(word: u64, distance: Int, bit: Int) {
-  require 0 <= distance < 64, 0 <= bit < 64
-  claim has_bit(word >> distance, bit) == has_bit(word, bit + distance)
-  claim has_bit(word <<% distance, bit) == has_bit(word, bit - distance)
 }
 
 pub proof fn bits_of_bytes(word: u64, bit: Int) {

@@ -88,7 +88,7 @@ pub fn decode(bytes: [u8]) -> Block? {
 
   clock = ClockBits { first_tick, planes }
   prove starts.bytes.size / 8 == window_count and clock.planes.size == plane_count
-  prove clock.fits(starts) by { cases plane_count }
+  prove clock.fits(starts)
   Block { first_possession, possessions: try PossessionBits.of(starts), clock, actions }
 }
 

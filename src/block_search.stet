@@ -1,9 +1,7 @@
 // Searches one block: the sieve counts its matches, and the search finds those that are listed.
 import ./block { Block, Reader }
-import ./landmarks { Landmarks, Scores, is_narrower, marks_any, marks_each, visits_possession }
-import ./matching {
-  Query, are_ends, is_match, is_within, latest_start, matched_count, matched_points, steps_in,
-}
+import ./landmarks { Landmarks, Scores, marks_any, marks_each, visits_possession }
+import ./matching { Query, are_ends, is_match, is_within, matched_count, matched_points, steps_in }
 import ./report { Tally }
 import ./search { Findings, Looseness, Match, are_in_order, is_right, lists_matches }
 import ./sieve { Sifted }
@@ -70,13 +68,12 @@ pub fn find(source: Block, query: Query, to_beat: Looseness?) -> Outcome {
     }
   }
 
-  Sifted { wanted, ruled_out, ends, leads, visited } = sieve.sift(
-    source, query, listed_ticks,
-  ) else {
+  sifted = sieve.sift(source, query, listed_ticks) else {
     proof search.matches_add_up([], source, query)
     return Outcome {}
   }
 
+  Sifted { wanted, ruled_out, ends, leads, visited } = take sifted
   lead_count = leads.total()
   if lead_count == 0 {
     proof no_lead_beats(leads, source, query, to_beat, listed_ticks)
@@ -157,7 +154,6 @@ fn around_leads(
 
   var with_leads = copy visited
   with_leads.narrow(leads)
-  prove is_narrower(with_leads, visited, source)
   prove every last in 0..64 * leads.words.size {
     every other in 0..source.slot_count() {
       if leads.has(last)
@@ -167,7 +163,6 @@ fn around_leads(
       }
     }
   } by {
-    matching.matches_make_sense(source, _query, latest_start(source, _query.wanted, last), last)
     matching.short_possessions_fit(source, min(other, last), max(other, last))
   }
 

@@ -135,7 +135,6 @@ pub simd fn ClockBits.index(self, starts: SavedBits, gathers_bytes: Bool) -> Clo
   var wraps_before: List<Size> = List.filled(wraps.size, 0), count: Size = 0
   for window, word in wraps {
     invariant count == @wraps_before(starts, 64 * window)
-    invariant every done in 0..window { wraps_before[done] == @wraps_before(starts, 64 * done) }
 
     proof {
       wraps_in_window(self, starts, word, window, 64)
@@ -171,8 +170,6 @@ inline fn ClockBits.find_wraps(self, starts: SavedBits) -> List<u64> {
       )
       prove every k in 0..lanes {
         marks_less(compared[k], @planes, count + 1, starts, first + k)
-      } by {
-        compares_plane(less[k], @planes, count, starts, first + k)
       }
 
       less = compared
@@ -203,33 +200,20 @@ inline fn gather_bytes(planes: [SavedBits]) -> List<u8> {
   bytes.reserve(64 * planes[0].word_count())
   for index in 0..planes[0].word_count() / lanes {
     invariant bytes.size == 64 * lanes * index
-    invariant every slot, byte in bytes { has_planes(byte, planes, 0, slot) }
 
     first = lanes * index
     var gathered = [[u8(0); 64]; lanes]
     for plane in reverse 0..planes.size {
-      invariant every k in 0..lanes { has_bytes(gathered[k], planes, plane, first + k) }
-
       part = planes[plane].bytes[8 * first..][..8 * lanes]
       for window in 0..lanes {
-        invariant every k in 0..lanes {
-          has_bytes(gathered[k], planes, plane + Int(k >= window), first + k)
-        }
-
         word = part.load_le64(8 * window)
-        prove word == planes[plane].at(first + window)
         spec before = gathered[window]
         shift_in(edit gathered[window], word)
         proof gathers_plane(before, gathered[window], planes, plane, first + window)
       }
     }
 
-    for window in 0..lanes {
-      invariant bytes.size == 64 * (first + window)
-      invariant every slot, byte in bytes { has_planes(byte, planes, 0, slot) }
-
-      bytes.extend(gathered[window])
-    }
+    for window in 0..lanes { bytes.extend(gathered[window]) }
   }
 
   bytes
@@ -270,7 +254,6 @@ pub inline fn ClockIndex.tick_at(self, slot: Size) -> Int {
     joins_planes(low, high, @clock.planes, @gathered, slot)
     ticks_fit(@clock, @starts, slot)
     joins_wraps(wraps, low | (high <<% @gathered), plane_count)
-    unfold @clock.tick_of(@starts, slot)
   }
 
   // A block is refused unless its ticks fit.
@@ -284,10 +267,7 @@ fn bits_at(planes: [SavedBits], slot: Size) -> u64 {
 
   var bits = u64(0)
   for plane in reverse 0..planes.size {
-    invariant has_planes(bits, planes, plane, slot)
-
     bit = (planes[plane].word(slot / 64) >> (slot % 64)) & 1
-    proof shifts_in_plane(bits, bit, planes, plane, slot)
     bits = (bits <<% 1) | bit
   }
 

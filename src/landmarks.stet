@@ -7,7 +7,7 @@ import ./action_tree { ActionSet }
 import ./block { Block }
 import ./matching { Query, points_before, points_in }
 import ./possession_bits { Possession }
-import ./windows { Marks, Windows, ranks_stay }
+import ./windows { Marks, Windows }
 
 pub data Landmarks { visited: Windows, wanted: List<Marks>, ruled_out: Marks, scores: Scores }
 
@@ -58,10 +58,6 @@ pub fn locate(source: Block, actions: [Action], visited: Windows) -> Marks {
   marks = source.actions.locate(set, visited)
   prove every slot in 0..source.slot_count() {
     marks.has(slot) == (visited.visits(slot / 64) and source.is_one_of(actions, slot))
-  } by {
-    if visited.visits(slot / 64) {
-      prove has_bit(marks.at(slot / 64), slot % 64) == source.actions.is_one_of(set, slot)
-    }
   }
 
   marks

@@ -169,9 +169,6 @@ pub simd fn PossessionBits.index(self, first_number: Size) -> PossessionIndex {
   var numbers: List<Size> = List.filled(@starts.word_count(), 0), number = first_number
   for window in 0..numbers.size {
     invariant number == first_number + begun_before(@starts, 64 * window)
-    invariant every done in 0..window {
-      numbers[done] == first_number + begun_before(@starts, 64 * done)
-    }
 
     prove follows_on(@starts, window)
     proof begun_by_word(@starts, window)

@@ -132,7 +132,6 @@ pub inline fn deposit(source: Row, mask: Row) -> Row {
   for k in 0..4 * lanes { quarters[k] = deposit_16(quarters[k], quarter_masks[k]) }
 
   joined = join_quarters(quarters)
-  prove every k in 0..2 * lanes { halves[k] == split_32(unsplit[k], half_masks[k]) }
   prove every k in 0..2 * lanes { joined[k] == deposited_32(unsplit[k], half_masks[k]) } by {
     unfold deposited_32(unsplit[k], half_masks[k])
   }
@@ -181,14 +180,9 @@ pub inline fn extract(source: Row, mask: Row) -> Row {
     halves[k] = (halves[k] & 0xffff) | ((halves[k] >> 16) <<% (used & 31))
   }
 
-  prove every k in 0..2 * lanes { halves[k] == extracted_32(sources[k], half_masks[k]) } by {
-    unfold extracted_32(sources[k], half_masks[k])
-  }
+  prove every k in 0..2 * lanes { halves[k] == extracted_32(sources[k], half_masks[k]) }
 
   words = join_halves(halves)
-  prove every k in 0..lanes {
-    words[k] == u64(halves[2 * k]) | (u64(halves[2 * k + 1]) << 32)
-  }
 
   packed = row_of(
     k => (words[k] & 0xffff_ffff) | ((words[k] >> 32) <<% (mask[k] & 0xffff_ffff).count_ones())

@@ -11,8 +11,8 @@ import ./bit_counts { ones_below }
 import ./block { Block }
 import ./landmarks { is_narrower, marks_any, marks_each }
 import ./leaps {
-  Course, Leap, course_begins, course_goes_on, cursor_is_clear, cursor_lands, departure,
-  origins_keep_order, some_cursor_lands,
+  Course, Leap, course_begins, cursor_is_clear, cursor_lands, departure, origins_keep_order,
+  some_cursor_lands,
 }
 import ./matching {
   Query, are_ends, ends_a_match, has_in_order, has_no_match, holds_an_end, is_match, is_matched,
@@ -115,11 +115,12 @@ fn locate_wanted(source: Block, query: Query, edit visited: Windows) -> List<Mar
   // `located` is in the order of `wanted`, and `positions` says where each of them is in that.
   var located = List<Marks>(), positions = List<Int>()
   for done, action in actions {
+    // No match has been lost, and each position of the actions so far has its marks.
     invariant visits_matches(visited, source, query)
       and are_located(located, positions, source, query.wanted, visited)
-    invariant every position, other in query.wanted {
-      positions.has(position) == actions[..done].has(other)
-    }
+      and every position, other in query.wanted {
+        positions.has(position) == actions[..done].has(other)
+      }
 
     if located.size == 1 {
       proof some_actions_mark_matches(located[0], located, positions, source, query, visited)
@@ -140,7 +141,6 @@ fn locate_wanted(source: Block, query: Query, edit visited: Windows) -> List<Mar
 
       if other != action { continue }
       at = positions.partition_point(earlier => earlier < position)
-      proof inserts_position(positions, at, position, query.wanted.size)
       positions.insert(at, position)
       located.insert(at, marks)
     }
@@ -172,10 +172,7 @@ fn by_rarity(source: Block, wanted: [Action]) -> List<Action>? {
 
     if counts.any(known => known.1 == action) { continue }
     count = source.actions.count(ActionSet.of([action]))
-    if count == 0 {
-      prove is_absent(source, action)
-      return none
-    }
+    if count == 0 { return none }
 
     counts.push((count, action))
   }
@@ -191,8 +188,6 @@ simd fn leap(source: Block, wanted: [Marks], ruled_out: read Marks?, visited: Wi
 
   var ends = Marks.new(visited.total)
   for index in 0..visited.batch_count() {
-    invariant has_cursors(ends, course, visited, index)
-
     batch = visited.batch(index)
     (starts, barred) =
       (source.possessions.starts.load(batch), ruled_out?.load(batch) else rows.zeros)
@@ -202,14 +197,12 @@ simd fn leap(source: Block, wanted: [Marks], ruled_out: read Marks?, visited: Wi
     }
 
     for step, next in wanted[1..] {
+      // Each pass makes one of the course's leaps.
       invariant course.is_at(cursors, batch, step)
 
       made = Leap.of(cursors, next.load(batch), starts, barred)
       cursors = made.carry(cursors)
-      prove course.takes(made, batch, step)
-      prove every k in 0..lanes { cursors[k] == course.cursors(batch.window(k), step + 1) } by {
-        course_goes_on(course, batch.window(k), step)
-      }
+      prove every k in 0..lanes { cursors[k] == course.cursors(batch.window(k), step + 1) }
     }
 
     ends.store(batch, cursors)
@@ -291,7 +284,6 @@ simd fn ends_within(
   var timely = ticks.map(_ => Marks.new(visited.total)), watch = Stopwatch.new(bounds[0])
   var leaps = List.filled(wanted.size - 1, Leap { through: rows.zeros, targets: rows.zeros })
   for index in 0..visited.batch_count() {
-    invariant timely.size == ticks.size and leaps.size == wanted.size - 1
     invariant every which, ends in timely {
       has_timely_ends(ends, source, course, ticks[which], visited, index)
     }
@@ -300,7 +292,6 @@ simd fn ends_within(
     firsts = make_leaps(edit leaps, source, wanted, ruled_out, batch)
     watch.time(source.clock, batch, firsts, leaps, course)
     for which, bound in bounds {
-      invariant timely.size == ticks.size
       invariant every at, ends in timely {
         has_timely_ends(ends, source, course, ticks[at], visited, index + Int(at < which))
       }
@@ -328,9 +319,7 @@ inline fn make_leaps(
 
   (starts, barred) = (source.possessions.starts.load(batch), ruled_out.load(batch))
   firsts = wanted[0].load(batch)
-  prove every k in 0..lanes { firsts[k] == course.cursors(batch.window(k), 0) } by {
-    course_begins(course, batch.window(k))
-  }
+  prove every k in 0..lanes { firsts[k] == course.cursors(batch.window(k), 0) }
 
   var cursors = copy firsts
   for step, next in wanted[1..] {
@@ -340,10 +329,7 @@ inline fn make_leaps(
     made = Leap.of(cursors, next.load(batch), starts, barred)
     leaps[step] = made
     cursors = made.carry(cursors)
-    prove course.takes(made, batch, step)
-    prove every k in 0..lanes { cursors[k] == course.cursors(batch.window(k), step + 1) } by {
-      course_goes_on(course, batch.window(k), step)
-    }
+    prove every k in 0..lanes { cursors[k] == course.cursors(batch.window(k), step + 1) }
   }
 
   firsts
@@ -388,10 +374,6 @@ pub simd fn tally(source: Block, query: ProofOnly<Query>, ends: Marks, visited: 
     proof batch_adds_up(visited, amounts, index, counts)
     possessions = rows.add(possessions, counts)
     matched.store(batch, events)
-  }
-
-  prove every window in 0..visited.total {
-    visited.reaches(window, visited.batch_count()) == visited.visits(window)
   }
 
   proof marked_points_are_matched(matched, source, query, source.slot_count())

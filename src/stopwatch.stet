@@ -96,7 +96,6 @@ pub inline fn Stopwatch.time(
 
   var wraps = rows.zeros, borrows = rows.zeros
   for index, plane in clock.planes {
-    invariant @low_bits.size == clock.planes.size
     invariant every k in 0..lanes {
       has_subtracted(
         @low_bits,
@@ -206,14 +205,11 @@ inline fn count_wraps(
   }
 
   for count in 0..by_wraps.size {
-    invariant every done in 0..count {
-      all_have_passed(by_wraps[done], done, wraps, course, batch, 0)
-    }
-
     by_wraps[count] = if count == 0 { firsts } else { rows.zeros }
   }
 
   for step, leap in leaps {
+    // Before each leap, item n has just the cursors that have passed n wraps.
     invariant every count, cursors in by_wraps {
       all_have_passed(cursors, count, wraps, course, batch, step)
     }
@@ -237,7 +233,6 @@ inline fn count_wraps(
       cursors = by_wraps[count]
       landed = row_of(k => open[k] +% ((cursors[k] | (on_a_wrap[k] & leap.through[k])) <<% 1))
       arrived = row_of(k => ((landed[k] & ~wraps[k]) | on_a_wrap[k]) & leap.targets[k])
-      prove all_have_passed(cursors, count, wraps, course, batch, step)
       prove every k in 0..lanes {
         have_passed(arrived[k], count, wraps[k], course, batch.window(k), step + 1)
           and are_on_wrap(landed[k] & wraps[k], count + 1, wraps[k], course, batch.window(k), step)

@@ -25,7 +25,6 @@ pub proof fn picks_add_up(amounts: [Int], picks: [Int]) {
   claim picked_sum(amounts, picks, picks.size) == amounts.sum()
 
   first_picks_add_up(amounts, picks, picks.size)
-  skips_zeros(amounts, end_of(picks, picks.size), amounts.size)
 }
 
 spec fn end_of(picks: [Int], count: Int) -> Int { (picks.get(count - 1) else -1) + 1 }
@@ -35,18 +34,5 @@ proof fn first_picks_add_up(amounts: [Int], picks: [Int], count: Int) {
   decreases count
   claim picked_sum(amounts, picks, count) == amounts[..end_of(picks, count)].sum()
 
-  if count > 0 {
-    first_picks_add_up(amounts, picks, count - 1)
-    if end_of(picks, count - 1) <= picks[count - 1] {
-      skips_zeros(amounts, end_of(picks, count - 1), picks[count - 1])
-    }
-  }
-}
-
-proof fn skips_zeros(amounts: [Int], start: Int, end: Int) {
-  require 0 <= start <= end <= amounts.size, every at in start..end { amounts[at] == 0 }
-  decreases end - start
-  claim amounts[..end].sum() == amounts[..start].sum()
-
-  if start < end { skips_zeros(amounts, start, end - 1) }
+  if count > 0 { first_picks_add_up(amounts, picks, count - 1) }
 }

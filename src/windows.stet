@@ -84,8 +84,6 @@ pub simd fn Marks.total(self) -> Size {
 
   var count = u64(0)
   for window, word in @words {
-    invariant count == @rank(64 * window)
-
     proof ranks_by_word(self, window)
     count +%= u64(word.count_ones())
   }
@@ -109,10 +107,7 @@ pub simd fn Marks.slots(self) -> List<Size> {
   for window, word in @words {
     invariant count == @rank(64 * window) and lists_marks(self, slots, count)
 
-    proof {
-      ranks_by_word(self, window)
-      rests(word, word)
-    }
+    proof ranks_by_word(self, window)
 
     // It writes several whether they're there or not, since how many there are can't be foreseen.
     if total < @words.size / 8 and word == 0 { continue }
@@ -169,16 +164,7 @@ pub inline fn Marks.store(edit self, batch: Batch, row: Row) {
     for k in 0..lanes { part[k] = row[k] }
   } else {
     picked = batch.picked[..lanes]
-    for k in 0..lanes {
-      invariant @words.size == old @words.size
-      invariant every window in 0..@words.size {
-        (any done in 0..k { batch.window(done) == window and @at(window) == row[done] })
-          or (@at(window) == (old self).at(window)
-            and every done in 0..k { batch.window(done) != window })
-      }
-
-      @words[picked[k]] = row[k]
-    }
+    for k in 0..lanes { @words[picked[k]] = row[k] }
   }
 }
 
@@ -321,16 +307,12 @@ pub fn Windows.all(total: Size) -> Windows {
   require total % lanes == 0
   claim result.total == total and every window in 0..total { result.visits(window) }
 
-  all = Windows { total }
-  proof unfold all.order()
-  prove every window in 0..total { all.order()[window] == window }
-  all
+  Windows { total }
 }
 
 pub inline fn Windows.batch_count(self) -> Size {
   claim lanes * result == @order().size
 
-  proof unfold @order()
   (@picked?.size else @total) / lanes
 }
 
@@ -346,18 +328,8 @@ pub inline fn Windows.batch(self, index: Size) -> Batch {
     }
   }
 
-  proof unfold @order()
   first = lanes * index
-  batch = Batch {
-    first,
-    picked: if @picked is some(picked) { picked[first..][..lanes] } else { [] },
-  }
-
-  prove if first + lanes <= @order().size {
-    every at in first..first + lanes { @order()[at] == batch.window(at - first) }
-  }
-
-  batch
+  Batch { first, picked: if @picked is some(picked) { picked[first..][..lanes] } else { [] } }
 }
 
 // For each byte, the positions of its set bits come first.
@@ -370,19 +342,10 @@ fn list_set_bits() -> [[u32; lanes]; 256] {
 
   var all = [[u32(0); lanes]; 256]
   for byte in 0..256 {
-    invariant every done in 0..byte {
-      lists_bits(u64(done), all[done], ones_below(u64(done), lanes))
-    }
-
     var count = 0
     for bit in 0..lanes {
-      invariant every done in 0..byte {
-        lists_bits(u64(done), all[done], ones_below(u64(done), lanes))
-      }
-
       invariant count == ones_below(u64(byte), bit) and lists_bits(u64(byte), all[byte], count)
 
-      prove (byte >> bit) & 1 == Int(has_bit(u64(byte), bit))
       all[byte][count] = u32(bit)
       count += (byte >> bit) & 1
     }
@@ -403,7 +366,6 @@ pub simd fn Windows.narrow(edit self, marks: Marks) {
     if @visits(window) { (old self).visits(window) }
   }
 
-  proof unfold @order()
   var kept = if @picked is some(picked) {
     keep_marked(picked, marks, @total)
   } else {
@@ -413,17 +375,8 @@ pub simd fn Windows.narrow(edit self, marks: Marks) {
     pick_marked(marks, marked, @total)
   }
 
-  spec unpadded = kept
   kept.grow_to(kept.size.round_up(lanes), u32(@total - 1))
-  prove every at in 0..unpadded.size { kept[at] == unpadded[at] }
   @picked = kept
-  proof unfold @order()
-  prove every at in 0..unpadded.size { @order()[at] == unpadded[at] }
-  prove if old @picked is some(picked) {
-    every at in 0..picked.size { (old self).order()[at] == picked[at] }
-  } else {
-    every window in 0..@total { (old self).order()[window] == window }
-  }
 }
 
 inline fn keep_marked(picked: [u32], marks: Marks, total: Size) -> List<u32> {
@@ -442,20 +395,7 @@ inline fn keep_marked(picked: [u32], marks: Marks, total: Size) -> List<u32> {
   }
 
   var kept = List.filled(picked.size, u32(0)), count = 0
-  for index, window in picked {
-    invariant 0 <= count <= index and kept.size == picked.size
-    invariant every at in 0..count {
-      any from in 0..index { picked[from] == kept[at] }
-    }
-
-    invariant every from in 0..index {
-      marks.at(picked[from]) == 0 or any at in 0..count { kept[at] == picked[from] }
-    }
-
-    invariant every later in 0..count {
-      every earlier in 0..later { kept[earlier] < kept[later] or kept[later] == total - 1 }
-    }
-
+  for window in picked {
     kept[count] = window
     count += Int(marks.words[window] != 0)
   }
@@ -471,21 +411,19 @@ inline fn pick_marked(marks: Marks, marked: Int, total: Size) -> List<u32> {
 
   var picked = List.filled(marked + lanes, u32(0)), count = 0
   for row in 0..total / lanes {
+    // The rows so far have been picked exactly.
     invariant picks_marked(picked, count, marks, lanes * row)
 
     first = lanes * row
     part = marks.words[first..][..lanes]
     var has_marks = u8(0)
     for k in 0..lanes {
-      invariant every bit in 0..lanes { has_bit(has_marks, bit) == (bit < k and part[bit] != 0) }
-
       has_marks |= if part[k] != 0 { u8(1) << k } else { 0 }
     }
 
     spec before = picked
     edit room = picked[count..][..lanes]
     for k in 0..lanes { room[k] = u32(first) +% set_bits[has_marks][k] }
-    prove lists_bits(has_marks, set_bits[has_marks], ones_below(has_marks, lanes))
     proof lists_every_bit(has_marks, set_bits[has_marks])
     proof picks_a_row(before, picked, count, marks, first, has_marks, set_bits[has_marks])
     count += has_marks.count_ones()

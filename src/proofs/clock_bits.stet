@@ -18,17 +18,6 @@ proof fn planes_make_number(word: u64, planes: [SavedBits], count: Int, slot: In
   if count > 0 {
     planes_make_number(word, planes, count - 1, slot)
     bit_counts.low_bits_add_up(word, count - 1)
-    prove has_bit(word, count - 1) == planes[count - 1].has(slot)
-  }
-}
-
-proof fn shifts_in_plane(word: u64, bit: u64, planes: [SavedBits], plane: Int, slot: Int) {
-  require 0 <= plane < planes.size <= 56, has_planes(word, planes, plane + 1, slot)
-  require bit == Int(planes[plane].has(slot))
-  claim has_planes((word <<% 1) | bit, planes, plane, slot)
-
-  prove every at in 0..64 {
-    has_bit((word <<% 1) | bit, at) == if at == 0 { bit == 1 } else { has_bit(word, at - 1) }
   }
 }
 
@@ -51,13 +40,6 @@ proof fn gathers_plane(
   }
 
   claim has_bytes(after, planes, plane, window)
-
-  prove every k in 0..64 { has_planes(after[k], planes, plane, 64 * window + k) } by {
-    spec bit = u64(Int(has_bit(planes[plane].at(window), k)))
-    shifts_in_plane(before[k], bit, planes, plane, 64 * window + k)
-    prove not has_bit(before[k], 7)
-    prove u64(after[k]) == (u64(before[k]) <<% 1) | bit
-  }
 }
 
 proof fn joins_planes(low: u64, high: u64, planes: [SavedBits], gathered: Int, slot: Int) {
@@ -67,29 +49,13 @@ proof fn joins_planes(low: u64, high: u64, planes: [SavedBits], gathered: Int, s
   claim low | (high <<% gathered) == saved_bits(planes, planes.size, slot)
 
   spec word = low | (high <<% gathered)
-  prove every bit in 0..64 {
-    has_bit(word, bit) == (bit < planes.size and planes[bit].has(slot))
-  } by {
-    bit_counts.shifts(high, gathered, bit)
-    if bit >= gathered {
-      prove has_bit(high, bit - gathered) == (bit < planes.size and planes[bit].has(slot))
-    }
-  }
 
   planes_make_number(word, planes, planes.size, slot)
-  has_only_low_bits(word, planes.size)
-}
-
-proof fn has_only_low_bits(word: u64, count: Int) {
-  require 0 <= count < 64, every bit in 0..64 { bit < count or not has_bit(word, bit) }
-  claim word & ((u64(1) << count) - 1) == word by bits
 }
 
 proof fn joins_wraps(wraps: u64, saved: u64, plane_count: PlaneCount) {
   require saved < 1 << plane_count, wraps * (1 << plane_count) <= 1 << 56
   claim (wraps <<% plane_count) | saved == wraps * (1 << plane_count) + saved
-
-  cases plane_count
 }
 
 pub proof fn wraps_in_window(
@@ -104,10 +70,7 @@ pub proof fn wraps_in_window(
   claim clock.wraps_before(starts, 64 * window + bit)
     == clock.wraps_before(starts, 64 * window) + ones_below(word, bit)
 
-  if bit > 0 {
-    wraps_in_window(clock, starts, word, window, bit - 1)
-    prove has_bit(word, bit - 1) == clock.wraps_at(starts, 64 * window + bit - 1)
-  }
+  if bit > 0 { wraps_in_window(clock, starts, word, window, bit - 1) }
 }
 
 spec fn marks_wraps(word: u64, clock: ClockBits, starts: SavedBits, window: Int) -> Bool {
@@ -131,30 +94,6 @@ spec fn marks_less(
   }
 }
 
-proof fn compares_plane(
-  less: u64,
-  planes: [SavedBits],
-  count: Int,
-  starts: SavedBits,
-  window: Int,
-) {
-  require 0 <= count < planes.size, window >= 0, marks_less(less, planes, count, starts, window)
-
-  spec word = planes[count].at(window)
-  spec earlier = (word <<% 1) | last_bit(planes[count].at(window - 1), starts.at(window - 1))
-  claim marks_less(is_less(word, earlier, less), planes, count + 1, starts, window)
-
-  prove every bit in 0..64 {
-    slot = 64 * window + bit
-    has_bit(is_less(word, earlier, less), bit)
-      == (saved_bits(planes, count + 1, slot)
-        < saved_bits(planes, count + 1, event_before(starts, slot)))
-  } by {
-    prove has_bit(earlier, bit) == planes[count].has(event_before(starts, 64 * window + bit))
-    prove has_bit(word, bit) == planes[count].has(64 * window + bit)
-  }
-}
-
 proof fn no_wraps_without_events(clock: ClockBits, starts: SavedBits, start: Int, end: Int) {
   require start <= end, every slot in start..end { not has_event(starts, slot) }
   decreases end - start
@@ -175,15 +114,8 @@ pub proof fn ticks_grow(clock: ClockBits, starts: SavedBits, first: Int, last: I
     possession_bits.begun_grows(starts, first + 1, last + 1)
     prove not possession_bits.begins_at(starts, last)
     prove possession_bits.follows_on(starts, last / 64)
-    prove has_event(starts, before) and first <= before < last
-    possession_bits.begun_grows(starts, first + 1, before + 1)
     ticks_grow(clock, starts, first, before)
     no_wraps_without_events(clock, starts, before + 1, last)
-    unfold clock.tick_of(starts, before)
-    unfold clock.tick_of(starts, last)
-    prove clock.tick_of(starts, before) <= clock.tick_of(starts, last) by {
-      cases clock.wraps_at(starts, last)
-    }
   }
 }
 
@@ -191,9 +123,4 @@ pub proof fn ticks_fit(clock: ClockBits, starts: SavedBits, slot: Int) {
   require clock.fits(starts), has_event(starts, slot)
   claim 0 <= clock.tick_of(starts, slot) <= 1 << 56
   claim clock.wraps_before(starts, slot + 1) * (1 << clock.planes.size) <= 1 << 56
-
-  unfold clock.tick_of(starts, slot)
-  prove clock.wraps_before(starts, slot + 1) + 1 <= 64 * (starts.bytes.size / 8)
-  prove (clock.wraps_before(starts, slot + 1) + 1) * (1 << clock.planes.size)
-    <= 64 * (starts.bytes.size / 8) * (1 << clock.planes.size)
 }

@@ -5,10 +5,6 @@ proof fn bits_make_points(source: Block, slot: Int) {
   claim source.actions.points_at(slot)
     == Int(source.is_one_of(worth_one_or_three, slot))
       + 2 * Int(source.is_one_of(worth_two_or_three, slot))
-
-  prove every action: Action {
-    action.points == Int(worth_one_or_three.has(action)) + 2 * Int(worth_two_or_three.has(action))
-  }
 }
 
 spec fn Scores.before(self, slot: Int) -> Int { @ones.rank(slot) + 2 * @twos.rank(slot) }
@@ -41,9 +37,6 @@ pub proof fn scores_add_up(
 proof fn scores_end(scores: Scores, source: Block, visited: Windows, end: Int) {
   require scores.are_right(source, visited), end >= source.slot_count()
   claim scores.before(end) == scores.before(source.slot_count())
-
-  ranks_stay(scores.ones, source.slot_count(), end)
-  ranks_stay(scores.twos, source.slot_count(), end)
 }
 
 proof fn counts_make_points(source: Block, ones: ActionSet, twos: ActionSet, end: Int) {

@@ -11,20 +11,10 @@ pub spec fn departure(through: u64, bit: Int) -> Int {
   if has_bit(through, bit - 1) { departure(through, bit - 1) } else { bit - 1 }
 }
 
-proof fn carries_one_bit(through: u64, cursors: u64) {
-  require through & cursors == 0
-
-  spec moving = (through +% (cursors <<% 1)) ^ through
-  claim moving == ((moving & through) | cursors) <<% 1 by bits
-}
-
 proof fn moves_on(moving: u64, through: u64, cursors: u64, bit: Int) {
   require through & cursors == 0, moving == ((moving & through) | cursors) <<% 1, 0 <= bit < 64
   decreases bit
   claim has_bit(moving, bit) == has_bit(cursors, departure(through, bit))
-
-  prove has_bit(moving, bit)
-    == if has_bit(through, bit - 1) { has_bit(moving, bit - 1) } else { has_bit(cursors, bit - 1) }
 
   if bit > 0 { moves_on(moving, through, cursors, bit - 1) }
 }
@@ -36,25 +26,12 @@ pub proof fn carries(through: u64, cursors: u64, bit: Int) {
     has_bit(through +% (cursors <<% 1), bit) == has_bit(cursors, departure(through, bit))
   }
 
-  carries_one_bit(through, cursors)
+  // The sum differs from `through` just where a cursor is on its way or has stopped.
   moves_on((through +% (cursors <<% 1)) ^ through, through, cursors, bit)
 }
 
 pub proof fn course_begins(course: Course, window: Int) {
   claim course.cursors(window, 0) == course.marks(window, 0)
-
-  unfold course.cursors(window, 0)
-}
-
-pub proof fn course_goes_on(course: Course, window: Int, step: Int) {
-  require step >= 0
-
-  spec (through, targets) = (course.through(window, step), course.targets(window, step))
-  claim course.cursors(window, step + 1)
-    == (through +% (course.cursors(window, step) <<% 1)) & targets
-  claim through & course.cursors(window, step) == 0 and through & targets == 0
-
-  unfold course.cursors(window, step + 1)
 }
 
 pub proof fn cursor_lands(course: Course, window: Int, step: Int, bit: Int) {
@@ -63,7 +40,6 @@ pub proof fn cursor_lands(course: Course, window: Int, step: Int, bit: Int) {
     == (has_bit(course.targets(window, step), bit)
       and has_bit(course.cursors(window, step), departure(course.through(window, step), bit)))
 
-  course_goes_on(course, window, step)
   carries(course.through(window, step), course.cursors(window, step), bit)
 }
 
@@ -88,9 +64,7 @@ pub proof fn cursor_is_clear(course: Course, window: Int, step: Int, bit: Int) {
   claim has_bit(course.marks(window, step), bit) and 0 <= origin <= bit
   claim every passed in origin + 1..bit + 1 { not has_bit(course.starts.at(window), passed) }
 
-  if step == 0 {
-    course_begins(course, window)
-  } else {
+  if step > 0 {
     cursor_lands(course, window, step - 1, bit)
     cursor_is_clear(course, window, step - 1, departure(course.through(window, step - 1), bit))
   }
@@ -121,7 +95,6 @@ pub proof fn some_cursor_lands(course: Course, window: Int, step: Int, from: Int
   claim course.last_cursor(window, step + 1, to) > from
 
   spec stop = departure(course.through(window, step), to)
-  prove not has_bit(course.through(window, step), from)
   cursor_lands(course, window, step, to)
   if not has_bit(course.cursors(window, step), stop) {
     some_cursor_lands(course, window, step, from, stop)

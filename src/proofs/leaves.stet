@@ -21,8 +21,6 @@ proof fn symbols_match(branch: Branch, leaf: Int, action: Action) {
   claim (branches[branch].get(leaf) == action) == (symbols[Int(action)] == 8 * branch + leaf)
   claim has_bit(known_symbols, 8 * branch + leaf) == (leaf < branches[branch].size)
   claim branches[branch].size <= 1 << depth_of(branch)
-
-  cases branch
 }
 
 proof fn symbols_are_actions(tree: ActionTree, actions: ActionSet, slot: Int) {
@@ -30,7 +28,6 @@ proof fn symbols_are_actions(tree: ActionTree, actions: ActionSet, slot: Int) {
   claim (tree.action_in(slot) is not none) == tree.has_symbol(known_symbols, slot)
 
   spec symbol = tree.symbol_at(slot)
-  unfold tree.action_in(slot)
   symbols_match(symbol / 8, symbol % 8, tree.action_in(slot) else :pass)
 }
 
@@ -45,10 +42,7 @@ proof fn leaves_have_symbols(tree: ActionTree, bits: u64, branch: Branch, slot: 
     has_event(tree.starts, slot) and position < tree.sizes[branch]
   }
 
-  prove has_no_strays(tree.root, tree.starts, slot / 64)
-  prove has_bit(occupied(tree.starts.at(slot / 64)), slot % 64) == has_event(tree.starts, slot)
   ranks_grow(tree.root, branch, slot + 1, tree.slot_count())
-  prove tree.symbol_at(slot) == 8 * branch + tree.leaf_at(branch, position)
 }
 
 proof fn level_has_bits(tree: ActionTree, branch: Branch, level: Int, bits: SavedBits) {
@@ -68,8 +62,6 @@ proof fn level_has_bits(tree: ActionTree, branch: Branch, level: Int, bits: Save
   } by {
     loaded_word_has_bytes(bits.bytes, 8 * (position / 64))
     bit_counts.bits_of_bytes(bits.at(position / 64), position % 64)
-    prove byte_of(bits.at(position / 64), position % 64 / 8) == bits.bytes[position / 8]
-    prove bits.bytes[position / 8] == tree.levels[start + position / 8]
   }
 }
 
@@ -128,17 +120,7 @@ proof fn shallow_branch_is_marked(tree: ActionTree, bits: u64, branch: Branch, w
   spec word = members(tree.root, branch, window) & occupied(tree.starts.at(window))
   claim marks_symbols(word, tree, bits, window, branch, branch + 1)
 
-  members_are_in_branch(tree.root, branch, window)
   prove has_bit(leaves_of(bits, branch), 0)
-  prove every bit in 0..64 {
-    has_bit(word, bit)
-      == (tree.has_symbol(bits, 64 * window + bit)
-        and branch_at(tree.root, 64 * window + bit) == branch)
-  } by {
-    if branch_at(tree.root, 64 * window + bit) == branch {
-      leaves_have_symbols(tree, bits, branch, 64 * window + bit)
-    }
-  }
 }
 
 proof fn deep_branch_is_marked(
@@ -156,7 +138,6 @@ proof fn deep_branch_is_marked(
   require is_spread(word, share, members(tree.root, branch, window), 64)
   claim marks_symbols(word, tree, bits, window, branch, branch + 1)
 
-  members_are_in_branch(tree.root, branch, window)
   prove every bit in 0..64 {
     has_bit(word, bit)
       == (tree.has_symbol(bits, 64 * window + bit)
@@ -166,19 +147,6 @@ proof fn deep_branch_is_marked(
     if branch_at(tree.root, 64 * window + bit) == branch {
       leaves_have_symbols(tree, bits, branch, 64 * window + bit)
     }
-  }
-}
-
-proof fn branch_has_none(tree: ActionTree, bits: u64, branch: Branch) {
-  require leaves_of(bits, branch) == 0
-  claim every slot in 0..tree.slot_count() {
-    branch_at(tree.root, slot) != branch or not tree.has_symbol(bits, slot)
-  }
-
-  prove every slot in 0..tree.slot_count() {
-    branch_at(tree.root, slot) != branch or not tree.has_symbol(bits, slot)
-  } by {
-    leaves_have_symbols(tree, bits, branch, slot)
   }
 }
 
@@ -207,18 +175,9 @@ spec fn is_located_up_to(
   }
 }
 
-proof fn reads_from(found: Marks, position: Int, offset: u64) {
-  require position >= 0, offset % 64 == position % 64
-
-  spec word = bits_from(found.at(position / 64), found.at(position / 64 + 1), offset)
-  claim every bit in 0..64 { has_bit(word, bit) == found.has(position + bit) }
-}
-
 proof fn spare_bits_are_ignored(branch: Branch, bits: Int, leaf: Int) {
   require 0 <= bits < 8
   claim if leaf == bits % (1 << depth_of(branch)) and leaf < branches[branch].size {
     actions_by_symbol[8 * branch + bits] == branches[branch][leaf]
   }
-
-  cases branch, bits
 }

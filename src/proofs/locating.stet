@@ -134,8 +134,6 @@ proof fn match_has_cursor(
   matching.short_possessions_fit(source, first, last)
   matching.possessions_are_unbroken(source, first, start, last)
   matching.possessions_are_unbroken(source, first, end, last)
-  prove end / 64 == last / 64
-  prove is_laid_out(course, source, actions, [], visited)
   stretch_has_cursor(course, source, actions, [], visited, positions.size, start, end)
 }
 
@@ -165,18 +163,7 @@ proof fn some_actions_mark_matches(
     }
   } by {
     match_has_cursor(located, positions, source, query, visited, first, last)
-    course_begins(course, last / 64)
-    prove visited.reaches(last / 64, visited.batch_count())
   }
-}
-
-proof fn inserts_position(positions: [Int], at: Int, position: Int, size: Int) {
-  require are_positions(positions, size),
-    0 <= position < size,
-    not positions.has(position),
-    0 <= at <= positions.size
-  require at == 0 or positions[at - 1] < position, at == positions.size or positions[at] >= position
-  claim are_positions(positions[..at] + [position] + positions[at..], size)
 }
 
 proof fn all_positions(positions: [Int], size: Int, count: Int) {
@@ -186,13 +173,7 @@ proof fn all_positions(positions: [Int], size: Int, count: Int) {
   claim count <= positions.size and every at in 0..count { positions[at] == at }
   claim if count == size { positions.size == size }
 
-  if count > 0 {
-    all_positions(positions, size, count - 1)
-    prove positions.has(count - 1)
-    prove count <= positions.size and positions[count - 1] == count - 1
-  }
-
-  if count == size and positions.size > size { prove positions[size] < size }
+  if count > 0 { all_positions(positions, size, count - 1) }
 }
 
 // Why a query may have no match at all.

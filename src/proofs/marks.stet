@@ -14,7 +14,6 @@ proof fn ranks_by_word(marks: Marks, window: Int) {
   claim marks.rank(64 * (window + 1)) == marks.rank(64 * window) + marks.at(window).count_ones()
 
   ranks_in_window(marks, window, 64)
-  bit_counts.counts_all(marks.at(window))
 }
 
 proof fn ranks_by_mask(marks: Marks, slot: Int) {
@@ -49,18 +48,10 @@ proof fn lists_every_mark(marks: Marks, slots: [Size]) {
     if marks.has(slot) { slots.has(slot) }
   }
 
-  prove every later in 0..slots.size {
-    every earlier in 0..later { slots[earlier] < slots[later] }
-  } by {
-    ranks_grow(marks, slots[later], slots[earlier])
-  }
-
   prove every slot in 0..64 * marks.words.size {
     if marks.has(slot) { slots.has(slot) }
   } by {
-    ranks_grow(marks, slot, 64 * marks.words.size)
     ranks_grow(marks, slot, slots[marks.rank(slot)])
-    ranks_grow(marks, slots[marks.rank(slot)], slot)
   }
 }
 
@@ -91,7 +82,6 @@ proof fn takes_lowest(marks: Marks, window: Int, left: u64) {
   rests(left, word)
   if left != 0 {
     spec bit = left.trailing_zeros()
-    prove has_bit(word, bit)
     prove word.count_ones()
       == (word & low_bits(bit)).count_ones() + (word & ~low_bits(bit)).count_ones()
     ranks_by_mask(marks, slot)

@@ -142,10 +142,8 @@ pub proof fn matches_make_sense(source: Block, query: Query, first: Int, last: I
   possession_bits.events_are_in_possessions(starts, last)
   possession_bits.begun_grows(starts, first + 1, last + 1)
   clock_bits.ticks_grow(source.clock, starts, first, last)
-  clock_bits.ticks_fit(source.clock, starts, first)
   clock_bits.ticks_fit(source.clock, starts, last)
   stretch_has_room(source, query.wanted, query.wanted.size, first, last)
-  unfold is_matched(source, query, source.possession_of(last))
 }
 
 // Unless a block has a long possession, each of its possessions lies in one window.
@@ -203,15 +201,6 @@ pub proof fn matched_have_ends(source: Block, query: Query, ends: Marks, possess
 
   claim is_matched(source, query, possession) == has_end
 
-  unfold is_matched(source, query, possession)
-  prove every end in 0..source.slot_count() {
-    if ends.has(end) and source.possession_of(end) == possession {
-      is_matched(source, query, possession)
-    }
-  } by {
-    matches_make_sense(source, query, latest_start(source, query.wanted, end), end)
-  }
-
   prove every last in 0..source.slot_count() {
     every first in 0..last + 1 {
       if is_match(source, query, first, last) and source.possession_of(last) == possession {
@@ -220,8 +209,6 @@ pub proof fn matched_have_ends(source: Block, query: Query, ends: Marks, possess
     }
   } by {
     prove holds_an_end(source, query.wanted, ends, first, last)
-    prove every inside in first..last + 1 { source.possession_of(inside) == possession } by {
-      possessions_are_unbroken(source, first, inside, last)
-    }
+    prove every inside in first..last + 1 { source.possession_of(inside) == possession }
   }
 }

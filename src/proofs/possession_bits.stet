@@ -68,11 +68,8 @@ proof fn begun_since_window(starts: SavedBits, window: Int, slot: Int) {
   claim begun_before(starts, slot + 1) > begun_before(starts, 64 * window)
 
   if has_event(starts, 64 * window) {
-    prove begins_at(starts, 64 * window)
     begun_grows(starts, 64 * window, slot + 1)
   } else {
-    prove slot / 64 > window and slot / 64 < starts.bytes.size / 8
-    prove follows_on(starts, window + 1)
     begun_since_window(starts, window + 1, slot)
     begun_grows(starts, 64 * window, 64 * (window + 1))
   }
@@ -84,7 +81,6 @@ pub proof fn events_are_in_possessions(starts: SavedBits, slot: Int) {
   claim slot < 64 * (starts.bytes.size / 8 - 1)
 
   begun_since_window(starts, 0, slot)
-  begun_grows(starts, slot + 1, 64 * (starts.bytes.size / 8))
 }
 
 proof fn bounds_hold_possession(starts: SavedBits, slot: Int, start: Int, end: Int, other: Int) {
@@ -97,14 +93,10 @@ proof fn bounds_hold_possession(starts: SavedBits, slot: Int, start: Int, end: I
   begun_grows(starts, start + 1, end)
   if other < start {
     begun_grows(starts, other + 1, start)
-  } else if other < end {
-    begun_grows(starts, start + 1, other + 1)
-  } else if has_event(starts, end) {
-    prove begins_at(starts, end)
+  } else if other >= end and has_event(starts, end) {
     begun_grows(starts, end, other + 1)
-  } else {
+  } else if other >= end {
     prove other / 64 > end / 64 and other / 64 < starts.bytes.size / 8
-    prove follows_on(starts, end / 64 + 1)
     begun_since_window(starts, end / 64 + 1, other)
     begun_grows(starts, end, 64 * (end / 64 + 1))
   }

@@ -17,8 +17,6 @@ proof fn members_are_in_branch(root: Root, branch: Int, window: Int) {
   claim every slot in 64 * window..64 * window + 64 {
     has_bit(members(root, branch, window), slot - 64 * window) == (branch_at(root, slot) == branch)
   }
-
-  unfold members(root, branch, window)
 }
 
 proof fn ranks_in_window(root: Root, branch: Int, window: Int, bit: Int) {
@@ -27,7 +25,6 @@ proof fn ranks_in_window(root: Root, branch: Int, window: Int, bit: Int) {
   claim rank_at(root, branch, 64 * window + bit)
     == rank_at(root, branch, 64 * window) + ones_below(members(root, branch, window), bit)
 
-  members_are_in_branch(root, branch, window)
   if bit > 0 { ranks_in_window(root, branch, window, bit - 1) }
 }
 
@@ -37,7 +34,6 @@ proof fn ranks_by_word(root: Root, branch: Int, window: Int) {
     == rank_at(root, branch, 64 * window) + members(root, branch, window).count_ones()
 
   ranks_in_window(root, branch, window, 64)
-  bit_counts.counts_all(members(root, branch, window))
 }
 
 proof fn ranks_grow(root: Root, branch: Int, start: Int, end: Int) {
@@ -105,6 +101,5 @@ proof fn counts_run_on(root: Root, first: Int, counts: Row, sums: Row, lane: Int
     }
 
     fields_add(sums[lane - 1], counts[lane])
-    prove sums[lane] -% counts[lane] == sums[lane - 1]
   }
 }

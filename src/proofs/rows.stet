@@ -28,19 +28,14 @@ proof fn spreads_join(
   require is_spread(spread.1, packed.1, mask.1, size), is_spread(spread.2, packed.2, mask.2, size)
   claim is_spread(spread.0, packed.0, mask.0, 2 * size)
 
-  bit_counts.ones_of_part(mask.1, mask.0, 0, size)
   prove every bit in 0..2 * size {
     has_bit(spread.0, bit) == (has_bit(mask.0, bit) and has_bit(packed.0, ones_below(mask.0, bit)))
   } by {
     if bit < size {
       bit_counts.ones_of_part(mask.1, mask.0, 0, bit)
       bit_counts.ones_grow(mask.1, bit + 1, size)
-      prove has_bit(spread.0, bit) == has_bit(spread.1, bit)
-      prove has_bit(mask.0, bit) == has_bit(mask.1, bit)
     } else {
       bit_counts.ones_of_part(mask.2, mask.0, size, bit - size)
-      prove has_bit(spread.0, bit) == has_bit(spread.2, bit - size)
-      prove has_bit(mask.0, bit) == has_bit(mask.2, bit - size)
     }
   }
 }
@@ -106,15 +101,11 @@ proof fn cuts_64(whole: u64, low: u32, high: u32) {
 proof fn cuts_mask_32(mask: u32) {
   claim is_cut(mask, low_16(mask), high_16(mask), 16, 16)
   claim (mask & 0xffff).count_ones() & 31 == ones_below(low_16(mask), 16)
-
-  bit_counts.counts_below(low_16(mask), 16)
 }
 
 proof fn cuts_mask_64(mask: u64) {
   claim is_cut(mask, low_32(mask), high_32(mask), 32, 32)
   claim (mask & 0xffff_ffff).count_ones() == ones_below(low_32(mask), 32)
-
-  bit_counts.counts_below(low_32(mask), 32)
 }
 
 proof fn splits_32(source: u32, used: Int) {
@@ -124,13 +115,6 @@ proof fn splits_32(source: u32, used: Int) {
   claim is_cut(source, low_16(split), high_16(split), used, 16)
 }
 
-proof fn splits_64(source: u64, used: Int) {
-  require 0 <= used <= 32
-
-  spec split = (source & 0xffff_ffff) | ((source >> used) <<% 32)
-  claim is_cut(source, low_32(split), high_32(split), used, 32)
-}
-
 proof fn deposits_32(source: u32, mask: u32) {
   claim is_spread(deposited_32(source, mask), source, mask, 32)
 
@@ -138,8 +122,6 @@ proof fn deposits_32(source: u32, mask: u32) {
   spec low = deposit_16(low_16(split), low_16(mask))
   spec high = deposit_16(high_16(split), high_16(mask))
   deposits_16(low_16(split), low_16(mask))
-  deposits_16(high_16(split), high_16(mask))
-  unfold deposited_32(source, mask)
   cuts_32(deposited_32(source, mask), low, high)
   cuts_mask_32(mask)
   splits_32(source, ones_below(low_16(mask), 16))
@@ -158,11 +140,8 @@ proof fn deposits_64(source: u64, mask: u64) {
   spec low = deposited_32(low_32(split), low_32(mask))
   spec high = deposited_32(high_32(split), high_32(mask))
   deposits_32(low_32(split), low_32(mask))
-  deposits_32(high_32(split), high_32(mask))
-  unfold deposited_64(source, mask)
   cuts_64(deposited_64(source, mask), low, high)
   cuts_mask_64(mask)
-  splits_64(source, ones_below(low_32(mask), 32))
   spreads_join(
     32,
     (deposited_64(source, mask), low, high),
@@ -186,7 +165,6 @@ proof fn extracts_16(source: u16, mask: u16) {
       == (has_bit(mask, bit) and has_bit(packed, bit_counts.masked_count(mask, bit)))
   } by bits
 
-  spread_by_counts(u64(source) & u64(mask), packed, mask)
   prove every bit in 0..64 {
     if bit >= bit_counts.masked_count(mask, 16) { not has_bit(packed, bit) }
   } by bits
@@ -223,15 +201,7 @@ proof fn extracts_join(
 
   claim is_extract(packed.0, source.0, mask.0, 2 * size)
 
-  prove every bit in 0..64 {
-    has_bit(packed.0, bit) == (has_bit(packed.1, bit) or has_bit(packed.2, bit - used))
-  } by {
-    bit_counts.shifts(packed.2, used, bit)
-  }
-
   bit_counts.ones_of_part(mask.1, mask.0, 0, size)
-  bit_counts.ones_of_part(mask.2, mask.0, size, size)
-  prove is_cut(source.0 & mask.0, source.1 & mask.1, source.2 & mask.2, size, size)
   spreads_join(size, (source.0 & mask.0, source.1 & mask.1, source.2 & mask.2), packed, mask)
 }
 
@@ -242,7 +212,6 @@ proof fn extracts_32(source: u32, mask: u32) {
   spec high = extract_16(high_16(source), high_16(mask))
   extracts_16(low_16(source), low_16(mask))
   extracts_16(high_16(source), high_16(mask))
-  unfold extracted_32(source, mask)
   cuts_mask_32(mask)
   cuts_mask_32(source)
   extracts_join(
@@ -259,10 +228,7 @@ proof fn extracts_64(source: u64, mask: u64) {
   spec low = extracted_32(low_32(source), low_32(mask))
   spec high = extracted_32(high_32(source), high_32(mask))
   extracts_32(low_32(source), low_32(mask))
-  extracts_32(high_32(source), high_32(mask))
-  unfold extracted_64(source, mask)
   cuts_mask_64(mask)
-  cuts_mask_64(source)
   extracts_join(
     32,
     (extracted_64(source, mask), low, high),

@@ -16,19 +16,6 @@ proof fn leaps_back_once(
   require matching.step_back(source, wanted, count + 1, start, from) <= to
   claim start <= to and (count == 1 or has_in_order(source, wanted, count, start, to))
   claim leads_on(source, wanted, count, to, last)
-
-  spec before = matching.step_back(source, wanted, count + 1, start, from)
-  if count > 1 {
-    prove matching.step_back(source, wanted, count, start, before) < to
-  }
-
-  prove every first in 0..to + 1 {
-    if has_in_order(source, wanted, count, first, to) {
-      has_in_order(source, wanted, wanted.size, first, last)
-    }
-  } by {
-    prove has_in_order(source, wanted, count + 1, first, from)
-  }
 }
 
 // If the first `count` actions end at `slot`, the rest follow, and end at `last`.
@@ -76,12 +63,6 @@ proof fn leaps_forward_once(
     if count == 0 { next == start } else { none_end_before(source, wanted, count, start, next - 1) }
   require every slot in next..end { source.action_in(slot) != wanted[count] }
   claim none_end_before(source, wanted, count + 1, start, end)
-
-  prove every last in start..end { not has_in_order(source, wanted, count + 1, start, last) } by {
-    if count > 0 {
-      prove matching.step_back(source, wanted, count + 1, start, last) >= next - 1
-    }
-  }
 }
 
 proof fn none_end_later(
@@ -96,12 +77,7 @@ proof fn none_end_later(
   decreases later
   claim none_end_before(source, wanted, later, start, end)
 
-  if count < later {
-    none_end_later(source, wanted, count, later - 1, start, end)
-    prove every last in start..end { not has_in_order(source, wanted, later, start, last) } by {
-      prove matching.step_back(source, wanted, later, start, last) < last
-    }
-  }
+  if count < later { none_end_later(source, wanted, count, later - 1, start, end) }
 }
 
 // Each match that begins at this slot holds a marked end.

@@ -185,14 +185,8 @@ proof fn end_is_a_match(
 
   spec (window, bit, step) = (last / 64, last % 64, query.wanted.size - 1)
   spec first = 64 * window + course.origin(window, step, bit)
-  prove window < visited.total and has_bit(ends.at(window), bit)
   cursor_has_actions(course, source, query.wanted, query.ruled_out, visited, window, step, bit)
   cursor_is_clear(course, window, step, bit)
-  prove every slot in first + 1..last + 1 {
-    not possession_bits.begins_at(course.starts, slot)
-  } by {
-    prove not has_bit(course.starts.at(window), slot - 64 * window)
-  }
 
   possession_bits.begun_grows(source.possessions.starts, first + 1, last + 1)
   matching.inner_stretch_matches(
@@ -233,7 +227,6 @@ proof fn match_holds_an_end(
     64 * window + bit,
   )
   prove has_bit(ends.at(window), bit) and ends.has(64 * window + bit)
-  prove latest_start(source, query.wanted, 64 * window + bit) >= first
 }
 
 proof fn cursors_are_ends(
@@ -298,9 +291,6 @@ proof fn timely_ends_are_ends(
   }
 
   prove every window in 0..visited.total { course.ends_on_events(window) }
-  prove every window in 0..visited.total {
-    visited.reaches(window, visited.batch_count()) == visited.visits(window)
-  }
 }
 
 // A limit that no match is over makes no difference.

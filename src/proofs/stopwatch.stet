@@ -44,7 +44,6 @@ proof fn carries_bits_on(began: u64, bits: u64, course: Course, window: Int, ste
   } by {
     cursor_lands(course, window, step, bit)
     carries(through, began, bit)
-    if has_bit(course.targets(window, step), bit) { prove not has_bit(through, bit) }
   }
 }
 
@@ -117,9 +116,6 @@ proof fn subtracts_plane(
   } by {
     cursor_is_clear(course, window, step, bit)
     number_is_kept(before, after, count, lane, bit)
-    prove planes[count].has(64 * window + bit) == has_bit(bits, bit)
-    prove planes[count].has(64 * window + course.origin(window, step, bit)) == has_bit(began, bit)
-    prove 1 << (count + 1) == 2 * (1 << count)
   }
 }
 
@@ -137,15 +133,6 @@ proof fn compares_plane(wraps: u64, planes: [SavedBits], count: Int, window: Int
 
   spec bits = planes[count].at(window)
   claim marks_drops(is_less(bits, bits <<% 1, wraps), planes, count + 1, window)
-
-  prove every bit in 1..64 {
-    has_bit(is_less(bits, bits <<% 1, wraps), bit)
-      == (saved_bits(planes, count + 1, 64 * window + bit)
-        < saved_bits(planes, count + 1, 64 * window + bit - 1))
-  } by {
-    prove planes[count].has(64 * window + bit) == has_bit(bits, bit)
-    prove planes[count].has(64 * window + bit - 1) == has_bit(bits <<% 1, bit)
-  }
 }
 
 proof fn drops_are_wraps(
@@ -165,7 +152,6 @@ proof fn drops_are_wraps(
 
   if first < last {
     drops_are_wraps(wraps, clock, starts, window, first, last - 1)
-    prove has_bit(wraps, last) == clock.wraps_at(starts, 64 * window + last)
   }
 }
 
@@ -259,9 +245,7 @@ proof fn lands_after_wraps(
       and passed(wraps, course, window, step + 1, bit) == count + Int(has_bit(wraps, bit)))
 
   spec stop = departure(open, bit)
-  bit_counts.are_apart(open, moving)
   carries(open, moving, bit)
-  prove every between in stop + 1..bit { has_bit(through, between) and not has_bit(wraps, between) }
   bit_counts.ones_stay(wraps, stop + 1, bit)
   if has_bit(through, stop) {
     prove departure(through, bit) == departure(through, stop)
@@ -329,14 +313,7 @@ proof fn splits_number(ticks: Int, count: Int) {
   decreases count
   claim ticks == (ticks >> count) * (1 << count) + low_part(ticks, count)
 
-  if count > 0 {
-    splits_number(ticks, count - 1)
-    prove (ticks >> (count - 1)) * (1 << (count - 1))
-        == (ticks >> count) * (1 << count)
-          + (if (ticks >> (count - 1)) & 1 == 1 { 1 << (count - 1) } else { 0 }) by {
-      cases count
-    }
-  }
+  if count > 0 { splits_number(ticks, count - 1) }
 }
 
 // `is_over` marks the times whose first `count` bits are above the bound's.
@@ -363,9 +340,6 @@ proof fn compares_in_two_parts(high: Int, low: Int, bound_high: Int, bound_low: 
   require 0 <= low < unit, 0 <= bound_low < unit
   claim (high * unit + low <= bound_high * unit + bound_low)
     == (high < bound_high or (high == bound_high and low <= bound_low))
-
-  if high < bound_high { prove (high + 1) * unit <= bound_high * unit }
-  if bound_high < high { prove (bound_high + 1) * unit <= high * unit }
 }
 
 proof fn shows_true_time(
@@ -394,22 +368,14 @@ proof fn shows_true_time(
     cursor_is_clear(course, window, step, bit)
     drops_are_wraps(watch.wraps[lane], clock, course.starts, window, origin, bit)
     bit_counts.ones_grow(watch.wraps[lane], origin + 1, bit + 1)
-    prove 0 <= laps < window_capacity
-    unfold clock.tick_of(course.starts, 64 * window + bit)
-    unfold clock.tick_of(course.starts, 64 * window + origin)
     spec high = laps - Int(has_bit(watch.borrows[lane], bit))
     spec low = number_in(watch.low_bits, count, lane, bit)
     prove clock.tick_of(course.starts, 64 * window + bit)
-          - clock.tick_of(course.starts, 64 * window + origin)
-        == high * (1 << count) + low by {
-      cases has_bit(watch.borrows[lane], bit)
-    }
+        - clock.tick_of(course.starts, 64 * window + origin)
+      == high * (1 << count) + low
 
     splits_number(bound.ticks, count)
     compares_in_two_parts(high, low, bound.ticks >> count, low_part(bound.ticks, count), 1 << count)
-    prove every other in 0..watch.by_wraps.size {
-      has_bit(watch.by_wraps[other][lane], bit) == (other == laps)
-    }
 
     if laps < watch.by_wraps.size { prove has_bit(watch.by_wraps[laps][lane], bit) }
   }

@@ -13,11 +13,7 @@ proof fn spreads_to_mark(spread: u64, marks: u64, starts: u64, bit: Int) {
     has_bit(marks, end) and every passed in bit + 1..end + 1 { not has_bit(starts, passed) }
   }
 
-  if bit < 64 {
-    prove has_bit(spread, bit)
-      == (has_bit(marks, bit) or (has_bit(spread, bit + 1) and not has_bit(starts, bit + 1)))
-    spreads_to_mark(spread, marks, starts, bit + 1)
-  }
+  if bit < 64 { spreads_to_mark(spread, marks, starts, bit + 1) }
 }
 
 // `openings` marks the first event of each of a window's possessions that has a match.
@@ -108,11 +104,7 @@ proof fn openings_are_counted(openings: u64, source: Block, query: Query, window
     == matched_before(source, query, 64 * window) + ones_below(openings, bit)
 
   if bit > 0 {
-    spec slot = 64 * window + bit - 1
     openings_are_counted(openings, source, query, window, bit - 1)
-    prove has_bit(openings, bit - 1)
-      == (begins_at(source.possessions.starts, slot)
-        and is_matched(source, query, source.possession_of(slot)))
   }
 }
 
@@ -173,15 +165,6 @@ proof fn events_are_matched(
   if end > 0 {
     spec (bit, slot) = (end - 1, 64 * window + end - 1)
     events_are_matched(events, openings, source, query, window, bit)
-    prove has_bit(events, bit)
-      == (has_bit(openings, bit)
-        or (has_bit(events, bit - 1) and not has_bit(starts.at(window), bit)))
-    prove has_bit(openings, bit)
-      == (begins_at(starts, slot) and is_matched(source, query, source.possession_of(slot)))
-    if source.has_event(slot) and not has_bit(starts.at(window), bit) {
-      prove source.has_event(slot - 1)
-        and source.possession_of(slot - 1) == source.possession_of(slot)
-    }
   }
 }
 
@@ -199,9 +182,6 @@ proof fn window_is_tallied(source: Block, query: Query, ends: Marks, window: Int
   openings_are_matched(spread_back(ends.at(window), starts), source, query, ends, window)
   openings_are_counted(openings, source, query, window, 64)
   bit_counts.counts_all(openings)
-  prove has_bit(starts, 0)
-  prove openings & ~starts == 0
-  prove is_spread_on(spread_on(openings, starts), openings, starts)
   events_are_matched(spread_on(openings, starts), openings, source, query, window, 64)
 }
 
@@ -241,18 +221,11 @@ proof fn other_windows_are_unmatched(
 
   prove every bit in 0..64 { not has_bit(ends.at(window), bit) } by {
     prove ends.has(64 * window + bit) and ends_a_match(source, query, none, 64 * window + bit)
-    matching.matches_make_sense(
-      source,
-      query,
-      latest_start(source, query.wanted, 64 * window + bit),
-      64 * window + bit,
-    )
   }
 
   bit_counts.are_apart(ends.at(window), ends.at(window))
   openings_are_matched(0, source, query, ends, window)
   openings_are_counted(0, source, query, window, 64)
-  bit_counts.counts_all(0)
   events_are_matched(0, 0, source, query, window, 64)
 }
 
@@ -298,8 +271,6 @@ proof fn marked_points_are_matched(matched: Marks, source: Block, query: Query, 
     if source.has_event(slot) {
       possession_bits.events_are_in_possessions(source.possessions.starts, slot)
       prove covers_matched(matched.at(slot / 64), source, query, slot / 64)
-      prove has_bit(matched.at(slot / 64), slot % 64)
-        == is_matched(source, query, source.possession_of(slot))
     }
   }
 }

@@ -52,19 +52,8 @@ proof fn chooses_once_more(
   claim every (_, last) in chosen { last < ends[done] }
 
   spec next = with_end(chosen, source, stretch)
-  if chosen.last() is some(rival) {
-    prove rival.1 < stretch.1
-    possession_bits.begun_grows(source.possessions.starts, rival.1 + 1, stretch.1 + 1)
-  }
 
   prove stands_in_for(next[next.size - 1], source, wanted, ends[done])
-  prove every index in 0..chosen.size {
-    every at in 0..done {
-      if stands_in_for(chosen[index], source, wanted, ends[at]) {
-        stands_in_for(next[index], source, wanted, ends[at])
-      }
-    }
-  }
 }
 
 proof fn match_is_stood_in_for(
@@ -93,7 +82,6 @@ proof fn match_is_stood_in_for(
   claim is_beaten
 
   matching.matches_make_sense(source, query, first, last)
-  prove holds_an_end(source, query.wanted, ends, first, last)
   prove every end in first..last + 1 {
     if ends.has(end) and latest_start(source, query.wanted, end) >= first { is_beaten }
   } by {
@@ -105,7 +93,6 @@ proof fn match_is_stood_in_for(
       latest_start(source, query.wanted, end),
       end,
     )
-    prove slots.has(end)
     prove any stretch in chosen { stands_in_for(stretch, source, query.wanted, end) }
   }
 }
@@ -149,7 +136,6 @@ proof fn chosen_are_tightest(
       }
     }
   } by {
-    prove ends_a_match(source, query, limit, chosen[index].1)
     if is_within(source, limit, start, end) {
       match_is_stood_in_for(chosen, slots, ends, source, query, limit, start, end)
     }
@@ -169,7 +155,6 @@ proof fn first_matches_add_up(matches: [Match], source: Block, query: Query, cou
 
   if count > 0 {
     spec stretch = matches[count - 1].stretch
-    prove is_right(matches[count - 1], source, query)
     matching.matches_make_sense(source, query, stretch.first, stretch.last)
   }
 
@@ -178,7 +163,6 @@ proof fn first_matches_add_up(matches: [Match], source: Block, query: Query, cou
   } else if end > 0 {
     first_matches_add_up(matches, source, query, count, end - 1)
     unfold is_matched(source, query, end - 1)
-    prove not is_matched(source, query, end - 1)
   }
 }
 

@@ -35,15 +35,6 @@ proof fn all_are_known(tree: ActionTree, end: Int) {
   }
 }
 
-proof fn counts_no_leaves(tree: ActionTree, bits: u64, branch: Branch, slot: Int) {
-  require leaves_of(bits, branch) == 0, slot <= tree.slot_count()
-  decreases slot
-  claim symbols_before(tree, bits, branch + 1, slot) == symbols_before(tree, bits, branch, slot)
-
-  branch_has_none(tree, bits, branch)
-  if slot > 0 { counts_no_leaves(tree, bits, branch, slot - 1) }
-}
-
 proof fn counts_deep_branch(tree: ActionTree, bits: u64, branch: Branch, found: Marks, slot: Int) {
   require branch >= first_deep_branch, slot <= tree.slot_count()
   require marks_leaves(found, tree, branch, leaves_of(bits, branch))
@@ -70,20 +61,7 @@ proof fn counts_word(word: u64, tree: ActionTree, bits: u64, branch: Int, window
   claim symbols_in(tree, bits, branch, 64 * window + bit)
     == symbols_in(tree, bits, branch, 64 * window) + ones_below(word, bit)
 
-  if bit > 0 {
-    counts_word(word, tree, bits, branch, window, bit - 1)
-    prove has_bit(word, bit - 1)
-      == (tree.has_symbol(bits, 64 * window + bit - 1)
-        and branch_at(tree.root, 64 * window + bit - 1) == branch)
-  }
-}
-
-proof fn scoring_leaves_are_points(branch: Branch, leaf: Int) {
-  require 0 <= leaf < 8
-  claim (branches[branch].get(leaf)?.points else 0)
-    == if branch == scoring_branch and leaf < 4 { leaf } else { 0 }
-
-  cases branch, leaf
+  if bit > 0 { counts_word(word, tree, bits, branch, window, bit - 1) }
 }
 
 proof fn leaf_is_points(tree: ActionTree, slot: Int) {
@@ -100,9 +78,7 @@ proof fn leaf_is_points(tree: ActionTree, slot: Int) {
   claim if branch_at(tree.root, slot) == scoring_branch { position < tree.sizes[scoring_branch] }
 
   spec branch = branch_at(tree.root, slot)
-  unfold tree.action_in(slot)
   leaves_have_symbols(tree, 0, branch, slot)
-  scoring_leaves_are_points(branch, tree.leaf_at(branch, rank_at(tree.root, branch, slot)))
 }
 
 // `low` and `high` have the two bits of the points, for a window's events in the scoring branch.
@@ -141,12 +117,6 @@ proof fn scores_word(
     members_are_in_branch(tree.root, scoring_branch, window)
     ranks_in_window(tree.root, scoring_branch, window, bit - 1)
     leaf_is_points(tree, slot)
-    if has_bit(scoring, bit - 1) {
-      prove has_bit(marks.at(window) & scoring, bit - 1) == has_bit(marked, at)
-      prove marks.has(slot) == has_bit(marked, at)
-      prove tree.points_at(slot) == Int(has_bit(low, at)) + 2 * Int(has_bit(high, at))
-      prove ones_below(scoring, bit) == at + 1
-    }
   }
 }
 
@@ -164,12 +134,4 @@ spec fn points_by_window(tree: ActionTree, marks: Marks, count: Int) -> [Int] {
   if count <= 0 { return [] }
   points_by_window(tree, marks, count - 1)
     + [tree.marked_points(marks, 64 * count) - tree.marked_points(marks, 64 * (count - 1))]
-}
-
-proof fn unmarked_score_nothing(tree: ActionTree, marks: Marks, window: Int, bit: Int) {
-  require window >= 0, marks.at(window) == 0, 0 <= bit <= 64
-  decreases bit
-  claim tree.marked_points(marks, 64 * window + bit) == tree.marked_points(marks, 64 * window)
-
-  if bit > 0 { unmarked_score_nothing(tree, marks, window, bit - 1) }
 }

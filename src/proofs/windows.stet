@@ -7,7 +7,6 @@ pub proof fn visits_add_up(windows: Windows, amounts: [Int]) {
   require every window in 0..amounts.size { amounts[window] == 0 or windows.visits(window) }
   claim sums.picked_sum(amounts, windows.order(), windows.order().size) == amounts.sum()
 
-  unfold windows.order()
   sums.picks_add_up(amounts, windows.order())
 }
 
@@ -19,8 +18,6 @@ pub proof fn batch_adds_up(windows: Windows, amounts: [Int], index: Int, row: Ro
 
   claim sums.picked_sum(amounts, order, first + lanes)
     == sums.picked_sum(amounts, order, first) + rows.total(row)
-
-  unfold sums.picked_sum(amounts, order, first + lanes) 8
 }
 
 // The first `count` picks are in order, and are those below `end` that have a mark.
@@ -56,11 +53,8 @@ proof fn lists_every_bit(byte: u8, positions: [u32; lanes]) {
   }
 
   bit_counts.counts_below(byte, lanes)
-  prove byte.count_ones() == ones_below(byte, lanes)
   prove every later in 0..byte.count_ones() {
     every earlier in 0..later { positions[earlier] < positions[later] }
-  } by {
-    bit_counts.ones_grow(byte, positions[later], positions[earlier])
   }
 
   prove every bit in 0..lanes {
@@ -69,9 +63,6 @@ proof fn lists_every_bit(byte: u8, positions: [u32; lanes]) {
     }
   } by {
     bit_counts.ones_grow(byte, bit + 1, lanes)
-    spec listed = Int(positions[ones_below(byte, bit)])
-    if listed < bit { bit_counts.ones_grow(byte, listed + 1, bit) }
-    if bit < listed { bit_counts.ones_grow(byte, bit + 1, listed) }
   }
 }
 
@@ -95,10 +86,4 @@ proof fn picks_a_row(
   claim picks_marked(after, count + byte.count_ones(), marks, first + lanes)
 
   lists_every_bit(byte, positions)
-  prove every window in first..first + lanes {
-    marks.at(window) == 0 or any at in 0..count + byte.count_ones() { after[at] == window }
-  } by {
-    prove has_bit(byte, window - first)
-    prove after[count + ones_below(byte, window - first)] == window
-  }
 }
