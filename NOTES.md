@@ -4,6 +4,7 @@
 - **Which points did a stretch produce?** It's taken to be all the points of its possession, including any that were scored before the stretch began.
 - **What is "tightest"?** It's taken to be the least time on the clock, then the fewest events, then the earliest. A possession that matches several times is listed once, with its tightest stretch.
 - **How much may a search pass over "without scanning"?** It's taken to mean that the wavelet tree locates the actions, and that the events between them aren't looked at to find a match. Leaps are made for a word of 64 events at a time, and only in words where a match is still possible. While that's over a third of a block's words, as with `pass pass`, it takes them all in turn. Every byte is still read for its checksum, because of rule 7.
+- **Does rule 7 have to cover a whole block that's copied over another?** It's taken not to. A block's checksum doesn't say which season it's from, so one from another season is accepted if it has the same size and its possessions' numbers fit there, and the totals are then wrong. Refusing it would take a new file format.
 - **Where do the events come from?** The command makes them up from a seed. It doesn't import any.
 
 ## Rules that must always hold
