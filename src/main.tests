@@ -110,6 +110,19 @@ test "a file that's missing, foreign or damaged is refused" with scenarios {
   })
 }
 
+test "a block that's been copied over another season's is refused" with scenarios {
+  with_league(() => {
+    // Most seasons of two games are one block of this size, and these two are.
+    size = 5504
+    expect run_command("make other --seasons 2 --games 2").exit_code == 0
+    whole = read_file_bytes("other") else panic("it was saved")
+    expect block.decode(whole[64 + size..][..size]) is not none
+
+    write_file("damaged", concat([whole[..64 + size], whole[64..][..size], whole[64 + 2 * size..]]))
+    expect run_command("find damaged pass") == refusal(1, "the file is damaged, in season 2")
+  })
+}
+
 test "a season is the same however many others are made with it" with scenarios {
   with_league(() => {
     expect run_command("make other --seasons 130 --games 1").exit_code == 0
