@@ -1,4 +1,6 @@
+import random
 import system { FakeDisk }
+import ./action { Action }
 import ./samples { Event }
 
 with Fs, Disk, FileInfo, FileControl = FakeDisk.new()
@@ -40,4 +42,59 @@ test "a file that's overwritten while it's open doesn't give the other file's se
 
   overwrite("league", saved([threes, threes]))
   expect seasons.possessions(2) fails Unreadable.damaged_season(2)
+}
+
+// Returns none if any of the file is refused.
+fn Archive.contents(self) -> List<Season>? {
+  @season_numbers().map(season => @possessions(season)) catch _ { none }
+}
+
+// The blocks of all these leagues are the same size, so any of them fits in another's place.
+fn draw_league(edit rng: random.Rng, season_count: Int, block_count: Int) -> List<Season> {
+  List.filled_by(season_count, _ => List.filled_by(block_count, _ => [
+    Event { action: Action.all[rng.below(Action.all.size)], tick: 0 },
+  ]))
+}
+
+// Copies a few runs of whole blocks into `file`, from anywhere in it or in `other`. A run may go on
+// to the end of the file.
+fn patched(edit rng: random.Rng, file: [u8], other: [u8], block_count: Int) -> List<u8> {
+  size = samples.blocks_of(samples.season_of("pass@0"))[0].size
+  var bytes = copy file
+  for _ in 0..rng.below(4) {
+    source = if rng.chance(0.5) { file } else { other }
+    to = header_size + size * rng.below(block_count + 1)
+    from = if rng.chance(0.5) { to } else { header_size + size * rng.below(block_count + 1) }
+    count = min(size * rng.between(1, 3), file.size - max(from, to))
+    bytes[to..][..count].copy_from(source[from..][..count])
+  }
+
+  bytes
+}
+
+test "a mix of sound files is refused, unless it's just one of them" (seed: u32) {
+  var rng = random.new(seed)
+  (season_count, block_count) = (rng.between(1, 3), rng.between(1, 3))
+  league = draw_league(edit rng, season_count, block_count)
+  other = draw_league(edit rng, season_count, block_count)
+  (file, other_file) = (saved(league), saved(other))
+  mix = patched(edit rng, file, other_file, season_count * block_count)
+
+  io.save("league", mix)
+  found = open("league").contents() catch _ { none }
+  expect found == if mix == file { league } else if mix == other_file { other } else { none }
+}
+
+test "an open file gives the seasons that it had when it was opened, or is refused" (seed: u32) {
+  var rng = random.new(seed)
+  (season_count, block_count) = (rng.between(1, 3), rng.between(1, 3))
+  league = draw_league(edit rng, season_count, block_count)
+  (file, other_file) = (saved(league), saved(draw_league(edit rng, season_count, block_count)))
+
+  io.save("league", file)
+  seasons = open("league")
+  expect seasons.contents() == league
+
+  overwrite("league", patched(edit rng, file, other_file, season_count * block_count))
+  expect seasons.contents() is not some(found) or found == league
 }
