@@ -4,7 +4,7 @@
 - **Which points did a stretch produce?** It's taken to be all the points of its possession, including any that were scored before the stretch began.
 - **What is "tightest"?** It's taken to be the least time on the clock, then the fewest events, then the earliest. A possession that matches several times is listed once, with its tightest stretch.
 - **How much may a search pass over "without scanning"?** It's taken to mean that the wavelet tree locates the actions, and that the events between them aren't looked at to find a match. Leaps are made for a word of 64 events at a time, and only in words where a match is still possible. While that's over a third of a block's words, as with `pass pass`, it takes them all in turn. Every byte is still read for its checksum, because of rule 7.
-- **Does rule 7 have to cover a whole block that's copied over another?** It's taken not to. A block's checksum doesn't say which season it's from, so one from another season is accepted if it has the same size and its possessions' numbers fit there, and the totals are then wrong. Refusing it would take a new file format.
+- **Should files in the earlier formats still open?** They do, but they don't say which block belongs where. If a whole block of a v2 file, or a whole season of a v1 file, was replaced by another that fits before the file was opened, the totals are wrong, against rule 7. Running `make` again with the same options gives a file that's safe from that.
 - **Where do the events come from?** The command makes them up from a seed. It doesn't import any.
 
 ## Rules that must always hold
@@ -26,5 +26,6 @@
 - Seasons, games and possessions are numbered from 1. Games and possessions start again each season.
 - `find --all` checks each season before it prints any of it. If a later season is damaged, the earlier rows have been printed, but no totals are.
 - Damage to the list of blocks at the end of a file is reported as the file being cut short or added to, and nothing is printed.
-- `make` only writes the new format, which earlier builds refuse.
+- If FILE is overwritten in place during a search, as by `cp`, the search gives the answer for the file that it opened, or reports damage. `make` replaces FILE without disturbing a search.
+- `make` only writes the newest format, v3, which earlier builds refuse.
 - FILE is read out of order, so it can't be a pipe.

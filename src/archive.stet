@@ -1,28 +1,30 @@
 // A file of seasons. Each block can be read by itself, so that they can be searched on several
 // cores, and memory doesn't grow with their number. Numbers are little-endian.
 //
-//   8 bytes   "plays v2"
+//   8 bytes   "plays v3"
 //   8 bytes   the number of seasons
 //   48 bytes  zeros
 //   blocks    each season's are in order, but the seasons may take turns
-//   entries   for each block, its season's number in 8 bytes, and its size in 8 bytes
+//   entries   for each block, its season's number in 8 bytes, its size in 8, and its checksum in 4
 //   8 bytes   the number of blocks
 //   4 bytes   the CRC-32C of all that, apart from the blocks
 //
-// In a file that begins "plays v1", a season is its size in 8 bytes, and then what old_format
-// reads.
+// In a file that begins "plays v2", the entries have no checksums. In one that begins "plays v1", a
+// season is its size in 8 bytes, and then what old_format reads.
 import crc
 import io
 import ./block { Block }
 import ./old_format
 
-const magic = "plays v2"
+const magic = "plays v3"
+const v2_magic = "plays v2"
 const old_magic = "plays v1"
 const number_size = 8
 const header_size = block.alignment
 const old_header_size = old_magic.size + number_size
-const entry_size = 2 * number_size
 const checksum_size = 4
+const v2_entry_size = 2 * number_size
+const v3_entry_size = v2_entry_size + checksum_size
 
 pub type Unreadable = not_an_archive | wrong_size | damaged_season(Int)
 
@@ -60,31 +62,34 @@ pub fn save(path: Path, season_count: Int, fill: fn(fn(Int, [u8]) fails io.Error
       unwritten.extend(rest)
       entries.put_le64(u64(season))
       entries.put_le64(u64(bytes.size))
+      entries.extend(bytes[bytes.size - checksum_size..])
     })
 
-    entries.put_le64(u64(entries.size / entry_size))
+    entries.put_le64(u64(entries.size / v3_entry_size))
     entries.put_le32(crc.crc32c(crc.crc32c(0, header), entries))
     add(unwritten)
     add(entries)
   })
 }
 
-// Bytes that are read together: a block, or a whole season in the old format.
-pub type Part { pub readonly season: Int, offset: Size, size: Size }
+// Bytes that are read together: a block, or a whole season in the old format. They end with their
+// own checksum. Knowing that beforehand tells them from other sound bytes in their place.
+pub type Part { pub readonly season: Int, offset: Size, size: Size, checksum: u32 }
 
 pub type Archive { file: io.File, pub readonly is_old: Bool, seasons: List<List<Part>> }
 
 pub fn open(path: Path) -> Archive {
   file = io.open(path)
   start = file.read_exact(0, magic.size) else fail Unreadable.not_an_archive
-  is_old = start == old_magic.bytes
-  if not is_old and start != magic.bytes { fail Unreadable.not_an_archive }
+  (is_old, is_v2) = (start == old_magic.bytes, start == v2_magic.bytes)
+  if not (is_old or is_v2 or start == magic.bytes) { fail Unreadable.not_an_archive }
 
-  seasons = if is_old { find_old_seasons(file) } else { find_blocks(file) }
+  seasons = if is_old { find_old_seasons(file) } else { find_blocks(file, is_v2) }
   Archive { file, is_old, seasons }
 }
 
-fn find_blocks(file: io.File) -> List<List<Part>> {
+fn find_blocks(file: io.File, is_v2: Bool) -> List<List<Part>> {
+  entry_size = if is_v2 { v2_entry_size } else { v3_entry_size }
   entries_end = file.size() - number_size - checksum_size
   if entries_end < header_size { fail Unreadable.wrong_size }
   block_count = read_number(file, entries_end)
@@ -107,7 +112,13 @@ fn find_blocks(file: io.File) -> List<List<Part>> {
       fail Unreadable.wrong_size
     }
 
-    seasons[season - 1].push(Part { season, offset, size })
+    listed = if is_v2 {
+      checksum_before(file, offset + size)
+    } else {
+      tail.load_le32(at + v2_entry_size)
+    }
+
+    seasons[season - 1].push(Part { season, offset, size, checksum: listed })
     offset += size
   }
 
@@ -122,12 +133,19 @@ fn find_old_seasons(file: io.File) -> List<List<Part>> {
     size = read_number(file, offset)
     offset += number_size
     if size > file_size - offset { fail Unreadable.wrong_size }
-    seasons.push([Part { season: index + 1, offset, size }])
+    checksum = checksum_before(file, offset + size)
+    seasons.push([Part { season: index + 1, offset, size, checksum }])
     offset += size
   }
 
   if offset != file_size { fail Unreadable.wrong_size }
   seasons
+}
+
+// The earlier formats list no checksums, so a part is held to the one that it has when it's opened.
+fn checksum_before(file: io.File, end: Int) -> u32 {
+  bytes = file.read_exact(end - checksum_size, checksum_size) else fail Unreadable.wrong_size
+  bytes.load_le32(0)
 }
 
 fn read_number(file: io.File, offset: Int) -> Size {
@@ -174,6 +192,7 @@ pub fn Archive.read_part(self, part: Part, edit buffer: List<u8>, visit: fn(Bloc
 
   bytes = buffer[..part.size]
   damage = Unreadable.damaged_season(part.season)
+  if bytes.le32(bytes.size - checksum_size) != part.checksum { fail damage }
   if not @is_old { return visit(block.decode(bytes) else fail damage) }
   for converted in old_format.to_blocks(bytes) else fail damage {
     visit(block.decode(converted) else fail damage)

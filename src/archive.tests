@@ -1,6 +1,7 @@
 import random
 import system { FakeDisk }
 import ./action { Action }
+import ./plain_archive { file_of, old_file_of }
 import ./samples { Event }
 
 with Fs, Disk, FileInfo, FileControl = FakeDisk.new()
@@ -33,14 +34,21 @@ fn Archive.possessions(self, season: Int) -> Season {
   all
 }
 
+// Returns a file of these seasons in each format, from the earliest.
+fn in_each_format(seasons: [Season]) -> List<List<u8>> {
+  blocks = seasons.map(season => samples.blocks_of(season, 1))
+  [old_file_of(seasons), file_of(blocks, version: 2), saved(seasons)]
+}
+
 test "a file that's overwritten while it's open doesn't give the other file's seasons" {
   twos = samples.season_of("pass@0 made_two@3")
   threes = samples.season_of("pass@0 made_three@3")
-  io.save("league", saved([twos, twos]))
+  format = each(0..3)
+  io.save("league", in_each_format([twos, twos])[format])
   seasons = open("league")
   expect seasons.possessions(1) == twos
 
-  overwrite("league", saved([threes, threes]))
+  overwrite("league", in_each_format([threes, threes])[format])
   expect seasons.possessions(2) fails Unreadable.damaged_season(2)
 }
 
@@ -97,4 +105,15 @@ test "an open file gives the seasons that it had when it was opened, or is refus
 
   overwrite("league", patched(edit rng, file, other_file, season_count * block_count))
   expect seasons.contents() is not some(found) or found == league
+}
+
+test "a file that names the wrong format is refused" {
+  season = samples.season_of("pass@0 | made_two@3")
+  for format, file in in_each_format(List.filled(each(1, 2, 6, 7), season)) {
+    for named, digit in "123".bytes {
+      io.save("league", concat([file[..7], [digit], file[8..]]))
+      found = open("league").contents() catch _ { none }
+      expect (found is not none) == (named == format)
+    }
+  }
 }

@@ -1,11 +1,10 @@
 // These tests run the real main on a simulated machine.
-import crc
 import random
 import server/scenarios {
   CommandResult, check_all_or_nothing, check_concurrent, read_file_bytes, run_command, write_file,
 }
+import ./plain_archive { file_of, old_file_of }
 import ./plain_search { PlainMatch }
-import ./plain_old_format
 import ./plain_simulation
 import ./samples { Event, Step }
 
@@ -34,15 +33,19 @@ test "actions counts the events of all the seasons" with scenarios {
   })
 }
 
-// This is what `make league --seasons 2 --games 1` wrote before the format changed.
+// These are what `make league --seasons 2 --games 1` wrote in the earlier formats.
 const old_league: [u8] = embed "../test/league.v1"
+const v2_league: [u8] = embed "../test/league.v2"
 
 test "a file that the old program made has the same events as a new one" with scenarios {
   with_league(() => {
     write_file("old", old_league)
+    write_file("v2", v2_league)
     for command in ["show FILE 1", "show FILE 2", "actions FILE", "find FILE pass drive --all"] {
-      expect run_command(command.replace("FILE", "old"))
-        == run_command(command.replace("FILE", "league"))
+      expected = run_command(command.replace("FILE", "league"))
+      for name in ["old", "v2"] {
+        expect run_command(command.replace("FILE", name)) == expected
+      }
     }
 
     wrong_size = refusal(1, "the file is damaged: it's been cut short, or added to")
@@ -79,9 +82,9 @@ test "a file that's missing, foreign or damaged is refused" with scenarios {
       expect run_command("actions damaged") == wrong_size
     }
 
-    // These are in the number of seasons, the first block's season and size, and the number of
-    // blocks.
-    entries = whole.size - 44
+    // These are in the number of seasons, the first block's season, size and checksum, and the
+    // number of blocks.
+    entries = whole.size - 52
     for (at, byte) in [
       (8, 1),
       (8, 3),
@@ -89,8 +92,9 @@ test "a file that's missing, foreign or damaged is refused" with scenarios {
       (entries, 2),
       (entries + 14, 1),
       (entries + 15, 255),
-      (entries + 32, 1),
-      (entries + 39, 255),
+      (entries + 16, 0),
+      (entries + 40, 1),
+      (entries + 47, 255),
     ] {
       var changed = copy whole
       changed[at] = u8(byte)
@@ -156,33 +160,6 @@ test "two commands at once act as if one ran after the other" with scenarios {
   with_league(() => check_concurrent(other, "make league --games 1 --seed 2"))
 }
 
-// Returns a file whose seasons have these blocks.
-fn file_of(seasons: [List<List<u8>>]) -> List<u8> {
-  header = concat(["plays v2", u64(seasons.size).le_bytes(), [0; 48]])
-  var body = List<u8>(), entries = List<u8>()
-  for index, blocks in seasons {
-    for bytes in blocks {
-      body.extend(bytes)
-      entries.put_le64(u64(index + 1))
-      entries.put_le64(u64(bytes.size))
-    }
-  }
-
-  entries.put_le64(u64(seasons.sum(blocks => blocks.size)))
-  concat([header, body, entries, crc.crc32c(0, header + entries).le_bytes()])
-}
-
-fn old_file_of(seasons: [List<List<Event>>]) -> List<u8> {
-  var file = concat(["plays v1", u64(seasons.size).le_bytes()])
-  for possessions in seasons {
-    bytes = plain_old_format.encode(possessions)
-    file.put_le64(u64(bytes.size))
-    file.extend(bytes)
-  }
-
-  file
-}
-
 test "no row is printed from a season that has a damaged, missing or misplaced block"
     with scenarios {
   blocks = samples.blocks_of(samples.season_of("pass@0 | pass@10 | pass@20"), 1)
@@ -210,7 +187,7 @@ test "no row is printed from a season that has a damaged, missing or misplaced b
 }
 
 // Runs a test's commands on a machine where the file `drills` has two seasons, written by hand. It
-// does so with a block for each season, with one for each possession, and in the old format.
+// does so with a block for each season, with one for each possession, and in the earlier formats.
 fn with_drills(scene: fn()) {
   seasons = [
     """
@@ -224,6 +201,7 @@ fn with_drills(scene: fn()) {
   file = each(
     file_of(seasons.map(season => samples.blocks_of(season))),
     file_of(seasons.map(season => samples.blocks_of(season, 1))),
+    file_of(seasons.map(season => samples.blocks_of(season, 1)), version: 2),
     old_file_of(seasons),
   )
 
@@ -427,10 +405,11 @@ test "find agrees with the plain search, however the seasons are cut into blocks
   })
 }
 
-test "a flipped bit in any byte of a file is refused, in either format" with scenarios {
+test "a flipped bit in any byte of a file is refused, in any format" with scenarios {
   set_time_limit(120s)
   seasons = ["pass@0 made_two@3", "pass@7"].map(text => samples.season_of(text))
-  file = each(file_of(seasons.map(season => samples.blocks_of(season))), old_file_of(seasons))
+  blocks = seasons.map(season => samples.blocks_of(season))
+  file = each(file_of(blocks), file_of(blocks, version: 2), old_file_of(seasons))
   command = each("find league pass", "find league pass --all")
   scenarios.run(main, autostart: false, () => {
     write_file("league", file)
