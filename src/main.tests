@@ -331,17 +331,22 @@ fn plain_row(season: Int, possessions: [List<Event>], found: PlainMatch, query: 
   row
 }
 
+fn plain_average(points: Int, possessions: Int) -> Text {
+  hundredths = (200 * points + possessions) / (2 * possessions)
+  "{hundredths / 100}.{(hundredths % 100).zero_pad(2)}"
+}
+
 fn plain_summary(matches: [PlainMatch], possessions: [List<Event>]) -> List<Text> {
   count = "Matching possessions: {matches.size} of {possessions.size}"
   if matches.is_empty() { return [count] }
 
   points = matches.sum(found => found.points)
-  average = F64(points) / F64(matches.size)
-  usual = F64(possessions.sum(own => samples.points_of(own))) / F64(possessions.size)
+  average = plain_average(points, matches.size)
+  usual = plain_average(possessions.sum(own => samples.points_of(own)), possessions.size)
   [
     count,
     "Points they scored: {points}",
-    "Points per possession: {average.to_fixed(2)}, against {usual.to_fixed(2)} for all possessions",
+    "Points per possession: {average}, against {usual} for all possessions",
   ]
 }
 
