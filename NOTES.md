@@ -20,6 +20,7 @@
 - Matches that are equally tight are listed in the order they were played.
 - An action that's named twice has to happen twice.
 - A match may take exactly as long as the limit. Time is kept in tenths of a second, and a limit between two tenths is rounded down.
+- Points per possession are rounded to the nearest hundredth, and a half goes up.
 - A ruled-out action may come before or after the stretch, even on the same tick.
 - A query that both wants an action and rules it out is refused.
 - An offensive rebound, a foul and its free throws stay in the same possession. A quarter's end ends one, and no game goes to overtime.

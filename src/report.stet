@@ -65,4 +65,9 @@ pub fn summary(matched: Tally, searched: Tally) -> Text {
     """
 }
 
-fn Tally.average(self) -> Text { (F64(@points) / F64(@possessions)).to_fixed(2) }
+type Average = Decimal(2)
+
+fn Tally.average(self) -> Text {
+  average = Average.from_ratio(@points, @possessions, :half_up) else panic("there are possessions")
+  average.text()
+}
