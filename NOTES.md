@@ -5,6 +5,7 @@
 - **What is "tightest"?** It's taken to be the least time on the clock, then the fewest events, then the earliest. A possession that matches several times is listed once, with its tightest stretch.
 - **How much may a search pass over "without scanning"?** It's taken to mean that the wavelet tree locates the actions, and that the events between them aren't looked at to find a match. Leaps are made for a word of 64 events at a time, and only in words where a match is still possible. While that's over a third of a block's words, as with `pass pass`, it takes them all in turn. Every byte is still read for its checksum, because of rule 7.
 - **Should files in the earlier formats still open?** They do, but they don't say which block belongs where. If a whole block of a v2 file, or a whole season of a v1 file, was replaced by another that fits before the file was opened, the totals are wrong, against rule 7. Running `make` again with the same options gives a file that's safe from that.
+- **Should a missed free throw after a basket be rebounded?** The other team inbounds instead, though it rebounds the missed second of two. Changing that would change the events that every seed gives.
 - **Where do the events come from?** The command makes them up from a seed. It doesn't import any.
 
 ## Rules that must always hold
@@ -29,4 +30,5 @@
 - Damage to the list of blocks at the end of a file is reported as the file being cut short or added to, and nothing is printed.
 - If FILE is overwritten in place during a search, as by `cp`, the search gives the answer for the file that it opened, or reports damage. `make` replaces FILE without disturbing a search.
 - `make` only writes the newest format, v3, which earlier builds refuse.
+- An interrupted `make` leaves a hidden, partly written file beside FILE, until the next `make` of that FILE.
 - FILE is read out of order, so it can't be a pipe.
