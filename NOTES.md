@@ -1,12 +1,8 @@
 # Notes
 
 ## Open questions about the spec
-- **Which points did a stretch produce?** It's taken to be all the points of its possession, including any that were scored before the stretch began.
-- **What is "tightest"?** It's taken to be the least time on the clock, then the fewest events, then the earliest. A possession that matches several times is listed once, with its tightest stretch.
-- **How much may a search pass over "without scanning"?** It's taken to mean that the wavelet tree locates the actions, and that the events between them aren't looked at to find a match. Leaps are made for a word of 64 events at a time, and only in words where a match is still possible. While that's over a third of a block's words, as with `pass pass`, it takes them all in turn. Every byte is still read for its checksum, because of rule 7.
-- **Should files in the earlier formats still open?** They do, but they don't say which block belongs where. If a whole block of a v2 file, or a whole season of a v1 file, was replaced by another that fits before the file was opened, the totals are wrong, against rule 7. Running `make` again with the same options gives a file that's safe from that.
-- **Should a missed free throw after a basket be rebounded?** The other team inbounds instead, though it rebounds the missed second of two. Changing that would change the events that every seed gives.
-- **Where do the events come from?** The command makes them up from a seed. It doesn't import any.
+- **Is a row of empty fields, such as `,,,,,`, a blank line?** It's taken not to be, so it stops the import, as a line of spaces does. Only a line with nothing on it is skipped.
+- **Is a game written `007` "kept as given"?** That's taken to mean that games aren't renumbered. It's game 7, and is shown as 7.
 
 ## Rules that must always hold
 1. A match never crosses from one possession into another.
@@ -15,20 +11,30 @@
 4. Each possession's points are counted only once.
 5. Every possession that has my actions in order, within those rules, is found, and no other is.
 6. The stretch that I'm shown is the tightest one in its possession.
-7. A damaged file is refused, and never gives me wrong totals.
+7. A damaged file is refused, and never gives me wrong totals. The one accepted limit is in the earlier formats, which don't say which block belongs where: they can't show that a whole block of a v2 file, or a whole season of a v1 file, was replaced by another that fits before the file was opened.
+8. What I import is what I get back: every event, once and in order, with its own game, quarter, clock, team and action, in its own possession.
+9. An import that's refused or interrupted leaves FILE as it was.
+10. With `--team`, no other team's possession is listed or counted, and the teams' possessions and points add up to those of the same search without it.
 
 ## Other rules
+- A stretch's points are all those of its possession, including any that were scored before it began.
+- The tightest stretch takes the least time on the clock, then has the fewest events, then is the earliest. A possession that matches several times is listed once, with its tightest stretch.
+- "Without scanning" means that the wavelet tree locates the actions, and that the events between them aren't looked at to find a match. Leaps are made for a word of 64 events at a time, and only in words where a match is still possible. While that's over a third of a block's words, it takes them all in turn. Every byte is still read for its checksum, because of rule 7.
 - Matches that are equally tight are listed in the order they were played.
 - An action that's named twice has to happen twice.
 - A match may take exactly as long as the limit. Time is kept in tenths of a second, and a limit between two tenths is rounded down.
 - Points per possession are rounded to the nearest hundredth, and a half goes up.
 - A ruled-out action may come before or after the stretch, even on the same tick.
 - A query that both wants an action and rules it out is refused.
-- An offensive rebound, a foul and its free throws stay in the same possession. A quarter's end ends one, and no game goes to overtime.
-- Seasons, games and possessions are numbered from 1. Games and possessions start again each season.
+- In made-up seasons, an offensive rebound, a foul and its free throws stay in the same possession. A quarter's end ends one, and no game goes to overtime. After a missed free throw that follows a basket, the other team inbounds.
+- Seasons, possessions and made-up games are numbered from 1. Games and possessions start again each season.
+- A CSV's fields and column names are taken exactly as they're written, with no change of case and no spaces trimmed. An ignored column's name may be repeated.
+- A quote that's out of place or never closed, or a CR with no LF outside quotes, stops an import. Bytes that aren't UTF-8 don't, in `possession` or an ignored column.
+- `import` checks FILE before it reads any CSV. An empty FILE doesn't begin as a file of seasons does, so it's refused. A damaged one that begins rightly is replaced.
+- `--team` on a made-up file exits with 2, as for any team that's nowhere in the file. That's only known once the whole file has been read, so damage is reported first.
 - `find --all` checks each season before it prints any of it. If a later season is damaged, the earlier rows have been printed, but no totals are.
 - Damage to the list of blocks at the end of a file is reported as the file being cut short or added to, and nothing is printed.
-- If FILE is overwritten in place during a search, as by `cp`, the search gives the answer for the file that it opened, or reports damage. `make` replaces FILE without disturbing a search.
-- `make` only writes the newest format, v3, which earlier builds refuse.
-- An interrupted `make` leaves a hidden, partly written file beside FILE, until the next `make` of that FILE.
+- If FILE is overwritten in place during a search, as by `cp`, the search gives the answer for the file that it opened, or reports damage. `make` and `import` replace FILE without disturbing a search.
+- `make` writes the format v3, and `import` writes v4. Builds from before a format refuse it.
+- An interrupted `make` or `import` leaves a hidden, partly written file beside FILE, until the next one of that FILE.
 - FILE is read out of order, so it can't be a pipe.
