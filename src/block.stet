@@ -3,6 +3,7 @@
 //
 //   words     the possessions' starts, and then the clock's planes, with a word for each window
 //   words     the wavelet tree of the actions
+//   bytes     the scoresheet, if the season was imported
 //   zeros     fewer than 64, which make the block's size a multiple of that
 //   8 bytes   the number of windows
 //   8 bytes   the number of the clock's planes
@@ -14,7 +15,10 @@ import ./action { Action }
 import ./action_tree { ActionTree }
 import ./clock_bits { ClockBits, ClockIndex, PlaneCount }
 import ./events { Events }
+import ./game_clock { GameTime }
 import ./possession_bits { Possession, PossessionBits, PossessionIndex, Span, has_event }
+import ./scoresheet { Draft, Scoresheet }
+import ./team { Team }
 import ./windows { SavedBits }
 
 const numbers_size = 32
@@ -28,6 +32,8 @@ pub type Block {
   pub readonly possessions: PossessionBits,
   pub readonly clock: ClockBits,
   pub readonly actions: ActionTree,
+  // A made-up block has none.
+  pub readonly sheet: Scoresheet?,
 }
   claim identical(@actions.starts, @possessions.starts) and @clock.fits(@possessions.starts)
   // Each event has one of the known actions.
@@ -36,6 +42,19 @@ pub type Block {
   }
 
 pub fn Block.window_count(self) -> Size { @possessions.starts.word_count() }
+
+// The tick has to be one of the block's.
+pub inline fn Block.time_at(self, tick: Size) -> GameTime {
+  if @sheet is some(sheet) {
+    game_clock.time_in(sheet.periods, tick)
+  } else {
+    game_clock.time_at(tick)
+  }
+}
+
+pub inline fn Block.team_in(self, possession: Possession) -> Team? {
+  @sheet?.team_at(possession.number - @first_possession)
+}
 
 // Claims see a block as a row of slots, each of which may have an event.
 pub spec fn Block.slot_count(self) -> Int { 64 * (@possessions.starts.bytes.size / 8) }
@@ -55,7 +74,7 @@ pub spec fn Block.possession_of(self, slot: Int) -> Int {
 }
 
 // Returns none if the bytes are damaged.
-pub fn decode(bytes: [u8]) -> Block? {
+pub fn decode(bytes: [u8], is_imported: Bool = false) -> Block? {
   // No block is searched unless its checksum is right.
   claim if result is not none {
     bytes.size >= checksum_size
@@ -83,13 +102,20 @@ pub fn decode(bytes: [u8]) -> Block? {
   starts = SavedBits { bytes: words[..stride] }
   planes =
     List.filled_by(plane_count, n => SavedBits { bytes: words[(1 + n) * stride..][..stride] })
-  (actions, padding) = try ActionTree.of(words[(1 + plane_count) * stride..], starts)
-  if padding.size >= alignment or padding.any(byte => byte != 0) { return none }
-
+  (actions, rest) = try ActionTree.of(words[(1 + plane_count) * stride..], starts)
+  possessions = try PossessionBits.of(starts)
   clock = ClockBits { first_tick, planes }
   prove starts.bytes.size / 8 == window_count and clock.planes.size == plane_count
   prove clock.fits(starts)
-  Block { first_possession, possessions: try PossessionBits.of(starts), clock, actions }
+
+  var sheet: Scoresheet? = none, padding = rest
+  if is_imported {
+    last_tick = clock.index(starts, false).tick_at(try possessions.last_event())
+    (sheet, padding) = try Scoresheet.of(rest, possessions.count, first_tick, last_tick)
+  }
+
+  if padding.size >= alignment or padding.any(byte => byte != 0) { return none }
+  Block { first_possession, possessions, clock, actions, sheet }
 }
 
 // Reads a block's events one by one.
@@ -165,25 +191,29 @@ pub type Writer { blocks: List<List<u8>> = [], possession_count: Size = 0 }
 pub fn Writer.new() -> Writer { Writer {} }
 
 // Adds the season's next possessions, as one block unless some are too long for a window.
-pub fn Writer.add(edit self, events: Events) {
-  var start = 0
+// Imported ones come with a scoresheet.
+pub fn Writer.add(edit self, events: Events, sheet: Draft? = none) {
+  var start = 0, added = 0
   while start < events.actions.size {
     spans = possession_bits.pack(events.openings, start)
     end = start + spans[spans.size - 1].first
-    @add_block(events.actions[start..end], events.ticks[start..end], spans)
-    start = end
+    (ticks, count) = (events.ticks[start..end], spans.sum(span => span.starts.count_ones() - 1))
+    @add_block(events.actions[start..end], ticks, spans, sheet?.part(added, count, ticks))
+    @possession_count += count
+    (start, added) = (end, added + count)
   }
 }
 
 // Returns the blocks that have been written since the last call.
 pub fn Writer.take_blocks(edit self) -> List<List<u8>> { replace(edit @blocks, []) }
 
-simd fn Writer.add_block(edit self, actions: [u8], ticks: [Int], spans: [Span]) {
+simd fn Writer.add_block(edit self, actions: [u8], ticks: [Int], spans: [Span], sheet: Draft?) {
   var bytes = List<u8>()
   bytes.reserve(usual_window_size * spans.size)
   for span in spans { bytes.put_le64(span.starts) }
   plane_count = clock_bits.write(edit bytes, ticks, spans)
   action_tree.write(edit bytes, actions, spans)
+  if sheet is some(draft) { draft.write(edit bytes) }
   bytes.grow_by((-bytes.size - numbers_size - checksum_size).floor_mod(alignment), 0)
   for number in [spans.size, plane_count, @possession_count, ticks[0]] {
     bytes.put_le64(u64(number))
@@ -191,7 +221,6 @@ simd fn Writer.add_block(edit self, actions: [u8], ticks: [Int], spans: [Span]) 
 
   bytes.put_le32(crc.crc32c(0, bytes))
   @blocks.push(bytes)
-  @possession_count += spans.sum(span => span.starts.count_ones() - 1)
 }
 
 // A window seldom takes more bytes than this.

@@ -1,5 +1,5 @@
-// Turns a season's ticks into games, quarters and the time on the scoreboard. A season's games
-// follow one another with no gap, and none goes to overtime.
+// Turns a season's ticks into games, quarters and the time on the scoreboard. Made-up games follow
+// one another with no gap, and none goes to overtime. Imported ones go by a list of their periods.
 
 pub const ticks_per_second = 10
 pub const ticks_per_quarter = 12 * 60 * ticks_per_second
@@ -15,6 +15,42 @@ pub fn time_at(tick: Size) -> GameTime {
     quarter: quarters_played % quarters_per_game + 1,
     ticks_left: ticks_per_quarter - tick % ticks_per_quarter,
   }
+}
+
+// A quarter or an overtime of an imported season. Its clock reads 0:00 at the tick `horn`, and its
+// first event is on the tick after the horn before. So what was skipped takes up no ticks, and the
+// waits between events stay short enough for a few bits.
+pub data Period { game: u16, quarter: u16, horn: u32 }
+
+// Returns the position of the period that has this tick.
+pub inline fn period_at(periods: [Period], tick: Int) -> Size {
+  periods.partition_point(period => period.horn < tick)
+}
+
+pub inline fn time_in(periods: [Period], tick: Size) -> GameTime {
+  period = periods[period_at(periods, tick)]
+  GameTime { game: period.game, quarter: period.quarter, ticks_left: Int(period.horn) - tick }
+}
+
+// Gives an imported season's events their ticks.
+pub type Timeline { pub readonly periods: List<Period> = [] }
+
+pub fn Timeline.new() -> Timeline { Timeline {} }
+
+// Returns the next event's tick. Events have to come in the order they were played.
+pub fn Timeline.add(edit self, time: GameTime) -> Size {
+  var start = 0
+  if @periods.last() is some(last) {
+    if last.game == time.game and last.quarter == time.quarter {
+      return Int(last.horn) - time.ticks_left
+    }
+
+    start = Int(last.horn) + 1
+  }
+
+  horn = u32(start + time.ticks_left)
+  @periods.push(Period { game: u16(time.game), quarter: u16(time.quarter), horn })
+  start
 }
 
 // Returns the time that's left in the quarter, such as 7:04.5.

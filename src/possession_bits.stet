@@ -152,6 +152,16 @@ pub simd fn PossessionBits.of(starts: SavedBits) -> PossessionBits? {
   PossessionBits { starts, count: Int(ones.sum()) - size, has_long_possession }
 }
 
+// Returns the slot of the block's last event.
+pub fn PossessionBits.last_event(self) -> Size? {
+  for window in reverse 0..@starts.word_count() {
+    size = window_size(@starts.word(window))
+    if size > 0 { return 64 * window + size - 1 }
+  }
+
+  none
+}
+
 // Finds possessions by their slots. It takes a pass over the windows to make.
 pub type PossessionIndex {
   pub readonly starts: SavedBits,

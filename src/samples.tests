@@ -1,8 +1,12 @@
 // Plain lists of events, for the other tests to build seasons from and compare them with.
+import random
 import ./action { Action }
 import ./block { Block, Writer }
 import ./events { Events }
+import ./game_clock { GameTime, Timeline }
 import ./possession_bits { Span }
+import ./scoresheet { Draft }
+import ./team { Team }
 
 pub data Event { action: Action, tick: Size }
 
@@ -94,4 +98,64 @@ pub fn possessions_in(source: Block) -> List<List<Event>> {
 
     own
   })
+}
+
+// An imported possession. Each event's tick is the time since its period's clock read 12:00.
+pub data Played { team: Text, game: Int, quarter: Int, events: List<Event> }
+
+pub fn team_of(name: Str) -> Team { Team.read(name) else panic("not a team") }
+
+// Draws a season with skipped games, overtimes, events at both ends of a period's clock, and a few
+// possessions that are too long for a window. Any team may have the ball at any time.
+pub fn draw_played(
+  edit rng: random.Rng,
+  size: Int,
+  teams: [Str],
+  actions: [Action],
+) -> List<Played> {
+  var season = List<Played>(), game = rng.between(1, 3), quarter = rng.between(1, 14), tick = 4200
+  for _ in 0..size {
+    if rng.chance(0.3) and game < 9999 {
+      if quarter < 14 and rng.chance(0.7) {
+        quarter = rng.between(quarter + 1, min(quarter + 3, 14))
+      } else {
+        game = if rng.chance(0.9) { game + 1 } else { rng.between(game + 1, 9999) }
+        quarter = if rng.chance(0.3) { quarter } else { rng.between(1, 5) }
+      }
+
+      earliest = if quarter > 4 { 4200 } else { 0 }
+      tick = [earliest, rng.between(earliest, 7200), 7195, 7200][rng.below(4)]
+    }
+
+    var events = List<Event>()
+    for _ in 0..(if rng.chance(0.03) { rng.between(62, 66) } else { rng.between(1, 8) }) {
+      events.push(Event { action: actions[rng.below(actions.size)], tick })
+      tick = min(tick + rng.below(if rng.chance(0.05) { 3000 } else { 3 }), 7200)
+    }
+
+    season.push(Played { team: teams[rng.below(teams.size)], game, quarter, events })
+  }
+
+  season
+}
+
+// Like `blocks_of`, for an imported season.
+pub fn imported_blocks_of(season: [Played], block_size: Int = 1000) -> List<List<u8>> {
+  var writer = Writer.new(), timeline = Timeline.new()
+  for part in season.chunks(block_size) {
+    var bounds: List<Size> = [0], actions = List<u8>(), ticks = List<Int>()
+    for own in part {
+      bounds.push(actions.size + own.events.size)
+      for event in own.events {
+        actions.push(u8(Int(event.action)))
+        time = GameTime { game: own.game, quarter: own.quarter, ticks_left: 7200 - event.tick }
+        ticks.push(timeline.add(time))
+      }
+    }
+
+    (openings, teams) = (openings_at(bounds), part.map(own => team_of(own.team)))
+    writer.add(Events { actions, ticks, openings }, Draft { periods: timeline.periods, teams })
+  }
+
+  writer.take_blocks()
 }

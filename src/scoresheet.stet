@@ -1,0 +1,93 @@
+// What an imported block has beside its events: the periods that they were played in, and who had
+// the ball in each possession. Numbers are little-endian.
+//
+//   8 bytes   the number of periods
+//   8 bytes   the number of teams
+//   periods   for each, its horn in 4 bytes, its game in 2, and its quarter in 2
+//   teams     each one's cell in 4 bytes, from the least to the greatest
+//   codes     a byte for each possession, which is its team's position among those
+//   64 bytes  zeros, so that a vector of codes can be loaded from any possession on
+import ./game_clock { Period, period_at, ticks_per_quarter }
+import ./team { Team }
+
+const counts_size = 16
+const period_size = 8
+const spare_codes = 64
+
+// A block can have no more than this, as a code is a byte.
+pub const most_teams = 256
+
+// A scoresheet on its way into a file. `teams` has one for each possession.
+pub data Draft { periods: [Period], teams: [Team] }
+
+// Returns the part that's needed for some of the possessions, whose events have these ticks.
+pub fn Draft.part(self, first_possession: Size, count: Size, ticks: [Int]) -> Draft {
+  (first, last) = (period_at(@periods, ticks[0]), period_at(@periods, ticks[ticks.size - 1]))
+  Draft { periods: @periods[first..last + 1], teams: @teams[first_possession..][..count] }
+}
+
+pub fn Draft.write(self, edit bytes: List<u8>) {
+  var cells = @teams.map(own => own.cell).sorted()
+  cells.dedup()
+
+  bytes.put_le64(u64(@periods.size))
+  bytes.put_le64(u64(cells.size))
+  for period in @periods {
+    bytes.put_le32(period.horn)
+    bytes.put_le16(period.game)
+    bytes.put_le16(period.quarter)
+  }
+
+  for cell in cells { bytes.put_le32(cell) }
+  for own in @teams {
+    bytes.push(u8(cells.partition_point(cell => cell < own.cell)))
+  }
+
+  bytes.grow_by(spare_codes, 0)
+}
+
+pub type Scoresheet { pub readonly periods: List<Period>, teams: List<Team>, codes: [u8] }
+
+// Returns the scoresheet of a block with so many possessions, and the bytes that follow it. It's
+// none unless each possession has a team, and each tick from the first to the last has a time.
+pub simd fn Scoresheet.of(
+  bytes: [u8],
+  possession_count: Size,
+  first_tick: Int,
+  last_tick: Int,
+) -> (Scoresheet, [u8])? {
+  period_count = Int(try u32.of(try bytes.le64(0)))
+  team_count = Int(try u32.of(try bytes.le64(8)))
+  teams_start = counts_size + period_size * period_count
+  codes_start = teams_start + team.width * team_count
+  end = codes_start + possession_count + spare_codes
+  if end > bytes.size or team_count > most_teams { return none }
+
+  periods = bytes[counts_size..teams_start].load_le64s(word => Period {
+    horn: u32.wrap(word),
+    game: u16.wrap(word >> 32),
+    quarter: u16.wrap(word >> 48),
+  })
+
+  var timed = first_tick
+  for period in periods {
+    if not (timed <= period.horn <= timed + ticks_per_quarter) { return none }
+    timed = Int(period.horn) + 1
+  }
+
+  if last_tick >= timed { return none }
+
+  var teams = List<Team>()
+  for at in teams_start..codes_start by team.width {
+    next = try Team.of_cell(bytes.load_le32(at))
+    if teams.last() is some(previous) and previous.cell >= next.cell { return none }
+    teams.push(next)
+  }
+
+  codes = bytes[codes_start..end]
+  if (try codes.max()) >= teams.size { return none }
+  (Scoresheet { periods, teams, codes }, bytes[end..])
+}
+
+// A block's possessions are numbered from 0.
+pub inline fn Scoresheet.team_at(self, possession: Size) -> Team { @teams[@codes[possession]] }
