@@ -1,7 +1,7 @@
 // A file of seasons. Each block can be read by itself, so that they can be searched on several
 // cores, and memory doesn't grow with their number. Numbers are little-endian.
 //
-//   8 bytes   "plays v3"
+//   8 bytes   "plays v3", or "plays v4" if the seasons were imported, and each block has a scoresheet
 //   8 bytes   the number of seasons
 //   48 bytes  zeros
 //   blocks    each season's are in order, but the seasons may take turns
@@ -17,6 +17,7 @@ import ./block { Block }
 import ./old_format
 
 const magic = "plays v3"
+const imported_magic = "plays v4"
 const v2_magic = "plays v2"
 const old_magic = "plays v1"
 const number_size = 8
@@ -43,9 +44,15 @@ Unreadable is Shown {
 const write_size = 512 << 10
 
 // `fill` passes each block, with its season's number, to the function that it's given.
-pub fn save(path: Path, season_count: Int, fill: fn(fn(Int, [u8]) fails io.Error) fails io.Error) {
+pub fn save<E>(
+  path: Path,
+  season_count: Int,
+  is_imported: Bool = false,
+  fill: fn(fn(Int, [u8]) fails io.Error) fails E | io.Error,
+) {
   io.save_with(path, add => {
-    var header = concat([magic, u64(season_count).le_bytes()])
+    var header =
+      concat([if is_imported { imported_magic } else { magic }, u64(season_count).le_bytes()])
     header.grow_to(header_size, 0)
 
     var unwritten = copy header, entries = List<u8>()
@@ -76,16 +83,25 @@ pub fn save(path: Path, season_count: Int, fill: fn(fn(Int, [u8]) fails io.Error
 // own checksum. Knowing that beforehand tells them from other sound bytes in their place.
 pub type Part { pub readonly season: Int, offset: Size, size: Size, checksum: u32 }
 
-pub type Archive { file: io.File, pub readonly is_old: Bool, seasons: List<List<Part>> }
+pub type Archive {
+  file: io.File,
+  pub readonly is_old: Bool,
+  pub readonly is_imported: Bool,
+  seasons: List<List<Part>>,
+}
+
+fn is_magic(start: [u8]) -> Bool {
+  [old_magic, v2_magic, magic, imported_magic].any(known => start == known.bytes)
+}
 
 pub fn open(path: Path) -> Archive {
   file = io.open(path)
   start = file.read_exact(0, magic.size) else fail Unreadable.not_an_archive
-  (is_old, is_v2) = (start == old_magic.bytes, start == v2_magic.bytes)
-  if not (is_old or is_v2 or start == magic.bytes) { fail Unreadable.not_an_archive }
+  if not is_magic(start) { fail Unreadable.not_an_archive }
 
+  (is_old, is_v2) = (start == old_magic.bytes, start == v2_magic.bytes)
   seasons = if is_old { find_old_seasons(file) } else { find_blocks(file, is_v2) }
-  Archive { file, is_old, seasons }
+  Archive { file, is_old, is_imported: start == imported_magic.bytes, seasons }
 }
 
 fn find_blocks(file: io.File, is_v2: Bool) -> List<List<Part>> {
@@ -193,7 +209,10 @@ pub fn Archive.read_part(self, part: Part, edit buffer: List<u8>, visit: fn(Bloc
   bytes = buffer[..part.size]
   damage = Unreadable.damaged_season(part.season)
   if bytes.le32(bytes.size - checksum_size) != part.checksum { fail damage }
-  if not @is_old { return visit(block.decode(bytes) else fail damage) }
+  if not @is_old {
+    return visit(block.decode(bytes, @is_imported) else fail damage)
+  }
+
   for converted in old_format.to_blocks(bytes) else fail damage {
     visit(block.decode(converted) else fail damage)
   }

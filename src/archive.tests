@@ -13,7 +13,7 @@ fn saved(seasons: [Season]) -> List<u8> {
   save(
     "saved",
     seasons.size,
-    add => for index, season in seasons {
+    fill: add => for index, season in seasons {
       for bytes in samples.blocks_of(season, 1) { add(index + 1, bytes) }
     },
   )
@@ -34,16 +34,17 @@ fn Archive.possessions(self, season: Int) -> Season {
   all
 }
 
-// Returns a file of these seasons in each format, from the earliest.
+// Returns a file of these seasons in each format, from the earliest. No tick can be over 7200.
 fn in_each_format(seasons: [Season]) -> List<List<u8>> {
   blocks = seasons.map(season => samples.blocks_of(season, 1))
-  [old_file_of(seasons), file_of(blocks, version: 2), saved(seasons)]
+  imported = seasons.map(season => samples.imported_blocks_of(samples.as_played(season), 1))
+  [old_file_of(seasons), file_of(blocks, version: 2), saved(seasons), file_of(imported, version: 4)]
 }
 
 test "a file that's overwritten while it's open doesn't give the other file's seasons" {
   twos = samples.season_of("pass@0 made_two@3")
   threes = samples.season_of("pass@0 made_three@3")
-  format = each(0..3)
+  format = each(0..4)
   io.save("league", in_each_format([twos, twos])[format])
   seasons = open("league")
   expect seasons.possessions(1) == twos
@@ -110,7 +111,7 @@ test "an open file gives the seasons that it had when it was opened, or is refus
 test "a file that names the wrong format is refused" {
   season = samples.season_of("pass@0 | made_two@3")
   for format, file in in_each_format(List.filled(each(1, 2, 6, 7), season)) {
-    for named, digit in "123".bytes {
+    for named, digit in "1234".bytes {
       io.save("league", concat([file[..7], [digit], file[8..]]))
       found = open("league").contents() catch _ { none }
       expect (found is not none) == (named == format)

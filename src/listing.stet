@@ -59,7 +59,7 @@ pub fn print_tightest(seasons: Archive, query: Query, top: Size) {
 
   ranking.keep_tightest()
   if not ranking.rows.is_empty() {
-    Console.print(match_table.heading)
+    Console.print(match_table.heading(seasons.is_imported))
     for row in ranking.rows { Stdout.write(row.line) }
     Console.print("")
   }
@@ -129,7 +129,7 @@ pub fn print_all(seasons: Archive, query: Query) {
     job => run_job(seasons, job, query),
     (edit total, take page) => {
       if total.matched.possessions == 0 and not page.lines.is_empty() {
-        Console.print(match_table.heading)
+        Console.print(match_table.heading(seasons.is_imported))
       }
 
       Stdout.write(page.lines)

@@ -6,7 +6,7 @@ import server/scenarios {
 import ./plain_archive { file_of, old_file_of }
 import ./plain_search { PlainMatch }
 import ./plain_simulation
-import ./samples { Event, Step }
+import ./samples { Event, Played, Step }
 
 // Runs a test's commands on a machine where the file `league` has two seasons of one game.
 fn with_league(scene: fn()) {
@@ -414,7 +414,13 @@ test "a flipped bit in any byte of a file is refused, in any format" with scenar
   set_time_limit(120s)
   seasons = ["pass@0 made_two@3", "pass@7"].map(text => samples.season_of(text))
   blocks = seasons.map(season => samples.blocks_of(season))
-  file = each(file_of(blocks), file_of(blocks, version: 2), old_file_of(seasons))
+  imported = seasons.map(season => samples.imported_blocks_of(samples.as_played(season)))
+  file = each(
+    file_of(blocks),
+    file_of(blocks, version: 2),
+    old_file_of(seasons),
+    file_of(imported, version: 4),
+  )
   command = each("find league pass", "find league pass --all")
   scenarios.run(main, autostart: false, () => {
     write_file("league", file)
@@ -455,5 +461,34 @@ test "show refuses a season or a possession that isn't there" with scenarios {
       == refusal(2, "the file's seasons are numbered 1 to 2 (see --help)")
     expect run_command("show drills 1 {each(0, 5)}")
       == refusal(2, "that season's possessions are numbered 1 to 4 (see --help)")
+  })
+}
+
+test "an imported file's rows have a team, and their own game, quarter and clock" with scenarios {
+  events =
+    samples.season_of("screen@7160 drive@7200 | screen@4200 roll@4201 drive@4255 made_two@4260")
+  season = [
+    Played { team: "GS", game: 7, quarter: 4, events: events[0] },
+    Played { team: "la76", game: 9999, quarter: 14, events: events[1] },
+  ]
+
+  file = file_of([samples.imported_blocks_of(season, each(1, 2))], version: 4)
+  scenarios.run(main, autostart: false, () => {
+    write_file("league", file)
+    expect run_command("show league 1 1") == printed("""
+      possession  team  game  quarter    clock  action
+               1    GS     7        4   0:04.0  screen
+               1    GS     7        4   0:00.0  drive
+      """)
+    expect run_command("find league screen drive") == printed("""
+      season  possession  team  game  quarter    clock  seconds  points  stretch
+           1           1    GS     7        4   0:04.0      4.0       0  screen drive
+           1           2  la76  9999       14   5:00.0      5.5       2  screen (roll) drive
+
+      Matching possessions: 2 of 2
+      Points they scored: 2
+      Points per possession: 1.00, against 1.00 for all possessions
+      """)
+    expect run_command("find league screen drive --all") == run_command("find league screen drive")
   })
 }

@@ -2,12 +2,15 @@
 // pieces that are worked out when the program is built.
 import ./action { Action }
 import ./block { Reader }
-import ./game_clock { ticks_per_second }
+import ./game_clock { GameTime, ticks_per_second }
 import ./report
 import ./search { Match }
+import ./team { Team }
 import ./windows { next_slot }
 
-pub const heading = "season  possession  game  quarter    clock  seconds  points  stretch"
+pub fn heading(has_teams: Bool) -> Text {
+  "season  {report.place_heading(has_teams)}  seconds  points  stretch"
+}
 
 // Adds a line for each match. Its clock is the time that was left when the stretch began.
 pub simd fn write(
@@ -26,7 +29,8 @@ pub simd fn write(
       lines.grow_by(room + min(usual_line_size * matches.size, 4096), 0)
     }
 
-    size += write_numbers(edit lines[size..][..longest_numbers], season, found)
+    (own, time) = (reader.block.team_in(found.possession), reader.block.time_at(found.tick))
+    size += write_numbers(edit lines[size..][..longest_numbers], season, found, own, time)
     size += write_stretch(edit lines[size..], reader, found, wanted)
   }
 
@@ -35,17 +39,25 @@ pub simd fn write(
 
 const usual_line_size = 100
 
-// Seven cells, each with up to 19 digits, a point and two spaces.
-const longest_numbers = 7 * 22
+// Seven cells, each with up to 19 digits, a point and two spaces, and one for the team.
+const longest_numbers = 7 * 22 + team_cell_size
+const team_cell_size = team.width + 2
 
 // Returns the size of what it wrote.
-inline fn write_numbers(edit line: [u8], season: Int, found: Match) -> Size {
+inline fn write_numbers(
+  edit line: [u8],
+  season: Int,
+  found: Match,
+  own: Team?,
+  time: GameTime,
+) -> Size {
   require line.size == longest_numbers
 
-  time = game_clock.time_at(found.tick)
   (possession, ticks) = (found.possession.number + 1, found.stretch.ticks)
   largest = max(max(season, time.game), max(max(ticks, found.points), possession / 10_000))
-  if largest >= 10_000 { return write_wide_numbers(edit line, season, found) }
+  if largest >= 10_000 {
+    return write_wide_numbers(edit line, season, found, own, time)
+  }
 
   line[..64].fill(' ')
   line.store_le32(2, four_digits[season])
@@ -56,21 +68,35 @@ inline fn write_numbers(edit line: [u8], season: Int, found: Match) -> Size {
     line.store_le32(14, four_digits[possession])
   }
 
-  line.store_le32(20, four_digits[time.game])
-  line.store_le32(29, four_digits[time.quarter])
-  line.store_le64(35, scoreboards[time.ticks_left / ticks_per_second])
-  line[41] = '0' + u8(time.ticks_left % ticks_per_second)
-  line.store_le32(45, four_digits[ticks / ticks_per_second])
-  (line[49], line[50]) = ('.', '0' + u8(ticks % ticks_per_second))
-  line.store_le32(55, four_digits[found.points])
-  61
+  // A team's cell moves the rest along.
+  var shift = 0
+  if own is some(known) {
+    line.store_le32(20, known.cell)
+    line[64..][..team_cell_size].fill(' ')
+    shift = team_cell_size
+  }
+
+  line.store_le32(shift + 20, four_digits[time.game])
+  line.store_le32(shift + 29, four_digits[time.quarter])
+  line.store_le64(shift + 35, scoreboards[time.ticks_left / ticks_per_second])
+  line[shift + 41] = '0' + u8(time.ticks_left % ticks_per_second)
+  line.store_le32(shift + 45, four_digits[ticks / ticks_per_second])
+  (line[shift + 49], line[shift + 50]) = ('.', '0' + u8(ticks % ticks_per_second))
+  line.store_le32(shift + 55, four_digits[found.points])
+  shift + 61
 }
 
 // This is for numbers that may not fit their columns.
-fn write_wide_numbers(edit line: [u8], season: Int, found: Match) -> Size {
+fn write_wide_numbers(
+  edit line: [u8],
+  season: Int,
+  found: Match,
+  own: Team?,
+  time: GameTime,
+) -> Size {
   var cells = ""
   report.add_cell(edit cells, "{season}", 6)
-  report.add_place(edit cells, found.possession, found.tick)
+  report.add_place(edit cells, found.possession, own, time)
   report.add_cell(edit cells, game_clock.seconds_text(found.stretch.ticks), 7)
   report.add_cell(edit cells, "{found.points}", 6)
   line[..cells.size].copy_from(cells)
@@ -135,7 +161,7 @@ const scoreboards: [u64; second_count] = list_scoreboards()
 fn list_scoreboards() -> [u64; second_count] {
   var all = [u64(0); second_count]
   for second in 0..second_count {
-    time = game_clock.GameTime { game: 1, quarter: 1, ticks_left: second * ticks_per_second }
+    time = GameTime { game: 1, quarter: 1, ticks_left: second * ticks_per_second }
     all[second] = "{time.scoreboard().pad_start(7)} ".bytes.load_le64(0)
   }
 

@@ -36,9 +36,10 @@ test "a row's numbers are the same whichever way they're written" {
       points: numbers[3],
     }
 
+    (own, time) = (Team.read(["", "7", "GS09"][rng.below(3)]), game_clock.time_at(found.tick))
     var quick = [u8(0); longest_numbers], wide = [u8(0); longest_numbers]
-    quick_size = write_numbers(edit quick, numbers[4], found)
-    wide_size = write_wide_numbers(edit wide, numbers[4], found)
+    quick_size = write_numbers(edit quick, numbers[4], found, own, time)
+    wide_size = write_wide_numbers(edit wide, numbers[4], found, own, time)
     expect quick[..quick_size] == wide[..wide_size]
   }
 }

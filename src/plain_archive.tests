@@ -3,7 +3,7 @@ import crc
 import ./plain_old_format
 import ./samples { Event }
 
-// Returns a file whose seasons have these blocks, in format 2 or 3.
+// Returns a file whose seasons have these blocks, in format 2, 3 or 4.
 pub fn file_of(seasons: [List<List<u8>>], version: Int = 3) -> List<u8> {
   header = concat(["plays v{version}", u64(seasons.size).le_bytes(), [0; 48]])
   var body = List<u8>(), entries = List<u8>()
@@ -12,7 +12,7 @@ pub fn file_of(seasons: [List<List<u8>>], version: Int = 3) -> List<u8> {
       body.extend(bytes)
       entries.put_le64(u64(index + 1))
       entries.put_le64(u64(bytes.size))
-      if version == 3 { entries.extend(bytes.last_items(4)) }
+      if version >= 3 { entries.extend(bytes.last_items(4)) }
     }
   }
 

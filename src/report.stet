@@ -1,20 +1,27 @@
 // Puts what a search found into words.
 import ./block { Block, Reader }
-import ./game_clock
+import ./game_clock { GameTime }
 import ./landmarks
 import ./matching
 import ./possession_bits { Possession }
 import ./search { Findings }
+import ./team { Team }
 import ./windows { next_slot }
 
-pub const event_heading = "possession  game  quarter    clock  action"
+// The heading of the cells that `add_place` writes.
+pub fn place_heading(has_teams: Bool) -> Text {
+  "possession  {if has_teams { "team  " } else { "" }}game  quarter    clock"
+}
+
+pub fn event_heading(has_teams: Bool) -> Text { "{place_heading(has_teams)}  action" }
 
 // Returns a line for each of the possession's events.
 pub fn describe_events(reader: Reader, possession: Possession) -> Text {
+  own = reader.block.team_in(possession)
   var lines = "", event = possession.start
   while event < possession.end {
     if event > possession.start { lines.push('\n') }
-    add_place(edit lines, possession, reader.tick_at(event))
+    add_place(edit lines, possession, own, reader.block.time_at(reader.tick_at(event)))
     lines.add(reader.action_at(event).label())
     event = next_slot(event)
   }
@@ -22,9 +29,9 @@ pub fn describe_events(reader: Reader, possession: Possession) -> Text {
   lines
 }
 
-pub fn add_place(edit line: Text, possession: Possession, tick: Size) {
-  time = game_clock.time_at(tick)
+pub fn add_place(edit line: Text, possession: Possession, own: Team?, time: GameTime) {
   add_cell(edit line, "{possession.number + 1}", 10)
+  if own is some(known) { add_cell(edit line, known.name(), team.width) }
   add_cell(edit line, "{time.game}", 4)
   add_cell(edit line, "{time.quarter}", 7)
   add_cell(edit line, time.scoreboard(), 7)

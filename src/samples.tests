@@ -103,6 +103,11 @@ pub fn possessions_in(source: Block) -> List<List<Event>> {
 // An imported possession. Each event's tick is the time since its period's clock read 12:00.
 pub data Played { team: Text, game: Int, quarter: Int, events: List<Event> }
 
+// Puts these possessions in the first quarter of the first game, and gives them all to one team.
+pub fn as_played(possessions: [List<Event>]) -> List<Played> {
+  possessions.map(events => Played { team: "BOS", game: 1, quarter: 1, events })
+}
+
 pub fn team_of(name: Str) -> Team { Team.read(name) else panic("not a team") }
 
 // Draws a season with skipped games, overtimes, events at both ends of a period's clock, and a few
