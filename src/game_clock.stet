@@ -3,6 +3,7 @@
 
 pub const ticks_per_second = 10
 pub const ticks_per_quarter = 12 * 60 * ticks_per_second
+const ticks_per_overtime = 5 * 60 * ticks_per_second
 pub const quarters_per_game = 4
 
 // Games and quarters are numbered from 1.
@@ -59,6 +60,20 @@ pub fn GameTime.scoreboard(self) -> Text {
   "{seconds / 60}:{(seconds % 60).zero_pad(2)}.{@ticks_left % ticks_per_second}"
 }
 
+// Returns the ticks that are left at a time such as 7:04, 07:04 or 7:04.5, if this quarter has it.
+pub fn read_scoreboard(text: Str, quarter: Int) -> Size? {
+  (whole, fraction) = text.cut('.')
+  (minutes, some(seconds)) = whole.cut(':') else return none
+  tenths = fraction else "0"
+  if minutes.size > 2 or seconds.size != 2 or tenths.size != 1 { return none }
+
+  second = try seconds.parse_digits(10)
+  ticks = (60 * (try minutes.parse_digits(10)) + second) * ticks_per_second
+    + (try tenths.parse_digits(10))
+  length = if quarter > quarters_per_game { ticks_per_overtime } else { ticks_per_quarter }
+  if second < 60 and ticks <= length { ticks } else { none }
+}
+
 pub fn seconds_text(ticks: Int) -> Text { "{ticks / ticks_per_second}.{ticks % ticks_per_second}" }
 
 // Rounds down, so that a limit between two ticks is never exceeded.
@@ -78,3 +93,19 @@ expect time_at(28_799) == GameTime { game: 1, quarter: 4, ticks_left: 1 }
 expect time_at(36_000) == GameTime { game: 2, quarter: 2, ticks_left: 7200 }
 expect time_at(0).scoreboard() == "12:00.0" and time_at(2955).scoreboard() == "7:04.5"
 expect whole_ticks_in(1.5s) == 15 and whole_ticks_in(1_599_999us) == 15
+expect read_scoreboard(each("7:04", "07:04", "7:04.0"), 1) == 4240
+
+expect read_scoreboard(
+  each("", "7", ":04", "7:4", "7:004", "007:04", "7:60", "+7:04", "0:07:04"),
+  1,
+) is none
+
+expect read_scoreboard(each("7:04.", "7:04.50", "7:04.x", "7:04,5", "7.5:04", " 7:04"), 1) is none
+
+test "every time on a quarter's or an overtime's scoreboard is read back, and no later one is" {
+  (quarter, length) = each((1, 7200), (4, 7200), (5, 3000), (14, 3000))
+  for ticks_left in 0..8000 {
+    found = read_scoreboard(GameTime { game: 1, quarter, ticks_left }.scoreboard(), quarter)
+    expect found == if ticks_left <= length { ticks_left } else { none }
+  }
+}
