@@ -94,6 +94,12 @@ fn is_magic(start: [u8]) -> Bool {
   [old_magic, v2_magic, magic, imported_magic].any(known => start == known.bytes)
 }
 
+// Returns true if something's there, and it doesn't begin as a file of seasons does.
+pub fn is_other_file(path: Path) -> Bool {
+  stat = io.stat(path) else return false
+  stat.kind is not :file or not is_magic(io.open(path).read_exact(0, magic.size) else return true)
+}
+
 pub fn open(path: Path) -> Archive {
   file = io.open(path)
   start = file.read_exact(0, magic.size) else fail Unreadable.not_an_archive

@@ -1,5 +1,5 @@
-// The command line. It exits with 1 if a file can't be read or written, and with 2 for a mistake in
-// the arguments.
+// The command line. It exits with 1 if a file is refused, or can't be read or written, and with 2
+// for a mistake in the arguments.
 import cli
 import cores
 import io
@@ -9,6 +9,7 @@ import ./archive
 import ./block { Block }
 import ./block_search
 import ./game_clock
+import ./importing
 import ./listing
 import ./making
 import ./matching { Query }
@@ -21,7 +22,8 @@ claim never uses report.summary except [totals.Totals.summary]
 
 // Finds basketball possessions that have some actions in order, with anything in between.
 type Command =
-  | make(file: cli.File, Make)  // make up seasons of events, and save them in FILE
+  | make(file: cli.File, Make)            // make up seasons of events, and save them in FILE
+  | import(file: cli.File, csv: Sources)  // save each CSV of play-by-play as a season, in FILE
   // find the possessions that have these actions in order
   | find(file: cli.File, action: Wanted, Find)
   // list the events of one possession, or of a whole season
@@ -38,6 +40,7 @@ data Make {
 
 Make is cli.Cli
 
+type Sources = List<cli.File> where it.size > 0
 type Wanted = List<Action> where it.size > 0
 
 data Find {
@@ -53,6 +56,15 @@ fn make(path: Path, options: Make) {
   making.make(path, options.seed, options.seasons, options.games)
   seasons = options.seasons.with_noun("season", "seasons")
   Console.print("Saved {seasons} of {options.games.with_noun("game", "games")}.")
+}
+
+fn import_seasons(path: Path, sources: [Path]) {
+  saved = importing.save(path, sources)
+  seasons = sources.size.with_noun("season", "seasons")
+  possessions = saved.possessions.with_noun("possession", "possessions")
+  Console.print(
+    "Saved {seasons}, with {possessions} and {saved.events.with_noun("event", "events")}."
+  )
 }
 
 // The query has the actions and the limit that were asked for.
@@ -132,6 +144,7 @@ fn list_actions(path: Path) {
 fn run(command: Command) {
   match command {
     :make(file, options) => make(file.path(), options)
+    :import(file, sources) => import_seasons(file.path(), sources.map(source => source.path()))
     :find(file, wanted, options) => find(file.path(), wanted, options)
     :show(file, season, possession) => show(file.path(), season, possession)
     :actions(file) => list_actions(file.path())
@@ -143,6 +156,7 @@ fn main() -> u8 {
     return match failure {
       cli.Error(e) => cli.report(e)
       io.Error(e) => io.report(1, "plays: {e}")
+      importing.Refusal(e) => io.report(1, "plays: {e}")
       archive.Unreadable(e) => io.report(1, "plays: {e}")
     }
   }

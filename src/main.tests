@@ -492,3 +492,225 @@ test "an imported file's rows have a team, and their own game, quarter and clock
     expect run_command("find league screen drive --all") == run_command("find league screen drive")
   })
 }
+
+const first_csv = """
+  game,quarter,clock,possession,team,action
+  7,4,0:21,a,NYK,inbound
+  7,4,0:15.5,a,NYK,screen
+  7,4,0:15,a,NYK,drive
+  7,4,0:12,a,NYK,made-two
+  7,4,0:12,b,BOS,inbound
+  7,4,0:04,b,BOS,screen
+  7,4,0:03.5,b,BOS,switch
+  7,4,0:02,b,BOS,drive
+  7,4,0:00,b,BOS,made-two
+  7,5,5:00,b,BOS,screen
+  7,5,4:57,b,BOS,drive
+  7,5,4:56,b,BOS,corner-pass
+  7,5,4:55.1,b,BOS,made-three
+  7,5,0:00,c,NYK,screen
+  1230,1,12:00,c,NYK,drive
+  1230,1,11:58,c,NYK,turnover
+  1230,1,11:58,a,GS,steal
+  1230,1,11:55,a,GS,made-two
+  """
+
+const second_csv = """
+  action,team,note,clock,quarter,game,possession
+  screen,BOS,"high, left side",07:04,2,3,1
+  drive,BOS,,07:02,2,3,1
+  missed-two,BOS,,07:01,2,3,1
+  offensive-rebound,BOS,,07:00,2,3,1
+  "screen",BOS,"the ""ghost"" kind",6:58,2,3,1
+  drive,BOS,,6:57,2,3,1
+  made-two,BOS,,6:54,2,3,1
+  foul,BOS,,6:54,2,3,1
+  made-free-throw,BOS,,6:54,2,3,1
+
+  screen,GS,,6:40,2,3,2
+  drive,GS,,6:39.2,2,3,2
+  missed-two,GS,,6:38,2,3,2
+  defensive-rebound,BOS,,6:37,2,3,3
+  """
+
+const bad_csv = """
+  game,quarter,clock,possession,team,action
+  1,1,11:50,1,LAL,screen
+  1,1,11:48,1,LAL,turnover
+  1,1,11:48.1,2,BOS,steal
+  """
+
+// Runs a test's commands on a machine where the file `league` was imported from two CSVs.
+fn with_imported(scene: fn()) {
+  scenarios.run(main, autostart: false, () => {
+    write_file("a.csv", "{first_csv}\n")
+    write_file("b.csv", "\u{feff}{second_csv}\n".replace("\n", "\r\n"))
+    write_file("bad.csv", "{bad_csv}\n")
+    expect run_command("import league a.csv b.csv")
+      == printed("Saved 2 seasons, with 9 possessions and 31 events.")
+    scene()
+  })
+}
+
+test "what's imported can be shown, searched and counted" with scenarios {
+  with_imported(() => {
+    expect run_command("show league 1") == printed("""
+      possession  team  game  quarter    clock  action
+               1   NYK     7        4   0:21.0  inbound
+               1   NYK     7        4   0:15.5  screen
+               1   NYK     7        4   0:15.0  drive
+               1   NYK     7        4   0:12.0  made-two
+               2   BOS     7        4   0:12.0  inbound
+               2   BOS     7        4   0:04.0  screen
+               2   BOS     7        4   0:03.5  switch
+               2   BOS     7        4   0:02.0  drive
+               2   BOS     7        4   0:00.0  made-two
+               3   BOS     7        5   5:00.0  screen
+               3   BOS     7        5   4:57.0  drive
+               3   BOS     7        5   4:56.0  corner-pass
+               3   BOS     7        5   4:55.1  made-three
+               4   NYK     7        5   0:00.0  screen
+               5   NYK  1230        1  12:00.0  drive
+               5   NYK  1230        1  11:58.0  turnover
+               6    GS  1230        1  11:58.0  steal
+               6    GS  1230        1  11:55.0  made-two
+      """)
+    expect run_command("find league screen made-two --within 4s") == printed("""
+      season  possession  team  game  quarter    clock  seconds  points  stretch
+           1           1   NYK     7        4   0:15.5      3.5       2  screen (drive) made-two
+           2           1   BOS     3        2   6:58.0      4.0       3  screen (drive) made-two
+           1           2   BOS     7        4   0:04.0      4.0       2  screen (switch) (drive) made-two
+
+      Matching possessions: 3 of 9
+      Points they scored: 7
+      Points per possession: 2.33, against 1.33 for all possessions
+      """)
+    expect run_command("actions league").stdout.contains("screen                         7\n")
+  })
+}
+
+test "import counts in the singular, and in thousands" with scenarios {
+  heading = "game,quarter,clock,possession,team,action\n"
+  scenarios.run(main, autostart: false, () => {
+    write_file("one", "{heading}1,1,0:00,a,A,pass")
+    expect run_command("import league one")
+      == printed("Saved 1 season, with 1 possession and 1 event.")
+    write_file("many", "{heading}{"1,1,0:00,a,A,pass\n1,1,0:00,b,A,pass\n".repeat(500)}")
+    expect run_command("import league many one")
+      == printed("Saved 2 seasons, with 1,001 possessions and 1,001 events.")
+  })
+}
+
+test "an import that's refused leaves FILE as it was" with scenarios {
+  with_imported(() => {
+    write_file("empty", "")
+    write_file("bare.csv", "game,quarter,clock,possession,team,action\r\n\r\n")
+    names = ["league", "a.csv", "empty", "new"]
+    before = names.map(name => read_file_bytes("./{name}"))
+    for (arguments, message) in [
+      ("league b.csv bad.csv", "bad.csv:4: the clock goes up within a quarter"),
+      ("new bad.csv missing", "bad.csv:4: the clock goes up within a quarter"),
+      ("league b.csv missing", "\"missing\": no such file or folder"),
+      ("league b.csv empty a.csv", "empty has no events"),
+      ("league bare.csv", "bare.csv has no events"),
+      ("a.csv b.csv", "a.csv isn't a file of seasons, so it won't be replaced"),
+      ("a.csv a.csv", "a.csv isn't a file of seasons, so it won't be replaced"),
+      ("empty a.csv", "empty isn't a file of seasons, so it won't be replaced"),
+    ] {
+      expect run_command("import {arguments}") == refusal(1, message)
+    }
+
+    expect run_command("import a.csv").exit_code == 2
+    expect run_command("import league league").exit_code == 1
+    expect names.map(name => read_file_bytes("./{name}")) == before
+  })
+}
+
+test "import replaces a file of seasons in any format, even a damaged one" with scenarios {
+  with_imported(() => {
+    write_file("other", "plays v{each(1..5)}")
+    expect run_command("import other a.csv b.csv").exit_code == 0
+    expect read_file_bytes("other") == read_file_bytes("league")
+  })
+}
+
+test "whatever fails in an import, the file has the old seasons or the new ones" with scenarios {
+  with_imported(() => check_all_or_nothing("import league b.csv a.csv"))
+}
+
+test "an import and another command act as if one ran after the other" with scenarios {
+  other = each("import league a.csv", "make league --games 1", "find league screen --all")
+  with_imported(() => check_concurrent(other, "import league b.csv"))
+}
+
+fn clock_text(event: Event) -> Text {
+  left = 7200 - event.tick
+  "{left / 600}:{(left / 10 % 60).zero_pad(2)}.{left % 10}"
+}
+
+// Possessions only get different labels where nothing else tells them apart.
+fn csv_of(season: [Played]) -> Text {
+  var text = "team,game,quarter,clock,action,possession\n", label = false
+  for index, own in season {
+    if season.get(index - 1) is some(before)
+        and (before.game, before.quarter) == (own.game, own.quarter) {
+      label = not label
+    }
+
+    for event in own.events {
+      text.add(
+        "{own.team},{own.game},{own.quarter},{clock_text(event)},{event.action.label()},{label}\n"
+      )
+    }
+  }
+
+  text
+}
+
+fn import_league(seasons: [List<Played>]) {
+  for index, season in seasons { write_file("./{index}.csv", csv_of(season)) }
+  names = List.filled_by(seasons.size, index => "{index}.csv")
+  expect run_command("import league {names.join(" ")}").exit_code == 0
+}
+
+fn expect_shown(number: Int, season: [Played]) {
+  var expected = List<Text>()
+  for index, own in season {
+    for event in own.events {
+      expected.push(
+        "{index + 1} {own.team} {own.game} {own.quarter} {clock_text(event)} {event.action.label()}"
+      )
+    }
+  }
+
+  expect run_command("show league {number}").stdout
+      .lines()[1..]
+      .map(line => line.words().list().join(" "))
+    == expected
+}
+
+test "what's imported is what's shown" (seed: u32) with scenarios {
+  var rng = random.new(seed)
+  seasons = List.filled_by(rng.between(1, 3), _ => {
+    samples.draw_played(edit rng, rng.between(1, 40), ["BOS", "bos", "7", "GS09"], Action.all)
+  })
+
+  scenarios.run(main, autostart: false, () => {
+    import_league(seasons)
+    for index, season in seasons { expect_shown(index + 1, season) }
+  })
+}
+
+test "that's so with more teams than a block can have" with scenarios {
+  season = List.filled_by(600, index => Played {
+    team: "T{index % 300}",
+    game: index / 7 + 1,
+    quarter: 1,
+    events: [Event { action: :pass, tick: index }],
+  })
+
+  scenarios.run(main, autostart: false, () => {
+    import_league([season])
+    expect_shown(1, season)
+  })
+}
