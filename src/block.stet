@@ -52,8 +52,9 @@ pub inline fn Block.time_at(self, tick: Size) -> GameTime {
   }
 }
 
-pub inline fn Block.team_in(self, possession: Possession) -> Team? {
-  @sheet?.team_at(possession.number - @first_possession)
+// The number is a possession's in its season.
+pub inline fn Block.team_in(self, number: Int) -> Team? {
+  @sheet?.team_at(number - @first_possession)
 }
 
 // Claims see a block as a row of slots, each of which may have an event.
@@ -72,6 +73,8 @@ pub spec fn Block.tick_of(self, slot: Int) -> Int { @clock.tick_of(@possessions.
 pub spec fn Block.possession_of(self, slot: Int) -> Int {
   possession_bits.possession_of(@possessions.starts, slot)
 }
+
+pub spec fn Block.team_of(self, possession: Int) -> Team? { (try @sheet).team_of(possession) }
 
 // Returns none if the bytes are damaged.
 pub fn decode(bytes: [u8], is_imported: Bool = false) -> Block? {

@@ -7,6 +7,7 @@ import ./action_tree { ActionSet }
 import ./block { Block }
 import ./matching { Query, points_before, points_in }
 import ./possession_bits { Possession }
+import ./team { Team }
 import ./windows { Marks, Windows }
 
 pub data Landmarks { visited: Windows, wanted: List<Marks>, ruled_out: Marks, scores: Scores }
@@ -63,6 +64,11 @@ pub fn locate(source: Block, actions: [Action], visited: Windows) -> Marks {
   marks
 }
 
+// Marks the events of a team's possessions. Returns none if the block doesn't have that team.
+pub fn locate_team(source: Block, wanted: Team) -> Marks? {
+  (try source.sheet).locate(wanted, source.possessions.starts)
+}
+
 // The two bits of each event's points.
 pub data Scores { ones: Marks, twos: Marks }
 
@@ -103,11 +109,21 @@ pub inline fn Landmarks.points(self, _source: Block, possession: Possession, _sl
 
 // Returns the points that a whole block scored.
 pub fn all_points(source: Block) -> Size {
-  claim result == points_before(source, source.slot_count())
+  claim result == points_before(source, none, source.slot_count())
 
   (ones, twos) = (ActionSet.of(worth_one_or_three), ActionSet.of(worth_two_or_three))
   proof counts_make_points(source, ones, twos, source.slot_count())
   source.actions.count(ones) + 2 * source.actions.count(twos)
+}
+
+// Returns the points that a team scored in a block.
+pub fn team_points(source: Block, wanted: Team) -> Size {
+  claim result == points_before(source, wanted, source.slot_count())
+
+  own = locate_team(source, wanted) else return 0
+  var visited = Windows.all(source.window_count())
+  visited.narrow(own)
+  source.actions.points_of(own, visited)
 }
 
 pub fn Landmarks.locate(source: Block, query: Query) -> Landmarks {

@@ -9,6 +9,15 @@ import ./matching { Query }
 import ./search { Looseness, Match }
 import ./totals { Totals }
 
+pub data NoSuchTeam { name: Text }
+
+// A team that's nowhere in the file has no matches either, so nothing has been printed.
+fn check_team(query: Query, all: Totals) {
+  if query.team is some(only) and all.searched.possessions == 0 {
+    fail NoSuchTeam { name: only.name() }
+  }
+}
+
 type Row { looseness: Looseness, line: List<u8> }
 
 // The `top` tightest matches so far, among some that are no longer needed.
@@ -57,6 +66,7 @@ pub fn print_tightest(seasons: Archive, query: Query, top: Size) {
     )
   }
 
+  check_team(query, ranking.totals)
   ranking.keep_tightest()
   if not ranking.rows.is_empty() {
     Console.print(match_table.heading(seasons.is_imported))
@@ -64,7 +74,7 @@ pub fn print_tightest(seasons: Archive, query: Query, top: Size) {
     Console.print("")
   }
 
-  Console.print(ranking.totals.summary())
+  Console.print(ranking.totals.summary(query.team))
 }
 
 fn Ranking.search(edit self, source: Block, season: Int, query: Query) {
@@ -78,7 +88,7 @@ fn Ranking.search(edit self, source: Block, season: Int, query: Query) {
     }
   }
 
-  @totals.add(Totals.of_block(season, source, proof_only(query), outcome.tally))
+  @totals.add(Totals.of_block(season, source, query, outcome.tally))
   @trim()
 }
 
@@ -137,8 +147,9 @@ pub fn print_all(seasons: Archive, query: Query) {
     },
   )
 
+  check_team(query, all)
   if all.matched.possessions > 0 { Console.print("") }
-  Console.print(all.summary())
+  Console.print(all.summary(query.team))
 }
 
 fn run_job(seasons: Archive, job: Job, query: Query) -> Page {
@@ -161,5 +172,5 @@ fn Page.add(edit self, source: Block, season: Int, query: Query) {
     match_table.write(edit @lines, reader, season, outcome.listed, query.wanted)
   }
 
-  @totals.add(Totals.of_block(season, source, proof_only(query), outcome.tally))
+  @totals.add(Totals.of_block(season, source, query, outcome.tally))
 }

@@ -15,6 +15,7 @@ import ./making
 import ./matching { Query }
 import ./report
 import ./simulation
+import ./team { Team }
 import ./totals
 
 // The only totals that are printed are those of a `Totals`, whose claims say what they are.
@@ -46,11 +47,12 @@ type Wanted = List<Action> where it.size > 0
 data Find {
   within: Duration?,      // the most time from the first action to the last, such as 4.5s
   without: List<Action>,  // an action that mustn't be inside a match
+  team: Text?,            // search only this team's possessions, in an imported file
   top: Size?,             // how many of the tightest matches to list (10 by default)
   all: Bool,              // list every match, in the order it was played
 } where top is none or not all, "--top and --all can't be used together"
 
-Find is cli.Cli { without as "--without ACTION" }
+Find is cli.Cli { without as "--without ACTION", team as "--team TEAM" }
 
 fn make(path: Path, options: Make) {
   making.make(path, options.seed, options.seasons, options.games)
@@ -67,10 +69,15 @@ fn import_seasons(path: Path, sources: [Path]) {
   )
 }
 
-// The query has the actions and the limit that were asked for.
+// The query has the actions, the team and the limit that were asked for.
 spec fn is_as_asked(query: Query, wanted: [Action], options: Find) -> Bool {
   query.wanted == wanted
     and query.ruled_out == options.without
+    and if options.team is some(name) {
+      query.team is some(only) and only.is_named(name)
+    } else {
+      query.team is none
+    }
     and if options.within is some(limit) {
       query.max_ticks is some(ticks) and game_clock.is_limit_in_ticks(ticks, limit)
     } else {
@@ -86,8 +93,9 @@ fn find(path: Path, wanted: Wanted, options: Find) {
   }
 
   max_ticks = options.within.map(limit => game_clock.whole_ticks_in(limit))
-  query = Query { wanted, ruled_out: options.without, max_ticks }
   seasons = archive.open(path)
+  only = options.team.map(name => Team.read(name) else fail listing.NoSuchTeam { name })
+  query = Query { wanted, ruled_out: options.without, max_ticks, team: only }
   if options.all {
     listing.print_all(seasons, query)
   } else {
@@ -155,6 +163,8 @@ fn main() -> u8 {
   run(cli.read<Command>("plays")) catch failure {
     return match failure {
       cli.Error(e) => cli.report(e)
+      listing.NoSuchTeam(e) =>
+        cli.report(cli.invalid("plays", "the file has no team {quoted_line(e.name)}"))
       io.Error(e) => io.report(1, "plays: {e}")
       importing.Refusal(e) => io.report(1, "plays: {e}")
       archive.Unreadable(e) => io.report(1, "plays: {e}")

@@ -336,7 +336,11 @@ fn plain_average(points: Int, possessions: Int) -> Text {
   "{hundredths / 100}.{(hundredths % 100).zero_pad(2)}"
 }
 
-fn plain_summary(matches: [PlainMatch], possessions: [List<Event>]) -> List<Text> {
+fn plain_summary(
+  matches: [PlainMatch],
+  possessions: [List<Event>],
+  whose: Str = "all",
+) -> List<Text> {
   count = "Matching possessions: {matches.size} of {possessions.size}"
   if matches.is_empty() { return [count] }
 
@@ -346,11 +350,19 @@ fn plain_summary(matches: [PlainMatch], possessions: [List<Event>]) -> List<Text
   [
     count,
     "Points they scored: {points}",
-    "Points per possession: {average}, against {usual} for all possessions",
+    "Points per possession: {average}, against {usual} for {whose} possessions",
   ]
 }
 
-// Expects `find league` to print what the plain search finds. With no `top`, it lists them all.
+// With no `top`, it lists all the matches.
+fn find_command(query: Query, top: Int?) -> Text {
+  var command = "find league {query.wanted.map(action => action.label()).join(" ")}"
+  for action in query.ruled_out { command.add(" --without {action.label()}") }
+  if query.max_ticks is some(ticks) { command.add(" --within {100 * ticks + 99}ms") }
+  if top is some(count) { "{command} --top {count}" } else { "{command} --all" }
+}
+
+// Expects `find league` to print what the plain search finds.
 fn expect_plain_listing(seasons: [List<List<Event>>], query: Query, top: Int?) {
   var matches = List<(Int, PlainMatch)>()
   for index, season in seasons {
@@ -363,11 +375,7 @@ fn expect_plain_listing(seasons: [List<List<Event>>], query: Query, top: Int?) {
     matches.truncate(count)
   }
 
-  var command = "find league {query.wanted.map(action => action.label()).join(" ")}"
-  for action in query.ruled_out { command.add(" --without {action.label()}") }
-  if query.max_ticks is some(ticks) { command.add(" --within {100 * ticks + 99}ms") }
-  outcome =
-    run_command(if top is some(count) { "{command} --top {count}" } else { "{command} --all" })
+  outcome = run_command(find_command(query, top))
   expect outcome.exit_code == 0
 
   lines = outcome.stdout.lines()
@@ -712,5 +720,110 @@ test "that's so with more teams than a block can have" with scenarios {
   scenarios.run(main, autostart: false, () => {
     import_league([season])
     expect_shown(1, season)
+  })
+}
+
+test "--team searches only that team's possessions" with scenarios {
+  with_imported(() => {
+    expect run_command("find league screen drive --team BOS --top 2") == printed("""
+      season  possession  team  game  quarter    clock  seconds  points  stretch
+           2           1   BOS     3        2   6:58.0      1.0       3  screen drive
+           1           2   BOS     7        4   0:04.0      2.0       2  screen (switch) drive
+
+      Matching possessions: 3 of 4
+      Points they scored: 8
+      Points per possession: 2.67, against 2.00 for all BOS possessions
+      """)
+    expect run_command("find league screen drive --team BOS --within 3s --without switch --all")
+      == printed("""
+        season  possession  team  game  quarter    clock  seconds  points  stretch
+             1           3   BOS     7        5   5:00.0      3.0       3  screen drive
+             2           1   BOS     3        2   6:58.0      1.0       3  screen drive
+
+        Matching possessions: 2 of 4
+        Points they scored: 6
+        Points per possession: 3.00, against 2.00 for all BOS possessions
+        """)
+
+    // This team is only in the first season.
+    expect run_command("find league steal --team NYK") == printed("Matching possessions: 0 of 3")
+  })
+}
+
+test "a team that's nowhere in the file is refused" with scenarios {
+  with_imported(() => {
+    expect run_command("make other --games 1").exit_code == 0
+    for (file, name) in [
+      ("league", "LAL"),
+      ("league", "bos"),
+      ("league", " GS"),
+      ("league", "BOSTON"),
+      ("league", ""),
+      ("other", "BOS"),
+    ] {
+      for option in ["", "--all", "--top 0"] {
+        expect run_command("find {file} screen --team '{name}' {option}")
+          == refusal(2, "the file has no team \"{name}\" (see --help)")
+      }
+    }
+  })
+}
+
+// Returns the lines that `find` prints after its heading, by the plain search of each possession.
+fn plain_lines(seasons: [List<Played>], query: Query, only: Str?, top: Int?) -> List<Text> {
+  var rows = List<(PlainMatch, Text)>(), searched = List<List<Event>>()
+  for index, season in seasons {
+    for possession, own in season {
+      if only is some(name) and own.team != name { continue }
+      searched.push(own.events)
+      for found in plain_search.find([own.events], query) {
+        row = plain_row(index + 1, [own.events], PlainMatch { ..found, possession }, query)
+        cells = row.words().list()
+        place = "{own.team} {own.game} {own.quarter} {clock_text(own.events[found.first])}"
+        rows.push((found, "{cells[..2].join(" ")} {place} {cells[2..].join(" ")}"))
+      }
+    }
+  }
+
+  whose = if only is some(name) { "all {name}" } else { "all" }
+  summary = plain_summary(rows.map(row => row.0), searched, whose)
+  if top is some(count) {
+    rows.sort_by(((found, _)) => (found.ticks, found.last - found.first))
+    rows.truncate(count)
+  }
+
+  rows.map(row => row.1) + summary
+}
+
+test "find agrees with the plain search on imported seasons, for each team and for all" (seed: u32)
+    with scenarios {
+  few: List<Action> = [:screen, :drive, :pass, :made_two, :made_three, :made_free_throw]
+  var rng = random.new(seed)
+  teams = ["BOS", "bos", "GS"][..rng.between(1, 3)]
+  seasons = List.filled_by(rng.between(1, 3), _ => {
+    samples.draw_played(edit rng, rng.between(1, 40), teams[..rng.between(1, teams.size)], few)
+  })
+
+  query = Query {
+    wanted: List.filled_by(rng.between(1, 3), _ => few[rng.below(3)]),
+    ruled_out: List.filled_by(rng.below(2), _ => few[rng.between(3, 5)]),
+    max_ticks: if rng.chance(0.5) { rng.below(6) } else { none },
+  }
+
+  var choices: List<Text?> = [none]
+  for own in seasons.flat_map(season => copy season) { choices.push_unique(own.team) }
+  scenarios.run(main, autostart: false, () => {
+    import_league(seasons)
+    tops: List<Int?> = [none, 0, 3]
+    for top in tops {
+      for only in choices {
+        option = if only is some(name) { "--team {name}" } else { "" }
+        lines = run_command("{find_command(query, top)} {option}").stdout
+          .lines()
+          .filter(line => not line.is_empty() and not line.starts_with("season"))
+        expect lines.map(line => line.words().list().join(" "))
+          == plain_lines(seasons, query, only, top)
+      }
+    }
   })
 }

@@ -29,7 +29,8 @@ pub simd fn write(
       lines.grow_by(room + min(usual_line_size * matches.size, 4096), 0)
     }
 
-    (own, time) = (reader.block.team_in(found.possession), reader.block.time_at(found.tick))
+    own = reader.block.team_in(found.possession.number)
+    time = reader.block.time_at(found.tick)
     size += write_numbers(edit lines[size..][..longest_numbers], season, found, own, time)
     size += write_stretch(edit lines[size..], reader, found, wanted)
   }

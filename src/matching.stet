@@ -1,23 +1,43 @@
 // A query, and what it means for a stretch to match it. The spec functions are the rules in
 // NOTES.md, put as plainly as they can be, and the search is proved against them. They go by each
-// event's action, tick and possession, and say nothing of marks, windows or leaps.
+// event's action, tick, possession and team, and say nothing of marks, windows or leaps.
 part proofs/matching
 
 import ./action { Action }
 import ./block { Block }
 import ./clock_bits
 import ./possession_bits
+import ./team { Team }
 import ./windows { Marks }
 
-pub data Query { wanted: List<Action>, ruled_out: List<Action> = [], max_ticks: Int? = none }
-  where wanted.size > 0
+pub data Query {
+  wanted: List<Action>,
+  ruled_out: List<Action> = [],
+  max_ticks: Int? = none,
+  team: Team? = none,
+} where wanted.size > 0
 
 // The events from the slot `first` to the slot `last`, including both, are a match.
 pub spec fn is_match(source: Block, query: Query, first: Int, last: Int) -> Bool {
   has_in_order(source, query.wanted, query.wanted.size, first, last)
     and source.possession_of(first) == source.possession_of(last)
+    and is_searched(source, query.team, source.possession_of(last))
     and is_within(source, query.max_ticks, first, last)
     and every slot in first..last + 1 { not source.is_one_of(query.ruled_out, slot) }
+}
+
+// With no team, every possession is searched. A block's possessions are numbered from 0.
+pub spec fn is_searched(source: Block, only: Team?, possession: Int) -> Bool {
+  only is none or source.team_of(possession) == only
+}
+
+// How many of the block's first `count` possessions are searched.
+pub spec fn searched_count(source: Block, only: Team?, count: Int) -> Int {
+  decreases count
+  claim if only is none { result == max(count, 0) }
+
+  if count <= 0 { return 0 }
+  searched_count(source, only, count - 1) + Int(is_searched(source, only, count - 1))
 }
 
 // The first `count` wanted actions happen in order, beginning at `first` and ending at `last`.
@@ -49,7 +69,7 @@ pub spec fn has_no_match(source: Block, query: Query) -> Bool {
   }
 }
 
-// Some stretch of this possession is a match. A block's possessions are numbered from 0.
+// Some stretch of this possession is a match.
 pub spec fn is_matched(source: Block, query: Query, possession: Int) -> Bool {
   opaque
 
@@ -96,15 +116,18 @@ pub spec fn points_in(source: Block, possession: Int, end: Int) -> Int {
   points_in(source, possession, end - 1) + own
 }
 
-// The points that all of a block's events scored, before the slot `end`.
-pub spec fn points_before(source: Block, end: Int) -> Int {
+// The points that the events of all the searched possessions scored, before the slot `end`.
+pub spec fn points_before(source: Block, only: Team?, end: Int) -> Int {
   decreases end
 
-  if end <= 0 {
-    0
+  if end <= 0 { return 0 }
+  own = if is_searched(source, only, source.possession_of(end - 1)) {
+    source.actions.points_at(end - 1)
   } else {
-    points_before(source, end - 1) + source.actions.points_at(end - 1)
+    0
   }
+
+  points_before(source, only, end - 1) + own
 }
 
 // One stretch took less time than another, or as long and fewer events, or as many and is no later.

@@ -73,6 +73,19 @@ pub inline fn occupied(starts: u64) -> u64 {
   (u64.max_value() >> 1) >> (starts | 1).leading_zeros()
 }
 
+// A start's bit is that of `openings`, and any other is the same as the one before it.
+pub spec fn is_spread_on(events: u64, openings: u64, starts: u64) -> Bool {
+  events == openings | ((events <<% 1) & ~starts)
+}
+
+// Also marks the rest of each opening's possession, which a carry from the opening runs over.
+pub inline fn spread_on(openings: u64, starts: u64) -> u64 {
+  claim if openings & ~starts == 0 { is_spread_on(result, openings, starts) } by bits
+  claim if openings == 0 { result == 0 }
+
+  openings | ~(starts | (~starts +% (openings <<% 1)))
+}
+
 // Packs a block's worth of the possessions that `openings` marks, from the event `start` on. That's
 // all of them, or those before one that's too long for a window. That one gets a block of its own,
 // as such blocks are slower to search.

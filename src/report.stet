@@ -17,7 +17,7 @@ pub fn event_heading(has_teams: Bool) -> Text { "{place_heading(has_teams)}  act
 
 // Returns a line for each of the possession's events.
 pub fn describe_events(reader: Reader, possession: Possession) -> Text {
-  own = reader.block.team_in(possession)
+  own = reader.block.team_in(possession.number)
   var lines = "", event = possession.start
   while event < possession.end {
     if event > possession.start { lines.push('\n') }
@@ -54,21 +54,28 @@ pub fn Tally.of_findings(findings: Findings) -> Tally {
   Tally { possessions: findings.matches.size, points: findings.points }
 }
 
-pub fn Tally.of_block(source: Block) -> Tally {
-  claim result.possessions == source.possessions.count
-  claim result.points == matching.points_before(source, source.slot_count())
+// Counts all the block's possessions, or only one team's.
+pub fn Tally.of_block(source: Block, only: Team?) -> Tally {
+  claim result.possessions == matching.searched_count(source, only, source.possessions.count)
+  claim result.points == matching.points_before(source, only, source.slot_count())
+
+  if only is some(wanted) {
+    possessions = source.sheet?.count(wanted) else 0
+    return Tally { possessions, points: landmarks.team_points(source, wanted) }
+  }
 
   Tally { possessions: source.possessions.count, points: landmarks.all_points(source) }
 }
 
-pub fn summary(matched: Tally, searched: Tally) -> Text {
+pub fn summary(matched: Tally, searched: Tally, only: Team?) -> Text {
   out_of = searched.possessions.with_commas()
   if matched.possessions == 0 { return "Matching possessions: 0 of {out_of}" }
 
+  all = if only is some(wanted) { "all {wanted.name()}" } else { "all" }
   """
     Matching possessions: {matched.possessions.with_commas()} of {out_of}
     Points they scored: {matched.points.with_commas()}
-    Points per possession: {matched.average()}, against {searched.average()} for all possessions
+    Points per possession: {matched.average()}, against {searched.average()} for {all} possessions
     """
 }
 

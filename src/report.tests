@@ -1,5 +1,5 @@
 fn last_line(matched: Tally, searched: Tally) -> Text {
-  summary(matched, searched).lines().last() else panic("a summary isn't empty")
+  summary(matched, searched, none).lines().last() else panic("a summary isn't empty")
 }
 
 test "points per possession that are halfway between two hundredths are rounded up" {

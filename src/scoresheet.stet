@@ -7,8 +7,12 @@
 //   teams     each one's cell in 4 bytes, from the least to the greatest
 //   codes     a byte for each possession, which is its team's position among those
 //   64 bytes  zeros, so that a vector of codes can be loaded from any possession on
+import masks
 import ./game_clock { Period, period_at, ticks_per_quarter }
+import ./possession_bits { occupied, spread_on }
+import ./rows { lanes, row_of }
 import ./team { Team }
+import ./windows { Batch, Marks, SavedBits }
 
 const counts_size = 16
 const period_size = 8
@@ -89,5 +93,40 @@ pub simd fn Scoresheet.of(
   (Scoresheet { periods, teams, codes }, bytes[end..])
 }
 
+// What the bytes mean. Every claim about teams is in these terms.
+pub spec fn Scoresheet.team_of(self, possession: Int) -> Team? {
+  @teams.get(try @codes.get(possession))
+}
+
 // A block's possessions are numbered from 0.
 pub inline fn Scoresheet.team_at(self, possession: Size) -> Team { @teams[@codes[possession]] }
+
+// Returns how many possessions a team has.
+pub simd fn Scoresheet.count(self, wanted: Team) -> Size {
+  code = u8(@teams.find(wanted) else return 0)
+  @codes[..@codes.size - spare_codes].count(other => other == code)
+}
+
+// Marks the events of a team's possessions, or returns none if the block doesn't have that team.
+pub simd fn Scoresheet.locate(self, wanted: Team, starts: SavedBits) -> Marks? {
+  code = u8(try @teams.find(wanted))
+  var marks = Marks.new(starts.word_count()), begun = 0
+  for index in 0..starts.word_count() / lanes {
+    words = starts.row(lanes * index)
+
+    // This has a bit for each of a window's possessions, even one that began in an earlier window.
+    var owned = rows.zeros
+    for k in 0..lanes {
+      part = @codes[begun - 1 + Int(words[k] & 1)..][..spare_codes]
+      owned[k] = masks.bitmask_x64(n => part[n] == code)
+      begun += words[k].count_ones() - 1
+    }
+
+    firsts = row_of(k => words[k] | 1)
+    openings = rows.deposit(owned, firsts)
+    events = row_of(k => spread_on(openings[k], firsts[k]) & occupied(words[k]))
+    marks.store(Batch { first: lanes * index, picked: [] }, events)
+  }
+
+  marks
+}

@@ -9,7 +9,7 @@ fn lines_in(source: Block) -> List<List<Text>> {
   events = samples.possessions_in(source)
   var lines = List<List<Text>>()
   for index, possession in source.reader().possessions() {
-    own = source.team_in(possession) else panic("it was imported")
+    own = source.team_in(possession.number) else panic("it was imported")
     lines.push(events[index].map(event => {
       time = source.time_at(event.tick)
       expect time.ticks_left <= 7200

@@ -227,7 +227,7 @@ pub fn find_ends(reader: Reader, places: Landmarks, query: Query) -> Marks {
       )
       first = leap_back(source, query, places.wanted, last)
       stretch = Stretch { first, last, ticks: reader.tick_at(last) - reader.tick_at(first) }
-      if is_allowed(source, places, query, stretch) { ends.mark(last) }
+      if is_allowed(reader, places, query, stretch) { ends.mark(last) }
       proof earliest_end_decides(ends, source, query, start, last)
       prove every slot in 0..source.slot_count() {
         if before.has(slot) { ends.has(slot) }
@@ -317,21 +317,27 @@ inline fn leap_back(_source: Block, _query: Query, wanted: [Marks], last: Size) 
   first
 }
 
-// The stretch is within the time limit, and has no action that's been ruled out.
-inline fn is_allowed(_source: Block, places: Landmarks, query: Query, stretch: Stretch) -> Bool {
+// The stretch is the right team's, is within the time limit, and has no action that's been ruled
+// out.
+inline fn is_allowed(reader: Reader, places: Landmarks, query: Query, stretch: Stretch) -> Bool {
+  spec source = reader.block
   spec first = stretch.first
   spec last = stretch.last
-  proved require places.are_right(_source, query)
-    and visits_possession(places.visited, _source, last)
-  proved require has_in_order(_source, query.wanted, query.wanted.size, first, last)
-  proved require _source.possession_of(first) == _source.possession_of(last)
-  proved require stretch.ticks == _source.tick_of(last) - _source.tick_of(first)
-  claim result == is_match(_source, query, first, last)
+  proved require places.are_right(source, query) and visits_possession(places.visited, source, last)
+  proved require has_in_order(source, query.wanted, query.wanted.size, first, last)
+  proved require source.possession_of(first) == source.possession_of(last)
+  proved require stretch.ticks == source.tick_of(last) - source.tick_of(first)
+  claim result == is_match(source, query, first, last)
 
   prove every slot in first..last + 1 {
-    places.ruled_out.has(slot) == _source.is_one_of(query.ruled_out, slot)
+    places.ruled_out.has(slot) == source.is_one_of(query.ruled_out, slot)
   } by {
-    matching.possessions_are_unbroken(_source, first, slot, last)
+    matching.possessions_are_unbroken(source, first, slot, last)
+  }
+
+  if query.team is some(only)
+      and reader.block.team_in(reader.possession_number_at(stretch.last)) != only {
+    return false
   }
 
   if query.max_ticks is some(limit) and stretch.ticks > limit { return false }

@@ -105,7 +105,12 @@ fn expect_same_as_plain(steps: [Step], query: Query) -> Int {
 }
 
 test "any query matches the plain search" (steps: List<Step>, query: Query) {
-  _ = expect_same_as_plain(steps, query)
+  _ = expect_same_as_plain(steps, Query { ..query, team: none })
+
+  // Made-up events have no teams.
+  if query.team is not none {
+    expect search_season(samples.possessions_of(steps), query) == ([], Tally {})
+  }
 }
 
 // With few actions and short waits, stretches overlap and tie all the time.

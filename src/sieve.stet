@@ -18,7 +18,7 @@ import ./matching {
   Query, are_ends, ends_a_match, has_in_order, has_no_match, holds_an_end, is_match, is_matched,
   is_within, latest_start, matched_count, matched_points, points_in,
 }
-import ./possession_bits { begins_at, begun_before }
+import ./possession_bits { begins_at, begun_before, is_spread_on, spread_on }
 import ./report { Tally }
 import ./rows { Row, lanes, row_of }
 import ./stopwatch { Bound, Stopwatch }
@@ -67,9 +67,17 @@ pub fn sift(source: Block, query: Query, listed_ticks: Int?) -> Sifted? {
   }
 
   var visited = Windows.all(source.window_count())
+  var own: Marks? = none
+  if query.team is some(only) {
+    marks = try landmarks.locate_team(source, only)
+    narrow(edit visited, marks, source, query)
+    own = marks
+  }
+
   wanted = try locate_wanted(source, query, edit visited)
   ruled_out = landmarks.locate(source, query.ruled_out, visited)
   var ends = leap(source, wanted, ruled_out, visited)
+  if own is some(marks) { ends.keep(marks) }
   spec course = course_of(source, wanted, ruled_out)
   prove every window in 0..visited.total {
     visited.reaches(window, visited.batch_count()) == visited.visits(window)
@@ -79,7 +87,7 @@ pub fn sift(source: Block, query: Query, listed_ticks: Int?) -> Sifted? {
   narrow(edit visited, ends, source, query)
 
   prove is_ready(course, source, query, visited)
-  leads = check_times(source, query, wanted, ruled_out, visited, listed_ticks, edit ends)
+  leads = check_times(source, query, wanted, ruled_out, own, visited, listed_ticks, edit ends)
   proof ends_ignore_limit(source, query, none, ends)
   if query.max_ticks is not none { narrow(edit visited, ends, source, query) }
   if visited.batch_count() == 0 { return none }
@@ -212,12 +220,13 @@ simd fn leap(source: Block, wanted: [Marks], ruled_out: read Marks?, visited: Wi
 }
 
 // Takes the stretches that are over the query's limit out of `ends`, and returns those that are
-// also within `listed_ticks`.
+// also within `listed_ticks`. `own` has the events of the query's team, if it has one.
 fn check_times(
   source: Block,
   query: Query,
   wanted: [Marks],
   ruled_out: Marks,
+  own: Marks?,
   visited: Windows,
   listed_ticks: Int?,
   edit ends: Marks,
@@ -236,6 +245,10 @@ fn check_times(
   if listed_ticks is some(bar) and is_any_listed and not lists_all { bounds.push(bar) }
 
   var timely = ends_within(source, wanted, ruled_out, visited, bounds)
+  if own is some(marks) {
+    for edit kept in timely { kept.keep(marks) }
+  }
+
   prove every which, kept in timely {
     are_ends(source, query, bounds[which], kept)
       and (query.max_ticks != bounds[which] or marks_matches(kept, source, query))
@@ -391,12 +404,4 @@ inline fn spread_back(marks: u64, starts: u64) -> u64 {
   }
 
   spread
-}
-
-// Also marks the rest of each opening's possession, which a carry from the opening runs over.
-inline fn spread_on(openings: u64, starts: u64) -> u64 {
-  claim if openings & ~starts == 0 { is_spread_on(result, openings, starts) } by bits
-  claim if openings == 0 { result == 0 }
-
-  openings | ~(starts | (~starts +% (openings <<% 1)))
 }

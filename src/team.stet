@@ -5,7 +5,15 @@ pub const width = 4
 // `cell` has the name's bytes, after enough spaces to make four, as it's saved and printed.
 pub type Team { pub readonly cell: u32 }
 
+pub spec fn Team.is_named(self, name: [u8]) -> Bool {
+  1 <= name.size <= width and every at in 0..width {
+    @cell.le_bytes()[at] == (name.get(at - (width - name.size)) else ' ')
+  }
+}
+
 pub fn Team.read(name: [u8]) -> Team? {
+  claim if result is some(team) { team.is_named(name) }
+
   if not (1 <= name.size <= width) { return none }
   if not name.all(byte => byte.is_letter() or byte.is_digit()) { return none }
 

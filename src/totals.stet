@@ -2,8 +2,9 @@
 // before it ended, so no possession is counted twice.
 import ./block { Block }
 import ./block_search { is_tally_of }
-import ./matching { Query, matched_count, matched_points, points_before }
+import ./matching { Query, matched_count, matched_points, points_before, searched_count }
 import ./report { Tally }
+import ./team { Team }
 
 // A season, and how many of its possessions have gone by.
 pub type Place = (Int, Int)
@@ -43,9 +44,12 @@ pub type Totals {
   claim @matched.points == @blocks.sum(
     counted => matched_points(counted.source, counted.query, counted.source.possessions.count)
   )
-  claim @searched.possessions == @blocks.sum(counted => counted.source.possessions.count)
-  claim @searched.points
-    == @blocks.sum(counted => points_before(counted.source, counted.source.slot_count()))
+  claim @searched.possessions == @blocks.sum(
+    counted => searched_count(counted.source, counted.query.team, counted.source.possessions.count)
+  )
+  claim @searched.points == @blocks.sum(
+    counted => points_before(counted.source, counted.query.team, counted.source.slot_count())
+  )
   // No two of those blocks share a possession.
   claim every later in 0..@blocks.size {
     every earlier in 0..later { is_no_later(@blocks[earlier].end(), @blocks[later].start()) }
@@ -60,12 +64,7 @@ pub type Totals {
 
 pub fn Totals.new() -> Totals { Totals {} }
 
-pub fn Totals.of_block(
-  season: Int,
-  source: Block,
-  query: ProofOnly<Query>,
-  matched: Tally,
-) -> Totals {
+pub fn Totals.of_block(season: Int, source: Block, query: Query, matched: Tally) -> Totals {
   proved require is_tally_of(matched, source, query)
   claim result.matched == matched
 
@@ -73,7 +72,7 @@ pub fn Totals.of_block(
   end: Place = (season, source.first_possession + source.possessions.count)
   Totals {
     matched,
-    searched: Tally.of_block(source),
+    searched: Tally.of_block(source, query.team),
     run: Run { start, end },
     blocks: proof_only([Counted { season, source, query }]),
   }
@@ -90,4 +89,4 @@ pub fn Totals.add(edit self, more: Totals) {
   @blocks = proof_only(@blocks + more.blocks)
 }
 
-pub fn Totals.summary(self) -> Text { report.summary(@matched, @searched) }
+pub fn Totals.summary(self, only: Team?) -> Text { report.summary(@matched, @searched, only) }

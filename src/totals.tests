@@ -19,7 +19,7 @@ test "blocks and seasons add up, with empty totals between them" {
     for bytes in samples.blocks_of(possessions, each(1, 2, 3)) {
       source = block.decode(bytes) else panic("it was just written")
       matched = block_search.find(source, query, none).tally
-      own.add(Totals.of_block(season, source, proof_only(query), matched))
+      own.add(Totals.of_block(season, source, query, matched))
       own.add(Totals.new())
     }
 

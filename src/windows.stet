@@ -79,6 +79,15 @@ pub fn Marks.mark(edit self, slot: Size) {
   @words[slot / 64] |= u64(1) << (slot % 64)
 }
 
+// Takes away the marks that `other` doesn't have.
+pub simd fn Marks.keep(edit self, other: Marks) {
+  require other.words.size == @words.size
+  claim @words.size == old @words.size
+  claim every window in 0..@words.size { @at(window) == (old self).at(window) & other.at(window) }
+
+  for window in 0..@words.size { @words[window] &= other.words[window] }
+}
+
 pub simd fn Marks.total(self) -> Size {
   claim result == @rank(64 * @words.size)
 

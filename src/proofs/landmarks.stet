@@ -46,7 +46,7 @@ proof fn counts_make_points(source: Block, ones: ActionSet, twos: ActionSet, end
   }
 
   decreases end
-  claim points_before(source, end)
+  claim points_before(source, none, end)
     == source.actions.count_before(ones, end) + 2 * source.actions.count_before(twos, end)
 
   if end > 0 {

@@ -135,11 +135,6 @@ spec fn covers_matched(events: u64, source: Block, query: Query, window: Int) ->
   }
 }
 
-// A start's bit is that of `openings`, and any other is the same as the one before it.
-spec fn is_spread_on(events: u64, openings: u64, starts: u64) -> Bool {
-  events == openings | ((events <<% 1) & ~starts)
-}
-
 proof fn events_are_matched(
   events: u64,
   openings: u64,
