@@ -36,6 +36,7 @@ pub type Block {
   pub readonly sheet: Scoresheet?,
 }
   claim identical(@actions.starts, @possessions.starts) and @clock.fits(@possessions.starts)
+  claim if @sheet is some(sheet) { sheet.possession_count() == @possessions.count }
   // Each event has one of the known actions.
   claim every slot in 0..@actions.slot_count() {
     if has_event(@possessions.starts, slot) { @actions.action_in(slot) is not none }
@@ -54,6 +55,8 @@ pub inline fn Block.time_at(self, tick: Size) -> GameTime {
 
 // The number is a possession's in its season.
 pub inline fn Block.team_in(self, number: Int) -> Team? {
+  claim result == @team_of(number - @first_possession)
+
   @sheet?.team_at(number - @first_possession)
 }
 

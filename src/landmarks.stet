@@ -4,8 +4,9 @@ part proofs/landmarks
 
 import ./action { Action }
 import ./action_tree { ActionSet }
+import ./bit_counts
 import ./block { Block }
-import ./matching { Query, points_before, points_in }
+import ./matching { Query, is_searched, points_before, points_in }
 import ./possession_bits { Possession }
 import ./team { Team }
 import ./windows { Marks, Windows }
@@ -64,8 +65,19 @@ pub fn locate(source: Block, actions: [Action], visited: Windows) -> Marks {
   marks
 }
 
+// The marks are on just the events of the team's possessions. With no marks, it has no events.
+pub spec fn marks_team(marks: Marks?, source: Block, wanted: Team) -> Bool {
+  (marks is not some(own) or 64 * own.words.size == source.slot_count())
+    and every slot in 0..source.slot_count() {
+      (marks is some(own) and own.has(slot))
+        == (source.has_event(slot) and is_searched(source, wanted, source.possession_of(slot)))
+    }
+}
+
 // Marks the events of a team's possessions. Returns none if the block doesn't have that team.
 pub fn locate_team(source: Block, wanted: Team) -> Marks? {
+  claim marks_team(result, source, wanted)
+
   (try source.sheet).locate(wanted, source.possessions.starts)
 }
 
@@ -120,7 +132,10 @@ pub fn all_points(source: Block) -> Size {
 pub fn team_points(source: Block, wanted: Team) -> Size {
   claim result == points_before(source, wanted, source.slot_count())
 
-  own = locate_team(source, wanted) else return 0
+  located = locate_team(source, wanted)
+  proof marks_make_team_points(located, source, wanted, source.slot_count())
+  own = located else return 0
+  proof last_window_is_unmarked(own, source, wanted)
   var visited = Windows.all(source.window_count())
   visited.narrow(own)
   source.actions.points_of(own, visited)

@@ -60,6 +60,7 @@ pub fn Tally.of_block(source: Block, only: Team?) -> Tally {
   claim result.points == matching.points_before(source, only, source.slot_count())
 
   if only is some(wanted) {
+    proof matching.sheet_counts_searched(source, wanted, source.possessions.count)
     possessions = source.sheet?.count(wanted) else 0
     return Tally { possessions, points: landmarks.team_points(source, wanted) }
   }

@@ -9,20 +9,21 @@ import ./action { Action }
 import ./action_tree { ActionSet }
 import ./bit_counts { ones_below }
 import ./block { Block }
-import ./landmarks { is_narrower, marks_any, marks_each }
+import ./landmarks { is_narrower, marks_any, marks_each, marks_team }
 import ./leaps {
   Course, Leap, course_begins, cursor_is_clear, cursor_lands, departure, origins_keep_order,
   some_cursor_lands,
 }
 import ./matching {
   Query, are_ends, ends_a_match, has_in_order, has_no_match, holds_an_end, is_match, is_matched,
-  is_within, latest_start, matched_count, matched_points, points_in,
+  is_searched, is_within, latest_start, matched_count, matched_points, points_in,
 }
 import ./possession_bits { begins_at, begun_before, is_spread_on, spread_on }
 import ./report { Tally }
 import ./rows { Row, lanes, row_of }
 import ./stopwatch { Bound, Stopwatch }
 import ./sums
+import ./team { Team }
 import ./windows { Batch, Marks, Windows, batch_adds_up, visits_add_up, window_capacity }
 
 pub data Sifted {
@@ -69,20 +70,22 @@ pub fn sift(source: Block, query: Query, listed_ticks: Int?) -> Sifted? {
   var visited = Windows.all(source.window_count())
   var own: Marks? = none
   if query.team is some(only) {
-    marks = try landmarks.locate_team(source, only)
-    narrow(edit visited, marks, source, query)
-    own = marks
+    own = landmarks.locate_team(source, only)
+    proof team_marks_matches(own, source, query)
+    narrow(edit visited, try own, source, query)
   }
 
   wanted = try locate_wanted(source, query, edit visited)
   ruled_out = landmarks.locate(source, query.ruled_out, visited)
   var ends = leap(source, wanted, ruled_out, visited)
+  spec all_ends = ends
   if own is some(marks) { ends.keep(marks) }
   spec course = course_of(source, wanted, ruled_out)
   prove every window in 0..visited.total {
     visited.reaches(window, visited.batch_count()) == visited.visits(window)
   }
 
+  proof kept_ends_are_own(ends, all_ends, own, course, source, query, none, visited)
   proof cursors_are_ends(ends, course, source, query, none, visited)
   narrow(edit visited, ends, source, query)
 
@@ -233,6 +236,7 @@ fn check_times(
 ) -> Marks {
   spec course = course_of(source, wanted, ruled_out)
   proved require is_ready(course, source, query, visited) and (query.max_ticks else 0) >= 0
+  proved require marks_own(own, source, query)
   proved require marks_matches(ends, source, query)
     and (query.max_ticks is not none or are_ends(source, query, none, ends))
   claim are_ends(source, query, query.max_ticks, ends) and marks_matches(ends, source, query)
@@ -245,15 +249,23 @@ fn check_times(
   if listed_ticks is some(bar) and is_any_listed and not lists_all { bounds.push(bar) }
 
   var timely = ends_within(source, wanted, ruled_out, visited, bounds)
+  spec all_timely = timely
   if own is some(marks) {
-    for edit kept in timely { kept.keep(marks) }
+    for done in 0..timely.size {
+      invariant timely.size == all_timely.size and every which, kept in timely {
+        are_kept(kept, all_timely[which], if which < done { own } else { none })
+      }
+
+      timely[done].keep(marks)
+    }
   }
 
   prove every which, kept in timely {
     are_ends(source, query, bounds[which], kept)
       and (query.max_ticks != bounds[which] or marks_matches(kept, source, query))
   } by {
-    timely_ends_are_ends(kept, course, source, query, bounds[which], visited)
+    timely_ends_are_ends(all_timely[which], course, source, query, bounds[which], visited)
+    kept_ends_are_own(kept, all_timely[which], own, course, source, query, bounds[which], visited)
     cursors_are_ends(kept, course, source, query, bounds[which], visited)
   }
 

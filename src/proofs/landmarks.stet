@@ -54,3 +54,26 @@ proof fn counts_make_points(source: Block, ones: ActionSet, twos: ActionSet, end
     bits_make_points(source, end - 1)
   }
 }
+
+proof fn marks_make_team_points(marks: Marks?, source: Block, wanted: Team, end: Int) {
+  require marks_team(marks, source, wanted), end <= source.slot_count()
+  decreases end
+  claim points_before(source, wanted, end)
+    == if marks is some(own) { source.actions.marked_points(own, end) } else { 0 }
+
+  if end > 0 { marks_make_team_points(marks, source, wanted, end - 1) }
+}
+
+proof fn last_window_is_unmarked(marks: Marks, source: Block, wanted: Team) {
+  spec last = source.slot_count() / 64 - 1
+
+  require marks_team(marks, source, wanted)
+
+  claim marks.at(last) == 0
+
+  prove every bit in 0..64 { not has_bit(marks.at(last), bit) } by {
+    prove not marks.has(64 * last + bit)
+  }
+
+  bit_counts.are_apart(marks.at(last), marks.at(last))
+}

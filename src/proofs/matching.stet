@@ -212,3 +212,11 @@ pub proof fn matched_have_ends(source: Block, query: Query, ends: Marks, possess
     prove every inside in first..last + 1 { source.possession_of(inside) == possession }
   }
 }
+
+pub proof fn sheet_counts_searched(source: Block, wanted: Team, count: Int) {
+  decreases count
+  claim searched_count(source, wanted, count)
+    == if source.sheet is some(sheet) { sheet.count_before(wanted, count) } else { 0 }
+
+  if count > 0 { sheet_counts_searched(source, wanted, count - 1) }
+}

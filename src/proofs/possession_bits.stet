@@ -11,7 +11,7 @@ pub proof fn begun_grows(starts: SavedBits, start: Int, end: Int) {
   if start < end { begun_grows(starts, start, end - 1) }
 }
 
-proof fn begun_in_window(starts: SavedBits, window: Int, bit: Int) {
+pub proof fn begun_in_window(starts: SavedBits, window: Int, bit: Int) {
   spec word = starts.at(window)
 
   require window >= 0, 0 <= bit <= 64
@@ -23,7 +23,7 @@ proof fn begun_in_window(starts: SavedBits, window: Int, bit: Int) {
   if bit > 0 { begun_in_window(starts, window, bit - 1) }
 }
 
-proof fn begun_by_word(starts: SavedBits, window: Int) {
+pub proof fn begun_by_word(starts: SavedBits, window: Int) {
   spec word = starts.at(window)
 
   require window >= 0

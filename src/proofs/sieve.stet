@@ -36,11 +36,13 @@ spec fn has_timely_ends(
   }
 }
 
-// The windows that are visited have the course's ends that are within the limit, and no others do.
+// The windows that are visited have the course's ends that are the team's and are within the limit,
+// and no others do.
 spec fn has_ends(
   ends: Marks,
   source: Block,
   course: Course,
+  only: Team?,
   limit: Int?,
   visited: Windows,
 ) -> Bool {
@@ -50,6 +52,7 @@ spec fn has_ends(
       has_bit(ends.at(window), bit)
         == (visited.visits(window)
           and has_bit(course.cursors(window, step), bit)
+          and is_searched(source, only, source.possession_of(64 * window + bit))
           and is_within(
             source,
             limit,
@@ -179,7 +182,8 @@ proof fn end_is_a_match(
   visited: Windows,
   last: Int,
 ) {
-  require is_ready(course, source, query, visited), has_ends(ends, source, course, limit, visited)
+  require is_ready(course, source, query, visited),
+    has_ends(ends, source, course, query.team, limit, visited)
   require is_as_strict(limit, query.max_ticks), ends.has(last)
   claim ends_a_match(source, query, limit, last)
 
@@ -209,7 +213,8 @@ proof fn match_holds_an_end(
   first: Int,
   last: Int,
 ) {
-  require is_ready(course, source, query, visited), has_ends(ends, source, course, limit, visited)
+  require is_ready(course, source, query, visited),
+    has_ends(ends, source, course, query.team, limit, visited)
   require is_match(source, query, first, last), is_within(source, limit, first, last)
   claim holds_an_end(source, query.wanted, ends, first, last) and ends.at(last / 64) != 0
 
@@ -237,7 +242,8 @@ proof fn cursors_are_ends(
   limit: Int?,
   visited: Windows,
 ) {
-  require is_ready(course, source, query, visited), has_ends(ends, source, course, limit, visited)
+  require is_ready(course, source, query, visited),
+    has_ends(ends, source, course, query.team, limit, visited)
   claim if is_as_strict(limit, query.max_ticks) { are_ends(source, query, limit, ends) }
   claim if is_as_strict(query.max_ticks, limit) { marks_matches(ends, source, query) }
 
@@ -279,7 +285,7 @@ proof fn timely_ends_are_ends(
 ) {
   require is_ready(course, source, query, visited), ticks <= Int.max_value(), ticks >= 0
   require has_timely_ends(ends, source, course, ticks, visited, visited.batch_count())
-  claim has_ends(ends, source, course, ticks, visited)
+  claim has_ends(ends, source, course, none, ticks, visited)
 
   spec step = query.wanted.size - 1
   prove every window in 0..visited.total {
@@ -315,5 +321,69 @@ proof fn none_are_negative(source: Block, query: Query) {
     }
   } by {
     matching.matches_make_sense(source, query, first, last)
+  }
+}
+
+// `own` has the events of the query's team, and is none just if it has no team.
+spec fn marks_own(own: Marks?, source: Block, query: Query) -> Bool {
+  if query.team is some(only) {
+    own is not none and marks_team(own, source, only)
+  } else {
+    own is none
+  }
+}
+
+// `kept` has those of the ends that `own` has.
+spec fn are_kept(kept: Marks, ends: Marks, own: Marks?) -> Bool {
+  kept.words.size == ends.words.size and every window in 0..ends.words.size {
+    kept.at(window)
+      == if own is some(marks) { ends.at(window) & marks.at(window) } else { ends.at(window) }
+  }
+}
+
+proof fn kept_ends_are_own(
+  kept: Marks,
+  ends: Marks,
+  own: Marks?,
+  course: Course,
+  source: Block,
+  query: Query,
+  limit: Int?,
+  visited: Windows,
+) {
+  require is_ready(course, source, query, visited),
+    has_ends(ends, source, course, none, limit, visited)
+  require marks_own(own, source, query), are_kept(kept, ends, own)
+  claim has_ends(kept, source, course, query.team, limit, visited)
+
+  spec step = query.wanted.size - 1
+  prove every window in 0..visited.total {
+    every bit in 0..64 {
+      slot = 64 * window + bit
+      has_bit(kept.at(window), bit)
+        == (has_bit(ends.at(window), bit)
+          and is_searched(source, query.team, source.possession_of(slot)))
+    }
+  } by {
+    if has_bit(ends.at(window), bit) and own is some(marks) {
+      cursor_has_actions(course, source, query.wanted, query.ruled_out, visited, window, step, bit)
+      prove marks.has(64 * window + bit)
+        == is_searched(source, query.team, source.possession_of(64 * window + bit))
+    }
+  }
+}
+
+proof fn team_marks_matches(own: Marks?, source: Block, query: Query) {
+  require query.team is some(only) and marks_team(own, source, only)
+  claim if own is some(marks) {
+    marks_matches(marks, source, query)
+  } else {
+    has_no_match(source, query)
+  }
+
+  prove every last in 0..source.slot_count() {
+    every first in 0..last + 1 {
+      if is_match(source, query, first, last) { own is some(marks) and marks.has(last) }
+    }
   }
 }
