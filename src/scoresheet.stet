@@ -56,7 +56,8 @@ pub fn Draft.write(self, edit bytes: List<u8>) {
 }
 
 pub type Scoresheet { pub readonly periods: List<Period>, teams: List<Team>, codes: [u8] }
-  // No team has two codes.
+  // Each possession has a team, and no team has two codes.
+  claim every possession in 0..@possession_count() { @team_of(possession) is not none }
   claim every later in 0..@teams.size {
     every earlier in 0..later { @teams[earlier].cell < @teams[later].cell }
   }
