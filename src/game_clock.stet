@@ -23,35 +23,70 @@ pub fn time_at(tick: Size) -> GameTime {
 // waits between events stay short enough for a few bits.
 pub data Period { game: u16, quarter: u16, horn: u32 }
 
+pub spec fn are_in_order(periods: [Period]) -> Bool {
+  every later in 0..periods.size {
+    every earlier in 0..later { periods[earlier].horn < periods[later].horn }
+  }
+}
+
+// What the periods mean: a tick is in the first whose horn hasn't gone.
+pub spec fn is_time_of(time: GameTime, periods: [Period], tick: Int) -> Bool {
+  any at in 0..periods.size {
+    (at == 0 or periods[at - 1].horn < tick)
+      and periods[at].game == time.game
+      and periods[at].quarter == time.quarter
+      and periods[at].horn == tick + time.ticks_left
+  }
+}
+
 // Returns the position of the period that has this tick.
 pub inline fn period_at(periods: [Period], tick: Int) -> Size {
   periods.partition_point(period => period.horn < tick)
 }
 
 pub inline fn time_in(periods: [Period], tick: Size) -> GameTime {
+  claim every time: GameTime {
+    if are_in_order(periods) and is_time_of(time, periods, tick) { result == time }
+  }
+
   period = periods[period_at(periods, tick)]
   GameTime { game: period.game, quarter: period.quarter, ticks_left: Int(period.horn) - tick }
 }
 
-// Gives an imported season's events their ticks.
-pub type Timeline { pub readonly periods: List<Period> = [] }
+// Gives an imported season's events their ticks. `tick` is the latest event's.
+pub type Timeline { pub readonly periods: List<Period> = [], tick: Size = 0 }
+  claim are_in_order(@periods)
+  claim if @periods.last() is some(last) { @tick <= last.horn } else { @tick == 0 }
+  claim @periods.size < 2 or @periods[@periods.size - 2].horn < @tick
 
 pub fn Timeline.new() -> Timeline { Timeline {} }
 
 // Returns the next event's tick. Events have to come in the order they were played.
 pub fn Timeline.add(edit self, time: GameTime) -> Size {
-  var start = 0
-  if @periods.last() is some(last) {
-    if last.game == time.game and last.quarter == time.quarter {
-      return Int(last.horn) - time.ticks_left
+  // The tick stands for this time, and earlier ticks stand for what they did.
+  claim is_time_of(time, @periods, result)
+  claim every tick: Int {
+    every earlier: GameTime {
+      if is_time_of(earlier, old @periods, tick) { is_time_of(earlier, @periods, tick) }
     }
-
-    start = Int(last.horn) + 1
   }
 
-  horn = u32(start + time.ticks_left)
+  var tick = 0
+  if @periods.last() is some(last) {
+    if last.game == time.game and last.quarter == time.quarter {
+      tick = Int(last.horn) - time.ticks_left
+      if tick < @tick { panic("the clock ran backward") }
+      @tick = tick
+      return tick
+    }
+
+    tick = Int(last.horn) + 1
+  }
+
+  horn = u32(tick + time.ticks_left)
   @periods.push(Period { game: u16(time.game), quarter: u16(time.quarter), horn })
-  start
+  @tick = tick
+  tick
 }
 
 // Returns the time that's left in the quarter, such as 7:04.5.

@@ -30,6 +30,17 @@ Refusal is Shown {
 pub data Saved { possessions: Int = 0, events: Int = 0 }
 
 pub fn save(path: Path, sources: [Path]) -> Saved {
+  // Nothing is written but by one save, which is all or nothing. It only begins if FILE may be
+  // replaced, and only ends well if each CSV was read to its end.
+  claim never uses files except [files.read, archive.save]
+  claim archive.save.calls.size <= 1
+  claim before archive.save(saved_path, _, _, _) {
+    archive.is_other_file(saved_path) returned false
+  }
+
+  claim if fails { archive.save never returned _ }
+  claim if succeeds { read_plays never failed }
+
   if archive.is_other_file(path) { fail Refusal.would_destroy(path.display()) }
 
   var saved = Saved {}
