@@ -206,17 +206,33 @@ pub fn find_ends(reader: Reader, places: Landmarks, query: Query) -> Marks {
   source = reader.block
   var ends = Marks.new(source.window_count())
   starts = places.wanted[0].slots()
+
+  // One try settles all the starts that have the same end, or no end, so that a possession's time
+  // doesn't grow with the square of its length. Those before `unsettled` need no try of their own.
+  var unsettled = 0, possession = Possession { number: 0, start: 0, end: 0 }
+  spec var tried = 0
   for done, start in starts {
     invariant 64 * ends.words.size == source.slot_count()
     invariant every last in 0..source.slot_count() {
       if ends.has(last) { ends_a_match(source, query, none, last) }
     }
 
-    invariant every at in 0..done { has_ends_from(ends, source, query, starts[at]) }
+    invariant every at in 0..done { starts[at] < unsettled }
+    invariant every first in 0..unsettled { has_ends_from(ends, source, query, first) }
+    invariant possession.end == 0
+      or (tried < unsettled and source.is_possession_at(possession, tried))
 
+    if start < unsettled { continue }
     prove source.action_in(start) == query.wanted[0]
+    prove every first in unsettled..start { source.action_in(first) != query.wanted[0] } by {
+      prove not starts.has(first) and not places.wanted[0].has(first)
+    }
+
+    if start >= possession.end { possession = reader.possession_at(start) }
+    prove source.is_possession_at(possession, start)
+    spec tried = start
     spec before = ends
-    if earliest_end(reader, places, query, start) is some(last) {
+    if earliest_end(source, places, query, possession, start) is some(last) {
       proof wanted_are_around(places, source, query, last)
       prove start <= latest_start(source, query.wanted, last) <= last
       proof matching.possessions_are_unbroken(
@@ -232,6 +248,11 @@ pub fn find_ends(reader: Reader, places: Landmarks, query: Query) -> Marks {
       prove every slot in 0..source.slot_count() {
         if before.has(slot) { ends.has(slot) }
       }
+
+      unsettled = first + 1
+    } else {
+      proof later_starts_have_no_end(source, query, possession, start)
+      unsettled = possession.end
     }
   }
 
@@ -248,38 +269,44 @@ pub fn find_ends(reader: Reader, places: Landmarks, query: Query) -> Marks {
 
 // Returns the earliest event by which all the actions have happened in order, in the possession
 // that has the first of them at `start`.
-inline fn earliest_end(reader: Reader, places: Landmarks, query: Query, start: Size) -> Size? {
-  spec source = reader.block
+inline fn earliest_end(
+  _source: Block,
+  places: Landmarks,
+  query: Query,
+  possession: Possession,
+  start: Size,
+) -> Size? {
   spec size = query.wanted.size
-  proved require places.are_right(source, query) and source.action_in(start) == query.wanted[0]
-  proved require every slot in 0..source.slot_count() { places.visited.visits(slot / 64) }
+  proved require _source.is_possession_at(possession, start)
+  proved require places.are_right(_source, query) and _source.action_in(start) == query.wanted[0]
+  proved require every slot in 0.._source.slot_count() { places.visited.visits(slot / 64) }
   claim if result is some(last) {
-    has_in_order(source, query.wanted, size, start, last)
-      and none_end_before(source, query.wanted, size, start, last)
-      and source.possession_of(start) == source.possession_of(last)
+    has_in_order(_source, query.wanted, size, start, last)
+      and none_end_before(_source, query.wanted, size, start, last)
+      and _source.possession_of(start) == _source.possession_of(last)
   } else {
-    every last in start..source.slot_count() { not is_match(source, query, start, last) }
+    none_end_before(_source, query.wanted, size, start, possession.end)
   }
 
-  end = reader.possession_at(start).end
+  end = possession.end
   var next = start
   for count, action in places.wanted {
     invariant start <= next <= end
     invariant if count == 0 {
       next == start
     } else {
-      has_in_order(source, query.wanted, count, start, next - 1)
-        and none_end_before(source, query.wanted, count, start, next - 1)
+      has_in_order(_source, query.wanted, count, start, next - 1)
+        and none_end_before(_source, query.wanted, count, start, next - 1)
     }
 
     prove every slot in next..end {
-      action.has(slot) == (source.action_in(slot) == query.wanted[count])
+      action.has(slot) == (_source.action_in(slot) == query.wanted[count])
     }
 
     found = action.first(next, end)
-    proof leaps_forward_once(source, query.wanted, count, start, next, found else end)
+    proof leaps_forward_once(_source, query.wanted, count, start, next, found else end)
     proof if found is none {
-      none_end_later(source, query.wanted, count + 1, size, start, end)
+      none_end_later(_source, query.wanted, count + 1, size, start, end)
     }
 
     next = (try found) + 1

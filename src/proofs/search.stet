@@ -89,24 +89,67 @@ spec fn has_ends_from(ends: Marks, source: Block, query: Query, first: Int) -> B
   }
 }
 
-proof fn earliest_end_decides(ends: Marks, source: Block, query: Query, start: Int, end: Int) {
-  require has_in_order(source, query.wanted, query.wanted.size, start, end)
-  require none_end_before(source, query.wanted, query.wanted.size, start, end)
-  require ends.has(end) or not ends_a_match(source, query, none, end)
-  claim has_ends_from(ends, source, query, start)
+// A stretch of several actions could as well begin at an earlier event that has the first of them.
+proof fn can_start_earlier(
+  source: Block,
+  wanted: [Action],
+  count: Int,
+  start: Int,
+  first: Int,
+  last: Int,
+) {
+  require count > 1, has_in_order(source, wanted, count, first, last)
+  require start <= first, source.action_in(start) == wanted[0]
+  decreases count
+  claim has_in_order(source, wanted, count, start, last)
 
-  prove every last in start..source.slot_count() {
-    if is_match(source, query, start, last) {
-      holds_an_end(source, query.wanted, ends, start, last)
+  spec before = matching.step_back(source, wanted, count, first, last)
+  if count > 2 {
+    can_start_earlier(source, wanted, count - 1, start, first, before)
+  } else {
+    prove has_in_order(source, wanted, 1, start, start)
+  }
+}
+
+proof fn earliest_end_decides(ends: Marks, source: Block, query: Query, start: Int, end: Int) {
+  spec size = query.wanted.size
+  spec latest = latest_start(source, query.wanted, end)
+
+  require has_in_order(source, query.wanted, size, start, end)
+  require none_end_before(source, query.wanted, size, start, end)
+  require ends.has(end) or not ends_a_match(source, query, none, end)
+
+  claim every first in start..latest + 1 { has_ends_from(ends, source, query, first) }
+
+  prove every first in start..latest + 1 {
+    every last in first..source.slot_count() {
+      if is_match(source, query, first, last) {
+        holds_an_end(source, query.wanted, ends, first, last)
+      }
     }
   } by {
-    matching.inner_stretch_matches(
-      source,
-      query,
-      start,
-      last,
-      latest_start(source, query.wanted, end),
-      end,
-    )
+    if size > 1 {
+      can_start_earlier(source, query.wanted, size, start, first, last)
+    }
+
+    matching.inner_stretch_matches(source, query, first, last, latest, end)
+  }
+}
+
+proof fn later_starts_have_no_end(source: Block, query: Query, possession: Possession, start: Int) {
+  spec size = query.wanted.size
+
+  require source.is_possession_at(possession, start), source.action_in(start) == query.wanted[0]
+  require none_end_before(source, query.wanted, size, start, possession.end)
+
+  claim every first in start..possession.end {
+    every last in first..source.slot_count() { not is_match(source, query, first, last) }
+  }
+
+  prove has_in_order(source, query.wanted, 1, start, start) and size > 1
+  prove every first in start..possession.end {
+    every last in first..source.slot_count() { not is_match(source, query, first, last) }
+  } by {
+    can_start_earlier(source, query.wanted, size, start, first, last)
   }
 }
