@@ -4,7 +4,6 @@ part proofs/landmarks
 
 import ./action { Action }
 import ./action_tree { ActionSet }
-import ./bit_counts
 import ./block { Block }
 import ./matching { Query, is_searched, points_before, points_in }
 import ./possession_bits { Possession }

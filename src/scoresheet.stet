@@ -147,7 +147,6 @@ inline fn Scoresheet.code_of(self, wanted: Team) -> u8? {
 pub simd fn Scoresheet.count(self, wanted: Team) -> Size {
   claim result == @count_before(wanted, @possession_count())
 
-  proof codes_are_counted(self, wanted, @code_of(wanted), @possession_count())
   code = @code_of(wanted) else return 0
   @codes[..@codes.size - spare_codes].count(other => other == code)
 }
@@ -177,7 +176,6 @@ pub simd fn Scoresheet.locate(self, wanted: Team, starts: SavedBits) -> Marks? {
       invariant begun == begun_before(starts, 64 * (first + k))
       invariant every done in 0..k { @lists_owned(owned[done], wanted, starts, first + done) }
 
-      prove possession_bits.follows_on(starts, first + k)
       proof possession_bits.begun_by_word(starts, first + k)
       part = @codes[begun - 1 + Int(words[k] & 1)..][..spare_codes]
       owned[k] = masks.bitmask_x64(n => part[n] == code)

@@ -251,13 +251,7 @@ fn check_times(
   var timely = ends_within(source, wanted, ruled_out, visited, bounds)
   spec all_timely = timely
   if own is some(marks) {
-    for done in 0..timely.size {
-      invariant timely.size == all_timely.size and every which, kept in timely {
-        are_kept(kept, all_timely[which], if which < done { own } else { none })
-      }
-
-      timely[done].keep(marks)
-    }
+    for which in 0..timely.size { timely[which].keep(marks) }
   }
 
   prove every which, kept in timely {

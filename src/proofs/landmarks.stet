@@ -74,6 +74,4 @@ proof fn last_window_is_unmarked(marks: Marks, source: Block, wanted: Team) {
   prove every bit in 0..64 { not has_bit(marks.at(last), bit) } by {
     prove not marks.has(64 * last + bit)
   }
-
-  bit_counts.are_apart(marks.at(last), marks.at(last))
 }

@@ -55,7 +55,6 @@ proof fn window_is_marked(
 
   claim sheet.marks_team(spread_on(openings, word | 1) & occupied(word), wanted, starts, window)
 
-  bit_counts.are_apart(openings, ~(word | 1))
   spec events = spread_on(openings, word | 1)
   prove every bit in 0..window_size(word) {
     has_bit(events, bit) == (sheet.team_of(possession_of(starts, 64 * window + bit)) == wanted)
@@ -63,17 +62,4 @@ proof fn window_is_marked(
     spreads_over_possession(events, openings, owned, word, bit)
     possession_bits.begun_in_window(starts, window, bit + 1)
   }
-}
-
-proof fn codes_are_counted(sheet: Scoresheet, wanted: Team, code: u8?, count: Int) {
-  require count <= sheet.codes.size,
-    every possession in 0..count {
-      (sheet.team_of(possession) == wanted) == (sheet.codes[possession] == code)
-    }
-
-  decreases count
-  claim sheet.count_before(wanted, count)
-    == if code is some(own) { sheet.codes[..max(count, 0)].count(other => other == own) } else { 0 }
-
-  if count > 0 { codes_are_counted(sheet, wanted, code, count - 1) }
 }

@@ -367,8 +367,6 @@ proof fn kept_ends_are_own(
   } by {
     if has_bit(ends.at(window), bit) and own is some(marks) {
       cursor_has_actions(course, source, query.wanted, query.ruled_out, visited, window, step, bit)
-      prove marks.has(64 * window + bit)
-        == is_searched(source, query.team, source.possession_of(64 * window + bit))
     }
   }
 }
@@ -379,11 +377,5 @@ proof fn team_marks_matches(own: Marks?, source: Block, query: Query) {
     marks_matches(marks, source, query)
   } else {
     has_no_match(source, query)
-  }
-
-  prove every last in 0..source.slot_count() {
-    every first in 0..last + 1 {
-      if is_match(source, query, first, last) { own is some(marks) and marks.has(last) }
-    }
   }
 }

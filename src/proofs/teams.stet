@@ -16,9 +16,6 @@ pub proof fn team_keeps_its_matches(source: Block, query: Query, own: Team, poss
           and source.team_of(source.possession_of(last)) == own)
     }
   }
-
-  unfold is_matched(source, narrowed, possession)
-  unfold is_matched(source, query, possession)
 }
 
 // The four figures in a search's totals.
