@@ -1,7 +1,7 @@
 // A file of seasons. Each block can be read by itself, so that they can be searched on several
 // cores, and memory doesn't grow with their number. Numbers are little-endian.
 //
-//   8 bytes   "plays v3", or "plays v4" if the seasons were imported, and each block has a scoresheet
+//   8 bytes   "plays v3", or "plays v4" if the seasons were imported, and so have scoresheets
 //   8 bytes   the number of seasons
 //   48 bytes  zeros
 //   blocks    each season's are in order, but the seasons may take turns

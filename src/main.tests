@@ -720,6 +720,11 @@ test "that's so with more teams than a block can have" with scenarios {
   scenarios.run(main, autostart: false, () => {
     import_league([season])
     expect_shown(1, season)
+
+    // The first block ends after T255.
+    for name in ["T0", "T159", "T199", "T255", "T256", "T299"] {
+      expect run_command("find league pass --team {name}").stdout.contains("possessions: 2 of 2\n")
+    }
   })
 }
 
