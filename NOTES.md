@@ -1,8 +1,8 @@
 # Notes
 
 ## Open questions about the spec
-- **Is a row of empty fields, such as `,,,,,`, a blank line?** It's taken not to be, so it stops the import, as a line of spaces does. Only a line with nothing on it is skipped.
-- **Is a game written `007` "kept as given"?** That's taken to mean that games aren't renumbered. It's game 7, and is shown as 7.
+- **What if a possession matches by more than one choice?** The ticket has the separate searches' possessions and points "added up", which would count it once for each, against rule 4. So it's counted once, and listed once, with the tightest of its stretches (rule 6). The totals can then be lower than the separate searches' sum.
+- **What if a choice is also ruled out,** as in `drive/cut --without cut`? It's refused, as one of its separate searches is, and isn't taken to mean `drive`.
 
 ## Rules that must always hold
 1. A match never crosses from one possession into another.
@@ -15,20 +15,25 @@
 8. What I import is what I get back: every event, once and in order, with its own game, quarter, clock, team and action, in its own possession.
 9. An import that's refused or interrupted leaves FILE as it was.
 10. With `--team`, no other team's possession is listed or counted, and the teams' possessions and points add up to those of the same search without it.
+11. A search with choices finds every possession that one of the separate searches finds, and no other.
+12. A search without choices keeps the answer and the speed that it had before steps had choices.
 
 ## Other rules
 - A stretch's points are all those of its possession, including any that were scored before it began.
 - The tightest stretch takes the least time on the clock, then has the fewest events, then is the earliest. A possession that matches several times is listed once, with its tightest stretch.
 - "Without scanning" means that the wavelet tree locates the actions, and that the events between them aren't looked at to find a match. Leaps are made for a word of 64 events at a time, and only in words where a match is still possible. While that's over a third of a block's words, it takes them all in turn. Every byte is still read for its checksum, because of rule 7.
 - Matches that are equally tight are listed in the order they were played.
-- An action that's named twice has to happen twice.
+- Each step needs an event of its own, so an action that's two steps has to happen twice. Repeating a choice within a step, as in `cut/cut`, changes nothing.
+- On the command line, an action's name may have `_` in place of `-`.
 - A match may take exactly as long as the limit. Time is kept in tenths of a second, and a limit between two tenths is rounded down.
 - Points per possession are rounded to the nearest hundredth, and a half goes up.
 - A ruled-out action may come before or after the stretch, even on the same tick.
-- A query that both wants an action and rules it out is refused.
+- A query that both wants an action, even as one of a step's choices, and rules it out is refused.
 - In made-up seasons, an offensive rebound, a foul and its free throws stay in the same possession. A quarter's end ends one, and no game goes to overtime. After a missed free throw that follows a basket, the other team inbounds.
 - Seasons, possessions and made-up games are numbered from 1. Games and possessions start again each season.
 - A CSV's fields and column names are taken exactly as they're written, with no change of case and no spaces trimmed. An ignored column's name may be repeated.
+- A row whose fields are all empty is skipped, even if they're quoted or it comes before the column names. It counts in line numbers. A field of spaces isn't empty.
+- A game written `007` is game 7, and is shown as 7.
 - A quote that's out of place or never closed, or a CR with no LF outside quotes, stops an import. Bytes that aren't UTF-8 don't, in `possession` or an ignored column.
 - `import` checks FILE before it reads any CSV. An empty FILE doesn't begin as a file of seasons does, so it's refused. A damaged one that begins rightly is replaced.
 - `--team` on a made-up file exits with 2, as for any team that's nowhere in the file. That's only known once the whole file has been read, so damage is reported first.
