@@ -613,6 +613,7 @@ test "an import that's refused leaves FILE as it was" with scenarios {
   with_imported(() => {
     write_file("empty", "")
     write_file("bare.csv", "game,quarter,clock,possession,team,action\r\n\r\n")
+    write_file("blank.csv", "game,quarter,clock,possession,team,action\n,,,,,\n")
     names = ["league", "a.csv", "empty", "new"]
     before = names.map(name => read_file_bytes("./{name}"))
     for (arguments, message) in [
@@ -621,6 +622,7 @@ test "an import that's refused leaves FILE as it was" with scenarios {
       ("league b.csv missing", "\"missing\": no such file or folder"),
       ("league b.csv empty a.csv", "empty has no events"),
       ("league bare.csv", "bare.csv has no events"),
+      ("league blank.csv", "blank.csv has no events"),
       ("a.csv b.csv", "a.csv isn't a file of seasons, so it won't be replaced"),
       ("a.csv a.csv", "a.csv isn't a file of seasons, so it won't be replaced"),
       ("empty a.csv", "empty isn't a file of seasons, so it won't be replaced"),

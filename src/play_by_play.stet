@@ -132,6 +132,9 @@ pub fn Reader.add_line(edit self, line: [u8]) -> Play? {
     :row => {}
   }
 
+  // A spreadsheet saves a blank row as empty fields.
+  if @rows.row.all(field => field.is_empty()) { return none }
+
   header = @header else {
     @header = Header.of(@rows.row)
     return none

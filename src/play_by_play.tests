@@ -35,6 +35,13 @@ test "a CSV can be as a spreadsheet saves it" {
   expect read_all(text) == ["+3 2 7:04.0 BOS screen", "3 2 7:03.5 BOS corner-pass"]
 }
 
+test "a row of empty fields is skipped wherever it is, and still counts as a line" {
+  blank = each(",,,,,", ",", ",,,,,,,,,", "\"\"", "\"\",,\"\"") + each("\n", "\r\n")
+  text = "\u{feff}{blank}{heading}{blank}1,1,1:00,a,A,pass\n{blank}1,1,0:59,a,A,cut\n{blank}"
+  expect read_all("{text}{blank.trim()}") == ["+1 1 1:00.0 A pass", "1 1 0:59.0 A cut"]
+  expect read_all("{text}1,1,1:00,a,A,cut") == ["8: the clock goes up within a quarter"]
+}
+
 test "a row can be long" {
   expect read_all("{heading}1,1,1:00,{"x".repeat(1_100_000)},A,pass") == ["+1 1 1:00.0 A pass"]
 }
@@ -110,8 +117,8 @@ test "a row that's out of order or out of shape is refused, at the line where it
     ("5,2,7:00,c,A", "the row has the wrong number of fields: 5, and not 6"),
     ("5,2,7:00,\"c\nd\",A,pass,", "the row has the wrong number of fields: 7, and not 6"),
     (" ", "the row has the wrong number of fields: 1, and not 6"),
-    ("\"\"", "the row has the wrong number of fields: 1, and not 6"),
-    (",,,,,", "the game has to be a number from 1 to 9999, and not \"\""),
+    (",,,,, ", "the game has to be a number from 1 to 9999, and not \"\""),
+    (",,,,,,x", "the row has the wrong number of fields: 7, and not 6"),
     ("5,2,7:00,\"c,A,pass", "a quote isn't closed"),
   )
 
