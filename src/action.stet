@@ -35,3 +35,6 @@ pub table Action    | points: u8 {
 
 // Returns the name as an analyst types it, such as corner-pass.
 pub fn Action.label(self) -> Text { @name.replace("_", "-") }
+
+// One step of a search, which any of these actions meets.
+pub type Choices = List<Action>

@@ -62,6 +62,12 @@ const known_symbols: u64 = Action.all.sum(action => u64(1) << symbols[Int(action
 
 pub spec fn ActionSet.has(self, action: Action) -> Bool { has_bit(@bits, symbols[Int(action)]) }
 
+pub inline fn ActionSet.contains(self, action: Action) -> Bool {
+  claim result == @has(action)
+
+  (@bits >> symbols[Int(action)]) & 1 != 0
+}
+
 pub fn ActionSet.of(actions: [Action]) -> ActionSet {
   claim every action: Action { result.has(action) == actions.has(action) }
 

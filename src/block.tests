@@ -98,7 +98,7 @@ fn expect_refused_or_searchable(changes: [(u16, u8)]) {
   expect possessions.size == decoded.possessions.count
   for own in possessions {
     expect own.map(event => event.tick).is_sorted()
-    query = Query { wanted: own.map(event => event.action), max_ticks: Int.max_value() }
+    query = Query { wanted: own.map(event => [event.action]), max_ticks: Int.max_value() }
     bars: List<Looseness?> = [none, (0, 0)]
     for to_beat in bars {
       expect block_search.find(decoded, query, to_beat).tally.possessions > 0

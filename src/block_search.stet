@@ -53,8 +53,9 @@ pub fn find(source: Block, query: Query, to_beat: Looseness?) -> Outcome {
 
   listed_ticks = longest_listed(source, query, to_beat)
 
-  // The sieve's carries don't go from one window to the next.
-  if source.possessions.has_long_possession {
+  // The sieve's carries don't go from one window to the next, and it lets a cursor land on any of a
+  // step's choices, even one that's ruled out.
+  if source.possessions.has_long_possession or query.wants_ruled_out() {
     places = Landmarks.locate(source, query)
     reader = source.reader()
     findings =
@@ -105,8 +106,8 @@ spec fn lets_through(limit: Int?, source: Block, query: Query, bar: Looseness?) 
   }
 }
 
-// Returns the most ticks that a listed match can take. No stretch has fewer events than are wanted,
-// so one that has just those can't be beaten on a tie.
+// Returns the most ticks that a listed match can take. No stretch has fewer events than the query
+// has steps, so one that has just those can't be beaten on a tie.
 fn longest_listed(_source: Block, query: Query, to_beat: Looseness?) -> Int? {
   claim lets_through(result, _source, query, to_beat) and (result is none) == (to_beat is none)
 

@@ -2,7 +2,7 @@
 // a search visits.
 part proofs/landmarks
 
-import ./action { Action }
+import ./action { Action, Choices }
 import ./action_tree { ActionSet }
 import ./block { Block }
 import ./matching { Query, is_searched, points_before, points_in }
@@ -39,9 +39,9 @@ pub spec fn marks_any(marks: Marks, source: Block, actions: [Action], visited: W
   }
 }
 
-pub spec fn marks_each(marks: [Marks], source: Block, actions: [Action], visited: Windows) -> Bool {
-  marks.size == actions.size
-    and every at in 0..actions.size { marks_any(marks[at], source, [actions[at]], visited) }
+pub spec fn marks_each(marks: [Marks], source: Block, wanted: [Choices], visited: Windows) -> Bool {
+  marks.size == wanted.size
+    and every at in 0..wanted.size { marks_any(marks[at], source, wanted[at], visited) }
 }
 
 // The windows are among the earlier ones, apart from the last, which has no events.
@@ -145,7 +145,7 @@ pub fn Landmarks.locate(source: Block, query: Query) -> Landmarks {
   claim every slot in 0..source.slot_count() { result.visited.visits(slot / 64) }
 
   visited = Windows.all(source.window_count())
-  wanted = query.wanted.map(action => locate(source, [action], visited))
+  wanted = query.wanted.map(choices => locate(source, choices, visited))
   (ruled_out, scores) = (locate(source, query.ruled_out, visited), Scores.locate(source, visited))
   Landmarks { visited, wanted, ruled_out, scores }
 }

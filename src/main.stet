@@ -71,7 +71,7 @@ fn import_seasons(path: Path, sources: [Path]) {
 
 // The query has the actions, the team and the limit that were asked for.
 spec fn is_as_asked(query: Query, wanted: [Action], options: Find) -> Bool {
-  query.wanted == wanted
+  query.wanted == wanted.map(action => [action])
     and query.ruled_out == options.without
     and if options.team is some(name) {
       query.team is some(only) and only.is_named(name)
@@ -95,7 +95,13 @@ fn find(path: Path, wanted: Wanted, options: Find) {
   max_ticks = options.within.map(limit => game_clock.whole_ticks_in(limit))
   seasons = archive.open(path)
   only = options.team.map(name => Team.read(name) else fail listing.NoSuchTeam { name })
-  query = Query { wanted, ruled_out: options.without, max_ticks, team: only }
+  query = Query {
+    wanted: wanted.map(action => [action]),
+    ruled_out: options.without,
+    max_ticks,
+    team: only,
+  }
+
   if options.all {
     listing.print_all(seasons, query)
   } else {

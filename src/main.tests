@@ -285,11 +285,11 @@ test "find refuses a query that makes no sense" with scenarios {
 
 test "find agrees with the plain search, over several seasons" with scenarios {
   (arguments, query) = each(
-    ("pass", Query { wanted: [:pass] }),
-    ("pass pass --within 3s", Query { wanted: [:pass, :pass], max_ticks: 30 }),
+    ("pass", Query { wanted: [[:pass]] }),
+    ("pass pass --within 3s", Query { wanted: [[:pass], [:pass]], max_ticks: 30 }),
     (
       "screen drive --without roll --without pass",
-      Query { wanted: [:screen, :drive], ruled_out: [:roll, :pass] },
+      Query { wanted: [[:screen], [:drive]], ruled_out: [:roll, :pass] },
     ),
   )
 
@@ -323,7 +323,7 @@ fn plain_row(season: Int, possessions: [List<Event>], found: PlainMatch, query: 
   var row = "{season} {found.possession + 1} {found.ticks / 10}.{found.ticks % 10} {found.points}"
   var seen = 0
   for event in events {
-    is_wanted = event.action == query.wanted[seen]
+    is_wanted = query.wanted[seen].has(event.action)
     row.add(if is_wanted { " {event.action.label()}" } else { " ({event.action.label()})" })
     seen += Int(is_wanted)
   }
@@ -356,7 +356,8 @@ fn plain_summary(
 
 // With no `top`, it lists all the matches.
 fn find_command(query: Query, top: Int?) -> Text {
-  var command = "find league {query.wanted.map(action => action.label()).join(" ")}"
+  steps = query.wanted.map(choices => choices.map(action => action.label()).join("/"))
+  var command = "find league {steps.join(" ")}"
   for action in query.ruled_out { command.add(" --without {action.label()}") }
   if query.max_ticks is some(ticks) { command.add(" --within {100 * ticks + 99}ms") }
   if top is some(count) { "{command} --top {count}" } else { "{command} --all" }
@@ -405,7 +406,7 @@ test "find agrees with the plain search, however the seasons are cut into blocks
   })
 
   query = Query {
-    wanted: List.filled_by(rng.between(1, 3), _ => few[rng.below(3)]),
+    wanted: List.filled_by(rng.between(1, 3), _ => [few[rng.below(3)]]),
     ruled_out: List.filled_by(rng.below(3), _ => few[rng.between(3, 5)]),
     max_ticks: if rng.chance(0.5) { rng.below(6) } else { none },
   }
@@ -812,7 +813,7 @@ test "find agrees with the plain search on imported seasons, for each team and f
   })
 
   query = Query {
-    wanted: List.filled_by(rng.between(1, 3), _ => few[rng.below(3)]),
+    wanted: List.filled_by(rng.between(1, 3), _ => [few[rng.below(3)]]),
     ruled_out: List.filled_by(rng.below(2), _ => few[rng.between(3, 5)]),
     max_ticks: if rng.chance(0.5) { rng.below(6) } else { none },
   }

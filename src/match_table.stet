@@ -1,6 +1,7 @@
 // Writes the rows of the table of matches. There can be millions, so a row is put together from
 // pieces that are worked out when the program is built.
-import ./action { Action }
+import ./action { Action, Choices }
+import ./action_tree { ActionSet }
 import ./block { Reader }
 import ./game_clock { GameTime, ticks_per_second }
 import ./report
@@ -18,8 +19,10 @@ pub simd fn write(
   reader: Reader,
   season: Int,
   matches: [Match],
-  wanted: [Action],
+  wanted: [Choices],
 ) {
+  // A set is quicker than a list to test each event against.
+  sets = wanted.map(choices => ActionSet.of(choices))
   var size = lines.size
   lines.reserve(usual_line_size * matches.size)
   for found in matches {
@@ -32,7 +35,7 @@ pub simd fn write(
     own = reader.block.team_in(found.possession.number)
     time = reader.block.time_at(found.tick)
     size += write_numbers(edit lines[size..][..longest_numbers], season, found, own, time)
-    size += write_stretch(edit lines[size..], reader, found, wanted)
+    size += write_stretch(edit lines[size..], reader, found, wanted, sets)
   }
 
   lines.truncate(size)
@@ -104,24 +107,37 @@ fn write_wide_numbers(
   cells.size
 }
 
-// The actions that came in between are in parentheses. Returns the size of what it wrote.
-inline fn write_stretch(edit line: [u8], reader: Reader, found: Match, wanted: [Action]) -> Size {
-  var size = write_word(edit line, 0, wanted[0], true)
+// Each step takes the first event that meets it, and the others are in parentheses. The last step
+// isn't met early, or there would be a tighter stretch. Returns the size of what it wrote.
+inline fn write_stretch(
+  edit line: [u8],
+  reader: Reader,
+  found: Match,
+  wanted: [Choices],
+  sets: [ActionSet],
+) -> Size {
+  var size = write_word(edit line, 0, taken(reader, wanted[0], found.stretch.first), true)
   if wanted.size > 1 {
     var seen = 1, slot = next_slot(found.stretch.first)
     while slot < found.stretch.last {
       action = reader.action_at(slot)
-      is_wanted = action == wanted[seen]
+      is_wanted = sets[seen].contains(action)
       size = write_word(edit line, size, action, is_wanted)
       seen += Int(is_wanted)
       slot = next_slot(slot)
     }
 
-    size = write_word(edit line, size, wanted[wanted.size - 1], true)
+    last = taken(reader, wanted[wanted.size - 1], found.stretch.last)
+    size = write_word(edit line, size, last, true)
   }
 
   line[size - 1] = '\n'
   size
+}
+
+// Returns the action by which this slot's event met a step. With one choice, it needn't be read.
+inline fn taken(reader: Reader, choices: [Action], slot: Size) -> Action {
+  if choices is [only] { only } else { reader.action_at(slot) }
 }
 
 // Writes a word and a space at `start`, and returns their end. It also writes over what follows.

@@ -48,8 +48,28 @@ test "a stretch that runs over several windows is written whole" {
   bytes =
     samples.blocks_of(samples.season_of("cut@0 {"missed_free_throw@1 ".repeat(70)}lob@2 cut@3"))[0]
   source = block.decode(bytes) else panic("it was just written")
-  query = Query { wanted: [:cut, :lob, :cut] }
+  query = Query { wanted: [[:cut], [:lob], [:cut]] }
   var lines = List<u8>()
   write(edit lines, source.reader(), 1, block_search.find(source, query, none).listed, query.wanted)
   expect lines[61..].utf8_lossy() == "cut {"(missed-free-throw) ".repeat(70)}lob cut\n"
+}
+
+test "a stretch has the actions that happened, and each step takes the first that meets it" {
+  bytes = samples.blocks_of(samples.season_of("handoff@0 pass@1 cut@2 drive@3 made_three@4"))[0]
+  source = block.decode(bytes) else panic("it was just written")
+  cases: List<(List<Choices>, Text)> = [
+    ([[:lob, :drive]], "drive"),
+    (
+      [[:screen, :handoff], [:drive, :cut], [:made_two, :made_three]],
+      "handoff (pass) cut (drive) made-three",
+    ),
+    ([[:pass], [:drive, :cut], [:cut, :drive]], "pass cut drive"),
+  ]
+
+  for (wanted, stretch) in cases {
+    listed = block_search.find(source, Query { wanted }, none).listed
+    var lines = List<u8>()
+    write(edit lines, source.reader(), 1, listed, wanted)
+    expect lines[61..].utf8_lossy() == "{stretch}\n"
+  }
 }

@@ -3,7 +3,7 @@
 // event's action, tick, possession and team, and say nothing of marks, windows or leaps.
 part proofs/matching, proofs/teams
 
-import ./action { Action }
+import ./action { Action, Choices }
 import ./block { Block }
 import ./clock_bits
 import ./possession_bits
@@ -11,11 +11,24 @@ import ./team { Team }
 import ./windows { Marks }
 
 pub data Query {
-  wanted: List<Action>,
+  wanted: List<Choices>,
   ruled_out: List<Action> = [],
   max_ticks: Int? = none,
   team: Team? = none,
 } where wanted.size > 0
+
+pub fn Query.wants_ruled_out(self) -> Bool {
+  claim result == not are_apart(@wanted, @ruled_out)
+
+  @wanted.any(choices => choices.any(action => @ruled_out.has(action)))
+}
+
+// No step has a choice that's ruled out.
+pub spec fn are_apart(wanted: [Choices], ruled_out: [Action]) -> Bool {
+  every choices in wanted {
+    every action in choices { not ruled_out.has(action) }
+  }
+}
 
 // The events from the slot `first` to the slot `last`, including both, are a match.
 pub spec fn is_match(source: Block, query: Query, first: Int, last: Int) -> Bool {
@@ -40,10 +53,11 @@ pub spec fn searched_count(source: Block, only: Team?, count: Int) -> Int {
   searched_count(source, only, count - 1) + Int(is_searched(source, only, count - 1))
 }
 
-// The first `count` wanted actions happen in order, beginning at `first` and ending at `last`.
+// The first `count` steps are met in order, each by an event of its own, beginning at `first` and
+// ending at `last`.
 pub spec fn has_in_order(
   source: Block,
-  wanted: [Action],
+  wanted: [Choices],
   count: Int,
   first: Int,
   last: Int,
@@ -51,10 +65,13 @@ pub spec fn has_in_order(
   decreases count
   claim if result { 1 <= count <= wanted.size and 0 <= first <= last }
   claim if result {
-    source.action_in(first) == wanted[0] and source.action_in(last) == wanted[count - 1]
+    source.is_one_of(wanted[0], first) and source.is_one_of(wanted[count - 1], last)
   }
 
-  if not (1 <= count <= wanted.size) or source.action_in(last) != wanted[count - 1] { return false }
+  if not (1 <= count <= wanted.size) or not source.is_one_of(wanted[count - 1], last) {
+    return false
+  }
+
   if count == 1 { return first == last }
   any before in first..last { has_in_order(source, wanted, count - 1, first, before) }
 }

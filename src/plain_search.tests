@@ -1,6 +1,6 @@
 // The search as the spec words it, for tests to compare with. It tries every stretch of every
 // possession, on plain lists, and calls none of the real code.
-import ./action { Action }
+import ./action { Choices }
 import ./matching { Query }
 import ./samples { Event }
 
@@ -38,10 +38,10 @@ pub fn find(possessions: [List<Event>], query: Query) -> List<PlainMatch> {
   matches
 }
 
-fn has_in_order(events: [Event], wanted: [Action]) -> Bool {
+fn has_in_order(events: [Event], wanted: [Choices]) -> Bool {
   var seen = 0
   for event in events {
-    if seen < wanted.size and event.action == wanted[seen] { seen += 1 }
+    if seen < wanted.size and wanted[seen].has(event.action) { seen += 1 }
   }
 
   seen == wanted.size

@@ -1,6 +1,6 @@
 // Plain lists of events, for the other tests to build seasons from and compare them with.
 import random
-import ./action { Action }
+import ./action { Action, Choices }
 import ./block { Block, Writer }
 import ./events { Events }
 import ./game_clock { GameTime, Timeline }
@@ -98,6 +98,11 @@ pub fn possessions_in(source: Block) -> List<List<Event>> {
 
     own
   })
+}
+
+// Draws a step of up to `most` choices, in any order, and perhaps with some twice.
+pub fn draw_choices(edit rng: random.Rng, actions: [Action], most: Int) -> Choices {
+  List.filled_by(rng.between(1, most), _ => actions[rng.below(actions.size)])
 }
 
 // An imported possession. Each event's tick is the time since its period's clock read 12:00.

@@ -1,7 +1,7 @@
 // Finds the possessions that have some actions in order, by leaping from one action to the next.
 part proofs/search, proofs/tightest
 
-import ./action { Action }
+import ./action { Action, Choices }
 import ./block { Block, Reader }
 import ./landmarks { Landmarks, visits_possession }
 import ./matching {
@@ -223,8 +223,8 @@ pub fn find_ends(reader: Reader, places: Landmarks, query: Query) -> Marks {
       or (tried < unsettled and source.is_possession_at(possession, tried))
 
     if start < unsettled { continue }
-    prove source.action_in(start) == query.wanted[0]
-    prove every first in unsettled..start { source.action_in(first) != query.wanted[0] } by {
+    prove source.is_one_of(query.wanted[0], start)
+    prove every first in unsettled..start { not source.is_one_of(query.wanted[0], first) } by {
       prove not starts.has(first) and not places.wanted[0].has(first)
     }
 
@@ -257,7 +257,7 @@ pub fn find_ends(reader: Reader, places: Landmarks, query: Query) -> Marks {
   }
 
   prove every first in 0..source.slot_count() {
-    if source.action_in(first) == query.wanted[0] {
+    if source.is_one_of(query.wanted[0], first) {
       starts.has(first) and has_ends_from(ends, source, query, first)
     }
   } by {
@@ -278,7 +278,7 @@ inline fn earliest_end(
 ) -> Size? {
   spec size = query.wanted.size
   proved require _source.is_possession_at(possession, start)
-  proved require places.are_right(_source, query) and _source.action_in(start) == query.wanted[0]
+  proved require places.are_right(_source, query) and _source.is_one_of(query.wanted[0], start)
   proved require every slot in 0.._source.slot_count() { places.visited.visits(slot / 64) }
   claim if result is some(last) {
     has_in_order(_source, query.wanted, size, start, last)
@@ -300,7 +300,7 @@ inline fn earliest_end(
     }
 
     prove every slot in next..end {
-      action.has(slot) == (_source.action_in(slot) == query.wanted[count])
+      action.has(slot) == (_source.is_one_of(query.wanted[count], slot))
     }
 
     found = action.first(next, end)
@@ -325,7 +325,7 @@ inline fn leap_back(_source: Block, _query: Query, wanted: [Marks], last: Size) 
 
   var first = last
   for step in reverse 0..wanted.size - 1 {
-    invariant start <= first <= last and _source.action_in(first) == _query.wanted[step]
+    invariant start <= first <= last and _source.is_one_of(_query.wanted[step], first)
     invariant step == 0 or has_in_order(_source, _query.wanted, step + 1, start, first)
     invariant leads_on(_source, _query.wanted, step + 1, first, last)
 

@@ -3,7 +3,7 @@ import ./action { Action }
 import ./block_search
 import ./plain_search { PlainMatch }
 import ./report { Tally }
-import ./samples { Event, Step, season_of }
+import ./samples { Event, Step, draw_choices, season_of }
 
 // Searches each block, and numbers the matches' events from the start of the season.
 fn search_season(
@@ -39,7 +39,7 @@ fn stretches(text: Str, query: Query) -> List<(Int, Int)> {
   search_season(season_of(text), query).0.map(found => (found.first, found.last))
 }
 
-const screen_drive = Query { wanted: [:screen, :drive] }
+const screen_drive = Query { wanted: [[:screen], [:drive]] }
 
 test "the actions have to come in order, with anything between them" {
   expect stretches("screen@0 pass@1 roll@2 drive@3", screen_drive) == [(0, 3)]
@@ -47,7 +47,7 @@ test "the actions have to come in order, with anything between them" {
 }
 
 test "an action that's wanted twice has to happen twice" {
-  expect stretches("pass@0 | pass@1 cut@2 pass@3", Query { wanted: [:pass, :pass] }) == [(1, 3)]
+  expect stretches("pass@0 | pass@1 cut@2 pass@3", Query { wanted: [[:pass], [:pass]] }) == [(1, 3)]
 }
 
 test "a match never crosses into another possession, even on the same tick" {
@@ -86,6 +86,32 @@ test "a possession that matches twice has its points counted once" {
   expect matches.size == 1 and total == Tally { possessions: 1, points: 3 }
 }
 
+const screen_drive_or_cut = Query { wanted: [[:screen], [:drive, :cut]] }
+
+test "any of a step's choices meets it, even if the block lacks the others" {
+  expect stretches("screen@0 cut@1 | screen@2 pop@3 | screen@4 drive@5", screen_drive_or_cut)
+    == [(0, 1), (4, 5)]
+  expect stretches("screen@0 pass@1 cut@2", screen_drive_or_cut) == [(0, 2)]
+}
+
+test "each step needs an event of its own, even if the steps share a choice" {
+  query = Query { wanted: [[:drive, :cut], [:cut, :lob]] }
+  expect stretches("cut@0 | cut@1 drive@2 | cut@3 cut@4 | drive@5 cut@6 lob@6", query)
+    == [(3, 4), (6, 7)]
+}
+
+test "a possession that matches by two choices is counted once, with its tightest stretch" {
+  text = "screen@0 drive@5 screen@10 cut@12 drive@13 made_two@14"
+  expect stretches(text, screen_drive_or_cut) == [(2, 3)]
+  expect search_season(season_of(text), screen_drive_or_cut).1
+    == Tally { possessions: 1, points: 2 }
+}
+
+test "a choice that's ruled out is never in a match, and the others still are" {
+  text = "screen@0 cut@1 | screen@2 cut@3 drive@4 | screen@5 drive@6 cut@7"
+  expect stretches(text, Query { ..screen_drive_or_cut, ruled_out: [:cut] }) == [(5, 6)]
+}
+
 test "an empty season has no matches" { expect search_season([], screen_drive).0 == [] }
 
 fn expect_same_as_plain(steps: [Step], query: Query) -> Int {
@@ -116,6 +142,7 @@ test "any query matches the plain search" (steps: List<Step>, query: Query) {
 // With few actions and short waits, stretches overlap and tie all the time.
 test "crowded seasons match the plain search" {
   few: List<Action> = [:screen, :drive, :pass, :made_two, :made_three]
+  most_choices = each(1, 3)
   var rng = random.new(1), match_count = 0
   for _ in 0..200 {
     steps = List.filled_by(200, _ => Step {
@@ -125,7 +152,10 @@ test "crowded seasons match the plain search" {
     })
 
     query = Query {
-      wanted: List.filled_by(rng.between(1, 4), _ => few[rng.below(3)]),
+      wanted: List.filled_by(
+        rng.between(1, 4),
+        _ => draw_choices(edit rng, few[..3], most_choices),
+      ),
       ruled_out: List.filled_by(rng.below(3), _ => few[rng.between(2, 4)]),
       max_ticks: if rng.chance(0.5) { rng.below(8) } else { none },
     }
@@ -140,7 +170,7 @@ test "crowded seasons match the plain search" {
 // stretch, and possessions that are longer than a window.
 test "sparse, slow and long possessions match the plain search" {
   (possession_size, rare_share) = each((5, 40), (5, 3), (30, 10), (70, 10))
-  longest_wait = each(1, 100, 5000)
+  (longest_wait, most_choices) = (each(1, 100, 5000), each(1, 3))
   kinds: List<Action> = [:pass, :dribble, :screen, :made_two, :lob, :steal, :made_three]
   var rng = random.new(longest_wait + possession_size), match_count = 0
   steps = List.filled_by(1000, _ => Step {
@@ -151,7 +181,10 @@ test "sparse, slow and long possessions match the plain search" {
 
   for _ in 0..8 {
     match_count += expect_same_as_plain(steps, Query {
-      wanted: List.filled_by(rng.between(1, 4), _ => kinds[rng.below(6)]),
+      wanted: List.filled_by(
+        rng.between(1, 4),
+        _ => draw_choices(edit rng, kinds[..6], most_choices),
+      ),
       ruled_out: List.filled_by(rng.below(3), _ => kinds[rng.between(3, 6)]),
       max_ticks: if rng.chance(0.7) { rng.below(8 * longest_wait) } else { none },
     })
@@ -160,10 +193,47 @@ test "sparse, slow and long possessions match the plain search" {
   expect match_count > 0
 }
 
+// Returns a query for each way of taking one choice from every step.
+fn separate_queries(query: Query) -> List<Query> {
+  var ways: List<List<Choices>> = [[]]
+  for choices in query.wanted {
+    ways = ways.flat_map(way => choices.map(action => {
+      var longer = copy way
+      longer.push([action])
+      longer
+    }))
+  }
+
+  ways.map(wanted => Query { ..query, wanted })
+}
+
+test "a search with choices finds what the separate searches do, each possession once" (seed: u32) {
+  var rng = random.new(seed)
+  kinds = List.filled_by(7, _ => Action.all[rng.below(Action.all.size)])
+  possession_size = [6, 12, 70][rng.below(3)]
+  possessions = samples.possessions_of(List.filled_by(300, _ => Step {
+    action: kinds[rng.below(kinds.size)],
+    wait: u16(rng.below(3)),
+    begins_possession: rng.below(possession_size) == 0,
+  }))
+
+  query = Query {
+    wanted: List.filled_by(rng.between(1, 3), _ => draw_choices(edit rng, kinds[..5], 3)),
+    ruled_out: List.filled_by(rng.below(2), _ => kinds[rng.between(4, 6)]),
+    max_ticks: if rng.chance(0.5) { rng.below(8) } else { none },
+  }
+
+  var expected = separate_queries(query).flat_map(one => search_season(possessions, one).0)
+  expected.sort_by(found => (found.possession, found.ticks, found.last - found.first, found.first))
+  expected.dedup_by(found => found.possession)
+  total = Tally { possessions: expected.size, points: expected.sum(found => found.points) }
+  expect search_season(possessions, query) == (expected, total)
+}
+
 test "a stretch can fill a window, or run over several" {
   between = each(61, 62, 200)
   text = "screen@0 {"pass@1 ".repeat(between)}drive@2"
   expect stretches(text, Query { ..screen_drive, max_ticks: 2 }) == [(0, between + 1)]
   expect stretches(text, Query { ..screen_drive, max_ticks: 1 }) == []
-  expect stretches(text, Query { wanted: List.filled(between, Action.pass) }) == [(1, between)]
+  expect stretches(text, Query { wanted: List.filled(between, [Action.pass]) }) == [(1, between)]
 }

@@ -1,11 +1,11 @@
 // Finds which of a block's possessions match, by making all the leaps in a window at once.
 //
-// A cursor starts on each event that has the first wanted action, and leaps to each of the others
-// in turn. That gives the totals, and leaves only the matches that might be listed to the search
+// A cursor starts on each event that meets the first step, and leaps to each of the others in
+// turn. That gives the totals, and leaves only the matches that might be listed to the search
 // proper.
 part proofs/locating, proofs/sieve, proofs/tally
 
-import ./action { Action }
+import ./action { Action, Choices }
 import ./action_tree { ActionSet }
 import ./bit_counts { ones_below }
 import ./block { Block }
@@ -15,8 +15,8 @@ import ./leaps {
   some_cursor_lands,
 }
 import ./matching {
-  Query, are_ends, ends_a_match, has_in_order, has_no_match, holds_an_end, is_match, is_matched,
-  is_searched, is_within, latest_start, matched_count, matched_points, points_in,
+  Query, are_apart, are_ends, ends_a_match, has_in_order, has_no_match, holds_an_end, is_match,
+  is_matched, is_searched, is_within, latest_start, matched_count, matched_points, points_in,
 }
 import ./possession_bits { begins_at, begun_before, is_spread_on, spread_on }
 import ./report { Tally }
@@ -47,6 +47,7 @@ pub spec fn visits_matches(visited: Windows, source: Block, query: Query) -> Boo
 // Returns none if nothing matches. A match that takes more than `listed_ticks` has no lead.
 pub fn sift(source: Block, query: Query, listed_ticks: Int?) -> Sifted? {
   require not source.possessions.has_long_possession
+  proved require are_apart(query.wanted, query.ruled_out)
   claim if result is some(sifted) {
     are_ends(source, query, none, sifted.ends)
       and are_ends(source, query, listed_ticks, sifted.leads)
@@ -60,9 +61,7 @@ pub fn sift(source: Block, query: Query, listed_ticks: Int?) -> Sifted? {
       and marks_any(sifted.ruled_out, source, query.ruled_out, sifted.visited)
   }
 
-  if query.wanted.size > window_capacity
-      or query.wanted.any(action => query.ruled_out.has(action))
-      or (query.max_ticks is some(limit) and limit < 0) {
+  if query.wanted.size > window_capacity or (query.max_ticks is some(limit) and limit < 0) {
     proof cannot_match(source, query)
     return none
   }
@@ -106,7 +105,7 @@ inline fn narrow(edit visited: Windows, marks: Marks, _source: Block, _query: Qu
   visited.narrow(marks)
 }
 
-// Locates the rarest action first. Each of the others is only looked for in the windows where those
+// Locates the rarest step first. Each of the others is only looked for in the windows where those
 // before it can still make a match. Returns none if there are no such windows.
 fn locate_wanted(source: Block, query: Query, edit visited: Windows) -> List<Marks>? {
   proved require not source.possessions.has_long_possession
@@ -118,19 +117,19 @@ fn locate_wanted(source: Block, query: Query, edit visited: Windows) -> List<Mar
     has_no_match(source, query)
   }
 
-  actions = by_rarity(source, query.wanted) else {
+  steps = by_rarity(source, query.wanted) else {
     proof cannot_match(source, query)
     return none
   }
 
   // `located` is in the order of `wanted`, and `positions` says where each of them is in that.
   var located = List<Marks>(), positions = List<Int>()
-  for done, action in actions {
-    // No match has been lost, and each position of the actions so far has its marks.
+  for done, choices in steps {
+    // No match has been lost, and each position of the steps so far has its marks.
     invariant visits_matches(visited, source, query)
       and are_located(located, positions, source, query.wanted, visited)
       and every position, other in query.wanted {
-        positions.has(position) == actions[..done].has(other)
+        positions.has(position) == steps[..done].has(other)
       }
 
     if located.size == 1 {
@@ -143,14 +142,14 @@ fn locate_wanted(source: Block, query: Query, edit visited: Windows) -> List<Mar
     }
 
     if visited.batch_count() == 0 { return none }
-    marks = landmarks.locate(source, [action], visited)
+    marks = landmarks.locate(source, choices, visited)
     for position, other in query.wanted {
       invariant are_located(located, positions, source, query.wanted, visited)
       invariant every at, wanted in query.wanted {
-        positions.has(at) == (actions[..done].has(wanted) or (wanted == action and at < position))
+        positions.has(at) == (steps[..done].has(wanted) or (wanted == choices and at < position))
       }
 
-      if other != action { continue }
+      if other != choices { continue }
       at = positions.partition_point(earlier => earlier < position)
       positions.insert(at, position)
       located.insert(at, marks)
@@ -161,18 +160,18 @@ fn locate_wanted(source: Block, query: Query, edit visited: Windows) -> List<Mar
   located
 }
 
-// Returns each of the actions once, with the rarest first, or none if the block lacks one.
-fn by_rarity(source: Block, wanted: [Action]) -> List<Action>? {
-  claim if result is some(actions) {
-    (every action in wanted { actions.has(action) }) and every later in 0..actions.size {
-      every earlier in 0..later { actions[earlier] != actions[later] }
+// Returns each of the steps once, with the rarest first, or none if no event meets one of them.
+fn by_rarity(source: Block, wanted: [Choices]) -> List<Choices>? {
+  claim if result is some(steps) {
+    (every choices in wanted { steps.has(choices) }) and every later in 0..steps.size {
+      every earlier in 0..later { steps[earlier] != steps[later] }
     }
   } else {
-    any action in wanted { is_absent(source, action) }
+    any choices in wanted { is_absent(source, choices) }
   }
 
-  var counts = List<(Size, Action)>()
-  for done, action in wanted {
+  var counts = List<(Size, Choices)>()
+  for done, choices in wanted {
     invariant every earlier in wanted[..done] {
       any known in counts { known.1 == earlier }
     }
@@ -181,11 +180,11 @@ fn by_rarity(source: Block, wanted: [Action]) -> List<Action>? {
       every earlier in 0..later { counts[earlier].1 != counts[later].1 }
     }
 
-    if counts.any(known => known.1 == action) { continue }
-    count = source.actions.count(ActionSet.of([action]))
+    if counts.any(known => known.1 == choices) { continue }
+    count = source.actions.count(ActionSet.of(choices))
     if count == 0 { return none }
 
-    counts.push((count, action))
+    counts.push((count, choices))
   }
 
   counts.sort_by(known => known.0)

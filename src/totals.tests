@@ -11,7 +11,7 @@ test "a run has to go on from the one before, or begin a later season" {
 }
 
 test "blocks and seasons add up, with empty totals between them" {
-  query = Query { wanted: [:pass] }
+  query = Query { wanted: [[:pass]] }
   possessions = samples.season_of("pass@0 pass@1 made_two@2 | made_three@3 | pass@4 made_three@5")
   var all = Totals.new()
   for season in [1, 3] {

@@ -4,7 +4,7 @@ part of sieve
 // Where one of the wanted actions happens, in a stretch that has them in order.
 spec fn place_of(
   source: Block,
-  wanted: [Action],
+  wanted: [Choices],
   count: Int,
   first: Int,
   last: Int,
@@ -12,7 +12,7 @@ spec fn place_of(
 ) -> Int {
   decreases count
   claim if 0 <= step < count and has_in_order(source, wanted, count, first, last) {
-    first <= result <= last and source.action_in(result) == wanted[step]
+    first <= result <= last and source.is_one_of(wanted[step], result)
   }
 
   if count <= 1 or step >= count - 1 { return last }
@@ -28,7 +28,7 @@ spec fn place_of(
 
 proof fn places_are_in_order(
   source: Block,
-  wanted: [Action],
+  wanted: [Choices],
   count: Int,
   first: Int,
   last: Int,
@@ -60,13 +60,13 @@ spec fn are_positions(positions: [Int], size: Int) -> Bool {
   }
 }
 
-spec fn actions_at(wanted: [Action], positions: [Int]) -> [Action] {
-  positions.map(position => wanted.get(position) else :pass)
+spec fn actions_at(wanted: [Choices], positions: [Int]) -> [Choices] {
+  positions.map(position => wanted.get(position) else [])
 }
 
 proof fn some_are_in_order(
   source: Block,
-  wanted: [Action],
+  wanted: [Choices],
   positions: [Int],
   count: Int,
   first: Int,
@@ -99,13 +99,13 @@ spec fn are_located(
   located: [Marks],
   positions: [Int],
   source: Block,
-  wanted: [Action],
+  wanted: [Choices],
   visited: Windows,
 ) -> Bool {
   are_positions(positions, wanted.size)
     and located.size == positions.size
     and every at in 0..positions.size {
-      marks_any(located[at], source, [wanted[positions[at]]], visited)
+      marks_any(located[at], source, wanted[positions[at]], visited)
     }
 }
 
@@ -180,7 +180,7 @@ proof fn all_positions(positions: [Int], size: Int, count: Int) {
 proof fn cannot_match(source: Block, query: Query) {
   require not source.possessions.has_long_possession
   require query.wanted.size > window_capacity
-    or (any action in query.wanted { query.ruled_out.has(action) or is_absent(source, action) })
+    or (any choices in query.wanted { is_absent(source, choices) })
     or (query.max_ticks is some(limit) and limit < 0)
   claim has_no_match(source, query)
 
@@ -193,6 +193,6 @@ proof fn cannot_match(source: Block, query: Query) {
   }
 }
 
-spec fn is_absent(source: Block, action: Action) -> Bool {
-  every slot in 0..source.slot_count() { source.action_in(slot) != action }
+spec fn is_absent(source: Block, choices: [Action]) -> Bool {
+  every slot in 0..source.slot_count() { not source.is_one_of(choices, slot) }
 }

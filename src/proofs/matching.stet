@@ -2,7 +2,7 @@
 part of matching
 
 // The latest event before `end` from which the wanted actions lead to `last`, or -1.
-spec fn start_before(source: Block, wanted: [Action], last: Int, end: Int) -> Int {
+spec fn start_before(source: Block, wanted: [Choices], last: Int, end: Int) -> Int {
   decreases end
   claim result == -1 or has_in_order(source, wanted, wanted.size, result, last)
   claim every first in 0..end {
@@ -15,7 +15,7 @@ spec fn start_before(source: Block, wanted: [Action], last: Int, end: Int) -> In
 }
 
 // Of the stretches that end at `last`, the tightest begins here.
-pub spec fn latest_start(source: Block, wanted: [Action], last: Int) -> Int {
+pub spec fn latest_start(source: Block, wanted: [Choices], last: Int) -> Int {
   opaque
 
   claim result == -1 or has_in_order(source, wanted, wanted.size, result, last)
@@ -35,7 +35,7 @@ pub spec fn ends_a_match(source: Block, query: Query, limit: Int?, last: Int) ->
 // A stretch that lies inside `first..=last` ends at one of the marks.
 pub spec fn holds_an_end(
   source: Block,
-  wanted: [Action],
+  wanted: [Choices],
   ends: Marks,
   first: Int,
   last: Int,
@@ -87,13 +87,13 @@ pub proof fn inner_stretch_matches(
   clock_bits.ticks_grow(source.clock, source.possessions.starts, end, last)
 }
 
-// A stretch has an event for each wanted action, even for one that's named twice.
-pub proof fn stretch_has_room(source: Block, wanted: [Action], count: Int, first: Int, last: Int) {
+// A stretch has an event for each step, even for steps that share an action.
+pub proof fn stretch_has_room(source: Block, wanted: [Choices], count: Int, first: Int, last: Int) {
   require has_in_order(source, wanted, count, first, last)
   decreases count
   claim steps_in(first, last) >= count - 1
   claim every step in 0..count {
-    any slot in first..last + 1 { source.action_in(slot) == wanted[step] }
+    any slot in first..last + 1 { source.is_one_of(wanted[step], slot) }
   }
 
   if count > 1 {
@@ -103,7 +103,7 @@ pub proof fn stretch_has_room(source: Block, wanted: [Action], count: Int, first
 }
 
 // Where the action before the last one happens, in a stretch that has them in order.
-pub spec fn step_back(source: Block, wanted: [Action], count: Int, first: Int, last: Int) -> Int {
+pub spec fn step_back(source: Block, wanted: [Choices], count: Int, first: Int, last: Int) -> Int {
   opaque
 
   claim if count > 1 and has_in_order(source, wanted, count, first, last) {
@@ -134,7 +134,12 @@ pub proof fn matches_make_sense(source: Block, query: Query, first: Int, last: I
 
   // Its time isn't negative, so it doesn't meet a limit by running backward.
   claim 0 <= source.tick_of(last) - source.tick_of(first) <= 1 << 56
-  claim every action in query.wanted { not query.ruled_out.has(action) }
+
+  // Each step is met by an action that isn't ruled out.
+  claim every choices in query.wanted {
+    any action in choices { not query.ruled_out.has(action) }
+  }
+
   claim steps_in(first, last) >= query.wanted.size - 1
   claim is_matched(source, query, source.possession_of(last))
 

@@ -3,7 +3,7 @@ part of search
 
 proof fn leaps_back_once(
   source: Block,
-  wanted: [Action],
+  wanted: [Choices],
   count: Int,
   start: Int,
   from: Int,
@@ -12,14 +12,14 @@ proof fn leaps_back_once(
 ) {
   require 1 <= count < wanted.size, has_in_order(source, wanted, count + 1, start, from)
   require leads_on(source, wanted, count + 1, from, last)
-  require to < from, source.action_in(to) == wanted[count - 1]
+  require to < from, source.is_one_of(wanted[count - 1], to)
   require matching.step_back(source, wanted, count + 1, start, from) <= to
   claim start <= to and (count == 1 or has_in_order(source, wanted, count, start, to))
   claim leads_on(source, wanted, count, to, last)
 }
 
 // If the first `count` actions end at `slot`, the rest follow, and end at `last`.
-spec fn leads_on(source: Block, wanted: [Action], count: Int, slot: Int, last: Int) -> Bool {
+spec fn leads_on(source: Block, wanted: [Choices], count: Int, slot: Int, last: Int) -> Bool {
   every first in 0..slot + 1 {
     if has_in_order(source, wanted, count, first, slot) {
       has_in_order(source, wanted, wanted.size, first, last)
@@ -28,13 +28,13 @@ spec fn leads_on(source: Block, wanted: [Action], count: Int, slot: Int, last: I
 }
 
 // The marks are on just the wanted actions, in the whole of a slot's possession.
-spec fn has_wanted_around(marks: [Marks], source: Block, wanted: [Action], slot: Int) -> Bool {
+spec fn has_wanted_around(marks: [Marks], source: Block, wanted: [Choices], slot: Int) -> Bool {
   marks.size == wanted.size and every step in 0..wanted.size {
     every other in 0..source.slot_count() {
       if marks[step].has(other) {
-        source.action_in(other) == wanted[step]
+        source.is_one_of(wanted[step], other)
       } else {
-        source.action_in(other) != wanted[step]
+        not source.is_one_of(wanted[step], other)
           or source.possession_of(other) != source.possession_of(slot)
       }
     }
@@ -47,13 +47,19 @@ proof fn wanted_are_around(places: Landmarks, source: Block, query: Query, slot:
 }
 
 // No stretch of the first `count` actions that begins at `start` ends before `end`.
-spec fn none_end_before(source: Block, wanted: [Action], count: Int, start: Int, end: Int) -> Bool {
+spec fn none_end_before(
+  source: Block,
+  wanted: [Choices],
+  count: Int,
+  start: Int,
+  end: Int,
+) -> Bool {
   every last in start..end { not has_in_order(source, wanted, count, start, last) }
 }
 
 proof fn leaps_forward_once(
   source: Block,
-  wanted: [Action],
+  wanted: [Choices],
   count: Int,
   start: Int,
   next: Int,
@@ -61,13 +67,13 @@ proof fn leaps_forward_once(
 ) {
   require 0 <= count < wanted.size,
     if count == 0 { next == start } else { none_end_before(source, wanted, count, start, next - 1) }
-  require every slot in next..end { source.action_in(slot) != wanted[count] }
+  require every slot in next..end { not source.is_one_of(wanted[count], slot) }
   claim none_end_before(source, wanted, count + 1, start, end)
 }
 
 proof fn none_end_later(
   source: Block,
-  wanted: [Action],
+  wanted: [Choices],
   count: Int,
   later: Int,
   start: Int,
@@ -92,14 +98,14 @@ spec fn has_ends_from(ends: Marks, source: Block, query: Query, first: Int) -> B
 // A stretch of several actions could as well begin at an earlier event that has the first of them.
 proof fn can_start_earlier(
   source: Block,
-  wanted: [Action],
+  wanted: [Choices],
   count: Int,
   start: Int,
   first: Int,
   last: Int,
 ) {
   require count > 1, has_in_order(source, wanted, count, first, last)
-  require start <= first, source.action_in(start) == wanted[0]
+  require start <= first, source.is_one_of(wanted[0], start)
   decreases count
   claim has_in_order(source, wanted, count, start, last)
 
@@ -139,7 +145,7 @@ proof fn earliest_end_decides(ends: Marks, source: Block, query: Query, start: I
 proof fn later_starts_have_no_end(source: Block, query: Query, possession: Possession, start: Int) {
   spec size = query.wanted.size
 
-  require source.is_possession_at(possession, start), source.action_in(start) == query.wanted[0]
+  require source.is_possession_at(possession, start), source.is_one_of(query.wanted[0], start)
   require none_end_before(source, query.wanted, size, start, possession.end)
 
   claim every first in start..possession.end {

@@ -67,7 +67,7 @@ spec fn has_ends(
 spec fn is_laid_out(
   course: Course,
   source: Block,
-  wanted: [Action],
+  wanted: [Choices],
   ruled_out: [Action],
   visited: Windows,
 ) -> Bool {
@@ -82,7 +82,7 @@ spec fn is_laid_out(
 proof fn cursor_has_actions(
   course: Course,
   source: Block,
-  wanted: [Action],
+  wanted: [Choices],
   ruled_out: [Action],
   visited: Windows,
   window: Int,
@@ -95,12 +95,12 @@ proof fn cursor_has_actions(
 
   spec (first, last) = (64 * window + course.origin(window, step, bit), 64 * window + bit)
   claim has_in_order(source, wanted, step + 1, first, last)
-  claim if visited.visits(window) and (every action in wanted { not ruled_out.has(action) }) {
+  claim if visited.visits(window) and are_apart(wanted, ruled_out) {
     every slot in first..last + 1 { not source.is_one_of(ruled_out, slot) }
   }
 
   cursor_is_clear(course, window, step, bit)
-  prove course.wanted[step].has(last) and source.action_in(last) == wanted[step]
+  prove course.wanted[step].has(last) and source.is_one_of(wanted[step], last)
   if step > 0 {
     spec before = departure(course.through(window, step - 1), bit)
     cursor_lands(course, window, step - 1, bit)
@@ -114,7 +114,7 @@ proof fn cursor_has_actions(
 proof fn stretch_has_cursor(
   course: Course,
   source: Block,
-  wanted: [Action],
+  wanted: [Choices],
   ruled_out: [Action],
   visited: Windows,
   count: Int,
@@ -164,7 +164,7 @@ proof fn stretch_has_cursor(
 // The course is the query's, and every match is in a window that's visited.
 spec fn is_ready(course: Course, source: Block, query: Query, visited: Windows) -> Bool {
   is_laid_out(course, source, query.wanted, query.ruled_out, visited)
-    and (every action in query.wanted { not query.ruled_out.has(action) })
+    and are_apart(query.wanted, query.ruled_out)
     and visits_matches(visited, source, query)
 }
 

@@ -6,7 +6,7 @@ part of search
 spec fn are_chosen(
   chosen: [(Int, Int)],
   source: Block,
-  wanted: [Action],
+  wanted: [Choices],
   ends: [Size],
   done: Int,
 ) -> Bool {
@@ -25,7 +25,7 @@ spec fn are_chosen(
 }
 
 // The stretch is in the same possession as any that ends at `last`, and is as tight.
-spec fn stands_in_for(stretch: (Int, Int), source: Block, wanted: [Action], last: Int) -> Bool {
+spec fn stands_in_for(stretch: (Int, Int), source: Block, wanted: [Choices], last: Int) -> Bool {
   source.possession_of(stretch.1) == source.possession_of(last)
     and is_as_tight(source, stretch, (latest_start(source, wanted, last), last))
 }
@@ -40,7 +40,7 @@ spec fn with_end(chosen: [(Int, Int)], source: Block, stretch: (Int, Int)) -> [(
 proof fn chooses_once_more(
   chosen: [(Int, Int)],
   source: Block,
-  wanted: [Action],
+  wanted: [Choices],
   ends: [Size],
   done: Int,
 ) {
