@@ -3,7 +3,8 @@
 import cli
 import cores
 import io
-import ./action { Action }
+import system
+import ./action { Action, Choices }
 import ./action_tree { ActionSet }
 import ./archive
 import ./block { Block }
@@ -25,8 +26,8 @@ claim never uses report.summary except [totals.Totals.summary]
 type Command =
   | make(file: cli.File, Make)            // make up seasons of events, and save them in FILE
   | import(file: cli.File, csv: Sources)  // save each CSV of play-by-play as a season, in FILE
-  // find the possessions that have these actions in order
-  | find(file: cli.File, action: Wanted, Find)
+  // find the possessions that have these steps in order, each an action or a choice like drive/cut
+  | find(file: cli.File, step: Steps, Find)
   // list the events of one possession, or of a whole season
   | show(file: cli.File, season: Int, possession: Int?)
   | actions(file: cli.File)  // list the actions, and how often each one happens
@@ -42,7 +43,7 @@ data Make {
 Make is cli.Cli
 
 type Sources = List<cli.File> where it.size > 0
-type Wanted = List<Action> where it.size > 0
+type Steps = List<Text> where it.size > 0
 
 data Find {
   within: Duration?,      // the most time from the first action to the last, such as 4.5s
@@ -69,9 +70,27 @@ fn import_seasons(path: Path, sources: [Path]) {
   )
 }
 
-// The query has the actions, the team and the limit that were asked for.
-spec fn is_as_asked(query: Query, wanted: [Action], options: Find) -> Bool {
-  query.wanted == wanted.map(action => [action])
+// Reads an action's name, or several that are joined by slashes. As in `--without`, a name may have
+// underscores for its hyphens.
+fn read_step(step: Str) -> Choices {
+  var choices: Choices = []
+  for name in step.split('/') {
+    if name.is_empty() {
+      fail cli.invalid("plays", "{quoted_line(step)} has an empty choice")
+    }
+
+    choices.push_unique(Action.from_name(name.replace("-", "_")) else {
+      known = system.unquoted_line(Action.all.map(action => action.label()).join(", "))
+      fail cli.invalid("plays", "the action {quoted_line(name)} has to be one of {known}")
+    })
+  }
+
+  choices
+}
+
+// The query has the steps, the team and the limit that were asked for.
+spec fn is_as_asked(query: Query, wanted: [Choices], options: Find) -> Bool {
+  query.wanted == wanted
     and query.ruled_out == options.without
     and if options.team is some(name) {
       query.team is some(only) and only.is_named(name)
@@ -85,23 +104,19 @@ spec fn is_as_asked(query: Query, wanted: [Action], options: Find) -> Bool {
     }
 }
 
-fn find(path: Path, wanted: Wanted, options: Find) {
+fn find(path: Path, wanted: [Choices], options: Find) {
   claim before block_search.find(_, query, _) { is_as_asked(query, wanted, options) }
 
-  if wanted.first_where(action => options.without.has(action)) is some(action) {
-    fail cli.invalid("plays", "{action.label()} is both wanted and ruled out")
+  for choices in wanted {
+    if choices.first_where(action => options.without.has(action)) is some(action) {
+      fail cli.invalid("plays", "{action.label()} is both wanted and ruled out")
+    }
   }
 
   max_ticks = options.within.map(limit => game_clock.whole_ticks_in(limit))
   seasons = archive.open(path)
   only = options.team.map(name => Team.read(name) else fail listing.NoSuchTeam { name })
-  query = Query {
-    wanted: wanted.map(action => [action]),
-    ruled_out: options.without,
-    max_ticks,
-    team: only,
-  }
-
+  query = Query { wanted, ruled_out: options.without, max_ticks, team: only }
   if options.all {
     listing.print_all(seasons, query)
   } else {
@@ -159,7 +174,7 @@ fn run(command: Command) {
   match command {
     :make(file, options) => make(file.path(), options)
     :import(file, sources) => import_seasons(file.path(), sources.map(source => source.path()))
-    :find(file, wanted, options) => find(file.path(), wanted, options)
+    :find(file, steps, options) => find(file.path(), steps.map(step => read_step(step)), options)
     :show(file, season, possession) => show(file.path(), season, possession)
     :actions(file) => list_actions(file.path())
   }

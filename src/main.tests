@@ -288,6 +288,10 @@ test "find agrees with the plain search, over several seasons" with scenarios {
     ("pass", Query { wanted: [[:pass]] }),
     ("pass pass --within 3s", Query { wanted: [[:pass], [:pass]], max_ticks: 30 }),
     (
+      "screen/pass pass/cut made-two/missed-three",
+      Query { wanted: [[:screen, :pass], [:pass, :cut], [:made_two, :missed_three]] },
+    ),
+    (
       "screen drive --without roll --without pass",
       Query { wanted: [[:screen], [:drive]], ruled_out: [:roll, :pass] },
     ),
@@ -405,8 +409,12 @@ test "find agrees with the plain search, however the seasons are cut into blocks
     }))
   })
 
+  most_choices = each(1, 3)
   query = Query {
-    wanted: List.filled_by(rng.between(1, 3), _ => [few[rng.below(3)]]),
+    wanted: List.filled_by(
+      rng.between(1, 3),
+      _ => samples.draw_choices(edit rng, few[..3], most_choices),
+    ),
     ruled_out: List.filled_by(rng.below(3), _ => few[rng.between(3, 5)]),
     max_ticks: if rng.chance(0.5) { rng.below(6) } else { none },
   }
@@ -812,8 +820,12 @@ test "find agrees with the plain search on imported seasons, for each team and f
     samples.draw_played(edit rng, rng.between(1, 40), teams[..rng.between(1, teams.size)], few)
   })
 
+  most_choices = each(1, 3)
   query = Query {
-    wanted: List.filled_by(rng.between(1, 3), _ => [few[rng.below(3)]]),
+    wanted: List.filled_by(
+      rng.between(1, 3),
+      _ => samples.draw_choices(edit rng, few[..3], most_choices),
+    ),
     ruled_out: List.filled_by(rng.below(2), _ => few[rng.between(3, 5)]),
     max_ticks: if rng.chance(0.5) { rng.below(6) } else { none },
   }
@@ -833,5 +845,148 @@ test "find agrees with the plain search on imported seasons, for each team and f
           == plain_lines(seasons, query, only, top)
       }
     }
+  })
+}
+
+const scouted_csv = """
+  game,quarter,clock,possession,team,action
+  1,1,12:00,1,BOS,inbound
+  1,1,11:52,1,BOS,screen
+  1,1,11:51,1,BOS,pass
+  1,1,11:49,1,BOS,drive
+  1,1,11:47,1,BOS,made-two
+  1,1,11:40,2,NYK,screen
+  1,1,11:39.5,2,NYK,switch
+  1,1,11:38,2,NYK,cut
+  1,1,11:36,2,NYK,corner-pass
+  1,1,11:35,2,NYK,made-three
+  ,,,,,
+  1,1,11:20,3,BOS,screen
+  1,1,11:17,3,BOS,cut
+  1,1,11:16,3,BOS,missed-two
+  1,1,11:15,4,NYK,defensive-rebound
+  1,1,11:10,4,NYK,drive
+  1,1,11:05,4,NYK,screen
+  1,1,11:02,4,NYK,turnover
+  1,1,10:50,5,BOS,handoff
+  1,1,10:49,5,BOS,drive
+  1,1,10:45,5,BOS,made-three
+  1,1,10:30,6,NYK,screen
+  1,1,10:28,6,NYK,drive
+  1,1,10:27,6,NYK,made-two
+  1,1,10:10,7,BOS,cut
+  1,1,10:08.5,7,BOS,drive
+  1,1,10:07,7,BOS,missed-three
+  ,,
+  """
+
+// Runs a test's commands on a machine where the file `league` was imported from that CSV.
+fn with_scouted(scene: fn()) {
+  scenarios.run(main, autostart: false, () => {
+    write_file("a.csv", "{scouted_csv}\n")
+    expect run_command("import league a.csv")
+      == printed("Saved 1 season, with 7 possessions and 26 events.")
+    scene()
+  })
+}
+
+test "any step may have choices, in any order" with scenarios {
+  with_scouted(() => {
+    expect run_command("find league screen drive/cut") == printed("""
+      season  possession  team  game  quarter    clock  seconds  points  stretch
+           1           6   NYK     1        1  10:30.0      2.0       2  screen drive
+           1           2   NYK     1        1  11:40.0      2.0       3  screen (switch) cut
+           1           3   BOS     1        1  11:20.0      3.0       0  screen cut
+           1           1   BOS     1        1  11:52.0      3.0       2  screen (pass) drive
+
+      Matching possessions: 4 of 7
+      Points they scored: 7
+      Points per possession: 1.75, against 1.43 for all possessions
+      """)
+    expect run_command("find league handoff/screen cut/drive made-two/made-three --all")
+      == printed("""
+        season  possession  team  game  quarter    clock  seconds  points  stretch
+             1           1   BOS     1        1  11:52.0      5.0       2  screen (pass) drive made-two
+             1           2   NYK     1        1  11:40.0      5.0       3  screen (switch) cut (corner-pass) made-three
+             1           5   BOS     1        1  10:50.0      5.0       3  handoff drive made-three
+             1           6   NYK     1        1  10:30.0      3.0       2  screen drive made-two
+
+        Matching possessions: 4 of 7
+        Points they scored: 10
+        Points per possession: 2.50, against 1.43 for all possessions
+        """)
+    expect run_command("find league screen cut/lob/drive/cut")
+      == run_command("find league screen drive/cut")
+  })
+}
+
+test "choices work with the other options" with scenarios {
+  with_scouted(() => {
+    expect run_command("find league screen/handoff drive/cut --within 2s --without switch")
+      == printed("""
+        season  possession  team  game  quarter    clock  seconds  points  stretch
+             1           5   BOS     1        1  10:50.0      1.0       3  handoff drive
+             1           6   NYK     1        1  10:30.0      2.0       2  screen drive
+
+        Matching possessions: 2 of 7
+        Points they scored: 5
+        Points per possession: 2.50, against 1.43 for all possessions
+        """)
+    expect run_command(
+      "find league screen/handoff made-two/missed-two/made-three/missed-three --team BOS --top 2"
+    )
+      == printed("""
+        season  possession  team  game  quarter    clock  seconds  points  stretch
+             1           3   BOS     1        1  11:20.0      4.0       0  screen (cut) missed-two
+             1           5   BOS     1        1  10:50.0      5.0       3  handoff (drive) made-three
+
+        Matching possessions: 3 of 4
+        Points they scored: 5
+        Points per possession: 1.67, against 1.25 for all BOS possessions
+        """)
+  })
+}
+
+test "steps with the same choices each need an event" with scenarios {
+  with_scouted(() => {
+    expect run_command("find league drive/cut drive/cut") == printed("""
+      season  possession  team  game  quarter    clock  seconds  points  stretch
+           1           7   BOS     1        1  10:10.0      1.5       0  cut drive
+
+      Matching possessions: 1 of 7
+      Points they scored: 0
+      Points per possession: 0.00, against 1.43 for all possessions
+      """)
+  })
+}
+
+test "a step with an unknown, empty or ruled-out choice is refused" with scenarios {
+  with_scouted(() => {
+    known = Action.all.map(action => action.label()).join(", ")
+    for (arguments, message) in [
+      ("drive/dunk", "the action \"dunk\" has to be one of {known}"),
+      ("dunk", "the action \"dunk\" has to be one of {known}"),
+      ("'drive/ cut'", "the action \" cut\" has to be one of {known}"),
+      ("drive/", "\"drive/\" has an empty choice"),
+      ("/drive", "\"/drive\" has an empty choice"),
+      ("drive//cut", "\"drive//cut\" has an empty choice"),
+      ("''", "\"\" has an empty choice"),
+      ("drive/cut --without cut", "\"cut\" is both wanted and ruled out"),
+      ("drive --without cut/lob", "--without has to be one of {known}"),
+    ] {
+      expect run_command("find league screen {arguments}") == refusal(2, "{message} (see --help)")
+    }
+  })
+}
+
+test "a name may have underscores for its hyphens" with scenarios {
+  with_scouted(() => {
+    expect run_command("find league corner_pass made_two/made_three").stdout.contains("1 of 7")
+  })
+}
+
+test "the help shows a step with choices" with scenarios {
+  with_scouted(() => {
+    expect run_command("find --help").stdout.contains("drive/cut")
   })
 }
