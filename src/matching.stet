@@ -1,7 +1,7 @@
 // A query, and what it means for a stretch to match it. The spec functions are the rules in
 // NOTES.md, put as plainly as they can be, and the search is proved against them. They go by each
 // event's action, tick, possession and team, and say nothing of marks, windows or leaps.
-part proofs/matching, proofs/teams
+part proofs/choices, proofs/matching, proofs/teams
 
 import ./action { Action, Choices }
 import ./block { Block }
