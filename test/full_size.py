@@ -15,10 +15,11 @@ gc.disable()
 
 POINTS = {"made-free-throw": 1, "made-two": 2, "made-three": 3}
 
-# The wanted actions, the limit in tenths of a second, and the actions that are ruled out.
+# The steps, the limit in tenths of a second, and the actions that are ruled out.
 QUERIES = [
     (["screen", "drive", "corner-pass"], None, []),
     (["screen", "drive", "corner-pass"], 45, ["switch", "pass"]),
+    (["screen/pass", "drive/cut/pass", "made-two/made-three"], 60, ["switch"]),
     (["pass", "pass"], 30, ["dribble"]),
     (["timeout", "lob", "made-two"], None, []),
     (["foul", "made-free-throw", "made-free-throw"], 0, []),
@@ -47,21 +48,23 @@ def read_possessions(season):
 
 def stretches(actions, clocks, wanted, limit, ruled_out):
     """Yields the shortest allowed stretch from each start, as (time, size, start)."""
-    for first in (at for at, action in enumerate(actions) if action == wanted[0]):
+    for first in (at for at, action in enumerate(actions) if action in wanted[0]):
         seen = 0
         for last in range(first, len(actions)):
             time = clocks[first] - clocks[last]
             if actions[last] in ruled_out or (limit is not None and time > limit):
                 break
-            seen += actions[last] == wanted[seen]
+            seen += actions[last] in wanted[seen]
             if seen == len(wanted):
                 yield time, last - first + 1, first
                 break
 
 
 def scan(possessions, query):
+    steps, limit, ruled_out = query
+    wanted = [step.split("/") for step in steps]
     for number, actions, clocks in possessions:
-        best = min(stretches(actions, clocks, *query), default=None)
+        best = min(stretches(actions, clocks, wanted, limit, ruled_out), default=None)
         if best:
             time, size, first = best
             points = sum(POINTS.get(action, 0) for action in actions)
@@ -101,6 +104,16 @@ last_season = read_possessions("10")
 for each_query in QUERIES:
     check(last_season, "10", each_query)
 del last_season
+
+
+def found_by(*steps):
+    return {tuple(line.split()[:2]) for line in plays("find", "league", *steps, "--all")[1:-4]}
+
+
+# Some possessions match by several choices, so the separate searches' counts add up to more.
+separate = [found_by("steal", move, shot) for move in ("drive", "cut") for shot in ("made-two", "missed-two")]
+together = found_by("steal", "drive/cut", "made-two/missed-two")
+assert together == set().union(*separate) and len(together) < sum(map(len, separate))
 
 
 def imported_rows():
@@ -165,7 +178,7 @@ saved = f"Saved 1 season, with {int(own_rows[-1][0]):,} possessions and 2,000,00
 assert plays("import", "own", "own.csv") == [saved]
 assert all(line.split() == row for line, row in zip(plays("show", "own", "1")[1:], own_rows, strict=True))
 
-for each_team, each_query in zip(["T0", "T7", "T29"], QUERIES):
+for each_team, each_query in zip(["T0", "T13", "T7", "T29"], QUERIES):
     check_team(own_rows, each_team, each_query)
 
 for each_query in QUERIES:

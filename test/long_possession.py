@@ -24,6 +24,7 @@ importing = seconds_used()
 
 assert plays("find", "league", "pass", "made-two")[1].split() == "1 1 A 1 1 6:00.0 360.0 2 pass made-two".split()
 assert plays("find", "league", "pass", "steal") == ["Matching possessions: 0 of 1"]
+assert plays("find", "league", "steal/pass", "made-two/lob") == plays("find", "league", "pass", "made-two")
 
 # If each start made its own way to the end, these would take a hundred times as long as the import.
 assert seconds_used() - importing < 10 * importing
