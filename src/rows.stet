@@ -190,6 +190,8 @@ pub inline fn extract(source: Row, mask: Row) -> Row {
 
   prove every k in 0..lanes { packed[k] == extracted_64(source[k], mask[k]) } by {
     unfold extracted_64(source[k], mask[k])
+
+    // Each half is extracted by itself.
     prove halves[2 * k] == extracted_32(low_32(source[k]), low_32(mask[k]))
     prove halves[2 * k + 1] == extracted_32(high_32(source[k]), high_32(mask[k]))
     prove words[k] & 0xffff_ffff == u64(halves[2 * k]) and words[k] >> 32 == u64(halves[2 * k + 1])

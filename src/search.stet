@@ -304,6 +304,8 @@ inline fn earliest_end(
     }
 
     found = action.first(next, end)
+
+    // Taking the first event that meets this step passes over no earlier end.
     proof leaps_forward_once(_source, query.wanted, count, start, next, found else end)
     proof if found is none {
       none_end_later(_source, query.wanted, count + 1, size, start, end)

@@ -70,6 +70,8 @@ pub fn sift(source: Block, query: Query, listed_ticks: Int?) -> Sifted? {
   var own: Marks? = none
   if query.team is some(only) {
     own = landmarks.locate_team(source, only)
+
+    // Every match is among the team's events.
     proof team_marks_matches(own, source, query)
     narrow(edit visited, try own, source, query)
   }
@@ -80,17 +82,12 @@ pub fn sift(source: Block, query: Query, listed_ticks: Int?) -> Sifted? {
   spec all_ends = ends
   if own is some(marks) { ends.keep(marks) }
   spec course = course_of(source, wanted, ruled_out)
-  prove every window in 0..visited.total {
-    visited.reaches(window, visited.batch_count()) == visited.visits(window)
-  }
 
   proof kept_ends_are_own(ends, all_ends, own, course, source, query, none, visited)
   proof cursors_are_ends(ends, course, source, query, none, visited)
   narrow(edit visited, ends, source, query)
 
-  prove is_ready(course, source, query, visited)
   leads = check_times(source, query, wanted, ruled_out, own, visited, listed_ticks, edit ends)
-  proof ends_ignore_limit(source, query, none, ends)
   if query.max_ticks is not none { narrow(edit visited, ends, source, query) }
   if visited.batch_count() == 0 { return none }
 
@@ -202,9 +199,6 @@ simd fn leap(source: Block, wanted: [Marks], ruled_out: read Marks?, visited: Wi
     (starts, barred) =
       (source.possessions.starts.load(batch), ruled_out?.load(batch) else rows.zeros)
     var cursors = wanted[0].load(batch)
-    prove every k in 0..lanes { cursors[k] == course.cursors(batch.window(k), 0) } by {
-      course_begins(course, batch.window(k))
-    }
 
     for step, next in wanted[1..] {
       // Each pass makes one of the course's leaps.
@@ -341,6 +335,7 @@ inline fn make_leaps(
 
   var cursors = copy firsts
   for step, next in wanted[1..] {
+    // The leaps so far are the course's.
     invariant course.is_at(cursors, batch, step)
       and every done in 0..step { course.takes(leaps[done], batch, done) }
 

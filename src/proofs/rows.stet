@@ -93,11 +93,6 @@ proof fn cuts_32(whole: u32, low: u16, high: u16) {
   claim is_cut(whole, low, high, 16, 16)
 }
 
-proof fn cuts_64(whole: u64, low: u32, high: u32) {
-  require whole == u64(low) | (u64(high) << 32)
-  claim is_cut(whole, low, high, 32, 32)
-}
-
 proof fn cuts_mask_32(mask: u32) {
   claim is_cut(mask, low_16(mask), high_16(mask), 16, 16)
   claim (mask & 0xffff).count_ones() & 31 == ones_below(low_16(mask), 16)
@@ -140,7 +135,6 @@ proof fn deposits_64(source: u64, mask: u64) {
   spec low = deposited_32(low_32(split), low_32(mask))
   spec high = deposited_32(high_32(split), high_32(mask))
   deposits_32(low_32(split), low_32(mask))
-  cuts_64(deposited_64(source, mask), low, high)
   cuts_mask_64(mask)
   spreads_join(
     32,

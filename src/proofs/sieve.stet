@@ -105,9 +105,7 @@ proof fn cursor_has_actions(
     spec before = departure(course.through(window, step - 1), bit)
     cursor_lands(course, window, step - 1, bit)
     cursor_has_actions(course, source, wanted, ruled_out, visited, window, step - 1, before)
-    prove every slot in 64 * window + before + 1..last { not course.ruled_out.has(slot) } by {
-      prove has_bit(course.through(window, step - 1), slot - 64 * window)
-    }
+    prove every slot in 64 * window + before + 1..last { not course.ruled_out.has(slot) }
   }
 }
 
@@ -135,14 +133,13 @@ proof fn stretch_has_cursor(
   matching.short_possessions_fit(source, first, last)
   prove course.wanted[count - 1].has(last)
   if count == 1 {
+    // Each event that meets the first step has a cursor.
     course_begins(course, window)
   } else {
     spec before = matching.step_back(source, wanted, count, first, last)
     spec from = course.last_cursor(window, count - 2, before % 64)
     matching.possessions_are_unbroken(source, first, before, last)
-    prove before / 64 == window
     stretch_has_cursor(course, source, wanted, ruled_out, visited, count - 1, first, before)
-    cursor_is_clear(course, window, count - 2, from)
     prove every bit in from + 1..last % 64 + 1 {
       not has_bit(course.ruled_out.at(window), bit)
     } by {
@@ -150,7 +147,6 @@ proof fn stretch_has_cursor(
     }
 
     some_cursor_lands(course, window, count - 2, from, last % 64)
-    prove not has_bit(course.through(window, count - 2), from)
     origins_keep_order(
       course,
       window,

@@ -114,7 +114,6 @@ proof fn scores_word(
   if bit > 0 {
     spec (slot, at) = (64 * window + bit - 1, ones_below(scoring, bit - 1))
     scores_word(marked, low, high, tree, marks, window, bit - 1)
-    members_are_in_branch(tree.root, scoring_branch, window)
     ranks_in_window(tree.root, scoring_branch, window, bit - 1)
     leaf_is_points(tree, slot)
   }

@@ -52,11 +52,6 @@ proof fn lists_every_bit(byte: u8, positions: [u32; lanes]) {
     }
   }
 
-  bit_counts.counts_below(byte, lanes)
-  prove every later in 0..byte.count_ones() {
-    every earlier in 0..later { positions[earlier] < positions[later] }
-  }
-
   prove every bit in 0..lanes {
     if has_bit(byte, bit) {
       ones_below(byte, bit) < byte.count_ones() and positions[ones_below(byte, bit)] == bit
