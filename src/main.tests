@@ -990,3 +990,47 @@ test "the help shows a step with choices" with scenarios {
     expect run_command("find --help").stdout.contains("drive/cut")
   })
 }
+
+const games_csv = """
+  game,quarter,clock,possession,team,action
+  7,4,0:40,a,NYK,screen
+  7,4,0:37,a,NYK,made-three
+  7,4,0:30,b,BOS,screen
+  7,4,0:29,b,BOS,switch
+  7,4,0:27,b,BOS,made-two
+  7,4,0:20,c,NYK,screen
+  7,4,0:19,c,NYK,foul
+  7,4,0:15,c,NYK,made-two
+  7,4,0:04,d,BOS,screen
+  7,4,0:02.5,d,BOS,pass
+  7,4,0:00,d,BOS,made-two
+  """
+
+// Runs a test's commands on a machine where the file `own` was imported from games.csv.
+fn with_games(scene: fn()) {
+  scenarios.run(main, autostart: false, () => {
+    write_file("games.csv", "{games_csv}\n")
+    expect run_command("import own games.csv")
+      == printed("Saved 1 season, with 4 possessions and 11 events.")
+    scene()
+  })
+}
+
+fn not_replaced(name: Str) -> CommandResult {
+  refusal(1, "{name} isn't a file of seasons, so it won't be replaced")
+}
+
+test "make replaces imported seasons, but not a CSV or an empty file" with scenarios {
+  with_games(() => {
+    write_file("empty", "")
+    for name in ["games.csv", "empty"] {
+      before = read_file_bytes("./{name}")
+      expect run_command("make {name} --games 1") == not_replaced(name)
+      expect read_file_bytes("./{name}") == before
+    }
+
+    expect run_command("make own --games 1") == printed("Saved 1 season of 1 game.")
+    expect run_command("make new --games 1").exit_code == 0
+    expect read_file_bytes("own") == read_file_bytes("new")
+  })
+}
