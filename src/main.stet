@@ -22,6 +22,10 @@ import ./totals
 // The only totals that are printed are those of a `Totals`, whose claims say what they are.
 claim never uses report.summary except [totals.Totals.summary]
 
+// No command changes a file but by a save, which only begins if that file may be replaced.
+claim never uses files except [files.read, io.save_with]
+claim before io.save_with(path, _, _) { last archive.is_other_file(path) returned false }
+
 // Finds basketball possessions that have some actions in order, with anything in between.
 type Command =
   | make(file: cli.File, Make)            // make up seasons of events, and save them in FILE
