@@ -13,6 +13,7 @@
 // season is its size in 8 bytes, and then what old_format reads.
 import crc
 import io
+import system
 import ./block { Block }
 import ./old_format
 
@@ -39,6 +40,15 @@ Unreadable is Shown {
   }
 }
 
+// A file that isn't a file of seasons is never saved over.
+pub type WouldDestroy { name: Text }
+
+WouldDestroy is Shown {
+  fn text(self) -> LogLine {
+    "{system.unquoted_line(@name)} isn't a file of seasons, so it won't be replaced"
+  }
+}
+
 // Linux caches a file in larger pieces if it's written in large, aligned ones. Those are quicker
 // to read back.
 const write_size = 512 << 10
@@ -50,6 +60,8 @@ pub fn save<E>(
   is_imported: Bool = false,
   fill: fn(fn(Int, [u8]) fails io.Error) fails E | io.Error,
 ) {
+  if is_other_file(path) { fail WouldDestroy { name: path.display() } }
+
   io.save_with(path, add => {
     var header =
       concat([if is_imported { imported_magic } else { magic }, u64(season_count).le_bytes()])
@@ -95,7 +107,7 @@ fn is_magic(start: [u8]) -> Bool {
 }
 
 // Returns true if something's there, and it doesn't begin as a file of seasons does.
-pub fn is_other_file(path: Path) -> Bool {
+fn is_other_file(path: Path) -> Bool {
   stat = io.stat(path) else return false
   stat.kind is not :file or not is_magic(io.open(path).read_exact(0, magic.size) else return true)
 }

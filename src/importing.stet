@@ -11,16 +11,11 @@ import ./scoresheet { Draft }
 import ./team { Team }
 
 // Each has a file's name.
-pub type Refusal =
-  | would_destroy(Text)
-  | no_events(Text)
-  | bad_row(Text, line: Int, problem: Problem)
+pub type Refusal = no_events(Text) | bad_row(Text, line: Int, problem: Problem)
 
 Refusal is Shown {
   fn text(self) -> LogLine {
     match self {
-      :would_destroy(name) =>
-        "{system.unquoted_line(name)} isn't a file of seasons, so it won't be replaced"
       :no_events(name) => "{system.unquoted_line(name)} has no events"
       :bad_row(name, line, problem) => "{system.unquoted_line(name)}:{line}: {problem}"
     }
@@ -30,18 +25,12 @@ Refusal is Shown {
 pub data Saved { possessions: Int = 0, events: Int = 0 }
 
 pub fn save(path: Path, sources: [Path]) -> Saved {
-  // Nothing is written but by one save, which is all or nothing. It only begins if FILE may be
-  // replaced, and only ends well if each CSV was read to its end.
+  // Nothing is written but by one save, which is all or nothing. It only ends well if each CSV was
+  // read to its end.
   claim never uses files except [files.read, archive.save]
   claim archive.save.calls.size <= 1
-  claim before archive.save(saved_path, _, _, _) {
-    archive.is_other_file(saved_path) returned false
-  }
-
   claim if fails { archive.save never returned _ }
   claim if succeeds { read_plays never failed }
-
-  if archive.is_other_file(path) { fail Refusal.would_destroy(path.display()) }
 
   var saved = Saved {}
   archive.save(

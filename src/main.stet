@@ -24,7 +24,10 @@ claim never uses report.summary except [totals.Totals.summary]
 
 // No command changes a file but by a save, which only begins if that file may be replaced.
 claim never uses files except [files.read, io.save_with]
-claim before io.save_with(path, _, _) { last archive.is_other_file(path) returned false }
+
+claim before io.save_with(path, _, _) inside archive.save {
+  last archive.is_other_file(path) returned false
+}
 
 // Finds basketball possessions that have some actions in order, with anything in between.
 type Command =
@@ -193,6 +196,7 @@ fn main() -> u8 {
       io.Error(e) => io.report(1, "plays: {e}")
       importing.Refusal(e) => io.report(1, "plays: {e}")
       archive.Unreadable(e) => io.report(1, "plays: {e}")
+      archive.WouldDestroy(e) => io.report(1, "plays: {e}")
     }
   }
 

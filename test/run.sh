@@ -37,6 +37,12 @@ done
 expect_exit 1 "$PROGRAM" make missing/league --seasons 40
 expect_text err 'no such file or folder'
 
+# The cores that have begun to play are stopped when FILE is refused.
+echo 'not seasons' > notes
+expect_exit 1 "$PROGRAM" make notes --seasons 140
+expect_text err "notes isn't a file of seasons"
+expect_text notes 'not seasons'
+
 expect_exit 2 "$PROGRAM" find league dunk
 expect_text err 'has to be one of'
 
