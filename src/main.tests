@@ -1034,3 +1034,20 @@ test "make replaces imported seasons, but not a CSV or an empty file" with scena
     expect read_file_bytes("own") == read_file_bytes("new")
   })
 }
+
+test "a CSV that begins with a format's name isn't replaced, and can be imported" with scenarios {
+  csv = """
+    plays v2 notes,game,quarter,clock,possession,team,action
+    high,1,1,11:50,1,BOS,screen
+    ,1,1,11:47,1,BOS,made-two
+
+    """
+  scenarios.run(main, autostart: false, () => {
+    write_file("a.csv", csv)
+    write_file("b.csv", "game,quarter,clock,possession,team,action\n2,1,11:40,1,NYK,drive\n")
+    expect run_command("import a.csv b.csv") == not_replaced("a.csv")
+    expect read_file_bytes("a.csv") == csv.bytes
+    expect run_command("import league a.csv b.csv")
+      == printed("Saved 2 seasons, with 2 possessions and 3 events.")
+  })
+}
