@@ -1051,3 +1051,50 @@ test "a CSV that begins with a format's name isn't replaced, and can be imported
       == printed("Saved 2 seasons, with 2 possessions and 3 events.")
   })
 }
+
+// Both commands have to treat a FILE with these contents in the same way.
+fn expect_replaced(contents: [u8], is_replaced: Bool) {
+  for command in ["make FILE --games 1", "import FILE games.csv"] {
+    write_file("FILE", contents)
+    outcome = run_command(command)
+    if is_replaced {
+      expect outcome.exit_code == 0 and run_command("actions FILE").exit_code == 0
+    } else {
+      expect outcome == not_replaced("FILE")
+      expect read_file_bytes("FILE") == contents
+    }
+  }
+}
+
+test "no text is replaced, however it begins" (rest: Text) with scenarios {
+  with_games(
+    () => for start in ["", "plays v", "plays v1", "plays v2", "plays v3", "plays v4"] {
+      expect_replaced(start + rest.replace("\0", " "), false)
+    }
+  )
+}
+
+test "FILE is replaced just if it has a format's name, and a zero in the next eight bytes"
+    with scenarios {
+  version = each(0..=5)
+  with_games(
+    () => for size in 0..=10 {
+      // The last of these has no zero.
+      for zero_at in 0..=size {
+        rest = List.filled_by(size, at => u8(if at == zero_at { 0 } else { 255 }))
+        has_zero = zero_at < min(size, 8)
+        expect_replaced(concat(["plays v{version}", rest]), 1 <= version <= 4 and has_zero)
+      }
+    }
+  )
+}
+
+test "a file of seasons in any format is replaced" with scenarios {
+  with_games(() => {
+    expect run_command("make made --games 1").exit_code == 0
+    for file in [old_league, v2_league] { expect_replaced(file, true) }
+    for name in ["made", "own"] {
+      expect_replaced(read_file_bytes("./{name}") else panic("it was saved"), true)
+    }
+  })
+}
