@@ -17,6 +17,7 @@
 10. With `--team`, no other team's possession is listed or counted, and the teams' possessions and points add up to those of the same search without it.
 11. A search with choices finds every possession that one of the separate searches finds, and no other.
 12. A search without choices keeps the answer and the speed that it had before steps had choices.
+13. No command replaces a FILE that isn't a file of seasons.
 
 ## Other rules
 - A stretch's points are all those of its possession, including any that were scored before it began.
@@ -35,7 +36,7 @@
 - A row whose fields are all empty is skipped, even if they're quoted or it comes before the column names. It counts in line numbers. A field of spaces isn't empty.
 - A game written `007` is game 7, and is shown as 7.
 - A quote that's out of place or never closed, or a CR with no LF outside quotes, stops an import. Bytes that aren't UTF-8 don't, in `possession` or an ignored column.
-- `import` checks FILE before it reads any CSV. An empty FILE doesn't begin as a file of seasons does, so it's refused. A damaged one that begins rightly is replaced.
+- `import` checks FILE before it reads any CSV. A FILE that's a folder, a pipe or a device, even /dev/null, isn't a file of seasons, so `make` and `import` refuse it.
 - `--team` on a made-up file exits with 2, as for any team that's nowhere in the file. That's only known once the whole file has been read, so damage is reported first.
 - `find --all` checks each season before it prints any of it. If a later season is damaged, the earlier rows have been printed, but no totals are.
 - Damage to the list of blocks at the end of a file is reported as the file being cut short or added to, and nothing is printed.

@@ -106,10 +106,15 @@ fn is_magic(start: [u8]) -> Bool {
   [old_magic, v2_magic, magic, imported_magic].any(known => start == known.bytes)
 }
 
-// Returns true if something's there, and it doesn't begin as a file of seasons does.
+// Returns true if something's there, and it doesn't begin as a file of seasons does. Text may begin
+// with a format's name too, but it has no zero byte, as the number of seasons always does.
 fn is_other_file(path: Path) -> Bool {
   stat = io.stat(path) else return false
-  stat.kind is not :file or not is_magic(io.open(path).read_exact(0, magic.size) else return true)
+  if stat.kind is not :file { return true }
+
+  var start = [u8(0); magic.size + number_size]
+  size = io.open(path).read_at(0, edit start)
+  size < magic.size or not is_magic(start[..magic.size]) or not start[magic.size..size].has(0)
 }
 
 pub fn open(path: Path) -> Archive {

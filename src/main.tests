@@ -647,7 +647,7 @@ test "an import that's refused leaves FILE as it was" with scenarios {
 
 test "import replaces a file of seasons in any format, even a damaged one" with scenarios {
   with_imported(() => {
-    write_file("other", "plays v{each(1..5)}")
+    write_file("other", "plays v{each(1..5)}\0")
     expect run_command("import other a.csv b.csv").exit_code == 0
     expect read_file_bytes("other") == read_file_bytes("league")
   })
