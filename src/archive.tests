@@ -118,3 +118,14 @@ test "a file that names the wrong format is refused" {
     }
   }
 }
+
+test "a file that's put there while seasons are being saved isn't replaced" {
+  if each(false, true) { _ = saved([samples.season_of("pass@0")]) }
+  expect save("saved", 1, fill: add => {
+    add(1, samples.blocks_of(samples.season_of("pass@0"))[0])
+    overwrite("saved", "game,quarter\n")
+  }) fails WouldDestroy { name: "saved" }
+
+  expect io.read_text("saved") == "game,quarter\n"
+  expect io.list_names(".") == ["saved"]
+}
