@@ -37,6 +37,7 @@
 - A game written `007` is game 7, and is shown as 7.
 - A quote that's out of place or never closed, or a CR with no LF outside quotes, stops an import. Bytes that aren't UTF-8 don't, in `possession` or an ignored column.
 - `import` checks FILE before it reads any CSV. A FILE that's a folder, a pipe or a device, even /dev/null, isn't a file of seasons, so `make` and `import` refuse it.
+- FILE is checked again once the new seasons have been written beside it. A file that another program puts there after that, while they're synced and renamed, is still replaced.
 - `--team` on a made-up file exits with 2, as for any team that's nowhere in the file. That's only known once the whole file has been read, so damage is reported first.
 - `find --all` checks each season before it prints any of it. If a later season is damaged, the earlier rows have been printed, but no totals are.
 - Damage to the list of blocks at the end of a file is reported as the file being cut short or added to, and nothing is printed.

@@ -60,8 +60,7 @@ pub fn save<E>(
   is_imported: Bool = false,
   fill: fn(fn(Int, [u8]) fails io.Error) fails E | io.Error,
 ) {
-  if is_other_file(path) { fail WouldDestroy { name: path.display() } }
-
+  refuse_other_file(path)
   io.save_with(path, add => {
     var header =
       concat([if is_imported { imported_magic } else { magic }, u64(season_count).le_bytes()])
@@ -88,7 +87,14 @@ pub fn save<E>(
     entries.put_le32(crc.crc32c(crc.crc32c(0, header), entries))
     add(unwritten)
     add(entries)
+
+    // Filling can take long enough for another file to have been put there.
+    refuse_other_file(path)
   })
+}
+
+fn refuse_other_file(path: Path) {
+  if is_other_file(path) { fail WouldDestroy { name: path.display() } }
 }
 
 // Bytes that are read together: a block, or a whole season in the old format. They end with their
