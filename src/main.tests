@@ -1098,3 +1098,45 @@ test "a file of seasons in any format is replaced" with scenarios {
     }
   })
 }
+
+test "an option that takes one value can't be given twice, even with the same one" with scenarios {
+  with_games(() => {
+    before = read_file_bytes("own")
+    for (command, option, first, other) in [
+      ("find own screen", "--team", "BOS", "NYK"),
+      ("find own screen", "--within", "1s", "9s"),
+      ("find own screen", "--top", "10", "2"),
+      ("make own --games 1", "--seasons", "1", "2"),
+      ("make new", "--games", "1", "2"),
+      ("make own --games 1", "--seed", "4", "5"),
+    ] {
+      for again in ["{option} {other}", "{option} {first}", "{option}={other}"] {
+        expect run_command("{command} {option} {first} {again}")
+          == refusal(2, "{option} was given twice (see --help)")
+      }
+    }
+
+    expect read_file_bytes("own") == before and read_file_bytes("new") is none
+  })
+}
+
+test "--without can be repeated anywhere among the steps, and so can --all" with scenarios {
+  with_games(() => {
+    expected = printed("""
+      season  possession  team  game  quarter    clock  seconds  points  stretch
+           1           1   NYK     7        4   0:40.0      3.0       3  screen made-three
+           1           4   BOS     7        4   0:04.0      4.0       2  screen (pass) made-two
+
+      Matching possessions: 2 of 4
+      Points they scored: 5
+      Points per possession: 2.50, against 2.25 for all possessions
+      """)
+    for query in [
+      "screen --without switch made-two/made-three --without foul --within 4s",
+      "--without foul --without switch screen --without foul made-two/made-three",
+      "screen made-two/made-three --all --without switch --without foul --all",
+    ] {
+      expect run_command("find own {query}") == expected
+    }
+  })
+}
