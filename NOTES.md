@@ -18,6 +18,7 @@
 11. A search with choices finds every possession that one of the separate searches finds, and no other.
 12. A search without choices keeps the answer and the speed that it had before steps had choices.
 13. No command replaces a FILE that isn't a file of seasons.
+14. No value that I give for an option is silently dropped.
 
 ## Other rules
 - A stretch's points are all those of its possession, including any that were scored before it began.
@@ -25,6 +26,7 @@
 - "Without scanning" means that the wavelet tree locates the actions, and that the events between them aren't looked at to find a match. Leaps are made for a word of 64 events at a time, and only in words where a match is still possible. While that's over a third of a block's words, it takes them all in turn. Every byte is still read for its checksum, because of rule 7.
 - Matches that are equally tight are listed in the order they were played.
 - Each step needs an event of its own, so an action that's two steps has to happen twice. Repeating a choice within a step, as in `cut/cut`, changes nothing.
+- `--all` has no value to drop, so it may be repeated.
 - On the command line, an action's name may have `_` in place of `-`.
 - A match may take exactly as long as the limit. Time is kept in tenths of a second, and a limit between two tenths is rounded down.
 - Points per possession are rounded to the nearest hundredth, and a half goes up.

@@ -188,7 +188,7 @@ fn run(command: Command) {
 }
 
 fn main() -> u8 {
-  run(cli.read<Command>("plays")) catch failure {
+  run(cli.read<Command>("plays", reject_repeats: true)) catch failure {
     return match failure {
       cli.Error(e) => cli.report(e)
       listing.NoSuchTeam(e) =>
