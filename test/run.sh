@@ -49,5 +49,8 @@ expect_text err 'has to be one of'
 expect_exit 1 "$PROGRAM" actions missing
 expect_text err 'no such file or folder'
 
+expect_exit 1 sh -c '"$PROGRAM" find league pass pass --all > /dev/full'
+expect_text err 'standard output'
+
 expect_exit 0 "$PROGRAM" --help
 expect_text out usage
