@@ -29,6 +29,9 @@ claim before io.save_with(path, _, _) inside archive.save {
   last archive.is_other_file(path) returned false
 }
 
+// Apart from cli's own, all output is written in a way that fails if it's lost.
+claim never uses Stdout except [io.with_stdout, cli.read, cli.report]
+
 // Finds basketball possessions that have some actions in order, with anything in between.
 type Command =
   | make(file: cli.File, Make)            // make up seasons of events, and save them in FILE
@@ -188,6 +191,9 @@ fn run(command: Command) {
 }
 
 fn main() -> u8 {
+  // If output can't be written, the exit code is 1.
+  claim if io.with_stdout failed _ { result == 1 }
+
   run(cli.read<Command>("plays", reject_repeats: true)) catch failure {
     return match failure {
       cli.Error(e) => cli.report(e)
