@@ -19,6 +19,7 @@
 12. A search without choices keeps the answer and the speed that it had before steps had choices.
 13. No command replaces a FILE that isn't a file of seasons.
 14. No value that I give for an option is silently dropped.
+15. A command whose output couldn't be written never exits with 0.
 
 ## Other rules
 - A stretch's points are all those of its possession, including any that were scored before it began.
@@ -46,4 +47,5 @@
 - If FILE is overwritten in place during a search, as by `cp`, the search gives the answer for the file that it opened, or reports damage. `make` and `import` replace FILE without disturbing a search.
 - `make` writes the format v3, and `import` writes v4. Builds from before a format refuse it.
 - An interrupted `make` or `import` leaves a hidden, partly written file beside FILE, until the next one of that FILE.
+- Help that can't be written exits with 1, as any other output does.
 - FILE is read out of order, so it can't be a pipe.

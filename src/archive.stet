@@ -210,7 +210,7 @@ pub fn Archive.parts(self, season: Int) -> [Part] { @seasons[season - 1] }
 
 // Passes each of a season's blocks to `visit`, in order. It may find damage after it's passed some,
 // but it passes none that's out of place.
-pub fn Archive.read_season(self, season: Int, visit: fn(Block)) {
+pub fn Archive.read_season<E>(self, season: Int, visit: fn(Block) fails E) {
   claim if succeeds { Archive.read_part.calls.size == @seasons[season - 1].size } except [visit]
 
   var buffer = List<u8>(), possession_count = 0, is_in_order = true
@@ -226,7 +226,7 @@ pub fn Archive.read_season(self, season: Int, visit: fn(Block)) {
 }
 
 // `buffer` is only room to read into, which can be used again.
-pub fn Archive.read_part(self, part: Part, edit buffer: List<u8>, visit: fn(Block)) {
+pub fn Archive.read_part<E>(self, part: Part, edit buffer: List<u8>, visit: fn(Block) fails E) {
   // A damaged block is never passed over.
   claim if succeeds {
     block.decode never returned none and old_format.to_blocks never returned none

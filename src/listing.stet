@@ -6,6 +6,7 @@ import ./block { Block }
 import ./block_search
 import ./match_table
 import ./matching { Query }
+import ./output
 import ./search { Looseness, Match }
 import ./totals { Totals }
 
@@ -42,8 +43,8 @@ fn LatestBar.set(edit self, to_beat: Looseness?) { @to_beat = to_beat }
 // Prints the `top` tightest matches. Of two that are equally tight, the earlier comes first.
 pub fn print_tightest(seasons: Archive, query: Query, top: Size) {
   // Totals are only printed if every block that was read was sound.
-  claim if fails { Totals.summary never called }
-  claim if succeeds {
+  claim if fails { Totals.summary never called or output.print failed _ }
+  claim if succeeds or Totals.summary called {
     Archive.read_part never failed and Archive.read_season never failed
   }
 
@@ -69,12 +70,12 @@ pub fn print_tightest(seasons: Archive, query: Query, top: Size) {
   check_team(query, ranking.totals)
   ranking.keep_tightest()
   if not ranking.rows.is_empty() {
-    Console.print(match_table.heading(seasons.is_imported))
-    for row in ranking.rows { Stdout.write(row.line) }
-    Console.print("")
+    output.print(match_table.heading(seasons.is_imported))
+    output.write_with(add => for row in ranking.rows { add(row.line) })
+    output.print("")
   }
 
-  Console.print(ranking.totals.summary(query.team))
+  output.print(ranking.totals.summary(query.team))
 }
 
 fn Ranking.search(edit self, source: Block, season: Int, query: Query) {
@@ -121,8 +122,8 @@ type Page { lines: List<u8> = [], totals: Totals = Totals.new() }
 // the whole list is never in memory.
 pub fn print_all(seasons: Archive, query: Query) {
   // Totals are only printed if every block that was read was sound.
-  claim if fails { Totals.summary never called }
-  claim if succeeds {
+  claim if fails { Totals.summary never called or output.print failed _ }
+  claim if succeeds or Totals.summary called {
     Archive.read_part never failed and Archive.read_season never failed
   }
 
@@ -139,17 +140,17 @@ pub fn print_all(seasons: Archive, query: Query) {
     job => run_job(seasons, job, query),
     (edit total, take page) => {
       if total.matched.possessions == 0 and not page.lines.is_empty() {
-        Console.print(match_table.heading(seasons.is_imported))
+        output.print(match_table.heading(seasons.is_imported))
       }
 
-      Stdout.write(page.lines)
+      output.write(page.lines)
       total.add(page.totals)
     },
   )
 
   check_team(query, all)
-  if all.matched.possessions > 0 { Console.print("") }
-  Console.print(all.summary(query.team))
+  if all.matched.possessions > 0 { output.print("") }
+  output.print(all.summary(query.team))
 }
 
 fn run_job(seasons: Archive, job: Job, query: Query) -> Page {

@@ -14,6 +14,7 @@ import ./importing
 import ./listing
 import ./making
 import ./matching { Query }
+import ./output
 import ./report
 import ./simulation
 import ./team { Team }
@@ -68,14 +69,14 @@ Find is cli.Cli { without as "--without ACTION", team as "--team TEAM" }
 fn make(path: Path, options: Make) {
   making.make(path, options.seed, options.seasons, options.games)
   seasons = options.seasons.with_noun("season", "seasons")
-  Console.print("Saved {seasons} of {options.games.with_noun("game", "games")}.")
+  output.print("Saved {seasons} of {options.games.with_noun("game", "games")}.")
 }
 
 fn import_seasons(path: Path, sources: [Path]) {
   saved = importing.save(path, sources)
   seasons = sources.size.with_noun("season", "seasons")
   possessions = saved.possessions.with_noun("possession", "possessions")
-  Console.print(
+  output.print(
     "Saved {seasons}, with {possessions} and {saved.events.with_noun("event", "events")}."
   )
 }
@@ -147,7 +148,7 @@ fn show(path: Path, season_number: Int, possession_number: Int?) {
     fail cli.invalid("plays", "that season's possessions are numbered 1 to {count}")
   }
 
-  Console.print(report.event_heading(seasons.is_imported))
+  output.print(report.event_heading(seasons.is_imported))
   seasons.read_season(season_number, next => print_events(next, possession_number))
 }
 
@@ -156,9 +157,11 @@ fn print_events(source: Block, possession_number: Int?) {
   if index is some(at) and not (0 <= at < source.possessions.count) { return }
 
   reader = source.reader()
-  for at, possession in reader.possessions() {
-    if index is none or index == at { Console.print(report.describe_events(reader, possession)) }
-  }
+  output.write_with(
+    add => for at, possession in reader.possessions() {
+      if index is none or index == at { add(report.describe_events(reader, possession)) }
+    }
+  )
 }
 
 fn list_actions(path: Path) {
@@ -174,13 +177,20 @@ fn list_actions(path: Path) {
     counts
   })
 
-  for index, action in Action.all {
-    total = counts_by_season.sum(counts => counts[index])
-    Console.print("{action.label().pad_end(18)} {total.with_commas().pad_start(13)}")
-  }
+  output.write_with(
+    add => for index, action in Action.all {
+      total = counts_by_season.sum(counts => counts[index])
+      add("{action.label().pad_end(18)} {total.with_commas().pad_start(13)}\n")
+    }
+  )
 }
 
-fn run(command: Command) {
+fn run() {
+  command = cli.read<Command>("plays", reject_repeats: true, prints_help: false) catch e {
+    if e.reason is not :help { fail e }
+    return output.write_with(add => for line in e.help { add("{line}\n") })
+  }
+
   match command {
     :make(file, options) => make(file.path(), options)
     :import(file, sources) => import_seasons(file.path(), sources.map(source => source.path()))
@@ -194,7 +204,7 @@ fn main() -> u8 {
   // If output can't be written, the exit code is 1.
   claim if io.with_stdout failed _ { result == 1 }
 
-  run(cli.read<Command>("plays", reject_repeats: true)) catch failure {
+  run() catch failure {
     return match failure {
       cli.Error(e) => cli.report(e)
       listing.NoSuchTeam(e) =>

@@ -20,9 +20,9 @@ pub fn describe_events(reader: Reader, possession: Possession) -> Text {
   own = reader.block.team_in(possession.number)
   var lines = "", event = possession.start
   while event < possession.end {
-    if event > possession.start { lines.push('\n') }
     add_place(edit lines, possession, own, reader.block.time_at(reader.tick_at(event)))
     lines.add(reader.action_at(event).label())
+    lines.push('\n')
     event = next_slot(event)
   }
 

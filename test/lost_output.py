@@ -76,11 +76,12 @@ for each_command in SMALL[2:]:
         with open("out", "rb") as out:
             assert out.read() == whole[:room], each_command
 
-# A reader that has gone ends the command quietly.
+# A reader that has gone ends the command quietly, even if SIGPIPE is ignored, as Python has it.
 reading, writing = os.pipe()
 os.close(reading)
 for each_command in SMALL + LARGE:
     assert run(each_command, stdout=writing) == (-signal.SIGPIPE, ""), each_command
+    assert run(each_command, stdout=writing, restore_signals=False) == (141, ""), each_command
 
 # One that's only slow loses nothing, even if its pipe doesn't block.
 reading, writing = os.pipe()
