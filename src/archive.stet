@@ -1,5 +1,5 @@
 // A file of seasons. Each block can be read by itself, so that they can be searched on several
-// cores, and memory doesn't grow with their number. Numbers are little-endian.
+// cores, and only their entries are kept in memory. Numbers are little-endian.
 //
 //   8 bytes   "plays v3", or "plays v4" if the seasons were imported, and so have scoresheets
 //   8 bytes   the number of seasons
