@@ -1,8 +1,7 @@
 # Notes
 
 ## Open questions about the spec
-- **What if a possession matches by more than one choice?** The ticket has the separate searches' possessions and points "added up", which would count it once for each, against rule 4. So it's counted once, and listed once, with the tightest of its stretches (rule 6). The totals can then be lower than the separate searches' sum.
-- **What if a choice is also ruled out,** as in `drive/cut --without cut`? It's refused, as one of its separate searches is, and isn't taken to mean `drive`.
+None.
 
 ## Rules that must always hold
 1. A match never crosses from one possession into another.
@@ -23,7 +22,7 @@
 
 ## Other rules
 - A stretch's points are all those of its possession, including any that were scored before it began.
-- The tightest stretch takes the least time on the clock, then has the fewest events, then is the earliest. A possession that matches several times is listed once, with its tightest stretch.
+- The tightest stretch takes the least time on the clock, then has the fewest events, then is the earliest. A possession that matches several times, or by several choices, is listed and counted once, with its tightest stretch.
 - "Without scanning" means that the wavelet tree locates the actions, and that the events between them aren't looked at to find a match. Leaps are made for a word of 64 events at a time, and only in words where a match is still possible. While that's over a third of a block's words, it takes them all in turn. Every byte is still read for its checksum, because of rule 7.
 - Matches that are equally tight are listed in the order they were played.
 - Each step needs an event of its own, so an action that's two steps has to happen twice. Repeating a choice within a step, as in `cut/cut`, changes nothing.
