@@ -1,50 +1,41 @@
 # Notes
 
-## Open questions about the spec
-None.
-
 ## Rules that must always hold
 1. A match never crosses from one possession into another.
 2. A match never takes longer than the time limit that I asked for.
 3. An action that I've ruled out never appears inside a match.
 4. Each possession's points are counted only once.
-5. Every possession that has my actions in order, within those rules, is found, and no other is.
+5. Every possession that has my steps in order, within those rules, is found, and no other is. So a search with choices finds just the possessions that its separate searches find.
 6. The stretch that I'm shown is the tightest one in its possession.
 7. A damaged file is refused, and never gives me wrong totals. The one accepted limit is in the earlier formats, which don't say which block belongs where: they can't show that a whole block of a v2 file, or a whole season of a v1 file, was replaced by another that fits before the file was opened.
 8. What I import is what I get back: every event, once and in order, with its own game, quarter, clock, team and action, in its own possession.
 9. An import that's refused or interrupted leaves FILE as it was.
 10. With `--team`, no other team's possession is listed or counted, and the teams' possessions and points add up to those of the same search without it.
-11. A search with choices finds every possession that one of the separate searches finds, and no other.
-12. A search without choices keeps the answer and the speed that it had before steps had choices.
-13. No command replaces a FILE that isn't a file of seasons.
-14. No value that I give for an option is silently dropped.
-15. A command whose output couldn't be written never exits with 0.
+11. No command replaces a FILE that isn't a file of seasons.
+12. No value that I give for an option is silently dropped.
+13. A command whose output couldn't be written never exits with 0.
 
 ## Other rules
-- A stretch's points are all those of its possession, including any that were scored before it began.
-- The tightest stretch takes the least time on the clock, then has the fewest events, then is the earliest. A possession that matches several times, or by several choices, is listed and counted once, with its tightest stretch.
+- The tightest stretch takes the least time on the clock, then has the fewest events, then is the earliest. Equally tight matches of different possessions are listed in the order they were played.
 - "Without scanning" means that the wavelet tree locates the actions, and that the events between them aren't looked at to find a match. Leaps are made for a word of 64 events at a time, and only in words where a match is still possible. While that's over a third of a block's words, it takes them all in turn. Every byte is still read for its checksum, because of rule 7.
-- Matches that are equally tight are listed in the order they were played.
-- Each step needs an event of its own, so an action that's two steps has to happen twice. Repeating a choice within a step, as in `cut/cut`, changes nothing.
+- Repeating a choice within a step, as in `cut/cut`, changes nothing.
 - `--all` has no value to drop, so it may be repeated.
 - On the command line, an action's name may have `_` in place of `-`.
 - A match may take exactly as long as the limit. Time is kept in tenths of a second, and a limit between two tenths is rounded down.
 - Points per possession are rounded to the nearest hundredth, and a half goes up.
 - A ruled-out action may come before or after the stretch, even on the same tick.
-- A query that both wants an action, even as one of a step's choices, and rules it out is refused.
 - In made-up seasons, an offensive rebound, a foul and its free throws stay in the same possession. A quarter's end ends one, and no game goes to overtime. After a missed free throw that follows a basket, the other team inbounds.
-- Seasons, possessions and made-up games are numbered from 1. Games and possessions start again each season.
+- Seasons are numbered from 1, and so are the games of each made-up season.
 - A CSV's fields and column names are taken exactly as they're written, with no change of case and no spaces trimmed. An ignored column's name may be repeated.
-- A row whose fields are all empty is skipped, even if they're quoted or it comes before the column names. It counts in line numbers. A field of spaces isn't empty.
+- A row of empty fields is skipped even if they're quoted, or it comes before the column names. It counts in line numbers. A field of spaces isn't empty.
 - A game written `007` is game 7, and is shown as 7.
 - A quote that's out of place or never closed, or a CR with no LF outside quotes, stops an import. Bytes that aren't UTF-8 don't, in `possession` or an ignored column.
 - `import` checks FILE before it reads any CSV. A FILE that's a folder, a pipe or a device, even /dev/null, isn't a file of seasons, so `make` and `import` refuse it.
 - FILE is checked again once the new seasons have been written beside it. A file that another program puts there after that, while they're synced and renamed, is still replaced.
-- `--team` on a made-up file exits with 2, as for any team that's nowhere in the file. That's only known once the whole file has been read, so damage is reported first.
+- That a team is nowhere in the file, as none is in a made-up one, is only known once the whole file has been read. So damage is reported first.
 - `find --all` checks each season before it prints any of it. If a later season is damaged, the earlier rows have been printed, but no totals are.
 - Damage to the list of blocks at the end of a file is reported as the file being cut short or added to, and nothing is printed.
 - If FILE is overwritten in place during a search, as by `cp`, the search gives the answer for the file that it opened, or reports damage. `make` and `import` replace FILE without disturbing a search.
 - `make` writes the format v3, and `import` writes v4. Builds from before a format refuse it.
 - An interrupted `make` or `import` leaves a hidden, partly written file beside FILE, until the next one of that FILE.
-- Help that can't be written exits with 1, as any other output does.
 - FILE is read out of order, so it can't be a pipe.
