@@ -6,6 +6,7 @@ import server/scenarios {
 import ./plain_archive { file_of, old_file_of }
 import ./plain_search { PlainMatch }
 import ./plain_simulation
+import ./sample_csvs { Csvs, last_minute, scouted, two_seasons }
 import ./samples { Event, Played, Step }
 
 // Runs a test's commands on a machine where the file `league` has two seasons of one game.
@@ -510,67 +511,19 @@ test "an imported file's rows have a team, and their own game, quarter and clock
   })
 }
 
-const first_csv = """
-  game,quarter,clock,possession,team,action
-  7,4,0:21,a,NYK,inbound
-  7,4,0:15.5,a,NYK,screen
-  7,4,0:15,a,NYK,drive
-  7,4,0:12,a,NYK,made-two
-  7,4,0:12,b,BOS,inbound
-  7,4,0:04,b,BOS,screen
-  7,4,0:03.5,b,BOS,switch
-  7,4,0:02,b,BOS,drive
-  7,4,0:00,b,BOS,made-two
-  7,5,5:00,b,BOS,screen
-  7,5,4:57,b,BOS,drive
-  7,5,4:56,b,BOS,corner-pass
-  7,5,4:55.1,b,BOS,made-three
-  7,5,0:00,c,NYK,screen
-  1230,1,12:00,c,NYK,drive
-  1230,1,11:58,c,NYK,turnover
-  1230,1,11:58,a,GS,steal
-  1230,1,11:55,a,GS,made-two
-  """
-
-const second_csv = """
-  action,team,note,clock,quarter,game,possession
-  screen,BOS,"high, left side",07:04,2,3,1
-  drive,BOS,,07:02,2,3,1
-  missed-two,BOS,,07:01,2,3,1
-  offensive-rebound,BOS,,07:00,2,3,1
-  "screen",BOS,"the ""ghost"" kind",6:58,2,3,1
-  drive,BOS,,6:57,2,3,1
-  made-two,BOS,,6:54,2,3,1
-  foul,BOS,,6:54,2,3,1
-  made-free-throw,BOS,,6:54,2,3,1
-
-  screen,GS,,6:40,2,3,2
-  drive,GS,,6:39.2,2,3,2
-  missed-two,GS,,6:38,2,3,2
-  defensive-rebound,BOS,,6:37,2,3,3
-  """
-
-const bad_csv = """
-  game,quarter,clock,possession,team,action
-  1,1,11:50,1,LAL,screen
-  1,1,11:48,1,LAL,turnover
-  1,1,11:48.1,2,BOS,steal
-  """
-
-// Runs a test's commands on a machine where the file `league` was imported from two CSVs.
-fn with_imported(scene: fn()) {
+// Runs a test's commands on a machine that has these CSVs, and the file `league`, which was
+// imported from them.
+fn with_imported(sample: Csvs, scene: fn()) {
   scenarios.run(main, autostart: false, () => {
-    write_file("a.csv", "{first_csv}\n")
-    write_file("b.csv", "\u{feff}{second_csv}\n".replace("\n", "\r\n"))
-    write_file("bad.csv", "{bad_csv}\n")
-    expect run_command("import league a.csv b.csv")
-      == printed("Saved 2 seasons, with 9 possessions and 31 events.")
+    for (name, text) in sample.files { write_file("./{name}", text) }
+    expect run_command("import league {sample.files.map(file => file.0).join(" ")}")
+      == printed(sample.saved)
     scene()
   })
 }
 
 test "what's imported can be shown, searched and counted" with scenarios {
-  with_imported(() => {
+  with_imported(two_seasons, () => {
     expect run_command("show league 1") == printed("""
       possession  team  game  quarter    clock  action
                1   NYK     7        4   0:21.0  inbound
@@ -618,8 +571,16 @@ test "import counts in the singular, and in thousands" with scenarios {
   })
 }
 
+const bad_csv = """
+  game,quarter,clock,possession,team,action
+  1,1,11:50,1,LAL,screen
+  1,1,11:48,1,LAL,turnover
+  1,1,11:48.1,2,BOS,steal
+  """
+
 test "an import that's refused leaves FILE as it was" with scenarios {
-  with_imported(() => {
+  with_imported(two_seasons, () => {
+    write_file("bad.csv", "{bad_csv}\n")
     write_file("empty", "")
     write_file("bare.csv", "game,quarter,clock,possession,team,action\r\n\r\n")
     write_file("blank.csv", "game,quarter,clock,possession,team,action\n,,,,,\n")
@@ -646,7 +607,7 @@ test "an import that's refused leaves FILE as it was" with scenarios {
 }
 
 test "import replaces a file of seasons in any format, even a damaged one" with scenarios {
-  with_imported(() => {
+  with_imported(two_seasons, () => {
     write_file("other", "plays v{each(1..5)}\0")
     expect run_command("import other a.csv b.csv").exit_code == 0
     expect read_file_bytes("other") == read_file_bytes("league")
@@ -654,12 +615,12 @@ test "import replaces a file of seasons in any format, even a damaged one" with 
 }
 
 test "whatever fails in an import, the file has the old seasons or the new ones" with scenarios {
-  with_imported(() => check_all_or_nothing("import league b.csv a.csv"))
+  with_imported(two_seasons, () => check_all_or_nothing("import league b.csv a.csv"))
 }
 
 test "an import and another command act as if one ran after the other" with scenarios {
   other = each("import league a.csv", "make league --games 1", "find league screen --all")
-  with_imported(() => check_concurrent(other, "import league b.csv"))
+  with_imported(two_seasons, () => check_concurrent(other, "import league b.csv"))
 }
 
 fn clock_text(event: Event) -> Text {
@@ -740,7 +701,7 @@ test "that's so with more teams than a block can have" with scenarios {
 }
 
 test "--team searches only that team's possessions" with scenarios {
-  with_imported(() => {
+  with_imported(two_seasons, () => {
     expect run_command("find league screen drive --team BOS --top 2") == printed("""
       season  possession  team  game  quarter    clock  seconds  points  stretch
            2           1   BOS     3        2   6:58.0      1.0       3  screen drive
@@ -767,7 +728,7 @@ test "--team searches only that team's possessions" with scenarios {
 }
 
 test "a team that's nowhere in the file is refused" with scenarios {
-  with_imported(() => {
+  with_imported(two_seasons, () => {
     expect run_command("make other --games 1").exit_code == 0
     for (file, name) in [
       ("league", "LAL"),
@@ -848,50 +809,8 @@ test "find agrees with the plain search on imported seasons, for each team and f
   })
 }
 
-const scouted_csv = """
-  game,quarter,clock,possession,team,action
-  1,1,12:00,1,BOS,inbound
-  1,1,11:52,1,BOS,screen
-  1,1,11:51,1,BOS,pass
-  1,1,11:49,1,BOS,drive
-  1,1,11:47,1,BOS,made-two
-  1,1,11:40,2,NYK,screen
-  1,1,11:39.5,2,NYK,switch
-  1,1,11:38,2,NYK,cut
-  1,1,11:36,2,NYK,corner-pass
-  1,1,11:35,2,NYK,made-three
-  ,,,,,
-  1,1,11:20,3,BOS,screen
-  1,1,11:17,3,BOS,cut
-  1,1,11:16,3,BOS,missed-two
-  1,1,11:15,4,NYK,defensive-rebound
-  1,1,11:10,4,NYK,drive
-  1,1,11:05,4,NYK,screen
-  1,1,11:02,4,NYK,turnover
-  1,1,10:50,5,BOS,handoff
-  1,1,10:49,5,BOS,drive
-  1,1,10:45,5,BOS,made-three
-  1,1,10:30,6,NYK,screen
-  1,1,10:28,6,NYK,drive
-  1,1,10:27,6,NYK,made-two
-  1,1,10:10,7,BOS,cut
-  1,1,10:08.5,7,BOS,drive
-  1,1,10:07,7,BOS,missed-three
-  ,,
-  """
-
-// Runs a test's commands on a machine where the file `league` was imported from that CSV.
-fn with_scouted(scene: fn()) {
-  scenarios.run(main, autostart: false, () => {
-    write_file("a.csv", "{scouted_csv}\n")
-    expect run_command("import league a.csv")
-      == printed("Saved 1 season, with 7 possessions and 26 events.")
-    scene()
-  })
-}
-
 test "any step may have choices, in any order" with scenarios {
-  with_scouted(() => {
+  with_imported(scouted, () => {
     expect run_command("find league screen drive/cut") == printed("""
       season  possession  team  game  quarter    clock  seconds  points  stretch
            1           6   NYK     1        1  10:30.0      2.0       2  screen drive
@@ -921,7 +840,7 @@ test "any step may have choices, in any order" with scenarios {
 }
 
 test "choices work with the other options" with scenarios {
-  with_scouted(() => {
+  with_imported(scouted, () => {
     expect run_command("find league screen/handoff drive/cut --within 2s --without switch")
       == printed("""
         season  possession  team  game  quarter    clock  seconds  points  stretch
@@ -948,7 +867,7 @@ test "choices work with the other options" with scenarios {
 }
 
 test "steps with the same choices each need an event" with scenarios {
-  with_scouted(() => {
+  with_imported(scouted, () => {
     expect run_command("find league drive/cut drive/cut") == printed("""
       season  possession  team  game  quarter    clock  seconds  points  stretch
            1           7   BOS     1        1  10:10.0      1.5       0  cut drive
@@ -961,7 +880,7 @@ test "steps with the same choices each need an event" with scenarios {
 }
 
 test "a step with an unknown, empty or ruled-out choice is refused" with scenarios {
-  with_scouted(() => {
+  with_imported(scouted, () => {
     known = Action.all.map(action => action.label()).join(", ")
     for (arguments, message) in [
       ("drive/dunk", "the action \"dunk\" has to be one of {known}"),
@@ -980,39 +899,14 @@ test "a step with an unknown, empty or ruled-out choice is refused" with scenari
 }
 
 test "a name may have underscores for its hyphens" with scenarios {
-  with_scouted(() => {
+  with_imported(scouted, () => {
     expect run_command("find league corner_pass made_two/made_three").stdout.contains("1 of 7")
   })
 }
 
 test "the help shows a step with choices" with scenarios {
-  with_scouted(() => {
+  with_imported(scouted, () => {
     expect run_command("find --help").stdout.contains("drive/cut")
-  })
-}
-
-const games_csv = """
-  game,quarter,clock,possession,team,action
-  7,4,0:40,a,NYK,screen
-  7,4,0:37,a,NYK,made-three
-  7,4,0:30,b,BOS,screen
-  7,4,0:29,b,BOS,switch
-  7,4,0:27,b,BOS,made-two
-  7,4,0:20,c,NYK,screen
-  7,4,0:19,c,NYK,foul
-  7,4,0:15,c,NYK,made-two
-  7,4,0:04,d,BOS,screen
-  7,4,0:02.5,d,BOS,pass
-  7,4,0:00,d,BOS,made-two
-  """
-
-// Runs a test's commands on a machine where the file `own` was imported from games.csv.
-fn with_games(scene: fn()) {
-  scenarios.run(main, autostart: false, () => {
-    write_file("games.csv", "{games_csv}\n")
-    expect run_command("import own games.csv")
-      == printed("Saved 1 season, with 4 possessions and 11 events.")
-    scene()
   })
 }
 
@@ -1021,7 +915,7 @@ fn not_replaced(name: Str) -> CommandResult {
 }
 
 test "make replaces imported seasons, but not a CSV or an empty file" with scenarios {
-  with_games(() => {
+  with_imported(last_minute, () => {
     write_file("empty", "")
     for name in ["games.csv", "empty"] {
       before = read_file_bytes("./{name}")
@@ -1029,9 +923,9 @@ test "make replaces imported seasons, but not a CSV or an empty file" with scena
       expect read_file_bytes("./{name}") == before
     }
 
-    expect run_command("make own --games 1") == printed("Saved 1 season of 1 game.")
+    expect run_command("make league --games 1") == printed("Saved 1 season of 1 game.")
     expect run_command("make new --games 1").exit_code == 0
-    expect read_file_bytes("own") == read_file_bytes("new")
+    expect read_file_bytes("league") == read_file_bytes("new")
   })
 }
 
@@ -1067,17 +961,19 @@ fn expect_replaced(contents: [u8], is_replaced: Bool) {
 }
 
 test "no text is replaced, however it begins" (rest: Text) with scenarios {
-  with_games(
+  with_imported(
+    last_minute,
     () => for start in ["", "plays v", "plays v1", "plays v2", "plays v3", "plays v4"] {
       expect_replaced(start + rest.replace("\0", " "), false)
-    }
+    },
   )
 }
 
 test "FILE is replaced just if it has a format's name, and a zero in the next eight bytes"
     with scenarios {
   version = each(0..=5)
-  with_games(
+  with_imported(
+    last_minute,
     () => for size in 0..=10 {
       // The last of these has no zero.
       for zero_at in 0..=size {
@@ -1085,30 +981,30 @@ test "FILE is replaced just if it has a format's name, and a zero in the next ei
         has_zero = zero_at < min(size, 8)
         expect_replaced(concat(["plays v{version}", rest]), 1 <= version <= 4 and has_zero)
       }
-    }
+    },
   )
 }
 
 test "a file of seasons in any format is replaced" with scenarios {
-  with_games(() => {
+  with_imported(last_minute, () => {
     expect run_command("make made --games 1").exit_code == 0
     for file in [old_league, v2_league] { expect_replaced(file, true) }
-    for name in ["made", "own"] {
+    for name in ["made", "league"] {
       expect_replaced(read_file_bytes("./{name}") else panic("it was saved"), true)
     }
   })
 }
 
 test "an option that takes one value can't be given twice, even with the same one" with scenarios {
-  with_games(() => {
-    before = read_file_bytes("own")
+  with_imported(last_minute, () => {
+    before = read_file_bytes("league")
     for (command, option, first, other) in [
-      ("find own screen", "--team", "BOS", "NYK"),
-      ("find own screen", "--within", "1s", "9s"),
-      ("find own screen", "--top", "10", "2"),
-      ("make own --games 1", "--seasons", "1", "2"),
+      ("find league screen", "--team", "BOS", "NYK"),
+      ("find league screen", "--within", "1s", "9s"),
+      ("find league screen", "--top", "10", "2"),
+      ("make league --games 1", "--seasons", "1", "2"),
       ("make new", "--games", "1", "2"),
-      ("make own --games 1", "--seed", "4", "5"),
+      ("make league --games 1", "--seed", "4", "5"),
     ] {
       for again in ["{option} {other}", "{option} {first}", "{option}={other}"] {
         expect run_command("{command} {option} {first} {again}")
@@ -1116,12 +1012,12 @@ test "an option that takes one value can't be given twice, even with the same on
       }
     }
 
-    expect read_file_bytes("own") == before and read_file_bytes("new") is none
+    expect read_file_bytes("league") == before and read_file_bytes("new") is none
   })
 }
 
 test "--without can be repeated anywhere among the steps, and so can --all" with scenarios {
-  with_games(() => {
+  with_imported(last_minute, () => {
     expected = printed("""
       season  possession  team  game  quarter    clock  seconds  points  stretch
            1           1   NYK     7        4   0:40.0      3.0       3  screen made-three
@@ -1136,7 +1032,7 @@ test "--without can be repeated anywhere among the steps, and so can --all" with
       "--without foul --without switch screen --without foul made-two/made-three",
       "screen made-two/made-three --all --without switch --without foul --all",
     ] {
-      expect run_command("find own {query}") == expected
+      expect run_command("find league {query}") == expected
     }
   })
 }
