@@ -4,10 +4,10 @@ import server/scenarios {
   CommandResult, check_all_or_nothing, check_concurrent, read_file_bytes, run_command, write_file,
 }
 import ./plain_archive { file_of, old_file_of }
-import ./plain_search { PlainMatch }
+import ./plain_listing { Request }
 import ./plain_simulation
 import ./sample_csvs { Csvs, last_minute, scouted, two_seasons }
-import ./samples { Event, Played, Step }
+import ./samples { Event, Played, Step, clock_text }
 
 // Runs a test's commands on a machine where the file `league` has two seasons of one game.
 fn with_league(scene: fn()) {
@@ -298,102 +298,31 @@ test "find agrees with the plain search, over several seasons" with scenarios {
     ),
   )
 
-  top = each(3, 1000)
-  var expected = [1, 2].flat_map(number => {
-    plain_search.find(plain_simulation.play_season(1, number, 1), query)
-      .map(found => (number, found))
-  })
-
-  expected.sort_by(
-    ((number, found)) => (found.ticks, found.last - found.first, number, found.first)
-  )
-  with_league(() => {
-    lines = run_command("find league {arguments} --top {top}").stdout.lines().map(line => copy line)
-    rows = lines[1..lines.size - 4].map(line => line.words().list())
-    expect rows.map(cells => "{cells[0]} {cells[1]} {cells[5]} {cells[6]} {cells.size - 7}")
-      == expected.first_items(top).map(((number, found)) => {
-        seconds = "{found.ticks / 10}.{found.ticks % 10}"
-        "{number} {found.possession + 1} {seconds} {found.points} {found.last - found.first + 1}"
-      })
-
-    expect lines[lines.size - 3].starts_with("Matching possessions: {expected.size} of ")
-    expect lines[lines.size - 2]
-      == "Points they scored: {expected.sum(((_, found)) => found.points)}"
-  })
+  seasons = [1, 2].map(number => samples.as_made_up(plain_simulation.play_season(1, number, 1)))
+  request = Request { query, top: each(3, 1000) }
+  with_league(() => expect_plain_listing(seasons, arguments, request))
 }
 
-// Returns a row's cells, apart from those for the scoreboard.
-fn plain_row(season: Int, possessions: [List<Event>], found: PlainMatch, query: Query) -> Text {
-  events = possessions.flat_map(own => copy own)[found.first..found.last + 1]
-  var row = "{season} {found.possession + 1} {found.ticks / 10}.{found.ticks % 10} {found.points}"
-  var seen = 0
-  for event in events {
-    is_wanted = query.wanted[seen].has(event.action)
-    row.add(if is_wanted { " {event.action.label()}" } else { " ({event.action.label()})" })
-    seen += Int(is_wanted)
-  }
-
-  row
+fn arguments_of(query: Query) -> Text {
+  var arguments = query.wanted.map(choices => choices.map(action => action.label()).join("/"))
+  for action in query.ruled_out { arguments.push("--without {action.label()}") }
+  if query.max_ticks is some(ticks) { arguments.push("--within {100 * ticks + 99}ms") }
+  arguments.join(" ")
 }
 
-fn plain_average(points: Int, possessions: Int) -> Text {
-  hundredths = (200 * points + possessions) / (2 * possessions)
-  "{hundredths / 100}.{(hundredths % 100).zero_pad(2)}"
-}
-
-fn plain_summary(
-  matches: [PlainMatch],
-  possessions: [List<Event>],
-  whose: Str = "all",
-) -> List<Text> {
-  count = "Matching possessions: {matches.size} of {possessions.size}"
-  if matches.is_empty() { return [count] }
-
-  points = matches.sum(found => found.points)
-  average = plain_average(points, matches.size)
-  usual = plain_average(possessions.sum(own => samples.points_of(own)), possessions.size)
-  [
-    count,
-    "Points they scored: {points}",
-    "Points per possession: {average}, against {usual} for {whose} possessions",
-  ]
-}
-
-// With no `top`, it lists all the matches.
-fn find_command(query: Query, top: Int?) -> Text {
-  steps = query.wanted.map(choices => choices.map(action => action.label()).join("/"))
-  var command = "find league {steps.join(" ")}"
-  for action in query.ruled_out { command.add(" --without {action.label()}") }
-  if query.max_ticks is some(ticks) { command.add(" --within {100 * ticks + 99}ms") }
-  if top is some(count) { "{command} --top {count}" } else { "{command} --all" }
-}
-
-// Expects `find league` to print what the plain search finds.
-fn expect_plain_listing(seasons: [List<List<Event>>], query: Query, top: Int?) {
-  var matches = List<(Int, PlainMatch)>()
-  for index, season in seasons {
-    matches.append(plain_search.find(season, query).map(found => (index + 1, found)))
-  }
-
-  summary = plain_summary(matches.map(pair => pair.1), seasons.flat_map(season => copy season))
-  if top is some(count) {
-    matches.sort_by(((_, found)) => (found.ticks, found.last - found.first))
-    matches.truncate(count)
-  }
-
-  outcome = run_command(find_command(query, top))
+// Expects `find league` to print what the plain search finds. `arguments` spells the query.
+fn expect_plain_listing(seasons: [List<Played>], arguments: Str, request: Request) {
+  var command = "find league {arguments}"
+  command.add(if request.top is some(count) { " --top {count}" } else { " --all" })
+  if request.team is some(name) { command.add(" --team {name}") }
+  outcome = run_command(command)
   expect outcome.exit_code == 0
 
+  expected = plain_listing.of(seasons, request)
   lines = outcome.stdout.lines()
-  expect lines.last_items(summary.size).map(line => copy line) == summary
-  rows = if matches.is_empty() {
-    lines[..lines.size - summary.size]
-  } else {
-    lines[1..lines.size - 4]
-  }
-
-  expect rows.map(row => row.words().list()).map(cells => (cells[..2] + cells[5..]).join(" "))
-    == matches.map(((number, found)) => plain_row(number, seasons[number - 1], found, query))
+  table = lines[..lines.size - expected.summary.size]
+  expect table.map(line => line.words().list().join(" ")) == expected.table
+  expect lines[table.size..].map(line => copy line) == expected.summary
 }
 
 // With few actions and short waits, matches tie across blocks and seasons, and the bar that they
@@ -421,10 +350,13 @@ test "find agrees with the plain search, however the seasons are cut into blocks
   }
 
   file = file_of(seasons.map(season => samples.blocks_of(season, rng.between(1, 4))))
+  played = seasons.map(season => samples.as_made_up(season))
   scenarios.run(main, autostart: false, () => {
     write_file("league", file)
     tops: List<Int?> = [none, 0, 1, 4, 13, 1000]
-    for top in tops { expect_plain_listing(seasons, query, top) }
+    for top in tops {
+      expect_plain_listing(played, arguments_of(query), Request { query, top })
+    }
   })
 }
 
@@ -623,11 +555,6 @@ test "an import and another command act as if one ran after the other" with scen
   with_imported(two_seasons, () => check_concurrent(other, "import league b.csv"))
 }
 
-fn clock_text(event: Event) -> Text {
-  left = 7200 - event.tick
-  "{left / 600}:{(left / 10 % 60).zero_pad(2)}.{left % 10}"
-}
-
 // Possessions only get different labels where nothing else tells them apart.
 fn csv_of(season: [Played]) -> Text {
   var text = "team,game,quarter,clock,action,possession\n", label = false
@@ -746,32 +673,6 @@ test "a team that's nowhere in the file is refused" with scenarios {
   })
 }
 
-// Returns the lines that `find` prints after its heading, by the plain search of each possession.
-fn plain_lines(seasons: [List<Played>], query: Query, only: Str?, top: Int?) -> List<Text> {
-  var rows = List<(PlainMatch, Text)>(), searched = List<List<Event>>()
-  for index, season in seasons {
-    for possession, own in season {
-      if only is some(name) and own.team != name { continue }
-      searched.push(own.events)
-      for found in plain_search.find([own.events], query) {
-        row = plain_row(index + 1, [own.events], PlainMatch { ..found, possession }, query)
-        cells = row.words().list()
-        place = "{own.team} {own.game} {own.quarter} {clock_text(own.events[found.first])}"
-        rows.push((found, "{cells[..2].join(" ")} {place} {cells[2..].join(" ")}"))
-      }
-    }
-  }
-
-  whose = if only is some(name) { "all {name}" } else { "all" }
-  summary = plain_summary(rows.map(row => row.0), searched, whose)
-  if top is some(count) {
-    rows.sort_by(((found, _)) => (found.ticks, found.last - found.first))
-    rows.truncate(count)
-  }
-
-  rows.map(row => row.1) + summary
-}
-
 test "find agrees with the plain search on imported seasons, for each team and for all" (seed: u32)
     with scenarios {
   few: List<Action> = [:screen, :drive, :pass, :made_two, :made_three, :made_free_throw]
@@ -791,19 +692,14 @@ test "find agrees with the plain search on imported seasons, for each team and f
     max_ticks: if rng.chance(0.5) { rng.below(6) } else { none },
   }
 
-  var choices: List<Text?> = [none]
-  for own in seasons.flat_map(season => copy season) { choices.push_unique(own.team) }
+  var names: List<Text?> = [none]
+  for own in seasons.flat_map(season => copy season) { names.push_unique(own.team) }
   scenarios.run(main, autostart: false, () => {
     import_league(seasons)
     tops: List<Int?> = [none, 0, 3]
     for top in tops {
-      for only in choices {
-        option = if only is some(name) { "--team {name}" } else { "" }
-        lines = run_command("{find_command(query, top)} {option}").stdout
-          .lines()
-          .filter(line => not line.is_empty() and not line.starts_with("season"))
-        expect lines.map(line => line.words().list().join(" "))
-          == plain_lines(seasons, query, only, top)
+      for team in names {
+        expect_plain_listing(seasons, arguments_of(query), Request { query, team, top })
       }
     }
   })

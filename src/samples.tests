@@ -105,12 +105,28 @@ pub fn draw_choices(edit rng: random.Rng, actions: [Action], most: Int) -> Choic
   List.filled_by(rng.between(1, most), _ => actions[rng.below(actions.size)])
 }
 
-// An imported possession. Each event's tick is the time since its period's clock read 12:00.
+// A possession as the commands print it. Each event's tick is the time since its period's clock
+// read 12:00. A made-up one's team is empty.
 pub data Played { team: Text, game: Int, quarter: Int, events: List<Event> }
 
 // Puts these possessions in the first quarter of the first game, and gives them all to one team.
 pub fn as_played(possessions: [List<Event>]) -> List<Played> {
   possessions.map(events => Played { team: "BOS", game: 1, quarter: 1, events })
+}
+
+// Places a made-up season's possessions in their games and quarters.
+pub fn as_made_up(possessions: [List<Event>]) -> List<Played> {
+  possessions.map(own => {
+    quarters = own[0].tick / 7200
+    events = own.map(event => Event { ..event, tick: event.tick - 7200 * quarters })
+    Played { team: "", game: quarters / 4 + 1, quarter: quarters % 4 + 1, events }
+  })
+}
+
+// Returns what the scoreboard read at one of a `Played`'s events.
+pub fn clock_text(event: Event) -> Text {
+  left = 7200 - event.tick
+  "{left / 600}:{(left / 10 % 60).zero_pad(2)}.{left % 10}"
 }
 
 pub fn team_of(name: Str) -> Team { Team.read(name) else panic("not a team") }
