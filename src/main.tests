@@ -7,7 +7,7 @@ import ./plain_archive { file_of, old_file_of }
 import ./plain_listing { Request }
 import ./plain_simulation
 import ./sample_csvs { Csvs, last_minute, scouted, two_seasons }
-import ./samples { Event, Played, Step, clock_text }
+import ./samples { Event, Played, QueryMix, Step, clock_text }
 
 // Runs a test's commands on a machine where the file `league` has two seasons of one game.
 fn with_league(scene: fn()) {
@@ -325,11 +325,13 @@ fn expect_plain_listing(seasons: [List<Played>], arguments: Str, request: Reques
   expect lines[table.size..].map(line => copy line) == expected.summary
 }
 
+const few: List<Action> = [:screen, :drive, :pass, :made_two, :made_three, :made_free_throw]
+const crowded = QueryMix { wanted: few[..3], ruled_out: few[3..], most_choices: 3, limits_below: 6 }
+
 // With few actions and short waits, matches tie across blocks and seasons, and the bar that they
 // have to beat moves often. There are more seasons than can be searched at once.
 test "find agrees with the plain search, however the seasons are cut into blocks" (seed: u32)
     with scenarios {
-  few: List<Action> = [:screen, :drive, :pass, :made_two, :made_three, :made_free_throw]
   var rng = random.new(seed)
   seasons = List.filled_by(rng.between(1, 20), _ => {
     samples.possessions_of(List.filled_by(rng.between(1, 40), _ => Step {
@@ -339,16 +341,7 @@ test "find agrees with the plain search, however the seasons are cut into blocks
     }))
   })
 
-  most_choices = each(1, 3)
-  query = Query {
-    wanted: List.filled_by(
-      rng.between(1, 3),
-      _ => samples.draw_choices(edit rng, few[..3], most_choices),
-    ),
-    ruled_out: List.filled_by(rng.below(3), _ => few[rng.between(3, 5)]),
-    max_ticks: if rng.chance(0.5) { rng.below(6) } else { none },
-  }
-
+  query = QueryMix { ..crowded, most_choices: each(1, 3) }.draw(edit rng)
   file = file_of(seasons.map(season => samples.blocks_of(season, rng.between(1, 4))))
   played = seasons.map(season => samples.as_made_up(season))
   scenarios.run(main, autostart: false, () => {
@@ -675,23 +668,13 @@ test "a team that's nowhere in the file is refused" with scenarios {
 
 test "find agrees with the plain search on imported seasons, for each team and for all" (seed: u32)
     with scenarios {
-  few: List<Action> = [:screen, :drive, :pass, :made_two, :made_three, :made_free_throw]
   var rng = random.new(seed)
   teams = ["BOS", "bos", "GS"][..rng.between(1, 3)]
   seasons = List.filled_by(rng.between(1, 3), _ => {
     samples.draw_played(edit rng, rng.between(1, 40), teams[..rng.between(1, teams.size)], few)
   })
 
-  most_choices = each(1, 3)
-  query = Query {
-    wanted: List.filled_by(
-      rng.between(1, 3),
-      _ => samples.draw_choices(edit rng, few[..3], most_choices),
-    ),
-    ruled_out: List.filled_by(rng.below(2), _ => few[rng.between(3, 5)]),
-    max_ticks: if rng.chance(0.5) { rng.below(6) } else { none },
-  }
-
+  query = QueryMix { ..crowded, most_choices: each(1, 3), most_ruled_out: 1 }.draw(edit rng)
   var names: List<Text?> = [none]
   for own in seasons.flat_map(season => copy season) { names.push_unique(own.team) }
   scenarios.run(main, autostart: false, () => {

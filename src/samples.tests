@@ -1,9 +1,10 @@
 // Plain lists of events, for the other tests to build seasons from and compare them with.
 import random
-import ./action { Action, Choices }
+import ./action { Action }
 import ./block { Block, Writer }
 import ./events { Events }
 import ./game_clock { GameTime, Timeline }
+import ./matching { Query }
 import ./possession_bits { Span }
 import ./scoresheet { Draft }
 import ./team { Team }
@@ -100,9 +101,32 @@ pub fn possessions_in(source: Block) -> List<List<Event>> {
   })
 }
 
-// Draws a step of up to `most` choices, in any order, and perhaps with some twice.
-pub fn draw_choices(edit rng: random.Rng, actions: [Action], most: Int) -> Choices {
-  List.filled_by(rng.between(1, most), _ => actions[rng.below(actions.size)])
+// The kind of query that a test draws.
+pub data QueryMix {
+  // The actions that a step may have, and those that may be ruled out.
+  wanted: List<Action>,
+  ruled_out: List<Action>,
+  most_steps: Int = 3,
+  most_choices: Int,
+  most_ruled_out: Int = 2,
+  // How often there's a time limit, and how many ticks it's less than.
+  limit_chance: F64 = 0.5,
+  limits_below: Int,
+}
+
+pub fn QueryMix.draw(self, edit rng: random.Rng) -> Query {
+  Query {
+    wanted: List.filled_by(rng.between(1, @most_steps), _ => {
+      draw_actions(edit rng, @wanted, rng.between(1, @most_choices))
+    }),
+    ruled_out: draw_actions(edit rng, @ruled_out, rng.between(0, @most_ruled_out)),
+    max_ticks: if rng.chance(@limit_chance) { rng.below(@limits_below) } else { none },
+  }
+}
+
+// They come in any order, and some may come twice.
+fn draw_actions(edit rng: random.Rng, actions: [Action], count: Size) -> List<Action> {
+  List.filled_by(count, _ => actions[rng.below(actions.size)])
 }
 
 // A possession as the commands print it. Each event's tick is the time since its period's clock

@@ -3,7 +3,7 @@ import ./action { Action }
 import ./block_search
 import ./plain_search { PlainMatch }
 import ./report { Tally }
-import ./samples { Event, Step, draw_choices, season_of }
+import ./samples { Event, QueryMix, Step, season_of }
 
 // Searches each block, and numbers the matches' events from the start of the season.
 fn search_season(
@@ -142,7 +142,14 @@ test "any query matches the plain search" (steps: List<Step>, query: Query) {
 // With few actions and short waits, stretches overlap and tie all the time.
 test "crowded seasons match the plain search" {
   few: List<Action> = [:screen, :drive, :pass, :made_two, :made_three]
-  most_choices = each(1, 3)
+  mix = QueryMix {
+    wanted: few[..3],
+    ruled_out: few[2..],
+    most_steps: 4,
+    most_choices: each(1, 3),
+    limits_below: 8,
+  }
+
   var rng = random.new(1), match_count = 0
   for _ in 0..200 {
     steps = List.filled_by(200, _ => Step {
@@ -151,16 +158,7 @@ test "crowded seasons match the plain search" {
       begins_possession: rng.below(10) == 0,
     })
 
-    query = Query {
-      wanted: List.filled_by(
-        rng.between(1, 4),
-        _ => draw_choices(edit rng, few[..3], most_choices),
-      ),
-      ruled_out: List.filled_by(rng.below(3), _ => few[rng.between(2, 4)]),
-      max_ticks: if rng.chance(0.5) { rng.below(8) } else { none },
-    }
-
-    match_count += expect_same_as_plain(steps, query)
+    match_count += expect_same_as_plain(steps, mix.draw(edit rng))
   }
 
   expect match_count > 500
@@ -179,15 +177,17 @@ test "sparse, slow and long possessions match the plain search" {
     begins_possession: rng.below(possession_size) == 0,
   })
 
+  mix = QueryMix {
+    wanted: kinds[..6],
+    ruled_out: kinds[3..],
+    most_steps: 4,
+    most_choices,
+    limit_chance: 0.7,
+    limits_below: 8 * longest_wait,
+  }
+
   for _ in 0..8 {
-    match_count += expect_same_as_plain(steps, Query {
-      wanted: List.filled_by(
-        rng.between(1, 4),
-        _ => draw_choices(edit rng, kinds[..6], most_choices),
-      ),
-      ruled_out: List.filled_by(rng.below(3), _ => kinds[rng.between(3, 6)]),
-      max_ticks: if rng.chance(0.7) { rng.below(8 * longest_wait) } else { none },
-    })
+    match_count += expect_same_as_plain(steps, mix.draw(edit rng))
   }
 
   expect match_count > 0
@@ -217,12 +217,15 @@ test "a search with choices finds what the separate searches do, each possession
     begins_possession: rng.below(possession_size) == 0,
   }))
 
-  query = Query {
-    wanted: List.filled_by(rng.between(1, 3), _ => draw_choices(edit rng, kinds[..5], 3)),
-    ruled_out: List.filled_by(rng.below(2), _ => kinds[rng.between(4, 6)]),
-    max_ticks: if rng.chance(0.5) { rng.below(8) } else { none },
+  mix = QueryMix {
+    wanted: kinds[..5],
+    ruled_out: kinds[4..],
+    most_choices: 3,
+    most_ruled_out: 1,
+    limits_below: 8,
   }
 
+  query = mix.draw(edit rng)
   var expected = separate_queries(query).flat_map(one => search_season(possessions, one).0)
   expected.sort_by(found => (found.possession, found.ticks, found.last - found.first, found.first))
   expected.dedup_by(found => found.possession)
