@@ -1,4 +1,5 @@
-// These tests run the real main on a simulated machine.
+// The simulated machines on which tests run the real main, and the tests of the command line
+// itself. What the commands do is tested in commands/.
 import random
 import server/scenarios {
   CommandResult, check_all_or_nothing, check_concurrent, read_file_bytes, run_command, write_file,
@@ -9,16 +10,61 @@ import ./plain_simulation
 import ./sample_csvs { Csvs, last_minute, scouted, two_seasons }
 import ./samples { Event, Played, QueryMix, Step, clock_text }
 
+// Runs a test's commands on a machine that has no files.
+pub fn with_machine(scene: fn()) { scenarios.run(main, autostart: false, scene: scene) }
+
 // Runs a test's commands on a machine where the file `league` has two seasons of one game.
-fn with_league(scene: fn()) {
-  scenarios.run(main, autostart: false, files: [("notes", "not a file of seasons\n")], () => {
+pub fn with_league(scene: fn()) {
+  with_machine(() => {
     expect run_command("make league --seasons 2 --games 1")
       == CommandResult { stdout: "Saved 2 seasons of 1 game.\n" }
     scene()
   })
 }
 
-fn refusal(exit_code: u8, message: Str) -> CommandResult {
+// Runs a test's commands on a machine where the file `drills` has two seasons, written by hand. It
+// does so with a block for each season, with one for each possession, and in the earlier formats.
+pub fn with_drills(scene: fn()) {
+  seasons = [
+    """
+      screen@0 roll@12 drive@20 corner_pass@31 made_three@40 |
+      screen@100 | drive@101 corner_pass@102 missed_three@110 |
+      screen@36000 drive@36005 screen@36010 drive@36040 made_two@36050 foul@36050 made_free_throw@36050
+      """,
+    "inbound@0 | screen@2955 switch@2957 pass@2958 drive@2960 turnover@2970",
+  ].map(text => samples.season_of(text))
+
+  file = each(
+    file_of(seasons.map(season => samples.blocks_of(season))),
+    file_of(seasons.map(season => samples.blocks_of(season, 1))),
+    file_of(seasons.map(season => samples.blocks_of(season, 1)), version: 2),
+    old_file_of(seasons),
+  )
+
+  with_machine(() => {
+    write_file("drills", file)
+    scene()
+  })
+}
+
+// Runs a test's commands on a machine that has these CSVs, and the file `league`, which was
+// imported from them.
+pub fn with_imported(sample: Csvs, scene: fn()) {
+  with_machine(() => {
+    for (name, text) in sample.files { write_file("./{name}", text) }
+    expect run_command("import league {sample.files.map(file => file.0).join(" ")}")
+      == printed(sample.saved)
+    scene()
+  })
+}
+
+// These are what `make league --seasons 2 --games 1` wrote in the earlier formats.
+pub const old_league: [u8] = embed "../test/league.v1"
+pub const v2_league: [u8] = embed "../test/league.v2"
+
+pub fn printed(text: Str) -> CommandResult { CommandResult { stdout: "{text}\n" } }
+
+pub fn refusal(exit_code: u8, message: Str) -> CommandResult {
   CommandResult { exit_code, stderr: "plays: {message}\n" }
 }
 
@@ -34,10 +80,6 @@ test "actions counts the events of all the seasons" with scenarios {
   })
 }
 
-// These are what `make league --seasons 2 --games 1` wrote in the earlier formats.
-const old_league: [u8] = embed "../test/league.v1"
-const v2_league: [u8] = embed "../test/league.v2"
-
 test "a file that the old program made has the same events as a new one" with scenarios {
   with_league(() => {
     write_file("old", old_league)
@@ -48,83 +90,6 @@ test "a file that the old program made has the same events as a new one" with sc
         expect run_command(command.replace("FILE", name)) == expected
       }
     }
-
-    wrong_size = refusal(1, "the file is damaged: it's been cut short, or added to")
-    for size in [8, 16, 20, 24, old_league.size - 1] {
-      write_file("old", old_league[..size])
-      expect run_command("actions old") == wrong_size
-    }
-
-    // These are in the number of seasons, and in the first season's size.
-    for (at, byte) in [(8, 1), (8, 3), (15, 255), (22, 1), (23, 255)] {
-      var changed = copy old_league
-      changed[at] = u8(byte)
-      write_file("old", changed)
-      expect run_command("actions old") == wrong_size
-    }
-
-    var flipped = copy old_league
-    flipped[flipped.size - 100] ^= 1
-    write_file("old", flipped)
-    expect run_command("find old pass") == refusal(1, "the file is damaged, in season 2")
-  })
-}
-
-test "a file that's missing, foreign or damaged is refused" with scenarios {
-  with_league(() => {
-    expect run_command("actions x") == refusal(1, "\"x\": no such file or folder")
-    expect run_command("actions notes")
-      == refusal(1, "that isn't a file of seasons, which `plays make` writes")
-
-    whole = read_file_bytes("league") else panic("it was saved")
-    wrong_size = refusal(1, "the file is damaged: it's been cut short, or added to")
-    for size in [8, 16, 20, 24, whole.size - 1] {
-      write_file("damaged", whole[..size])
-      expect run_command("actions damaged") == wrong_size
-    }
-
-    // These are in the number of seasons, the first block's season, size and checksum, and the
-    // number of blocks.
-    entries = whole.size - 52
-    for (at, byte) in [
-      (8, 1),
-      (8, 3),
-      (15, 255),
-      (entries, 2),
-      (entries + 14, 1),
-      (entries + 15, 255),
-      (entries + 16, 0),
-      (entries + 40, 1),
-      (entries + 47, 255),
-    ] {
-      var changed = copy whole
-      changed[at] = u8(byte)
-      write_file("damaged", changed)
-      expect run_command("actions damaged") == wrong_size
-    }
-
-    var flipped = copy whole
-    flipped[whole.size - 100] ^= 1
-    write_file("damaged", flipped)
-    expect run_command("actions damaged") == refusal(1, "the file is damaged, in season 2")
-    expect run_command("find damaged pass") == refusal(1, "the file is damaged, in season 2")
-
-    // The first season has been printed by the time that the second is read, but no totals are.
-    partial = run_command("find damaged pass --all")
-    expect partial.exit_code == 1 and not partial.stdout.contains("Matching")
-  })
-}
-
-test "a block that's been copied over another season's is refused" with scenarios {
-  with_league(() => {
-    // Most seasons of two games are one block of this size, and these two are.
-    size = 5504
-    expect run_command("make other --seasons 2 --games 2").exit_code == 0
-    whole = read_file_bytes("other") else panic("it was saved")
-    expect block.decode(whole[64 + size..][..size]) is not none
-
-    write_file("damaged", concat([whole[..64 + size], whole[64..][..size], whole[64 + 2 * size..]]))
-    expect run_command("find damaged pass") == refusal(1, "the file is damaged, in season 2")
   })
 }
 
@@ -160,59 +125,6 @@ test "two commands at once act as if one ran after the other" with scenarios {
   other = each("make league --games 1 --seed 3", "actions league")
   with_league(() => check_concurrent(other, "make league --games 1 --seed 2"))
 }
-
-test "no row is printed from a season that has a damaged, missing or misplaced block"
-    with scenarios {
-  blocks = samples.blocks_of(samples.season_of("pass@0 | pass@10 | pass@20"), 1)
-  var flipped = copy blocks[2]
-  flipped[0] ^= 4
-  damaged: List<List<List<u8>>> = [
-    [blocks[0], blocks[1], flipped],
-    [blocks[0], blocks[2]],
-    [blocks[0], blocks[2], blocks[1]],
-    [blocks[1]],
-  ]
-
-  scenarios.run(main, autostart: false, () => {
-    for season in damaged {
-      write_file("damaged", file_of([blocks, season, season]))
-      refused = refusal(1, "the file is damaged, in season 2")
-      expect run_command("find damaged pass") == refused
-      expect run_command("show damaged 2") == refused
-
-      partial = run_command("find damaged pass --all")
-      expect partial.exit_code == 1 and partial.stderr == refused.stderr
-      expect partial.stdout.lines()[1..].map(line => line.trim()[..1]) == ["1", "1", "1"]
-    }
-  })
-}
-
-// Runs a test's commands on a machine where the file `drills` has two seasons, written by hand. It
-// does so with a block for each season, with one for each possession, and in the earlier formats.
-fn with_drills(scene: fn()) {
-  seasons = [
-    """
-      screen@0 roll@12 drive@20 corner_pass@31 made_three@40 |
-      screen@100 | drive@101 corner_pass@102 missed_three@110 |
-      screen@36000 drive@36005 screen@36010 drive@36040 made_two@36050 foul@36050 made_free_throw@36050
-      """,
-    "inbound@0 | screen@2955 switch@2957 pass@2958 drive@2960 turnover@2970",
-  ].map(text => samples.season_of(text))
-
-  file = each(
-    file_of(seasons.map(season => samples.blocks_of(season))),
-    file_of(seasons.map(season => samples.blocks_of(season, 1))),
-    file_of(seasons.map(season => samples.blocks_of(season, 1)), version: 2),
-    old_file_of(seasons),
-  )
-
-  scenarios.run(main, autostart: false, () => {
-    write_file("drills", file)
-    scene()
-  })
-}
-
-fn printed(text: Str) -> CommandResult { CommandResult { stdout: "{text}\n" } }
 
 test "find lists the tightest stretches first, and adds up their points" with scenarios {
   with_drills(() => {
@@ -344,36 +256,11 @@ test "find agrees with the plain search, however the seasons are cut into blocks
   query = QueryMix { ..crowded, most_choices: each(1, 3) }.draw(edit rng)
   file = file_of(seasons.map(season => samples.blocks_of(season, rng.between(1, 4))))
   played = seasons.map(season => samples.as_made_up(season))
-  scenarios.run(main, autostart: false, () => {
+  with_machine(() => {
     write_file("league", file)
     tops: List<Int?> = [none, 0, 1, 4, 13, 1000]
     for top in tops {
       expect_plain_listing(played, arguments_of(query), Request { query, top })
-    }
-  })
-}
-
-test "a flipped bit in any byte of a file is refused, in any format" with scenarios {
-  set_time_limit(120s)
-  seasons = ["pass@0 made_two@3", "pass@7"].map(text => samples.season_of(text))
-  blocks = seasons.map(season => samples.blocks_of(season))
-  imported = seasons.map(season => samples.imported_blocks_of(samples.as_played(season)))
-  file = each(
-    file_of(blocks),
-    file_of(blocks, version: 2),
-    old_file_of(seasons),
-    file_of(imported, version: 4),
-  )
-  command = each("find league pass", "find league pass --all")
-  scenarios.run(main, autostart: false, () => {
-    write_file("league", file)
-    expect run_command(command).stdout.contains("Matching possessions: 2 of 2")
-    for at in 0..file.size {
-      var changed = copy file
-      changed[at] ^= u8(1) << (at % 8)
-      write_file("league", changed)
-      outcome = run_command(command)
-      expect outcome.exit_code == 1 and not outcome.stdout.contains("Matching")
     }
   })
 }
@@ -416,7 +303,7 @@ test "an imported file's rows have a team, and their own game, quarter and clock
   ]
 
   file = file_of([samples.imported_blocks_of(season, each(1, 2))], version: 4)
-  scenarios.run(main, autostart: false, () => {
+  with_machine(() => {
     write_file("league", file)
     expect run_command("show league 1 1") == printed("""
       possession  team  game  quarter    clock  action
@@ -433,17 +320,6 @@ test "an imported file's rows have a team, and their own game, quarter and clock
       Points per possession: 1.00, against 1.00 for all possessions
       """)
     expect run_command("find league screen drive --all") == run_command("find league screen drive")
-  })
-}
-
-// Runs a test's commands on a machine that has these CSVs, and the file `league`, which was
-// imported from them.
-fn with_imported(sample: Csvs, scene: fn()) {
-  scenarios.run(main, autostart: false, () => {
-    for (name, text) in sample.files { write_file("./{name}", text) }
-    expect run_command("import league {sample.files.map(file => file.0).join(" ")}")
-      == printed(sample.saved)
-    scene()
   })
 }
 
@@ -486,7 +362,7 @@ test "what's imported can be shown, searched and counted" with scenarios {
 
 test "import counts in the singular, and in thousands" with scenarios {
   heading = "game,quarter,clock,possession,team,action\n"
-  scenarios.run(main, autostart: false, () => {
+  with_machine(() => {
     write_file("one", "{heading}1,1,0:00,a,A,pass")
     expect run_command("import league one")
       == printed("Saved 1 season, with 1 possession and 1 event.")
@@ -595,7 +471,7 @@ test "what's imported is what's shown" (seed: u32) with scenarios {
     samples.draw_played(edit rng, rng.between(1, 40), ["BOS", "bos", "7", "GS09"], Action.all)
   })
 
-  scenarios.run(main, autostart: false, () => {
+  with_machine(() => {
     import_league(seasons)
     for index, season in seasons { expect_shown(index + 1, season) }
   })
@@ -609,7 +485,7 @@ test "that's so with more teams than a block can have" with scenarios {
     events: [Event { action: :pass, tick: index }],
   })
 
-  scenarios.run(main, autostart: false, () => {
+  with_machine(() => {
     import_league([season])
     expect_shown(1, season)
 
@@ -677,7 +553,7 @@ test "find agrees with the plain search on imported seasons, for each team and f
   query = QueryMix { ..crowded, most_choices: each(1, 3), most_ruled_out: 1 }.draw(edit rng)
   var names: List<Text?> = [none]
   for own in seasons.flat_map(season => copy season) { names.push_unique(own.team) }
-  scenarios.run(main, autostart: false, () => {
+  with_machine(() => {
     import_league(seasons)
     tops: List<Int?> = [none, 0, 3]
     for top in tops {
@@ -815,7 +691,7 @@ test "a CSV that begins with a format's name isn't replaced, and can be imported
     ,1,1,11:47,1,BOS,made-two
 
     """
-  scenarios.run(main, autostart: false, () => {
+  with_machine(() => {
     write_file("a.csv", csv)
     write_file("b.csv", "game,quarter,clock,possession,team,action\n2,1,11:40,1,NYK,drive\n")
     expect run_command("import a.csv b.csv") == not_replaced("a.csv")
