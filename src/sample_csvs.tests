@@ -1,4 +1,24 @@
-// Play-by-play that's written by hand, for tests to import.
+// Play-by-play for tests to import.
+import ./samples { Played, clock_text }
+
+// Possessions only get different labels where nothing else tells them apart.
+pub fn csv_of(season: [Played]) -> Text {
+  var text = "team,game,quarter,clock,action,possession\n", label = false
+  for index, own in season {
+    if season.get(index - 1) is some(before)
+        and (before.game, before.quarter) == (own.game, own.quarter) {
+      label = not label
+    }
+
+    for event in own.events {
+      text.add(
+        "{own.team},{own.game},{own.quarter},{clock_text(event)},{event.action.label()},{label}\n"
+      )
+    }
+  }
+
+  text
+}
 
 // Each CSV's name and text, and what `import` prints when it's given them all.
 pub data Csvs { files: List<(Text, Text)>, saved: Text }
