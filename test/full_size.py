@@ -9,6 +9,7 @@ import os
 import random
 import subprocess
 import sys
+from pathlib import Path
 
 # Millions of rows are kept, and none is in a cycle.
 gc.disable()
@@ -36,13 +37,12 @@ def tenths(text):
     return int(minutes or 0) * 600 + int(seconds.replace(".", ""))
 
 
-def read_possessions(season):
-    """Returns each possession's number, its actions, and the time that was left at each."""
-    rows = (line.split() for line in plays("show", "league", season)[1:])
+def possessions_in(rows):
+    """Returns each possession's number, its actions, and the time left at each, from show's rows."""
     possessions = []
     for number, group in itertools.groupby(rows, key=lambda row: row[0]):
         events = list(group)
-        possessions.append((number, [row[4] for row in events], [tenths(row[3]) for row in events]))
+        possessions.append((number, [row[-1] for row in events], [tenths(row[-2]) for row in events]))
     return possessions
 
 
@@ -83,37 +83,21 @@ def match_in(row):
     return row[1], tenths(row[4]), tenths(row[5]), int(row[6]), [cell.strip("()") for cell in row[7:]]
 
 
-def check(possessions, season, query):
-    arguments = ["find", "league", *arguments_of(query)]
-    lines = plays(*arguments, "--all")
+def rows_in(lines, team):
+    """Returns the cells of find's rows, less the one that has to name the team, if there is one."""
     rows = [line.split() for line in lines[1:-4]]
-    found = [match_in(row) for row in rows if row[0] == season]
-    assert found and found == list(scan(possessions, query)), query
-
-    assert len({(row[0], row[1]) for row in rows}) == len(rows), query
-    assert lines[-3].startswith(f"Matching possessions: {len(rows):,} of "), query
-    assert lines[-2] == f"Points they scored: {sum(int(row[6]) for row in rows):,}", query
-
-    tightest = sorted(rows, key=lambda row: (tenths(row[5]), len(row)))[:10]
-    top = plays(*arguments)
-    assert [line.split() for line in top[1:-4]] == tightest and top[-3:] == lines[-3:], query
+    assert team is None or all(row.pop(2) == team for row in rows), team
+    return rows
 
 
-plays("make", "league", "--seasons", "10")
-last_season = read_possessions("10")
-for each_query in QUERIES:
-    check(last_season, "10", each_query)
-del last_season
+def figures(lines):
+    """Returns how many possessions matched, how many were searched, and the matches' points."""
+    cells = " ".join(lines[-3:]).replace(",", "").split()
+    return int(cells[2]), int(cells[4]), int(cells[8]) if len(cells) > 5 else 0
 
 
 def found_by(*steps):
     return {tuple(line.split()[:2]) for line in plays("find", "league", *steps, "--all")[1:-4]}
-
-
-# Some possessions match by several choices, so the separate searches' counts add up to more.
-separate = [found_by("steal", move, shot) for move in ("drive", "cut") for shot in ("made-two", "missed-two")]
-together = found_by("steal", "drive/cut", "made-two/missed-two")
-assert together == set().union(*separate) and len(together) < sum(map(len, separate))
 
 
 def imported_rows():
@@ -139,59 +123,87 @@ def imported_rows():
                 return rows
 
 
-def figures(lines):
-    """Returns how many possessions matched, how many were searched, and the matches' points."""
-    cells = " ".join(lines[-3:]).replace(",", "").split()
-    return int(cells[2]), int(cells[4]), int(cells[8]) if len(cells) > 5 else 0
-
-
-def check_team(rows, team, query):
-    possessions = []
-    for number, group in itertools.groupby((row for row in rows if row[1] == team), key=lambda row: row[0]):
-        events = list(group)
-        possessions.append((number, [row[5] for row in events], [tenths(row[4]) for row in events]))
-
-    arguments = ["find", "own", *arguments_of(query), "--team", team]
+def check_search(file, season, possessions, query, team=None):
+    """Checks find against a scan of one season's possessions, and returns what --all printed."""
+    arguments = ["find", file, *arguments_of(query), *(["--team", team] if team else [])]
     lines = plays(*arguments, "--all")
-    listed = [line.split() for line in lines[1:-4]]
-    assert all(row.pop(2) == team for row in listed), query
-    expected = list(scan(possessions, query))
-    assert expected and [match_in(row) for row in listed] == expected, query
-    assert figures(lines) == (len(expected), len(possessions), sum(match[3] for match in expected)), query
+    rows = rows_in(lines, team)
+    found = [match_in(row) for row in rows if row[0] == season]
+    assert found and found == list(scan(possessions, query)), query
 
-    points = sum(POINTS.get(action, 0) for _, actions, _ in possessions for action in actions)
-    usual = (200 * points + len(possessions)) // (2 * len(possessions))
-    assert lines[-1].endswith(f"against {usual // 100}.{usual % 100:02} for all {team} possessions"), query
+    assert len({(row[0], row[1]) for row in rows}) == len(rows), query
+    assert lines[-3].startswith(f"Matching possessions: {len(rows):,} of "), query
+    assert lines[-2] == f"Points they scored: {sum(int(row[6]) for row in rows):,}", query
 
+    tightest = sorted(rows, key=lambda row: (tenths(row[5]), len(row)))[:10]
     top = plays(*arguments)
-    tightest = sorted(listed, key=lambda row: (tenths(row[5]), len(row)))[:10]
-    assert [line.split()[1] for line in top[1:-4]] == [row[1] for row in tightest], query
-    assert top[-3:] == lines[-3:], query
+    assert rows_in(top, team) == tightest and top[-3:] == lines[-3:], query
+    return lines
 
 
-own_rows = imported_rows()
-text = "possession,team,game,quarter,clock,action\n" + "".join(",".join(row) + "\n" for row in own_rows)
-with open("own.csv", "w") as csv:
-    csv.write(text)
+def check_made_up_searches():
+    possessions = possessions_in(line.split() for line in plays("show", "league", "10")[1:])
+    for query in QUERIES:
+        check_search("league", "10", possessions, query)
 
-saved = f"Saved 1 season, with {int(own_rows[-1][0]):,} possessions and 2,000,000 events."
-assert plays("import", "own", "own.csv") == [saved]
-assert all(line.split() == row for line, row in zip(plays("show", "own", "1")[1:], own_rows, strict=True))
 
-for each_team, each_query in zip(["T0", "T13", "T7", "T29"], QUERIES):
-    check_team(own_rows, each_team, each_query)
+def check_choices():
+    """Some possessions match by several choices, so the separate searches' counts add up to more."""
+    separate = [found_by("steal", move, shot) for move in ("drive", "cut") for shot in ("made-two", "missed-two")]
+    together = found_by("steal", "drive/cut", "made-two/missed-two")
+    assert together == set().union(*separate) and len(together) < sum(map(len, separate))
 
-for each_query in QUERIES:
-    search = ["find", "own", *arguments_of(each_query), "--top=0"]
-    by_team = [figures(plays(*search, f"--team=T{number}")) for number in range(30)]
-    assert tuple(map(sum, zip(*by_team))) == figures(plays(*search)), each_query
 
-# This import is killed while it waits for more rows, by when it has written many blocks.
-with open("own", "rb") as file:
-    before = file.read()
-with subprocess.Popen([os.environ["PROGRAM"], "import", "own", "own.csv", "/dev/stdin"], stdin=subprocess.PIPE) as run:
-    run.stdin.write(text[:5_000_000].encode())
-    run.stdin.flush()
-    run.kill()
-with open("own", "rb") as file:
-    assert file.read() == before
+def check_import(rows):
+    """Saves the rows as own.csv, and imports that as the file own."""
+    with open("own.csv", "w") as csv:
+        csv.write("possession,team,game,quarter,clock,action\n" + "".join(",".join(row) + "\n" for row in rows))
+
+    saved = f"Saved 1 season, with {int(rows[-1][0]):,} possessions and 2,000,000 events."
+    assert plays("import", "own", "own.csv") == [saved]
+    assert all(line.split() == row for line, row in zip(plays("show", "own", "1")[1:], rows, strict=True))
+
+
+def check_team_searches(rows):
+    for team, query in zip(["T0", "T13", "T7", "T29"], QUERIES):
+        possessions = possessions_in(row for row in rows if row[1] == team)
+        lines = check_search("own", "1", possessions, query, team)
+        assert all(line.split()[0] == "1" for line in lines[1:-4]), query
+        assert figures(lines)[1] == len(possessions), query
+
+        points = sum(POINTS.get(action, 0) for _, actions, _ in possessions for action in actions)
+        usual = (200 * points + len(possessions)) // (2 * len(possessions))
+        assert lines[-1].endswith(f"against {usual // 100}.{usual % 100:02} for all {team} possessions"), query
+
+
+def check_teams_add_up():
+    for query in QUERIES:
+        search = ["find", "own", *arguments_of(query), "--top=0"]
+        by_team = [figures(plays(*search, f"--team=T{number}")) for number in range(30)]
+        assert tuple(map(sum, zip(*by_team))) == figures(plays(*search)), query
+
+
+def check_killed_import():
+    """The import is killed while it waits for more rows, by when it has written many blocks."""
+    before = Path("own").read_bytes()
+    command = [os.environ["PROGRAM"], "import", "own", "own.csv", "/dev/stdin"]
+    with subprocess.Popen(command, stdin=subprocess.PIPE) as run:
+        run.stdin.write(Path("own.csv").read_bytes()[:5_000_000])
+        run.stdin.flush()
+        run.kill()
+    assert Path("own").read_bytes() == before
+
+
+def main():
+    plays("make", "league", "--seasons", "10")
+    check_made_up_searches()
+    check_choices()
+
+    rows = imported_rows()
+    check_import(rows)
+    check_team_searches(rows)
+    check_teams_add_up()
+    check_killed_import()
+
+
+main()
