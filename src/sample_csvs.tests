@@ -126,3 +126,43 @@ const last_minute_csv = """
   7,4,0:02.5,d,BOS,pass
   7,4,0:00,d,BOS,made-two
   """
+
+// These have events on the same tick, a game that's written in two ways, and two possessions whose
+// screen and drive would match if they were one.
+pub const close_calls = Csvs {
+  files: [("games.csv", "{close_calls_csv}\n")],
+  saved: "Saved 1 season, with 8 possessions and 29 events.",
+}
+
+const close_calls_csv = """
+  game,quarter,clock,possession,team,action
+  007,2,9:00,1,BOS,screen
+  7,2,8:56,1,BOS,drive
+  7,2,8:54,1,BOS,screen
+  7,2,8:53,1,BOS,cut
+  7,2,8:52,1,BOS,corner-pass
+  7,2,8:51,1,BOS,made-three
+  7,2,8:40,2,NYK,switch
+  7,2,8:40,2,NYK,screen
+  7,2,8:37,2,NYK,drive
+  7,2,8:37,2,NYK,switch
+  7,2,8:35,2,NYK,made-two
+  7,2,8:20,3,BOS,foul
+  7,2,8:20,3,BOS,made-free-throw
+  7,2,8:20,3,BOS,missed-free-throw
+  7,2,8:19,3,BOS,offensive-rebound
+  7,2,8:15,3,BOS,screen
+  7,2,8:12.1,3,BOS,cut
+  7,2,8:11,3,BOS,turnover
+  7,2,8:11,4,NYK,steal
+  7,2,8:08,4,NYK,made-three
+  7,2,7:55,5,BOS,screen
+  7,2,7:54.5,5,BOS,switch
+  7,2,7:54,5,BOS,drive
+  7,2,7:53,5,BOS,missed-two
+  7,2,7:52,6,NYK,defensive-rebound
+  7,2,7:45,6,NYK,screen
+  7,2,7:45,7,BOS,drive
+  7,2,7:43,7,BOS,missed-two
+  7,2,7:30,8,NYK,turnover
+  """

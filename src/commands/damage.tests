@@ -1,7 +1,7 @@
 // A damaged file is refused, and gives no totals.
 import server/scenarios { read_file_bytes, run_command, write_file }
 import ../block
-import ../main { old_league, printed, refusal, with_league, with_machine }
+import ../main { old_league, refusal, with_league, with_machine }
 import ../plain_archive { file_of, old_file_of }
 import ../samples
 

@@ -2,7 +2,7 @@
 import server/scenarios { run_command }
 import ../action { Action }
 import ../main { printed, refusal, with_drills, with_imported }
-import ../sample_csvs { scouted, two_seasons }
+import ../sample_csvs { close_calls, scouted, two_seasons }
 
 test "find lists the tightest stretches first, and adds up their points" with scenarios {
   with_drills(() => {
@@ -212,5 +212,29 @@ test "a team that's nowhere in the file is refused" with scenarios {
           == refusal(2, "the file has no team \"{name}\" (see --help)")
       }
     }
+  })
+}
+
+test "close calls are settled by the order of the events, and by the tenth" with scenarios {
+  with_imported(close_calls, () => {
+    expect run_command("find league screen drive/cut --without switch") == printed("""
+      season  possession  team  game  quarter    clock  seconds  points  stretch
+           1           1   BOS     7        2   8:54.0      1.0       3  screen cut
+           1           3   BOS     7        2   8:15.0      2.9       1  screen cut
+           1           2   NYK     7        2   8:40.0      3.0       2  screen drive
+
+      Matching possessions: 3 of 8
+      Points they scored: 6
+      Points per possession: 2.00, against 1.13 for all possessions
+      """)
+    expect run_command("find league screen drive/cut --within 2.99s --top 0") == printed("""
+      Matching possessions: 3 of 8
+      Points they scored: 4
+      Points per possession: 1.33, against 1.13 for all possessions
+      """)
+    expect run_command("find league corner_pass made_three --team NYK")
+      == printed("Matching possessions: 0 of 4")
+    expect run_command("find league screen drive/cut --without cut")
+      == refusal(2, "\"cut\" is both wanted and ruled out (see --help)")
   })
 }

@@ -1,6 +1,5 @@
 // What `make` saves.
 import server/scenarios { read_file_bytes, run_command, write_file }
-import ../action
 import ../main { old_league, v2_league, with_league }
 import ../plain_simulation
 
