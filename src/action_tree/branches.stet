@@ -100,13 +100,7 @@ inline fn ActionTree.share(self, branch: Branch, found: Marks, batch: Batch) -> 
   before = @row_ranks[batch.first / lanes][branch]
   ranks = @window_ranks[batch.first..][..lanes]
   offsets = row_of(k => before % 64 +% field(ranks[k], branch))
-  prove every k in 0..lanes {
-    offsets[k] < 64 * lanes
-      and 64 * (before / 64) + offsets[k] == rank_at(@root, branch, 64 * batch.window(k))
-  } by {
-    prove has_counts(ranks[k], @root, batch.first, batch.first + k)
-    ranks_grow(@root, branch, 64 * batch.first, 64 * (batch.first + k))
-  }
+  proof offsets_are_ranks(offsets, self, branch, batch.first)
 
   near = found.words[Int(before / 64)..][..lanes + 1]
   (words, next) = (row_of(k => near[k]), row_of(k => near[k + 1]))

@@ -55,12 +55,7 @@ inline fn ActionTree.count_shallow(self, _bits: u64, branch: Branch) -> u64 {
     for k in 0..lanes {
       invariant count == symbols_in(self, _bits, branch, 64 * (lanes * index + k))
 
-      proof {
-        shallow_branch_is_marked(self, _bits, branch, lanes * index + k)
-        counts_word(row[k], self, _bits, branch, lanes * index + k, 64)
-        bit_counts.counts_all(row[k])
-      }
-
+      proof shallow_word_is_counted(row[k], self, _bits, branch, lanes * index + k)
       count +%= u64(row[k].count_ones())
     }
   }

@@ -44,13 +44,7 @@ inline fn count_ranks(root: Root, starts: SavedBits) -> (Row, List<Row>, List<u6
   spec size = starts.bytes.size / 8
   proved require size % lanes == 0
   claim if result is some((sizes, row_ranks, window_ranks)) {
-    window_ranks.size == size
-      and lanes * row_ranks.size == size
-      and has_ranks(sizes, root, size)
-      and (every row in 0..row_ranks.size { has_ranks(row_ranks[row], root, lanes * row) })
-      and (every window in 0..size {
-        has_counts(window_ranks[window], root, lanes * (window / lanes), window)
-      })
+    are_ranks(sizes, row_ranks, window_ranks, root, size)
       and every window in 0..size { has_no_strays(root, starts, window) }
   }
 
@@ -59,10 +53,7 @@ inline fn count_ranks(root: Root, starts: SavedBits) -> (Row, List<Row>, List<u6
   var totals = rows.zeros, strays = rows.zeros
   for index in 0..row_ranks.size {
     invariant has_ranks(totals, root, lanes * index)
-
-    invariant every window in 0..lanes * index {
-      strays[window % lanes] != 0 or has_no_strays(root, starts, window)
-    }
+    invariant notes_strays(strays, root, starts, lanes * index)
 
     first = lanes * index
     (low, middle, high) = (root[0].row(first), root[1].row(first), root[2].row(first))
@@ -70,22 +61,8 @@ inline fn count_ranks(root: Root, starts: SavedBits) -> (Row, List<Row>, List<u6
     strays = row_of(k => strays[k] | ((low[k] | middle[k] | high[k]) & ~occupied(own[k])))
 
     counts = count_members(low, middle, high)
-    prove every k in 0..lanes { has_counts(counts[k], root, first + k, first + k + 1) } by {
-      prove every branch in first_deep_branch..branch_count {
-        field(counts[k], branch)
-          == rank_at(root, branch, 64 * (first + k + 1)) - rank_at(root, branch, 64 * (first + k))
-      } by {
-        ranks_by_word(root, branch, first + k)
-        members_are_in_branch(root, branch, first + k)
-      }
-    }
-
     sums = running_sums(counts)
-    prove every k in 0..lanes { has_counts(sums[k] -% counts[k], root, first, first + k) } by {
-      counts_run_on(root, first, counts, sums, k)
-    }
-
-    proof counts_run_on(root, first, counts, sums, lanes - 1)
+    proof row_is_counted(root, first, counts, sums)
     edit part = window_ranks[first..][..lanes]
     for k in 0..lanes { part[k] = sums[k] -% counts[k] }
     row_ranks[index] = totals
@@ -105,29 +82,11 @@ inline fn count_members(low: Row, middle: Row, high: Row) -> Row {
 
   var counts = rows.zeros
   for branch in first_deep_branch..branch_count {
-    invariant every k in 0..lanes {
-      counts[k] >> (field_width * (branch - first_deep_branch)) == 0
-    }
-
-    invariant every k in 0..lanes {
-      every done in first_deep_branch..branch {
-        field(counts[k], done) == with_code(low[k], middle[k], high[k], done).count_ones()
-      }
-    }
+    invariant every k in 0..lanes { has_fields(counts[k], low[k], middle[k], high[k], branch) }
 
     own = row_of(k => u64(with_code(low[k], middle[k], high[k], branch).count_ones()))
-    filled = row_of(k => counts[k] | (own[k] <<% field_shift(branch)))
-    prove every k in 0..lanes {
-      field(filled[k], branch) == own[k]
-        and filled[k] >> (field_shift(branch) + field_width) == 0
-        and every earlier in first_deep_branch..branch {
-          field(filled[k], earlier) == field(counts[k], earlier)
-        }
-    } by {
-      fills_field(counts[k], own[k], branch)
-    }
-
-    counts = filled
+    proof fills_fields(counts, own, branch)
+    counts = row_of(k => counts[k] | (own[k] <<% field_shift(branch)))
   }
 
   counts

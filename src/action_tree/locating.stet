@@ -30,12 +30,7 @@ pub simd fn ActionTree.locate(self, actions: ActionSet, windows: Windows) -> Mar
 
         batch = windows.batch(index)
         row = @in_shallow_branch(branch, batch)
-        prove every k in 0..lanes {
-          marks_symbols(row[k], self, actions.bits, batch.window(k), branch, branch + 1)
-        } by {
-          shallow_branch_is_marked(self, actions.bits, branch, batch.window(k))
-        }
-
+        proof shallow_batch_is_marked(row, self, actions.bits, branch, batch)
         marks.add(batch, row)
       }
     } else {
@@ -46,30 +41,12 @@ pub simd fn ActionTree.locate(self, actions: ActionSet, windows: Windows) -> Mar
         batch = windows.batch(index)
         shares = @share(branch, found, batch)
         row = deposit(shares, @in_branch(branch, batch))
-        prove every k in 0..lanes {
-          marks_symbols(row[k], self, actions.bits, batch.window(k), branch, branch + 1)
-        } by {
-          deep_branch_is_marked(
-            row[k],
-            shares[k],
-            found,
-            self,
-            actions.bits,
-            branch,
-            batch.window(k),
-          )
-        }
-
+        proof deep_batch_is_marked(row, shares, found, self, actions.bits, branch, batch)
         marks.add(batch, row)
       }
     }
   }
 
-  prove every slot in 0..@slot_count() {
-    @is_one_of(actions, slot) == @has_symbol(actions.bits, slot)
-  } by {
-    symbols_are_actions(self, actions, slot)
-  }
-
+  proof all_symbols_are_actions(self, actions)
   marks
 }

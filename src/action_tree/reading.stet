@@ -13,14 +13,8 @@ pub inline fn ActionTree.action_at(self, slot: Size) -> Action {
   alike = (low ^ (first -% 1)) & (middle ^ (second -% 1)) & (high ^ (third -% 1))
   rank = @rank(branch, window) +% u64((alike & low_bits(bit)).count_ones())
   position = Int(rank & flip_unless(Int(branch < first_deep_branch), 0))
-  proof {
-    prove branch == branch_at(@root, slot)
-    members_are_in_branch(@root, branch, window)
-    prove alike == members(@root, branch, window)
-    bit_counts.counts_below(alike, bit)
-    ranks_in_window(@root, branch, window, bit)
-    prove if branch >= first_deep_branch { position == rank_at(@root, branch, slot) }
-  }
+  proof ranks_event(@root, slot, branch, alike)
+  prove if branch >= first_deep_branch { position == rank_at(@root, branch, slot) }
 
   leaf = @read_level(branch, 0, position)
     + 2 * @read_level(branch, 1, position)

@@ -36,14 +36,7 @@ pub simd fn ActionTree.points_of(self, marks: Marks, windows: Windows) -> Size {
     (low, high) = (@share(scoring_branch, ones, batch), @share(scoring_branch, twos, batch))
     scored =
       row_of(k => u64((marked[k] & low[k]).count_ones() + 2 * (marked[k] & high[k]).count_ones()))
-    prove every k in 0..lanes { scored[k] == amounts[batch.window(k)] } by {
-      spec scoring = members(@root, scoring_branch, batch.window(k))
-      prove has_points(low[k], high[k], self, batch.window(k))
-      scores_word(marked[k], low[k], high[k], self, marks, batch.window(k), 64)
-      bit_counts.counts_just_below(marked[k] & low[k], ones_below(scoring, 64))
-      bit_counts.counts_just_below(marked[k] & high[k], ones_below(scoring, 64))
-    }
-
+    proof batch_is_scored(scored, marked, low, high, self, marks, batch)
     proof batch_adds_up(windows, amounts, index, scored)
     points = rows.add(points, scored)
   }

@@ -31,6 +31,14 @@ proof fn symbols_are_actions(tree: ActionTree, actions: ActionSet, slot: Int) {
   symbols_match(symbol / 8, symbol % 8, tree.action_in(slot) else :pass)
 }
 
+proof fn all_symbols_are_actions(tree: ActionTree, actions: ActionSet) {
+  claim every slot in 0..tree.slot_count() {
+    tree.is_one_of(actions, slot) == tree.has_symbol(actions.bits, slot)
+  } by {
+    symbols_are_actions(tree, actions, slot)
+  }
+}
+
 proof fn leaves_have_symbols(tree: ActionTree, bits: u64, branch: Branch, slot: Int) {
   require branch_at(tree.root, slot) == branch, 0 <= slot < tree.slot_count()
 
@@ -96,6 +104,25 @@ spec fn is_share(share: u64, found: Marks, tree: ActionTree, branch: Branch, win
   }
 }
 
+// A whole row's ranks, less the words before the row's first, point into one row of words.
+proof fn offsets_are_ranks(offsets: Row, tree: ActionTree, branch: Branch, first: Int) {
+  require branch >= first_deep_branch, first % lanes == 0, 0 <= first < tree.window_ranks.size
+
+  spec before = tree.row_ranks[first / lanes][branch]
+
+  require every k in 0..lanes {
+    offsets[k] == before % 64 +% field(tree.window_ranks[first + k], branch)
+  }
+
+  claim every k in 0..lanes {
+    offsets[k] < 64 * lanes
+      and 64 * (before / 64) + offsets[k] == rank_at(tree.root, branch, 64 * (first + k))
+  } by {
+    prove has_counts(tree.window_ranks[first + k], tree.root, first, first + k)
+    ranks_grow(tree.root, branch, 64 * first, 64 * (first + k))
+  }
+}
+
 // `word` marks a window's events that have one of the symbols, in the branches `start..end`.
 spec fn marks_symbols(
   word: u64,
@@ -150,6 +177,54 @@ proof fn deep_branch_is_marked(
   }
 }
 
+// The batch's windows are all the tree's.
+spec fn ActionTree.has_batch(self, batch: Batch) -> Bool {
+  every k in 0..lanes { 0 <= batch.window(k) < @window_ranks.size }
+}
+
+proof fn shallow_batch_is_marked(
+  row: Row,
+  tree: ActionTree,
+  bits: u64,
+  branch: Branch,
+  batch: Batch,
+) {
+  require branch < first_deep_branch, leaves_of(bits, branch) != 0, tree.has_batch(batch)
+  require every k in 0..lanes {
+    row[k]
+      == members(tree.root, branch, batch.window(k)) & occupied(tree.starts.at(batch.window(k)))
+  }
+
+  claim every k in 0..lanes {
+    marks_symbols(row[k], tree, bits, batch.window(k), branch, branch + 1)
+  } by {
+    shallow_branch_is_marked(tree, bits, branch, batch.window(k))
+  }
+}
+
+proof fn deep_batch_is_marked(
+  row: Row,
+  shares: Row,
+  found: Marks,
+  tree: ActionTree,
+  bits: u64,
+  branch: Branch,
+  batch: Batch,
+) {
+  require branch >= first_deep_branch, tree.has_batch(batch)
+  require marks_leaves(found, tree, branch, leaves_of(bits, branch))
+  require every k in 0..lanes { is_share(shares[k], found, tree, branch, batch.window(k)) }
+  require every k in 0..lanes {
+    is_spread(row[k], shares[k], members(tree.root, branch, batch.window(k)), 64)
+  }
+
+  claim every k in 0..lanes {
+    marks_symbols(row[k], tree, bits, batch.window(k), branch, branch + 1)
+  } by {
+    deep_branch_is_marked(row[k], shares[k], found, tree, bits, branch, batch.window(k))
+  }
+}
+
 // The branches before this one are marked in all the windows, and this one in the first batches.
 spec fn is_located_up_to(
   marks: Marks,
@@ -173,6 +248,21 @@ spec fn is_located_up_to(
       marks.at(window) == 0
     }
   }
+}
+
+// Counting the window's events of the same branch gives an event's rank in that branch.
+proof fn ranks_event(root: Root, slot: Int, branch: Int, alike: u64) {
+  spec (window, bit) = (slot / 64, slot % 64)
+
+  require slot >= 0, branch == branch_at(root, slot)
+  require alike == with_code(root[0].at(window), root[1].at(window), root[2].at(window), branch)
+
+  claim rank_at(root, branch, slot)
+    == rank_at(root, branch, 64 * window) + (alike & low_bits(bit)).count_ones()
+
+  members_are_in_branch(root, branch, window)
+  bit_counts.counts_below(alike, bit)
+  ranks_in_window(root, branch, window, bit)
 }
 
 proof fn spare_bits_are_ignored(branch: Branch, bits: Int, leaf: Int) {

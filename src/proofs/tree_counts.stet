@@ -64,6 +64,24 @@ proof fn counts_word(word: u64, tree: ActionTree, bits: u64, branch: Int, window
   if bit > 0 { counts_word(word, tree, bits, branch, window, bit - 1) }
 }
 
+proof fn shallow_word_is_counted(
+  word: u64,
+  tree: ActionTree,
+  bits: u64,
+  branch: Branch,
+  window: Int,
+) {
+  require branch < first_deep_branch, leaves_of(bits, branch) != 0
+  require 0 <= window < tree.window_ranks.size
+  require word == members(tree.root, branch, window) & occupied(tree.starts.at(window))
+  claim symbols_in(tree, bits, branch, 64 * (window + 1))
+    == symbols_in(tree, bits, branch, 64 * window) + word.count_ones()
+
+  shallow_branch_is_marked(tree, bits, branch, window)
+  counts_word(word, tree, bits, branch, window, 64)
+  bit_counts.counts_all(word)
+}
+
 proof fn leaf_is_points(tree: ActionTree, slot: Int) {
   require 0 <= slot < tree.slot_count()
 
@@ -116,6 +134,39 @@ proof fn scores_word(
     scores_word(marked, low, high, tree, marks, window, bit - 1)
     ranks_in_window(tree.root, scoring_branch, window, bit - 1)
     leaf_is_points(tree, slot)
+  }
+}
+
+proof fn batch_is_scored(
+  scored: Row,
+  marked: Row,
+  low: Row,
+  high: Row,
+  tree: ActionTree,
+  marks: Marks,
+  batch: Batch,
+) {
+  require tree.has_batch(batch)
+  require every k in 0..lanes { has_points(low[k], high[k], tree, batch.window(k)) }
+  require every k in 0..lanes {
+    scoring = members(tree.root, scoring_branch, batch.window(k))
+    is_spread(marks.at(batch.window(k)) & scoring, marked[k], scoring, 64)
+      and every bit in ones_below(scoring, 64)..64 { not has_bit(marked[k], bit) }
+  }
+
+  require every k in 0..lanes {
+    scored[k] == (marked[k] & low[k]).count_ones() + 2 * (marked[k] & high[k]).count_ones()
+  }
+
+  claim every k in 0..lanes {
+    scored[k]
+      == tree.marked_points(marks, 64 * (batch.window(k) + 1))
+        - tree.marked_points(marks, 64 * batch.window(k))
+  } by {
+    spec scoring = members(tree.root, scoring_branch, batch.window(k))
+    scores_word(marked[k], low[k], high[k], tree, marks, batch.window(k), 64)
+    bit_counts.counts_just_below(marked[k] & low[k], ones_below(scoring, 64))
+    bit_counts.counts_just_below(marked[k] & high[k], ones_below(scoring, 64))
   }
 }
 
