@@ -223,6 +223,15 @@ pub inline fn PossessionIndex.number_at(self, slot: Size) -> Int {
   @numbers[slot / 64] + (@starts.word(slot / 64) <<% (63 - slot % 64)).count_ones() - 1
 }
 
+// `start..end` holds all the events of a slot's possession, and no others.
+pub spec fn are_bounds(start: Int, end: Int, starts: SavedBits, slot: Int) -> Bool {
+  every other in 0..8 * starts.bytes.size {
+    if has_event(starts, other) {
+      (start <= other < end) == (possession_of(starts, other) == possession_of(starts, slot))
+    }
+  }
+}
+
 // Returns the possession of the event in this slot.
 pub inline fn PossessionIndex.at(self, slot: Size) -> Possession {
   claim if has_event(@starts, slot) {
@@ -230,33 +239,10 @@ pub inline fn PossessionIndex.at(self, slot: Size) -> Possession {
       and result.start <= slot < result.end
   }
 
-  // Its bounds hold all of that possession's events, and no others.
-  claim if has_event(@starts, slot) {
-    every other in 0..8 * @starts.bytes.size {
-      if has_event(@starts, other) {
-        (result.start <= other < result.end)
-          == (possession_of(@starts, other) == possession_of(@starts, slot))
-      }
-    }
-  }
+  claim if has_event(@starts, slot) { are_bounds(result.start, result.end, @starts, slot) }
 
   (start, end) = (@start_of(slot), @end_of(slot))
-  prove if has_event(@starts, slot) {
-    every other in 0..8 * @starts.bytes.size {
-      if has_event(@starts, other) {
-        (start <= other < end) == (possession_of(@starts, other) == possession_of(@starts, slot))
-      }
-    }
-  } by {
-    prove every other in 0..8 * @starts.bytes.size {
-      if has_event(@starts, other) {
-        (start <= other < end) == (possession_of(@starts, other) == possession_of(@starts, slot))
-      }
-    } by {
-      bounds_hold_possession(@starts, slot, start, end, other)
-    }
-  }
-
+  proof if has_event(@starts, slot) { nearest_starts_are_bounds(@starts, slot, start, end) }
   Possession { number: @number_at(slot), start, end }
 }
 

@@ -96,58 +96,13 @@ pub inline fn Stopwatch.time(
 
   var wraps = rows.zeros, borrows = rows.zeros
   for index, plane in clock.planes {
-    invariant every k in 0..lanes {
-      has_subtracted(
-        @low_bits,
-        borrows[k],
-        k,
-        clock.planes,
-        index,
-        course,
-        batch.window(k),
-        leaps.size,
-      )
-    }
-
-    invariant every k in 0..lanes { marks_drops(wraps[k], clock.planes, index, batch.window(k)) }
+    invariant have_planes(@low_bits, borrows, wraps, clock.planes, index, course, batch)
 
     bits = plane.load(batch)
     began = carry_along(bits, firsts, leaps, proof_only(batch), course)
     spec before = @low_bits
     @low_bits[index] = row_of(k => bits[k] ^ began[k] ^ borrows[k])
-    prove every k in 0..lanes {
-      has_subtracted(
-        @low_bits,
-        is_less(bits[k], began[k], borrows[k]),
-        k,
-        clock.planes,
-        index + 1,
-        course,
-        batch.window(k),
-        leaps.size,
-      )
-        and marks_drops(
-          is_less(bits[k], bits[k] <<% 1, wraps[k]),
-          clock.planes,
-          index + 1,
-          batch.window(k),
-        )
-    } by {
-      subtracts_plane(
-        before,
-        @low_bits,
-        borrows[k],
-        began[k],
-        k,
-        clock.planes,
-        index,
-        course,
-        batch.window(k),
-        leaps.size,
-      )
-      compares_plane(wraps[k], clock.planes, index, batch.window(k))
-    }
-
+    proof times_plane(before, @low_bits, borrows, wraps, began, clock.planes, index, course, batch)
     borrows = row_of(k => is_less(bits[k], began[k], borrows[k]))
     wraps = row_of(k => is_less(bits[k], bits[k] <<% 1, wraps[k]))
   }
@@ -165,25 +120,14 @@ inline fn carry_along(
   course: ProofOnly<Course>,
 ) -> Row {
   proved require course.is_run_by(firsts, leaps, batch)
-  claim every k in 0..lanes {
-    carries_bits(result[k], bits[k], course, batch.window(k), leaps.size)
-  }
+  claim all_carry_bits(result, bits, course, batch, leaps.size)
 
   var began = row_of(k => bits[k] & firsts[k])
   for step, leap in leaps {
-    invariant every k in 0..lanes {
-      carries_bits(began[k], bits[k], course, batch.window(k), step)
-    }
+    invariant all_carry_bits(began, bits, course, batch, step)
 
-    landed = leap.carry(began)
-    prove course.takes(leap, batch, step)
-    prove every k in 0..lanes {
-      carries_bits(landed[k], bits[k], course, batch.window(k), step + 1)
-    } by {
-      carries_bits_on(began[k], bits[k], course, batch.window(k), step)
-    }
-
-    began = landed
+    proof leap_carries_bits(leap, began, bits, course, batch, step)
+    began = leap.carry(began)
   }
 
   began
@@ -214,11 +158,7 @@ inline fn count_wraps(
       all_have_passed(cursors, count, wraps, course, batch, step)
     }
 
-    prove course.takes(leap, batch, step)
-    prove every k in 0..lanes { are_on_wrap(0, 0, wraps[k], course, batch.window(k), step) } by {
-      none_are_on_wrap_zero(wraps[k], course, batch.window(k), step)
-    }
-
+    proof none_begin_on_a_wrap(wraps, course, batch, step)
     open = row_of(k => leap.through[k] & ~wraps[k])
     var on_a_wrap = rows.zeros
     for count in 0..by_wraps.size {
@@ -226,20 +166,12 @@ inline fn count_wraps(
         all_have_passed(cursors, at, wraps, course, batch, step + Int(at < count))
       }
 
-      invariant every k in 0..lanes {
-        are_on_wrap(on_a_wrap[k], count, wraps[k], course, batch.window(k), step)
-      }
+      invariant all_are_on_wrap(on_a_wrap, count, wraps, course, batch, step)
 
       cursors = by_wraps[count]
       landed = row_of(k => open[k] +% ((cursors[k] | (on_a_wrap[k] & leap.through[k])) <<% 1))
       arrived = row_of(k => ((landed[k] & ~wraps[k]) | on_a_wrap[k]) & leap.targets[k])
-      prove every k in 0..lanes {
-        have_passed(arrived[k], count, wraps[k], course, batch.window(k), step + 1)
-          and are_on_wrap(landed[k] & wraps[k], count + 1, wraps[k], course, batch.window(k), step)
-      } by {
-        leaps_over_wraps(cursors[k], on_a_wrap[k], count, wraps[k], course, batch.window(k), step)
-      }
-
+      proof leap_passes_wraps(leap, cursors, on_a_wrap, count, wraps, course, batch, step)
       by_wraps[count] = arrived
       on_a_wrap = row_of(k => landed[k] & wraps[k])
     }
@@ -287,16 +219,6 @@ pub inline fn Stopwatch.within(
       | (one_more[k] & @borrows[k] & ~is_over[k])
   })
 
-  prove every k in 0..lanes {
-    every bit in 0..64 {
-      if course.ends_on_events(batch.window(k)) {
-        has_bit(timely[k], bit) == course.ends_within(clock, bound.ticks, batch.window(k), bit)
-      }
-    }
-  } by {
-    prove has_bit(timely[k], bit) == @shows_within(bound, k, bit)
-    shows_true_time(self, bound, clock, course, batch.window(k), k, bit)
-  }
-
+  proof shows_true_times(timely, self, bound, clock, course, batch)
   timely
 }

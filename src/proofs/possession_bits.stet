@@ -101,3 +101,18 @@ proof fn bounds_hold_possession(starts: SavedBits, slot: Int, start: Int, end: I
     begun_grows(starts, end, 64 * (end / 64 + 1))
   }
 }
+
+proof fn nearest_starts_are_bounds(starts: SavedBits, slot: Int, start: Int, end: Int) {
+  require is_packed(starts), start <= slot < end, begins_at(starts, start)
+  require every inside in start + 1..end { not begins_at(starts, inside) }
+  require starts.has(end), end % 64 < window_capacity or has_bit(starts.at(end / 64 + 1), 0)
+  claim are_bounds(start, end, starts, slot)
+
+  prove every other in 0..8 * starts.bytes.size {
+    if has_event(starts, other) {
+      (start <= other < end) == (possession_of(starts, other) == possession_of(starts, slot))
+    }
+  } by {
+    bounds_hold_possession(starts, slot, start, end, other)
+  }
+}

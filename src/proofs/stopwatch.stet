@@ -47,6 +47,31 @@ proof fn carries_bits_on(began: u64, bits: u64, course: Course, window: Int, ste
   }
 }
 
+spec fn all_carry_bits(began: Row, bits: Row, course: Course, batch: Batch, step: Int) -> Bool {
+  every k in 0..lanes {
+    carries_bits(began[k], bits[k], course, batch.window(k), step)
+  }
+}
+
+proof fn leap_carries_bits(
+  leap: Leap,
+  began: Row,
+  bits: Row,
+  course: Course,
+  batch: Batch,
+  step: Int,
+) {
+  require step >= 0,
+    course.takes(leap, batch, step),
+    all_carry_bits(began, bits, course, batch, step)
+  claim every k in 0..lanes {
+    landed = (leap.through[k] +% (began[k] <<% 1)) & leap.targets[k]
+    carries_bits(landed, bits[k], course, batch.window(k), step + 1)
+  } by {
+    carries_bits_on(began[k], bits[k], course, batch.window(k), step)
+  }
+}
+
 // For each stretch, the first `count` planes of its first tick have been subtracted from its
 // last's.
 spec fn has_subtracted(
@@ -133,6 +158,70 @@ proof fn compares_plane(wraps: u64, planes: [SavedBits], count: Int, window: Int
 
   spec bits = planes[count].at(window)
   claim marks_drops(is_less(bits, bits <<% 1, wraps), planes, count + 1, window)
+}
+
+// The first `count` planes have been subtracted and compared, in all a batch's windows.
+spec fn have_planes(
+  low_bits: [Row],
+  borrows: Row,
+  wraps: Row,
+  planes: [SavedBits],
+  count: Int,
+  course: Course,
+  batch: Batch,
+) -> Bool {
+  require count >= 0
+
+  last = course.wanted.size - 1
+  every k in 0..lanes {
+    has_subtracted(low_bits, borrows[k], k, planes, count, course, batch.window(k), last)
+      and marks_drops(wraps[k], planes, count, batch.window(k))
+  }
+}
+
+proof fn times_plane(
+  before: [Row],
+  after: [Row],
+  borrows: Row,
+  wraps: Row,
+  began: Row,
+  planes: [SavedBits],
+  count: Int,
+  course: Course,
+  batch: Batch,
+) {
+  spec last = course.wanted.size - 1
+
+  require 0 <= count < planes.size, before.size == planes.size, after.size == planes.size, last >= 0
+  require have_planes(before, borrows, wraps, planes, count, course, batch)
+  require every k in 0..lanes {
+    bits = planes[count].at(batch.window(k))
+    carries_bits(began[k], bits, course, batch.window(k), last)
+      and after[count][k] == bits ^ began[k] ^ borrows[k]
+      and every index in 0..count { after[index][k] == before[index][k] }
+  }
+
+  claim every k in 0..lanes {
+    window = batch.window(k)
+    bits = planes[count].at(window)
+    borrowed = is_less(bits, began[k], borrows[k])
+    has_subtracted(after, borrowed, k, planes, count + 1, course, window, last)
+      and marks_drops(is_less(bits, bits <<% 1, wraps[k]), planes, count + 1, window)
+  } by {
+    subtracts_plane(
+      before,
+      after,
+      borrows[k],
+      began[k],
+      k,
+      planes,
+      count,
+      course,
+      batch.window(k),
+      last,
+    )
+    compares_plane(wraps[k], planes, count, batch.window(k))
+  }
 }
 
 proof fn drops_are_wraps(
@@ -222,6 +311,26 @@ proof fn none_are_on_wrap_zero(wraps: u64, course: Course, window: Int, step: In
   }
 }
 
+spec fn all_are_on_wrap(
+  waiting: Row,
+  count: Int,
+  wraps: Row,
+  course: Course,
+  batch: Batch,
+  step: Int,
+) -> Bool {
+  every k in 0..lanes {
+    are_on_wrap(waiting[k], count, wraps[k], course, batch.window(k), step)
+  }
+}
+
+proof fn none_begin_on_a_wrap(wraps: Row, course: Course, batch: Batch, step: Int) {
+  require step >= 0
+  claim every k in 0..lanes { are_on_wrap(0, 0, wraps[k], course, batch.window(k), step) } by {
+    none_are_on_wrap_zero(wraps[k], course, batch.window(k), step)
+  }
+}
+
 proof fn lands_after_wraps(
   cursors: u64,
   waiting: u64,
@@ -295,6 +404,30 @@ proof fn leaps_over_wraps(
     if has_bit(wraps, bit) {
       lands_after_wraps(cursors, waiting, count, wraps, course, window, step, bit)
     }
+  }
+}
+
+proof fn leap_passes_wraps(
+  leap: Leap,
+  cursors: Row,
+  waiting: Row,
+  count: Int,
+  wraps: Row,
+  course: Course,
+  batch: Batch,
+  step: Int,
+) {
+  require step >= 0, course.takes(leap, batch, step)
+  require all_have_passed(cursors, count, wraps, course, batch, step)
+  require all_are_on_wrap(waiting, count, wraps, course, batch, step)
+  claim every k in 0..lanes {
+    through = leap.through[k]
+    landed = (through & ~wraps[k]) +% ((cursors[k] | (waiting[k] & through)) <<% 1)
+    arrived = ((landed & ~wraps[k]) | waiting[k]) & leap.targets[k]
+    have_passed(arrived, count, wraps[k], course, batch.window(k), step + 1)
+      and are_on_wrap(landed & wraps[k], count + 1, wraps[k], course, batch.window(k), step)
+  } by {
+    leaps_over_wraps(cursors[k], waiting[k], count, wraps[k], course, batch.window(k), step)
   }
 }
 
@@ -378,5 +511,30 @@ proof fn shows_true_time(
     compares_in_two_parts(high, low, bound.ticks >> count, low_part(bound.ticks, count), 1 << count)
 
     if laps < watch.by_wraps.size { prove has_bit(watch.by_wraps[laps][lane], bit) }
+  }
+}
+
+proof fn shows_true_times(
+  timely: Row,
+  watch: Stopwatch,
+  bound: Bound,
+  clock: ClockBits,
+  course: Course,
+  batch: Batch,
+) {
+  require every k in 0..lanes { watch.has_timed(clock, course, batch.window(k), k) }
+  require bound.missing_bits.size == watch.low_bits.size, bound.high + 1 < watch.by_wraps.size
+  require every k in 0..lanes {
+    every bit in 0..64 { has_bit(timely[k], bit) == watch.shows_within(bound, k, bit) }
+  }
+
+  claim every k in 0..lanes {
+    every bit in 0..64 {
+      if course.ends_on_events(batch.window(k)) {
+        has_bit(timely[k], bit) == course.ends_within(clock, bound.ticks, batch.window(k), bit)
+      }
+    }
+  } by {
+    shows_true_time(watch, bound, clock, course, batch.window(k), k, bit)
   }
 }
