@@ -18,6 +18,10 @@ pub spec fn Landmarks.are_right(self, source: Block, query: Query) -> Bool {
     and @scores.are_right(source, @visited)
 }
 
+pub spec fn visits_all(visited: Windows, source: Block) -> Bool {
+  every slot in 0..source.slot_count() { visited.visits(slot / 64) }
+}
+
 // Every event of a slot's possession is in a window that's visited.
 pub spec fn visits_possession(visited: Windows, source: Block, slot: Int) -> Bool {
   every other in 0..source.slot_count() {

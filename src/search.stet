@@ -3,7 +3,7 @@ part proofs/search, proofs/tightest
 
 import ./action { Action, Choices }
 import ./block { Block, Reader }
-import ./landmarks { Landmarks, visits_possession }
+import ./landmarks { Landmarks, visits_all, visits_possession }
 import ./matching {
   Query, are_ends, ends_a_match, has_in_order, holds_an_end, is_as_tight, is_match, is_matched,
   is_tightest, is_within, latest_start, matched_count, matched_points, points_in,
@@ -97,13 +97,7 @@ pub simd fn find(
 
   source = reader.block
   slots = ends.slots()
-  prove every last in slots {
-    ends_a_match(source, query, none, last)
-      and has_wanted_around(places.wanted, source, query.wanted, last)
-  } by {
-    wanted_are_around(places, source, query, last)
-  }
-
+  proof ends_can_leap_back(slots, ends, places, source, query, limit)
   candidates = tightest_stretches(reader, query, places.wanted, slots)
   proof chosen_are_tightest(candidates, slots, ends, source, query, limit)
 
@@ -156,13 +150,7 @@ simd fn tightest_stretches(
   for done, last in ends {
     invariant best.size == ends.size + 2 and 0 <= count <= done
     invariant are_chosen(best[1..count + 1], source, query.wanted, ends, done)
-    invariant if count == 0 {
-      previous == -1
-    } else {
-      previous == source.first_possession + source.possession_of(best[count].1)
-        and least_ticks == source.tick_of(best[count].1) - source.tick_of(best[count].0)
-        and least_steps == matching.steps_in(best[count].0, best[count].1)
-    }
+    invariant is_last_chosen(previous, (least_ticks, least_steps), best, count, source)
 
     first = leap_back(source, query, wanted, last)
     proof matching.matches_make_sense(source, query, first, last)
@@ -199,8 +187,7 @@ inline fn choose(mask: Int, one: Int, other: Int) -> Int {
 // Marks the last event of each stretch that keeps the rules, and contains no other. It makes one
 // leap at a time, so it's slower than the sieve, but a possession can be of any length.
 pub fn find_ends(reader: Reader, places: Landmarks, query: Query) -> Marks {
-  proved require places.are_right(reader.block, query)
-  proved require every slot in 0..reader.block.slot_count() { places.visited.visits(slot / 64) }
+  proved require places.are_right(reader.block, query) and visits_all(places.visited, reader.block)
   claim are_ends(reader.block, query, none, result)
 
   source = reader.block
@@ -210,61 +197,50 @@ pub fn find_ends(reader: Reader, places: Landmarks, query: Query) -> Marks {
   // One try settles all the starts that have the same end, or no end, so that a possession's time
   // doesn't grow with the square of its length. Those before `unsettled` need no try of their own.
   var unsettled = 0, possession = Possession { number: 0, start: 0, end: 0 }
-  spec var tried = 0
   for done, start in starts {
-    invariant 64 * ends.words.size == source.slot_count()
-    invariant every last in 0..source.slot_count() {
-      if ends.has(last) { ends_a_match(source, query, none, last) }
-    }
-
-    invariant every at in 0..done { starts[at] < unsettled }
-    invariant every first in 0..unsettled { has_ends_from(ends, source, query, first) }
+    invariant is_settled(ends, source, query, unsettled)
+      and every at in 0..done { starts[at] < unsettled }
     invariant possession.end == 0
-      or (tried < unsettled and source.is_possession_at(possession, tried))
+      or any tried in 0..unsettled { source.is_possession_at(possession, tried) }
 
     if start < unsettled { continue }
-    prove source.is_one_of(query.wanted[0], start)
-    prove every first in unsettled..start { not source.is_one_of(query.wanted[0], first) } by {
-      prove not starts.has(first) and not places.wanted[0].has(first)
-    }
-
+    proof no_start_is_skipped(ends, starts, places, source, query, unsettled, done)
     if start >= possession.end { possession = reader.possession_at(start) }
-    prove source.is_possession_at(possession, start)
-    spec tried = start
-    spec before = ends
-    if earliest_end(source, places, query, possession, start) is some(last) {
-      proof wanted_are_around(places, source, query, last)
-      prove start <= latest_start(source, query.wanted, last) <= last
-      proof matching.possessions_are_unbroken(
-        source,
-        start,
-        latest_start(source, query.wanted, last),
-        last,
-      )
-      first = leap_back(source, query, places.wanted, last)
-      stretch = Stretch { first, last, ticks: reader.tick_at(last) - reader.tick_at(first) }
-      if is_allowed(reader, places, query, stretch) { ends.mark(last) }
-      proof earliest_end_decides(ends, source, query, start, last)
-      prove every slot in 0..source.slot_count() {
-        if before.has(slot) { ends.has(slot) }
-      }
-
-      unsettled = first + 1
-    } else {
-      proof later_starts_have_no_end(source, query, possession, start)
-      unsettled = possession.end
-    }
+    unsettled = try_start(edit ends, reader, places, query, possession, start)
   }
 
-  prove every first in 0..source.slot_count() {
-    if source.is_one_of(query.wanted[0], first) {
-      starts.has(first) and has_ends_from(ends, source, query, first)
-    }
-  } by {
-    prove places.wanted[0].has(first)
-  }
-
+  proof every_start_is_settled(ends, starts, places, source, query, unsettled)
   ends
+}
+
+// Marks the earliest end from `start`, if it ends a match. Returns the first slot that this doesn't
+// settle.
+inline fn try_start(
+  edit ends: Marks,
+  reader: Reader,
+  places: Landmarks,
+  query: Query,
+  possession: Possession,
+  start: Size,
+) -> Size {
+  proved require places.are_right(reader.block, query) and visits_all(places.visited, reader.block)
+  proved require reader.block.is_possession_at(possession, start)
+  proved require reader.block.is_one_of(query.wanted[0], start)
+  proved require is_settled(ends, reader.block, query, start)
+  claim result > start and is_settled(ends, reader.block, query, result)
+
+  source = reader.block
+  last = earliest_end(source, places, query, possession, start) else {
+    proof later_starts_have_no_end(source, query, possession, start)
+    return possession.end
+  }
+
+  proof can_leap_back(places, source, query, start, last)
+  first = leap_back(source, query, places.wanted, last)
+  stretch = Stretch { first, last, ticks: reader.tick_at(last) - reader.tick_at(first) }
+  if is_allowed(reader, places, query, stretch) { ends.mark(last) }
+  proof earliest_end_settles(ends, old ends, source, query, start, last)
+  first + 1
 }
 
 // Returns the earliest event by which all the actions have happened in order, in the possession
@@ -279,7 +255,7 @@ inline fn earliest_end(
   spec size = query.wanted.size
   proved require _source.is_possession_at(possession, start)
   proved require places.are_right(_source, query) and _source.is_one_of(query.wanted[0], start)
-  proved require every slot in 0.._source.slot_count() { places.visited.visits(slot / 64) }
+  proved require visits_all(places.visited, _source)
   claim if result is some(last) {
     has_in_order(_source, query.wanted, size, start, last)
       and none_end_before(_source, query.wanted, size, start, last)
@@ -332,13 +308,7 @@ inline fn leap_back(_source: Block, _query: Query, wanted: [Marks], last: Size) 
     invariant leads_on(_source, _query.wanted, step + 1, first, last)
 
     earlier = wanted[step].last(0, first) else panic("the leap forward passed this action")
-    proof {
-      spec before = matching.step_back(_source, _query.wanted, step + 2, start, first)
-      matching.possessions_are_unbroken(_source, start, before, last)
-      prove wanted[step].has(before)
-      leaps_back_once(_source, _query.wanted, step + 1, start, first, earlier, last)
-    }
-
+    proof last_mark_leads_on(wanted, _source, _query.wanted, step, first, earlier, last)
     first = earlier
   }
 

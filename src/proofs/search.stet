@@ -46,6 +46,72 @@ proof fn wanted_are_around(places: Landmarks, source: Block, query: Query, slot:
   claim has_wanted_around(places.wanted, source, query.wanted, slot)
 }
 
+// The last mark before a step's event is a place for the step before it.
+proof fn last_mark_leads_on(
+  marks: [Marks],
+  source: Block,
+  wanted: [Choices],
+  step: Int,
+  from: Int,
+  to: Int,
+  last: Int,
+) {
+  spec start = latest_start(source, wanted, last)
+
+  require start >= 0, source.possession_of(start) == source.possession_of(last)
+  require has_wanted_around(marks, source, wanted, last), 0 <= step < wanted.size - 1
+  require from <= last, has_in_order(source, wanted, step + 2, start, from)
+  require leads_on(source, wanted, step + 2, from, last)
+  require 0 <= to < from,
+    marks[step].has(to),
+    every slot in to + 1..from { not marks[step].has(slot) }
+
+  claim start <= to and source.is_one_of(wanted[step], to)
+  claim step == 0 or has_in_order(source, wanted, step + 1, start, to)
+  claim leads_on(source, wanted, step + 1, to, last)
+
+  spec before = matching.step_back(source, wanted, step + 2, start, from)
+  matching.possessions_are_unbroken(source, start, before, last)
+  prove marks[step].has(before)
+  leaps_back_once(source, wanted, step + 1, start, from, to, last)
+}
+
+proof fn ends_can_leap_back(
+  slots: [Size],
+  ends: Marks,
+  places: Landmarks,
+  source: Block,
+  query: Query,
+  limit: Int?,
+) {
+  require places.are_right(source, query), are_ends(source, query, limit, ends)
+  require every last in slots {
+    ends.has(last) and visits_possession(places.visited, source, last)
+  }
+
+  claim every last in slots {
+    ends_a_match(source, query, none, last)
+      and has_wanted_around(places.wanted, source, query.wanted, last)
+  } by {
+    wanted_are_around(places, source, query, last)
+  }
+}
+
+// Leaping back from the end of a stretch stays inside it, and so in its possession.
+proof fn can_leap_back(places: Landmarks, source: Block, query: Query, start: Int, last: Int) {
+  spec latest = latest_start(source, query.wanted, last)
+
+  require places.are_right(source, query), visits_all(places.visited, source)
+  require has_in_order(source, query.wanted, query.wanted.size, start, last)
+  require source.possession_of(start) == source.possession_of(last)
+
+  claim start <= latest <= last and source.possession_of(latest) == source.possession_of(last)
+  claim has_wanted_around(places.wanted, source, query.wanted, last)
+
+  wanted_are_around(places, source, query, last)
+  matching.possessions_are_unbroken(source, start, latest, last)
+}
+
 // No stretch of the first `count` actions that begins at `start` ends before `end`.
 spec fn none_end_before(
   source: Block,
@@ -95,6 +161,68 @@ spec fn has_ends_from(ends: Marks, source: Block, query: Query, first: Int) -> B
   }
 }
 
+// Each mark ends a match, and each match that begins before `end` holds a mark.
+spec fn is_settled(ends: Marks, source: Block, query: Query, end: Int) -> Bool {
+  64 * ends.words.size == source.slot_count()
+    and (every last in 0..source.slot_count() {
+      if ends.has(last) { ends_a_match(source, query, none, last) }
+    })
+    and every first in 0..end { has_ends_from(ends, source, query, first) }
+}
+
+// `starts` has each event that meets the first step, and no other, in order.
+spec fn are_starts(starts: [Size], places: Landmarks, source: Block, query: Query) -> Bool {
+  places.are_right(source, query)
+    and visits_all(places.visited, source)
+    and (every slot in starts { places.wanted[0].has(slot) })
+    and (every slot in 0..64 * places.wanted[0].words.size {
+      if places.wanted[0].has(slot) { starts.has(slot) }
+    })
+    and every later in 0..starts.size {
+      every earlier in 0..later { starts[earlier] < starts[later] }
+    }
+}
+
+proof fn no_start_is_skipped(
+  ends: Marks,
+  starts: [Size],
+  places: Landmarks,
+  source: Block,
+  query: Query,
+  unsettled: Int,
+  done: Int,
+) {
+  require are_starts(starts, places, source, query), is_settled(ends, source, query, unsettled)
+  require 0 <= done < starts.size, every at in 0..done { starts[at] < unsettled }
+  claim source.is_one_of(query.wanted[0], starts[done])
+  claim is_settled(ends, source, query, starts[done])
+
+  prove every first in unsettled..starts[done] { not source.is_one_of(query.wanted[0], first) } by {
+    prove not starts.has(first) and not places.wanted[0].has(first)
+  }
+}
+
+proof fn every_start_is_settled(
+  ends: Marks,
+  starts: [Size],
+  places: Landmarks,
+  source: Block,
+  query: Query,
+  unsettled: Int,
+) {
+  require are_starts(starts, places, source, query), is_settled(ends, source, query, unsettled)
+  require every start in starts { start < unsettled }
+  claim are_ends(source, query, none, ends)
+
+  prove every first in 0..source.slot_count() {
+    if source.is_one_of(query.wanted[0], first) {
+      starts.has(first) and has_ends_from(ends, source, query, first)
+    }
+  } by {
+    prove places.wanted[0].has(first)
+  }
+}
+
 // A stretch of several actions could as well begin at an earlier event that has the first of them.
 proof fn can_start_earlier(
   source: Block,
@@ -139,6 +267,29 @@ proof fn earliest_end_decides(ends: Marks, source: Block, query: Query, start: I
     }
 
     matching.inner_stretch_matches(source, query, first, last, latest, end)
+  }
+}
+
+proof fn earliest_end_settles(
+  ends: Marks,
+  before: Marks,
+  source: Block,
+  query: Query,
+  start: Int,
+  end: Int,
+) {
+  require has_in_order(source, query.wanted, query.wanted.size, start, end)
+  require none_end_before(source, query.wanted, query.wanted.size, start, end)
+  require is_settled(before, source, query, start), ends.words.size == before.words.size
+  require every slot in 0..source.slot_count() {
+    ends.has(slot) == (before.has(slot) or (slot == end and ends_a_match(source, query, none, end)))
+  }
+
+  claim is_settled(ends, source, query, latest_start(source, query.wanted, end) + 1)
+
+  earliest_end_decides(ends, source, query, start, end)
+  prove every slot in 0..source.slot_count() {
+    if before.has(slot) { ends.has(slot) }
   }
 }
 

@@ -30,6 +30,20 @@ spec fn stands_in_for(stretch: (Int, Int), source: Block, wanted: [Choices], las
     and is_as_tight(source, stretch, (latest_start(source, wanted, last), last))
 }
 
+// These are the possession's number and the looseness of the last stretch that's been chosen.
+spec fn is_last_chosen(
+  number: Int,
+  looseness: (Int, Int),
+  best: [(Int, Int)],
+  count: Int,
+  source: Block,
+) -> Bool {
+  if count == 0 { return number == -1 }
+  (first, last) = best.get(count) else return false
+  number == source.first_possession + source.possession_of(last)
+    and looseness == (source.tick_of(last) - source.tick_of(first), matching.steps_in(first, last))
+}
+
 // What's chosen after one more end.
 spec fn with_end(chosen: [(Int, Int)], source: Block, stretch: (Int, Int)) -> [(Int, Int)] {
   rival = chosen.last() else return [stretch]
