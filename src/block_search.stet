@@ -1,4 +1,6 @@
 // Searches one block: the sieve counts its matches, and the search finds those that are listed.
+part proofs/block_search
+
 import ./block { Block, Reader }
 import ./landmarks { Landmarks, Scores, marks_any, marks_each, visits_possession }
 import ./matching { Query, are_ends, is_match, is_within, matched_count, matched_points, steps_in }
@@ -95,42 +97,14 @@ pub fn find(source: Block, query: Query, to_beat: Looseness?) -> Outcome {
   Outcome { tally, listed: tighter(findings, source, query, to_beat, limit), reader }
 }
 
-// Every match that beats the bar is within the limit.
-spec fn lets_through(limit: Int?, source: Block, query: Query, bar: Looseness?) -> Bool {
-  every last in 0..source.slot_count() {
-    every first in 0..last + 1 {
-      if is_match(source, query, first, last) and beats(source, first, last, bar) {
-        is_within(source, limit, first, last)
-      }
-    }
-  }
-}
-
 // Returns the most ticks that a listed match can take. No stretch has fewer events than the query
 // has steps, so one that has just those can't be beaten on a tie.
 fn longest_listed(_source: Block, query: Query, to_beat: Looseness?) -> Int? {
   claim lets_through(result, _source, query, to_beat) and (result is none) == (to_beat is none)
 
-  prove every last in 0.._source.slot_count() {
-    every first in 0..last + 1 {
-      if is_match(_source, query, first, last) { steps_in(first, last) >= query.wanted.size - 1 }
-    }
-  } by {
-    matching.matches_make_sense(_source, query, first, last)
-  }
-
+  proof matches_have_an_event_a_step(_source, query)
   (ticks, steps) = try to_beat
   ticks - Int(steps < query.wanted.size)
-}
-
-proof fn no_lead_beats(leads: Marks, source: Block, query: Query, bar: Looseness?, limit: Int?) {
-  require are_ends(source, query, limit, leads), lets_through(limit, source, query, bar)
-  require leads.rank(64 * leads.words.size) == 0
-  claim is_list_of([], source, query, bar)
-
-  prove every slot in 0..source.slot_count() { not leads.has(slot) } by {
-    windows.ranks_grow(leads, slot, 64 * leads.words.size)
-  }
 }
 
 // Adds the scores to what the sieve located, in just the windows that have a lead.
@@ -155,18 +129,7 @@ fn around_leads(
 
   var with_leads = copy visited
   with_leads.narrow(leads)
-  prove every last in 0..64 * leads.words.size {
-    every other in 0..source.slot_count() {
-      if leads.has(last)
-          and source.has_event(other)
-          and source.possession_of(other) == source.possession_of(last) {
-        with_leads.visits(other / 64)
-      }
-    }
-  } by {
-    matching.short_possessions_fit(source, min(other, last), max(other, last))
-  }
-
+  proof lead_possessions_are_visited(leads, with_leads, source, _query, limit)
   scores = Scores.locate(source, with_leads)
   Landmarks { visited: with_leads, wanted, ruled_out, scores }
 }

@@ -356,14 +356,7 @@ pub simd fn tally(source: Block, query: ProofOnly<Query>, ends: Marks, visited: 
   claim result.points == matched_points(source, query, source.possessions.count)
 
   spec amounts = matched_by_window(source, query, visited.total)
-  prove every window in 0..visited.total {
-    if not visited.visits(window) or window == visited.total - 1 {
-      ends.at(window) == 0 and amounts[window] == 0 and covers_matched(0, source, query, window)
-    }
-  } by {
-    other_windows_are_unmatched(source, query, ends, visited, window)
-  }
-
+  proof unvisited_windows_are_unmatched(source, query, ends, visited)
   proof visits_add_up(visited, amounts)
 
   var matched = Marks.new(visited.total), possessions = rows.zeros
@@ -377,13 +370,7 @@ pub simd fn tally(source: Block, query: ProofOnly<Query>, ends: Marks, visited: 
     openings = row_of(k => spread_back(marked[k], starts[k]) & starts[k])
     counts = row_of(k => u64(openings[k].count_ones()))
     events = row_of(k => spread_on(openings[k], starts[k]))
-    prove every k in 0..lanes {
-      counts[k] == amounts[batch.window(k)]
-        and covers_matched(events[k], source, query, batch.window(k))
-    } by {
-      window_is_tallied(source, query, ends, batch.window(k))
-    }
-
+    proof batch_is_tallied(counts, events, source, query, ends, batch)
     proof batch_adds_up(visited, amounts, index, counts)
     possessions = rows.add(possessions, counts)
     matched.store(batch, events)

@@ -180,6 +180,31 @@ proof fn window_is_tallied(source: Block, query: Query, ends: Marks, window: Int
   events_are_matched(spread_on(openings, starts), openings, source, query, window, 64)
 }
 
+proof fn batch_is_tallied(
+  counts: Row,
+  events: Row,
+  source: Block,
+  query: Query,
+  ends: Marks,
+  batch: Batch,
+) {
+  require not source.possessions.has_long_possession, are_ends(source, query, none, ends)
+  require every k in 0..lanes { 0 <= batch.window(k) < source.slot_count() / 64 }
+  require every k in 0..lanes {
+    starts = source.possessions.starts.at(batch.window(k))
+    openings = spread_back(ends.at(batch.window(k)), starts) & starts
+    counts[k] == openings.count_ones() and events[k] == spread_on(openings, starts)
+  }
+
+  claim every k in 0..lanes {
+    first = 64 * batch.window(k)
+    counts[k] == matched_before(source, query, first + 64) - matched_before(source, query, first)
+      and covers_matched(events[k], source, query, batch.window(k))
+  } by {
+    window_is_tallied(source, query, ends, batch.window(k))
+  }
+}
+
 // The first few batches have the events of the possessions that match, and no other window has any.
 spec fn has_matched_events(
   matched: Marks,
@@ -222,6 +247,25 @@ proof fn other_windows_are_unmatched(
   openings_are_matched(0, source, query, ends, window)
   openings_are_counted(0, source, query, window, 64)
   events_are_matched(0, 0, source, query, window, 64)
+}
+
+proof fn unvisited_windows_are_unmatched(
+  source: Block,
+  query: Query,
+  ends: Marks,
+  visited: Windows,
+) {
+  require not source.possessions.has_long_possession, are_ends(source, query, none, ends)
+  require visits_matches(visited, source, query)
+  claim every window in 0..visited.total {
+    if not visited.visits(window) or window == visited.total - 1 {
+      ends.at(window) == 0
+        and matched_by_window(source, query, visited.total)[window] == 0
+        and covers_matched(0, source, query, window)
+    }
+  } by {
+    other_windows_are_unmatched(source, query, ends, visited, window)
+  }
 }
 
 // The points that the first `count` possessions scored before the slot `end`, if they have a match.
