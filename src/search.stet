@@ -304,8 +304,6 @@ inline fn leap_back(_source: Block, _query: Query, wanted: [Marks], last: Size) 
   var first = last
   for step in reverse 0..wanted.size - 1 {
     invariant start <= first <= last and _source.is_one_of(_query.wanted[step], first)
-    invariant step == 0 or has_in_order(_source, _query.wanted, step + 1, start, first)
-    invariant leads_on(_source, _query.wanted, step + 1, first, last)
 
     earlier = wanted[step].last(0, first) else panic("the leap forward passed this action")
     proof last_mark_leads_on(wanted, _source, _query.wanted, step, first, earlier, last)

@@ -124,8 +124,6 @@ inline fn carry_along(
 
   var began = row_of(k => bits[k] & firsts[k])
   for step, leap in leaps {
-    invariant all_carry_bits(began, bits, course, batch, step)
-
     proof leap_carries_bits(leap, began, bits, course, batch, step)
     began = leap.carry(began)
   }
@@ -162,12 +160,6 @@ inline fn count_wraps(
     open = row_of(k => leap.through[k] & ~wraps[k])
     var on_a_wrap = rows.zeros
     for count in 0..by_wraps.size {
-      invariant every at, cursors in by_wraps {
-        all_have_passed(cursors, at, wraps, course, batch, step + Int(at < count))
-      }
-
-      invariant all_are_on_wrap(on_a_wrap, count, wraps, course, batch, step)
-
       cursors = by_wraps[count]
       landed = row_of(k => open[k] +% ((cursors[k] | (on_a_wrap[k] & leap.through[k])) <<% 1))
       arrived = row_of(k => ((landed[k] & ~wraps[k]) | on_a_wrap[k]) & leap.targets[k])

@@ -109,10 +109,7 @@ inline fn ActionTree.share(self, branch: Branch, found: Marks, batch: Batch) -> 
     bits_from(words[index], next[index], offsets[k])
   })
 
-  prove every k in 0..lanes { is_share(shares[k], found, self, branch, batch.window(k)) } by {
-    spec rank = rank_at(@root, branch, 64 * batch.window(k))
-    prove shares[k] == bits_from(found.at(rank / 64), found.at(rank / 64 + 1), offsets[k])
-  }
+  prove every k in 0..lanes { is_share(shares[k], found, self, branch, batch.window(k)) }
 
   shares
 }

@@ -118,7 +118,6 @@ proof fn offsets_are_ranks(offsets: Row, tree: ActionTree, branch: Branch, first
     offsets[k] < 64 * lanes
       and 64 * (before / 64) + offsets[k] == rank_at(tree.root, branch, 64 * (first + k))
   } by {
-    prove has_counts(tree.window_ranks[first + k], tree.root, first, first + k)
     ranks_grow(tree.root, branch, 64 * first, 64 * (first + k))
   }
 }
@@ -260,7 +259,6 @@ proof fn ranks_event(root: Root, slot: Int, branch: Int, alike: u64) {
   claim rank_at(root, branch, slot)
     == rank_at(root, branch, 64 * window) + (alike & low_bits(bit)).count_ones()
 
-  members_are_in_branch(root, branch, window)
   bit_counts.counts_below(alike, bit)
   ranks_in_window(root, branch, window, bit)
 }

@@ -10,15 +10,6 @@ spec fn members(root: Root, branch: Int, window: Int) -> u64 {
   with_code(root[0].at(window), root[1].at(window), root[2].at(window), branch)
 }
 
-proof fn members_are_in_branch(root: Root, branch: Int, window: Int) {
-  require 0 <= branch < branch_count, window >= 0
-  claim members(root, branch, window)
-    == with_code(root[0].at(window), root[1].at(window), root[2].at(window), branch)
-  claim every slot in 64 * window..64 * window + 64 {
-    has_bit(members(root, branch, window), slot - 64 * window) == (branch_at(root, slot) == branch)
-  }
-}
-
 proof fn ranks_in_window(root: Root, branch: Int, window: Int, bit: Int) {
   require 0 <= branch < branch_count, window >= 0, 0 <= bit <= 64
   decreases bit
@@ -97,16 +88,6 @@ spec fn has_fields(fields: u64, low: u64, middle: u64, high: u64, end: Int) -> B
     }
 }
 
-proof fn fills_field(fields: u64, count: u64, branch: Branch) {
-  require branch >= first_deep_branch, count <= 64, fields >> field_shift(branch) == 0
-
-  spec filled = fields | (count <<% field_shift(branch))
-  claim field(filled, branch) == count and filled >> (field_shift(branch) + field_width) == 0
-  claim every earlier in first_deep_branch..branch_count {
-    if earlier < branch { field(filled, earlier) == field(fields, earlier) }
-  }
-}
-
 proof fn fills_fields(fields: Row, counts: Row, branch: Branch) {
   require branch >= first_deep_branch
   require every k in 0..lanes { counts[k] <= 64 and fields[k] >> field_shift(branch) == 0 }
@@ -117,8 +98,6 @@ proof fn fills_fields(fields: Row, counts: Row, branch: Branch) {
       and every earlier in first_deep_branch..branch {
         field(filled, earlier) == field(fields[k], earlier)
       }
-  } by {
-    fills_field(fields[k], counts[k], branch)
   }
 }
 
@@ -176,7 +155,6 @@ proof fn row_is_counted(root: Root, first: Int, counts: Row, sums: Row) {
         == rank_at(root, branch, 64 * (first + k + 1)) - rank_at(root, branch, 64 * (first + k))
     } by {
       ranks_by_word(root, branch, first + k)
-      members_are_in_branch(root, branch, first + k)
     }
   }
 

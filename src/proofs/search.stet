@@ -41,11 +41,6 @@ spec fn has_wanted_around(marks: [Marks], source: Block, wanted: [Choices], slot
   }
 }
 
-proof fn wanted_are_around(places: Landmarks, source: Block, query: Query, slot: Int) {
-  require places.are_right(source, query), visits_possession(places.visited, source, slot)
-  claim has_wanted_around(places.wanted, source, query.wanted, slot)
-}
-
 // The last mark before a step's event is a place for the step before it.
 proof fn last_mark_leads_on(
   marks: [Marks],
@@ -92,8 +87,6 @@ proof fn ends_can_leap_back(
   claim every last in slots {
     ends_a_match(source, query, none, last)
       and has_wanted_around(places.wanted, source, query.wanted, last)
-  } by {
-    wanted_are_around(places, source, query, last)
   }
 }
 
@@ -108,7 +101,6 @@ proof fn can_leap_back(places: Landmarks, source: Block, query: Query, start: In
   claim start <= latest <= last and source.possession_of(latest) == source.possession_of(last)
   claim has_wanted_around(places.wanted, source, query.wanted, last)
 
-  wanted_are_around(places, source, query, last)
   matching.possessions_are_unbroken(source, start, latest, last)
 }
 

@@ -153,13 +153,6 @@ spec fn marks_drops(wraps: u64, planes: [SavedBits], count: Int, window: Int) ->
   }
 }
 
-proof fn compares_plane(wraps: u64, planes: [SavedBits], count: Int, window: Int) {
-  require 0 <= count < planes.size, window >= 0, marks_drops(wraps, planes, count, window)
-
-  spec bits = planes[count].at(window)
-  claim marks_drops(is_less(bits, bits <<% 1, wraps), planes, count + 1, window)
-}
-
 // The first `count` planes have been subtracted and compared, in all a batch's windows.
 spec fn have_planes(
   low_bits: [Row],
@@ -220,7 +213,6 @@ proof fn times_plane(
       batch.window(k),
       last,
     )
-    compares_plane(wraps[k], planes, count, batch.window(k))
   }
 }
 

@@ -51,14 +51,6 @@ proof fn lists_every_bit(byte: u8, positions: [u32; lanes]) {
       ones_below(byte, bit) < byte.count_ones() and positions[ones_below(byte, bit)] == bit
     }
   }
-
-  prove every bit in 0..lanes {
-    if has_bit(byte, bit) {
-      ones_below(byte, bit) < byte.count_ones() and positions[ones_below(byte, bit)] == bit
-    }
-  } by {
-    bit_counts.ones_grow(byte, bit + 1, lanes)
-  }
 }
 
 proof fn picks_a_row(
