@@ -242,6 +242,8 @@ pub inline fn PossessionIndex.at(self, slot: Size) -> Possession {
   claim if has_event(@starts, slot) { are_bounds(result.start, result.end, @starts, slot) }
 
   (start, end) = (@start_of(slot), @end_of(slot))
+
+  // Possessions are defined by counting starts, so the prover needs induction here.
   proof if has_event(@starts, slot) { nearest_starts_are_bounds(@starts, slot, start, end) }
   Possession { number: @number_at(slot), start, end }
 }

@@ -160,6 +160,8 @@ simd fn tightest_stretches(
     wins =
       -(is_new | Int(ticks < least_ticks) | (Int(ticks == least_ticks) & Int(steps < least_steps)))
 
+    // These steps show the prover that the masks choose as `with_end` does with branches. They're
+    // about the loop's own variables, so a lemma would only repeat them.
     spec chosen = best[1..count + 1]
     proof chooses_once_more(chosen, source, query.wanted, ends, done)
     prove if count > 0 { chosen[count - 1] == best[count] and best[count].1 < last }
@@ -186,6 +188,8 @@ inline fn choose(mask: Int, one: Int, other: Int) -> Int {
 
 // Marks the last event of each stretch that keeps the rules, and contains no other. It makes one
 // leap at a time, so it's slower than the sieve, but a possession can be of any length.
+//
+// Its two lemmas show the prover that no match begins at a slot which isn't among the starts.
 pub fn find_ends(reader: Reader, places: Landmarks, query: Query) -> Marks {
   proved require places.are_right(reader.block, query) and visits_all(places.visited, reader.block)
   claim are_ends(reader.block, query, none, result)
@@ -266,27 +270,13 @@ inline fn earliest_end(
 
   end = possession.end
   var next = start
-  for count, action in places.wanted {
-    invariant start <= next <= end
-    invariant if count == 0 {
-      next == start
-    } else {
-      has_in_order(_source, query.wanted, count, start, next - 1)
-        and none_end_before(_source, query.wanted, count, start, next - 1)
-    }
+  for count, marks in places.wanted {
+    invariant start <= next <= end and has_leapt(_source, query.wanted, count, start, next)
 
-    prove every slot in next..end {
-      action.has(slot) == (_source.is_one_of(query.wanted[count], slot))
-    }
-
-    found = action.first(next, end)
+    found = marks.first(next, end)
 
     // Taking the first event that meets this step passes over no earlier end.
-    proof leaps_forward_once(_source, query.wanted, count, start, next, found else end)
-    proof if found is none {
-      none_end_later(_source, query.wanted, count + 1, size, start, end)
-    }
-
+    proof first_mark_is_earliest(places, _source, query, count, start, next, found, end)
     next = (try found) + 1
   }
 

@@ -81,7 +81,9 @@ pub fn Stopwatch.new(greatest: Bound) -> Stopwatch {
   }
 }
 
-// Times the stretches that begin at `firsts` and make these leaps.
+// Times the stretches that begin at `firsts` and make these leaps. From the lowest plane up, it
+// subtracts each stretch's first tick from its last, and notes where the clock drops, which is a
+// wrap.
 pub inline fn Stopwatch.time(
   edit self,
   clock: ClockBits,
@@ -100,6 +102,8 @@ pub inline fn Stopwatch.time(
 
     bits = plane.load(batch)
     began = carry_along(bits, firsts, leaps, proof_only(batch), course)
+
+    // The prover needs the old rows, to see that writing this plane leaves the lower ones alone.
     spec before = @low_bits
     @low_bits[index] = row_of(k => bits[k] ^ began[k] ^ borrows[k])
     proof times_plane(before, @low_bits, borrows, wraps, began, clock.planes, index, course, batch)

@@ -62,6 +62,8 @@ inline fn count_ranks(root: Root, starts: SavedBits) -> (Row, List<Row>, List<u6
 
     counts = count_members(low, middle, high)
     sums = running_sums(counts)
+
+    // The prover has to be shown that no field's sum runs over into the next field.
     proof row_is_counted(root, first, counts, sums)
     edit part = window_ranks[first..][..lanes]
     for k in 0..lanes { part[k] = sums[k] -% counts[k] }

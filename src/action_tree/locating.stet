@@ -6,7 +6,12 @@ pub spec fn ActionTree.locates(self, actions: ActionSet, window: Int, word: u64)
   every bit in 0..64 { has_bit(word, bit) == @is_one_of(actions, 64 * window + bit) }
 }
 
-// Marks the events that have one of these actions, in just these windows.
+// Marks the events that have one of these actions, in just these windows. A shallow branch has one
+// action, so the root alone says where it is. A deep one's leaves are found among its own events,
+// and then spread back out to their slots.
+//
+// The prover needs a lemma for each kind of branch, to get from its bits to the slots' symbols, and
+// one more to get from symbols to actions.
 pub simd fn ActionTree.locate(self, actions: ActionSet, windows: Windows) -> Marks {
   require windows.total == @starts.word_count()
   claim result.words.size == windows.total

@@ -13,6 +13,8 @@ pub inline fn ActionTree.action_at(self, slot: Size) -> Action {
   alike = (low ^ (first -% 1)) & (middle ^ (second -% 1)) & (high ^ (third -% 1))
   rank = @rank(branch, window) +% u64((alike & low_bits(bit)).count_ones())
   position = Int(rank & flip_unless(Int(branch < first_deep_branch), 0))
+
+  // The prover has to be shown that this is the rank by which `action_in` is defined.
   proof ranks_event(@root, slot, branch, alike)
   prove if branch >= first_deep_branch { position == rank_at(@root, branch, slot) }
 

@@ -36,6 +36,8 @@ pub simd fn ActionTree.points_of(self, marks: Marks, windows: Windows) -> Size {
     (low, high) = (@share(scoring_branch, ones, batch), @share(scoring_branch, twos, batch))
     scored =
       row_of(k => u64((marked[k] & low[k]).count_ones() + 2 * (marked[k] & high[k]).count_ones()))
+
+    // The prover needs induction to get from bits to a window's points, and from those to the sum.
     proof batch_is_scored(scored, marked, low, high, self, marks, batch)
     proof batch_adds_up(windows, amounts, index, scored)
     points = rows.add(points, scored)

@@ -144,6 +144,42 @@ proof fn none_end_later(
   if count < later { none_end_later(source, wanted, count, later - 1, start, end) }
 }
 
+// From `start`, the first `count` steps are met at the earliest just before `next`.
+spec fn has_leapt(source: Block, wanted: [Choices], count: Int, start: Int, next: Int) -> Bool {
+  if count == 0 { return next == start }
+  has_in_order(source, wanted, count, start, next - 1)
+    and none_end_before(source, wanted, count, start, next - 1)
+}
+
+proof fn first_mark_is_earliest(
+  places: Landmarks,
+  source: Block,
+  query: Query,
+  count: Int,
+  start: Int,
+  next: Int,
+  found: Size?,
+  end: Int,
+) {
+  require places.are_right(source, query), visits_all(places.visited, source)
+  require 0 <= count < query.wanted.size,
+    0 <= start <= next,
+    source.is_one_of(query.wanted[0], start)
+  require has_leapt(source, query.wanted, count, start, next)
+  require found is not some(slot) or (next <= slot and places.wanted[count].has(slot))
+  require every slot in next..(found else end) { not places.wanted[count].has(slot) }
+  claim if found is some(slot) {
+    has_leapt(source, query.wanted, count + 1, start, slot + 1)
+  } else {
+    none_end_before(source, query.wanted, query.wanted.size, start, end)
+  }
+
+  leaps_forward_once(source, query.wanted, count, start, next, found else end)
+  if found is none {
+    none_end_later(source, query.wanted, count + 1, query.wanted.size, start, end)
+  }
+}
+
 // Each match that begins at this slot holds a marked end.
 spec fn has_ends_from(ends: Marks, source: Block, query: Query, first: Int) -> Bool {
   every last in first..source.slot_count() {
