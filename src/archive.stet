@@ -15,6 +15,7 @@ import crc
 import io
 import system
 import ./block { Block }
+import ./checksum
 import ./old_format
 
 const magic = "plays v3"
@@ -24,9 +25,8 @@ const old_magic = "plays v1"
 const number_size = 8
 const header_size = block.alignment
 const old_header_size = old_magic.size + number_size
-const checksum_size = 4
 const v2_entry_size = 2 * number_size
-const v3_entry_size = v2_entry_size + checksum_size
+const v3_entry_size = v2_entry_size + checksum.size
 
 pub type Unreadable = not_an_archive | wrong_size | damaged_season(Int)
 
@@ -80,7 +80,7 @@ pub fn save<E>(
       unwritten.extend(rest)
       entries.put_le64(u64(season))
       entries.put_le64(u64(bytes.size))
-      entries.extend(bytes[bytes.size - checksum_size..])
+      entries.extend(bytes[bytes.size - checksum.size..])
     })
 
     entries.put_le64(u64(entries.size / v3_entry_size))
@@ -135,7 +135,7 @@ pub fn open(path: Path) -> Archive {
 
 fn find_blocks(file: io.File, is_v2: Bool) -> List<List<Part>> {
   entry_size = if is_v2 { v2_entry_size } else { v3_entry_size }
-  entries_end = file.size() - number_size - checksum_size
+  entries_end = file.size() - number_size - checksum.size
   if entries_end < header_size { fail Unreadable.wrong_size }
   block_count = read_number(file, entries_end)
   if block_count > (entries_end - header_size) / entry_size { fail Unreadable.wrong_size }
@@ -143,10 +143,10 @@ fn find_blocks(file: io.File, is_v2: Bool) -> List<List<Part>> {
   blocks_end = entries_end - block_count * entry_size
   checked_size = entries_end - blocks_end + number_size
   header = file.read_exact(0, header_size) else fail Unreadable.wrong_size
-  tail = file.read_exact(blocks_end, checked_size + checksum_size) else fail Unreadable.wrong_size
-  checksum = crc.crc32c(crc.crc32c(0, header), tail[..checked_size])
+  tail = file.read_exact(blocks_end, checked_size + checksum.size) else fail Unreadable.wrong_size
+  expected = crc.crc32c(crc.crc32c(0, header), tail[..checked_size])
   season_count = number_at(header, magic.size)
-  if checksum != tail.load_le32(checked_size) or season_count > block_count {
+  if expected != tail.load_le32(checked_size) or season_count > block_count {
     fail Unreadable.wrong_size
   }
 
@@ -178,8 +178,9 @@ fn find_old_seasons(file: io.File) -> List<List<Part>> {
     size = read_number(file, offset)
     offset += number_size
     if size > file_size - offset { fail Unreadable.wrong_size }
-    checksum = checksum_before(file, offset + size)
-    seasons.push([Part { season: index + 1, offset, size, checksum }])
+    seasons.push([
+      Part { season: index + 1, offset, size, checksum: checksum_before(file, offset + size) },
+    ])
     offset += size
   }
 
@@ -189,7 +190,7 @@ fn find_old_seasons(file: io.File) -> List<List<Part>> {
 
 // The earlier formats list no checksums, so a part is held to the one that it has when it's opened.
 fn checksum_before(file: io.File, end: Int) -> u32 {
-  bytes = file.read_exact(end - checksum_size, checksum_size) else fail Unreadable.wrong_size
+  bytes = file.read_exact(end - checksum.size, checksum.size) else fail Unreadable.wrong_size
   bytes.load_le32(0)
 }
 
@@ -237,7 +238,7 @@ pub fn Archive.read_part<E>(self, part: Part, edit buffer: List<u8>, visit: fn(B
 
   bytes = buffer[..part.size]
   damage = Unreadable.damaged_season(part.season)
-  if bytes.le32(bytes.size - checksum_size) != part.checksum { fail damage }
+  if checksum.saved_in(bytes) != part.checksum { fail damage }
   if not @is_old {
     return visit(block.decode(bytes, @is_imported) else fail damage)
   }

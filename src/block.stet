@@ -13,6 +13,7 @@
 import crc
 import ./action { Action }
 import ./action_tree { ActionTree }
+import ./checksum
 import ./clock_bits { ClockBits, ClockIndex, PlaneCount }
 import ./events { Events }
 import ./game_clock { GameTime }
@@ -22,7 +23,6 @@ import ./team { Team }
 import ./windows { SavedBits }
 
 const numbers_size = 32
-const checksum_size = 4
 
 // A block is read faster if it starts on a line of the processor's cache.
 pub const alignment = 64
@@ -83,14 +83,13 @@ pub spec fn Block.team_of(self, possession: Int) -> Team? { (try @sheet).team_of
 pub fn decode(bytes: [u8], is_imported: Bool = false) -> Block? {
   // No block is searched unless its checksum is right.
   claim if result is not none {
-    bytes.size >= checksum_size
-      and crc.crc32c(0, bytes[..bytes.size - checksum_size])
-        == bytes.load_le32(bytes.size - checksum_size)
+    bytes.size >= checksum.size
+      and crc.crc32c(0, bytes[..bytes.size - checksum.size])
+        == bytes.load_le32(bytes.size - checksum.size)
   }
 
-  if bytes.size < numbers_size + checksum_size { return none }
-  checked = bytes[..bytes.size - checksum_size]
-  if crc.crc32c(0, checked) != bytes.load_le32(checked.size) { return none }
+  checked = try checksum.verify(bytes)
+  if checked.size < numbers_size { return none }
 
   words = checked[..checked.size - numbers_size]
   window_count = try Size.of(checked.load_le64(words.size))
@@ -220,12 +219,12 @@ simd fn Writer.add_block(edit self, actions: [u8], ticks: [Int], spans: [Span], 
   plane_count = clock_bits.write(edit bytes, ticks, spans)
   action_tree.write(edit bytes, actions, spans)
   if sheet is some(draft) { draft.write(edit bytes) }
-  bytes.grow_by((-bytes.size - numbers_size - checksum_size).floor_mod(alignment), 0)
+  bytes.grow_by((-bytes.size - numbers_size - checksum.size).floor_mod(alignment), 0)
   for number in [spans.size, plane_count, @possession_count, ticks[0]] {
     bytes.put_le64(u64(number))
   }
 
-  bytes.put_le32(crc.crc32c(0, bytes))
+  checksum.append(edit bytes)
   @blocks.push(bytes)
 }
 

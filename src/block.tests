@@ -89,7 +89,7 @@ test "any flipped bit, and any cut, is refused" {
 
 fn expect_refused_or_searchable(changes: [(u16, u8)]) {
   var bytes = small_block()
-  bytes.truncate(bytes.size - checksum_size)
+  bytes.truncate(bytes.size - checksum.size)
   for (at, byte) in changes { bytes[Int(at) % bytes.size] = byte }
   bytes.put_le32(crc.crc32c(0, bytes))
 
@@ -113,7 +113,7 @@ test "changed bytes with a mended checksum are refused, or can be searched" (
 }
 
 test "so is any one changed byte" {
-  for at in 0..small_block().size - checksum_size {
+  for at in 0..small_block().size - checksum.size {
     for byte in [0, 1, 6, 56, 255] { expect_refused_or_searchable([(u16(at), u8(byte))]) }
   }
 }

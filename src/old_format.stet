@@ -9,23 +9,21 @@
 //   4 bytes   the CRC-32C of all that
 //
 // A vector of n bits takes n / 64 + 1 words of 8 bytes.
-import crc
 import ./action { Action }
 import ./block { Writer }
+import ./checksum
 import ./events { Events }
 import ./rows { bits_from, low_bits }
 import ./windows { SavedBits }
 
 const header_size = 16
-const checksum_size = 4
 const depth = 5
 const events_per_block = 1 << 15
 
 // Returns none if the bytes are damaged.
 pub fn to_blocks(bytes: [u8]) -> List<List<u8>>? {
-  if bytes.size < header_size + checksum_size { return none }
-  checked = bytes[..bytes.size - checksum_size]
-  if crc.crc32c(0, checked) != bytes.load_le32(checked.size) { return none }
+  checked = try checksum.verify(bytes)
+  if checked.size < header_size { return none }
 
   size = try Size.of(checked.load_le64(0))
   clock_size = try Size.of(checked.load_le64(8))

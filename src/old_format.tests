@@ -1,3 +1,4 @@
+import crc
 import ./plain_old_format { encode, encode_parts }
 import ./samples { Event, Step }
 
@@ -62,7 +63,7 @@ test "parts that don't describe the same events are refused" {
 
 test "changed bytes with a mended checksum are refused, or can be read" (changes: List<(u8, u8)>) {
   var bytes = small_season()
-  bytes.truncate(bytes.size - checksum_size)
+  bytes.truncate(bytes.size - checksum.size)
   for (at, byte) in changes.first_items(3) { bytes[Int(at) % bytes.size] = byte }
   bytes.put_le32(crc.crc32c(0, bytes))
 
