@@ -1,7 +1,7 @@
 import random
 import system { FakeDisk }
 import ./action { Action }
-import ./plain_archive { file_of, old_file_of }
+import ./plain_archive { file_of, v1_file_of }
 import ./samples { Event }
 
 with Fs, Disk, FileInfo, FileControl = FakeDisk.new()
@@ -12,6 +12,7 @@ type Season = List<List<Event>>
 fn saved(seasons: [Season]) -> List<u8> {
   save(
     "saved",
+    :v3,
     seasons.size,
     fill: add => for index, season in seasons {
       for bytes in samples.blocks_of(season, 1) { add(index + 1, bytes) }
@@ -38,7 +39,7 @@ fn Archive.possessions(self, season: Int) -> Season {
 fn in_each_format(seasons: [Season]) -> List<List<u8>> {
   blocks = seasons.map(season => samples.blocks_of(season, 1))
   imported = seasons.map(season => samples.imported_blocks_of(samples.as_played(season), 1))
-  [old_file_of(seasons), file_of(blocks, version: 2), saved(seasons), file_of(imported, version: 4)]
+  [v1_file_of(seasons), file_of(blocks, version: 2), saved(seasons), file_of(imported, version: 4)]
 }
 
 test "a file that's overwritten while it's open doesn't give the other file's seasons" {
@@ -121,7 +122,7 @@ test "a file that names the wrong format is refused" {
 
 test "a file that's put there while seasons are being saved isn't replaced" {
   if each(false, true) { _ = saved([samples.season_of("pass@0")]) }
-  expect save("saved", 1, fill: add => {
+  expect save("saved", :v3, 1, fill: add => {
     add(1, samples.blocks_of(samples.season_of("pass@0"))[0])
     overwrite("saved", "game,quarter\n")
   }) fails WouldDestroy { name: "saved" }

@@ -80,7 +80,7 @@ pub spec fn Block.possession_of(self, slot: Int) -> Int {
 pub spec fn Block.team_of(self, possession: Int) -> Team? { (try @sheet).team_of(possession) }
 
 // Returns none if the bytes are damaged.
-pub fn decode(bytes: [u8], is_imported: Bool = false) -> Block? {
+pub fn decode(bytes: [u8], has_scoresheet: Bool = false) -> Block? {
   // No block is searched unless its checksum is right.
   claim if result is not none {
     bytes.size >= checksum.size
@@ -114,7 +114,7 @@ pub fn decode(bytes: [u8], is_imported: Bool = false) -> Block? {
   prove clock.fits(starts)
 
   var sheet: Scoresheet? = none, padding = rest
-  if is_imported {
+  if has_scoresheet {
     last_tick = clock.index(starts, false).tick_at(try possessions.last_event())
     (sheet, padding) = try Scoresheet.of(rest, possessions.count, first_tick, last_tick)
   }

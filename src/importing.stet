@@ -35,9 +35,9 @@ pub fn save(path: Path, sources: [Path]) -> Saved {
   var saved = Saved {}
   archive.save(
     path,
+    :v4,
     sources.size,
-    is_imported: true,
-    fill: add => for index, source in sources {
+    add => for index, source in sources {
       var recorder = Recorder {}
       read_plays(source, play => {
         recorder.add(play)

@@ -1,7 +1,7 @@
 // Searches all the seasons of a file, on all cores, and prints the matches and their points.
 import cores
 import sorted
-import ./archive { Archive, Part }
+import ./archive { Archive, Job }
 import ./block { Block }
 import ./block_search
 import ./match_table
@@ -70,7 +70,7 @@ pub fn print_tightest(seasons: Archive, query: Query, top: Size) {
   check_team(query, ranking.totals)
   ranking.keep_tightest()
   if not ranking.rows.is_empty() {
-    output.print(match_table.heading(seasons.is_imported))
+    output.print(match_table.heading(seasons.has_teams()))
     output.write_with(add => for row in ranking.rows { add(row.line) })
     output.print("")
   }
@@ -112,14 +112,10 @@ fn Ranking.keep_tightest(edit self) {
   if @rows.size == @top { @to_beat = @rows.last()?.looseness else (0, 0) }
 }
 
-// A season is checked before any of its parts is listed, so that none of a damaged one is printed.
-// One in the old format is a single part, which is checked as it's read.
-type Job = check(season: Int) | list(Part)
-
 type Page { lines: List<u8> = [], totals: Totals = Totals.new() }
 
 // Prints every match in the order it was played. Each block is printed as soon as it's ready, so
-// the whole list is never in memory.
+// the whole list is never in memory. No row of a damaged season is printed.
 pub fn print_all(seasons: Archive, query: Query) {
   // Totals are only printed if every block that was read was sound.
   claim if fails { Totals.summary never called or output.print failed _ }
@@ -127,20 +123,14 @@ pub fn print_all(seasons: Archive, query: Query) {
     Archive.read_part never failed and Archive.read_season never failed
   }
 
-  var jobs = List<Job>()
-  for season in seasons.season_numbers() {
-    if not seasons.is_old { jobs.push(:check(season)) }
-    for part in seasons.parts(season) { jobs.push(:list(part)) }
-  }
-
   all = cores.fold(
-    jobs,
+    seasons.jobs(),
     :in_order,
     Totals.new(),
     job => run_job(seasons, job, query),
     (edit total, take page) => {
       if total.matched.possessions == 0 and not page.lines.is_empty() {
-        output.print(match_table.heading(seasons.is_imported))
+        output.print(match_table.heading(seasons.has_teams()))
       }
 
       output.write(page.lines)
@@ -161,7 +151,7 @@ fn run_job(seasons: Archive, job: Job, query: Query) -> Page {
   var page = Page {}, buffer = List<u8>()
   match job {
     :check(season) => seasons.read_season(season, _ => {})
-    :list(part) => seasons.read_part(part, edit buffer, next => page.add(next, part.season, query))
+    :read(part) => seasons.read_part(part, edit buffer, next => page.add(next, part.season, query))
   }
 
   page

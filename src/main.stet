@@ -148,7 +148,7 @@ fn show(path: Path, season_number: Int, possession_number: Int?) {
     fail cli.invalid("plays", "that season's possessions are numbered 1 to {count}")
   }
 
-  output.print(report.event_heading(seasons.is_imported))
+  output.print(report.event_heading(seasons.has_teams()))
   seasons.read_season(season_number, next => print_events(next, possession_number))
 }
 

@@ -1,7 +1,7 @@
 // The simulated machines on which tests run the real main, and the tests of the command line
 // itself. What the commands do is tested in commands/.
 import server/scenarios { CommandResult, read_file_bytes, run_command, write_file }
-import ./plain_archive { file_of, old_file_of }
+import ./plain_archive { file_of, v1_file_of }
 import ./sample_csvs { Csvs, last_minute, scouted }
 import ./samples { Played }
 
@@ -33,7 +33,7 @@ pub fn with_drills(scene: fn()) {
     file_of(seasons.map(season => samples.blocks_of(season))),
     file_of(seasons.map(season => samples.blocks_of(season, 1))),
     file_of(seasons.map(season => samples.blocks_of(season, 1)), version: 2),
-    old_file_of(seasons),
+    v1_file_of(seasons),
   )
 
   with_machine(() => {
@@ -61,7 +61,7 @@ pub fn import_league(seasons: [List<Played>]) {
 }
 
 // These are what `make league --seasons 2 --games 1` wrote in the earlier formats.
-pub const old_league: [u8] = embed "../test/league.v1"
+pub const v1_league: [u8] = embed "../test/league.v1"
 pub const v2_league: [u8] = embed "../test/league.v2"
 
 pub fn printed(text: Str) -> CommandResult { CommandResult { stdout: "{text}\n" } }

@@ -67,7 +67,7 @@ fn Plan.play(self, team: Int) {
 }
 
 fn Plan.save(self, path: Path) {
-  archive.save(path, @season_count, add => {
+  archive.save(path, :v3, @season_count, add => {
     for done in 0..@season_count by wave_size {
       for _ in 0..round_count(@games) {
         for team in 0..@team_count {

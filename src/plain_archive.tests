@@ -1,6 +1,6 @@
 // Writes whole files in each format, for tests to read.
 import crc
-import ./plain_old_format
+import ./plain_v1_format
 import ./samples { Event }
 
 // Returns a file whose seasons have these blocks, in format 2, 3 or 4.
@@ -20,10 +20,10 @@ pub fn file_of(seasons: [List<List<u8>>], version: Int = 3) -> List<u8> {
   concat([header, body, entries, crc.crc32c(0, header + entries).le_bytes()])
 }
 
-pub fn old_file_of(seasons: [List<List<Event>>]) -> List<u8> {
+pub fn v1_file_of(seasons: [List<List<Event>>]) -> List<u8> {
   var file = concat(["plays v1", u64(seasons.size).le_bytes()])
   for possessions in seasons {
-    bytes = plain_old_format.encode(possessions)
+    bytes = plain_v1_format.encode(possessions)
     file.put_le64(u64(bytes.size))
     file.extend(bytes)
   }

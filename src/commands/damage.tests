@@ -1,8 +1,8 @@
 // A damaged file is refused, and gives no totals.
 import server/scenarios { read_file_bytes, run_command, write_file }
 import ../block
-import ../main { old_league, refusal, with_league, with_machine }
-import ../plain_archive { file_of, old_file_of }
+import ../main { v1_league, refusal, with_league, with_machine }
+import ../plain_archive { file_of, v1_file_of }
 import ../samples
 
 test "a file that's missing, foreign or damaged is refused" with scenarios {
@@ -13,10 +13,10 @@ test "a file that's missing, foreign or damaged is refused" with scenarios {
       == refusal(1, "that isn't a file of seasons, which `plays make` writes")
 
     whole = read_file_bytes("league") else panic("it was saved")
-    wrong_size = refusal(1, "the file is damaged: it's been cut short, or added to")
+    cut_or_added_to = refusal(1, "the file is damaged: it's been cut short, or added to")
     for size in [8, 16, 20, 24, whole.size - 1] {
       write_file("damaged", whole[..size])
-      expect run_command("actions damaged") == wrong_size
+      expect run_command("actions damaged") == cut_or_added_to
     }
 
     // These are in the number of seasons, the first block's season, size and checksum, and the
@@ -36,7 +36,7 @@ test "a file that's missing, foreign or damaged is refused" with scenarios {
       var changed = copy whole
       changed[at] = u8(byte)
       write_file("damaged", changed)
-      expect run_command("actions damaged") == wrong_size
+      expect run_command("actions damaged") == cut_or_added_to
     }
 
     var flipped = copy whole
@@ -53,24 +53,24 @@ test "a file that's missing, foreign or damaged is refused" with scenarios {
 
 test "a v1 file that's damaged is refused" with scenarios {
   with_machine(() => {
-    wrong_size = refusal(1, "the file is damaged: it's been cut short, or added to")
-    for size in [8, 16, 20, 24, old_league.size - 1] {
-      write_file("old", old_league[..size])
-      expect run_command("actions old") == wrong_size
+    cut_or_added_to = refusal(1, "the file is damaged: it's been cut short, or added to")
+    for size in [8, 16, 20, 24, v1_league.size - 1] {
+      write_file("v1", v1_league[..size])
+      expect run_command("actions v1") == cut_or_added_to
     }
 
     // These are in the number of seasons, and in the first season's size.
     for (at, byte) in [(8, 1), (8, 3), (15, 255), (22, 1), (23, 255)] {
-      var changed = copy old_league
+      var changed = copy v1_league
       changed[at] = u8(byte)
-      write_file("old", changed)
-      expect run_command("actions old") == wrong_size
+      write_file("v1", changed)
+      expect run_command("actions v1") == cut_or_added_to
     }
 
-    var flipped = copy old_league
+    var flipped = copy v1_league
     flipped[flipped.size - 100] ^= 1
-    write_file("old", flipped)
-    expect run_command("find old pass") == refusal(1, "the file is damaged, in season 2")
+    write_file("v1", flipped)
+    expect run_command("find v1 pass") == refusal(1, "the file is damaged, in season 2")
   })
 }
 
@@ -121,7 +121,7 @@ test "a flipped bit in any byte of a file is refused, in any format" with scenar
   file = each(
     file_of(blocks),
     file_of(blocks, version: 2),
-    old_file_of(seasons),
+    v1_file_of(seasons),
     file_of(imported, version: 4),
   )
   command = each("find league pass", "find league pass --all")

@@ -1,6 +1,6 @@
 // What `make` saves.
 import server/scenarios { read_file_bytes, run_command, write_file }
-import ../main { old_league, v2_league, with_league }
+import ../main { v1_league, v2_league, with_league }
 import ../plain_simulation
 
 test "a season is the same however many others are made with it" with scenarios {
@@ -19,11 +19,11 @@ test "a season is the same however many others are made with it" with scenarios 
 
 test "a file that the old program made has the same events as a new one" with scenarios {
   with_league(() => {
-    write_file("old", old_league)
+    write_file("v1", v1_league)
     write_file("v2", v2_league)
     for command in ["show FILE 1", "show FILE 2", "actions FILE", "find FILE pass drive --all"] {
       expected = run_command(command.replace("FILE", "league"))
-      for name in ["old", "v2"] {
+      for name in ["v1", "v2"] {
         expect run_command(command.replace("FILE", name)) == expected
       }
     }

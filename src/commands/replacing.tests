@@ -2,7 +2,7 @@
 import server/scenarios {
   CommandResult, check_all_or_nothing, check_concurrent, read_file_bytes, run_command, write_file,
 }
-import ../main { old_league, printed, refusal, v2_league, with_imported, with_league, with_machine }
+import ../main { v1_league, printed, refusal, v2_league, with_imported, with_league, with_machine }
 import ../sample_csvs { last_minute, two_seasons }
 
 fn not_replaced(name: Str) -> CommandResult {
@@ -83,7 +83,7 @@ test "FILE is replaced just if it has a format's name, and a zero in the next ei
 test "a file of seasons in any format is replaced" with scenarios {
   with_imported(last_minute, () => {
     expect run_command("make made --games 1").exit_code == 0
-    for file in [old_league, v2_league] { expect_replaced(file, true) }
+    for file in [v1_league, v2_league] { expect_replaced(file, true) }
     for name in ["made", "league"] {
       expect_replaced(read_file_bytes("./{name}") else panic("it was saved"), true)
     }

@@ -1,5 +1,5 @@
 import crc
-import ./plain_old_format { encode, encode_parts }
+import ./plain_v1_format { encode, encode_parts }
 import ./samples { Event, Step }
 
 fn decode(bytes: [u8]) -> List<List<Event>>? {

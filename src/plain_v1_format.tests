@@ -1,4 +1,4 @@
-// Writes a season as the program used to, a bit at a time, for tests to read.
+// Writes a season in the format v1, a bit at a time, for tests to read.
 import crc
 import ./samples { Event }
 
