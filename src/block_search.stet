@@ -4,9 +4,9 @@ part proofs/block_search
 import ./block { Block, Reader }
 import ./landmarks { Landmarks, Scores, marks_any, marks_each, visits_possession }
 import ./matching { Query, are_ends, is_match, is_within, matched_count, matched_points, steps_in }
-import ./report { Tally }
 import ./search { Findings, Looseness, Match, are_in_order, is_right, lists_matches }
 import ./sieve { Sifted }
+import ./tally { Tally }
 import ./windows { Marks, Windows }
 
 // The tally of all a block's matches, and those that are to be listed. There may be no reader if

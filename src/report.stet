@@ -1,10 +1,8 @@
 // Puts what a search found into words.
-import ./block { Block, Reader }
+import ./block { Reader }
 import ./game_clock { GameTime }
-import ./landmarks
-import ./matching
 import ./possession_bits { Possession }
-import ./search { Findings }
+import ./tally { Tally }
 import ./team { Team }
 import ./windows { next_slot }
 
@@ -42,32 +40,6 @@ pub fn add_cell(edit line: Text, cell: Str, width: Int) {
   line.add("{cell}  ")
 }
 
-// A number of possessions, and the points that they scored.
-pub data Tally { possessions: Int = 0, points: Int = 0 }
-
-pub fn Tally.add(edit self, other: Tally) {
-  @possessions += other.possessions
-  @points += other.points
-}
-
-pub fn Tally.of_findings(findings: Findings) -> Tally {
-  Tally { possessions: findings.matches.size, points: findings.points }
-}
-
-// Counts all the block's possessions, or only one team's.
-pub fn Tally.of_block(source: Block, only: Team?) -> Tally {
-  claim result.possessions == matching.searched_count(source, only, source.possessions.count)
-  claim result.points == matching.points_before(source, only, source.slot_count())
-
-  if only is some(wanted) {
-    proof matching.sheet_counts_searched(source, wanted, source.possessions.count)
-    possessions = source.sheet?.count(wanted) else 0
-    return Tally { possessions, points: landmarks.team_points(source, wanted) }
-  }
-
-  Tally { possessions: source.possessions.count, points: landmarks.all_points(source) }
-}
-
 pub fn summary(matched: Tally, searched: Tally, only: Team?) -> Text {
   out_of = searched.possessions.with_commas()
   if matched.possessions == 0 { return "Matching possessions: 0 of {out_of}" }
@@ -76,13 +48,14 @@ pub fn summary(matched: Tally, searched: Tally, only: Team?) -> Text {
   """
     Matching possessions: {matched.possessions.with_commas()} of {out_of}
     Points they scored: {matched.points.with_commas()}
-    Points per possession: {matched.average()}, against {searched.average()} for {all} possessions
+    Points per possession: {average(matched)}, against {average(searched)} for {all} possessions
     """
 }
 
 type Average = Decimal(2)
 
-fn Tally.average(self) -> Text {
-  average = Average.from_ratio(@points, @possessions, :half_up) else panic("there are possessions")
-  average.text()
+fn average(tally: Tally) -> Text {
+  rounded = Average.from_ratio(tally.points, tally.possessions, :half_up)
+    else panic("there are possessions")
+  rounded.text()
 }

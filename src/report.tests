@@ -10,8 +10,7 @@ test "points per possession that are halfway between two hundredths are rounded 
 test "points per possession are the nearest hundredth, with two places" {
   for possessions in 1..=200 {
     for points in 0..=3 * possessions {
-      (whole, some(places)) =
-        Tally { possessions, points }.average().cut('.') else panic("no point")
+      (whole, some(places)) = average(Tally { possessions, points }).cut('.') else panic("no point")
       hundredths = "{whole}{places}".to_int() else panic("not a number")
       excess = hundredths * possessions - 100 * points
       expect places.size == 2 and -possessions < 2 * excess <= possessions

@@ -2,8 +2,8 @@ import random
 import ./action { Action }
 import ./block_search
 import ./plain_search { PlainMatch }
-import ./report { Tally }
 import ./samples { Event, QueryMix, Step, season_of }
+import ./tally { Tally }
 
 // Searches each block, and numbers the matches' events from the start of the season.
 fn search_season(

@@ -19,10 +19,10 @@ import ./matching {
   is_matched, is_searched, is_within, latest_start, matched_count, matched_points, points_in,
 }
 import ./possession_bits { begins_at, begun_before, is_spread_on, spread_on }
-import ./report { Tally }
 import ./rows { Row, lanes, row_of }
 import ./stopwatch { Bound, Stopwatch }
 import ./sums
+import ./tally { Tally }
 import ./team { Team }
 import ./windows { Batch, Marks, Windows, batch_adds_up, visits_add_up, window_capacity }
 

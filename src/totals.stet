@@ -3,7 +3,8 @@
 import ./block { Block }
 import ./block_search { is_tally_of }
 import ./matching { Query, matched_count, matched_points, points_before, searched_count }
-import ./report { Tally }
+import ./report
+import ./tally { Tally }
 import ./team { Team }
 
 // A season, and how many of its possessions have gone by.
