@@ -3,7 +3,7 @@ import cores
 import sorted
 import ./archive { Archive, Job }
 import ./block { Block }
-import ./block_search
+import ./block_search { Outcome }
 import ./match_table
 import ./matching { Query }
 import ./output
@@ -12,11 +12,60 @@ import ./totals { Totals }
 
 pub data NoSuchTeam { name: Text }
 
-// A team that's nowhere in the file has no matches either, so nothing has been printed.
-fn check_team(query: Query, all: Totals) {
+spec fn no_read_failed() -> Bool {
+  Archive.read_part never failed and Archive.read_season never failed
+}
+
+// Prints the `top` tightest matches, or with no `top` every match, and then the totals.
+pub fn print(seasons: Archive, query: Query, top: Size?) {
+  // Totals are only printed if every block that was read was sound.
+  claim if fails { Totals.summary never called or output.print failed _ }
+  claim if succeeds or Totals.summary called { no_read_failed() }
+
+  all = if top is some(count) {
+    print_tightest(seasons, query, count)
+  } else {
+    print_all(seasons, query)
+  }
+
+  // A team that's nowhere in the file has no matches either, so nothing has been printed.
   if query.team is some(only) and all.searched.possessions == 0 {
     fail NoSuchTeam { name: only.name() }
   }
+
+  has_rows = all.matched.possessions > 0 and top != 0
+  if has_rows { output.print("") }
+  output.print(all.summary(query.team))
+}
+
+// Some blocks' rows of the table, and the totals of all their matches.
+type Page { lines: List<u8> = [], totals: Totals = Totals.new() }
+
+// Searches a block, and adds a line for each match that's tighter than `to_beat`, or for just the
+// `top` tightest of those. Returns the matches that it added lines for.
+fn Page.add(
+  edit self,
+  source: Block,
+  season: Int,
+  query: Query,
+  to_beat: Looseness? = none,
+  top: Size? = none,
+) -> List<Match> {
+  Outcome { tally, listed, reader } = block_search.find(source, query, to_beat)
+  @totals.add(Totals.of_block(season, source, query, tally))
+
+  matches = if top is some(count) { tightest(listed, count) } else { listed }
+  if reader is some(own) {
+    match_table.write(edit @lines, own, season, matches, query.wanted)
+  }
+
+  matches
+}
+
+fn tightest(matches: [Match], top: Size) -> List<Match> {
+  sorted.smallest(matches, top, (a, b) => {
+    (a.stretch.looseness(), a.stretch.first) < (b.stretch.looseness(), b.stretch.first)
+  })
 }
 
 type Row { looseness: Looseness, line: List<u8> }
@@ -41,12 +90,8 @@ fn LatestBar.get(self) -> Looseness? { @to_beat }
 fn LatestBar.set(edit self, to_beat: Looseness?) { @to_beat = to_beat }
 
 // Prints the `top` tightest matches. Of two that are equally tight, the earlier comes first.
-pub fn print_tightest(seasons: Archive, query: Query, top: Size) {
-  // Totals are only printed if every block that was read was sound.
-  claim if fails { Totals.summary never called or output.print failed _ }
-  claim if succeeds or Totals.summary called {
-    Archive.read_part never failed and Archive.read_season never failed
-  }
+fn print_tightest(seasons: Archive, query: Query, top: Size) -> Totals {
+  claim if succeeds { no_read_failed() }
 
   var ranking = with Bar = LatestBar {} {
     cores.fold(
@@ -67,41 +112,29 @@ pub fn print_tightest(seasons: Archive, query: Query, top: Size) {
     )
   }
 
-  check_team(query, ranking.totals)
   ranking.keep_tightest()
   if not ranking.rows.is_empty() {
     output.print(match_table.heading(seasons.has_teams()))
     output.write_with(add => for row in ranking.rows { add(row.line) })
-    output.print("")
   }
 
-  output.print(ranking.totals.summary(query.team))
+  ranking.totals
 }
 
 fn Ranking.search(edit self, source: Block, season: Int, query: Query) {
-  outcome = block_search.find(source, query, @to_beat)
-  if outcome.reader is some(reader) {
-    var lines = List<u8>()
-    best = tightest(outcome.listed, @top)
-    match_table.write(edit lines, reader, season, best, query.wanted)
-    for index, line in lines.split_inclusive('\n') {
-      @rows.push(Row { looseness: best[index].stretch.looseness(), line })
-    }
+  var page = Page {}
+  matches = page.add(source, season, query, @to_beat, @top)
+  for index, line in page.lines.split_inclusive('\n') {
+    @rows.push(Row { looseness: matches[index].stretch.looseness(), line })
   }
 
-  @totals.add(Totals.of_block(season, source, query, outcome.tally))
+  @totals.add(page.totals)
   @trim()
 }
 
 // Sorting only when a quarter more rows have come keeps the time for each row small.
 fn Ranking.trim(edit self) {
   if @rows.size - @top >= (if @to_beat is none { 0 } else { @top / 4 + 1 }) { @keep_tightest() }
-}
-
-fn tightest(matches: [Match], top: Size) -> List<Match> {
-  sorted.smallest(matches, top, (a, b) => {
-    (a.stretch.looseness(), a.stretch.first) < (b.stretch.looseness(), b.stretch.first)
-  })
 }
 
 fn Ranking.keep_tightest(edit self) {
@@ -112,18 +145,12 @@ fn Ranking.keep_tightest(edit self) {
   if @rows.size == @top { @to_beat = @rows.last()?.looseness else (0, 0) }
 }
 
-type Page { lines: List<u8> = [], totals: Totals = Totals.new() }
-
 // Prints every match in the order it was played. Each block is printed as soon as it's ready, so
 // the whole list is never in memory. No row of a damaged season is printed.
-pub fn print_all(seasons: Archive, query: Query) {
-  // Totals are only printed if every block that was read was sound.
-  claim if fails { Totals.summary never called or output.print failed _ }
-  claim if succeeds or Totals.summary called {
-    Archive.read_part never failed and Archive.read_season never failed
-  }
+fn print_all(seasons: Archive, query: Query) -> Totals {
+  claim if succeeds { no_read_failed() }
 
-  all = cores.fold(
+  cores.fold(
     seasons.jobs(),
     :in_order,
     Totals.new(),
@@ -137,31 +164,17 @@ pub fn print_all(seasons: Archive, query: Query) {
       total.add(page.totals)
     },
   )
-
-  check_team(query, all)
-  if all.matched.possessions > 0 { output.print("") }
-  output.print(all.summary(query.team))
 }
 
 fn run_job(seasons: Archive, job: Job, query: Query) -> Page {
-  claim if succeeds {
-    Archive.read_part never failed and Archive.read_season never failed
-  }
+  claim if succeeds { no_read_failed() }
 
   var page = Page {}, buffer = List<u8>()
   match job {
     :check(season) => seasons.read_season(season, _ => {})
-    :read(part) => seasons.read_part(part, edit buffer, next => page.add(next, part.season, query))
+    :read(part) =>
+      seasons.read_part(part, edit buffer, next => { _ = page.add(next, part.season, query) })
   }
 
   page
-}
-
-fn Page.add(edit self, source: Block, season: Int, query: Query) {
-  outcome = block_search.find(source, query, none)
-  if outcome.reader is some(reader) {
-    match_table.write(edit @lines, reader, season, outcome.listed, query.wanted)
-  }
-
-  @totals.add(Totals.of_block(season, source, query, outcome.tally))
 }

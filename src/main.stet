@@ -128,11 +128,7 @@ fn find(path: Path, wanted: [Choices], options: Find) {
   seasons = archive.open(path)
   only = options.team.map(name => Team.read(name) else fail listing.NoSuchTeam { name })
   query = Query { wanted, ruled_out: options.without, max_ticks, team: only }
-  if options.all {
-    listing.print_all(seasons, query)
-  } else {
-    listing.print_tightest(seasons, query, options.top else 10)
-  }
+  listing.print(seasons, query, if options.all { none } else { options.top else 10 })
 }
 
 fn show(path: Path, season_number: Int, possession_number: Int?) {
