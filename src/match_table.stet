@@ -47,6 +47,17 @@ const usual_line_size = 100
 const longest_numbers = 7 * 22 + team_cell_size
 const team_cell_size = team.width + 2
 
+// Where each cell ends, in a row whose numbers all fit. Two spaces come between cells. A team's
+// cell comes after the possession's, and moves the rest along.
+const season_end = 6
+const possession_end = season_end + 2 + 10
+const team_end = possession_end + team_cell_size
+const game_end = possession_end + 2 + 4
+const quarter_end = game_end + 2 + 7
+const clock_end = quarter_end + 2 + 7
+const seconds_end = clock_end + 2 + 7
+const points_end = seconds_end + 2 + 6
+
 // Returns the size of what it wrote.
 inline fn write_numbers(
   edit line: [u8],
@@ -64,31 +75,37 @@ inline fn write_numbers(
   }
 
   line[..64].fill(' ')
-  line.store_le32(2, four_digits[season])
+  put_before(edit line, season_end, four_digits[season])
   if possession >= 10_000 {
-    line.store_le32(10, four_digits[possession / 10_000])
-    line.store_le32(14, four_digits[possession % 10_000] | spaces_to_zeros)
+    put_before(edit line, possession_end - 4, four_digits[possession / 10_000])
+    put_before(edit line, possession_end, four_digits[possession % 10_000] | spaces_to_zeros)
   } else {
-    line.store_le32(14, four_digits[possession])
+    put_before(edit line, possession_end, four_digits[possession])
   }
 
-  // A team's cell moves the rest along.
   var shift = 0
   if own is some(known) {
-    line.store_le32(20, known.cell)
+    put_before(edit line, team_end, known.cell)
     line[64..][..team_cell_size].fill(' ')
     shift = team_cell_size
   }
 
-  line.store_le32(shift + 20, four_digits[time.game])
-  line.store_le32(shift + 29, four_digits[time.quarter])
-  line.store_le64(shift + 35, scoreboards[time.ticks_left / ticks_per_second])
-  line[shift + 41] = '0' + u8(time.ticks_left % ticks_per_second)
-  line.store_le32(shift + 45, four_digits[ticks / ticks_per_second])
-  (line[shift + 49], line[shift + 50]) = ('.', '0' + u8(ticks % ticks_per_second))
-  line.store_le32(shift + 55, four_digits[found.points])
-  shift + 61
+  put_before(edit line, shift + game_end, four_digits[time.game])
+  put_before(edit line, shift + quarter_end, four_digits[time.quarter])
+
+  // In the clock and the seconds, the last byte is the tenths.
+  line.store_le64(shift + clock_end - 7, scoreboards[time.ticks_left / ticks_per_second])
+  line[shift + clock_end - 1] = '0' + u8(time.ticks_left % ticks_per_second)
+  put_before(edit line, shift + seconds_end - 2, four_digits[ticks / ticks_per_second])
+  line[shift + seconds_end - 2] = '.'
+  line[shift + seconds_end - 1] = '0' + u8(ticks % ticks_per_second)
+
+  put_before(edit line, shift + points_end, four_digits[found.points])
+  shift + points_end + 2
 }
+
+// Writes four bytes, so that they stop at `end`.
+inline fn put_before(edit line: [u8], end: Size, bytes: u32) { line.store_le32(end - 4, bytes) }
 
 // This is for numbers that may not fit their columns.
 fn write_wide_numbers(
