@@ -1,13 +1,11 @@
 // The command line. It exits with 1 if a file is refused, or can't be read or written, and with 2
 // for a mistake in the arguments.
 import cli
-import cores
 import io
 import system
 import ./action { Action, Choices }
-import ./action_tree { ActionSet }
+import ./action_counts
 import ./archive
-import ./block { Block }
 import ./block_search
 import ./game_clock
 import ./importing
@@ -16,6 +14,7 @@ import ./making
 import ./matching { Query }
 import ./output
 import ./report
+import ./showing
 import ./simulation
 import ./team { Team }
 import ./totals
@@ -131,56 +130,6 @@ fn find(path: Path, wanted: [Choices], options: Find) {
   listing.print(seasons, query, if options.all { none } else { options.top else 10 })
 }
 
-fn show(path: Path, season_number: Int, possession_number: Int?) {
-  seasons = archive.open(path)
-  if not (1 <= season_number <= seasons.season_count()) {
-    fail cli.invalid("plays", "the file's seasons are numbered 1 to {seasons.season_count()}")
-  }
-
-  // This checks the whole season before any of it is printed.
-  var count = 0
-  seasons.read_season(season_number, next => { count += next.possessions.count })
-  if possession_number is some(number) and not (1 <= number <= count) {
-    fail cli.invalid("plays", "that season's possessions are numbered 1 to {count}")
-  }
-
-  output.print(report.event_heading(seasons.has_teams()))
-  seasons.read_season(season_number, next => print_events(next, possession_number))
-}
-
-fn print_events(source: Block, possession_number: Int?) {
-  index = possession_number.map(number => number - 1 - source.first_possession)
-  if index is some(at) and not (0 <= at < source.possessions.count) { return }
-
-  reader = source.reader()
-  output.write_with(
-    add => for at, possession in reader.possessions() {
-      if index is none or index == at { add(report.describe_events(reader, possession)) }
-    }
-  )
-}
-
-fn list_actions(path: Path) {
-  seasons = archive.open(path)
-  counts_by_season = cores.map(seasons.season_numbers(), number => {
-    var counts = List.filled(Action.all.size, 0)
-    seasons.read_season(number, next => {
-      for index, action in Action.all {
-        counts[index] += next.actions.count(ActionSet.of([action]))
-      }
-    })
-
-    counts
-  })
-
-  output.write_with(
-    add => for index, action in Action.all {
-      total = counts_by_season.sum(counts => counts[index])
-      add("{action.label().pad_end(18)} {total.with_commas().pad_start(13)}\n")
-    }
-  )
-}
-
 fn run() {
   command = cli.read<Command>("plays", reject_repeats: true, prints_help: false) catch e {
     if e.reason is not :help { fail e }
@@ -191,8 +140,8 @@ fn run() {
     :make(file, options) => make(file.path(), options)
     :import(file, sources) => import_seasons(file.path(), sources.map(source => source.path()))
     :find(file, steps, options) => find(file.path(), steps.map(step => read_step(step)), options)
-    :show(file, season, possession) => show(file.path(), season, possession)
-    :actions(file) => list_actions(file.path())
+    :show(file, season, possession) => showing.show(file.path(), season, possession)
+    :actions(file) => action_counts.print(file.path())
   }
 }
 
@@ -205,6 +154,7 @@ fn main() -> u8 {
       cli.Error(e) => cli.report(e)
       listing.NoSuchTeam(e) =>
         cli.report(cli.invalid("plays", "the file has no team {quoted_line(e.name)}"))
+      showing.OutOfRange(e) => cli.report(cli.invalid("plays", "{e}"))
       io.Error(e) => io.report(1, "plays: {e}")
       importing.Refusal(e) => io.report(1, "plays: {e}")
       archive.Unreadable(e) => io.report(1, "plays: {e}")
