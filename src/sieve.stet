@@ -67,11 +67,11 @@ pub fn sift(source: Block, query: Query, listed_ticks: Int?) -> Sifted? {
   }
 
   var visited = Windows.all(source.window_count())
+
+  // `own` marks the events of the query's team. Only the windows that have some need a visit.
   var own: Marks? = none
   if query.team is some(only) {
     own = landmarks.locate_team(source, only)
-
-    // Every match is among the team's events.
     proof team_marks_matches(own, source, query)
     narrow(edit visited, try own, source, query)
   }
@@ -79,15 +79,15 @@ pub fn sift(source: Block, query: Query, listed_ticks: Int?) -> Sifted? {
   wanted = try locate_wanted(source, query, edit visited)
   ruled_out = landmarks.locate(source, query.ruled_out, visited)
   var ends = leap(source, wanted, ruled_out, visited)
-  spec all_ends = ends
+
+  // A window may have other teams' possessions too, and the leaps were made in those as well.
+  spec (course, all_ends, all_visited) = (course_of(source, wanted, ruled_out), ends, visited)
   if own is some(marks) { ends.keep(marks) }
-  spec course = course_of(source, wanted, ruled_out)
-
-  proof kept_ends_are_own(ends, all_ends, own, course, source, query, none, visited)
-  proof cursors_are_ends(ends, course, source, query, none, visited)
+  proof kept_ends_are_own(ends, all_ends, own, course, source, query, visited)
   narrow(edit visited, ends, source, query)
+  proof narrowing_keeps_ends(ends, course, source, query, all_visited, visited)
 
-  leads = check_times(source, query, wanted, ruled_out, own, visited, listed_ticks, edit ends)
+  leads = check_times(source, query, wanted, ruled_out, visited, listed_ticks, edit ends)
   if query.max_ticks is not none { narrow(edit visited, ends, source, query) }
   if visited.batch_count() == 0 { return none }
 
@@ -98,6 +98,7 @@ pub fn sift(source: Block, query: Query, listed_ticks: Int?) -> Sifted? {
 inline fn narrow(edit visited: Windows, marks: Marks, _source: Block, _query: Query) {
   proved require visits_matches(visited, _source, _query) and marks_matches(marks, _source, _query)
   claim visits_matches(visited, _source, _query) and is_narrower(visited, old visited, _source)
+  claim keeps_marked(visited, old visited, marks)
 
   visited.narrow(marks)
 }
@@ -216,104 +217,101 @@ simd fn leap(source: Block, wanted: [Marks], ruled_out: read Marks?, visited: Wi
 }
 
 // Takes the stretches that are over the query's limit out of `ends`, and returns those that are
-// also within `listed_ticks`. `own` has the events of the query's team, if it has one.
+// also within `listed_ticks`.
 fn check_times(
   source: Block,
   query: Query,
   wanted: [Marks],
   ruled_out: Marks,
-  own: Marks?,
   visited: Windows,
   listed_ticks: Int?,
   edit ends: Marks,
 ) -> Marks {
   spec course = course_of(source, wanted, ruled_out)
   proved require is_ready(course, source, query, visited) and (query.max_ticks else 0) >= 0
-  proved require marks_own(own, source, query)
-  proved require marks_matches(ends, source, query)
-    and (query.max_ticks is not none or are_ends(source, query, none, ends))
+  proved require has_ends(ends, source, course, query.team, none, visited)
   claim are_ends(source, query, query.max_ticks, ends) and marks_matches(ends, source, query)
   claim are_ends(source, query, listed_ticks, result)
 
-  is_any_listed = (listed_ticks else 0) >= 0
-  lists_all = listed_ticks is not some(bar) or bar >= (query.max_ticks else Int.max_value())
-  var bounds = List<Int>()
-  if query.max_ticks is some(limit) { bounds.push(limit) }
-  if listed_ticks is some(bar) and is_any_listed and not lists_all { bounds.push(bar) }
+  proof cursors_are_ends(ends, course, source, query, none, visited)
+  if listed_ticks is some(bar) and 0 <= bar < (query.max_ticks else Int.max_value()) {
+    limit = query.max_ticks
+      else return ends_within(source, query, wanted, ruled_out, visited, ends, [bar]).remove(0)
 
-  var timely = ends_within(source, wanted, ruled_out, visited, bounds)
-  spec all_timely = timely
-  if own is some(marks) {
-    for which in 0..timely.size { timely[which].keep(marks) }
+    // Timing the stretches is the slow part, so it's done once for both.
+    var timely = ends_within(source, query, wanted, ruled_out, visited, ends, [limit, bar])
+    in_bar = timely.remove(1)
+    ends = timely.remove(0)
+    return in_bar
   }
 
-  prove every which, kept in timely {
-    are_ends(source, query, bounds[which], kept)
-      and (query.max_ticks != bounds[which] or marks_matches(kept, source, query))
-  } by {
-    timely_ends_are_ends(all_timely[which], course, source, query, bounds[which], visited)
-    kept_ends_are_own(kept, all_timely[which], own, course, source, query, bounds[which], visited)
-    cursors_are_ends(kept, course, source, query, bounds[which], visited)
+  if query.max_ticks is some(limit) {
+    ends = ends_within(source, query, wanted, ruled_out, visited, ends, [limit]).remove(0)
   }
 
-  leads = if is_any_listed and not lists_all { timely.pop() } else { none }
-  if timely.pop() is some(kept) { ends = kept }
-  proof if lists_all {
-    ends_ignore_limit(source, query, listed_ticks, ends)
-  } else {
-    none_are_negative(source, query)
+  // Either no match is listed, or every one is.
+  if listed_ticks is some(bar) and bar < 0 {
+    proof none_are_negative(source, query)
+    return Marks.new(0)
   }
 
-  leads else (if is_any_listed { ends } else { Marks.new(0) })
+  proof ends_ignore_limit(source, query, listed_ticks, ends)
+  ends
 }
 
-// For each number of ticks, marks the ends of the stretches that take no more. The first number has
-// to be the greatest.
+// For each number of ticks, marks those of the ends whose stretches take no more. The first number
+// has to be the greatest.
 simd fn ends_within(
   source: Block,
+  _query: Query,
   wanted: [Marks],
   ruled_out: Marks,
   visited: Windows,
+  ends: Marks,
   ticks: [Int],
 ) -> List<Marks> {
   require visited.total == source.window_count()
+  proved require is_ready(course_of(source, wanted, ruled_out), source, _query, visited)
+  proved require has_ends(
+    ends,
+    source,
+    course_of(source, wanted, ruled_out),
+    _query.team,
+    none,
+    visited,
+  )
+  proved require every most in ticks { most >= 0 and is_as_strict(most, _query.max_ticks) }
   claim result.size == ticks.size
-  claim every which, ends in result {
-    has_timely_ends(
-      ends,
-      source,
-      course_of(source, wanted, ruled_out),
-      ticks[which],
-      visited,
-      visited.batch_count(),
-    )
+  claim every which, kept in result {
+    are_ends(source, _query, ticks[which], kept)
+      and (_query.max_ticks != ticks[which] or marks_matches(kept, source, _query))
   }
-
-  if ticks.is_empty() { return [] }
 
   course: ProofOnly<Course> = proof_only(course_of(source, wanted, ruled_out))
   bounds = ticks.map(most => Bound.of(most, source.clock.planes.size))
   var timely = ticks.map(_ => Marks.new(visited.total)), watch = Stopwatch.new(bounds[0])
   var leaps = List.filled(wanted.size - 1, Leap { through: rows.zeros, targets: rows.zeros })
   for index in 0..visited.batch_count() {
-    invariant every which, ends in timely {
-      has_timely_ends(ends, source, course, ticks[which], visited, index)
+    invariant every which, kept in timely {
+      has_timely_ends(kept, ends, source, course, ticks[which], visited, index)
     }
 
     batch = visited.batch(index)
     firsts = make_leaps(edit leaps, source, wanted, ruled_out, batch)
     watch.time(source.clock, batch, firsts, leaps, course)
+    candidates = ends.load(batch)
     for which, bound in bounds {
-      invariant every at, ends in timely {
-        has_timely_ends(ends, source, course, ticks[at], visited, index + Int(at < which))
+      invariant every at, kept in timely {
+        has_timely_ends(kept, ends, source, course, ticks[at], visited, index + Int(at < which))
       }
 
       row = watch.within(bound, proof_only(source.clock), proof_only(batch), course)
-      timely[which].store(batch, row)
-      prove has_timely_ends(timely[which], source, course, ticks[which], visited, index + 1)
+      timely[which].store(batch, row_of(k => row[k] & candidates[k]))
+      prove has_timely_ends(timely[which], ends, source, course, ticks[which], visited, index + 1)
     }
   }
 
+  proof all_timely_ends_are_ends(timely, ends, course, source, _query, ticks, visited)
   timely
 }
 

@@ -17,9 +17,10 @@ spec fn has_cursors(ends: Marks, course: Course, visited: Windows, batch_count: 
   }
 }
 
-// The first few batches have the course's ends that are within `ticks`, and no other window has
+// The first few batches have those of the ends that are within `ticks`, and no other window has
 // any.
 spec fn has_timely_ends(
+  kept: Marks,
   ends: Marks,
   source: Block,
   course: Course,
@@ -27,11 +28,15 @@ spec fn has_timely_ends(
   visited: Windows,
   batch_count: Int,
 ) -> Bool {
-  ends.words.size == visited.total and every window in 0..visited.total {
+  kept.words.size == visited.total and every window in 0..visited.total {
     if visited.reaches(window, batch_count) {
-      course.is_timely(ends.at(window), source.clock, ticks, window)
+      not course.ends_on_events(window) or every bit in 0..64 {
+        has_bit(kept.at(window), bit)
+          == (has_bit(ends.at(window), bit)
+            and course.ends_within(source.clock, ticks, window, bit))
+      }
     } else {
-      ends.at(window) == 0
+      kept.at(window) == 0
     }
   }
 }
@@ -272,6 +277,7 @@ spec fn marks_matches(marks: Marks, source: Block, query: Query) -> Bool {
 }
 
 proof fn timely_ends_are_ends(
+  kept: Marks,
   ends: Marks,
   course: Course,
   source: Block,
@@ -280,8 +286,9 @@ proof fn timely_ends_are_ends(
   visited: Windows,
 ) {
   require is_ready(course, source, query, visited), ticks <= Int.max_value(), ticks >= 0
-  require has_timely_ends(ends, source, course, ticks, visited, visited.batch_count())
-  claim has_ends(ends, source, course, none, ticks, visited)
+  require has_ends(ends, source, course, query.team, none, visited)
+  require has_timely_ends(kept, ends, source, course, ticks, visited, visited.batch_count())
+  claim has_ends(kept, source, course, query.team, ticks, visited)
 
   spec step = query.wanted.size - 1
   prove every window in 0..visited.total {
@@ -293,6 +300,34 @@ proof fn timely_ends_are_ends(
   }
 
   prove every window in 0..visited.total { course.ends_on_events(window) }
+}
+
+proof fn all_timely_ends_are_ends(
+  timely: [Marks],
+  ends: Marks,
+  course: Course,
+  source: Block,
+  query: Query,
+  ticks: [Int],
+  visited: Windows,
+) {
+  require is_ready(course, source, query, visited), timely.size == ticks.size
+  require has_ends(ends, source, course, query.team, none, visited)
+  require every most in ticks {
+    0 <= most <= Int.max_value() and is_as_strict(most, query.max_ticks)
+  }
+
+  require every which, kept in timely {
+    has_timely_ends(kept, ends, source, course, ticks[which], visited, visited.batch_count())
+  }
+
+  claim every which, kept in timely {
+    are_ends(source, query, ticks[which], kept)
+      and (query.max_ticks != ticks[which] or marks_matches(kept, source, query))
+  } by {
+    timely_ends_are_ends(kept, ends, course, source, query, ticks[which], visited)
+    cursors_are_ends(kept, course, source, query, ticks[which], visited)
+  }
 }
 
 // A limit that no match is over makes no difference.
@@ -344,13 +379,13 @@ proof fn kept_ends_are_own(
   course: Course,
   source: Block,
   query: Query,
-  limit: Int?,
   visited: Windows,
 ) {
   require is_ready(course, source, query, visited),
-    has_ends(ends, source, course, none, limit, visited)
+    has_ends(ends, source, course, none, none, visited)
   require marks_own(own, source, query), are_kept(kept, ends, own)
-  claim has_ends(kept, source, course, query.team, limit, visited)
+  claim has_ends(kept, source, course, query.team, none, visited)
+  claim marks_matches(kept, source, query)
 
   spec step = query.wanted.size - 1
   prove every window in 0..visited.total {
@@ -364,6 +399,41 @@ proof fn kept_ends_are_own(
     if has_bit(ends.at(window), bit) and own is some(marks) {
       cursor_has_actions(course, source, query.wanted, query.ruled_out, visited, window, step, bit)
     }
+  }
+
+  cursors_are_ends(kept, course, source, query, none, visited)
+}
+
+// No window that has a mark has been left out.
+spec fn keeps_marked(visited: Windows, earlier: Windows, marks: Marks) -> Bool {
+  every window in 0..earlier.total {
+    if earlier.visits(window) and marks.at(window) != 0 { visited.visits(window) }
+  }
+}
+
+proof fn narrowing_keeps_ends(
+  ends: Marks,
+  course: Course,
+  source: Block,
+  query: Query,
+  earlier: Windows,
+  visited: Windows,
+) {
+  require is_ready(course, source, query, earlier),
+    has_ends(ends, source, course, query.team, none, earlier)
+  require is_narrower(visited, earlier, source), keeps_marked(visited, earlier, ends)
+  claim has_ends(ends, source, course, query.team, none, visited)
+
+  spec step = query.wanted.size - 1
+  prove every window in 0..visited.total {
+    every bit in 0..64 {
+      if has_bit(course.cursors(window, step), bit) and visited.visits(window) {
+        earlier.visits(window)
+      }
+    }
+  } by {
+    cursor_has_actions(course, source, query.wanted, query.ruled_out, earlier, window, step, bit)
+    prove source.has_event(64 * window + bit)
   }
 }
 
