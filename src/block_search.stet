@@ -56,8 +56,10 @@ pub fn find(source: Block, query: Query, to_beat: Looseness?) -> Outcome {
   listed_ticks = longest_listed(source, query, to_beat)
 
   // The sieve's carries don't go from one window to the next, and it lets a cursor land on any of a
-  // step's choices, even one that's ruled out.
-  if source.possessions.has_long_possession or query.wants_ruled_out() {
+  // step's choices, even one that's ruled out. The command refuses such a clash as a likely slip.
+  // It's still searched rightly here, so that the claims above hold whatever a caller checks.
+  has_clash = matching.first_clash(query.wanted, query.ruled_out) is not none
+  if source.possessions.has_long_possession or has_clash {
     places = Landmarks.locate(source, query)
     reader = source.reader()
     findings =

@@ -117,10 +117,8 @@ spec fn is_as_asked(query: Query, wanted: [Choices], options: Find) -> Bool {
 fn find(path: Path, wanted: [Choices], options: Find) {
   claim before block_search.find(_, query, _) { is_as_asked(query, wanted, options) }
 
-  for choices in wanted {
-    if choices.first_where(action => options.without.has(action)) is some(action) {
-      fail cli.invalid("plays", "{action.label()} is both wanted and ruled out")
-    }
+  if matching.first_clash(wanted, options.without) is some(action) {
+    fail cli.invalid("plays", "{action.label()} is both wanted and ruled out")
   }
 
   max_ticks = options.within.map(limit => game_clock.whole_ticks_in(limit))

@@ -17,10 +17,15 @@ pub data Query {
   team: Team? = none,
 } where wanted.size > 0
 
-pub fn Query.wants_ruled_out(self) -> Bool {
-  claim result == not are_apart(@wanted, @ruled_out)
+// Returns the first of the steps' choices that's also ruled out.
+pub fn first_clash(wanted: [Choices], ruled_out: [Action]) -> Action? {
+  claim (result is none) == are_apart(wanted, ruled_out)
 
-  @wanted.any(choices => choices.any(action => @ruled_out.has(action)))
+  for choices in wanted {
+    if choices.first_where(action => ruled_out.has(action)) is some(action) { return action }
+  }
+
+  none
 }
 
 // No step has a choice that's ruled out.
