@@ -15,7 +15,7 @@ pub spec fn masked_count(word: u64, end: Int) -> Int {
   (word & ((u64(1) << end) - 1)).count_ones()
 }
 
-proof fn masked_count_steps(word: u64, end: Int) {
+proof fn masked_count_grows(word: u64, end: Int) {
   require 0 <= end < 63
   claim masked_count(word, end + 1) == masked_count(word, end) + Int(has_bit(word, end))
 }
@@ -26,7 +26,7 @@ pub proof fn counts_below(word: u64, end: Int) {
 
   if end > 0 {
     counts_below(word, end - 1)
-    masked_count_steps(word, end - 1)
+    masked_count_grows(word, end - 1)
   }
 }
 

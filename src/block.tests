@@ -1,6 +1,6 @@
 import ./block_search
 import ./matching { Query }
-import ./samples { Event, Step }
+import ./samples { Event, NextEvent }
 import ./search { Looseness }
 
 fn small_block() -> List<u8> {
@@ -59,20 +59,20 @@ fn expect_same_events(possessions: [List<Event>], block_size: Int) {
 }
 
 test "blocks give back every event, with its tick and its possession" (
-  steps: List<Step>,
+  sequence: List<NextEvent>,
   block_size: u8,
 ) {
-  expect_same_events(samples.possessions_of(steps), Int(block_size) + 1)
+  expect_same_events(samples.possessions_of(sequence), Int(block_size) + 1)
 }
 
 test "long ones do too, across bursts of events, long silences and long possessions" {
-  steps = List.filled_by(1000, i => Step {
+  sequence = List.filled_by(1000, i => NextEvent {
     action: Action.all[i * i % Action.all.size],
     wait: if i % 97 == 0 { 60_000 } else if i % 400 < 200 { 0 } else { 9 },
     begins_possession: i % 7 == 0 and not (200 < i < 270) and i < 700,
   })
 
-  expect_same_events(samples.possessions_of(steps), each(1, 40, 1000))
+  expect_same_events(samples.possessions_of(sequence), each(1, 40, 1000))
 }
 
 test "any flipped bit, and any cut, is refused" {

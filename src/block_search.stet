@@ -3,7 +3,9 @@ part proofs/block_search
 
 import ./block { Block, Reader }
 import ./landmarks { Landmarks, Scores, marks_any, marks_each, visits_possession }
-import ./matching { Query, are_ends, is_match, is_within, matched_count, matched_points, steps_in }
+import ./matching {
+  Query, are_ends, is_match, is_within, matched_count, matched_points, events_after_first,
+}
 import ./search { Findings, Looseness, Match, are_in_order, is_right, lists_matches }
 import ./sieve { Sifted }
 import ./tally { Tally }
@@ -21,9 +23,9 @@ pub spec fn is_tally_of(tally: Tally, source: Block, query: Query) -> Bool {
 
 // The stretch took less time than the bar, or as long and fewer events.
 pub spec fn beats(source: Block, first: Int, last: Int, bar: Looseness?) -> Bool {
-  (ticks, steps) = bar else return true
+  (ticks, events) = bar else return true
   own = source.tick_of(last) - source.tick_of(first)
-  own < ticks or (own == ticks and steps_in(first, last) < steps)
+  own < ticks or (own == ticks and events_after_first(first, last) < events)
 }
 
 // They're the tightest match of each possession that has one which beats the bar, in order.
@@ -105,8 +107,8 @@ fn longest_listed(_source: Block, query: Query, to_beat: Looseness?) -> Int? {
   claim lets_through(result, _source, query, to_beat) and (result is none) == (to_beat is none)
 
   proof matches_have_an_event_a_step(_source, query)
-  (ticks, steps) = try to_beat
-  ticks - Int(steps < query.wanted.size)
+  (ticks, events) = try to_beat
+  ticks - Int(events < query.wanted.size)
 }
 
 // Adds the scores to what the sieve located, in just the windows that have a lead.

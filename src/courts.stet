@@ -142,9 +142,9 @@ pub simd fn Courts.play(edit self, first: u16, end: u16, edit logs: [Log]) {
   var tape = [[no_play; width]; tape_size]
   while state.stages.any(stage => stage != idle) {
     if @count <= lanes {
-      for step in 0..tape_size { tape[step] = state.take_stage(@count, 1, end) }
+      for turn in 0..tape_size { tape[turn] = state.take_stage(@count, 1, end) }
     } else {
-      for step in 0..tape_size { tape[step] = state.take_stage(@count, width / lanes, end) }
+      for turn in 0..tape_size { tape[turn] = state.take_stage(@count, width / lanes, end) }
     }
 
     for lane in 0..@count {
@@ -152,9 +152,9 @@ pub simd fn Courts.play(edit self, first: u16, end: u16, edit logs: [Log]) {
       log.plays.grow_to(log.size + tape_size + 64, 0)
       edit room = log.plays[log.size..][..tape_size]
       var count = 0
-      for step in 0..tape_size {
-        room[count] = tape[step][lane]
-        count += Int(tape[step][lane] != no_play)
+      for turn in 0..tape_size {
+        room[count] = tape[turn][lane]
+        count += Int(tape[turn][lane] != no_play)
       }
 
       log.size += count

@@ -93,7 +93,7 @@ inline fn high_product(draw: u64, count: u64) -> u64 {
   (draw >> 32) * (count & 0xff) + (((draw & 0xffff_ffff) * (count & 0xff)) >> 32)
 }
 
-// Steps the lanes whose count isn't 0.
+// Advances the lanes whose count isn't 0.
 inline fn State.advanced(self, counts: Row) -> State {
   State {
     a: row_of(k => if counts[k] != 0 { @a[k] ^ @b[k] ^ @d[k] } else { @a[k] }),

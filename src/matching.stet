@@ -158,14 +158,16 @@ pub spec fn is_as_tight(source: Block, one: (Int, Int), other: (Int, Int)) -> Bo
     source.tick_of(one.1) - source.tick_of(one.0),
     source.tick_of(other.1) - source.tick_of(other.0),
   )
-  (steps, other_steps) = (steps_in(one.0, one.1), steps_in(other.0, other.1))
+  (events, other_events) = (events_after_first(one.0, one.1), events_after_first(other.0, other.1))
   if ticks != other_ticks { return ticks < other_ticks }
-  if steps != other_steps { return steps < other_steps }
+  if events != other_events { return events < other_events }
   one.1 <= other.1
 }
 
-// How many events follow the first, in a stretch of one possession (see `steps_are_events`).
-pub spec fn steps_in(first: Int, last: Int) -> Int { (last - last / 64) - (first - first / 64) }
+// How many events follow the first, in a stretch of one possession (see `slots_count_events`).
+pub spec fn events_after_first(first: Int, last: Int) -> Int {
+  (last - last / 64) - (first - first / 64)
+}
 
 // It's a match, and no other in its possession is tighter.
 pub spec fn is_tightest(source: Block, query: Query, first: Int, last: Int) -> Bool {

@@ -12,14 +12,14 @@ import ./team { Team }
 pub data Event { action: Action, tick: Size }
 
 // An event that comes `wait` ticks after the one before.
-pub data Step { action: Action, wait: u16, begins_possession: Bool }
+pub data NextEvent { action: Action, wait: u16, begins_possession: Bool }
 
-pub fn possessions_of(steps: [Step]) -> List<List<Event>> {
+pub fn possessions_of(sequence: [NextEvent]) -> List<List<Event>> {
   var possessions = List<List<Event>>(), tick = 0
-  for step in steps {
-    if step.begins_possession or possessions.is_empty() { possessions.push([]) }
-    tick += step.wait
-    possessions[possessions.size - 1].push(Event { action: step.action, tick })
+  for next in sequence {
+    if next.begins_possession or possessions.is_empty() { possessions.push([]) }
+    tick += next.wait
+    possessions[possessions.size - 1].push(Event { action: next.action, tick })
   }
 
   possessions

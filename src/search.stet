@@ -9,7 +9,7 @@ import ./matching {
   is_tightest, is_within, latest_start, matched_count, matched_points, points_in,
 }
 import ./possession_bits { Possession }
-import ./windows { Marks, steps_between }
+import ./windows { Marks, events_apart }
 
 // The events in the slots from `first` to `last`, including both, and the time between those two.
 pub data Stretch { first: Size, last: Size, ticks: Int } where first <= last
@@ -42,7 +42,7 @@ pub fn Findings.into_matches(take self) -> List<Match> { take @matches }
 // A stretch with a smaller key is tighter: it took less time, or as long and fewer events.
 pub type Looseness = (Int, Int)
 
-pub inline fn Stretch.looseness(self) -> Looseness { (@ticks, steps_between(@first, @last)) }
+pub inline fn Stretch.looseness(self) -> Looseness { (@ticks, events_apart(@first, @last)) }
 
 // It has its possession's tightest match, and true numbers.
 pub spec fn is_right(found: Match, source: Block, query: Query) -> Bool {
@@ -146,19 +146,20 @@ simd fn tightest_stretches(
 
   source = reader.block
   var best = List.filled(ends.size + 2, (0, 0)), count = 0
-  var previous = -1, least_ticks = 0, least_steps = 0
+  var previous = -1, least_ticks = 0, least_events = 0
   for done, last in ends {
     invariant best.size == ends.size + 2 and 0 <= count <= done
     invariant are_chosen(best[1..count + 1], source, query.wanted, ends, done)
-    invariant is_last_chosen(previous, (least_ticks, least_steps), best, count, source)
+    invariant is_last_chosen(previous, (least_ticks, least_events), best, count, source)
 
     first = leap_back(source, query, wanted, last)
     proof matching.matches_make_sense(source, query, first, last)
-    (ticks, steps) = (reader.tick_at(last) - reader.tick_at(first), steps_between(first, last))
+    (ticks, events) = (reader.tick_at(last) - reader.tick_at(first), events_apart(first, last))
     number = reader.possession_number_at(last)
     is_new = Int(number != previous)
-    wins =
-      -(is_new | Int(ticks < least_ticks) | (Int(ticks == least_ticks) & Int(steps < least_steps)))
+    wins = -(is_new
+      | Int(ticks < least_ticks)
+      | (Int(ticks == least_ticks) & Int(events < least_events)))
 
     // These steps show the prover that the masks choose as `with_end` does with branches. They're
     // about the loop's own variables, so a lemma would only repeat them.
@@ -171,8 +172,8 @@ simd fn tightest_stretches(
     // A stretch that loses is put in the spare first place.
     (count, previous) = (count + is_new, number)
     best[choose(wins, count, 0)] = (first, last)
-    (least_ticks, least_steps) =
-      (choose(wins, ticks, least_ticks), choose(wins, steps, least_steps))
+    (least_ticks, least_events) =
+      (choose(wins, ticks, least_ticks), choose(wins, events, least_events))
     prove best[1..count + 1] == with_end(chosen, source, (first, last))
   }
 

@@ -2,7 +2,7 @@ import random
 import ./action { Action }
 import ./block_search
 import ./plain_search { PlainMatch }
-import ./samples { Event, QueryMix, Step, season_of }
+import ./samples { Event, NextEvent, QueryMix, season_of }
 import ./tally { Tally }
 
 // Searches each block, and numbers the matches' events from the start of the season.
@@ -27,8 +27,8 @@ fn plain_match(possessions: [List<Event>], found: Match) -> PlainMatch {
   offset = possessions[..number].sum(own => own.size)
   PlainMatch {
     possession: number,
-    first: offset + steps_between(start, found.stretch.first),
-    last: offset + steps_between(start, found.stretch.last),
+    first: offset + events_apart(start, found.stretch.first),
+    last: offset + events_apart(start, found.stretch.last),
     ticks: found.stretch.ticks,
     points: found.points,
   }
@@ -114,8 +114,8 @@ test "a choice that's ruled out is never in a match, and the others still are" {
 
 test "an empty season has no matches" { expect search_season([], screen_drive).0 == [] }
 
-fn expect_same_as_plain(steps: [Step], query: Query) -> Int {
-  possessions = samples.possessions_of(steps)
+fn expect_same_as_plain(sequence: [NextEvent], query: Query) -> Int {
+  possessions = samples.possessions_of(sequence)
   expected = plain_search.find(possessions, query)
   total = Tally { possessions: expected.size, points: expected.sum(found => found.points) }
   expect search_season(possessions, query) == (expected, total)
@@ -130,12 +130,12 @@ fn expect_same_as_plain(steps: [Step], query: Query) -> Int {
   expected.size
 }
 
-test "any query matches the plain search" (steps: List<Step>, query: Query) {
-  _ = expect_same_as_plain(steps, Query { ..query, team: none })
+test "any query matches the plain search" (sequence: List<NextEvent>, query: Query) {
+  _ = expect_same_as_plain(sequence, Query { ..query, team: none })
 
   // Made-up events have no teams.
   if query.team is not none {
-    expect search_season(samples.possessions_of(steps), query) == ([], Tally {})
+    expect search_season(samples.possessions_of(sequence), query) == ([], Tally {})
   }
 }
 
@@ -152,13 +152,13 @@ test "crowded seasons match the plain search" {
 
   var rng = random.new(1), match_count = 0
   for _ in 0..200 {
-    steps = List.filled_by(200, _ => Step {
+    sequence = List.filled_by(200, _ => NextEvent {
       action: few[rng.below(few.size)],
       wait: u16(rng.below(3)),
       begins_possession: rng.below(10) == 0,
     })
 
-    match_count += expect_same_as_plain(steps, mix.draw(edit rng))
+    match_count += expect_same_as_plain(sequence, mix.draw(edit rng))
   }
 
   expect match_count > 500
@@ -171,7 +171,7 @@ test "sparse, slow and long possessions match the plain search" {
   (longest_wait, most_choices) = (each(1, 100, 5000), each(1, 3))
   kinds: List<Action> = [:pass, :dribble, :screen, :made_two, :lob, :steal, :made_three]
   var rng = random.new(longest_wait + possession_size), match_count = 0
-  steps = List.filled_by(1000, _ => Step {
+  sequence = List.filled_by(1000, _ => NextEvent {
     action: kinds[if rng.below(rare_share) == 0 { rng.between(4, 6) } else { rng.below(4) }],
     wait: u16(rng.between(0, longest_wait)),
     begins_possession: rng.below(possession_size) == 0,
@@ -187,7 +187,7 @@ test "sparse, slow and long possessions match the plain search" {
   }
 
   for _ in 0..8 {
-    match_count += expect_same_as_plain(steps, mix.draw(edit rng))
+    match_count += expect_same_as_plain(sequence, mix.draw(edit rng))
   }
 
   expect match_count > 0
@@ -211,7 +211,7 @@ test "a search with choices finds what the separate searches do, each possession
   var rng = random.new(seed)
   kinds = List.filled_by(7, _ => Action.all[rng.below(Action.all.size)])
   possession_size = [6, 12, 70][rng.below(3)]
-  possessions = samples.possessions_of(List.filled_by(300, _ => Step {
+  possessions = samples.possessions_of(List.filled_by(300, _ => NextEvent {
     action: kinds[rng.below(kinds.size)],
     wait: u16(rng.below(3)),
     begins_possession: rng.below(possession_size) == 0,

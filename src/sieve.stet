@@ -383,9 +383,9 @@ inline fn spread_back(marks: u64, starts: u64) -> u64 {
   claim is_spread_back(result, marks, starts) and (marks != 0 or result == 0) by bits
 
   var spread = marks, is_open = ~starts
-  for step in 0..6 {
-    spread |= (spread & is_open) >> (1 << step)
-    is_open &= is_open <<% (1 << step)
+  for round in 0..6 {
+    spread |= (spread & is_open) >> (1 << round)
+    is_open &= is_open <<% (1 << round)
   }
 
   spread

@@ -1,4 +1,4 @@
-// The rules of a possession, as stages that all take the same steps, so that many seasons can be
+// The rules of a possession, as stages that all work in the same way, so that many seasons can be
 // played side by side. A stage may record an action, then wait, and then roll for the next stage.
 import ./action { Action }
 import ./game_clock { ticks_per_second }

@@ -82,7 +82,7 @@ simd fn read_node(
       ones[k] = if ((word <<% 1) >> k) & 1 == 1 { 1 } else { 0 }
     }
 
-    for step in 0..6 { ones = add_earlier(ones, 1 << step) }
+    for round in 0..6 { ones = add_earlier(ones, 1 << round) }
     for k in 0..64 {
       (from_ones, from_zeros) = (rights[ones[k] & 63], lefts[(u8(k) -% ones[k]) & 63])
       merged[k] = if (word >> k) & 1 == 1 { from_ones } else { from_zeros }

@@ -1,6 +1,6 @@
 import crc
 import ./plain_v1_format { encode, encode_parts }
-import ./samples { Event, Step }
+import ./samples { Event, NextEvent }
 
 fn decode(bytes: [u8]) -> List<List<Event>>? {
   (try to_blocks(bytes)).flat_map(own => {
@@ -22,21 +22,22 @@ test "the format, worked by hand" {
     == [3, 7, 0b100, 0b111, 0b010, 0b111, 0b110, 0b011, 0b1000110]
 }
 
-test "decoding undoes encoding" (steps: List<Step>) {
-  original = samples.possessions_of(steps.map(step => Step { ..step, wait: step.wait % 1000 }))
+test "decoding undoes encoding" (sequence: List<NextEvent>) {
+  original =
+    samples.possessions_of(sequence.map(next => NextEvent { ..next, wait: next.wait % 1000 }))
   expect decode(encode(original)) == original
 }
 
 test "it does for a season of several blocks, with a long silence and a long possession" {
   is_clock_stopped = each(false, true)
-  steps = List.filled_by(34_000, i => Step {
+  sequence = List.filled_by(34_000, i => NextEvent {
     action: Action.all[i * i / 7 % Action.all.size],
     wait: if is_clock_stopped { 0 } else if i == 5000 { 60_000 } else { u16(i % 3) },
     begins_possession: i % 5 == 2 and not (100 < i < 300),
   })
 
-  original = samples.possessions_of(steps)
-  expect steps.size > events_per_block and decode(encode(original)) == original
+  original = samples.possessions_of(sequence)
+  expect sequence.size > events_per_block and decode(encode(original)) == original
 }
 
 test "any flipped bit, and any cut, is refused" {

@@ -13,8 +13,9 @@ pub const window_capacity = 63
 // Returns the slot of a possession's next event. A window's last slot never has one.
 pub inline fn next_slot(slot: Size) -> Size { slot + 1 + Int(slot % 64 == window_capacity - 1) }
 
-// Returns how many steps there are from one event to a later one in the same possession.
-pub inline fn steps_between(first: Size, last: Size) -> Int {
+// Returns how many events of a possession come after the one at `first`, up to and including
+// `last`.
+pub inline fn events_apart(first: Size, last: Size) -> Int {
   (last - last / 64) - (first - first / 64)
 }
 

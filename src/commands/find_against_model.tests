@@ -7,7 +7,7 @@ import ../matching { Query }
 import ../plain_archive { file_of }
 import ../plain_listing { Request }
 import ../plain_simulation
-import ../samples { Played, QueryMix, Step }
+import ../samples { NextEvent, Played, QueryMix }
 
 // Expects `find league` to print what the plain search finds. `arguments` spells the query.
 fn expect_plain_listing(seasons: [List<Played>], arguments: Str, request: Request) {
@@ -59,7 +59,7 @@ test "find agrees with the plain search, however the seasons are cut into blocks
     with scenarios {
   var rng = random.new(seed)
   seasons = List.filled_by(rng.between(1, 20), _ => {
-    samples.possessions_of(List.filled_by(rng.between(1, 40), _ => Step {
+    samples.possessions_of(List.filled_by(rng.between(1, 40), _ => NextEvent {
       action: few[rng.below(if rng.chance(0.7) { 3 } else { few.size })],
       wait: u16(rng.below(3)),
       begins_possession: rng.below(6) == 0,

@@ -15,7 +15,9 @@ spec fn lets_through(limit: Int?, source: Block, query: Query, bar: Looseness?) 
 proof fn matches_have_an_event_a_step(source: Block, query: Query) {
   claim every last in 0..source.slot_count() {
     every first in 0..last + 1 {
-      if is_match(source, query, first, last) { steps_in(first, last) >= query.wanted.size - 1 }
+      if is_match(source, query, first, last) {
+        events_after_first(first, last) >= query.wanted.size - 1
+      }
     }
   } by {
     matching.matches_make_sense(source, query, first, last)

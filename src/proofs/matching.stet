@@ -91,7 +91,7 @@ pub proof fn inner_stretch_matches(
 pub proof fn stretch_has_room(source: Block, wanted: [Choices], count: Int, first: Int, last: Int) {
   require has_in_order(source, wanted, count, first, last)
   decreases count
-  claim steps_in(first, last) >= count - 1
+  claim events_after_first(first, last) >= count - 1
   claim every step in 0..count {
     any slot in first..last + 1 { source.is_one_of(wanted[step], slot) }
   }
@@ -140,7 +140,7 @@ pub proof fn matches_make_sense(source: Block, query: Query, first: Int, last: I
     any action in choices { not query.ruled_out.has(action) }
   }
 
-  claim steps_in(first, last) >= query.wanted.size - 1
+  claim events_after_first(first, last) >= query.wanted.size - 1
   claim is_matched(source, query, source.possession_of(last))
 
   spec starts = source.possessions.starts
@@ -179,11 +179,12 @@ spec fn events_before(source: Block, slot: Int) -> Int {
 }
 
 // Counting slots, less the one that ends each window, counts a possession's events.
-pub proof fn steps_are_events(source: Block, first: Int, last: Int) {
+pub proof fn slots_count_events(source: Block, first: Int, last: Int) {
   require source.has_event(first), source.has_event(last), first <= last
   require source.possession_of(first) == source.possession_of(last)
   decreases last - first
-  claim steps_in(first, last) == events_before(source, last) - events_before(source, first)
+  claim events_after_first(first, last)
+    == events_before(source, last) - events_before(source, first)
 
   if first < last {
     spec starts = source.possessions.starts
@@ -192,7 +193,7 @@ pub proof fn steps_are_events(source: Block, first: Int, last: Int) {
     prove not possession_bits.begins_at(starts, last)
       and possession_bits.follows_on(starts, last / 64)
     possessions_are_unbroken(source, first, before, last)
-    steps_are_events(source, first, before)
+    slots_count_events(source, first, before)
   }
 }
 

@@ -65,7 +65,7 @@ proof fn deposits_16(source: u16, mask: u16) {
   spread_by_counts(spread, source, mask)
 }
 
-// One lane of each step of `deposit`.
+// One lane of each round of `deposit`.
 spec fn split_32(source: u32, mask: u32) -> u32 {
   (source & 0xffff) | ((source >> ((mask & 0xffff).count_ones() & 31)) <<% 16)
 }
@@ -166,7 +166,7 @@ proof fn extracts_16(source: u16, mask: u16) {
   bit_counts.counts_below(mask, 16)
 }
 
-// One lane of each step of `extract`.
+// One lane of each round of `extract`.
 spec fn extracted_32(source: u32, mask: u32) -> u32 {
   opaque
   u32(extract_16(low_16(source), low_16(mask)))

@@ -41,7 +41,8 @@ spec fn is_last_chosen(
   if count == 0 { return number == -1 }
   (first, last) = best.get(count) else return false
   number == source.first_possession + source.possession_of(last)
-    and looseness == (source.tick_of(last) - source.tick_of(first), matching.steps_in(first, last))
+    and looseness
+      == (source.tick_of(last) - source.tick_of(first), matching.events_after_first(first, last))
 }
 
 // What's chosen after one more end.
