@@ -247,7 +247,7 @@ pub inline fn ClockIndex.tick_at(self, slot: Size) -> Int {
   wraps = u64(@wraps_before[window] + (@wraps[window] <<% (63 - bit)).count_ones())
   low = if @gathered == 0 { 0 } else { u64(@low_bytes[slot]) }
   plane_count = @clock.planes.size
-  high = if @gathered == plane_count { 0 } else { bits_at(@clock.planes[@gathered..], slot) }
+  high = if @gathered == plane_count { 0 } else { read_planes(@clock.planes[@gathered..], slot) }
   proof if has_event(@starts, slot) {
     wraps_in_window(@clock, @starts, @wraps[window], window, bit + 1)
     bit_counts.counts_up_to(@wraps[window], bit)
@@ -261,7 +261,7 @@ pub inline fn ClockIndex.tick_at(self, slot: Size) -> Int {
 }
 
 // Returns a slot's bit from each plane.
-fn bits_at(planes: [SavedBits], slot: Size) -> u64 {
+fn read_planes(planes: [SavedBits], slot: Size) -> u64 {
   proved require planes.size <= 56
   claim has_planes(result, planes, 0, slot)
 

@@ -7,20 +7,20 @@ import ./stages { Stage }
 
 // An event as it's played: its quarter, its tick in that, whether it opens a possession, and
 // its action, in 13, 13, 1 and 5 bits.
-pub type Play = u32
+pub type PackedEvent = u32
 
-const no_play: Play = u32.max_value()
+const no_event: PackedEvent = u32.max_value()
 const no_action: u8 = 0xff
 const opens_possession: u8 = 32
 
-pub inline fn tick_of(play: Play) -> Size {
-  Int((play >> 19) * ticks_per_quarter + ((play >> 6) & 0x1fff))
+pub inline fn tick_of(event: PackedEvent) -> Size {
+  Int((event >> 19) * ticks_per_quarter + ((event >> 6) & 0x1fff))
 }
 
-pub inline fn is_opening(play: Play) -> Bool { play & opens_possession != 0 }
+pub inline fn is_opening(event: PackedEvent) -> Bool { event & opens_possession != 0 }
 
 // Returns the action's position in `Action.all`.
-pub inline fn action_of(play: Play) -> u8 { u8(play & 31) }
+pub inline fn action_of(event: PackedEvent) -> u8 { u8(event & 31) }
 
 // A stage's position in `stages.all`.
 type StageNumber = u8 where it < 64
@@ -115,7 +115,7 @@ pub fn Courts.new(seed: Int, first_season: Int, count: Int) -> Courts {
 }
 
 // One season's events. They're followed by room for at least 64 more.
-pub data Log { plays: List<Play> = [], size: Size = 0 }
+pub data Log { events: List<PackedEvent> = [], size: Size = 0 }
 
 // The dice are copied here, as the stack is aligned for vectors.
 type State {
@@ -139,7 +139,7 @@ pub simd fn Courts.play(edit self, first: u16, end: u16, edit logs: [Log]) {
   state.stages[..@count].fill(tip_off)
   for edit log in logs { log.size = 0 }
 
-  var tape = [[no_play; width]; tape_size]
+  var tape = [[no_event; width]; tape_size]
   while state.stages.any(stage => stage != idle) {
     if @count <= lanes {
       for turn in 0..tape_size { tape[turn] = state.take_stage(@count, 1, end) }
@@ -149,12 +149,12 @@ pub simd fn Courts.play(edit self, first: u16, end: u16, edit logs: [Log]) {
 
     for lane in 0..@count {
       edit log = logs[lane]
-      log.plays.grow_to(log.size + tape_size + 64, 0)
-      edit room = log.plays[log.size..][..tape_size]
+      log.events.grow_to(log.size + tape_size + 64, 0)
+      edit room = log.events[log.size..][..tape_size]
       var count = 0
       for turn in 0..tape_size {
         room[count] = tape[turn][lane]
-        count += Int(tape[turn][lane] != no_play)
+        count += Int(tape[turn][lane] != no_event)
       }
 
       log.size += count
@@ -166,7 +166,7 @@ pub simd fn Courts.play(edit self, first: u16, end: u16, edit logs: [Log]) {
 
 // Takes one stage in each of the first `count` lanes, and returns what they recorded. Every value
 // fits its lane, as the tables above are built, so the masks and the wrapping sums change nothing.
-inline fn State.take_stage(edit self, count: Int, row_count: Int, end: u16) -> Lanes<Play> {
+inline fn State.take_stage(edit self, count: Int, row_count: Int, end: u16) -> Lanes<PackedEvent> {
   require 0 <= count <= width
 
   now = copy @stages
@@ -187,7 +187,7 @@ inline fn State.take_stage(edit self, count: Int, row_count: Int, end: u16) -> L
 
   // An event at the buzzer or after it isn't kept. A stage that records nothing is put there too.
   (recorded, ends_possession) = (look_up(records, now), look_up(possession_ends, now))
-  var plays = [no_play; width], indexes = [u16(0); width], places = [u16(0); width]
+  var events = [no_event; width], indexes = [u16(0); width], places = [u16(0); width]
   for k in 0..width {
     stage = u16(now[k] & 63)
     clock = if stage == tip_off { 0 } else { @clocks[k] }
@@ -203,11 +203,11 @@ inline fn State.take_stage(edit self, count: Int, row_count: Int, end: u16) -> L
 
   for k in 0..count { @stages[k] = next_stages[indexes[k]] }
   for k in 0..width {
-    play = (u32(@quarters[k] -% 1) <<% 19) | (u32(places[k]) << 6) | u32(recorded[k])
-    plays[k] = if u32(places[k]) < ticks_per_quarter { play } else { no_play }
+    event = (u32(@quarters[k] -% 1) <<% 19) | (u32(places[k]) << 6) | u32(recorded[k])
+    events[k] = if u32(places[k]) < ticks_per_quarter { event } else { no_event }
   }
 
-  plays
+  events
 }
 
 inline fn look_up(entries: [u8; 64], now: Lanes<u8>) -> Lanes<u8> {

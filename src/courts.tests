@@ -4,18 +4,18 @@ import ./plain_simulation
 // Plays the games in two goes, and compares each season's events with the plain simulation's.
 fn expect_same_as_plain(seed: Int, first_season: Int, count: Int, games: u16) {
   var courts = Courts.new(seed, first_season, count)
-  var logs = List.filled(count, Log {}), seasons = List.filled(count, List<Play>())
+  var logs = List.filled(count, Log {}), seasons = List.filled(count, List<PackedEvent>())
   for (first, end) in [(u16(0), u16(1)), (u16(1), 4 * games)] {
     courts.play(first, end, edit logs)
-    for lane, log in logs { seasons[lane].extend(log.plays[..log.size]) }
+    for lane, log in logs { seasons[lane].extend(log.events[..log.size]) }
   }
 
-  for lane, plays in seasons {
+  for lane, packed in seasons {
     expected = plain_simulation.play_season(seed, first_season + lane, games).flat_map(events => {
       List.filled_by(events.size, i => (events[i].action, events[i].tick, i == 0))
     })
 
-    expect plays.map(play => (Action.all[action_of(play)], tick_of(play), is_opening(play)))
+    expect packed.map(event => (Action.all[action_of(event)], tick_of(event), is_opening(event)))
       == expected
   }
 }

@@ -2,7 +2,7 @@
 // actions that pull the defense apart make the next shot likelier to go in.
 import masks
 import ./block { Writer }
-import ./courts { Courts, Log, Play }
+import ./courts { Courts, Log, PackedEvent }
 import ./events { Events }
 import ./game_clock { quarters_per_game }
 
@@ -35,7 +35,7 @@ pub fn Seasons.play_round(edit self, round: Int) -> List<List<List<u8>>> {
 
   var blocks = List<List<List<u8>>>(), columns = Columns {}
   for lane, log in @logs {
-    columns.read(log.plays, log.size)
+    columns.read(log.events, log.size)
     @writers[lane].add(Events {
       actions: columns.actions[..log.size],
       ticks: columns.ticks[..log.size],
@@ -48,16 +48,16 @@ pub fn Seasons.play_round(edit self, round: Int) -> List<List<List<u8>>> {
   blocks
 }
 
-// Room for one season's plays, taken apart.
+// Room for one season's events, taken apart.
 type Columns { actions: List<u8> = [], ticks: List<Int> = [], openings: List<u64> = [] }
 
-// Takes apart the first `size` plays. At least 64 more follow them.
-simd fn Columns.read(edit self, plays: [Play], size: Size) {
+// Takes apart the first `size` events. At least 64 more follow them.
+simd fn Columns.read(edit self, packed: [PackedEvent], size: Size) {
   @actions.grow_to(size + 64, 0)
   @ticks.grow_to(size + 64, 0)
   @openings.clear()
   for first in 0..=size by 64 {
-    part = plays[first..][..64]
+    part = packed[first..][..64]
     edit actions = @actions[first..][..64]
     edit ticks = @ticks[first..][..64]
     var row = [u8(0); 64]

@@ -71,7 +71,7 @@ simd fn read_node(
   var left = start, right = middle
   for first in start..end by 64 {
     size = min(end - first, 64)
-    word = bits_at(bits, first)
+    word = word_from(bits, first)
     var lefts = [u8(0); 64], rights = [u8(0); 64], ones = [u8(0); 64], merged = [u8(0); 64]
     (from_left, from_right) = (spare[left..][..64], spare[right..][..64])
     for k in 0..64 {
@@ -108,7 +108,7 @@ inline fn add_earlier(counts: [u8; 64], distance: Int) -> [u8; 64] {
 }
 
 // Returns 64 bits from this position on. Any that are beyond the vector's words are 0.
-inline fn bits_at(bits: SavedBits, position: Size) -> u64 {
+inline fn word_from(bits: SavedBits, position: Size) -> u64 {
   next = position / 64 + 1
   bits_from(
     bits.word(next - 1),
@@ -121,10 +121,10 @@ simd fn write_blocks(symbols: [u8], starts: SavedBits, clock: SavedBits) -> List
   var writer = Writer.new(), ticks = List<Int>(), first = 0, clock_position = 0
   while first < symbols.size {
     var end = min(first + events_per_block, symbols.size)
-    while end < symbols.size and bits_at(starts, end) & 1 == 0 { end += 1 }
+    while end < symbols.size and word_from(starts, end) & 1 == 0 { end += 1 }
 
     size = end - first
-    var openings = List.filled_by(size / 64 + 1, index => bits_at(starts, first + 64 * index))
+    var openings = List.filled_by(size / 64 + 1, index => word_from(starts, first + 64 * index))
     events.end_openings(edit openings, size)
 
     read_ticks(clock, clock_position, first, size, edit ticks)

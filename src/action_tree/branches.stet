@@ -94,7 +94,7 @@ inline fn ActionTree.share(self, branch: Branch, found: Marks, batch: Batch) -> 
 
   if not batch.is_whole_row() {
     picked = batch.picked[..lanes]
-    return row_of(k => bits_at(found, @rank(branch, picked[k])))
+    return row_of(k => marks_from(found, @rank(branch, picked[k])))
   }
 
   before = @row_ranks[batch.first / lanes][branch]
@@ -114,7 +114,8 @@ inline fn ActionTree.share(self, branch: Branch, found: Marks, batch: Batch) -> 
   shares
 }
 
-inline fn bits_at(found: Marks, position: u64) -> u64 {
+// Returns the 64 marks from this position on.
+inline fn marks_from(found: Marks, position: u64) -> u64 {
   claim every bit in 0..64 { has_bit(result, bit) == found.has(position + bit) }
 
   bits_from(found.words[Int(position / 64)], found.words[Int(position / 64) + 1], position)
