@@ -106,7 +106,7 @@ pub fn find(source: Block, query: Query, to_beat: Looseness?) -> Outcome {
 fn longest_listed(_source: Block, query: Query, to_beat: Looseness?) -> Int? {
   claim lets_through(result, _source, query, to_beat) and (result is none) == (to_beat is none)
 
-  proof matches_have_an_event_a_step(_source, query)
+  proof each_step_takes_an_event(_source, query)
   (ticks, events) = try to_beat
   ticks - Int(events < query.wanted.size)
 }

@@ -1,4 +1,4 @@
-// Leaps that take all the cursors in a window to the next wanted action at once. One addition does
+// Leaps that take all the cursors in a window to the query's next step at once. One addition does
 // it, as its carry runs over the events in between.
 part proofs/leaps
 
@@ -33,8 +33,8 @@ pub inline fn Leap.carry(self, cursors: Row) -> Row {
   row_of(k => (@through[k] +% (cursors[k] <<% 1)) & @targets[k])
 }
 
-// For claims: all the leaps that some wanted actions take, in any window. Step 0 is the first
-// action, and the leap from each step lands on the next.
+// For claims: all the leaps that some steps take, in any window. Steps are numbered from 0, and
+// the leap from each step lands on the next.
 pub spec data Course { wanted: List<Marks>, starts: SavedBits, ruled_out: Marks }
 
 pub spec fn Course.marks(self, window: Int, step: Int) -> u64 {

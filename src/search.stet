@@ -1,4 +1,4 @@
-// Finds the possessions that have some actions in order, by leaping from one action to the next.
+// Finds the possessions that meet a query's steps in order, by leaping from one to the next.
 part proofs/search, proofs/tightest
 
 import ./action { Action, Choices }
@@ -248,8 +248,8 @@ inline fn try_start(
   first + 1
 }
 
-// Returns the earliest event by which all the actions have happened in order, in the possession
-// that has the first of them at `start`.
+// Returns the earliest event by which all the steps have been met in order, in the possession
+// that meets the first of them at `start`.
 inline fn earliest_end(
   _source: Block,
   places: Landmarks,
@@ -284,8 +284,7 @@ inline fn earliest_end(
   next - 1
 }
 
-// Returns the latest event from which the actions happen in order, where `last` is the last of
-// them.
+// Returns the latest event from which the steps are met in order, where `last` meets the last.
 inline fn leap_back(_source: Block, _query: Query, wanted: [Marks], last: Size) -> Size {
   spec start = latest_start(_source, _query.wanted, last)
   proved require start >= 0 and _source.possession_of(start) == _source.possession_of(last)

@@ -131,11 +131,11 @@ fn locate_wanted(source: Block, query: Query, edit visited: Windows) -> List<Mar
       }
 
     if located.size == 1 {
-      proof some_actions_mark_matches(located[0], located, positions, source, query, visited)
+      proof some_steps_mark_matches(located[0], located, positions, source, query, visited)
       narrow(edit visited, located[0], source, query)
     } else if located.size > 1 {
       ends = leap(source, located, none, visited)
-      proof some_actions_mark_matches(ends, located, positions, source, query, visited)
+      proof some_steps_mark_matches(ends, located, positions, source, query, visited)
       narrow(edit visited, ends, source, query)
     }
 
@@ -189,7 +189,7 @@ fn by_rarity(source: Block, wanted: [Choices]) -> List<Choices>? {
   counts.map(known => known.1)
 }
 
-// Marks each event that ends a stretch with the wanted actions in order, and none that's ruled out.
+// Marks each event that ends a stretch that meets the steps in order, and has no ruled-out action.
 simd fn leap(source: Block, wanted: [Marks], ruled_out: read Marks?, visited: Windows) -> Marks {
   spec course = course_of(source, wanted, ruled_out else no_marks())
   claim has_cursors(result, course, visited, visited.batch_count())

@@ -12,7 +12,7 @@ spec fn lets_through(limit: Int?, source: Block, query: Query, bar: Looseness?) 
   }
 }
 
-proof fn matches_have_an_event_a_step(source: Block, query: Query) {
+proof fn each_step_takes_an_event(source: Block, query: Query) {
   claim every last in 0..source.slot_count() {
     every first in 0..last + 1 {
       if is_match(source, query, first, last) {

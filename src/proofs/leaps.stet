@@ -83,7 +83,8 @@ pub spec fn Course.last_cursor(self, window: Int, step: Int, bit: Int) -> Int {
   departure(~@cursors(window, step), bit + 1)
 }
 
-// If nothing bars the way from a cursor to the next action, it or a later cursor lands by then.
+// If nothing bars the way from a cursor to an event that meets the next step, then it or a later
+// cursor lands by then.
 pub proof fn some_cursor_lands(course: Course, window: Int, step: Int, from: Int, to: Int) {
   require step >= 0, from < to, has_bit(course.cursors(window, step), from)
   require has_bit(course.marks(window, step + 1), to)

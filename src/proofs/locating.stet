@@ -1,7 +1,7 @@
-// Why no match is lost when the windows are narrowed by just some of the wanted actions.
+// Why no match is lost when the windows are narrowed by just some of the steps.
 part of sieve
 
-// Where one of the wanted actions happens, in a stretch that has them in order.
+// Where one of the steps is met, in a stretch that meets them in order.
 spec fn place_of(
   source: Block,
   wanted: [Choices],
@@ -53,14 +53,14 @@ proof fn places_are_in_order(
   }
 }
 
-// The positions are in order, and each is that of a wanted action.
+// The positions are in order, and each is that of a step.
 spec fn are_positions(positions: [Int], size: Int) -> Bool {
   (every position in positions { 0 <= position < size }) and every later in 0..positions.size {
     every earlier in 0..later { positions[earlier] < positions[later] }
   }
 }
 
-spec fn actions_at(wanted: [Choices], positions: [Int]) -> [Choices] {
+spec fn steps_at(wanted: [Choices], positions: [Int]) -> [Choices] {
   positions.map(position => wanted.get(position) else [])
 }
 
@@ -78,7 +78,7 @@ proof fn some_are_in_order(
 
   spec start = place_of(source, wanted, wanted.size, first, last, positions[0])
   spec end = place_of(source, wanted, wanted.size, first, last, positions[count - 1])
-  claim has_in_order(source, actions_at(wanted, positions), count, start, end)
+  claim has_in_order(source, steps_at(wanted, positions), count, start, end)
 
   if count > 1 {
     some_are_in_order(source, wanted, positions, count - 1, first, last)
@@ -94,7 +94,7 @@ proof fn some_are_in_order(
   }
 }
 
-// `located` has the marks of the wanted actions at these positions.
+// `located` has the marks of the steps at these positions.
 spec fn are_located(
   located: [Marks],
   positions: [Int],
@@ -126,7 +126,7 @@ proof fn match_has_cursor(
 
   claim course.cursors(last / 64, located.size - 1) != 0
 
-  spec actions = actions_at(query.wanted, positions)
+  spec steps = steps_at(query.wanted, positions)
   spec start = place_of(source, query.wanted, query.wanted.size, first, last, positions[0])
   spec end =
     place_of(source, query.wanted, query.wanted.size, first, last, positions[positions.size - 1])
@@ -134,12 +134,12 @@ proof fn match_has_cursor(
   matching.short_possessions_fit(source, first, last)
   matching.possessions_are_unbroken(source, first, start, last)
   matching.possessions_are_unbroken(source, first, end, last)
-  stretch_has_cursor(course, source, actions, [], visited, positions.size, start, end)
+  stretch_has_cursor(course, source, steps, [], visited, positions.size, start, end)
 }
 
 spec fn no_marks() -> Marks { Marks { words: [] } }
 
-proof fn some_actions_mark_matches(
+proof fn some_steps_mark_matches(
   marks: Marks,
   located: [Marks],
   positions: [Int],

@@ -1,7 +1,7 @@
 // What follows from the rules, whatever the search does.
 part of matching
 
-// The latest event before `end` from which the wanted actions lead to `last`, or -1.
+// The latest event before `end` from which the steps lead to `last`, or -1.
 spec fn start_before(source: Block, wanted: [Choices], last: Int, end: Int) -> Int {
   decreases end
   claim result == -1 or has_in_order(source, wanted, wanted.size, result, last)
@@ -102,7 +102,7 @@ pub proof fn stretch_has_room(source: Block, wanted: [Choices], count: Int, firs
   }
 }
 
-// Where the action before the last one happens, in a stretch that has them in order.
+// Where the step before the last one is met, in a stretch that meets them in order.
 pub spec fn step_back(source: Block, wanted: [Choices], count: Int, first: Int, last: Int) -> Int {
   opaque
 

@@ -18,7 +18,7 @@ proof fn leaps_back_once(
   claim leads_on(source, wanted, count, to, last)
 }
 
-// If the first `count` actions end at `slot`, the rest follow, and end at `last`.
+// If the first `count` steps end at `slot`, the rest follow, and end at `last`.
 spec fn leads_on(source: Block, wanted: [Choices], count: Int, slot: Int, last: Int) -> Bool {
   every first in 0..slot + 1 {
     if has_in_order(source, wanted, count, first, slot) {
@@ -27,7 +27,7 @@ spec fn leads_on(source: Block, wanted: [Choices], count: Int, slot: Int, last: 
   }
 }
 
-// The marks are on just the wanted actions, in the whole of a slot's possession.
+// The marks are on just the events that meet each step, in the whole of a slot's possession.
 spec fn has_wanted_around(marks: [Marks], source: Block, wanted: [Choices], slot: Int) -> Bool {
   marks.size == wanted.size and every step in 0..wanted.size {
     every other in 0..source.slot_count() {
@@ -104,7 +104,7 @@ proof fn can_leap_back(places: Landmarks, source: Block, query: Query, start: In
   matching.possessions_are_unbroken(source, start, latest, last)
 }
 
-// No stretch of the first `count` actions that begins at `start` ends before `end`.
+// No stretch of the first `count` steps that begins at `start` ends before `end`.
 spec fn none_end_before(
   source: Block,
   wanted: [Choices],
@@ -251,7 +251,7 @@ proof fn every_start_is_settled(
   }
 }
 
-// A stretch of several actions could as well begin at an earlier event that has the first of them.
+// A stretch of several steps could as well begin at an earlier event that meets the first of them.
 proof fn can_start_earlier(
   source: Block,
   wanted: [Choices],

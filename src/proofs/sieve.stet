@@ -68,7 +68,8 @@ spec fn has_ends(
   }
 }
 
-// The course's marks are those of these actions, in the windows that are visited.
+// The course's marks are those of these steps and ruled-out actions, in the windows that are
+// visited.
 spec fn is_laid_out(
   course: Course,
   source: Block,
@@ -84,7 +85,7 @@ spec fn is_laid_out(
     and marks_any(course.ruled_out, source, ruled_out, visited)
 }
 
-proof fn cursor_has_actions(
+proof fn cursor_meets_steps(
   course: Course,
   source: Block,
   wanted: [Choices],
@@ -109,7 +110,7 @@ proof fn cursor_has_actions(
   if step > 0 {
     spec before = departure(course.through(window, step - 1), bit)
     cursor_lands(course, window, step - 1, bit)
-    cursor_has_actions(course, source, wanted, ruled_out, visited, window, step - 1, before)
+    cursor_meets_steps(course, source, wanted, ruled_out, visited, window, step - 1, before)
     prove every slot in 64 * window + before + 1..last { not course.ruled_out.has(slot) }
   }
 }
@@ -190,7 +191,7 @@ proof fn end_is_a_match(
 
   spec (window, bit, step) = (last / 64, last % 64, query.wanted.size - 1)
   spec first = 64 * window + course.origin(window, step, bit)
-  cursor_has_actions(course, source, query.wanted, query.ruled_out, visited, window, step, bit)
+  cursor_meets_steps(course, source, query.wanted, query.ruled_out, visited, window, step, bit)
   cursor_is_clear(course, window, step, bit)
 
   possession_bits.begun_grows(source.possessions.starts, first + 1, last + 1)
@@ -223,7 +224,7 @@ proof fn match_holds_an_end(
   spec bit = course.last_cursor(window, step, last % 64)
   matching.matches_make_sense(source, query, first, last)
   stretch_has_cursor(course, source, query.wanted, query.ruled_out, visited, step + 1, first, last)
-  cursor_has_actions(course, source, query.wanted, query.ruled_out, visited, window, step, bit)
+  cursor_meets_steps(course, source, query.wanted, query.ruled_out, visited, window, step, bit)
   matching.inner_stretch_matches(
     source,
     query,
@@ -296,7 +297,7 @@ proof fn timely_ends_are_ends(
       if has_bit(course.cursors(window, step), bit) { source.has_event(64 * window + bit) }
     }
   } by {
-    cursor_has_actions(course, source, query.wanted, query.ruled_out, visited, window, step, bit)
+    cursor_meets_steps(course, source, query.wanted, query.ruled_out, visited, window, step, bit)
   }
 
   prove every window in 0..visited.total { course.ends_on_events(window) }
@@ -397,7 +398,7 @@ proof fn kept_ends_are_own(
     }
   } by {
     if has_bit(ends.at(window), bit) and own is some(marks) {
-      cursor_has_actions(course, source, query.wanted, query.ruled_out, visited, window, step, bit)
+      cursor_meets_steps(course, source, query.wanted, query.ruled_out, visited, window, step, bit)
     }
   }
 
@@ -432,7 +433,7 @@ proof fn narrowing_keeps_ends(
       }
     }
   } by {
-    cursor_has_actions(course, source, query.wanted, query.ruled_out, earlier, window, step, bit)
+    cursor_meets_steps(course, source, query.wanted, query.ruled_out, earlier, window, step, bit)
     prove source.has_event(64 * window + bit)
   }
 }
