@@ -72,7 +72,6 @@ pub fn sift(source: Block, query: Query, listed_ticks: Int?) -> Sifted? {
   var own: Marks? = none
   if query.team is some(only) {
     own = landmarks.locate_team(source, only)
-    proof team_marks_matches(own, source, query)
     narrow(edit visited, try own, source, query)
   }
 

@@ -437,12 +437,3 @@ proof fn narrowing_keeps_ends(
     prove source.has_event(64 * window + bit)
   }
 }
-
-proof fn team_marks_matches(own: Marks?, source: Block, query: Query) {
-  require query.team is some(only) and marks_team(own, source, only)
-  claim if own is some(marks) {
-    marks_matches(marks, source, query)
-  } else {
-    has_no_match(source, query)
-  }
-}
